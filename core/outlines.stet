@@ -1,0 +1,69 @@
+// Which of a panel's pixels are left once its corners are cut off.
+
+pub const max_side = 65_535
+
+pub type Side = Int where 1 <= it <= max_side
+
+// A cut removes whole pixels, along with the dots whose centers lie in them.
+//
+// - `diagonal(n)` removes n pixels from the outermost row, n - 1 from the next, and so on.
+// - `round(radius)` removes the pixels whose centers are outside a quarter circle.
+// - `steps(counts)` says how many pixels each row loses, starting with the outermost.
+pub type Corner = square | diagonal(u16) | round(u16) | steps(List<u16>)
+
+pub data Corners {
+  top_left: Corner = :square,
+  top_right: Corner = :square,
+  bottom_left: Corner = :square,
+  bottom_right: Corner = :square,
+}
+
+pub fn Corners.all(corner: Corner) -> Corners {
+  Corners { top_left: corner, top_right: corner, bottom_left: corner, bottom_right: corner }
+}
+
+// Returns how many pixels are cut from the row that's `depth` rows from the top or bottom edge.
+fn Corner.cut_at(self, depth: u16) -> Int {
+  match self {
+    :square => 0
+    :diagonal(size) => max(Int(size) - depth, 0)
+    :round(radius) => if depth < radius { round_cut(radius, depth) } else { 0 }
+    :steps(counts) => counts.get(depth) else 0
+  }
+}
+
+// Lengths here are in half pixels, so that each pixel's center is a whole number.
+fn round_cut(radius: Int, depth: Int) -> Int {
+  rise = 2 * (radius - depth) - 1
+  half_chord = (4 * radius * radius - rise * rise).isqrt()
+  (2 * radius - half_chord) / 2
+}
+
+// The numbers from `start` up to, but not including, `end`. It's empty if `end <= start`.
+pub data Interval { start: Int, end: Int }
+
+pub fn Interval.is_empty(self) -> Bool { @end <= @start }
+
+pub fn Interval.has(self, n: Int) -> Bool { @start <= n < @end }
+
+pub fn Interval.intersection(self, other: Interval) -> Interval {
+  Interval { start: max(@start, other.start), end: min(@end, other.end) }
+}
+
+pub type Outline { pub readonly width: Side, pub readonly height: Side, rows: List<Interval> }
+
+pub fn Outline.new(width: Side, height: Side, corners: Corners) -> Outline {
+  rows = List.filled_by(height, y => {
+    (from_top, from_bottom) = (u16(y), u16(height - 1 - y))
+    left = max(corners.top_left.cut_at(from_top), corners.bottom_left.cut_at(from_bottom))
+    right = max(corners.top_right.cut_at(from_top), corners.bottom_right.cut_at(from_bottom))
+    Interval { start: left, end: width - right }
+  })
+
+  Outline { width, height, rows }
+}
+
+// Returns the columns of row `y` that are on the panel. A row above or below the panel has none.
+pub fn Outline.row(self, y: Int) -> Interval { @rows.get(y) else Interval { start: 0, end: 0 } }
+
+pub fn Outline.has(self, x: Int, y: Int) -> Bool { @row(y).has(x) }
