@@ -1,0 +1,59 @@
+// A cell repeated across a panel: where its dots fall, and the order that they're sent in.
+
+import ./cells { Cell, Dot, Wire, steps_per_pixel }
+import ./outlines { Outline }
+
+// Whether a dot that's been cut off still has a byte in its line. Most controllers have a
+// rectangle of memory whatever the glass's shape, while a chain of LEDs has just the real ones.
+pub type CutDots = zero_filled | left_out
+
+// One dot of the panel: its index in the cell, and the pixel that its center lies in.
+pub data Site { dot: Int, x: Int, y: Int }
+
+pub data Layout { cell: Cell, outline: Outline, cut_dots: CutDots }
+
+// Returns the place of a cell's dot, in the cell whose top left pixel is at `left` and `top`.
+pub fn Layout.site_in_cell(self, dot: Int, left: Int, top: Int) -> Site {
+  Dot { x, y, .. } = @cell.dots[dot]
+  Site { dot, x: left + x / steps_per_pixel, y: top + y / steps_per_pixel }
+}
+
+// Returns the center of a site's dot, in twelfths of a pixel from the panel's top left corner.
+pub fn Layout.center(self, site: Site) -> (Int, Int) {
+  Dot { x, y, .. } = @cell.dots[site.dot]
+  (site.x * steps_per_pixel + x % steps_per_pixel, site.y * steps_per_pixel + y % steps_per_pixel)
+}
+
+pub fn Layout.is_cut(self, site: Site) -> Bool { not @outline.has(site.x, site.y) }
+
+// Visits the panel's lines in the order that they're sent, with a site for each of a line's bytes.
+pub fn Layout.each_line(self, visit: fn(Wire, [Site])) {
+  var sites = List<Site>()
+  for top in 0..@outline.height by @cell.height {
+    for wire in @cell.wires {
+      sites.clear()
+      @add_sites(wire, top, edit sites)
+
+      // The last row of cells may hang over the bottom edge, with lines that aren't there.
+      if sites.is_empty() { continue }
+      if @cut_dots is :left_out { sites.retain(site => not @is_cut(site)) }
+      visit(wire, sites)
+    }
+  }
+}
+
+// Adds a wire's dots from one row of cells, apart from any beyond the right or bottom edge.
+fn Layout.add_sites(self, wire: Wire, top: Int, edit sites: List<Site>) {
+  columns = @outline.width.ceil_div(@cell.width)
+  for visited in 0..columns {
+    column = match wire.direction {
+      :left_to_right => visited
+      :right_to_left => columns - 1 - visited
+    }
+
+    for dot in wire.dots {
+      site = @site_in_cell(dot, column * @cell.width, top)
+      if site.x < @outline.width and site.y < @outline.height { sites.push(site) }
+    }
+  }
+}
