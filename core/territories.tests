@@ -1,0 +1,28 @@
+import ./cells { Dot, Wire }
+import ./kernels { Kernel }
+import ../patterns
+
+fn taps_of(territory: [Patch]) -> List<(Int, Int, Int)> {
+  Kernel.new(territory).taps.map(tap => (tap.dx, tap.dy, tap.weight))
+}
+
+test "a stripe's red and blue dots take a third of the pixel beside them" {
+  expect regular_territories(patterns.stripe()).map(taps_of)
+    == [[(-1, 0, 43), (0, 0, 85)], [(0, 0, 128)], [(0, 0, 85), (1, 0, 43)]]
+}
+
+test "dots on a checkerboard get the well-known diamond filter" {
+  places = [(Color.red, 6, 6), (:red, 18, 18), (:blue, 18, 6), (:blue, 6, 18), (:green, 12, 12)]
+  dots = places.map(((color, x, y)) => Dot { color, x, y, width: 6, height: 6 })
+  taps = regular_territories(Cell.new(2, 2, dots, [Wire { dots: [0, 1, 2, 3, 4] }])).map(taps_of)
+  expect taps[each(0..4)] == [(0, -1, 16), (-1, 0, 16), (0, 0, 64), (1, 0, 16), (0, 1, 16)]
+  expect taps[4] == [(-1, -1, 32), (0, -1, 32), (-1, 0, 32), (0, 0, 32)]
+}
+
+test "a pixel's light goes to the nearest dot that's left, however far it is" {
+  // The left column of a delta panel has no green dot, and the others are cut until the last row.
+  outline = Outline.new(2, 41, Corners { top_right: :steps(List.filled(40, u16(1))) })
+  layout = Layout { cell: patterns.delta(), outline, cut_dots: :left_out }
+  expect split_pixel(layout, :green, 0, 0)
+    == [Portion { site: Site { dot: 1, x: 1, y: 40 }, area: 144 * square_area }]
+}
