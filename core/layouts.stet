@@ -1,6 +1,6 @@
 // A cell repeated across a panel: where its dots fall, and the order that they're sent in.
 
-import ./cells { Cell, Dot, Wire, steps_per_pixel }
+import ./cells { Cell, Color, Dot, Wire, steps_per_pixel }
 import ./outlines { Outline }
 
 // Whether a dot that's been cut off still has a byte in its line. Most controllers have a
@@ -25,6 +25,20 @@ pub fn Layout.center(self, site: Site) -> (Int, Int) {
 }
 
 pub fn Layout.is_cut(self, site: Site) -> Bool { not @outline.has(site.x, site.y) }
+
+// Whether any dot of a color is on the panel, which may be smaller than its cell, or cut away.
+pub fn Layout.has_color(self, color: Color) -> Bool {
+  for index, dot in @cell.dots {
+    if dot.color != color { continue }
+    first = @site_in_cell(index, 0, 0)
+    for y in first.y..@outline.height by @cell.height {
+      row = @outline.row(y)
+      if row.start + (first.x - row.start).floor_mod(@cell.width) < row.end { return true }
+    }
+  }
+
+  false
+}
 
 // Visits the panel's lines in the order that they're sent, with a site for each of a line's bytes.
 pub fn Layout.each_line(self, visit: fn(Wire, [Site])) {

@@ -43,3 +43,9 @@ test "a dot's center is measured from the panel's corner" {
   layout = rectangle(patterns.delta(), 6, 4)
   expect layout.center(layout.site_in_cell(4, 3, 2)) == (36 + 21, 24 + 18)
 }
+
+test "a panel that's smaller than its cell can lack a color" {
+  expect Color.all.map(color => rectangle(patterns.pentile(), 1, 1).has_color(color))
+    == [true, true, false]
+  expect rectangle(patterns.pentile(), 1, 2).has_color(:blue)
+}

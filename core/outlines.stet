@@ -67,3 +67,10 @@ pub fn Outline.new(width: Side, height: Side, corners: Corners) -> Outline {
 pub fn Outline.row(self, y: Int) -> Interval { @rows.get(y) else Interval { start: 0, end: 0 } }
 
 pub fn Outline.has(self, x: Int, y: Int) -> Bool { @row(y).has(x) }
+
+// Returns the columns of row `y` that have `margin` pixels of panel all around them.
+pub fn Outline.inner_row(self, y: Int, margin: Int) -> Interval {
+  var columns = @row(y)
+  for other in y - margin..=y + margin { columns = columns.intersection(@row(other)) }
+  Interval { start: columns.start + margin, end: columns.end - margin }
+}

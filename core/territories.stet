@@ -13,6 +13,60 @@ const square_area = 2520
 // The part of one pixel that goes to one dot.
 data Portion { site: Site, area: Int }
 
+// The territories of all of a panel's dots. Most pixels are far enough inside the outline that they
+// divide as they would on an endless panel. Those on the rim are divided one by one.
+pub type Territories {
+  // By the dot's index in the cell.
+  pub readonly regular: List<List<Patch>>,
+
+  // The pixels of each row that aren't on the rim.
+  inner_rows: List<Interval>,
+  rim_patches: Map<Site, List<Patch>>,
+}
+
+// The panel must have a dot of each color.
+pub fn Territories.new(layout: Layout) -> Territories {
+  regular = regular_territories(layout.cell)
+  var reach = 0
+  for territory in regular {
+    for patch in territory { reach = max(reach, max(patch.dx.abs(), patch.dy.abs())) }
+  }
+
+  inner_rows = List.filled_by(layout.outline.height, y => layout.outline.inner_row(y, reach))
+  var rim_patches = Map<Site, List<Patch>>()
+  for y, inner in inner_rows {
+    row = layout.outline.row(y)
+    for x in row.start..row.end {
+      if inner.has(x) { continue }
+      for color in Color.all {
+        for portion in split_pixel(layout, color, x, y) {
+          rim_patches.get_or_insert(portion.site, []).push(portion.patch(x, y))
+        }
+      }
+    }
+  }
+
+  Territories { regular, inner_rows, rim_patches }
+}
+
+// Whether a dot is far enough from the outline to have the same territory as on an endless panel.
+pub fn Territories.is_regular(self, site: Site) -> Bool {
+  @is_inner(site.x, site.y) and not @rim_patches.has(site)
+}
+
+// Returns the territory of a dot that's on the panel, in reading order. It's never empty, since no
+// dot is nearer than this one to the square that's below and to the right of its center.
+pub fn Territories.of_site(self, site: Site) -> List<Patch> {
+  var patches = @regular[site.dot].filter(patch => @is_inner(site.x + patch.dx, site.y + patch.dy))
+  if @rim_patches.get(site) is some(on_rim) { patches.extend(on_rim) }
+  patches.sort_by(patch => (patch.dy, patch.dx))
+  patches
+}
+
+fn Territories.is_inner(self, x: Int, y: Int) -> Bool {
+  @inner_rows.get(y) is some(inner) and inner.has(x)
+}
+
 // Divides one color of a pixel among the nearest dots. The panel must have a dot of that color.
 fn split_pixel(layout: Layout, color: Color, x: Int, y: Int) -> List<Portion> {
   var portions = contenders(layout, color, x, y).map(site => Portion { site, area: 0 })

@@ -26,3 +26,37 @@ test "a pixel's light goes to the nearest dot that's left, however far it is" {
   expect split_pixel(layout, :green, 0, 0)
     == [Portion { site: Site { dot: 1, x: 1, y: 40 }, area: 144 * square_area }]
 }
+
+fn layout_of(cell: Cell, width: Int, height: Int, corner: outlines.Corner) -> Layout {
+  Layout { cell, outline: Outline.new(width, height, Corners.all(corner)), cut_dots: :left_out }
+}
+
+test "a dot at an edge covers only what's on the panel, and what has no nearer dot" {
+  territories = Territories.new(layout_of(patterns.stripe(), 4, 3, :square))
+  expect taps_of(territories.of_site(Site { dot: 0, x: 0, y: 1 })) == [(0, 0, 128)]
+  expect taps_of(territories.of_site(Site { dot: 0, x: 3, y: 1 })) == [(-1, 0, 32), (0, 0, 96)]
+}
+
+test "all of each pixel on the panel is given out, and none of any other" {
+  cell = each(patterns.stripe(), patterns.pentile(), patterns.delta())
+  layout = layout_of(cell, 13, 12, each(outlines.Corner.square, :round(6), :diagonal(4)))
+  territories = Territories.new(layout)
+  var given = Map<(Color, Int, Int), Int>()
+  layout.each_line((_, sites) => {
+    for site in sites {
+      territory = territories.of_site(site)
+      if territories.is_regular(site) { expect territory == territories.regular[site.dot] }
+      for patch in territory {
+        expect layout.outline.has(site.x + patch.dx, site.y + patch.dy)
+        given.get_or_insert(
+          (cell.dots[site.dot].color, site.x + patch.dx, site.y + patch.dy),
+          0,
+        ) += patch.area
+      }
+    }
+  })
+
+  expect given.size
+    == 3 * List.filled_by(12, y => layout.outline.row(y)).sum(row => row.end - row.start)
+  expect given.all((_, area) => area == 144 * square_area)
+}
