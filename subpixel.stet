@@ -1,8 +1,15 @@
 // Maps ordinary pictures onto screens whose colored dots follow unusual repeating patterns.
+//
+// Describe the panel once, to make a Mapper. It then turns pictures into panel data, which has one
+// byte for each dot, in the order that the panel is wired.
 
 pub module
 
 import ./core/cells
+import ./core/formats { Raster }
+import ./core/layouts { Layout }
+import ./core/outlines { Outline, Side, max_side }
+import ./core/plans { Plan }
 
 pub type Color = cells.Color
 pub type Dot = cells.Dot
@@ -10,3 +17,101 @@ pub type Direction = cells.Direction
 pub type Wire = cells.Wire
 pub type Cell = cells.Cell
 pub type CellError = cells.CellError
+pub type Corner = outlines.Corner
+pub type Corners = outlines.Corners
+pub type CutDots = layouts.CutDots
+pub type Format = formats.Format
+
+// `width` and `height` are in the picture's pixels. The cell repeats from the top left corner, and
+// needn't fit a whole number of times.
+pub data Panel {
+  cell: Cell,
+  width: Int,
+  height: Int,
+  corners: Corners = Corners {},
+  cut_dots: CutDots = :zero_filled,
+}
+
+pub type PanelError = bad_size | missing_color(Color) | short_rows
+
+PanelError is Shown {
+  fn text(self) -> Text {
+    match self {
+      :bad_size => "a panel's sides must be from 1 to {max_side} pixels"
+      :missing_color(color) => "no {color.name} dot is left on the panel"
+      :short_rows => "the picture's row size is too small for the panel's width"
+    }
+  }
+}
+
+pub type Buffer = picture | panel_data
+
+// A buffer doesn't fit the panel. Nothing has been written.
+pub data WrongSize { buffer: Buffer, size: Int, expected: Int }
+
+WrongSize is Shown {
+  fn text(self) -> Text {
+    name = match @buffer {
+      :picture => "picture"
+      :panel_data => "panel data"
+    }
+
+    "the {name} has {@size} bytes, but should have {@expected}"
+  }
+}
+
+// The weights and shuffles for one panel and one format of picture. Using it doesn't change it.
+pub type Mapper { layout: Layout, plan: Plan }
+
+// `row_size` is the number of bytes from one row of a picture to the next, if the rows are padded.
+pub fn Mapper.new(panel: Panel, format: Format = :rgb, row_size: u32? = none) -> Mapper
+    fails PanelError {
+  width = Side.of(panel.width) else fail :bad_size
+  height = Side.of(panel.height) else fail :bad_size
+  packed_size = u32(width * format.pixel_size)
+  raster = Raster { format, row_size: row_size else packed_size }
+  if raster.row_size < packed_size { fail :short_rows }
+
+  outline = Outline.new(width, height, panel.corners)
+  layout = Layout { cell: panel.cell, outline, cut_dots: panel.cut_dots }
+  if Color.all.first_where(color => not layout.has_color(color)) is some(color) {
+    fail :missing_color(color)
+  }
+
+  plan = Plan.new(layout, raster)
+  Mapper { layout, plan }
+}
+
+// The number of bytes in a picture. The padding after its last row may be left off.
+pub fn Mapper.picture_size(self) -> Int { @plan.raster.offset(0, @layout.outline.height) }
+
+// The number of bytes of panel data.
+pub fn Mapper.data_size(self) -> Size { @plan.data_size }
+
+// Returns the panel data for a picture.
+pub fn Mapper.convert(self, picture: [u8]) -> List<u8> fails WrongSize {
+  var data = List.filled(@data_size(), u8(0))
+  @convert_into(picture, edit data)
+  data
+}
+
+// Like `convert`, but fills the caller's buffer, and doesn't allocate.
+pub fn Mapper.convert_into(self, picture: [u8], edit data: [u8]) fails WrongSize {
+  @check_picture(picture)
+  @check_data(data)
+  @plan.convert(picture, edit data)
+}
+
+// A picture that's too long is refused too, since it probably has another format or width.
+fn Mapper.check_picture(self, picture: [u8]) fails WrongSize {
+  end_of_pixels = @plan.raster.offset(@layout.outline.width, @layout.outline.height - 1)
+  if not (end_of_pixels <= picture.size <= @picture_size()) {
+    fail WrongSize { buffer: :picture, size: picture.size, expected: @picture_size() }
+  }
+}
+
+fn Mapper.check_data(self, data: [u8]) fails WrongSize {
+  if data.size != @data_size() {
+    fail WrongSize { buffer: :panel_data, size: data.size, expected: @data_size() }
+  }
+}

@@ -1,0 +1,133 @@
+// Everything that's worked out ahead of time for one panel.
+//
+// Each line is cut into blocks of up to 16 bytes, and each different block is compiled once. Away
+// from the outline one block repeats along the line, so a line is just a few runs of blocks. Blocks
+// at the outline have other weights, but run through the same code.
+
+import ./cells { Wire }
+import ./formats { Raster }
+import ./kernels { Kernel, Tap }
+import ./layouts { Layout, Site }
+import ./outlines { Interval }
+import ./shuffles { Repeats, Shuffle, Term }
+import ./territories { Territories }
+
+// One byte of a block. Its site is measured from the block's first pixel. `kernel` is an index into
+// the plan's kernels, and a dot that's cut off has none.
+pub data Lane { site: Site, kernel: Int? }
+
+pub data Block { lanes: List<Lane>, shuffle: Shuffle }
+
+// `count` repeats of a block, from byte `at` of the panel data. The first repeat's first pixel is
+// at `x` and `y`, and each later one is `step` pixels to the right, or left if that's negative.
+pub data Run { block: Int, at: Size, count: Size, x: Int, y: Int, step: Int }
+
+pub data Line { bytes: Interval, runs: List<Run> }
+
+pub type Plan {
+  pub readonly raster: Raster,
+  pub readonly kernels: List<Kernel>,
+  pub readonly blocks: List<Block> = [],
+  pub readonly lines: List<Line> = [],
+  pub readonly data_size: Size = 0,
+}
+
+type Planner {
+  plan: Plan,
+  layout: read Layout,
+  territories: Territories,
+  kernel_ids: Map<List<Tap>, Int> = Map(),
+  block_ids: Map<List<Lane>, Int> = Map(),
+}
+
+// The panel must have a dot of each color.
+pub fn Plan.new(layout: Layout, raster: Raster) -> Plan {
+  territories = Territories.new(layout)
+
+  // The regular kernels come first, so that each has the same index as its dot.
+  plan = Plan { raster, kernels: territories.regular.map(patches => Kernel.new(patches)) }
+  var planner = Planner { plan, layout, territories }
+  layout.each_line((wire, sites) => planner.add_line(wire, sites))
+  take planner.plan
+}
+
+fn Planner.add_line(edit self, wire: Wire, sites: [Site]) {
+  // A block that holds a whole number of cells is the same as the one after it.
+  per_cell = wire.dots.size
+  block_size = if per_cell <= shuffles.lanes {
+    shuffles.lanes / per_cell * per_cell
+  } else {
+    shuffles.lanes
+  }
+
+  start = @plan.data_size
+  var runs = List<Run>(), lanes = List<Lane>()
+  for chunk in sites.chunks(block_size) {
+    Site { x, y, .. } = chunk[0]
+    lanes.clear()
+    for site in chunk {
+      lanes.push(Lane {
+        site: Site { dot: site.dot, x: site.x - x, y: site.y - y },
+        kernel: @kernel_id(site),
+      })
+    }
+
+    if edit runs.last() is some(run)
+        and @plan.blocks[run.block].lanes == lanes
+        and x == run.x + run.count * run.step {
+      run.count += 1
+    } else {
+      stride = block_size.ceil_div(per_cell) * @layout.cell.width
+      step = if wire.direction is :left_to_right { stride } else { -stride }
+      runs.push(Run { block: @block_id(lanes), at: @plan.data_size, count: 1, x, y, step })
+    }
+
+    @plan.data_size += chunk.size
+  }
+
+  @plan.lines.push(Line { bytes: Interval { start, end: @plan.data_size }, runs })
+}
+
+fn Planner.kernel_id(edit self, site: Site) -> Int? {
+  if @territories.is_regular(site) { return site.dot }
+  if @layout.is_cut(site) { return none }
+
+  kernel = Kernel.new(@territories.of_site(site))
+  id = @kernel_ids.get_or_insert(kernel.taps, @plan.kernels.size)
+  if id == @plan.kernels.size { @plan.kernels.push(kernel) }
+  id
+}
+
+fn Planner.block_id(edit self, lanes: [Lane]) -> Int {
+  id = @block_ids.get_or_insert(lanes, @plan.blocks.size)
+  if id == @plan.blocks.size {
+    shuffle = Shuffle.new(lanes.map(lane => @terms(lane)))
+    @plan.blocks.push(Block { lanes: copy lanes, shuffle })
+  }
+
+  id
+}
+
+fn Planner.terms(self, lane: Lane) -> List<Term> {
+  kernel = lane.kernel else return []
+  channel = @plan.raster.format.channel(@layout.cell.dots[lane.site.dot].color)
+  @plan.kernels[kernel].taps.map(tap => Term {
+    offset: @plan.raster.offset(lane.site.x + tap.dx, lane.site.y + tap.dy) + channel,
+    weight: tap.weight,
+  })
+}
+
+pub fn Plan.convert(self, picture: [u8], edit data: [u8]) {
+  for line in @lines {
+    for run in line.runs {
+      repeats = Repeats {
+        source: @raster.offset(run.x, run.y),
+        step: @raster.offset(run.step, 0),
+        target: run.at,
+        count: run.count,
+      }
+
+      @blocks[run.block].shuffle.apply(picture, repeats, edit data)
+    }
+  }
+}

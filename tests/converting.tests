@@ -1,0 +1,65 @@
+import subpixel { Corner, Corners, Mapper, Panel, WrongSize }
+import ../patterns
+
+fn stripes(width: Int, height: Int) -> Panel { Panel { cell: patterns.stripe(), width, height } }
+
+test "a white pixel lights the nearest dots of its neighbors too" {
+  picture: List<u8> = [0, 0, 0, 0, 0, 0, 255, 255, 255, 0, 0, 0, 0, 0, 0]
+  expect Mapper.new(stripes(5, 1)).convert(picture)
+    == [0, 0, 0, 0, 0, 86, 169, 255, 169, 86, 0, 0, 0, 0, 0]
+}
+
+test "every flat level stays flat, up to the edges and corners" {
+  cell = each(patterns.stripe(), patterns.pentile(), patterns.delta())
+  corners = Corners.all(each(Corner.square, :round(7), :diagonal(3)))
+  mapper = Mapper.new(Panel { cell, width: 31, height: 15, corners, cut_dots: :left_out })
+  for level in 0..256 {
+    expect mapper.convert(List.filled(31 * 15 * 3, u8(level))).all(byte => byte == level)
+  }
+}
+
+test "a dot that's cut off is sent as zero" {
+  mapper = Mapper.new(Panel { ..stripes(2, 1), corners: Corners { top_left: :diagonal(1) } })
+  expect mapper.convert([9, 9, 9, 1, 2, 3]) == [0, 0, 0, 1, 2, 3]
+}
+
+test "pictures can have other formats and padded rows" {
+  mapper = Mapper.new(stripes(1, 2), :bgra, row_size: 6)
+  expect mapper.convert([3, 2, 1, 99, 77, 77, 3, 2, 1, 99, 77, 77]) == [1, 2, 3, 1, 2, 3]
+  expect mapper.convert([3, 2, 1, 99, 77, 77, 6, 5, 4, 99]) == [1, 2, 3, 4, 5, 6]
+}
+
+test "a panel that can't show a picture is refused" {
+  expect Mapper.new(stripes(each(0, -1, 65_536), 1)) fails :bad_size
+  expect Mapper.new(stripes(1, each(0, 65_536))) fails :bad_size
+  expect Mapper.new(stripes(2, 2), row_size: 5) fails :short_rows
+  expect Mapper.new(Panel { cell: patterns.pentile(), width: 1, height: 1 }) fails :missing_color(
+    :blue
+  )
+  expect Mapper.new(Panel {
+    ..stripes(4, 4),
+    corners: Corners.all(:diagonal(9)),
+  }) fails :missing_color(:red)
+}
+
+test "buffers of the wrong size are refused, and nothing is written" {
+  mapper = Mapper.new(stripes(2, 1))
+  var data = List.filled(6, u8(7))
+  size = each(0, 5, 7)
+  expect mapper.convert_into(List.filled(size, u8(1)), edit data) fails WrongSize {
+    buffer: :picture,
+    expected: 6,
+    ..,
+  }
+
+  expect mapper.convert_into([1, 1, 1, 1, 1, 1], edit data[1..]) fails WrongSize {
+    buffer: :panel_data,
+    size: 5,
+    expected: 6,
+  }
+
+  expect data.all(byte => byte == 7)
+}
+
+expect "{WrongSize { buffer: :panel_data, size: 5, expected: 6 }}"
+  == "the panel data has 5 bytes, but should have 6"
