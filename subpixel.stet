@@ -7,9 +7,10 @@ pub module
 
 import ./core/cells
 import ./core/formats { Raster }
+import ./core/kernels
 import ./core/layouts { Layout }
 import ./core/outlines { Outline, Side, max_side }
-import ./core/plans { Plan }
+import ./core/plans { Lane, Plan }
 
 pub type Color = cells.Color
 pub type Dot = cells.Dot
@@ -21,6 +22,9 @@ pub type Corner = outlines.Corner
 pub type Corners = outlines.Corners
 pub type CutDots = layouts.CutDots
 pub type Format = formats.Format
+
+// The weight that stands for one.
+pub const full_weight = kernels.full_weight
 
 // `width` and `height` are in the picture's pixels. The cell repeats from the top left corner, and
 // needn't fit a whole number of times.
@@ -60,6 +64,17 @@ WrongSize is Shown {
   }
 }
 
+// The bytes from `start` up to, but not including, `end` of the panel data. They're all in one
+// line.
+pub data Span { line: Int, start: Int, end: Int }
+
+// A pixel that a dot draws on, and its weight out of `full_weight`.
+pub data Source { x: Int, y: Int, weight: Int }
+
+// `dot` is an index into the cell's dots, and `x` and `y` are the pixel that its center lies in. A
+// dot that's cut off has no sources.
+pub data PanelDot { dot: Int, color: Color, x: Int, y: Int, sources: List<Source> }
+
 // The weights and shuffles for one panel and one format of picture. Using it doesn't change it.
 pub type Mapper { layout: Layout, plan: Plan }
 
@@ -87,6 +102,35 @@ pub fn Mapper.picture_size(self) -> Int { @plan.raster.offset(0, @layout.outline
 
 // The number of bytes of panel data.
 pub fn Mapper.data_size(self) -> Size { @plan.data_size }
+
+// Returns where each of the panel's lines lies in the panel data.
+pub fn Mapper.lines(self) -> List<Span> {
+  List.filled_by(@plan.lines.size, line => {
+    bytes = @plan.lines[line].bytes
+    Span { line, start: bytes.start, end: bytes.end }
+  })
+}
+
+// Returns the dot that a byte of the panel data lights, or none if there's no such byte.
+pub fn Mapper.dot_at(self, at: Int) -> PanelDot? {
+  if not (0 <= at < @data_size()) { return none }
+
+  Lane { site, kernel } = @plan.lane_at(at)
+  var sources = List<Source>()
+  if kernel is some(id) {
+    for tap in @plan.kernels[id].taps {
+      sources.push(Source { x: site.x + tap.dx, y: site.y + tap.dy, weight: tap.weight })
+    }
+  }
+
+  PanelDot {
+    dot: site.dot,
+    color: @layout.cell.dots[site.dot].color,
+    x: site.x,
+    y: site.y,
+    sources,
+  }
+}
 
 // Returns the panel data for a picture.
 pub fn Mapper.convert(self, picture: [u8]) -> List<u8> fails WrongSize {

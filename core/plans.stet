@@ -117,6 +117,18 @@ fn Planner.terms(self, lane: Lane) -> List<Term> {
   })
 }
 
+// Returns the site and the kernel of one byte of the panel data.
+pub fn Plan.lane_at(self, at: Size) -> Lane {
+  require at < @data_size
+
+  runs = @lines[@lines.partition_point(line => line.bytes.end <= at)].runs
+  run = runs[runs.partition_point(other => other.at <= at) - 1]
+  lanes = @blocks[run.block].lanes
+  Lane { site, kernel } = lanes[(at - run.at) % lanes.size]
+  left = run.x + (at - run.at) / lanes.size * run.step
+  Lane { site: Site { dot: site.dot, x: left + site.x, y: run.y + site.y }, kernel }
+}
+
 pub fn Plan.convert(self, picture: [u8], edit data: [u8]) {
   for line in @lines {
     for run in line.runs {

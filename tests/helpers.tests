@@ -1,0 +1,91 @@
+// Random panels and pictures, and the plain conversion that the vector code has to match.
+
+import random { Rng }
+import subpixel {
+  Cell, Color, Corner, Corners, CutDots, Direction, Dot, Format, Mapper, Panel, Wire,
+}
+import ../patterns
+
+pub data Setup { panel: Panel, format: Format, row_size: Int, mapper: Mapper }
+
+// Returns a mapper for a panel of up to the given size, with any cell, corners and format.
+pub fn any_setup(edit rng: Rng, max_width: Int, max_height: Int) -> Setup {
+  loop {
+    corners = Corners {
+      top_left: any_corner(edit rng),
+      top_right: any_corner(edit rng),
+      bottom_left: any_corner(edit rng),
+      bottom_right: any_corner(edit rng),
+    }
+
+    panel = Panel {
+      cell: any_cell(edit rng),
+      width: 1 + rng.below(max_width),
+      height: 1 + rng.below(max_height),
+      corners,
+      cut_dots: CutDots.all[rng.below(2)],
+    }
+
+    format = Format.all[rng.below(4)]
+    row_size = panel.width * format.name.size + rng.below(2) * rng.below(9)
+    mapper = Mapper.new(panel, format, u32(row_size)) catch :missing_color(_) { continue }
+    return Setup { panel, format, row_size, mapper }
+  }
+}
+
+fn any_corner(edit rng: Rng) -> Corner {
+  match rng.below(6) {
+    0 => :diagonal(u16(rng.below(7)))
+    1 => :round(u16(rng.below(10)))
+    2 => :steps(List.filled_by(rng.below(6), _ => u16(rng.below(9))))
+    else => :square
+  }
+}
+
+fn any_cell(edit rng: Rng) -> Cell {
+  if rng.below(4) == 0 {
+    return [patterns.stripe(), patterns.pentile(), patterns.delta()][rng.below(3)]
+  }
+
+  max_side = if rng.below(8) == 0 { 16 } else { 3 }
+  (width, height) = (1 + rng.below(max_side), 1 + rng.below(max_side))
+
+  // Dots on a coarse grid often tie for a point.
+  grid = [1, 2, 6][rng.below(3)]
+  count = 3 + rng.below(if rng.below(4) == 0 { 20 } else { 5 })
+  dots = List.filled_by(count, index => Dot {
+    color: Color.all[if index < 3 { index } else { rng.below(3) }],
+    x: rng.below(12 * width / grid) * grid,
+    y: rng.below(12 * height / grid) * grid,
+    width: 1 + rng.below(20),
+    height: 1 + rng.below(20),
+  })
+
+  var order = List.filled_by(count, index => index), wires = List<Wire>()
+  rng.shuffle(edit order)
+  while not order.is_empty() {
+    start = rng.below(2) * rng.below(order.size)
+    wires.push(Wire { dots: order.split_off(start), direction: Direction.all[rng.below(2)] })
+  }
+
+  Cell.new(width, height, dots, wires)
+}
+
+// The padding after the last row is left off, so that reading it would panic.
+pub fn Setup.any_picture(self, edit rng: Rng) -> List<u8> {
+  List.filled_by(@pixel_at(@panel.width, @panel.height - 1), _ => u8(rng.below(256)))
+}
+
+// A format's name has a letter for each byte of a pixel.
+pub fn Setup.pixel_at(self, x: Int, y: Int) -> Int { y * @row_size + x * @format.name.size }
+
+// Converts one dot at a time, from the weights that the mapper reports.
+pub fn Setup.plain_convert(self, picture: [u8]) -> List<u8> {
+  List.filled_by(@mapper.data_size(), at => {
+    dot = @mapper.dot_at(at) else panic("each byte has a dot")
+    channel = @format.name.find(dot.color.name[0]) else panic("each format has each color")
+    total =
+      dot.sources.sum(source => source.weight * picture[@pixel_at(source.x, source.y) + channel])
+    u8((total + 64) / 128)
+  })
+}

@@ -1,0 +1,135 @@
+// Compares the package with a slow model of the README's rules, which calls none of its code.
+
+import random
+import subpixel { Color, Corner, Panel }
+import ./helpers { any_setup }
+
+// `x` and `y` are the dot's center on the panel, in twelfths of a pixel.
+data ModelDot { dot: Int, color: Color, x: Int, y: Int }
+
+// `x` and `y` count pixels inward from the corner.
+fn is_cut_by(corner: Corner, x: Int, y: Int) -> Bool {
+  match corner {
+    :square => false
+    :diagonal(size) => x + y < size
+    :round(radius) => {
+      (across, down) = (F64(radius) - F64(x) - 0.5, F64(radius) - F64(y) - 0.5)
+      across > 0.0 and down > 0.0 and (across * across + down * down).sqrt() > F64(radius)
+    }
+    :steps(counts) => y < counts.size and x < counts[y]
+  }
+}
+
+fn is_cut(panel: Panel, x: Int, y: Int) -> Bool {
+  (from_right, from_bottom) = (panel.width - 1 - x, panel.height - 1 - y)
+  is_cut_by(panel.corners.top_left, x, y)
+    or is_cut_by(panel.corners.top_right, from_right, y)
+    or is_cut_by(panel.corners.bottom_left, x, from_bottom)
+    or is_cut_by(panel.corners.bottom_right, from_right, from_bottom)
+}
+
+fn model_lines(panel: Panel) -> List<List<ModelDot>> {
+  cell = panel.cell
+  var lines = List<List<ModelDot>>()
+  for row in 0..panel.height {
+    for wire in cell.wires {
+      var columns = List.filled_by(panel.width, column => column)
+      if wire.direction == :right_to_left { columns.reverse() }
+      placed = columns.flat_map(column => wire.dots.map(dot => ModelDot {
+        dot,
+        color: cell.dots[dot].color,
+        x: 12 * column * cell.width + cell.dots[dot].x,
+        y: 12 * row * cell.height + cell.dots[dot].y,
+      }))
+
+      inside = placed.filter(dot => dot.x < 12 * panel.width and dot.y < 12 * panel.height)
+      if inside.is_empty() { continue }
+      lines.push(
+        inside.filter(
+          dot => panel.cut_dots == :zero_filled or not is_cut(panel, dot.x / 12, dot.y / 12)
+        )
+      )
+    }
+  }
+
+  lines
+}
+
+// Returns how much of each pixel goes to each dot, by trying every dot for every twelfth of a
+// pixel.
+fn model_areas(panel: Panel, dots: [ModelDot]) -> List<Map<(Int, Int), F64>> {
+  var areas = List.filled(dots.size, Map<(Int, Int), F64>())
+  for color in Color.all {
+    rivals = List.filled_by(dots.size, at => at).filter(at => {
+      dots[at].color == color and not is_cut(panel, dots[at].x / 12, dots[at].y / 12)
+    })
+
+    for y in 0..12 * panel.height {
+      for x in 0..12 * panel.width {
+        if is_cut(panel, x / 12, y / 12) { continue }
+        winners = nearest(dots, rivals, F64(x) + 0.5, F64(y) + 0.5)
+        for at in winners {
+          areas[at].get_or_insert((x / 12, y / 12), 0.0) += 1.0 / F64(winners.size)
+        }
+      }
+    }
+  }
+
+  areas
+}
+
+fn nearest(dots: [ModelDot], rivals: [Int], x: F64, y: F64) -> List<Int> {
+  var winners = List<Int>(), least = F64.infinity()
+  for at in rivals {
+    (across, down) = (F64(dots[at].x) - x, F64(dots[at].y) - y)
+    distance = across * across + down * down
+    if distance < least { winners.clear() }
+    if distance <= least { winners.push(at) }
+    least = min(least, distance)
+  }
+
+  winners
+}
+
+test "each byte belongs to the dot that the wiring puts there" (seed: u64) {
+  var rng = random.new(seed)
+  setup = any_setup(edit rng, 60, 8)
+  lines = model_lines(setup.panel)
+  expect setup.mapper.lines().map(span => span.end - span.start) == lines.map(line => line.size)
+
+  dots = lines.flat_map(line => line)
+  expect setup.mapper.data_size() == dots.size
+  expect setup.mapper.dot_at(-1) is none and setup.mapper.dot_at(dots.size) is none
+  for at, dot in dots {
+    found = setup.mapper.dot_at(at) else panic("each byte has a dot")
+    expect (found.dot, found.color, found.x, found.y)
+      == (dot.dot, dot.color, dot.x / 12, dot.y / 12)
+  }
+}
+
+test "each weight is the dot's share of that pixel, rounded, and they add up to one" (seed: u64) {
+  set_time_limit(120s)
+  var rng = random.new(seed)
+  setup = any_setup(edit rng, 12, 10)
+  dots = model_lines(setup.panel).flat_map(line => line)
+  for at, areas in model_areas(setup.panel, dots) {
+    sources = setup.mapper.dot_at(at)?.sources else panic("each byte has a dot")
+    is_missing = is_cut(setup.panel, dots[at].x / 12, dots[at].y / 12)
+    expect sources.sum(source => source.weight) == if is_missing { 0 } else { 128 }
+    expect sources.all(source => areas.has((source.x, source.y)))
+
+    var total = 0.0
+    for _, area in areas { total += area }
+    for (x, y), area in areas {
+      weight = sources.filter(source => (source.x, source.y) == (x, y)).sum(source => source.weight)
+      expect (F64(weight) - 128.0 * area / total).abs() < 1.0
+    }
+  }
+}
+
+test "the shuffles give the same bytes as a plain conversion" (seed: u64) {
+  var rng = random.new(seed)
+  setup = any_setup(edit rng, 120, 8)
+  picture = setup.any_picture(edit rng)
+  expect setup.mapper.convert(picture) == setup.plain_convert(picture)
+}
