@@ -11,6 +11,8 @@ import ./core/kernels
 import ./core/layouts { Layout }
 import ./core/outlines { Outline, Side, max_side }
 import ./core/plans { Lane, Plan }
+import ./core/regions { Interval, Region }
+import ./core/updates
 
 pub type Color = cells.Color
 pub type Dot = cells.Dot
@@ -22,6 +24,7 @@ pub type Corner = outlines.Corner
 pub type Corners = outlines.Corners
 pub type CutDots = layouts.CutDots
 pub type Format = formats.Format
+pub type Span = updates.Span
 
 // The weight that stands for one.
 pub const full_weight = kernels.full_weight
@@ -64,9 +67,15 @@ WrongSize is Shown {
   }
 }
 
-// The bytes from `start` up to, but not including, `end` of the panel data. They're all in one
-// line.
-pub data Span { line: Int, start: Int, end: Int }
+// A rectangle of the picture's pixels.
+pub data Rect { x: Int, y: Int, width: Size, height: Size }
+
+// All that a change to part of the picture can affect. That's usually more than the part itself,
+// since dots share pixels with their neighbors.
+//
+// `spans` has the bytes to send, with one item for each line that's affected, in order. `area` is
+// the part of the panel that those changes can be seen in. It's none if there are no spans.
+pub data Update { spans: List<Span>, area: Rect? }
 
 // A pixel that a dot draws on, and its weight out of `full_weight`.
 pub data Source { x: Int, y: Int, weight: Int }
@@ -143,7 +152,49 @@ pub fn Mapper.convert(self, picture: [u8]) -> List<u8> fails WrongSize {
 pub fn Mapper.convert_into(self, picture: [u8], edit data: [u8]) fails WrongSize {
   @check_picture(picture)
   @check_data(data)
-  @plan.convert(picture, edit data)
+  for line in @plan.lines { @plan.convert(picture, line, line.bytes, edit data) }
+}
+
+// Brings `data` up to date with a picture that has changed only inside `changed`, and returns what
+// was affected. `picture` is the whole of the new picture. No byte outside the spans is written.
+pub fn Mapper.update(self, picture: [u8], changed: Rect, edit data: [u8]) -> Update
+    fails WrongSize {
+  @check_picture(picture)
+  @check_data(data)
+  update = @affected_by(changed)
+  for span in update.spans {
+    @plan.convert(
+      picture,
+      @plan.lines[span.line],
+      Interval { start: span.start, end: span.end },
+      edit data,
+    )
+  }
+
+  update
+}
+
+// Returns what `update` would, without converting anything. `changed` may be partly or wholly off
+// the panel.
+pub fn Mapper.affected_by(self, changed: Rect) -> Update {
+  bounds = @layout.outline.bounds()
+  region = Region {
+    columns: Interval { start: changed.x, end: changed.x.saturating_add(changed.width) },
+    rows: Interval { start: changed.y, end: changed.y.saturating_add(changed.height) },
+  }
+
+  damage = updates.find_damage(@plan, region.intersection(bounds))
+  if damage.spans.is_empty() { return Update { spans: [], area: none } }
+
+  Region { columns, rows } = damage.faces.intersection(bounds)
+  area = Rect {
+    x: columns.start,
+    y: rows.start,
+    width: columns.end - columns.start,
+    height: rows.end - rows.start,
+  }
+
+  Update { spans: damage.spans, area }
 }
 
 // A picture that's too long is refused too, since it probably has another format or width.

@@ -2,6 +2,7 @@
 
 import ./cells { Cell, Color, Dot, Wire, steps_per_pixel }
 import ./outlines { Outline }
+import ./regions { Interval, Region }
 
 // Whether a dot that's been cut off still has a byte in its line. Most controllers have a
 // rectangle of memory whatever the glass's shape, while a chain of LEDs has just the real ones.
@@ -22,6 +23,21 @@ pub fn Layout.site_in_cell(self, dot: Int, left: Int, top: Int) -> Site {
 pub fn Layout.center(self, site: Site) -> (Int, Int) {
   Dot { x, y, .. } = @cell.dots[site.dot]
   (site.x * steps_per_pixel + x % steps_per_pixel, site.y * steps_per_pixel + y % steps_per_pixel)
+}
+
+// Returns the pixels that a dot's face reaches into. They may stick out past the panel's edges.
+pub fn Layout.face(self, site: Site) -> Region {
+  Dot { width, height, .. } = @cell.dots[site.dot]
+  (x, y) = @center(site)
+  Region { columns: extent(x, width), rows: extent(y, height) }
+}
+
+fn extent(center: Int, size: Int) -> Interval {
+  half_steps = 2 * steps_per_pixel
+  Interval {
+    start: (2 * center - size).floor_div(half_steps),
+    end: (2 * center + size).ceil_div(half_steps),
+  }
 }
 
 pub fn Layout.is_cut(self, site: Site) -> Bool { not @outline.has(site.x, site.y) }

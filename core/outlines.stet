@@ -1,5 +1,7 @@
 // Which of a panel's pixels are left once its corners are cut off.
 
+import ./regions { Interval, Region }
+
 pub const max_side = 65_535
 
 pub type Side = Int where 1 <= it <= max_side
@@ -39,17 +41,6 @@ fn round_cut(radius: Int, depth: Int) -> Int {
   (2 * radius - half_chord) / 2
 }
 
-// The numbers from `start` up to, but not including, `end`. It's empty if `end <= start`.
-pub data Interval { start: Int, end: Int }
-
-pub fn Interval.is_empty(self) -> Bool { @end <= @start }
-
-pub fn Interval.has(self, n: Int) -> Bool { @start <= n < @end }
-
-pub fn Interval.intersection(self, other: Interval) -> Interval {
-  Interval { start: max(@start, other.start), end: min(@end, other.end) }
-}
-
 pub type Outline { pub readonly width: Side, pub readonly height: Side, rows: List<Interval> }
 
 pub fn Outline.new(width: Side, height: Side, corners: Corners) -> Outline {
@@ -63,8 +54,13 @@ pub fn Outline.new(width: Side, height: Side, corners: Corners) -> Outline {
   Outline { width, height, rows }
 }
 
+// Returns the panel's rectangle, before any cuts.
+pub fn Outline.bounds(self) -> Region {
+  Region { columns: Interval { end: @width }, rows: Interval { end: @height } }
+}
+
 // Returns the columns of row `y` that are on the panel. A row above or below the panel has none.
-pub fn Outline.row(self, y: Int) -> Interval { @rows.get(y) else Interval { start: 0, end: 0 } }
+pub fn Outline.row(self, y: Int) -> Interval { @rows.get(y) else Interval {} }
 
 pub fn Outline.has(self, x: Int, y: Int) -> Bool { @row(y).has(x) }
 

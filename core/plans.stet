@@ -8,7 +8,7 @@ import ./cells { Wire }
 import ./formats { Raster }
 import ./kernels { Kernel, Tap }
 import ./layouts { Layout, Site }
-import ./outlines { Interval }
+import ./regions { Interval, Region }
 import ./shuffles { Repeats, Shuffle, Term }
 import ./territories { Territories }
 
@@ -16,13 +16,18 @@ import ./territories { Territories }
 // the plan's kernels, and a dot that's cut off has none.
 pub data Lane { site: Site, kernel: Int? }
 
-pub data Block { lanes: List<Lane>, shuffle: Shuffle }
+// The pixels that a lane's dot draws on, and those that it covers, from the block's first pixel.
+pub data Footprint { lane: Int, sources: Region, face: Region }
+
+// A lane that's cut off has no footprint. `sources` covers the sources of all the others.
+pub data Block { lanes: List<Lane>, shuffle: Shuffle, footprints: List<Footprint>, sources: Region }
 
 // `count` repeats of a block, from byte `at` of the panel data. The first repeat's first pixel is
 // at `x` and `y`, and each later one is `step` pixels to the right, or left if that's negative.
 pub data Run { block: Int, at: Size, count: Size, x: Int, y: Int, step: Int }
 
-pub data Line { bytes: Interval, runs: List<Run> }
+// `source_rows` covers the rows of the picture that the line draws on.
+pub data Line { bytes: Interval, source_rows: Interval, runs: List<Run> }
 
 pub type Plan {
   pub readonly raster: Raster,
@@ -85,7 +90,12 @@ fn Planner.add_line(edit self, wire: Wire, sites: [Site]) {
     @plan.data_size += chunk.size
   }
 
-  @plan.lines.push(Line { bytes: Interval { start, end: @plan.data_size }, runs })
+  var source_rows = Interval {}
+  for run in runs {
+    source_rows = source_rows.hull(@plan.blocks[run.block].sources.rows.moved(run.y))
+  }
+
+  @plan.lines.push(Line { bytes: Interval { start, end: @plan.data_size }, source_rows, runs })
 }
 
 fn Planner.kernel_id(edit self, site: Site) -> Int? {
@@ -100,12 +110,25 @@ fn Planner.kernel_id(edit self, site: Site) -> Int? {
 
 fn Planner.block_id(edit self, lanes: [Lane]) -> Int {
   id = @block_ids.get_or_insert(lanes, @plan.blocks.size)
-  if id == @plan.blocks.size {
-    shuffle = Shuffle.new(lanes.map(lane => @terms(lane)))
-    @plan.blocks.push(Block { lanes: copy lanes, shuffle })
+  if id == @plan.blocks.size { @plan.blocks.push(@compile(lanes)) }
+  id
+}
+
+fn Planner.compile(self, lanes: [Lane]) -> Block {
+  var footprints = List<Footprint>(), all_sources = Region {}
+  for index, lane in lanes {
+    kernel = lane.kernel else continue
+    var sources = Region {}
+    for tap in @plan.kernels[kernel].taps {
+      sources = sources.hull(Region.of_pixel(lane.site.x + tap.dx, lane.site.y + tap.dy))
+    }
+
+    footprints.push(Footprint { lane: index, sources, face: @layout.face(lane.site) })
+    all_sources = all_sources.hull(sources)
   }
 
-  id
+  shuffle = Shuffle.new(lanes.map(lane => @terms(lane)))
+  Block { lanes: copy lanes, shuffle, footprints, sources: all_sources }
 }
 
 fn Planner.terms(self, lane: Lane) -> List<Term> {
@@ -129,17 +152,23 @@ pub fn Plan.lane_at(self, at: Size) -> Lane {
   Lane { site: Site { dot: site.dot, x: left + site.x, y: run.y + site.y }, kernel }
 }
 
-pub fn Plan.convert(self, picture: [u8], edit data: [u8]) {
-  for line in @lines {
-    for run in line.runs {
-      repeats = Repeats {
-        source: @raster.offset(run.x, run.y),
-        step: @raster.offset(run.step, 0),
-        target: run.at,
-        count: run.count,
-      }
+// Converts some or all of one line's bytes, and leaves the rest of `data` as it is.
+pub fn Plan.convert(self, picture: [u8], line: Line, bytes: Interval, edit data: [u8]) {
+  edit out = data[bytes.start..bytes.end]
+  for run in line.runs {
+    shuffle = @blocks[run.block].shuffle
+    end = run.at + run.count * shuffle.size
+    if end <= bytes.start or bytes.end <= run.at { continue }
 
-      @blocks[run.block].shuffle.apply(picture, repeats, edit data)
+    first = if bytes.start > run.at { (bytes.start - run.at) / shuffle.size } else { 0 }
+    stop = if bytes.end < end { (bytes.end - run.at).ceil_div(shuffle.size) } else { run.count }
+    repeats = Repeats {
+      source: @raster.offset(run.x + first * run.step, run.y),
+      step: @raster.offset(run.step, 0),
+      target: run.at + first * shuffle.size - bytes.start,
+      count: stop - first,
     }
+
+    shuffle.apply(picture, repeats, edit out)
   }
 }

@@ -4,7 +4,8 @@
 import ./cells { Cell, Color, steps_per_pixel }
 import ./kernels { Patch }
 import ./layouts { Layout, Site }
-import ./outlines { Corners, Interval, Outline }
+import ./outlines { Corners, Outline }
+import ./regions { Interval }
 
 // A pixel is measured as 12 by 12 small squares. This is the area of one, which divides evenly
 // among up to ten dots that tie for it.

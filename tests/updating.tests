@@ -1,0 +1,138 @@
+import random { Rng }
+import subpixel { Corners, Mapper, Panel, PanelDot, Rect, Span, Update, WrongSize }
+import ./helpers { Setup, any_setup }
+import ../patterns
+
+// It may be empty, or stick out past any edge.
+fn any_rect(edit rng: Rng, panel: Panel) -> Rect {
+  (width, height) = if rng.below(2) == 0 { (4, 4) } else { (panel.width + 4, panel.height + 4) }
+  Rect {
+    x: rng.below(panel.width + 4) - 3,
+    y: rng.below(panel.height + 4) - 3,
+    width: rng.below(width),
+    height: rng.below(height),
+  }
+}
+
+fn scribble(setup: Setup, rect: Rect, edit picture: [u8], edit rng: Rng) {
+  for y in max(rect.y, 0)..min(rect.y + rect.height, setup.panel.height) {
+    (left, right) = (max(rect.x, 0), min(rect.x + rect.width, setup.panel.width))
+    for at in setup.pixel_at(left, y)..setup.pixel_at(right, y) { picture[at] = u8(rng.below(256)) }
+  }
+}
+
+test "partial updates give the same bytes as a plain full conversion" (seed: u64) {
+  var rng = random.new(seed)
+  setup = any_setup(edit rng, 90, 10)
+  var picture = setup.any_picture(edit rng)
+  var data = setup.mapper.convert(picture), sent = copy data
+  for _ in 0..4 {
+    changed = any_rect(edit rng, setup.panel)
+    scribble(setup, changed, edit picture, edit rng)
+
+    // The panel gets only the spans.
+    for span in setup.mapper.update(picture, changed, edit data).spans {
+      sent[span.start..span.end].copy_from(data[span.start..span.end])
+    }
+
+    expect data == setup.plain_convert(picture)
+    expect sent == data
+  }
+}
+
+test "an update writes its spans, and nothing else" (seed: u64) {
+  var rng = random.new(seed)
+  setup = any_setup(edit rng, 90, 10)
+  picture = setup.any_picture(edit rng)
+  full = setup.plain_convert(picture)
+  var data = full.map(byte => ~byte)
+  spans = setup.mapper.update(picture, any_rect(edit rng, setup.panel), edit data).spans
+  for at, byte in data {
+    expect byte == if spans.any(span => span.start <= at < span.end) { full[at] } else { ~full[at] }
+  }
+}
+
+fn is_affected(dot: PanelDot, changed: Rect) -> Bool {
+  changed.width > 0
+    and changed.height > 0
+    and dot.sources.any(source => source.x >= changed.x)
+    and dot.sources.any(source => source.x < changed.x + changed.width)
+    and dot.sources.any(source => source.y >= changed.y)
+    and dot.sources.any(source => source.y < changed.y + changed.height)
+}
+
+test "the spans and the area are the smallest that cover the affected dots" (seed: u64) {
+  var rng = random.new(seed)
+  Setup { panel, mapper, .. } = any_setup(edit rng, 60, 10)
+  changed = any_rect(edit rng, panel)
+  var spans = List<Span>(), left = panel.width, top = panel.height, right = 0, bottom = 0
+  for line in mapper.lines() {
+    var affected = List<Int>()
+    for at in line.start..line.end {
+      dot = mapper.dot_at(at) else panic("each byte has a dot")
+      if not is_affected(dot, changed) { continue }
+      affected.push(at)
+
+      // These are in 24ths of a pixel.
+      shape = panel.cell.dots[dot.dot]
+      (x, y) = (24 * dot.x + 2 * (shape.x % 12), 24 * dot.y + 2 * (shape.y % 12))
+      left = min(left, max(x - shape.width, 0) / 24)
+      top = min(top, max(y - shape.height, 0) / 24)
+      right = max(right, min((x + shape.width + 23) / 24, panel.width))
+      bottom = max(bottom, min((y + shape.height + 23) / 24, panel.height))
+    }
+
+    if affected.last() is some(last) {
+      spans.push(Span { line: line.line, start: affected[0], end: last + 1 })
+    }
+  }
+
+  update = mapper.affected_by(changed)
+  expect update.spans == spans
+  if spans.is_empty() {
+    expect update.area is none
+  } else {
+    expect update.area == Rect { x: left, y: top, width: right - left, height: bottom - top }
+  }
+}
+
+fn round_stripes() -> Mapper {
+  Mapper.new(Panel {
+    cell: patterns.stripe(),
+    width: 10,
+    height: 10,
+    corners: Corners.all(:round(5)),
+  })
+}
+
+test "one pixel affects the dots on both sides of it" {
+  expect round_stripes().affected_by(Rect { x: 4, y: 5, width: 1, height: 1 }) == Update {
+    spans: [Span { line: 5, start: 161, end: 166 }],
+    area: Rect { x: 3, y: 5, width: 3, height: 1 },
+  }
+}
+
+test "a change that can't be seen affects nothing" {
+  changed = each(
+    Rect { x: 0, y: 0, width: 1, height: 1 },
+    Rect { x: 4, y: 4, width: 0, height: 3 },
+    Rect { x: Int.max_value(), y: 0, width: 9, height: 9 },
+    Rect { x: 0, y: Int.min_value(), width: 9, height: 9 },
+  )
+
+  expect round_stripes().affected_by(changed) == Update { spans: [], area: none }
+}
+
+test "an update checks its buffers" {
+  var data = List.filled(300, u8(0))
+  changed = Rect { x: 4, y: 4, width: 1, height: 1 }
+  expect round_stripes().update([1, 2, 3], changed, edit data) fails WrongSize {
+    buffer: :picture,
+    ..,
+  }
+
+  expect round_stripes().update(List.filled(300, u8(1)), changed, edit data[1..]) fails WrongSize {
+    buffer: :panel_data,
+    ..,
+  }
+}
