@@ -11,6 +11,7 @@ import ./core/kernels
 import ./core/layouts { Layout }
 import ./core/outlines { Outline, Side, max_side }
 import ./core/plans { Lane, Plan }
+import ./core/previews
 import ./core/regions { Interval, Region }
 import ./core/updates
 
@@ -25,6 +26,8 @@ pub type Corners = outlines.Corners
 pub type CutDots = layouts.CutDots
 pub type Format = formats.Format
 pub type Span = updates.Span
+pub type Preview = previews.Preview
+pub type Scale = previews.Scale
 
 // The weight that stands for one.
 pub const full_weight = kernels.full_weight
@@ -195,6 +198,13 @@ pub fn Mapper.affected_by(self, changed: Rect) -> Update {
   }
 
   Update { spans: damage.spans, area }
+}
+
+// Draws each dot at its place and size, as bright as `data` says, on black. The preview is `scale`
+// times as wide and as high as the panel.
+pub fn Mapper.preview(self, data: [u8], scale: Scale = 12) -> Preview fails WrongSize {
+  @check_data(data)
+  previews.draw(@layout, data, scale)
 }
 
 // A picture that's too long is refused too, since it probably has another format or width.

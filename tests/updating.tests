@@ -52,6 +52,26 @@ test "an update writes its spans, and nothing else" (seed: u64) {
   }
 }
 
+test "nothing looks different outside the area that an update reports" (seed: u64) {
+  var rng = random.new(seed)
+  setup = any_setup(edit rng, 20, 10)
+  var picture = setup.any_picture(edit rng)
+  scale = 1 + rng.below(7)
+  before = setup.mapper.preview(setup.mapper.convert(picture), scale)
+  changed = any_rect(edit rng, setup.panel)
+  scribble(setup, changed, edit picture, edit rng)
+  after = setup.mapper.preview(setup.mapper.convert(picture), scale)
+
+  reported = setup.mapper.affected_by(changed).area
+  for at, byte in after.rgb {
+    if byte == before.rgb[at] { continue }
+    (x, y) = (at / 3 % after.width / scale, at / 3 / after.width / scale)
+    expect reported is some(area)
+      and area.x <= x < area.x + area.width
+      and area.y <= y < area.y + area.height
+  }
+}
+
 fn is_affected(dot: PanelDot, changed: Rect) -> Bool {
   changed.width > 0
     and changed.height > 0

@@ -1,0 +1,53 @@
+import random
+import subpixel { Corners, Mapper, Panel, Preview, WrongSize }
+import ./helpers { any_setup }
+import ../patterns
+
+// Shows each pixel as the letter of the first channel that's lit.
+fn sketch(preview: Preview) -> List<Text> {
+  preview.rgb.chunks(3 * preview.width).map(row => {
+    row.chunks(3)
+      .map(pixel => ["r", "g", "b", "."][pixel.find_where(level => level > 0) else 3])
+      .join("")
+  })
+}
+
+test "dots are drawn at their places and sizes, unless they're cut off" {
+  corners = Corners { bottom_right: :diagonal(1) }
+  mapper = Mapper.new(Panel { cell: patterns.pentile(), width: 2, height: 2, corners })
+  expect sketch(mapper.preview(List.filled(8, u8(255)), 4)) == [
+    "rr.gbb.g",
+    "rr.gbb.g",
+    "rr.gbb.g",
+    "rr.gbb.g",
+    "bb.g....",
+    "bb.g....",
+    "bb.g....",
+    "bb.g....",
+  ]
+}
+
+test "each byte lights its own dot, in its own color, at any scale" (seed: u64) {
+  var rng = random.new(seed)
+  setup = any_setup(edit rng, 12, 8)
+  (at, scale) = (rng.below(setup.mapper.data_size()), 1 + rng.below(13))
+  var data = List.filled(setup.mapper.data_size(), u8(0))
+  data[at] = 200
+  preview = setup.mapper.preview(data, scale)
+  expect (preview.width, preview.height) == (setup.panel.width * scale, setup.panel.height * scale)
+
+  dot = setup.mapper.dot_at(at) else panic("each byte has a dot")
+  shape = setup.panel.cell.dots[dot.dot]
+  (x, y) = ((12 * dot.x + shape.x % 12) * scale / 12, (12 * dot.y + shape.y % 12) * scale / 12)
+  is_cut = dot.sources.is_empty()
+  expect preview.rgb[3 * (y * preview.width + x) + Int(dot.color)] == if is_cut { 0 } else { 200 }
+  for index, level in preview.rgb {
+    expect level == 0 or (level == 200 and index % 3 == Int(dot.color) and not is_cut)
+  }
+}
+
+test "a preview can be saved as a PPM file" {
+  mapper = Mapper.new(Panel { cell: patterns.stripe(), width: 1, height: 1 })
+  expect mapper.preview("abc", 1).ppm().utf8() == "P6\n1 1\n255\nabc"
+  expect mapper.preview("ab") fails WrongSize { buffer: :panel_data, size: 2, expected: 3 }
+}
