@@ -16,11 +16,29 @@ import ./territories { Territories }
 // the plan's kernels, and a dot that's cut off has none.
 pub data Lane { site: Site, kernel: Int? }
 
-// The pixels that a lane's dot draws on, and those that it covers, from the block's first pixel.
-pub data Footprint { lane: Int, sources: Region, face: Region }
+// Some of a block's lanes, with the pixels that their dots draw on and those that they cover. The
+// pixels are measured from the block's first.
+pub data Footprint {
+  lanes: Interval = Interval {},
+  sources: Region = Region {},
+  faces: Region = Region {},
+}
 
-// A lane that's cut off has no footprint. `sources` covers the sources of all the others.
-pub data Block { lanes: List<Lane>, shuffle: Shuffle, footprints: List<Footprint>, sources: Region }
+pub fn Footprint.hull(self, other: Footprint) -> Footprint {
+  Footprint {
+    lanes: @lanes.hull(other.lanes),
+    sources: @sources.hull(other.sources),
+    faces: @faces.hull(other.faces),
+  }
+}
+
+// `footprints` has one for each lane that isn't cut off, and `whole` covers them all.
+pub data Block {
+  lanes: List<Lane>,
+  shuffle: Shuffle,
+  footprints: List<Footprint>,
+  whole: Footprint,
+}
 
 // `count` repeats of a block, from byte `at` of the panel data. The first repeat's first pixel is
 // at `x` and `y`, and each later one is `step` pixels to the right, or left if that's negative.
@@ -92,7 +110,7 @@ fn Planner.add_line(edit self, wire: Wire, sites: [Site]) {
 
   var source_rows = Interval {}
   for run in runs {
-    source_rows = source_rows.hull(@plan.blocks[run.block].sources.rows.moved(run.y))
+    source_rows = source_rows.hull(@plan.blocks[run.block].whole.sources.rows.moved(run.y))
   }
 
   @plan.lines.push(Line { bytes: Interval { start, end: @plan.data_size }, source_rows, runs })
@@ -115,7 +133,7 @@ fn Planner.block_id(edit self, lanes: [Lane]) -> Int {
 }
 
 fn Planner.compile(self, lanes: [Lane]) -> Block {
-  var footprints = List<Footprint>(), all_sources = Region {}
+  var footprints = List<Footprint>(), whole = Footprint {}
   for index, lane in lanes {
     kernel = lane.kernel else continue
     var sources = Region {}
@@ -123,12 +141,18 @@ fn Planner.compile(self, lanes: [Lane]) -> Block {
       sources = sources.hull(Region.of_pixel(lane.site.x + tap.dx, lane.site.y + tap.dy))
     }
 
-    footprints.push(Footprint { lane: index, sources, face: @layout.face(lane.site) })
-    all_sources = all_sources.hull(sources)
+    footprint = Footprint {
+      lanes: Interval { start: index, end: index + 1 },
+      sources,
+      faces: @layout.face(lane.site),
+    }
+
+    footprints.push(footprint)
+    whole = whole.hull(footprint)
   }
 
   shuffle = Shuffle.new(lanes.map(lane => @terms(lane)))
-  Block { lanes: copy lanes, shuffle, footprints, sources: all_sources }
+  Block { lanes: copy lanes, shuffle, footprints, whole }
 }
 
 fn Planner.terms(self, lane: Lane) -> List<Term> {

@@ -13,6 +13,10 @@ pub fn Interval.intersection(self, other: Interval) -> Interval {
 
 pub fn Interval.overlaps(self, other: Interval) -> Bool { not @intersection(other).is_empty() }
 
+pub fn Interval.covers(self, other: Interval) -> Bool {
+  @start <= other.start and other.end <= @end
+}
+
 // Returns the smallest interval that covers both.
 pub fn Interval.hull(self, other: Interval) -> Interval {
   if @is_empty() { return other }
@@ -60,6 +64,14 @@ pub fn Region.is_empty(self) -> Bool { @columns.is_empty() }
 pub fn Region.intersection(self, other: Region) -> Region {
   (columns, rows) = (@columns.intersection(other.columns), @rows.intersection(other.rows))
   if columns.is_empty() or rows.is_empty() { Region {} } else { Region { columns, rows } }
+}
+
+pub fn Region.overlaps(self, other: Region) -> Bool {
+  @columns.overlaps(other.columns) and @rows.overlaps(other.rows)
+}
+
+pub fn Region.covers(self, other: Region) -> Bool {
+  @columns.covers(other.columns) and @rows.covers(other.rows)
 }
 
 pub fn Region.hull(self, other: Region) -> Region {

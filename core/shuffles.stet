@@ -26,8 +26,11 @@ type Pass { windows: [Offset; 2], picks: [u8; 32], negated_weights: [i8; 32] }
 
 type LaneCount = Int where 1 <= it <= lanes
 
-// `end` is the offset at which the last window ends.
-pub type Shuffle { pub readonly size: LaneCount, passes: List<Pass>, end: Offset }
+// All the windows lie between the offsets `start` and `end`, so one test covers all of their loads.
+pub type Shuffle { pub readonly size: LaneCount, passes: List<Pass>, start: Offset, end: Offset }
+  where every pass in passes {
+    start <= pass.windows[0] <= end - window_size and start <= pass.windows[1] <= end - window_size
+  }
 
 // Takes the terms of each output byte. Their weights add up to `full_weight`, unless there are
 // none.
@@ -49,8 +52,14 @@ pub fn Shuffle.new(take terms_by_lane: List<List<Term>>) -> Shuffle {
     passes.push(pass)
   }
 
-  last_window = passes.map(pass => max(pass.windows[0], pass.windows[1])).max()
-  Shuffle { size, passes, end: last_window.map(start => start + window_size) else 0 }
+  var start = 0, end = 0
+  for pass in passes {
+    for window in pass.windows {
+      (start, end) = (min(start, window), max(end, window + window_size))
+    }
+  }
+
+  Shuffle { size, passes, start, end }
 }
 
 // Each lane's terms are in falling order, so its lowest is its last.
@@ -89,7 +98,8 @@ pub simd fn Shuffle.apply(self, picture: [u8], repeats: Repeats, edit out: [u8])
     if left >= batch_size
         and target >= 0
         and target + last * @size + lanes <= out.size
-        and source + max(last * step, 0) + @end <= picture.size {
+        and @fits(picture, source)
+        and @fits(picture, source + last * step) {
       bytes = @blend<batch_size>(picture, source, step)
       for repeat in 0..batch_size { store(bytes[repeat], edit out, target + repeat * @size) }
       (source, target, left) =
@@ -97,7 +107,7 @@ pub simd fn Shuffle.apply(self, picture: [u8], repeats: Repeats, edit out: [u8])
       continue
     }
 
-    bytes = if source + @end <= picture.size {
+    bytes = if @fits(picture, source) {
       @blend<1>(picture, source, 0)[0]
     } else {
       @blend_by_lane(picture, source)
@@ -116,9 +126,15 @@ pub simd fn Shuffle.apply(self, picture: [u8], repeats: Repeats, edit out: [u8])
   }
 }
 
+inline fn Shuffle.fits(self, picture: [u8], source: Int) -> Bool {
+  -@start <= source <= picture.size - @end
+}
+
 // Returns the bytes of `n` repeats. The weights add up to one, so no sum comes near the ends of an
 // i16. The clamp and the wrapping are only there to match the instructions.
 inline fn Shuffle.blend<n>(self, picture: [u8], source: Offset, step: Offset) -> [[u8; lanes]; n] {
+  require @fits(picture, source), @fits(picture, source + (n - 1) * step)
+
   var sums = [[i16(full_weight / 2); lanes]; n]
   for pass in @passes {
     (low, high) = (source + pass.windows[0], source + pass.windows[1])

@@ -1,6 +1,6 @@
 // Finds the dots that a change to part of the picture can reach.
 
-import ./plans { Plan, Run }
+import ./plans { Block, Footprint, Plan, Run }
 import ./regions { Interval, Region }
 
 // The bytes from `start` up to, but not including, `end` of the panel data. They're all in one
@@ -18,7 +18,10 @@ pub fn find_damage(plan: Plan, changed: Region) -> Damage {
     if not line.source_rows.overlaps(changed.rows) { continue }
 
     var bytes = Interval {}
-    for run in line.runs { add_run(plan, run, changed, edit bytes, edit faces) }
+    for run in line.runs {
+      add_run(plan.blocks[run.block], run, changed, edit bytes, edit faces)
+    }
+
     if not bytes.is_empty() {
       spans.push(Span { line: index, start: bytes.start, end: bytes.end })
     }
@@ -27,23 +30,36 @@ pub fn find_damage(plan: Plan, changed: Region) -> Damage {
   Damage { spans, faces }
 }
 
-// Widens `bytes` and `faces` to cover a run's affected dots. It takes as long for any length of
-// run.
-fn add_run(plan: Plan, run: Run, changed: Region, edit bytes: Interval, edit faces: Region) {
-  block = plan.blocks[run.block]
-  target = changed.moved(-run.x, -run.y)
-  if not block.sources.rows.overlaps(target.rows) { return }
-  if block.sources.columns.repeats_over(target.columns, run.step, run.count).is_empty() { return }
+// Widens `bytes` and `faces` to cover a run's affected dots.
+fn add_run(block: Block, run: Run, changed: Region, edit bytes: Interval, edit faces: Region) {
+  sources = block.whole.sources.moved(run.x, run.y)
+  if not sources.rows.overlaps(changed.rows) { return }
 
-  for footprint in block.footprints {
-    if not footprint.sources.rows.overlaps(target.rows) { continue }
-    repeats = footprint.sources.columns.repeats_over(target.columns, run.step, run.count)
-    if repeats.is_empty() { continue }
+  // Work inward from both ends. Repeats that lie wholly within the change's columns all have the
+  // same lanes affected, so only the outermost two of those matter.
+  var repeats = sources.columns.repeats_over(changed.columns, run.step, run.count)
+  for is_from_start in [true, false] {
+    while not repeats.is_empty() {
+      repeat = if is_from_start { repeats.start } else { repeats.end - 1 }
+      if is_from_start { repeats.start += 1 } else { repeats.end -= 1 }
 
-    for repeat in [repeats.start, repeats.end - 1] {
-      at = run.at + repeat * block.lanes.size + footprint.lane
-      bytes = bytes.hull(Interval { start: at, end: at + 1 })
-      faces = faces.hull(footprint.face.moved(run.x + repeat * run.step, run.y))
+      x = run.x + repeat * run.step
+      target = changed.moved(-x, -run.y)
+      affected = affected_lanes(block, target)
+      bytes = bytes.hull(affected.lanes.moved(run.at + repeat * block.lanes.size))
+      faces = faces.hull(affected.faces.moved(x, run.y))
+      if target.columns.covers(block.whole.sources.columns) { break }
     }
   }
+}
+
+inline fn affected_lanes(block: Block, target: Region) -> Footprint {
+  if target.covers(block.whole.sources) { return block.whole }
+
+  var affected = Footprint {}
+  for footprint in block.footprints {
+    if footprint.sources.overlaps(target) { affected = affected.hull(footprint) }
+  }
+
+  affected
 }
