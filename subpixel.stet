@@ -153,6 +153,9 @@ pub fn Mapper.convert(self, picture: [u8]) -> List<u8> fails WrongSize {
 
 // Like `convert`, but fills the caller's buffer, and doesn't allocate.
 pub fn Mapper.convert_into(self, picture: [u8], edit data: [u8]) fails WrongSize {
+  claim never allocates
+  claim if fails { data == old data }
+
   @check_picture(picture)
   @check_data(data)
   for line in @plan.lines { @plan.convert(picture, line, line.bytes, edit data) }
