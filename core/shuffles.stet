@@ -4,7 +4,6 @@
 // picks two bytes of its window for each dot, and a multiply-add weighs them. On x86-64 that's
 // vpshufb and vpmaddubsw. Dots with more sources, or sources farther apart, take more passes.
 
-import arrays
 import ./kernels { full_weight, weight_bits }
 
 pub const lanes = 16
@@ -170,7 +169,9 @@ fn Shuffle.blend_by_lane(self, picture: [u8], source: Offset) -> [u8; lanes] {
     }
   }
 
-  arrays.map(sums, sum => u8(sum >> weight_bits))
+  var bytes = [u8(0); lanes]
+  for lane, sum in sums { bytes[lane] = u8(sum >> weight_bits) }
+  bytes
 }
 
 inline fn store(bytes: [u8; lanes], edit out: [u8], at: Int) {
