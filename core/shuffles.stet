@@ -26,7 +26,14 @@ type Pass { windows: [Offset; 2], picks: [u8; 32], negated_weights: [i8; 32] }
 type LaneCount = Int where 1 <= it <= lanes
 
 // All the windows lie between the offsets `start` and `end`, so one test covers all of their loads.
-pub type Shuffle { pub readonly size: LaneCount, passes: List<Pass>, start: Offset, end: Offset }
+// The bytes that are really used end at `terms_end`, which may be sooner.
+pub type Shuffle {
+  pub readonly size: LaneCount,
+  passes: List<Pass>,
+  start: Offset,
+  end: Offset,
+  terms_end: Offset,
+}
   where every pass in passes {
     start <= pass.windows[0] <= end - window_size and start <= pass.windows[1] <= end - window_size
   }
@@ -37,6 +44,7 @@ pub fn Shuffle.new(take terms_by_lane: List<List<Term>>) -> Shuffle {
   require 1 <= terms_by_lane.size <= lanes
 
   size = terms_by_lane.size
+  terms_end = terms_by_lane.flat_map(terms => terms.map(term => term.offset + 1)).max() else 0
   var waiting = terms_by_lane
   waiting.grow_to(lanes, [])
   for edit terms in waiting { terms.sort_by(term => -term.offset) }
@@ -58,7 +66,7 @@ pub fn Shuffle.new(take terms_by_lane: List<List<Term>>) -> Shuffle {
     }
   }
 
-  Shuffle { size, passes, start, end }
+  Shuffle { size, passes, start, end, terms_end }
 }
 
 // Each lane's terms are in falling order, so its lowest is its last.
@@ -90,6 +98,8 @@ pub data Repeats { source: Offset, step: Offset, target: Offset, count: Size }
 // Bytes that fall outside `out` are dropped. Up to 15 bytes of `out` after the last repeat may be
 // overwritten too, so a line has to be filled from its start to its end.
 pub simd fn Shuffle.apply(self, picture: [u8], repeats: Repeats, edit out: [u8]) {
+  require repeats.source + max((repeats.count - 1) * repeats.step, 0) + @terms_end <= picture.size
+
   step = repeats.step
   var source = repeats.source, target = repeats.target, left = repeats.count
   while left > 0 {
