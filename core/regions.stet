@@ -59,8 +59,6 @@ pub fn Region.of_pixel(x: Int, y: Int) -> Region {
   Region { columns: Interval { start: x, end: x + 1 }, rows: Interval { start: y, end: y + 1 } }
 }
 
-pub fn Region.is_empty(self) -> Bool { @columns.is_empty() }
-
 pub fn Region.intersection(self, other: Region) -> Region {
   (columns, rows) = (@columns.intersection(other.columns), @rows.intersection(other.rows))
   if columns.is_empty() or rows.is_empty() { Region {} } else { Region { columns, rows } }
