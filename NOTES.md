@@ -14,3 +14,15 @@
 4. A cell that omits a color or wires a dot twice is refused, and a sound cell is accepted.
 5. Each byte of the panel data belongs to the dot that the wiring puts there, and shows only its color.
 6. Brightness goes to the dots that exist. A pixel that's cut off lights nothing.
+
+## Other rules
+- A panel is refused if its size or its cuts leave it with no dot of some color.
+- Dots may overlap. In a preview each lights only its own channel, and the brighter of two of one color shows.
+- A line that lies wholly below the bottom edge isn't counted. One that's wholly cut off by corners keeps
+  its number, even if it has no bytes.
+- A share of less than 1/128 of a dot may be rounded to nothing. A dot's byte is rounded to the nearest, with halves going up.
+- A dot counts as affected if the change overlaps the smallest rectangle around its sources. A span runs
+  from a line's first affected dot to its last, so it may include bytes that haven't changed.
+- An update's area covers the whole face of each affected dot, in whole pixels, up to the panel's edges.
+- A changed rectangle may be empty, or stick out past the panel. Only the part on the panel counts.
+- A picture that's too long is refused, like one that's too short. The padding after its last row is optional.
