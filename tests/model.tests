@@ -1,7 +1,7 @@
 // Compares the package with a slow model of the README's rules, which calls none of its code.
 
 import random
-import subpixel { Color, Corner, Panel }
+import subpixel { Color, Corner, Panel, Source }
 import ./helpers { any_setup }
 
 // `x` and `y` are the dot's center on the panel, in twelfths of a pixel.
@@ -91,6 +91,60 @@ fn nearest(dots: [ModelDot], rivals: [Int], x: F64, y: F64) -> List<Int> {
   winners
 }
 
+// Returns each dot's weights exactly, by dividing every pixel and rounding in reading order.
+fn plain_sources(panel: Panel, dots: [ModelDot]) -> List<List<Source>> {
+  var areas = List.filled(dots.size, Map<(Int, Int), Int>())
+  for color in Color.all {
+    rivals = List.filled_by(dots.size, at => at).filter(at => {
+      dots[at].color == color and not is_cut(panel, dots[at].x / 12, dots[at].y / 12)
+    })
+
+    for y in 0..panel.height {
+      for x in 0..panel.width {
+        if is_cut(panel, x, y) { continue }
+        close = close_to_pixel(dots, rivals, x, y)
+        for square in 0..144 {
+          winners =
+            nearest(dots, close, F64(12 * x + square % 12) + 0.5, F64(12 * y + square / 12) + 0.5)
+          for at in winners {
+            areas[at].get_or_insert((x, y), 0) += 2520.ceil_div(winners.size)
+          }
+        }
+      }
+    }
+  }
+
+  areas.map(rounded)
+}
+
+// A pixel is less than 17 twelfths from corner to corner, so no other rival can win any of it.
+fn close_to_pixel(dots: [ModelDot], rivals: [Int], x: Int, y: Int) -> List<Int> {
+  distances = rivals.map(
+    at => F64((dots[at].x - 12 * x - 6).pow(2) + (dots[at].y - 12 * y - 6).pow(2)).sqrt()
+  )
+  least = distances.min() else panic("each color has a dot")
+  var close = List<Int>()
+  for index, at in rivals {
+    if distances[index] <= least + 17.0 { close.push(at) }
+  }
+
+  close
+}
+
+// The running total of the weights is the running total of the areas, rounded to the nearest.
+fn rounded(areas: Map<(Int, Int), Int>) -> List<Source> {
+  total = areas.values().sum()
+  var sources = List<Source>(), covered = 0, given = 0
+  for (x, y), area in areas {
+    covered += area
+    weight = (128 * covered + total / 2) / total - given
+    given += weight
+    if weight > 0 { sources.push(Source { x, y, weight }) }
+  }
+
+  sources
+}
+
 test "each byte belongs to the dot that the wiring puts there" (seed: u64) {
   var rng = random.new(seed)
   setup = any_setup(edit rng, 60, 8)
@@ -124,6 +178,17 @@ test "each weight is the dot's share of that pixel, rounded, and they add up to 
       weight = sources.filter(source => (source.x, source.y) == (x, y)).sum(source => source.weight)
       expect (F64(weight) - 128.0 * area / total).abs() < 1.0
     }
+  }
+}
+
+test "the weights are exactly those that dividing every pixel gives" (seed: u64) {
+  set_time_limit(120s)
+  var rng = random.new(seed)
+  (max_width, max_height) = [(40, 10), (10, 40), (22, 22)][rng.below(3)]
+  setup = any_setup(edit rng, max_width, max_height)
+  dots = model_lines(setup.panel).flat_map(line => line)
+  for at, sources in plain_sources(setup.panel, dots) {
+    expect setup.mapper.dot_at(at)?.sources == sources
   }
 }
 

@@ -1,6 +1,6 @@
 import random
 import subpixel { Corners, Mapper, Panel, Preview, WrongSize }
-import ./helpers { any_setup }
+import ./helpers { Setup, any_setup }
 import ../patterns
 
 // Shows each pixel as the letter of the first channel that's lit.
@@ -44,6 +44,43 @@ test "each byte lights its own dot, in its own color, at any scale" (seed: u64) 
   for index, level in preview.rgb {
     expect level == 0 or (level == 200 and index % 3 == Int(dot.color) and not is_cut)
   }
+}
+
+// Returns where a dot starts and ends in one direction, in the preview's pixels.
+fn plain_extent(center: Int, size: Int, scale: Int, limit: Int) -> (Int, Int) {
+  middle = center * scale / 12
+  start = min(((2 * center - size) * scale + 12).floor_div(24), middle)
+  end = max(((2 * center + size) * scale + 12).floor_div(24), middle + 1)
+  (max(start, 0), min(end, limit))
+}
+
+// Draws one dot at a time.
+fn plain_preview(setup: Setup, data: [u8], scale: Int) -> Preview {
+  (width, height) = (setup.panel.width * scale, setup.panel.height * scale)
+  var rgb = List.filled(3 * width * height, u8(0))
+  for at, level in data {
+    dot = setup.mapper.dot_at(at) else panic("each byte has a dot")
+    if dot.sources.is_empty() { continue }
+    shape = setup.panel.cell.dots[dot.dot]
+    (left, right) = plain_extent(12 * dot.x + shape.x % 12, shape.width, scale, width)
+    (top, bottom) = plain_extent(12 * dot.y + shape.y % 12, shape.height, scale, height)
+    for y in top..bottom {
+      for x in left..right {
+        index = 3 * (y * width + x) + Int(dot.color)
+        rgb[index] = max(rgb[index], level)
+      }
+    }
+  }
+
+  Preview { width, height, rgb }
+}
+
+test "a preview is the same as drawing one dot at a time" (seed: u64) {
+  var rng = random.new(seed)
+  setup = any_setup(edit rng, 24, 24)
+  data = List.filled_by(setup.mapper.data_size(), _ => u8(rng.below(256)))
+  scale = 1 + rng.below(7)
+  expect setup.mapper.preview(data, scale) == plain_preview(setup, data, scale)
 }
 
 test "a preview can be saved as a PPM file" {
