@@ -70,3 +70,12 @@ pub fn Outline.inner_row(self, y: Int, margin: Int) -> Interval {
   for other in y - margin..=y + margin { columns = columns.intersection(@row(other)) }
   Interval { start: columns.start + margin, end: columns.end - margin }
 }
+
+// Whether each row from `top` up to `bottom` has the same columns as the one `period` rows above.
+pub fn Outline.repeats(self, top: Int, bottom: Int, period: Int) -> Bool {
+  for y in top..bottom {
+    if @row(y) != @row(y - period) { return false }
+  }
+
+  true
+}

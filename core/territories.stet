@@ -14,67 +14,171 @@ const square_area = 2520
 // The part of one pixel that goes to one dot.
 data Portion { site: Site, area: Int }
 
-// The territories of all of a panel's dots. Most pixels are far enough inside the outline that they
-// divide as they would on an endless panel. Those on the rim are divided one by one.
+// A patch of a pixel that has lost one of its usual dots, and the dot that gets it. `x` and `y` are
+// that dot's pixel, and `y` is from the top of a row of cells.
+data Gift { x: Int, y: Int, dot: Int, patch: Patch }
+
+// The areas that dots get from a pixel, by their centers as measured from its top left corner. The
+// same few arrangements come up all along an outline.
+type KnownSplits = Map<List<(Int, Int)>, List<Int>>
+
+// The territories of all of a panel's dots. A pixel divides as it would on an endless panel, unless
+// a dot that would get some of it is missing. Only those pixels are divided again.
 pub type Territories {
+  layout: read Layout,
+
   // By the dot's index in the cell.
   pub readonly regular: List<List<Patch>>,
 
-  // The pixels of each row that aren't on the rim.
-  inner_rows: List<Interval>,
-  rim_patches: Map<Site, List<Patch>>,
+  // No regular patch is more than this many columns or rows from its dot.
+  pub readonly reach: Int,
+
+  // For each row of cells, by the column and index of the dot, and then in reading order.
+  gifts: List<List<Gift>>,
 }
 
 // The panel must have a dot of each color.
 pub fn Territories.new(layout: Layout) -> Territories {
   regular = regular_territories(layout.cell)
-  var reach = 0
-  for territory in regular {
-    for patch in territory { reach = max(reach, max(patch.dx.abs(), patch.dy.abs())) }
-  }
+  reach = regular.flat_map(patches => patches.map(patch => distance(patch))).max() else 0
+  owners = usual_owners(layout, regular)
+  cell_height = layout.cell.height
+  var gifts = List.filled(layout.outline.height.ceil_div(cell_height), List<Gift>())
+  var known = KnownSplits(), found = List<Gift>(), margin = reach
+  for top in 0..layout.outline.height by cell_height {
+    // Along a straight side, each row of cells has the same gifts as the one above it.
+    if not layout.outline.repeats(top - margin, top + cell_height + margin, cell_height) {
+      found = find_gifts(layout, owners, reach, top, edit known)
 
-  inner_rows = List.filled_by(layout.outline.height, y => layout.outline.inner_row(y, reach))
-  var rim_patches = Map<Site, List<Patch>>()
-  for y, inner in inner_rows {
-    row = layout.outline.row(y)
-    for x in row.start..row.end {
-      if inner.has(x) { continue }
-      for color in Color.all {
-        for portion in split_pixel(layout, color, x, y) {
-          rim_patches.get_or_insert(portion.site, []).push(portion.patch(x, y))
-        }
-      }
+      // A dot that's farther off than this is farther from each point than the dot that has it.
+      margin = max(reach, 2 * (found.map(gift => distance(gift.patch)).max() else 0) + 3)
+    }
+
+    for gift in found {
+      y = top + gift.y
+      gifts[y / cell_height].push(Gift { ..gift, y: y % cell_height })
     }
   }
 
-  Territories { regular, inner_rows, rim_patches }
+  for edit row in gifts { row.sort_by(gift => (gift.x, gift.dot)) }
+  Territories { layout, regular, reach, gifts }
 }
 
-// Whether a dot is far enough from the outline to have the same territory as on an endless panel.
+fn distance(patch: Patch) -> Int { max(patch.dx.abs(), patch.dy.abs()) }
+
+// Returns how far each pixel of the cell is from the dots that share it on an endless panel. The
+// list has an item for each color of each pixel, in reading order.
+fn usual_owners(layout: Layout, regular: [List<Patch>]) -> List<List<Patch>> {
+  (width, height) = (layout.cell.width, layout.cell.height)
+  var owners = List.filled(3 * width * height, List<Patch>())
+  for dot, patches in regular {
+    site = layout.site_in_cell(dot, 0, 0)
+    for patch in patches {
+      pixel = (site.y + patch.dy).floor_mod(height) * width + (site.x + patch.dx).floor_mod(width)
+      owners[3 * pixel + Int(layout.cell.dots[dot].color)].push(patch)
+    }
+  }
+
+  owners
+}
+
+// Returns the gifts that come from the pixels of one row of cells, in reading order.
+fn find_gifts(
+  layout: Layout,
+  owners: [List<Patch>],
+  reach: Int,
+  top: Int,
+  edit known: KnownSplits,
+) -> List<Gift> {
+  outline = layout.outline
+  var gifts = List<Gift>()
+  for y in top..min(top + layout.cell.height, outline.height) {
+    (row, inner) = (outline.row(y), outline.inner_row(y, reach))
+    var x = row.start
+    while x < row.end {
+      if inner.has(x) {
+        x = inner.end
+        continue
+      }
+
+      pixel = (y - top) * layout.cell.width + x % layout.cell.width
+      for color in Color.all {
+        usual = owners[3 * pixel + Int(color)]
+        if usual.all(patch => outline.has(x - patch.dx, y - patch.dy)) { continue }
+        for portion in split_pixel(layout, color, x, y, edit known) {
+          site = portion.site
+          gifts.push(Gift { x: site.x, y: site.y - top, dot: site.dot, patch: portion.patch(x, y) })
+        }
+      }
+
+      x += 1
+    }
+  }
+
+  gifts
+}
+
+fn Territories.gifts_to(self, site: Site) -> [Gift] {
+  row = @gifts[site.y / @layout.cell.height]
+  rest = row[row.partition_point(gift => (gift.x, gift.dot) < (site.x, site.dot))..]
+  rest[..rest.find_where(gift => gift.x != site.x or gift.dot != site.dot) else rest.size]
+}
+
+// Whether a dot has the same territory as on an endless panel.
 pub fn Territories.is_regular(self, site: Site) -> Bool {
-  @is_inner(site.x, site.y) and not @rim_patches.has(site)
+  @regular[site.dot].all(patch => @layout.outline.has(site.x + patch.dx, site.y + patch.dy))
+    and @gifts_to(site).is_empty()
 }
 
 // Returns the territory of a dot that's on the panel, in reading order. It's never empty, since no
 // dot is nearer than this one to the square that's below and to the right of its center.
 pub fn Territories.of_site(self, site: Site) -> List<Patch> {
-  var patches = @regular[site.dot].filter(patch => @is_inner(site.x + patch.dx, site.y + patch.dy))
-  if @rim_patches.get(site) is some(on_rim) { patches.extend(on_rim) }
-  patches.sort_by(patch => (patch.dy, patch.dx))
+  gifts = @gifts_to(site)
+  var patches = List<Patch>(), next = 0
+  patches.reserve(@regular[site.dot].size + gifts.size)
+  for patch in @regular[site.dot] {
+    // A gift takes the place of the regular patch in its pixel.
+    var is_replaced = false
+    while gifts.get(next) is some(gift) and (gift.patch.dy, gift.patch.dx) <= (patch.dy, patch.dx) {
+      patches.push(gift.patch)
+      is_replaced = (gift.patch.dy, gift.patch.dx) == (patch.dy, patch.dx)
+      next += 1
+    }
+
+    if not is_replaced and @layout.outline.has(site.x + patch.dx, site.y + patch.dy) {
+      patches.push(patch)
+    }
+  }
+
+  for gift in gifts[next..] { patches.push(gift.patch) }
   patches
 }
 
-fn Territories.is_inner(self, x: Int, y: Int) -> Bool {
-  @inner_rows.get(y) is some(inner) and inner.has(x)
+// Divides one color of a pixel among the nearest dots. The panel must have a dot of that color.
+fn split_pixel(
+  layout: Layout,
+  color: Color,
+  x: Int,
+  y: Int,
+  edit known: KnownSplits,
+) -> List<Portion> {
+  sites = contenders(layout, color, x, y)
+  centers = sites.map(site => {
+    (center_x, center_y) = layout.center(site)
+    (center_x - x * steps_per_pixel, center_y - y * steps_per_pixel)
+  })
+
+  areas = known.get_or_insert_by(centers, () => nearest_areas(centers))
+  var portions = List.filled_by(sites.size, at => Portion { site: sites[at], area: areas[at] })
+  portions.retain(portion => portion.area > 0)
+  portions
 }
 
-// Divides one color of a pixel among the nearest dots. The panel must have a dot of that color.
-fn split_pixel(layout: Layout, color: Color, x: Int, y: Int) -> List<Portion> {
-  var portions = contenders(layout, color, x, y).map(site => Portion { site, area: 0 })
-  centers = portions.map(portion => layout.center(portion.site))
-  var distances = List.filled(centers.size, 0)
-  for square_y in y * steps_per_pixel..(y + 1) * steps_per_pixel {
-    for square_x in x * steps_per_pixel..(x + 1) * steps_per_pixel {
+// Returns how much of a pixel is nearest to each center.
+fn nearest_areas(centers: [(Int, Int)]) -> List<Int> {
+  var areas = List.filled(centers.size, 0), distances = List.filled(centers.size, 0)
+  for square_y in 0..steps_per_pixel {
+    for square_x in 0..steps_per_pixel {
       var nearest = Int.max_value()
       for at, (center_x, center_y) in centers {
         // These are doubled, since a square's middle is half a step from its corner.
@@ -83,28 +187,29 @@ fn split_pixel(layout: Layout, color: Color, x: Int, y: Int) -> List<Portion> {
         nearest = min(nearest, distances[at])
       }
 
-      area = square_area.ceil_div(distances.count(distance => distance == nearest))
-      for at, distance in distances {
-        if distance == nearest { portions[at].area += area }
+      area = square_area.ceil_div(distances.count(other => other == nearest))
+      for at, other in distances {
+        if other == nearest { areas[at] += area }
       }
     }
   }
 
-  portions.retain(portion => portion.area > 0)
-  portions
+  areas
 }
 
 // Returns the dots of a color that could be the nearest to some point in a pixel.
 fn contenders(layout: Layout, color: Color, x: Int, y: Int) -> List<Site> {
-  var radius = 1
+  var radius = 2
   while radius <= 4 * outlines.max_side {
-    sites = sites_around(layout, color, x, y, radius)
+    var sites = sites_around(layout, color, x, y, radius)
 
     // A dot that's nowhere nearer than some other dot is at its farthest can't win any point.
     // Every dot that wasn't found is at least `radius` pixels away.
-    farthest = sites.map(site => distance_range(layout, site, x, y).1).min()
-    if farthest is some(limit) and limit <= (radius * steps_per_pixel).pow(2) {
-      return sites.filter(site => distance_range(layout, site, x, y).0 <= limit)
+    var limit = Int.max_value()
+    for site in sites { limit = min(limit, distance_range(layout, site, x, y).1) }
+    if limit <= square(radius * steps_per_pixel) {
+      sites.retain(site => distance_range(layout, site, x, y).0 <= limit)
+      return sites
     }
 
     radius *= 2
@@ -119,9 +224,11 @@ fn distance_range(layout: Layout, site: Site, x: Int, y: Int) -> (Int, Int) {
   (center_x, center_y) = layout.center(site)
   across = (x * steps_per_pixel + half - center_x).abs()
   down = (y * steps_per_pixel + half - center_y).abs()
-  least = max(across - half, 0).pow(2) + max(down - half, 0).pow(2)
-  (least, (across + half).pow(2) + (down + half).pow(2))
+  least = square(max(across - half, 0)) + square(max(down - half, 0))
+  (least, square(across + half) + square(down + half))
 }
+
+fn square(n: Int) -> Int { n * n }
 
 // Returns the dots of a color whose pixels are up to `radius` columns and rows from a pixel.
 fn sites_around(layout: Layout, color: Color, x: Int, y: Int, radius: Int) -> List<Site> {
@@ -150,11 +257,11 @@ fn sites_around(layout: Layout, color: Color, x: Int, y: Int, radius: Int) -> Li
 fn regular_territories(cell: Cell) -> List<List<Patch>> {
   outline = Outline.new(3 * cell.width, 3 * cell.height, Corners {})
   layout = Layout { cell, outline, cut_dots: :left_out }
-  var territories = List.filled(cell.dots.size, List<Patch>())
+  var territories = List.filled(cell.dots.size, List<Patch>()), known = KnownSplits()
   for y in cell.height..2 * cell.height {
     for x in cell.width..2 * cell.width {
       for color in Color.all {
-        for portion in split_pixel(layout, color, x, y) {
+        for portion in split_pixel(layout, color, x, y, edit known) {
           territories[portion.site.dot].push(portion.patch(x, y))
         }
       }
