@@ -118,7 +118,7 @@ pub fn Mapper.data_size(self) -> Size { @plan.data_size }
 // Returns where each of the panel's lines lies in the panel data.
 pub fn Mapper.lines(self) -> List<Span> {
   List.filled_by(@plan.lines.size, line => {
-    bytes = @plan.lines[line].bytes
+    bytes = @plan.bytes_of(@plan.lines[line])
     Span { line, start: bytes.start, end: bytes.end }
   })
 }
@@ -158,7 +158,7 @@ pub fn Mapper.convert_into(self, picture: [u8], edit data: [u8]) fails WrongSize
 
   @check_picture(picture)
   @check_data(data)
-  for line in @plan.lines { @plan.convert(picture, line, line.bytes, edit data) }
+  @plan.convert(picture, edit data)
 }
 
 // Brings `data` up to date with a picture that has changed only inside `changed`, and returns what
@@ -168,11 +168,13 @@ pub fn Mapper.update(self, picture: [u8], changed: Rect, edit data: [u8]) -> Upd
   @check_picture(picture)
   @check_data(data)
   update = @affected_by(changed)
+  var scratch = List<u8>()
   for span in update.spans {
-    @plan.convert(
+    @plan.convert_part(
       picture,
       @plan.lines[span.line],
       Interval { start: span.start, end: span.end },
+      edit scratch,
       edit data,
     )
   }

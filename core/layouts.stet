@@ -56,23 +56,34 @@ pub fn Layout.has_color(self, color: Color) -> Bool {
   false
 }
 
+// Dots beyond the right or bottom edge have no bytes, and those that are cut off may have none.
+pub fn Layout.has_byte(self, site: Site) -> Bool {
+  @is_within_edges(site) and (@cut_dots is :zero_filled or not @is_cut(site))
+}
+
+// The last row of cells may hang over the bottom edge, with lines that aren't there.
+pub fn Layout.has_line(self, wire: Wire, top: Int) -> Bool {
+  wire.dots.any(dot => @is_within_edges(@site_in_cell(dot, 0, top)))
+}
+
+fn Layout.is_within_edges(self, site: Site) -> Bool {
+  site.x < @outline.width and site.y < @outline.height
+}
+
 // Visits the panel's lines in the order that they're sent, with a site for each of a line's bytes.
 pub fn Layout.each_line(self, visit: fn(Wire, [Site])) {
   var sites = List<Site>()
   for top in 0..@outline.height by @cell.height {
     for wire in @cell.wires {
+      if not @has_line(wire, top) { continue }
       sites.clear()
       @add_sites(wire, top, edit sites)
-
-      // The last row of cells may hang over the bottom edge, with lines that aren't there.
-      if sites.is_empty() { continue }
-      if @cut_dots is :left_out { sites.retain(site => not @is_cut(site)) }
       visit(wire, sites)
     }
   }
 }
 
-// Adds a wire's dots from one row of cells, apart from any beyond the right or bottom edge.
+// Adds a wire's dots from one row of cells, apart from any that have no byte.
 fn Layout.add_sites(self, wire: Wire, top: Int, edit sites: List<Site>) {
   columns = @outline.width.ceil_div(@cell.width)
   for visited in 0..columns {
@@ -83,7 +94,7 @@ fn Layout.add_sites(self, wire: Wire, top: Int, edit sites: List<Site>) {
 
     for dot in wire.dots {
       site = @site_in_cell(dot, column * @cell.width, top)
-      if site.x < @outline.width and site.y < @outline.height { sites.push(site) }
+      if @has_byte(site) { sites.push(site) }
     }
   }
 }

@@ -1,23 +1,24 @@
 // Everything that's worked out ahead of time for one panel.
 //
-// Each line is cut into blocks of up to 16 bytes, and each different block is compiled once. Away
-// from the outline one block repeats along the line, so a line is just a few runs of blocks. Blocks
-// at the outline have other weights, but run through the same code.
+// A block is one wire's bytes in one cell, and each different block is compiled once. Away from the
+// outline one block repeats along the line, so a line is just a few runs of blocks. Blocks at the
+// outline have other weights, but run through the same code. Along a straight side, the lines of
+// each row of cells share their runs with the row above.
 
 import ./cells { Wire }
 import ./formats { Raster }
 import ./kernels { Kernel, Tap }
 import ./layouts { Layout, Site }
 import ./regions { Interval, Region }
-import ./shuffles { Repeats, Shuffle, Term }
+import ./shuffles { Shuffle, Term }
 import ./territories { Territories }
 
-// One byte of a block. Its site is measured from the block's first pixel. `kernel` is an index into
-// the plan's kernels, and a dot that's cut off has none.
+// One byte of a block. Its site is measured from the cell's top left pixel. `kernel` is an index
+// into the plan's kernels, and a dot that's cut off has none.
 pub data Lane { site: Site, kernel: Int? }
 
 // Some of a block's lanes, with the pixels that their dots draw on and those that they cover. The
-// pixels are measured from the block's first.
+// pixels are measured from the cell's top left one.
 pub data Footprint {
   lanes: Interval = Interval {},
   sources: Region = Region {},
@@ -40,27 +41,36 @@ pub data Block {
   whole: Footprint,
 }
 
-// `count` repeats of a block, from byte `at` of the panel data. The first repeat's first pixel is
-// at `x` and `y`, and each later one is `step` pixels to the right, or left if that's negative.
-pub data Run { block: Int, at: Size, count: Size, x: Int, y: Int, step: Int }
+// `count` cells with the same block, from byte `at` of a line. The first starts at column `x`.
+pub data Run { block: Size, at: Size, count: Size, x: Int }
 
-// `source_rows` covers the rows of the picture that the line draws on.
-pub data Line { bytes: Interval, source_rows: Interval, runs: List<Run> }
+// The `size` bytes of a line, at whatever height. Each cell of a run is `step` pixels to the right
+// of the last, or left if that's negative.
+pub data Route { runs: List<Run>, size: Size, step: Int }
 
-pub type Plan {
-  pub readonly raster: Raster,
-  pub readonly kernels: List<Kernel>,
-  pub readonly blocks: List<Block> = [],
-  pub readonly lines: List<Line> = [],
-  pub readonly data_size: Size = 0,
+// A line starts at byte `start` of the panel data, and its cells start at row `top`.
+pub data Line { route: Size, start: Size, top: Size }
+
+pub data Plan {
+  raster: Raster,
+  kernels: List<Kernel>,
+  blocks: List<Block>,
+  routes: List<Route>,
+  lines: List<Line>,
+  data_size: Size,
 }
 
+// How the lines use a block: the step between its cells, and the longest run of them.
+data Use { step: Int, max_count: Size }
+
+// A block's index is its position in `uses`.
 type Planner {
-  plan: Plan,
   layout: read Layout,
+  raster: Raster,
   territories: Territories,
+  kernels: List<Kernel>,
   kernel_ids: Map<List<Tap>, Int> = Map(),
-  block_ids: Map<List<Lane>, Int> = Map(),
+  uses: Map<List<Lane>, Use> = Map(),
 }
 
 // The panel must have a dot of each color.
@@ -68,76 +78,83 @@ pub fn Plan.new(layout: Layout, raster: Raster) -> Plan {
   territories = Territories.new(layout)
 
   // The regular kernels come first, so that each has the same index as its dot.
-  plan = Plan { raster, kernels: territories.regular.map(patches => Kernel.new(patches)) }
-  var planner = Planner { plan, layout, territories }
-  layout.each_line((wire, sites) => planner.add_line(wire, sites))
-  take planner.plan
-}
+  regular = territories.regular.map(patches => Kernel.new(patches))
+  var planner = Planner { layout, raster, territories, kernels: regular }
+  var routes = List<Route>(), lines = List<Line>(), first_route = 0, data_size = 0
+  for top in 0..layout.outline.height by layout.cell.height {
+    if not planner.territories.is_like_row_above(top) {
+      first_route = routes.size
+      stretches = planner.territories.stretches(top)
+      for wire in layout.cell.wires {
+        if layout.has_line(wire, top) { routes.push(planner.route(wire, top, stretches)) }
+      }
+    }
 
-fn Planner.add_line(edit self, wire: Wire, sites: [Site]) {
-  // A block that holds a whole number of cells is the same as the one after it.
-  per_cell = wire.dots.size
-  block_size = if per_cell <= shuffles.lanes {
-    shuffles.lanes / per_cell * per_cell
-  } else {
-    shuffles.lanes
+    for route in first_route..routes.size {
+      lines.push(Line { route, start: data_size, top })
+      data_size += routes[route].size
+    }
   }
 
-  start = @plan.data_size
-  var runs = List<Run>(), lanes = List<Lane>()
-  for chunk in sites.chunks(block_size) {
-    Site { x, y, .. } = chunk[0]
+  blocks = planner.uses.map((lanes, use) => planner.compile(lanes, use))
+  Plan { raster, kernels: take planner.kernels, blocks, routes, lines, data_size }
+}
+
+// `stretches` divides the columns of cells into ranges whose cells are alike.
+fn Planner.route(edit self, wire: Wire, top: Int, stretches: [Interval]) -> Route {
+  width = @layout.cell.width
+  is_forward = wire.direction is :left_to_right
+  step = if is_forward { width } else { -width }
+  var runs = List<Run>(), lanes = List<Lane>(), size = 0
+  for visited in 0..stretches.size {
+    columns = stretches[if is_forward { visited } else { stretches.size - 1 - visited }]
+    x = width * (if is_forward { columns.start } else { columns.end - 1 })
     lanes.clear()
-    for site in chunk {
+    for dot in wire.dots {
+      site = @layout.site_in_cell(dot, x, top)
+      if not @layout.has_byte(site) { continue }
       lanes.push(Lane {
-        site: Site { dot: site.dot, x: site.x - x, y: site.y - y },
+        site: Site { dot, x: site.x - x, y: site.y - top },
         kernel: @kernel_id(site),
       })
     }
 
-    if edit runs.last() is some(run)
-        and @plan.blocks[run.block].lanes == lanes
-        and x == run.x + run.count * run.step {
-      run.count += 1
+    if lanes.is_empty() { continue }
+    block = @uses.position_or_insert(lanes, Use { step, max_count: 0 })
+    count = columns.end - columns.start
+    if edit runs.last() is some(run) and run.block == block and x == run.x + run.count * step {
+      run.count += count
     } else {
-      stride = block_size.ceil_div(per_cell) * @layout.cell.width
-      step = if wire.direction is :left_to_right { stride } else { -stride }
-      runs.push(Run { block: @block_id(lanes), at: @plan.data_size, count: 1, x, y, step })
+      runs.push(Run { block, at: size, count, x })
     }
 
-    @plan.data_size += chunk.size
+    size += count * lanes.size
   }
 
-  var source_rows = Interval {}
   for run in runs {
-    source_rows = source_rows.hull(@plan.blocks[run.block].whole.sources.rows.moved(run.y))
+    edit use = @uses.value_at(run.block)
+    use.max_count = max(use.max_count, run.count)
   }
 
-  @plan.lines.push(Line { bytes: Interval { start, end: @plan.data_size }, source_rows, runs })
+  Route { runs, size, step }
 }
 
 fn Planner.kernel_id(edit self, site: Site) -> Int? {
-  if @territories.is_regular(site) { return site.dot }
   if @layout.is_cut(site) { return none }
+  if @territories.is_regular(site) { return site.dot }
 
   kernel = Kernel.new(@territories.of_site(site))
-  id = @kernel_ids.get_or_insert(kernel.taps, @plan.kernels.size)
-  if id == @plan.kernels.size { @plan.kernels.push(kernel) }
+  id = @kernel_ids.get_or_insert(kernel.taps, @kernels.size)
+  if id == @kernels.size { @kernels.push(kernel) }
   id
 }
 
-fn Planner.block_id(edit self, lanes: [Lane]) -> Int {
-  id = @block_ids.get_or_insert(lanes, @plan.blocks.size)
-  if id == @plan.blocks.size { @plan.blocks.push(@compile(lanes)) }
-  id
-}
-
-fn Planner.compile(self, lanes: [Lane]) -> Block {
+fn Planner.compile(self, lanes: [Lane], use: Use) -> Block {
   var footprints = List<Footprint>(), whole = Footprint {}
   for index, lane in lanes {
     kernel = lane.kernel else continue
     var sources = Region {}
-    for tap in @plan.kernels[kernel].taps {
+    for tap in @kernels[kernel].taps {
       sources = sources.hull(Region.of_pixel(lane.site.x + tap.dx, lane.site.y + tap.dy))
     }
 
@@ -151,48 +168,71 @@ fn Planner.compile(self, lanes: [Lane]) -> Block {
     whole = whole.hull(footprint)
   }
 
-  shuffle = Shuffle.new(lanes.map(lane => @terms(lane)))
+  shuffle = Shuffle.new(lanes.map(lane => @terms(lane)), @raster.offset(use.step, 0), use.max_count)
   Block { lanes: copy lanes, shuffle, footprints, whole }
 }
 
 fn Planner.terms(self, lane: Lane) -> List<Term> {
   kernel = lane.kernel else return []
-  channel = @plan.raster.format.channel(@layout.cell.dots[lane.site.dot].color)
-  @plan.kernels[kernel].taps.map(tap => Term {
-    offset: @plan.raster.offset(lane.site.x + tap.dx, lane.site.y + tap.dy) + channel,
+  channel = @raster.format.channel(@layout.cell.dots[lane.site.dot].color)
+  @kernels[kernel].taps.map(tap => Term {
+    offset: @raster.offset(lane.site.x + tap.dx, lane.site.y + tap.dy) + channel,
     weight: tap.weight,
   })
+}
+
+// Returns where a line lies in the panel data.
+pub fn Plan.bytes_of(self, line: Line) -> Interval {
+  Interval { start: line.start, end: line.start + @routes[line.route].size }
 }
 
 // Returns the site and the kernel of one byte of the panel data.
 pub fn Plan.lane_at(self, at: Size) -> Lane {
   require at < @data_size
 
-  runs = @lines[@lines.partition_point(line => line.bytes.end <= at)].runs
-  run = runs[runs.partition_point(other => other.at <= at) - 1]
+  line = @lines[@lines.partition_point(other => other.start <= at) - 1]
+  route = @routes[line.route]
+  run = route.runs[route.runs.partition_point(other => line.start + other.at <= at) - 1]
   lanes = @blocks[run.block].lanes
-  Lane { site, kernel } = lanes[(at - run.at) % lanes.size]
-  left = run.x + (at - run.at) / lanes.size * run.step
-  Lane { site: Site { dot: site.dot, x: left + site.x, y: run.y + site.y }, kernel }
+  along = at - line.start - run.at
+  Lane { site, kernel } = lanes[along % lanes.size]
+  left = run.x + along / lanes.size * route.step
+  Lane { site: Site { dot: site.dot, x: left + site.x, y: line.top + site.y }, kernel }
 }
 
-// Converts some or all of one line's bytes, and leaves the rest of `data` as it is.
-pub fn Plan.convert(self, picture: [u8], line: Line, bytes: Interval, edit data: [u8]) {
-  edit out = data[bytes.start..bytes.end]
-  for run in line.runs {
-    shuffle = @blocks[run.block].shuffle
-    end = run.at + run.count * shuffle.size
-    if end <= bytes.start or bytes.end <= run.at { continue }
-
-    first = if bytes.start > run.at { (bytes.start - run.at) / shuffle.size } else { 0 }
-    stop = if bytes.end < end { (bytes.end - run.at).ceil_div(shuffle.size) } else { run.count }
-    repeats = Repeats {
-      source: @raster.offset(run.x + first * run.step, run.y),
-      step: @raster.offset(run.step, 0),
-      target: run.at + first * shuffle.size - bytes.start,
-      count: stop - first,
+// Fills all of `data`.
+pub simd fn Plan.convert(self, picture: [u8], edit data: [u8]) {
+  for line in @lines {
+    for run in @routes[line.route].runs {
+      source = @raster.offset(run.x, line.top)
+      @blocks[run.block].shuffle.apply(picture, source, run.count, edit data, line.start + run.at)
     }
-
-    shuffle.apply(picture, repeats, edit out)
   }
+}
+
+// Converts some of one line's bytes, and leaves the rest of `data` as it is. A shuffle makes whole
+// cells, and may write past them, so they go through `scratch`.
+pub simd fn Plan.convert_part(
+  self,
+  picture: [u8],
+  line: Line,
+  bytes: Interval,
+  edit scratch: List<u8>,
+  edit data: [u8],
+) {
+  route = @routes[line.route]
+  (start, end) = (bytes.start - line.start, bytes.end - line.start)
+  scratch.grow_to(route.size + shuffles.lanes, 0)
+  for run in route.runs {
+    block = @blocks[run.block]
+    first = max(start - run.at, 0) / block.lanes.size
+    stop = min((end - run.at).ceil_div(block.lanes.size), run.count)
+    if stop <= first { continue }
+
+    source = @raster.offset(run.x + first * route.step, line.top)
+    target = run.at + first * block.lanes.size
+    block.shuffle.apply(picture, source, stop - first, edit scratch, target)
+  }
+
+  data[bytes.start..bytes.end].copy_from(scratch[start..end])
 }

@@ -5,54 +5,86 @@ fn plain_blend(terms: [Term], picture: [u8], source: Int) -> u8 {
   u8((terms.sum(term => term.weight * picture[source + term.offset]) + 64) / 128)
 }
 
-// Returns no terms at all, or some from the 50 bytes around offset 0.
-fn any_terms(edit rng: random.Rng) -> List<Term> {
+// Returns no terms at all, or some from the `2 * reach` bytes around offset 0.
+fn any_terms(edit rng: random.Rng, reach: Int) -> List<Term> {
   var terms = List<Term>(), left = if rng.below(8) == 0 { 0 } else { 128 }
   while left > 0 {
     weight = if rng.below(3) == 0 { left } else { 1 + rng.below(left) }
-    terms.push(Term { offset: rng.below(50) - 25, weight })
+    terms.push(Term { offset: rng.below(2 * reach) - reach, weight })
     left -= weight
   }
 
-  terms
+  terms.sorted_by(term => term.offset)
 }
 
-test "shuffles give the plain sums, whichever way they step and wherever they're clipped" (
+simd fn convert(
+  shuffle: Shuffle,
+  picture: [u8],
+  source: Int,
+  count: Int,
+  edit out: [u8],
+  target: Int,
+) {
+  shuffle.apply(picture, source, count, edit out, target)
+}
+
+test "shuffles give the plain sums, whichever way they step and wherever the buffers end" (
   seed: u64,
 ) {
   var rng = random.new(seed)
-  terms_by_lane = List.filled_by(1 + rng.below(16), _ => any_terms(edit rng))
-  size = terms_by_lane.size
-  (count, step) = (1 + rng.below(12), rng.below(41) - 20)
-  span = (count - 1) * step
-  repeats = Repeats { source: 25 + max(-span, 0), step, target: -rng.below(size), count }
-  picture =
-    List.filled_by(50 + span.abs(), _ => u8(if rng.below(2) == 0 { 255 } else { rng.below(256) }))
+  reach = [5, 25, 100][rng.below(3)]
+  period = List.filled_by(1 + rng.below([4, 16, 70][rng.below(3)]), _ => any_terms(edit rng, reach))
+  (periods, period_step) = (1 + rng.below(3), rng.below(41) - 20)
+  cell = List.filled_by(
+    periods * period.size,
+    lane => moved(period[lane % period.size], lane / period.size * period_step),
+  )
 
-  var out = List.filled(count * size + repeats.target - rng.below(size + repeats.target), u8(7))
-  Shuffle.new(terms_by_lane).apply(picture, repeats, edit out)
+  (count, step) = (1 + rng.below(400 / cell.size), periods * period_step)
+  span = (count * periods - 1) * period_step
+  (source, target) = (reach + max(-span, 0), rng.below(40))
+  picture = List.filled_by(
+    2 * reach + span.abs() + rng.below(2) * rng.below(200),
+    _ => u8(if rng.below(2) == 0 { 255 } else { rng.below(256) }),
+  )
+
+  end = target + count * cell.size
+  var out = List.filled(end + rng.below(2) * rng.below(60), u8(7))
+  convert(Shuffle.new(cell, step, count + rng.below(3)), picture, source, count, edit out, target)
   for at, byte in out {
-    (repeat, lane) = ((at - repeats.target) / size, (at - repeats.target) % size)
-    expect byte == plain_blend(terms_by_lane[lane], picture, repeats.source + repeat * step)
+    if target <= at < end {
+      (repeat, lane) = ((at - target) / cell.size, (at - target) % cell.size)
+      expect byte == plain_blend(cell[lane], picture, source + repeat * step)
+    } else if at < target or at >= end + 31 {
+      expect byte == 7
+    }
   }
 }
 
 test "a picture can be smaller than a window" {
-  shuffle = Shuffle.new([
-    [Term { offset: 2, weight: 128 }],
-    [Term { offset: 0, weight: 96 }, Term { offset: 1, weight: 32 }],
-  ])
+  shuffle = Shuffle.new(
+    [
+      [Term { offset: 2, weight: 128 }],
+      [Term { offset: 0, weight: 96 }, Term { offset: 1, weight: 32 }],
+    ],
+    0,
+    1,
+  )
+
   var out = [u8(0); 2]
-  shuffle.apply([100, 200, 255], Repeats { source: 0, step: 0, target: 0, count: 1 }, edit out)
+  convert(shuffle, [100, 200, 255], 0, 1, edit out, 0)
   expect out == [255, 125]
 }
 
+fn pair_at(offset: Int) -> List<Term> {
+  [Term { offset, weight: 43 }, Term { offset: offset + 3, weight: 85 }]
+}
+
 test "two sources for each dot, close together, take one pass" {
-  pairs = List.filled_by(
-    16,
-    lane => [Term { offset: lane, weight: 43 }, Term { offset: lane + 3, weight: 85 }].map(
-      term => term
-    ),
-  )
-  expect Shuffle.new(pairs).passes.size == 1
+  expect Piece.new(List.filled_by(32, pair_at), 0).passes.size == 1
+}
+
+test "a cell that repeats within itself is cut to fill the lanes" {
+  shuffle = Shuffle.new(List.filled_by(18, lane => pair_at(lane + lane % 6 / 5)), 18, 100)
+  expect (shuffle.size, shuffle.step, shuffle.pieces.size) == (30, 30, 1)
 }

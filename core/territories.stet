@@ -118,6 +118,47 @@ fn find_gifts(
   gifts
 }
 
+// Whether each dot in a row of cells is like the one in the row above: beyond an edge, cut off, or
+// with the same territory.
+pub fn Territories.is_like_row_above(self, top: Int) -> Bool {
+  (outline, height) = (@layout.outline, @layout.cell.height)
+  0 < top <= outline.height - height
+    and outline.repeats(top - @reach, top + height + @reach, height)
+    and @gifts[top / height] == @gifts[top / height - 1]
+}
+
+// Divides a row of cells, from left to right, into ranges of columns whose cells are sure to be
+// alike. They're either wholly cut off or wholly regular. Any other cell is a range by itself.
+pub fn Territories.stretches(self, top: Int) -> List<Interval> {
+  (outline, cell) = (@layout.outline, @layout.cell)
+  var outer = Interval {}, inner = Interval { end: outline.width }
+  for y in top..top + cell.height {
+    outer = outer.hull(outline.row(y))
+    inner = inner.intersection(outline.inner_row(y, @reach))
+  }
+
+  var stretches = List<Interval>(), start = 0
+  while start * cell.width < outline.width {
+    left = start * cell.width
+    alike_until = if left >= outer.end {
+      outline.width
+    } else if left < outer.start {
+      min(outer.start, outline.width)
+    } else if inner.has(left) {
+      next_gift = @gifts[top / cell.height].first_where(gift => gift.x >= left)
+      min(inner.end, next_gift?.x else inner.end)
+    } else {
+      left
+    }
+
+    end = max(alike_until / cell.width, start + 1)
+    stretches.push(Interval { start, end })
+    start = end
+  }
+
+  stretches
+}
+
 fn Territories.gifts_to(self, site: Site) -> [Gift] {
   row = @gifts[site.y / @layout.cell.height]
   rest = row[row.partition_point(gift => (gift.x, gift.dot) < (site.x, site.dot))..]

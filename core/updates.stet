@@ -1,6 +1,6 @@
 // Finds the dots that a change to part of the picture can reach.
 
-import ./plans { Block, Footprint, Plan, Run }
+import ./plans { Block, Footprint, Line, Plan, Run }
 import ./regions { Interval, Region }
 
 // The bytes from `start` up to, but not including, `end` of the panel data. They're all in one
@@ -15,11 +15,10 @@ pub data Damage { spans: List<Span>, faces: Region }
 pub fn find_damage(plan: Plan, changed: Region) -> Damage {
   var spans = List<Span>(), faces = Region {}
   for index, line in plan.lines {
-    if not line.source_rows.overlaps(changed.rows) { continue }
-
+    route = plan.routes[line.route]
     var bytes = Interval {}
-    for run in line.runs {
-      add_run(plan.blocks[run.block], run, changed, edit bytes, edit faces)
+    for run in route.runs {
+      add_run(plan.blocks[run.block], line, run, route.step, changed, edit bytes, edit faces)
     }
 
     if not bytes.is_empty() {
@@ -31,23 +30,31 @@ pub fn find_damage(plan: Plan, changed: Region) -> Damage {
 }
 
 // Widens `bytes` and `faces` to cover a run's affected dots.
-fn add_run(block: Block, run: Run, changed: Region, edit bytes: Interval, edit faces: Region) {
-  sources = block.whole.sources.moved(run.x, run.y)
+fn add_run(
+  block: Block,
+  line: Line,
+  run: Run,
+  step: Int,
+  changed: Region,
+  edit bytes: Interval,
+  edit faces: Region,
+) {
+  sources = block.whole.sources.moved(run.x, line.top)
   if not sources.rows.overlaps(changed.rows) { return }
 
   // Work inward from both ends. Repeats that lie wholly within the change's columns all have the
   // same lanes affected, so only the outermost two of those matter.
-  var repeats = sources.columns.repeats_over(changed.columns, run.step, run.count)
+  var repeats = sources.columns.repeats_over(changed.columns, step, run.count)
   for is_from_start in [true, false] {
     while not repeats.is_empty() {
       repeat = if is_from_start { repeats.start } else { repeats.end - 1 }
       if is_from_start { repeats.start += 1 } else { repeats.end -= 1 }
 
-      x = run.x + repeat * run.step
-      target = changed.moved(-x, -run.y)
+      x = run.x + repeat * step
+      target = changed.moved(-x, -line.top)
       affected = affected_lanes(block, target)
-      bytes = bytes.hull(affected.lanes.moved(run.at + repeat * block.lanes.size))
-      faces = faces.hull(affected.faces.moved(x, run.y))
+      bytes = bytes.hull(affected.lanes.moved(line.start + run.at + repeat * block.lanes.size))
+      faces = faces.hull(affected.faces.moved(x, line.top))
       if target.columns.covers(block.whole.sources.columns) { break }
     }
   }
