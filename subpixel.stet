@@ -13,6 +13,7 @@ import ./core/outlines { Outline, Side, max_side }
 import ./core/plans { Lane, Plan }
 import ./core/previews
 import ./core/regions { Interval, Region }
+import ./core/shuffles
 import ./core/updates
 
 pub type Color = cells.Color
@@ -25,6 +26,7 @@ pub type Corner = outlines.Corner
 pub type Corners = outlines.Corners
 pub type CutDots = layouts.CutDots
 pub type Format = formats.Format
+pub type Vectors = shuffles.Vectors
 pub type Span = updates.Span
 pub type Preview = previews.Preview
 pub type Scale = previews.Scale
@@ -91,8 +93,13 @@ pub data PanelDot { dot: Int, color: Color, x: Int, y: Int, sources: List<Source
 pub type Mapper { layout: Layout, plan: Plan }
 
 // `row_size` is the number of bytes from one row of a picture to the next, if the rows are padded.
-pub fn Mapper.new(panel: Panel, format: Format = :rgb, row_size: u32? = none) -> Mapper
-    fails PanelError {
+// `vectors` changes only the speed. Pass `:narrow` on an x86 processor that has no AVX-512.
+pub fn Mapper.new(
+  panel: Panel,
+  format: Format = :rgb,
+  row_size: u32? = none,
+  vectors: Vectors = :wide,
+) -> Mapper fails PanelError {
   width = Side.of(panel.width) else fail :bad_size
   height = Side.of(panel.height) else fail :bad_size
   packed_size = u32(width * format.pixel_size)
@@ -105,7 +112,7 @@ pub fn Mapper.new(panel: Panel, format: Format = :rgb, row_size: u32? = none) ->
     fail :missing_color(color)
   }
 
-  plan = Plan.new(layout, raster)
+  plan = Plan.new(layout, raster, vectors)
   Mapper { layout, plan }
 }
 

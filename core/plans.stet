@@ -9,9 +9,13 @@ import ./cells { Wire }
 import ./formats { Raster }
 import ./kernels { Kernel, Tap }
 import ./layouts { Layout, Site }
+import ./pieces { Offset, Term }
 import ./regions { Interval, Region }
-import ./shuffles { Shuffle, Term }
+import ./shuffles { Shuffle, Vectors }
 import ./territories { Territories }
+
+// A place in the panel data.
+type Position = Offset where it >= 0
 
 // One byte of a block. Its site is measured from the cell's top left pixel. `kernel` is an index
 // into the plan's kernels, and a dot that's cut off has none.
@@ -41,15 +45,16 @@ pub data Block {
   whole: Footprint,
 }
 
-// `count` cells with the same block, from byte `at` of a line. The first starts at column `x`.
-pub data Run { block: Size, at: Size, count: Size, x: Int }
+// `count` cells with the same block, from byte `at` of a line up to `end`. The first starts at
+// column `x`, which is `source` bytes along a row of the picture.
+pub data Run { block: Size, at: Position, end: Position, count: Size, x: Int, source: Offset }
 
 // The `size` bytes of a line, at whatever height. Each cell of a run is `step` pixels to the right
 // of the last, or left if that's negative.
 pub data Route { runs: List<Run>, size: Size, step: Int }
 
 // A line starts at byte `start` of the panel data, and its cells start at row `top`.
-pub data Line { route: Size, start: Size, top: Size }
+pub data Line { route: Size, start: Position, top: u16 }
 
 pub data Plan {
   raster: Raster,
@@ -67,6 +72,7 @@ data Use { step: Int, max_count: Size }
 type Planner {
   layout: read Layout,
   raster: Raster,
+  vectors: Vectors,
   territories: Territories,
   kernels: List<Kernel>,
   kernel_ids: Map<List<Tap>, Int> = Map(),
@@ -74,12 +80,12 @@ type Planner {
 }
 
 // The panel must have a dot of each color.
-pub fn Plan.new(layout: Layout, raster: Raster) -> Plan {
+pub fn Plan.new(layout: Layout, raster: Raster, vectors: Vectors) -> Plan {
   territories = Territories.new(layout)
 
   // The regular kernels come first, so that each has the same index as its dot.
   regular = territories.regular.map(patches => Kernel.new(patches))
-  var planner = Planner { layout, raster, territories, kernels: regular }
+  var planner = Planner { layout, raster, vectors, territories, kernels: regular }
   var routes = List<Route>(), lines = List<Line>(), first_route = 0, data_size = 0
   for top in 0..layout.outline.height by layout.cell.height {
     if not planner.territories.is_like_row_above(top) {
@@ -91,7 +97,7 @@ pub fn Plan.new(layout: Layout, raster: Raster) -> Plan {
     }
 
     for route in first_route..routes.size {
-      lines.push(Line { route, start: data_size, top })
+      lines.push(Line { route, start: data_size, top: u16(top) })
       data_size += routes[route].size
     }
   }
@@ -122,13 +128,14 @@ fn Planner.route(edit self, wire: Wire, top: Int, stretches: [Interval]) -> Rout
     if lanes.is_empty() { continue }
     block = @uses.position_or_insert(lanes, Use { step, max_count: 0 })
     count = columns.end - columns.start
+    end = size + count * lanes.size
     if edit runs.last() is some(run) and run.block == block and x == run.x + run.count * step {
-      run.count += count
+      (run.count, run.end) = (run.count + count, end)
     } else {
-      runs.push(Run { block, at: size, count, x })
+      runs.push(Run { block, at: size, end, count, x, source: @raster.offset(x, 0) })
     }
 
-    size += count * lanes.size
+    size = end
   }
 
   for run in runs {
@@ -168,7 +175,12 @@ fn Planner.compile(self, lanes: [Lane], use: Use) -> Block {
     whole = whole.hull(footprint)
   }
 
-  shuffle = Shuffle.new(lanes.map(lane => @terms(lane)), @raster.offset(use.step, 0), use.max_count)
+  shuffle = Shuffle.new(
+    lanes.map(lane => @terms(lane)),
+    @raster.offset(use.step, 0),
+    use.max_count,
+    @vectors,
+  )
   Block { lanes: copy lanes, shuffle, footprints, whole }
 }
 
@@ -203,9 +215,17 @@ pub fn Plan.lane_at(self, at: Size) -> Lane {
 // Fills all of `data`.
 pub simd fn Plan.convert(self, picture: [u8], edit data: [u8]) {
   for line in @lines {
+    row = Int(line.top) * @raster.row_size
     for run in @routes[line.route].runs {
-      source = @raster.offset(run.x, line.top)
-      @blocks[run.block].shuffle.apply(picture, source, run.count, edit data, line.start + run.at)
+      (target, end) = (line.start + run.at, line.start + run.end)
+      @blocks[run.block].shuffle.apply(
+        picture,
+        row + run.source,
+        edit data,
+        target,
+        end,
+        is_streaming: true,
+      )
     }
   }
 }
@@ -222,16 +242,21 @@ pub simd fn Plan.convert_part(
 ) {
   route = @routes[line.route]
   (start, end) = (bytes.start - line.start, bytes.end - line.start)
-  scratch.grow_to(route.size + shuffles.lanes, 0)
+  scratch.grow_to(route.size + pieces.lanes, 0)
   for run in route.runs {
+    if run.end <= start or end <= run.at { continue }
     block = @blocks[run.block]
     first = max(start - run.at, 0) / block.lanes.size
-    stop = min((end - run.at).ceil_div(block.lanes.size), run.count)
-    if stop <= first { continue }
-
     source = @raster.offset(run.x + first * route.step, line.top)
     target = run.at + first * block.lanes.size
-    block.shuffle.apply(picture, source, stop - first, edit scratch, target)
+    block.shuffle.apply(
+      picture,
+      source,
+      edit scratch,
+      target,
+      min(end, run.end),
+      is_streaming: false,
+    )
   }
 
   data[bytes.start..bytes.end].copy_from(scratch[start..end])

@@ -17,17 +17,6 @@ fn any_terms(edit rng: random.Rng, reach: Int) -> List<Term> {
   terms.sorted_by(term => term.offset)
 }
 
-simd fn convert(
-  shuffle: Shuffle,
-  picture: [u8],
-  source: Int,
-  count: Int,
-  edit out: [u8],
-  target: Int,
-) {
-  shuffle.apply(picture, source, count, edit out, target)
-}
-
 test "shuffles give the plain sums, whichever way they step and wherever the buffers end" (
   seed: u64,
 ) {
@@ -48,9 +37,10 @@ test "shuffles give the plain sums, whichever way they step and wherever the buf
     _ => u8(if rng.below(2) == 0 { 255 } else { rng.below(256) }),
   )
 
-  end = target + count * cell.size
+  end = target + count * cell.size - rng.below(2) * rng.below(cell.size)
   var out = List.filled(end + rng.below(2) * rng.below(60), u8(7))
-  convert(Shuffle.new(cell, step, count + rng.below(3)), picture, source, count, edit out, target)
+  shuffle = Shuffle.new(cell, step, count + rng.below(3), Vectors.all[rng.below(2)])
+  shuffle.apply(picture, source, edit out, target, end, is_streaming: true)
   for at, byte in out {
     if target <= at < end {
       (repeat, lane) = ((at - target) / cell.size, (at - target) % cell.size)
@@ -69,10 +59,11 @@ test "a picture can be smaller than a window" {
     ],
     0,
     1,
+    each(Vectors.all),
   )
 
   var out = [u8(0); 2]
-  convert(shuffle, [100, 200, 255], 0, 1, edit out, 0)
+  shuffle.apply([100, 200, 255], 0, edit out, 0, 2, is_streaming: false)
   expect out == [255, 125]
 }
 
@@ -80,11 +71,7 @@ fn pair_at(offset: Int) -> List<Term> {
   [Term { offset, weight: 43 }, Term { offset: offset + 3, weight: 85 }]
 }
 
-test "two sources for each dot, close together, take one pass" {
-  expect Piece.new(List.filled_by(32, pair_at), 0).passes.size == 1
-}
-
 test "a cell that repeats within itself is cut to fill the lanes" {
-  shuffle = Shuffle.new(List.filled_by(18, lane => pair_at(lane + lane % 6 / 5)), 18, 100)
-  expect (shuffle.size, shuffle.step, shuffle.pieces.size) == (30, 30, 1)
+  shuffle = Shuffle.new(List.filled_by(18, lane => pair_at(lane + lane % 6 / 5)), 18, 100, :wide)
+  expect shuffle.pieces.map(piece => (piece.size, piece.step)) == [(30, 30)]
 }

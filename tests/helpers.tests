@@ -2,13 +2,13 @@
 
 import random { Rng }
 import subpixel {
-  Cell, Color, Corner, Corners, CutDots, Direction, Dot, Format, Mapper, Panel, Wire,
+  Cell, Color, Corner, Corners, CutDots, Direction, Dot, Format, Mapper, Panel, Vectors, Wire,
 }
 import ../patterns
 
 pub data Setup { panel: Panel, format: Format, row_size: Int, mapper: Mapper }
 
-// Returns a mapper for a panel of up to the given size, with any cell, corners and format.
+// Returns a mapper for a panel of up to the given size, with any cell, corners, format and vectors.
 pub fn any_setup(edit rng: Rng, max_width: Int, max_height: Int) -> Setup {
   loop {
     corners = Corners {
@@ -28,7 +28,8 @@ pub fn any_setup(edit rng: Rng, max_width: Int, max_height: Int) -> Setup {
 
     format = Format.all[rng.below(4)]
     row_size = panel.width * format.name.size + rng.below(2) * rng.below(9)
-    mapper = Mapper.new(panel, format, u32(row_size)) catch :missing_color(_) { continue }
+    vectors = Vectors.all[rng.below(2)]
+    mapper = Mapper.new(panel, format, u32(row_size), vectors) catch :missing_color(_) { continue }
     return Setup { panel, format, row_size, mapper }
   }
 }

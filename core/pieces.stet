@@ -1,0 +1,365 @@
+// Works out up to 32 bytes of panel data at once, with byte shuffles.
+//
+// A pass loads a window of the picture. A shuffle picks two of its bytes for each dot, and a
+// multiply-add weighs them. With AVX-512 that's vpermb and vpmaddubsw. Dots with more sources, or
+// sources farther apart, take more passes.
+
+import hint
+import ./kernels { full_weight, weight_bits }
+
+pub const lanes = 32
+const items = 2 * lanes
+
+// How many repeats are worked on together, so that they share the loads of a pass's tables.
+const batch_size = 4
+
+// How many bytes ahead each buffer is prefetched. The processor's own guesses are poor when several
+// rows are read at once.
+const picture_lead = 8192
+const out_lead = 4096
+
+// A distance in bytes. No picture comes near this range, which lets sums of them go unchecked.
+pub type Offset = Int where -(1 << 50) <= it <= 1 << 50
+
+// The sum of a few offsets.
+pub type Place = Int where -(1 << 53) <= it <= 1 << 53
+
+// One byte of the picture that goes into a dot. Its offset is from a place that the caller chooses.
+pub data Term { offset: Offset, weight: Int }
+
+// What a pass loads: `count` windows of `size` bytes, each for its own share of the lanes. `cost`
+// is roughly how long the pass takes.
+pub table Window | size: Int | count: Int | cost: Int {
+  quarters       | 16        | 4          | 4
+  single         | 64        | 1          | 4
+  double         | 128       | 1          | 5
+}
+
+// Lane k uses items 2k and 2k + 1 of each array. The weights are negated, since an i8 can hold
+// -128 but not 128.
+type Pass { windows: [Offset; 4], picks: [u8; items], negated_weights: [i8; items] }
+
+// Which loop runs a piece. Most dots draw on their own row, and on up to two pixels in the rows
+// above and below. That's `three_rows`: four passes, of which the middle two share a window.
+type Form = blank | three_rows | other
+
+// Makes `lanes` bytes of each repeat, from its byte `first` on. A repeat has `size` bytes, and its
+// sources are `step` bytes on from the last one's. All the windows lie between the offsets `start`
+// and `end`, so one test covers all of their loads.
+pub type Piece {
+  first: Offset,
+  pub readonly size: Offset,
+  pub readonly step: Offset,
+  window: Window,
+  form: Form,
+  passes: List<Pass>,
+  start: Offset,
+  end: Offset,
+}
+  where first >= 0,
+    size > 0,
+    form != :three_rows or passes.size == 4,
+    every pass in passes {
+      start <= pass.windows[0] <= end - window.size
+        and start <= pass.windows[1] <= end - window.size
+        and start <= pass.windows[2] <= end - window.size
+        and start <= pass.windows[3] <= end - window.size
+    }
+
+// A repeat's size, where a piece starts in it, and the distance between repeats in the picture.
+pub data Spacing { first: Offset = 0, size: Offset, step: Offset }
+
+// Takes the terms of each lane, in rising order.
+pub fn Piece.new(terms_by_lane: [List<Term>], spacing: Spacing, window: Window) -> Piece {
+  require terms_by_lane.size <= lanes
+
+  share_size = lanes / window.count
+  var waiting = terms_by_lane.map(terms => terms[..]), passes = List<Pass>()
+  while lowest_offset(waiting) is some(lowest) {
+    var pass = Pass.blank(lowest)
+    for index in 0..waiting.size.ceil_div(share_size) {
+      edit share = waiting.chunk_up_to(index, share_size)
+      start = lowest_offset(share) else continue
+
+      // A window that still holds the lowest byte is kept, if moving it on would gain nothing.
+      pass.windows[index] = if passes.last()?.windows[index] is some(last)
+          and share.all(terms => terms.first_items(2).all(term => {
+            term.offset < last + window.size or term.offset >= start + window.size
+          })) {
+        last
+      } else {
+        start
+      }
+
+      pass.fill(index, window, edit share)
+    }
+
+    passes.push(pass)
+  }
+
+  var start = 0, end = 0, form = if passes.is_empty() { Form.blank } else { Form.other }
+  for pass in passes {
+    for at in pass.windows { (start, end) = (min(start, at), max(end, at + window.size)) }
+  }
+
+  if window is not :quarters and as_three_rows(passes) is some(arranged) {
+    (passes, form) = (arranged, :three_rows)
+  }
+
+  passes.shrink_to_fit()
+  Spacing { first, size, step } = spacing
+  Piece { first, size, step, window, form, passes, start, end }
+}
+
+fn Pass.blank(window: Offset) -> Pass {
+  Pass { windows: [window; 4], picks: [0; items], negated_weights: [0; items] }
+}
+
+fn lowest_offset(waiting: [[Term]]) -> Offset? {
+  var lowest: Offset? = none
+  for terms in waiting {
+    term = terms.first() else continue
+    lowest = min(term.offset, lowest else term.offset)
+  }
+
+  lowest
+}
+
+// Takes two terms from one of the windows for each of its lanes.
+fn Pass.fill(edit self, index: Int, window: Window, edit waiting: [[Term]]) {
+  start = @windows[index]
+  for lane, edit terms in waiting {
+    first_item = 2 * (index * lanes / window.count + lane)
+    for item in first_item..first_item + 2 {
+      term = terms.first() else break
+      if term.offset >= start + window.size { break }
+      @picks[item] = u8(term.offset - start)
+      @negated_weights[item] = i8(-term.weight)
+      terms = terms[1..]
+    }
+  }
+}
+
+// Reorders and pads the passes into four whose middle two share a window. One or two passes are
+// quicker as they are.
+fn as_three_rows(passes: [Pass]) -> List<Pass>? {
+  if not (3 <= passes.size <= 4) { return none }
+
+  var others = copy passes
+  for at in 1..passes.size {
+    if passes[at - 1].windows[0] != passes[at].windows[0] { continue }
+    others.remove_range(at - 1, at + 1)
+    others.grow_to(2, Pass.blank(passes[at].windows[0]))
+    return [others[0], passes[at - 1], passes[at], others[1]]
+  }
+
+  if passes.size == 4 { return none }
+  [passes[0], passes[1], Pass.blank(passes[1].windows[0]), passes[2]]
+}
+
+// Roughly how long a repeat takes. Packing and storing its bytes is like one more pass.
+pub fn Piece.cost(self) -> Int { @passes.size * @window.cost + 4 }
+
+pub fn Piece.is_three_rows(self) -> Bool { @form is :three_rows }
+
+// Does the repeats that start from byte `target` of `out` up to `end`. The first one's offsets are
+// from `source` in the picture. Up to 31 bytes from `end` on may be overwritten too, if `out` has
+// them. `is_streaming` says that the bytes after these will be wanted soon, in both buffers.
+pub inline fn Piece.apply(
+  self,
+  picture: [u8],
+  source: Place,
+  edit out: [u8],
+  target: Place,
+  end: Place,
+  is_streaming: Bool,
+) {
+  require target >= 0
+
+  var from = source, to = target + @first
+  if @form is :three_rows and @window is :single {
+    (from, to) = @three_rows<64>(picture, from, edit out, to, end, is_streaming)
+  } else if @form is :three_rows and @window is :double {
+    (from, to) = @three_rows<128>(picture, from, edit out, to, end, is_streaming)
+  } else if @form is :blank and @first == 0 and @size <= lanes {
+    while to < end and to + lanes <= out.size {
+      store([0; lanes], edit out, to)
+      to += lanes
+    }
+  }
+
+  if to < end { @finish(picture, from, edit out, to, end, is_streaming) }
+}
+
+// Returns where it stopped in each buffer, which is short of `end` if it ran out of room.
+inline fn Piece.three_rows<width>(
+  self,
+  picture: [u8],
+  source: Int,
+  edit out: [u8],
+  target: Int,
+  end: Place,
+  is_streaming: Bool,
+) -> (Int, Int) {
+  require @form is :three_rows, @window.size == width, target >= 0
+
+  // These are copies, so that they stay in registers.
+  var above = @passes[0], middle = @passes[1], rest = @passes[2], below = @passes[3]
+  var from = source, to = target
+  while to < end and to <= out.size - lanes and @fits(picture, from) {
+    invariant to >= 0
+
+    if is_streaming { @prefetch<width>(picture, from, out, to) }
+    var sums = [i16(full_weight / 2); lanes]
+    own_row = load<width>(picture, from + middle.windows[0])
+    above.weigh(above.pick<width>(load<width>(picture, from + above.windows[0])), edit sums)
+    middle.weigh(middle.pick<width>(own_row), edit sums)
+    rest.weigh(rest.pick<width>(own_row), edit sums)
+    below.weigh(below.pick<width>(load<width>(picture, from + below.windows[0])), edit sums)
+    store(sums, edit out, to)
+    (from, to) = (from + @step, to + @size)
+  }
+
+  (from, to)
+}
+
+// Does the repeats that the quick loops leave. It isn't inlined, since it would slow those down.
+simd fn Piece.finish(
+  self,
+  picture: [u8],
+  source: Place,
+  edit out: [u8],
+  target: Size,
+  end: Place,
+  is_streaming: Bool,
+) {
+  hint.no_inline()
+  match @window {
+    :quarters => @any_form<16>(picture, source, edit out, target, end, is_streaming)
+    :single => @any_form<64>(picture, source, edit out, target, end, is_streaming)
+    :double => @any_form<128>(picture, source, edit out, target, end, is_streaming)
+  }
+}
+
+inline fn Piece.any_form<width>(
+  self,
+  picture: [u8],
+  source: Place,
+  edit out: [u8],
+  target: Size,
+  end: Place,
+  is_streaming: Bool,
+) {
+  require @window.size == width
+
+  (step, size, last) = (@step, @size, batch_size - 1)
+  var from = source, to = target
+  while to + last * size < end
+      and to + last * size <= out.size - lanes
+      and @fits(picture, from)
+      and @fits(picture, from + last * step) {
+    invariant to >= 0
+
+    var sums = [[i16(full_weight / 2); lanes]; batch_size]
+    for pass in @passes {
+      for repeat in 0..batch_size {
+        pass.weigh(pass.gather<width>(picture, from + repeat * step), edit sums[repeat])
+      }
+    }
+
+    for repeat in 0..batch_size {
+      if is_streaming {
+        @prefetch<width>(picture, from + repeat * step, out, to + repeat * size)
+      }
+
+      store(sums[repeat], edit out, to + repeat * size)
+    }
+
+    (from, to) = (from + batch_size * step, to + batch_size * size)
+  }
+
+  while to < end {
+    if 0 <= to <= out.size - lanes and @fits(picture, from) {
+      var sums = [i16(full_weight / 2); lanes]
+      for pass in @passes { pass.weigh(pass.gather<width>(picture, from), edit sums) }
+      store(sums, edit out, to)
+    } else {
+      @blend_by_lane(picture, from, edit out[to..min(to + lanes, end)])
+    }
+
+    (from, to) = (from + step, to + size)
+  }
+}
+
+inline fn Piece.fits(self, picture: [u8], source: Int) -> Bool {
+  -@start <= source <= picture.size - @end
+}
+
+inline fn Piece.prefetch<width>(self, picture: [u8], from: Int, out: [u8], to: Int) {
+  picture.prefetch(from + @end + picture_lead)
+  if width > 64 { picture.prefetch(from + @end + picture_lead + 64) }
+  out.prefetch(to + out_lead)
+}
+
+// Returns two bytes of the picture for each lane.
+inline fn Pass.gather<width>(self, picture: [u8], source: Int) -> [u8; items] {
+  if width > 16 {
+    return @pick<width>(load<width>(picture, source + @windows[0]))
+  }
+
+  var quarters = [u8(0); items], picked = [u8(0); items]
+  for k in 0..16 { quarters[k] = picture[source + @windows[0] + k] }
+  for k in 0..16 { quarters[16 + k] = picture[source + @windows[1] + k] }
+  for k in 0..16 { quarters[32 + k] = picture[source + @windows[2] + k] }
+  for k in 0..16 { quarters[48 + k] = picture[source + @windows[3] + k] }
+  for k in 0..items { picked[k] = quarters[(k & 48) + Int(@picks[k] & 15)] }
+  picked
+}
+
+inline fn load<width>(picture: [u8], at: Int) -> [u8; width] {
+  require 0 <= at, at + width <= picture.size
+
+  var window = [u8(0); width]
+  for k in 0..width { window[k] = picture[at + k] }
+  window
+}
+
+inline fn Pass.pick<width>(self, window: [u8; width]) -> [u8; items] {
+  var picked = [u8(0); items]
+  for k in 0..items { picked[k] = window[Int(@picks[k]) & (width - 1)] }
+  picked
+}
+
+// A dot's weights add up to one, so no sum comes near the ends of an i16. The clamp and the
+// wrapping are only there to match the instructions.
+inline fn Pass.weigh(self, picked: [u8; items], edit sums: [i16; lanes]) {
+  for k in 0..lanes {
+    pair = i32(picked[2 * k]) * i32(@negated_weights[2 * k])
+      + i32(picked[2 * k + 1]) * i32(@negated_weights[2 * k + 1])
+    sums[k] = sums[k] -% i16(pair.clamp(-32_768, 32_767))
+  }
+}
+
+inline fn store(sums: [i16; lanes], edit out: [u8], at: Int) {
+  require 0 <= at, at + lanes <= out.size
+
+  for k in 0..lanes { out[at + k] = u8.wrap(sums[k] >> weight_bits) }
+}
+
+// Does one repeat where a load or a store would run past the end of its buffer.
+fn Piece.blend_by_lane(self, picture: [u8], source: Int, edit out: [u8]) {
+  hint.no_inline()
+  for lane, edit byte in out {
+    index = lane * @window.count / lanes
+    var sum = full_weight / 2
+    for pass in @passes {
+      for item in 2 * lane..2 * lane + 2 {
+        if pass.negated_weights[item] == 0 { continue }
+        at = source + pass.windows[index] + pass.picks[item]
+        sum -= Int(pass.negated_weights[item]) * picture[at]
+      }
+    }
+
+    byte = u8(sum >> weight_bits)
+  }
+}
