@@ -10,9 +10,10 @@ import ./core/formats { Raster }
 import ./core/kernels
 import ./core/layouts { Layout }
 import ./core/outlines { Outline, Side, max_side }
-import ./core/plans { Lane, Plan }
+import ./core/plans { Plan }
 import ./core/previews
 import ./core/regions { Interval, Region }
+import ./core/routes { Lane }
 import ./core/shuffles
 import ./core/updates
 
@@ -175,17 +176,7 @@ pub fn Mapper.update(self, picture: [u8], changed: Rect, edit data: [u8]) -> Upd
   @check_picture(picture)
   @check_data(data)
   update = @affected_by(changed)
-  var scratch = List<u8>()
-  for span in update.spans {
-    @plan.convert_part(
-      picture,
-      @plan.lines[span.line],
-      Interval { start: span.start, end: span.end },
-      edit scratch,
-      edit data,
-    )
-  }
-
+  updates.convert_spans(@plan, picture, update.spans, edit data)
   update
 }
 
@@ -209,7 +200,7 @@ pub fn Mapper.affected_by(self, changed: Rect) -> Update {
     height: rows.end - rows.start,
   }
 
-  Update { spans: damage.spans, area }
+  Update { spans: take damage.spans, area }
 }
 
 // Draws each dot at its place and size, as bright as `data` says, on black. The preview is `scale`

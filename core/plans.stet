@@ -1,57 +1,17 @@
 // Everything that's worked out ahead of time for one panel.
 //
-// A block is one wire's bytes in one cell, and each different block is compiled once. Away from the
-// outline one block repeats along the line, so a line is just a few runs of blocks. Blocks at the
-// outline have other weights, but run through the same code. Along a straight side, the lines of
-// each row of cells share their runs with the row above.
+// Each different block is compiled once. Along a straight side, the lines of each row of cells
+// share their routes with the row above.
 
 import ./cells { Wire }
 import ./formats { Raster }
 import ./kernels { Kernel, Tap }
 import ./layouts { Layout, Site }
-import ./pieces { Offset, Term }
+import ./pieces { Term }
 import ./regions { Interval, Region }
+import ./routes { Block, Footprint, Lane, Position, Route, Run }
 import ./shuffles { Shuffle, Vectors }
 import ./territories { Territories }
-
-// A place in the panel data.
-type Position = Offset where it >= 0
-
-// One byte of a block. Its site is measured from the cell's top left pixel. `kernel` is an index
-// into the plan's kernels, and a dot that's cut off has none.
-pub data Lane { site: Site, kernel: Int? }
-
-// Some of a block's lanes, with the pixels that their dots draw on and those that they cover. The
-// pixels are measured from the cell's top left one.
-pub data Footprint {
-  lanes: Interval = Interval {},
-  sources: Region = Region {},
-  faces: Region = Region {},
-}
-
-pub fn Footprint.hull(self, other: Footprint) -> Footprint {
-  Footprint {
-    lanes: @lanes.hull(other.lanes),
-    sources: @sources.hull(other.sources),
-    faces: @faces.hull(other.faces),
-  }
-}
-
-// `footprints` has one for each lane that isn't cut off, and `whole` covers them all.
-pub data Block {
-  lanes: List<Lane>,
-  shuffle: Shuffle,
-  footprints: List<Footprint>,
-  whole: Footprint,
-}
-
-// `count` cells with the same block, from byte `at` of a line up to `end`. The first starts at
-// column `x`, which is `source` bytes along a row of the picture.
-pub data Run { block: Size, at: Position, end: Position, count: Size, x: Int, source: Offset }
-
-// The `size` bytes of a line, at whatever height. Each cell of a run is `step` pixels to the right
-// of the last, or left if that's negative.
-pub data Route { runs: List<Run>, size: Size, step: Int }
 
 // A line starts at byte `start` of the panel data, and its cells start at row `top`.
 pub data Line { route: Size, start: Position, top: u16 }
@@ -63,6 +23,14 @@ pub data Plan {
   routes: List<Route>,
   lines: List<Line>,
   data_size: Size,
+  cell_height: Size,
+
+  // How many lines each row of cells has, though the last may have fewer.
+  lines_per_row: Size,
+
+  // The rows that any line draws on, from the top of its cells.
+  source_rows: Interval,
+  largest_block: Size,
 }
 
 // How the lines use a block: the step between its cells, and the longest run of them.
@@ -103,7 +71,24 @@ pub fn Plan.new(layout: Layout, raster: Raster, vectors: Vectors) -> Plan {
   }
 
   blocks = planner.uses.map((lanes, use) => planner.compile(lanes, use))
-  Plan { raster, kernels: take planner.kernels, blocks, routes, lines, data_size }
+  var source_rows = Interval {}
+  for edit route in routes {
+    route.summarize(blocks)
+    source_rows = source_rows.hull(route.sources.rows)
+  }
+
+  Plan {
+    raster,
+    kernels: take planner.kernels,
+    blocks,
+    routes,
+    lines,
+    data_size,
+    cell_height: layout.cell.height,
+    lines_per_row: layout.cell.wires.count(wire => layout.has_line(wire, 0)),
+    source_rows,
+    largest_block: layout.cell.wires.map(wire => wire.dots.size).max() else 0,
+  }
 }
 
 // `stretches` divides the columns of cells into ranges whose cells are alike.
@@ -193,6 +178,15 @@ fn Planner.terms(self, lane: Lane) -> List<Term> {
   })
 }
 
+// Returns a range of lines that includes all those that draw on some rows.
+pub fn Plan.lines_near(self, rows: Interval) -> Interval {
+  if rows.is_empty() { return Interval {} }
+
+  cell_rows = @source_rows.repeats_over(rows, @cell_height, @lines.size.ceil_div(@lines_per_row))
+  end = min(max(cell_rows.end, 0) * @lines_per_row, @lines.size)
+  Interval { start: min(cell_rows.start * @lines_per_row, end), end }
+}
+
 // Returns where a line lies in the panel data.
 pub fn Plan.bytes_of(self, line: Line) -> Interval {
   Interval { start: line.start, end: line.start + @routes[line.route].size }
@@ -228,36 +222,4 @@ pub simd fn Plan.convert(self, picture: [u8], edit data: [u8]) {
       )
     }
   }
-}
-
-// Converts some of one line's bytes, and leaves the rest of `data` as it is. A shuffle makes whole
-// cells, and may write past them, so they go through `scratch`.
-pub simd fn Plan.convert_part(
-  self,
-  picture: [u8],
-  line: Line,
-  bytes: Interval,
-  edit scratch: List<u8>,
-  edit data: [u8],
-) {
-  route = @routes[line.route]
-  (start, end) = (bytes.start - line.start, bytes.end - line.start)
-  scratch.grow_to(route.size + pieces.lanes, 0)
-  for run in route.runs {
-    if run.end <= start or end <= run.at { continue }
-    block = @blocks[run.block]
-    first = max(start - run.at, 0) / block.lanes.size
-    source = @raster.offset(run.x + first * route.step, line.top)
-    target = run.at + first * block.lanes.size
-    block.shuffle.apply(
-      picture,
-      source,
-      edit scratch,
-      target,
-      min(end, run.end),
-      is_streaming: false,
-    )
-  }
-
-  data[bytes.start..bytes.end].copy_from(scratch[start..end])
 }

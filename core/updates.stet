@@ -1,7 +1,9 @@
-// Finds the dots that a change to part of the picture can reach.
+// Finds the dots that a change to part of the picture can reach, and converts them again.
 
-import ./plans { Block, Footprint, Line, Plan, Run }
+import ./pieces
+import ./plans { Plan }
 import ./regions { Interval, Region }
+import ./routes { Footprint, Likeness }
 
 // The bytes from `start` up to, but not including, `end` of the panel data. They're all in one
 // line.
@@ -11,62 +13,82 @@ pub data Span { line: Int, start: Int, end: Int }
 pub data Damage { spans: List<Span>, faces: Region }
 
 // A dot is affected if the change overlaps the smallest rectangle around its sources. Each span
-// runs from the first such dot in its line to the last.
+// runs from the first such dot in its line to the last. `changed` must be on the panel.
 pub fn find_damage(plan: Plan, changed: Region) -> Damage {
-  var spans = List<Span>(), faces = Region {}
-  for index, line in plan.lines {
-    route = plan.routes[line.route]
-    var bytes = Interval {}
-    for run in route.runs {
-      add_run(plan.blocks[run.block], line, run, route.step, changed, edit bytes, edit faces)
+  lines = plan.lines_near(changed.rows)
+  var spans = List.filled(lines.end - lines.start, Span { line: 0, start: 0, end: 0 })
+  var faces = Region {}
+
+  // Each wire is followed down the panel, since most of its lines are affected like the one above.
+  for first in lines.start..min(lines.start + plan.lines_per_row, lines.end) {
+    var known: Likeness? = none, affected = Footprint {}, tops = Interval {}
+    for index in first..lines.end by plan.lines_per_row {
+      line = plan.lines[index]
+      route = plan.routes[line.route]
+      target = changed.moved(0, -Int(line.top))
+      if not route.sources.overlaps(target) { continue }
+
+      likeness = route.likeness(line.route, target)
+      if likeness is none or likeness != known {
+        faces = faces.hull(swept(affected.faces, tops))
+        (known, affected, tops) =
+          (likeness, route.affected(plan.blocks, target), Interval { start: line.top })
+      }
+
+      tops.end = Int(line.top) + 1
+      bytes = affected.lanes.moved(line.start + route.origin)
+      spans[index - lines.start] = Span { line: index, start: bytes.start, end: bytes.end }
     }
 
-    if not bytes.is_empty() {
-      spans.push(Span { line: index, start: bytes.start, end: bytes.end })
-    }
+    faces = faces.hull(swept(affected.faces, tops))
   }
 
+  spans.retain(span => span.start < span.end)
   Damage { spans, faces }
 }
 
-// Widens `bytes` and `faces` to cover a run's affected dots.
-fn add_run(
-  block: Block,
-  line: Line,
-  run: Run,
-  step: Int,
-  changed: Region,
-  edit bytes: Interval,
-  edit faces: Region,
-) {
-  sources = block.whole.sources.moved(run.x, line.top)
-  if not sources.rows.overlaps(changed.rows) { return }
-
-  // Work inward from both ends. Repeats that lie wholly within the change's columns all have the
-  // same lanes affected, so only the outermost two of those matter.
-  var repeats = sources.columns.repeats_over(changed.columns, step, run.count)
-  for is_from_start in [true, false] {
-    while not repeats.is_empty() {
-      repeat = if is_from_start { repeats.start } else { repeats.end - 1 }
-      if is_from_start { repeats.start += 1 } else { repeats.end -= 1 }
-
-      x = run.x + repeat * step
-      target = changed.moved(-x, -line.top)
-      affected = affected_lanes(block, target)
-      bytes = bytes.hull(affected.lanes.moved(line.start + run.at + repeat * block.lanes.size))
-      faces = faces.hull(affected.faces.moved(x, line.top))
-      if target.columns.covers(block.whole.sources.columns) { break }
-    }
+// Returns what the faces cover as they're moved down by each of `tops`.
+fn swept(faces: Region, tops: Interval) -> Region {
+  if faces.rows.is_empty() { return Region {} }
+  Region {
+    columns: faces.columns,
+    rows: Interval { start: faces.rows.start + tops.start, end: faces.rows.end + tops.end - 1 },
   }
 }
 
-inline fn affected_lanes(block: Block, target: Region) -> Footprint {
-  if target.covers(block.whole.sources) { return block.whole }
-
-  var affected = Footprint {}
-  for footprint in block.footprints {
-    if footprint.sources.overlaps(target) { affected = affected.hull(footprint) }
+// Converts the spans, and leaves the rest of `data` as it is. A shuffle starts at a cell's first
+// byte, and may write past its last, so each span is made in a scratch line and then copied.
+pub simd fn convert_spans(plan: Plan, picture: [u8], spans: [Span], edit data: [u8]) {
+  var longest = 0
+  for span in spans {
+    longest = max(longest, span.end - span.start)
+    data.prefetch(span.start)
+    data.prefetch(span.end - 1)
   }
 
-  affected
+  margin = plan.largest_block
+  var scratch = List.filled(margin + longest + pieces.lanes, u8(0))
+  for span in spans {
+    line = plan.lines[span.line]
+    route = plan.routes[line.route]
+    (start, end) = (span.start - line.start, span.end - line.start)
+    row = Int(line.top) * plan.raster.row_size
+    runs = if route.main.at <= start and end <= route.main.end {
+      route.runs[route.main_index..][..1]
+    } else {
+      route.runs[..]
+    }
+
+    for run in runs {
+      if run.end <= start or end <= run.at { continue }
+      block = plan.blocks[run.block]
+      first = max(start - run.at, 0) / block.lanes.size
+      source = row + run.source + first * route.step * plan.raster.format.pixel_size
+      target = margin + run.at + first * block.lanes.size - start
+      stop = margin + min(end, run.end) - start
+      block.shuffle.apply(picture, source, edit scratch, target, stop, is_streaming: false)
+    }
+
+    data[span.start..span.end].copy_from(scratch[margin..margin + end - start])
+  }
 }

@@ -1,0 +1,170 @@
+// A line as runs of blocks, and which of its dots draw on a part of the picture.
+//
+// A block is one wire's bytes in one cell. Away from the outline one block repeats along the line,
+// so a line is just a few runs. Blocks at the outline have other weights, but run the same way.
+
+import ./layouts { Site }
+import ./outlines
+import ./pieces { Offset }
+import ./regions { Interval, Region }
+import ./shuffles { Shuffle }
+
+// A place in the panel data.
+pub type Position = Offset where it >= 0
+
+// One byte of a block. Its site is measured from the cell's top left pixel. `kernel` is an index
+// into the plan's kernels, and a dot that's cut off has none.
+pub data Lane { site: Site, kernel: Int? }
+
+// Some of a block's lanes, with the pixels that their dots draw on and those that they cover. The
+// pixels are measured from the cell's top left one.
+pub data Footprint {
+  lanes: Interval = Interval {},
+  sources: Region = Region {},
+  faces: Region = Region {},
+}
+
+pub fn Footprint.hull(self, other: Footprint) -> Footprint {
+  Footprint {
+    lanes: @lanes.hull(other.lanes),
+    sources: @sources.hull(other.sources),
+    faces: @faces.hull(other.faces),
+  }
+}
+
+// `footprints` has one for each lane that isn't cut off, and `whole` covers them all.
+pub data Block {
+  lanes: List<Lane>,
+  shuffle: Shuffle,
+  footprints: List<Footprint>,
+  whole: Footprint,
+}
+
+// `count` cells with the same block, from byte `at` of a line up to `end`. The first starts at
+// column `x`, which is `source` bytes along a row of the picture.
+pub data Run {
+  block: Size = 0,
+  at: Position = 0,
+  end: Position = 0,
+  count: Size = 0,
+  x: Int = 0,
+  source: Offset = 0,
+  source_columns: Interval = Interval {},
+}
+
+// The `size` bytes of a line, at whatever height. Rows are measured from the top of its cells.
+pub data Route {
+  runs: List<Run>,
+  size: Size,
+
+  // Each cell of a run is this many pixels to the right of the last, or left if it's negative.
+  step: Int,
+
+  // The pixels that the line draws on. Each dot's sources start by `first_common_row`, and go on at
+  // least to `last_common_row`, which may be above it.
+  sources: Region = Region {},
+  first_common_row: Int = 0,
+  last_common_row: Int = 0,
+
+  // The longest run that draws on any pixels. Within `main_columns`, a change affects the line as
+  // if that run went on both ways for ever. Its cell at column 0 would then start at byte `origin`.
+  main: Run = Run {},
+  main_index: Size = 0,
+  main_columns: Interval = Interval {},
+  origin: Int = 0,
+}
+
+// Works out what updates need to know about a route.
+pub fn Route.summarize(edit self, blocks: [Block]) {
+  (@first_common_row, @last_common_row) = (-outlines.max_side, outlines.max_side)
+  for index, edit run in @runs {
+    block = blocks[run.block]
+    if block.footprints.is_empty() { continue }
+
+    Region { columns, rows } = block.whole.sources.moved(run.x, 0)
+    run.source_columns = columns.hull(columns.moved((run.count - 1) * @step))
+    @sources = @sources.hull(Region { columns: run.source_columns, rows })
+    if run.count > @main.count { (@main, @main_index) = (run, index) }
+    for footprint in block.footprints {
+      @first_common_row = max(@first_common_row, footprint.sources.rows.start)
+      @last_common_row = min(@last_common_row, footprint.sources.rows.end - 1)
+    }
+  }
+
+  if @main.count == 0 { return }
+  block = blocks[@main.block]
+  @origin = @main.at - @main.x / @step * block.lanes.size
+
+  // Leave out what one more cell at either end would draw on, and then what the other runs do.
+  columns = block.whole.sources.columns.moved(@main.x)
+  (before, after) = (columns.moved(-@step), columns.moved(@main.count * @step))
+  @main_columns = Interval {
+    start: min(before.end, after.end),
+    end: max(before.start, after.start),
+  }
+
+  for run in @runs {
+    if run.source_columns.is_empty() { continue }
+    if run.x < @main.x {
+      @main_columns.start = max(@main_columns.start, run.source_columns.end)
+    }
+
+    if run.x > @main.x {
+      @main_columns.end = min(@main_columns.end, run.source_columns.start)
+    }
+  }
+}
+
+// Lines with the same likeness have the same dots affected, as counted from their origins.
+pub type Likeness = main_block(Size) | route(Size)
+
+// Returns none if the change reaches only some of the rows that the line draws on. `index` is
+// the route's own.
+pub fn Route.likeness(self, index: Size, target: Region) -> Likeness? {
+  if not (target.rows.start <= @last_common_row and @first_common_row < target.rows.end) {
+    return none
+  }
+
+  if @main_columns.covers(target.columns) { :main_block(@main.block) } else { :route(index) }
+}
+
+// Returns the dots of a line that draw on `target`. Their bytes are counted from the route's
+// origin.
+pub fn Route.affected(self, blocks: [Block], target: Region) -> Footprint {
+  var affected = Footprint {}
+  if @main_columns.covers(target.columns) {
+    add_run(blocks, @main, @step, target, edit affected)
+  } else {
+    for run in @runs { add_run(blocks, run, @step, target, edit affected) }
+  }
+
+  Footprint { ..affected, lanes: affected.lanes.moved(-@origin) }
+}
+
+// Widens `affected` to cover a run's dots that draw on `target`.
+inline fn add_run(blocks: [Block], run: Run, step: Int, target: Region, edit affected: Footprint) {
+  if not run.source_columns.overlaps(target.columns) { return }
+
+  block = blocks[run.block]
+  columns = target.columns.moved(-run.x)
+  for footprint in block.footprints {
+    if not footprint.sources.rows.overlaps(target.rows) { continue }
+    repeats = footprint.sources.columns.repeats_over(columns, step, run.count)
+    if repeats.is_empty() { continue }
+
+    (first, last) = (repeats.start, repeats.end - 1)
+    (lane, faces) = (run.at + footprint.lanes.start, footprint.faces)
+    affected.lanes = affected.lanes.hull(Interval {
+      start: lane + first * block.lanes.size,
+      end: lane + last * block.lanes.size + 1,
+    })
+
+    affected.faces = affected.faces.hull(Region {
+      columns: Interval {
+        start: faces.columns.start + run.x + min(first * step, last * step),
+        end: faces.columns.end + run.x + max(first * step, last * step),
+      },
+      rows: faces.rows,
+    })
+  }
+}
