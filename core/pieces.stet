@@ -157,8 +157,11 @@ fn as_three_rows(passes: [Pass]) -> List<Pass>? {
   [passes[0], passes[1], Pass.blank(passes[1].windows[0]), passes[2]]
 }
 
-// Roughly how long a repeat takes. Packing and storing its bytes is like one more pass.
-pub fn Piece.cost(self) -> Int { @passes.size * @window.cost + 4 }
+// Roughly how long a repeat takes. Packing and storing its bytes is like one more pass, and so
+// is keeping its tables in memory.
+pub fn Piece.cost(self) -> Int {
+  @passes.size * @window.cost + (if @is_three_rows() { 4 } else { 8 })
+}
 
 pub fn Piece.is_three_rows(self) -> Bool { @form is :three_rows }
 

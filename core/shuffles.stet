@@ -7,8 +7,8 @@ import ./pieces { Offset, Piece, Place, Spacing, Term, lanes }
 pub type Vectors = wide | narrow
 
 // The work is done in repeats. One is usually a single piece that holds several cells, but a large
-// cell takes several pieces.
-pub type Shuffle { pieces: List<Piece> }
+// cell takes several pieces. The first cell's sources end at `terms_end`.
+pub type Shuffle { pieces: List<Piece>, terms_end: Offset }
 
 // Takes the terms of each of a cell's bytes, in rising order. Their weights add up to
 // `full_weight`, unless there are none. Each cell's sources are `cell_step` bytes on from the last
@@ -23,9 +23,10 @@ pub fn Shuffle.new(
 
   size = if max_count > 1 { shortest_period(cell, cell_step) } else { cell.size }
   step = cell_step * size / cell.size
+  terms_end = (cell.filter_map(terms => terms.last()?.offset).max() else -1) + 1
   if size <= lanes {
     max_periods = min(lanes, max_count * cell.size) / size
-    return Shuffle { pieces: [best_piece(cell[..size], step, max_periods, vectors)] }
+    return Shuffle { pieces: [best_piece(cell[..size], step, max_periods, vectors)], terms_end }
   }
 
   pieces = List.filled_by(size.ceil_div(lanes), index => {
@@ -34,7 +35,7 @@ pub fn Shuffle.new(
     cheapest_piece(cell[first..first + lanes], Spacing { first, size, step }, vectors)
   })
 
-  Shuffle { pieces }
+  Shuffle { pieces, terms_end }
 }
 
 // Returns how many bytes it takes for the terms to repeat, which may be less than a cell.
@@ -100,7 +101,7 @@ pub inline fn Shuffle.apply(
   end: Place,
   is_streaming: Bool,
 ) {
-  require target >= 0
+  require target >= 0, source + @terms_end <= picture.size
 
   for piece in @pieces {
     piece.apply(picture, source, edit out, target, end, is_streaming)
