@@ -207,7 +207,7 @@ pub fn Mapper.affected_by(self, changed: Rect) -> Update {
 // times as wide and as high as the panel.
 pub fn Mapper.preview(self, data: [u8], scale: Scale = 12) -> Preview fails WrongSize {
   @check_data(data)
-  previews.draw(@layout, data, scale)
+  previews.draw(@layout, @plan, data, scale)
 }
 
 // A picture that's too long is refused too, since it probably has another format or width.

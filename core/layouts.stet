@@ -1,4 +1,4 @@
-// A cell repeated across a panel: where its dots fall, and the order that they're sent in.
+// A cell repeated across a panel: where its dots fall, and which of them have bytes.
 
 import ./cells { Cell, Color, Dot, Wire, steps_per_pixel }
 import ./outlines { Outline }
@@ -68,33 +68,4 @@ pub fn Layout.has_line(self, wire: Wire, top: Int) -> Bool {
 
 fn Layout.is_within_edges(self, site: Site) -> Bool {
   site.x < @outline.width and site.y < @outline.height
-}
-
-// Visits the panel's lines in the order that they're sent, with a site for each of a line's bytes.
-pub fn Layout.each_line(self, visit: fn(Wire, [Site])) {
-  var sites = List<Site>()
-  for top in 0..@outline.height by @cell.height {
-    for wire in @cell.wires {
-      if not @has_line(wire, top) { continue }
-      sites.clear()
-      @add_sites(wire, top, edit sites)
-      visit(wire, sites)
-    }
-  }
-}
-
-// Adds a wire's dots from one row of cells, apart from any that have no byte.
-fn Layout.add_sites(self, wire: Wire, top: Int, edit sites: List<Site>) {
-  columns = @outline.width.ceil_div(@cell.width)
-  for visited in 0..columns {
-    column = match wire.direction {
-      :left_to_right => visited
-      :right_to_left => columns - 1 - visited
-    }
-
-    for dot in wire.dots {
-      site = @site_in_cell(dot, column * @cell.width, top)
-      if @has_byte(site) { sites.push(site) }
-    }
-  }
 }

@@ -1,19 +1,21 @@
+import ./formats { Raster }
 import ./outlines { Corners }
+import ./plans { Plan }
 import ../patterns
 
 // Each byte is shown as its color's letter and its pixel's column, or as a dot if it's cut off.
 fn lines_of(layout: Layout) -> List<Text> {
-  var lines = List<Text>()
-  layout.each_line((_, sites) => {
-    names = sites.map(site => {
+  plan = Plan.new(layout, Raster { format: :rgb, row_size: u32(3 * layout.outline.width) }, :wide)
+  plan.lines.map(line => {
+    bytes = plan.bytes_of(line)
+    names = List.filled_by(bytes.end - bytes.start, index => {
+      site = plan.lane_at(bytes.start + index).site
       letter = layout.cell.dots[site.dot].color.name[..1]
       if layout.is_cut(site) { "." } else { "{letter}{site.x}" }
     })
 
-    lines.push(names.join(" "))
+    names.join(" ")
   })
-
-  lines
 }
 
 fn rectangle(cell: Cell, width: Int, height: Int) -> Layout {

@@ -178,11 +178,12 @@ fn Planner.terms(self, lane: Lane) -> List<Term> {
   })
 }
 
-// Returns a range of lines that includes all those that draw on some rows.
-pub fn Plan.lines_near(self, rows: Interval) -> Interval {
+// Returns the lines of each row of cells that reaches some of `rows`. `reach` is from the top of
+// the cells, and both have `scale` rows to a pixel.
+pub fn Plan.lines_over(self, reach: Interval, scale: Int, rows: Interval) -> Interval {
   if rows.is_empty() { return Interval {} }
 
-  cell_rows = @source_rows.repeats_over(rows, @cell_height, @lines.size.ceil_div(@lines_per_row))
+  cell_rows = reach.repeats_over(rows, @cell_height * scale, @lines.size.ceil_div(@lines_per_row))
   end = min(max(cell_rows.end, 0) * @lines_per_row, @lines.size)
   Interval { start: min(cell_rows.start * @lines_per_row, end), end }
 }

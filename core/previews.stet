@@ -1,8 +1,9 @@
 // Draws panel data as it would look under a magnifying glass.
 
-import ./cells { Dot, steps_per_pixel }
+import ./cells { steps_per_pixel }
 import ./formats { Format }
-import ./layouts { Layout, Site }
+import ./layouts { Layout }
+import ./plans { Plan }
 import ./regions { Interval }
 
 // How many of a preview's pixels there are across one of the panel's.
@@ -14,34 +15,70 @@ pub data Preview { width: Int, height: Int, rgb: List<u8> }
 // Returns the preview as a binary PPM file, which most image viewers can open.
 pub fn Preview.ppm(self) -> List<u8> { concat(["P6\n{@width} {@height}\n255\n", @rgb]) }
 
-// `data` has a byte for each of the layout's sites.
-pub fn draw(layout: Layout, data: [u8], scale: Scale) -> Preview {
-  (width, height) = (layout.outline.width * scale, layout.outline.height * scale)
-  var preview = Preview { width, height, rgb: List.filled(3 * width * height, u8(0)) }
-  var start = 0
-  layout.each_line((_, sites) => {
-    for at, site in sites {
-      if not layout.is_cut(site) { preview.light(layout, site, data[start + at], scale) }
-    }
+// The preview's pixels that one of the cell's dots covers, from the cell's top left corner.
+data Stamp { columns: Interval, rows: Interval, channel: Int }
 
-    start += sites.size
+// `stamps` has an item for each of the cell's dots, and `reach` covers all of their rows.
+data Painter { plan: read Plan, data: [u8], scale: Scale, stamps: List<Stamp>, reach: Interval }
+
+// `data` has a byte for each of the plan's dots.
+pub fn draw(layout: Layout, plan: Plan, data: [u8], scale: Scale) -> Preview {
+  stamps = layout.cell.dots.map(dot => Stamp {
+    columns: covered(dot.x, dot.width, scale),
+    rows: covered(dot.y, dot.height, scale),
+    channel: Format.rgb.channel(dot.color),
   })
 
-  preview
+  // A row is the same as the one above, unless some dot starts or ends there.
+  period = layout.cell.height * scale
+  var is_new = List.filled(period, false), reach = Interval {}
+  for stamp in stamps {
+    is_new[stamp.rows.start.floor_mod(period)] = true
+    is_new[stamp.rows.end.floor_mod(period)] = true
+    reach = reach.hull(stamp.rows)
+  }
+
+  painter = Painter { plan, data, scale, stamps, reach }
+  (width, height) = (layout.outline.width * scale, layout.outline.height * scale)
+  row_size = 3 * width
+  var rgb = List<u8>(), row = List.filled(row_size, u8(0))
+  rgb.reserve_exact(row_size * height)
+  for y in 0..height {
+    if y == 0 or is_new[y % period] { painter.paint(y, edit row) }
+    rgb.extend(row)
+  }
+
+  Preview { width, height, rgb }
 }
 
-// A dot lights only its own channel. Where two of one color overlap, the brighter one shows.
-fn Preview.light(edit self, layout: Layout, site: Site, level: u8, scale: Scale) {
-  Dot { color, width, height, .. } = layout.cell.dots[site.dot]
-  (x, y) = layout.center(site)
-  columns = covered(x, width, scale).intersection(Interval { end: @width })
-  rows = covered(y, height, scale).intersection(Interval { end: @height })
-  channel = Format.rgb.channel(color)
-  for row in rows.start..rows.end {
-    for column in columns.start..columns.end {
-      at = 3 * (row * @width + column) + channel
-      @rgb[at] = max(@rgb[at], level)
+fn Painter.paint(self, y: Int, edit row: [u8]) {
+  row.fill(0)
+  lines = @plan.lines_over(@reach, @scale, Interval { start: y, end: y + 1 })
+  for line in @plan.lines[lines.start..lines.end] {
+    route = @plan.routes[line.route]
+    for run in route.runs {
+      lanes = @plan.blocks[run.block].lanes
+      for index, lane in lanes {
+        stamp = @stamps[lane.site.dot]
+        if lane.kernel is none or not stamp.rows.has(y - line.top * @scale) { continue }
+
+        levels = @data[line.start + run.at + index..line.start + run.end]
+        for column in stamp.columns.start..stamp.columns.end {
+          first = 3 * (run.x * @scale + column) + stamp.channel
+          light(levels, lanes.size, edit row, first, 3 * route.step * @scale)
+        }
+      }
     }
+  }
+}
+
+// Lights every `step`th byte of the row from `first` on, with every `stride`th of the levels. Where
+// two dots of one color overlap, the brighter one shows. A dot may stick out past either end.
+inline fn light(levels: [u8], stride: Size, edit row: [u8], first: Int, step: Int) {
+  var from = 0, to = first
+  while from < levels.size {
+    if 0 <= to < row.size { row[to] = max(row[to], levels[from]) }
+    (from, to) = (from + stride, to + step)
   }
 }
 

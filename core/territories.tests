@@ -38,24 +38,33 @@ test "a dot at an edge covers only what's on the panel, and what has no nearer d
   expect taps_of(territories.of_site(Site { dot: 0, x: 3, y: 1 })) == [(-1, 0, 32), (0, 0, 96)]
 }
 
+fn sites_of(layout: Layout) -> List<Site> {
+  var sites = List<Site>()
+  for top in 0..layout.outline.height by layout.cell.height {
+    for left in 0..layout.outline.width by layout.cell.width {
+      for dot in 0..layout.cell.dots.size { sites.push(layout.site_in_cell(dot, left, top)) }
+    }
+  }
+
+  sites.filter(site => layout.has_byte(site))
+}
+
 test "all of each pixel on the panel is given out, and none of any other" {
   cell = each(patterns.stripe(), patterns.pentile(), patterns.delta())
   layout = layout_of(cell, 13, 12, each(outlines.Corner.square, :round(6), :diagonal(4)))
   territories = Territories.new(layout)
   var given = Map<(Color, Int, Int), Int>()
-  layout.each_line((_, sites) => {
-    for site in sites {
-      territory = territories.of_site(site)
-      if territories.is_regular(site) { expect territory == territories.regular[site.dot] }
-      for patch in territory {
-        expect layout.outline.has(site.x + patch.dx, site.y + patch.dy)
-        given.get_or_insert(
-          (cell.dots[site.dot].color, site.x + patch.dx, site.y + patch.dy),
-          0,
-        ) += patch.area
-      }
+  for site in sites_of(layout) {
+    territory = territories.of_site(site)
+    if territories.is_regular(site) { expect territory == territories.regular[site.dot] }
+    for patch in territory {
+      expect layout.outline.has(site.x + patch.dx, site.y + patch.dy)
+      given.get_or_insert(
+        (cell.dots[site.dot].color, site.x + patch.dx, site.y + patch.dy),
+        0,
+      ) += patch.area
     }
-  })
+  }
 
   expect given.size
     == 3 * List.filled_by(12, y => layout.outline.row(y)).sum(row => row.end - row.start)

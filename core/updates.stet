@@ -15,7 +15,7 @@ pub data Damage { spans: List<Span>, faces: Region }
 // A dot is affected if the change overlaps the smallest rectangle around its sources. Each span
 // runs from the first such dot in its line to the last. `changed` must be on the panel.
 pub fn find_damage(plan: Plan, changed: Region) -> Damage {
-  lines = plan.lines_near(changed.rows)
+  lines = plan.lines_over(plan.source_rows, 1, changed.rows)
   var spans = List.filled(lines.end - lines.start, Span { line: 0, start: 0, end: 0 })
   var faces = Region {}
 
