@@ -15,7 +15,7 @@ import ./core/previews
 import ./core/regions { Interval, Region }
 import ./core/routes { Lane }
 import ./core/shuffles
-import ./core/updates
+import ./core/updates { Damage }
 
 pub type Color = cells.Color
 pub type Dot = cells.Dot
@@ -175,24 +175,32 @@ pub fn Mapper.update(self, picture: [u8], changed: Rect, edit data: [u8]) -> Upd
     fails WrongSize {
   @check_picture(picture)
   @check_data(data)
-  update = @affected_by(changed)
-  updates.convert_spans(@plan, picture, update.spans, edit data)
-  update
+  region = @on_panel(changed)
+  updates.prefetch_around(@plan, picture, region)
+  damage = updates.find_damage(@plan, region)
+  updates.repair(@plan, picture, damage, edit data)
+  @report(damage)
 }
 
 // Returns what `update` would, without converting anything. `changed` may be partly or wholly off
 // the panel.
 pub fn Mapper.affected_by(self, changed: Rect) -> Update {
-  bounds = @layout.outline.bounds()
+  @report(updates.find_damage(@plan, @on_panel(changed)))
+}
+
+fn Mapper.on_panel(self, rect: Rect) -> Region {
   region = Region {
-    columns: Interval { start: changed.x, end: changed.x.saturating_add(changed.width) },
-    rows: Interval { start: changed.y, end: changed.y.saturating_add(changed.height) },
+    columns: Interval { start: rect.x, end: rect.x.saturating_add(rect.width) },
+    rows: Interval { start: rect.y, end: rect.y.saturating_add(rect.height) },
   }
 
-  damage = updates.find_damage(@plan, region.intersection(bounds))
+  region.intersection(@layout.outline.bounds())
+}
+
+fn Mapper.report(self, take damage: Damage) -> Update {
   if damage.spans.is_empty() { return Update { spans: [], area: none } }
 
-  Region { columns, rows } = damage.faces.intersection(bounds)
+  Region { columns, rows } = damage.faces.intersection(@layout.outline.bounds())
   area = Rect {
     x: columns.start,
     y: rows.start,

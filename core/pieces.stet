@@ -165,68 +165,86 @@ pub fn Piece.cost(self) -> Int {
 
 pub fn Piece.is_three_rows(self) -> Bool { @form is :three_rows }
 
-// Does the repeats that start from byte `target` of `out` up to `end`. The first one's offsets are
-// from `source` in the picture. Up to 31 bytes from `end` on may be overwritten too, if `out` has
-// them. `is_streaming` says that the bytes after these will be wanted soon, in both buffers.
-pub inline fn Piece.apply(
-  self,
-  picture: [u8],
+// Some lines that are converted alike. The first goes from byte `target` of the output up to `end`,
+// and its first repeat's offsets are from `source` in the picture. Each later one reads
+// `source_pitch` bytes further on, and writes `target_pitch` bytes further on.
+pub data Lines {
   source: Place,
-  edit out: [u8],
-  target: Place,
+  target: Place where it >= 0,
   end: Place,
-  is_streaming: Bool,
-) {
-  require target >= 0
-
-  var from = source, to = target + @first
-  if @form is :three_rows and @window is :single {
-    (from, to) = @three_rows<64>(picture, from, edit out, to, end, is_streaming)
-  } else if @form is :three_rows and @window is :double {
-    (from, to) = @three_rows<128>(picture, from, edit out, to, end, is_streaming)
-  } else if @form is :blank and @first == 0 and @size <= lanes {
-    while to < end and to + lanes <= out.size {
-      store([0; lanes], edit out, to)
-      to += lanes
-    }
-  }
-
-  if to < end { @finish(picture, from, edit out, to, end, is_streaming) }
+  count: Size = 1,
+  source_pitch: Offset = 0,
+  target_pitch: Offset where it >= 0 = 0,
 }
 
-// Returns where it stopped in each buffer, which is short of `end` if it ran out of room.
+// Up to 31 bytes after each line may be overwritten too, if `out` has them. `is_streaming` says
+// that the bytes after these will be wanted soon, in both buffers.
+pub inline fn Piece.apply(self, picture: [u8], lines: Lines, edit out: [u8], is_streaming: Bool) {
+  done = if @form is :three_rows and @window is :single {
+    @three_rows<64>(picture, lines, edit out, is_streaming)
+  } else if @form is :three_rows and @window is :double {
+    @three_rows<128>(picture, lines, edit out, is_streaming)
+  } else if @form is :blank and @size <= lanes and lines.count == 1 {
+    out[lines.target..lines.end].fill(0)
+    1
+  } else {
+    0
+  }
+
+  for line in done..lines.count {
+    (source, shift) = (lines.source + line * lines.source_pitch, line * lines.target_pitch)
+    @finish(
+      picture,
+      source,
+      edit out,
+      lines.target + shift + @first,
+      lines.end + shift,
+      is_streaming,
+    )
+  }
+}
+
+// Returns how many of the lines it did, before one came too near the end of a buffer.
 inline fn Piece.three_rows<width>(
   self,
   picture: [u8],
-  source: Int,
+  lines: Lines,
   edit out: [u8],
-  target: Int,
-  end: Place,
   is_streaming: Bool,
-) -> (Int, Int) {
-  require @form is :three_rows, @window.size == width, target >= 0
+) -> Int {
+  require @form is :three_rows, @window.size == width
 
   // These are copies, so that they stay in registers.
   var above = @passes[0], middle = @passes[1], rest = @passes[2], below = @passes[3]
-  var from = source, to = target
-  while to < end and to <= out.size - lanes and @fits(picture, from) {
-    invariant to >= 0
+  var source = lines.source, target = lines.target + @first, end = lines.end
+  for line in 0..lines.count {
+    invariant target >= 0
 
-    if is_streaming { @prefetch<width>(picture, from, out, to) }
-    var sums = [i16(full_weight / 2); lanes]
-    own_row = load<width>(picture, from + middle.windows[0])
-    above.weigh(above.pick<width>(load<width>(picture, from + above.windows[0])), edit sums)
-    middle.weigh(middle.pick<width>(own_row), edit sums)
-    rest.weigh(rest.pick<width>(own_row), edit sums)
-    below.weigh(below.pick<width>(load<width>(picture, from + below.windows[0])), edit sums)
-    store(sums, edit out, to)
-    (from, to) = (from + @step, to + @size)
+    if end > out.size - lanes { return line }
+    var from = source, to = target
+    while to < end {
+      invariant to >= 0
+
+      if not @fits(picture, from) { return line }
+      if is_streaming { @prefetch<width>(picture, from, out, to) }
+      var sums = [i16(full_weight / 2); lanes]
+      own_row = load<width>(picture, from + middle.windows[0])
+      above.weigh(above.pick<width>(load<width>(picture, from + above.windows[0])), edit sums)
+      middle.weigh(middle.pick<width>(own_row), edit sums)
+      rest.weigh(rest.pick<width>(own_row), edit sums)
+      below.weigh(below.pick<width>(load<width>(picture, from + below.windows[0])), edit sums)
+      store(sums, edit out, to)
+      (from, to) = (from + @step, to + @size)
+    }
+
+    source += lines.source_pitch
+    (target, end) = (target + lines.target_pitch, end + lines.target_pitch)
   }
 
-  (from, to)
+  lines.count
 }
 
-// Does the repeats that the quick loops leave. It isn't inlined, since it would slow those down.
+// Does a line that the quick loops leave. It isn't inlined, since it would slow those down.
 simd fn Piece.finish(
   self,
   picture: [u8],

@@ -7,7 +7,7 @@ import ./cells { Wire }
 import ./formats { Raster }
 import ./kernels { Kernel, Tap }
 import ./layouts { Layout, Site }
-import ./pieces { Term }
+import ./pieces { Lines, Term }
 import ./regions { Interval, Region }
 import ./routes { Block, Footprint, Lane, Position, Route, Run }
 import ./shuffles { Shuffle, Vectors }
@@ -212,15 +212,13 @@ pub simd fn Plan.convert(self, picture: [u8], edit data: [u8]) {
   for line in @lines {
     row = Int(line.top) * @raster.row_size
     for run in @routes[line.route].runs {
-      (target, end) = (line.start + run.at, line.start + run.end)
-      @blocks[run.block].shuffle.apply(
-        picture,
-        row + run.source,
-        edit data,
-        target,
-        end,
-        is_streaming: true,
-      )
+      lines = Lines {
+        source: row + run.source,
+        target: line.start + run.at,
+        end: line.start + run.end,
+      }
+
+      @blocks[run.block].shuffle.apply(picture, lines, edit data, is_streaming: true)
     }
   }
 }

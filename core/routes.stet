@@ -69,7 +69,6 @@ pub data Route {
   // The longest run that draws on any pixels. Within `main_columns`, a change affects the line as
   // if that run went on both ways for ever. Its cell at column 0 would then start at byte `origin`.
   main: Run = Run {},
-  main_index: Size = 0,
   main_columns: Interval = Interval {},
   origin: Int = 0,
 }
@@ -77,14 +76,14 @@ pub data Route {
 // Works out what updates need to know about a route.
 pub fn Route.summarize(edit self, blocks: [Block]) {
   (@first_common_row, @last_common_row) = (-outlines.max_side, outlines.max_side)
-  for index, edit run in @runs {
+  for edit run in @runs {
     block = blocks[run.block]
     if block.footprints.is_empty() { continue }
 
     Region { columns, rows } = block.whole.sources.moved(run.x, 0)
     run.source_columns = columns.hull(columns.moved((run.count - 1) * @step))
     @sources = @sources.hull(Region { columns: run.source_columns, rows })
-    if run.count > @main.count { (@main, @main_index) = (run, index) }
+    if run.count > @main.count { @main = run }
     for footprint in block.footprints {
       @first_common_row = max(@first_common_row, footprint.sources.rows.start)
       @last_common_row = min(@last_common_row, footprint.sources.rows.end - 1)
@@ -115,17 +114,9 @@ pub fn Route.summarize(edit self, blocks: [Block]) {
   }
 }
 
-// Lines with the same likeness have the same dots affected, as counted from their origins.
-pub type Likeness = main_block(Size) | route(Size)
-
-// Returns none if the change reaches only some of the rows that the line draws on. `index` is
-// the route's own.
-pub fn Route.likeness(self, index: Size, target: Region) -> Likeness? {
-  if not (target.rows.start <= @last_common_row and @first_common_row < target.rows.end) {
-    return none
-  }
-
-  if @main_columns.covers(target.columns) { :main_block(@main.block) } else { :route(index) }
+// Whether each of the line's dots draws on some of these rows.
+pub fn Route.has_all_rows_in(self, rows: Interval) -> Bool {
+  rows.start <= @last_common_row and @first_common_row < rows.end
 }
 
 // Returns the dots of a line that draw on `target`. Their bytes are counted from the route's

@@ -1,6 +1,6 @@
 // Converts a row of cells that are all alike, by repeating a few pieces of vector code.
 
-import ./pieces { Offset, Piece, Place, Spacing, Term, lanes }
+import ./pieces { Lines, Offset, Piece, Spacing, Term, lanes }
 
 // Which vector instructions the shuffles are laid out for. Both give the same bytes on any
 // processor. `wide` looks up bytes in 64 or 128 at once, as AVX-512 can, and `narrow` in 16.
@@ -88,22 +88,11 @@ fn cheapest_piece(terms: [List<Term>], spacing: Spacing, vectors: Vectors) -> Pi
   if double.cost() < single.cost() { double } else { single }
 }
 
-// Fills `out` from byte `target` up to `end`, starting with a cell whose offsets are from `source`
-// in the picture. Up to 31 bytes from `end` on may be overwritten too, if `out` has them, so it has
-// to be filled from its start to its end. `is_streaming` says that the bytes after these will be
-// wanted soon, in both buffers.
-pub inline fn Shuffle.apply(
-  self,
-  picture: [u8],
-  source: Place,
-  edit out: [u8],
-  target: Place,
-  end: Place,
-  is_streaming: Bool,
-) {
-  require target >= 0, source + @terms_end <= picture.size
+// Each of the lines has to start at a cell's first byte. Up to 31 bytes after each may be
+// overwritten too, if `out` has them, so it has to be filled from its start to its end.
+// `is_streaming` says that the bytes after these will be wanted soon, in both buffers.
+pub inline fn Shuffle.apply(self, picture: [u8], lines: Lines, edit out: [u8], is_streaming: Bool) {
+  require lines.source + @terms_end <= picture.size
 
-  for piece in @pieces {
-    piece.apply(picture, source, edit out, target, end, is_streaming)
-  }
+  for piece in @pieces { piece.apply(picture, lines, edit out, is_streaming) }
 }

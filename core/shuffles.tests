@@ -40,7 +40,7 @@ test "shuffles give the plain sums, whichever way they step and wherever the buf
   end = target + count * cell.size - rng.below(2) * rng.below(cell.size)
   var out = List.filled(end + rng.below(2) * rng.below(60), u8(7))
   shuffle = Shuffle.new(cell, step, count + rng.below(3), Vectors.all[rng.below(2)])
-  shuffle.apply(picture, source, edit out, target, end, is_streaming: true)
+  shuffle.apply(picture, Lines { source, target, end }, edit out, is_streaming: true)
   for at, byte in out {
     if target <= at < end {
       (repeat, lane) = ((at - target) / cell.size, (at - target) % cell.size)
@@ -63,7 +63,12 @@ test "a picture can be smaller than a window" {
   )
 
   var out = [u8(0); 2]
-  shuffle.apply([100, 200, 255], 0, edit out, 0, 2, is_streaming: false)
+  shuffle.apply(
+    [100, 200, 255],
+    Lines { source: 0, target: 0, end: 2 },
+    edit out,
+    is_streaming: false,
+  )
   expect out == [255, 125]
 }
 

@@ -1,94 +1,141 @@
 // Finds the dots that a change to part of the picture can reach, and converts them again.
 
-import ./pieces
+import ./pieces { Lines }
 import ./plans { Plan }
 import ./regions { Interval, Region }
-import ./routes { Footprint, Likeness }
+import ./routes { Footprint }
 
 // The bytes from `start` up to, but not including, `end` of the panel data. They're all in one
 // line.
 pub data Span { line: Int, start: Int, end: Int }
 
-// `faces` covers the dots that are affected, and may stick out past the panel's edges.
-pub data Damage { spans: List<Span>, faces: Region }
+// `count` lines of one wire, one below another from the line `first`, that are affected alike.
+// `bytes` are counted from each line's origin.
+pub data Strip { first: Size, count: Size, bytes: Interval }
+
+// `strips` has the same bytes as `spans`. `faces` covers the dots that are affected, and may stick
+// out past the panel's edges.
+pub data Damage { spans: List<Span>, strips: List<Strip>, faces: Region }
+
+// How many bytes of a strip are made before they're copied out, so that they stay in the cache.
+const scratch_size = 8192
 
 // A dot is affected if the change overlaps the smallest rectangle around its sources. Each span
 // runs from the first such dot in its line to the last. `changed` must be on the panel.
 pub fn find_damage(plan: Plan, changed: Region) -> Damage {
   lines = plan.lines_over(plan.source_rows, 1, changed.rows)
   var spans = List.filled(lines.end - lines.start, Span { line: 0, start: 0, end: 0 })
-  var faces = Region {}
+  var strips = List<Strip>(), faces = Region {}
+  strips.reserve(8)
 
   // Each wire is followed down the panel, since most of its lines are affected like the one above.
-  for first in lines.start..min(lines.start + plan.lines_per_row, lines.end) {
-    var known: Likeness? = none, affected = Footprint {}, tops = Interval {}
-    for index in first..lines.end by plan.lines_per_row {
-      line = plan.lines[index]
+  for top_line in lines.start..min(lines.start + plan.lines_per_row, lines.end) {
+    var first = top_line
+    while first < lines.end {
+      line = plan.lines[first]
       route = plan.routes[line.route]
       target = changed.moved(0, -Int(line.top))
-      if not route.sources.overlaps(target) { continue }
-
-      likeness = route.likeness(line.route, target)
-      if likeness is none or likeness != known {
-        faces = faces.hull(swept(affected.faces, tops))
-        (known, affected, tops) =
-          (likeness, route.affected(plan.blocks, target), Interval { start: line.top })
+      affected = if route.sources.overlaps(target) {
+        route.affected(plan.blocks, target)
+      } else {
+        Footprint {}
       }
 
-      tops.end = Int(line.top) + 1
-      bytes = affected.lanes.moved(line.start + route.origin)
-      spans[index - lines.start] = Span { line: index, start: bytes.start, end: bytes.end }
-    }
+      if affected.lanes.is_empty() {
+        first += plan.lines_per_row
+        continue
+      }
 
-    faces = faces.hull(swept(affected.faces, tops))
+      is_whole = route.has_all_rows_in(target.rows)
+      is_main = route.main_columns.covers(changed.columns)
+      var index = first, count = 0, last_top = line.top
+      while index < lines.end {
+        next = plan.lines[index]
+        other = plan.routes[next.route]
+        if count > 0 {
+          is_alike = next.route == line.route
+            or (is_main
+              and other.main.block == route.main.block
+              and other.main_columns.covers(changed.columns))
+          if not (is_whole
+              and is_alike
+              and other.has_all_rows_in(changed.rows.moved(-Int(next.top)))) {
+            break
+          }
+        }
+
+        bytes = affected.lanes.moved(next.start + other.origin)
+        spans[index - lines.start] = Span { line: index, start: bytes.start, end: bytes.end }
+        (index, count, last_top) = (index + plan.lines_per_row, count + 1, next.top)
+      }
+
+      strips.push(Strip { first, count, bytes: affected.lanes })
+      faces = faces.hull(affected.faces.moved(0, line.top)).hull(affected.faces.moved(0, last_top))
+      first = index
+    }
   }
 
   spans.retain(span => span.start < span.end)
-  Damage { spans, faces }
+  Damage { spans, strips, faces }
 }
 
-// Returns what the faces cover as they're moved down by each of `tops`.
-fn swept(faces: Region, tops: Interval) -> Region {
-  if faces.rows.is_empty() { return Region {} }
-  Region {
-    columns: faces.columns,
-    rows: Interval { start: faces.rows.start + tops.start, end: faces.rows.end + tops.end - 1 },
+// Starts to load the pixels around a small change, which its dots will draw on.
+pub fn prefetch_around(plan: Plan, picture: [u8], changed: Region) {
+  if changed.columns.end - changed.columns.start > 128 { return }
+  for y in changed.rows.start - 1..changed.rows.end + 1 {
+    (start, end) =
+      (plan.raster.offset(changed.columns.start - 3, y), plan.raster.offset(changed.columns.end, y))
+    for at in start..end + 128 by 64 { picture.prefetch(at) }
   }
 }
 
 // Converts the spans, and leaves the rest of `data` as it is. A shuffle starts at a cell's first
-// byte, and may write past its last, so each span is made in a scratch line and then copied.
-pub simd fn convert_spans(plan: Plan, picture: [u8], spans: [Span], edit data: [u8]) {
-  var longest = 0
-  for span in spans {
-    longest = max(longest, span.end - span.start)
+// byte, and may write past its last, so the spans are made in scratch lines and then copied.
+pub simd fn repair(plan: Plan, picture: [u8], damage: Damage, edit data: [u8]) {
+  for span in damage.spans {
     data.prefetch(span.start)
     data.prefetch(span.end - 1)
   }
 
   margin = plan.largest_block
-  var scratch = List.filled(margin + longest + pieces.lanes, u8(0))
-  for span in spans {
-    line = plan.lines[span.line]
-    route = plan.routes[line.route]
-    (start, end) = (span.start - line.start, span.end - line.start)
-    row = Int(line.top) * plan.raster.row_size
-    runs = if route.main.at <= start and end <= route.main.end {
-      route.runs[route.main_index..][..1]
+  var scratch = List<u8>()
+  for strip in damage.strips {
+    size = strip.bytes.end - strip.bytes.start
+    pitch = margin + size + pieces.lanes
+    batch = if strip.count * pitch <= scratch_size {
+      strip.count
     } else {
-      route.runs[..]
+      max(scratch_size / pitch, 1)
     }
 
-    for run in runs {
-      if run.end <= start or end <= run.at { continue }
-      block = plan.blocks[run.block]
-      first = max(start - run.at, 0) / block.lanes.size
-      source = row + run.source + first * route.step * plan.raster.format.pixel_size
-      target = margin + run.at + first * block.lanes.size - start
-      stop = margin + min(end, run.end) - start
-      block.shuffle.apply(picture, source, edit scratch, target, stop, is_streaming: false)
-    }
+    scratch.grow_to(batch * pitch + 1, 0)
+    for done in 0..strip.count by batch {
+      (first_line, count) =
+        (strip.first + done * plan.lines_per_row, min(batch, strip.count - done))
+      line = plan.lines[first_line]
+      route = plan.routes[line.route]
+      Interval { start, end } = strip.bytes.moved(route.origin)
+      for run in route.runs {
+        if run.end <= start or end <= run.at { continue }
+        block = plan.blocks[run.block]
+        skipped = max(start - run.at, 0) / block.lanes.size
+        lines = Lines {
+          source: plan.raster.offset(run.x + skipped * route.step, line.top),
+          target: margin + run.at + skipped * block.lanes.size - start,
+          end: margin + min(end, run.end) - start,
+          count,
+          source_pitch: plan.raster.offset(0, plan.cell_height),
+          target_pitch: pitch,
+        }
 
-    data[span.start..span.end].copy_from(scratch[margin..margin + end - start])
+        block.shuffle.apply(picture, lines, edit scratch, is_streaming: false)
+      }
+
+      for index in 0..count {
+        next = plan.lines[first_line + index * plan.lines_per_row]
+        at = next.start + plan.routes[next.route].origin + strip.bytes.start
+        data[at..at + size].copy_from(scratch[index * pitch + margin..][..size])
+      }
+    }
   }
 }
