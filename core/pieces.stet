@@ -15,8 +15,8 @@ const batch_size = 4
 
 // How many bytes ahead each buffer is prefetched. The processor's own guesses are poor when several
 // rows are read at once.
-const picture_lead = 8192
-const out_lead = 4096
+const picture_lead = 6144
+const out_lead = 2048
 
 // A distance in bytes. No picture comes near this range, which lets sums of them go unchecked.
 pub type Offset = Int where -(1 << 50) <= it <= 1 << 50
@@ -67,6 +67,7 @@ pub type Piece {
     }
 
 // A repeat's size, where a piece starts in it, and the distance between repeats in the picture.
+// That is 0 if there's never more than one.
 pub data Spacing { first: Offset = 0, size: Offset, step: Offset }
 
 // Takes the terms of each lane, in rising order.
@@ -102,7 +103,10 @@ pub fn Piece.new(terms_by_lane: [List<Term>], spacing: Spacing, window: Window) 
     for at in pass.windows { (start, end) = (min(start, at), max(end, at + window.size)) }
   }
 
-  if window is not :quarters and as_three_rows(passes) is some(arranged) {
+  // One or two passes are quicker as they are, if they're repeated.
+  if window is not :quarters
+      and (passes.size > 2 or spacing.step == 0)
+      and as_three_rows(passes) is some(arranged) {
     (passes, form) = (arranged, :three_rows)
   }
 
@@ -140,10 +144,9 @@ fn Pass.fill(edit self, index: Int, window: Window, edit waiting: [[Term]]) {
   }
 }
 
-// Reorders and pads the passes into four whose middle two share a window. One or two passes are
-// quicker as they are.
+// Reorders and pads the passes into four whose middle two share a window.
 fn as_three_rows(passes: [Pass]) -> List<Pass>? {
-  if not (3 <= passes.size <= 4) { return none }
+  if not (1 <= passes.size <= 4) { return none }
 
   var others = copy passes
   for at in 1..passes.size {
@@ -154,7 +157,10 @@ fn as_three_rows(passes: [Pass]) -> List<Pass>? {
   }
 
   if passes.size == 4 { return none }
-  [passes[0], passes[1], Pass.blank(passes[1].windows[0]), passes[2]]
+  blank = Pass.blank(passes[0].windows[0])
+  others.insert(1, blank)
+  others.grow_to(4, blank)
+  [others[2], others[0], others[1], others[3]]
 }
 
 // Roughly how long a repeat takes. Packing and storing its bytes is like one more pass, and so
@@ -184,9 +190,6 @@ pub inline fn Piece.apply(self, picture: [u8], lines: Lines, edit out: [u8], is_
     @three_rows<64>(picture, lines, edit out, is_streaming)
   } else if @form is :three_rows and @window is :double {
     @three_rows<128>(picture, lines, edit out, is_streaming)
-  } else if @form is :blank and @size <= lanes and lines.count == 1 {
-    out[lines.target..lines.end].fill(0)
-    1
   } else {
     0
   }
@@ -202,6 +205,32 @@ pub inline fn Piece.apply(self, picture: [u8], lines: Lines, edit out: [u8], is_
       is_streaming,
     )
   }
+}
+
+// Does a line that's blank, or no longer than one repeat, with less to set up than `apply` has.
+// Returns false if it didn't. Most of an outline is such lines.
+pub inline fn Piece.try_short(self, picture: [u8], line: Lines, edit out: [u8]) -> Bool {
+  if line.end > out.size - lanes { return false }
+  if @form is :blank {
+    for to in line.target..line.end by lanes { store([0; lanes], edit out, to) }
+    return true
+  }
+
+  is_short = 0 < line.end - line.target <= @size
+  if not (is_short
+      and @form is :three_rows
+      and @window is :single
+      and @fits(picture, line.source)) {
+    return false
+  }
+
+  var sums = [i16(full_weight / 2); lanes]
+  for at in 0..4 {
+    @passes[at].weigh(@passes[at].gather<64>(picture, line.source), edit sums)
+  }
+
+  store(sums, edit out, line.target)
+  true
 }
 
 // Returns how many of the lines it did, before one came too near the end of a buffer.

@@ -1,4 +1,4 @@
-const spacing = Spacing { size: lanes, step: 0 }
+const spacing = Spacing { size: lanes, step: lanes }
 
 fn terms_at(offsets: [Int]) -> List<Term> {
   offsets.map(offset => Term { offset, weight: 128 / offsets.size })

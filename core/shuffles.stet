@@ -22,7 +22,7 @@ pub fn Shuffle.new(
   require cell.size > 0, max_count > 0
 
   size = if max_count > 1 { shortest_period(cell, cell_step) } else { cell.size }
-  step = cell_step * size / cell.size
+  step = if max_count > 1 { cell_step * size / cell.size } else { 0 }
   terms_end = (cell.filter_map(terms => terms.last()?.offset).max() else -1) + 1
   if size <= lanes {
     max_periods = min(lanes, max_count * cell.size) / size
@@ -93,6 +93,10 @@ fn cheapest_piece(terms: [List<Term>], spacing: Spacing, vectors: Vectors) -> Pi
 // `is_streaming` says that the bytes after these will be wanted soon, in both buffers.
 pub inline fn Shuffle.apply(self, picture: [u8], lines: Lines, edit out: [u8], is_streaming: Bool) {
   require lines.source + @terms_end <= picture.size
+
+  if lines.count == 1 and @pieces.size == 1 and @pieces[0].try_short(picture, lines, edit out) {
+    return
+  }
 
   for piece in @pieces { piece.apply(picture, lines, edit out, is_streaming) }
 }
