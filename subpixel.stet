@@ -35,6 +35,10 @@ pub type Scale = previews.Scale
 // The weight that stands for one.
 pub const full_weight = kernels.full_weight
 
+// How a frame is divided among cores. A smaller part would take less time than handing it over.
+const max_parts = 32
+const min_part_size = 32_768
+
 // `width` and `height` are in the picture's pixels. The cell repeats from the top left corner, and
 // needn't fit a whole number of times.
 pub data Panel {
@@ -167,6 +171,16 @@ pub fn Mapper.convert_into(self, picture: [u8], edit data: [u8]) fails WrongSize
   @check_picture(picture)
   @check_data(data)
   @plan.convert(picture, edit data)
+}
+
+// Like `convert_into`, but shares the work among the processor's idle cores. That starts threads,
+// and allocates a little.
+pub fn Mapper.convert_in_parallel(self, picture: [u8], edit data: [u8]) fails WrongSize {
+  claim if fails { data == old data }
+
+  @check_picture(picture)
+  @check_data(data)
+  @plan.convert_in_parts(picture, max(data.size.ceil_div(max_parts), min_part_size), edit data)
 }
 
 // Brings `data` up to date with a picture that has changed only inside `changed`, and returns what

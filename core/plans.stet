@@ -3,6 +3,7 @@
 // Each different block is compiled once. Along a straight side, the lines of each row of cells
 // share their routes with the row above.
 
+import parallel
 import ./cells { Wire }
 import ./formats { Raster }
 import ./kernels { Kernel, Tap }
@@ -208,17 +209,31 @@ pub fn Plan.lane_at(self, at: Size) -> Lane {
 }
 
 // Fills all of `data`.
-pub simd fn Plan.convert(self, picture: [u8], edit data: [u8]) {
-  for line in @lines {
-    row = Int(line.top) * @raster.row_size
-    for run in @routes[line.route].runs {
-      lines = Lines {
-        source: row + run.source,
-        target: line.start + run.at,
-        end: line.start + run.end,
-      }
+pub fn Plan.convert(self, picture: [u8], edit data: [u8]) {
+  @convert_lines(picture, @lines, 0, edit data)
+}
 
-      @blocks[run.block].shuffle.apply(picture, lines, edit data, is_streaming: true)
+// Does the same on several cores, in parts of about `part_size` bytes.
+pub fn Plan.convert_in_parts(self, picture: [u8], part_size: Size, edit data: [u8]) {
+  require part_size > 0
+
+  count = @data_size.ceil_div(part_size)
+  firsts =
+    List.filled_by(count + 1, part => @lines.partition_point(line => line.start < part * part_size))
+  bounds = firsts.map(first => @lines.get(first)?.start else @data_size)
+  parallel.parts(edit data, bounds, (part, edit out) => {
+    @convert_lines(picture, @lines[firsts[part]..firsts[part + 1]], bounds[part], edit out)
+  })
+}
+
+// `out` is the panel data from byte `start` to the end of the last of the lines.
+simd fn Plan.convert_lines(self, picture: [u8], lines: [Line], start: Position, edit out: [u8]) {
+  for line in lines {
+    row = Int(line.top) * @raster.row_size
+    at: Position = line.start - start
+    for run in @routes[line.route].runs {
+      cells = Lines { source: row + run.source, target: at + run.at, end: at + run.end }
+      @blocks[run.block].shuffle.apply(picture, cells, edit out, is_streaming: true)
     }
   }
 }

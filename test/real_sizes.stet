@@ -27,6 +27,12 @@ fn try_panel(name: Str, cell: Cell, width: Size, height: Size, corner: Corner) {
   var data = mapper.convert(picture)
   compare_with_plain(name, mapper, width, picture, data)
 
+  var shared = data.map(byte => ~byte)
+  mapper.convert_in_parallel(picture, edit shared)
+  if shared != data {
+    fail Mismatch { name: "{name}, in parallel", at: shared.common_prefix(data).size }
+  }
+
   changed = Rect { x: width / 3, y: height / 3, width: width / 2, height: height / 2 }
   for y in changed.y..changed.y + changed.height {
     for edit byte in picture[3 * (y * width + changed.x)..][..3 * changed.width] { byte = ~byte }

@@ -58,6 +58,16 @@ test "buffers of the wrong size are refused, and nothing is written" {
     expected: 6,
   }
 
+  expect mapper.convert_in_parallel(List.filled(size, u8(1)), edit data) fails WrongSize {
+    buffer: :picture,
+    ..,
+  }
+
+  expect mapper.convert_in_parallel([1, 1, 1, 1, 1, 1], edit data[1..]) fails WrongSize {
+    buffer: :panel_data,
+    ..,
+  }
+
   expect data.all(byte => byte == 7)
 }
 

@@ -196,5 +196,12 @@ test "the shuffles give the same bytes as a plain conversion" (seed: u64) {
   var rng = random.new(seed)
   setup = any_setup(edit rng, 120, 8)
   picture = setup.any_picture(edit rng)
-  expect setup.mapper.convert(picture) == setup.plain_convert(picture)
+  plain = setup.plain_convert(picture)
+  expect setup.mapper.convert(picture) == plain
+
+  // These have to write every byte, including the zeros.
+  var data = plain.map(byte => ~byte), shared = copy data
+  setup.mapper.convert_into(picture, edit data)
+  setup.mapper.convert_in_parallel(picture, edit shared)
+  expect data == plain and shared == plain
 }
