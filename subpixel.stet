@@ -189,10 +189,8 @@ pub fn Mapper.update(self, picture: [u8], changed: Rect, edit data: [u8]) -> Upd
     fails WrongSize {
   @check_picture(picture)
   @check_data(data)
-  region = @on_panel(changed)
-  updates.prefetch_around(@plan, picture, region)
-  damage = updates.find_damage(@plan, region)
-  updates.repair(@plan, picture, damage, edit data)
+  damage = updates.find_damage(@plan, @on_panel(changed))
+  updates.repair(@plan, picture, damage.strips, edit data)
   @report(damage)
 }
 

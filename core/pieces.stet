@@ -4,7 +4,6 @@
 // multiply-add weighs them. With AVX-512 that's vpermb and vpmaddubsw. Dots with more sources, or
 // sources farther apart, take more passes.
 
-import hint
 import ./kernels { full_weight, weight_bits }
 
 pub const lanes = 32
@@ -273,7 +272,8 @@ inline fn Piece.three_rows<width>(
   lines.count
 }
 
-// Does a line that the quick loops leave. It isn't inlined, since it would slow those down.
+// Does a line that the quick loops leave. It's a `simd fn` of its own, since inlining it would
+// slow those down.
 simd fn Piece.finish(
   self,
   picture: [u8],
@@ -283,7 +283,6 @@ simd fn Piece.finish(
   end: Place,
   is_streaming: Bool,
 ) {
-  hint.no_inline()
   match @window {
     :quarters => @any_form<16>(picture, source, edit out, target, end, is_streaming)
     :single => @any_form<64>(picture, source, edit out, target, end, is_streaming)
@@ -398,7 +397,6 @@ inline fn store(sums: [i16; lanes], edit out: [u8], at: Int) {
 
 // Does one repeat where a load or a store would run past the end of its buffer.
 fn Piece.blend_by_lane(self, picture: [u8], source: Int, edit out: [u8]) {
-  hint.no_inline()
   for lane, edit byte in out {
     index = lane * @window.count / lanes
     var sum = full_weight / 2

@@ -143,7 +143,7 @@ fn Planner.kernel_id(edit self, site: Site) -> Int? {
 }
 
 fn Planner.compile(self, lanes: [Lane], use: Use) -> Block {
-  var footprints = List<Footprint>(), whole = Footprint {}
+  var footprints = List<Footprint>(), all_sources = Region {}
   for index, lane in lanes {
     kernel = lane.kernel else continue
     var sources = Region {}
@@ -151,14 +151,8 @@ fn Planner.compile(self, lanes: [Lane], use: Use) -> Block {
       sources = sources.hull(Region.of_pixel(lane.site.x + tap.dx, lane.site.y + tap.dy))
     }
 
-    footprint = Footprint {
-      lanes: Interval { start: index, end: index + 1 },
-      sources,
-      faces: @layout.face(lane.site),
-    }
-
-    footprints.push(footprint)
-    whole = whole.hull(footprint)
+    footprints.push(Footprint { lane: index, sources, face: @layout.face(lane.site) })
+    all_sources = all_sources.hull(sources)
   }
 
   shuffle = Shuffle.new(
@@ -167,7 +161,7 @@ fn Planner.compile(self, lanes: [Lane], use: Use) -> Block {
     use.max_count,
     @vectors,
   )
-  Block { lanes: copy lanes, shuffle, footprints, whole }
+  Block { lanes: copy lanes, shuffle, footprints, sources: all_sources }
 }
 
 fn Planner.terms(self, lane: Lane) -> List<Term> {
@@ -192,6 +186,11 @@ pub fn Plan.lines_over(self, reach: Interval, scale: Int, rows: Interval) -> Int
 // Returns where a line lies in the panel data.
 pub fn Plan.bytes_of(self, line: Line) -> Interval {
   Interval { start: line.start, end: line.start + @routes[line.route].size }
+}
+
+// Returns the byte of the panel data that a line's affected dots are counted from.
+pub fn Plan.origin_of(self, line: Int) -> Int {
+  @lines[line].start + @routes[@lines[line].route].origin
 }
 
 // Returns the site and the kernel of one byte of the panel data.

@@ -68,10 +68,6 @@ pub fn Region.overlaps(self, other: Region) -> Bool {
   @columns.overlaps(other.columns) and @rows.overlaps(other.rows)
 }
 
-pub fn Region.covers(self, other: Region) -> Bool {
-  @columns.covers(other.columns) and @rows.covers(other.rows)
-}
-
 pub fn Region.hull(self, other: Region) -> Region {
   Region { columns: @columns.hull(other.columns), rows: @rows.hull(other.rows) }
 }

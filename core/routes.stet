@@ -16,29 +16,15 @@ pub type Position = Offset where it >= 0
 // into the plan's kernels, and a dot that's cut off has none.
 pub data Lane { site: Site, kernel: Int? }
 
-// Some of a block's lanes, with the pixels that their dots draw on and those that they cover. The
-// pixels are measured from the cell's top left one.
-pub data Footprint {
-  lanes: Interval = Interval {},
-  sources: Region = Region {},
-  faces: Region = Region {},
-}
+// One of a block's lanes, with the pixels that its dot draws on and those that it covers. They're
+// measured from the cell's top left pixel.
+pub data Footprint { lane: Size, sources: Region, face: Region }
 
-pub fn Footprint.hull(self, other: Footprint) -> Footprint {
-  Footprint {
-    lanes: @lanes.hull(other.lanes),
-    sources: @sources.hull(other.sources),
-    faces: @faces.hull(other.faces),
-  }
-}
+// `footprints` has one for each lane that isn't cut off, and `sources` covers all of theirs.
+pub data Block { lanes: List<Lane>, shuffle: Shuffle, footprints: List<Footprint>, sources: Region }
 
-// `footprints` has one for each lane that isn't cut off, and `whole` covers them all.
-pub data Block {
-  lanes: List<Lane>,
-  shuffle: Shuffle,
-  footprints: List<Footprint>,
-  whole: Footprint,
-}
+// Covers some of a line's dots: their bytes, and the pixels that their faces reach into.
+pub data Affected { bytes: Interval = Interval {}, faces: Region = Region {} }
 
 // `count` cells with the same block, from byte `at` of a line up to `end`. The first starts at
 // column `x`, which is `source` bytes along a row of the picture.
@@ -80,7 +66,7 @@ pub fn Route.summarize(edit self, blocks: [Block]) {
     block = blocks[run.block]
     if block.footprints.is_empty() { continue }
 
-    Region { columns, rows } = block.whole.sources.moved(run.x, 0)
+    Region { columns, rows } = block.sources.moved(run.x, 0)
     run.source_columns = columns.hull(columns.moved((run.count - 1) * @step))
     @sources = @sources.hull(Region { columns: run.source_columns, rows })
     if run.count > @main.count { @main = run }
@@ -95,7 +81,7 @@ pub fn Route.summarize(edit self, blocks: [Block]) {
   @origin = @main.at - @main.x / @step * block.lanes.size
 
   // Leave out what one more cell at either end would draw on, and then what the other runs do.
-  columns = block.whole.sources.columns.moved(@main.x)
+  columns = block.sources.columns.moved(@main.x)
   (before, after) = (columns.moved(-@step), columns.moved(@main.count * @step))
   @main_columns = Interval {
     start: min(before.end, after.end),
@@ -121,19 +107,21 @@ pub fn Route.has_all_rows_in(self, rows: Interval) -> Bool {
 
 // Returns the dots of a line that draw on `target`. Their bytes are counted from the route's
 // origin.
-pub fn Route.affected(self, blocks: [Block], target: Region) -> Footprint {
-  var affected = Footprint {}
+pub fn Route.affected(self, blocks: [Block], target: Region) -> Affected {
+  var affected = Affected {}
+  if not @sources.overlaps(target) { return affected }
+
   if @main_columns.covers(target.columns) {
     add_run(blocks, @main, @step, target, edit affected)
   } else {
     for run in @runs { add_run(blocks, run, @step, target, edit affected) }
   }
 
-  Footprint { ..affected, lanes: affected.lanes.moved(-@origin) }
+  Affected { ..affected, bytes: affected.bytes.moved(-@origin) }
 }
 
 // Widens `affected` to cover a run's dots that draw on `target`.
-inline fn add_run(blocks: [Block], run: Run, step: Int, target: Region, edit affected: Footprint) {
+inline fn add_run(blocks: [Block], run: Run, step: Int, target: Region, edit affected: Affected) {
   if not run.source_columns.overlaps(target.columns) { return }
 
   block = blocks[run.block]
@@ -144,18 +132,18 @@ inline fn add_run(blocks: [Block], run: Run, step: Int, target: Region, edit aff
     if repeats.is_empty() { continue }
 
     (first, last) = (repeats.start, repeats.end - 1)
-    (lane, faces) = (run.at + footprint.lanes.start, footprint.faces)
-    affected.lanes = affected.lanes.hull(Interval {
+    (lane, face) = (run.at + footprint.lane, footprint.face)
+    affected.bytes = affected.bytes.hull(Interval {
       start: lane + first * block.lanes.size,
       end: lane + last * block.lanes.size + 1,
     })
 
     affected.faces = affected.faces.hull(Region {
       columns: Interval {
-        start: faces.columns.start + run.x + min(first * step, last * step),
-        end: faces.columns.end + run.x + max(first * step, last * step),
+        start: face.columns.start + run.x + min(first * step, last * step),
+        end: face.columns.end + run.x + max(first * step, last * step),
       },
-      rows: faces.rows,
+      rows: face.rows,
     })
   }
 }

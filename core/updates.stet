@@ -1,9 +1,8 @@
 // Finds the dots that a change to part of the picture can reach, and converts them again.
 
 import ./pieces { Lines }
-import ./plans { Plan }
+import ./plans { Line, Plan }
 import ./regions { Interval, Region }
-import ./routes { Footprint }
 
 // The bytes from `start` up to, but not including, `end` of the panel data. They're all in one
 // line.
@@ -29,47 +28,27 @@ pub fn find_damage(plan: Plan, changed: Region) -> Damage {
   strips.reserve(8)
 
   // Each wire is followed down the panel, since most of its lines are affected like the one above.
-  for top_line in lines.start..min(lines.start + plan.lines_per_row, lines.end) {
+  stride = plan.lines_per_row
+  for top_line in lines.start..min(lines.start + stride, lines.end) {
     var first = top_line
     while first < lines.end {
       line = plan.lines[first]
-      route = plan.routes[line.route]
-      target = changed.moved(0, -Int(line.top))
-      affected = if route.sources.overlaps(target) {
-        route.affected(plan.blocks, target)
-      } else {
-        Footprint {}
-      }
-
-      if affected.lanes.is_empty() {
-        first += plan.lines_per_row
+      affected = plan.routes[line.route].affected(plan.blocks, changed.moved(0, -Int(line.top)))
+      if affected.bytes.is_empty() {
+        first += stride
         continue
       }
 
-      is_whole = route.has_all_rows_in(target.rows)
-      is_main = route.main_columns.covers(changed.columns)
-      var index = first, count = 0, last_top = line.top
-      while index < lines.end {
-        next = plan.lines[index]
-        other = plan.routes[next.route]
-        if count > 0 {
-          is_alike = next.route == line.route
-            or (is_main
-              and other.main.block == route.main.block
-              and other.main_columns.covers(changed.columns))
-          if not (is_whole
-              and is_alike
-              and other.has_all_rows_in(changed.rows.moved(-Int(next.top)))) {
-            break
-          }
-        }
-
-        bytes = affected.lanes.moved(next.start + other.origin)
+      var index = first, count = 0
+      while index == first
+          or (index < lines.end and is_alike(plan, line, plan.lines[index], changed)) {
+        bytes = affected.bytes.moved(plan.origin_of(index))
         spans[index - lines.start] = Span { line: index, start: bytes.start, end: bytes.end }
-        (index, count, last_top) = (index + plan.lines_per_row, count + 1, next.top)
+        (index, count) = (index + stride, count + 1)
       }
 
-      strips.push(Strip { first, count, bytes: affected.lanes })
+      strips.push(Strip { first, count, bytes: affected.bytes })
+      last_top = plan.lines[index - stride].top
       faces = faces.hull(affected.faces.moved(0, line.top)).hull(affected.faces.moved(0, last_top))
       first = index
     }
@@ -79,27 +58,24 @@ pub fn find_damage(plan: Plan, changed: Region) -> Damage {
   Damage { spans, strips, faces }
 }
 
-// Starts to load the pixels around a small change, which its dots will draw on.
-pub fn prefetch_around(plan: Plan, picture: [u8], changed: Region) {
-  if changed.columns.end - changed.columns.start > 128 { return }
-  for y in changed.rows.start - 1..changed.rows.end + 1 {
-    (start, end) =
-      (plan.raster.offset(changed.columns.start - 3, y), plan.raster.offset(changed.columns.end, y))
-    for at in start..end + 128 by 64 { picture.prefetch(at) }
-  }
+// Whether a change is sure to affect the same bytes of two lines, as counted from their origins.
+inline fn is_alike(plan: Plan, one: Line, other: Line, changed: Region) -> Bool {
+  route = plan.routes[one.route]
+  other_route = plan.routes[other.route]
+  route.has_all_rows_in(changed.rows.moved(-Int(one.top)))
+    and other_route.has_all_rows_in(changed.rows.moved(-Int(other.top)))
+    and (one.route == other.route
+      or (route.main.block == other_route.main.block
+        and route.main_columns.covers(changed.columns)
+        and other_route.main_columns.covers(changed.columns)))
 }
 
-// Converts the spans, and leaves the rest of `data` as it is. A shuffle starts at a cell's first
-// byte, and may write past its last, so the spans are made in scratch lines and then copied.
-pub simd fn repair(plan: Plan, picture: [u8], damage: Damage, edit data: [u8]) {
-  for span in damage.spans {
-    data.prefetch(span.start)
-    data.prefetch(span.end - 1)
-  }
-
+// Converts the strips, and leaves the rest of `data` as it is. A shuffle starts at a cell's first
+// byte, and may write past its last, so they're made in scratch lines and then copied.
+pub simd fn repair(plan: Plan, picture: [u8], strips: [Strip], edit data: [u8]) {
   margin = plan.largest_block
   var scratch = List<u8>()
-  for strip in damage.strips {
+  for strip in strips {
     size = strip.bytes.end - strip.bytes.start
     pitch = margin + size + pieces.lanes
     batch = if strip.count * pitch <= scratch_size {
@@ -108,7 +84,7 @@ pub simd fn repair(plan: Plan, picture: [u8], damage: Damage, edit data: [u8]) {
       max(scratch_size / pitch, 1)
     }
 
-    scratch.grow_to(batch * pitch + 1, 0)
+    scratch.grow_to(batch * pitch, 0)
     for done in 0..strip.count by batch {
       (first_line, count) =
         (strip.first + done * plan.lines_per_row, min(batch, strip.count - done))
@@ -132,8 +108,7 @@ pub simd fn repair(plan: Plan, picture: [u8], damage: Damage, edit data: [u8]) {
       }
 
       for index in 0..count {
-        next = plan.lines[first_line + index * plan.lines_per_row]
-        at = next.start + plan.routes[next.route].origin + strip.bytes.start
+        at = plan.origin_of(first_line + index * plan.lines_per_row) + strip.bytes.start
         data[at..at + size].copy_from(scratch[index * pitch + margin..][..size])
       }
     }
