@@ -2,7 +2,7 @@
 // checked against a plain conversion, before and after a partial update.
 
 import random
-import subpixel { Cell, Corner, Corners, Dot, Mapper, Panel, Rect, Wire }
+import subpixel { Cell, Color, Corner, Corners, Dot, Mapper, Panel, Rect, Vectors, Wire }
 import ../patterns
 
 data Mismatch { name: Text, at: Int }
@@ -18,8 +18,19 @@ fn compare_with_plain(name: Str, mapper: Mapper, width: Int, picture: [u8], data
 }
 
 fn try_panel(name: Str, cell: Cell, width: Size, height: Size, corner: Corner) {
+  for vectors in Vectors.all {
+    try_vectors(
+      "{name}, {vectors.name}",
+      Panel { cell, width, height, corners: Corners.all(corner) },
+      vectors,
+    )
+  }
+}
+
+fn try_vectors(name: Str, panel: Panel, vectors: Vectors) {
+  (width, height) = (panel.width, panel.height)
   start = Clock.monotonic()
-  mapper = Mapper.new(Panel { cell, width, height, corners: Corners.all(corner) })
+  mapper = Mapper.new(panel, vectors: vectors)
   setup_time = Clock.monotonic() - start
 
   var rng = random.new(1)
@@ -55,10 +66,25 @@ fn sparse_cell() -> Cell {
   Cell.new(16, 16, dots, [Wire { dots: [2, 0, 1], direction: :right_to_left }])
 }
 
+// One wire with `count` dots, which lie high and low in turn across `width` pixels.
+fn staggered_cell(width: Int, count: Int) -> Cell {
+  dots = List.filled_by(count, index => Dot {
+    color: Color.all[index % 3],
+    x: 12 * width * index / count,
+    y: if index % 2 == 0 { 3 } else { 9 },
+    width: 3,
+    height: 6,
+  })
+
+  Cell.new(width, 1, dots, [Wire { dots: List.filled_by(count, index => index) }])
+}
+
 fn main() {
   try_panel("watch", patterns.pentile(), 466, 466, :round(233))
   try_panel("viewfinder", patterns.delta(), 960, 240, :diagonal(20))
   try_panel("phone", patterns.stripe(), 720, 1280, :round(60))
+  try_panel("dashboard", staggered_cell(6, 18), 800, 480, :square)
+  try_panel("long wire", staggered_cell(16, 45), 400, 100, :round(30))
   try_panel("widest", patterns.pentile(), 65_535, 3, :square)
   try_panel("tallest", patterns.delta(), 3, 65_535, :square)
   try_panel("sparse", sparse_cell(), 300, 300, :round(150))

@@ -81,10 +81,7 @@ fn is_affected(dot: PanelDot, changed: Rect) -> Bool {
     and dot.sources.any(source => source.y < changed.y + changed.height)
 }
 
-test "the spans and the area are the smallest that cover the affected dots" (seed: u64) {
-  var rng = random.new(seed)
-  Setup { panel, mapper, .. } = any_setup(edit rng, 60, 10)
-  changed = any_rect(edit rng, panel)
+fn expect_smallest_cover(panel: Panel, mapper: Mapper, changed: Rect) {
   var spans = List<Span>(), left = panel.width, top = panel.height, right = 0, bottom = 0
   for line in mapper.lines() {
     var affected = List<Int>()
@@ -114,6 +111,30 @@ test "the spans and the area are the smallest that cover the affected dots" (see
   } else {
     expect update.area == Rect { x: left, y: top, width: right - left, height: bottom - top }
   }
+}
+
+test "the spans and the area are the smallest that cover the affected dots" (seed: u64) {
+  var rng = random.new(seed)
+  Setup { panel, mapper, .. } = any_setup(edit rng, 60, 10)
+  expect_smallest_cover(panel, mapper, any_rect(edit rng, panel))
+}
+
+test "on a tall panel, whose lines are updated many at a time, each still gets its own span" (
+  seed: u64,
+) {
+  var rng = random.new(seed)
+  setup = any_setup(edit rng, 30, 40)
+  changed = any_rect(edit rng, setup.panel)
+  expect_smallest_cover(setup.panel, setup.mapper, changed)
+
+  picture = setup.any_picture(edit rng)
+  full = setup.plain_convert(picture)
+  var data = full.map(byte => ~byte), expected = copy data
+  for span in setup.mapper.update(picture, changed, edit data).spans {
+    expected[span.start..span.end].copy_from(full[span.start..span.end])
+  }
+
+  expect data == expected
 }
 
 fn round_stripes() -> Mapper {
