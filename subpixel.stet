@@ -232,8 +232,7 @@ pub fn Mapper.preview(self, data: [u8], scale: Scale = 12) -> Preview fails Wron
 
 // A picture that's too long is refused too, since it probably has another format or width.
 fn Mapper.check_picture(self, picture: [u8]) fails WrongSize {
-  end_of_pixels = @plan.raster.offset(@layout.outline.width, @layout.outline.height - 1)
-  if not (end_of_pixels <= picture.size <= @picture_size()) {
+  if not (@plan.pixels_end <= picture.size <= @picture_size()) {
     fail WrongSize { buffer: :picture, size: picture.size, expected: @picture_size() }
   }
 }

@@ -26,6 +26,9 @@ pub data Plan {
   data_size: Size,
   cell_height: Size,
 
+  // Where a picture's last pixel ends.
+  pixels_end: Size,
+
   // How many lines each row of cells has, though the last may have fewer.
   lines_per_row: Size,
 
@@ -86,6 +89,7 @@ pub fn Plan.new(layout: Layout, raster: Raster, vectors: Vectors) -> Plan {
     lines,
     data_size,
     cell_height: layout.cell.height,
+    pixels_end: raster.offset(layout.outline.width, layout.outline.height - 1),
     lines_per_row: layout.cell.wires.count(wire => layout.has_line(wire, 0)),
     source_rows,
     largest_block: layout.cell.wires.map(wire => wire.dots.size).max() else 0,
@@ -209,12 +213,14 @@ pub fn Plan.lane_at(self, at: Size) -> Lane {
 
 // Fills all of `data`.
 pub fn Plan.convert(self, picture: [u8], edit data: [u8]) {
+  require picture.size >= @pixels_end, data.size == @data_size
+
   @convert_lines(picture, @lines, 0, edit data)
 }
 
 // Does the same on several cores, in parts of about `part_size` bytes.
 pub fn Plan.convert_in_parts(self, picture: [u8], part_size: Size, edit data: [u8]) {
-  require part_size > 0
+  require picture.size >= @pixels_end, data.size == @data_size, part_size > 0
 
   count = @data_size.ceil_div(part_size)
   firsts =
