@@ -26,11 +26,14 @@ fn measure(name: Str, cell: Cell, width: Size, height: Size, radius: u16) {
   full = best_time(() => mapper.convert_into(picture, edit data))
   shared = best_time(() => mapper.convert_in_parallel(picture, edit data))
   icon = Rect { x: width / 2, y: height / 2, width: 32, height: 32 }
-  small = best_time(() => { _ = mapper.update(picture, icon, edit data) })
+  small = best_time(() => {
+    for _ in 0..1000 { _ = mapper.update(picture, icon, edit data) }
+  })
+
   half = Rect { x: 0, y: 0, width, height: height / 2 }
   large = best_time(() => { _ = mapper.update(picture, half, edit data) })
   Console.print(
-    "{name} {width}x{height}, radius {radius}: setup {setup}, frame {full}, in parallel {shared}, 32x32 {small}, top half {large}"
+    "{name} {width}x{height}, radius {radius}: setup {setup}, frame {full}, in parallel {shared}, 1,000 of 32x32 {small}, top half {large}"
   )
 }
 

@@ -128,7 +128,14 @@ inline fn add_run(blocks: [Block], run: Run, step: Int, target: Region, edit aff
   columns = target.columns.moved(-run.x)
   for footprint in block.footprints {
     if not footprint.sources.rows.overlaps(target.rows) { continue }
-    repeats = footprint.sources.columns.repeats_over(columns, step, run.count)
+
+    // Most runs at an outline are single cells, which need no division.
+    repeats = if run.count == 1 {
+      Interval { end: Int(footprint.sources.columns.overlaps(columns)) }
+    } else {
+      footprint.sources.columns.repeats_over(columns, step, run.count)
+    }
+
     if repeats.is_empty() { continue }
 
     (first, last) = (repeats.start, repeats.end - 1)
