@@ -6,6 +6,12 @@
   dimmer than they should.
 - **Do panels need other depths than one byte for each dot?** SPEC.md doesn't say, so packing into
   RGB565 or the like is left to the driver.
+- **Do most drivers have AVX-512?** The shuffles are laid out for it unless a driver passes
+  `vectors: :narrow`, since the machine that they were tuned on has it. With only AVX2, that default
+  takes about twice as long over a frame as `:narrow`. The package can't choose by itself: Stet lets it
+  ask about the processor only in code whose answers are proved to be the same either way.
+- **May `convert_into` use threads?** It promises not to allocate, which a parallel loop does. So it stays
+  on one core, and a driver has to call `convert_in_parallel` to use more.
 
 ## What must always hold
 1. A flat color stays flat, at the edges and corners too: each dot's weights add up to exactly one.
@@ -14,6 +20,7 @@
 4. A cell that omits a color or wires a dot twice is refused, and a sound cell is accepted.
 5. Each byte of the panel data belongs to the dot that the wiring puts there, and shows only its color.
 6. Brightness goes to the dots that exist. A pixel that's cut off lights nothing.
+7. The bytes are the same whatever the processor, the `vectors` or the number of cores.
 
 ## Other rules
 - A panel is refused if its size or its cuts leave it with no dot of some color.
