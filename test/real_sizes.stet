@@ -18,13 +18,8 @@ fn compare_with_plain(name: Str, mapper: Mapper, width: Int, picture: [u8], data
 }
 
 fn try_panel(name: Str, cell: Cell, width: Size, height: Size, corner: Corner) {
-  for vectors in Vectors.all {
-    try_vectors(
-      "{name}, {vectors.name}",
-      Panel { cell, width, height, corners: Corners.all(corner) },
-      vectors,
-    )
-  }
+  panel = Panel { cell, width, height, corners: Corners.all(corner) }
+  for vectors in Vectors.all { try_vectors("{name}, {vectors.name}", panel, vectors) }
 }
 
 fn try_vectors(name: Str, panel: Panel, vectors: Vectors) {
