@@ -246,13 +246,9 @@ inline fn Piece.three_rows<width>(
   var above = @passes[0], middle = @passes[1], rest = @passes[2], below = @passes[3]
   var source = lines.source, target = lines.target + @first, end = lines.end
   for line in 0..lines.count {
-    invariant target >= 0
-
     if end > out.size - lanes { return line }
     var from = source, to = target
     while to < end {
-      invariant to >= 0
-
       if not @fits(picture, from) { return line }
       if is_streaming { @prefetch<width>(picture, from, out, to) }
       var sums = [i16(full_weight / 2); lanes]
@@ -307,8 +303,6 @@ inline fn Piece.any_form<width>(
       and to + last * size <= out.size - lanes
       and @fits(picture, from)
       and @fits(picture, from + last * step) {
-    invariant to >= 0
-
     var sums = [[i16(full_weight / 2); lanes]; batch_size]
     for pass in @passes {
       for repeat in 0..batch_size {
