@@ -11,21 +11,7 @@ pub data Setup { panel: Panel, format: Format, row_size: Int, mapper: Mapper }
 // Returns a mapper for a panel of up to the given size, with any cell, corners, format and vectors.
 pub fn any_setup(edit rng: Rng, max_width: Int, max_height: Int) -> Setup {
   loop {
-    corners = Corners {
-      top_left: any_corner(edit rng),
-      top_right: any_corner(edit rng),
-      bottom_left: any_corner(edit rng),
-      bottom_right: any_corner(edit rng),
-    }
-
-    panel = Panel {
-      cell: any_cell(edit rng),
-      width: 1 + rng.below(max_width),
-      height: 1 + rng.below(max_height),
-      corners,
-      cut_dots: CutDots.all[rng.below(2)],
-    }
-
+    panel = any_panel(edit rng, max_width, max_height)
     format = Format.all[rng.below(4)]
     row_size = panel.width * format.name.size + rng.below(2) * rng.below(9)
     vectors = Vectors.all[rng.below(2)]
@@ -34,13 +20,40 @@ pub fn any_setup(edit rng: Rng, max_width: Int, max_height: Int) -> Setup {
   }
 }
 
-fn any_corner(edit rng: Rng) -> Corner {
-  match rng.below(6) {
+// It may have no dot of some color.
+pub fn any_panel(edit rng: Rng, max_width: Int, max_height: Int) -> Panel {
+  (width, height) = (1 + rng.below(max_width), 1 + rng.below(max_height))
+  corners = Corners {
+    top_left: any_corner(edit rng, width, height),
+    top_right: any_corner(edit rng, width, height),
+    bottom_left: any_corner(edit rng, width, height),
+    bottom_right: any_corner(edit rng, width, height),
+  }
+
+  Panel { cell: any_cell(edit rng), width, height, corners, cut_dots: CutDots.all[rng.below(2)] }
+}
+
+fn any_corner(edit rng: Rng, width: Int, height: Int) -> Corner {
+  match rng.below(9) {
     0 => :diagonal(u16(rng.below(7)))
     1 => :round(u16(rng.below(10)))
     2 => :steps(List.filled_by(rng.below(6), _ => u16(rng.below(9))))
+    3 => :diagonal(u16(rng.below(min(width, height) + 2)))
+    4 => :round(u16(rng.below(max(width, height) + 2)))
+    5 => :steps(any_ledges(edit rng, width, height))
     else => :square
   }
+}
+
+// Returns steps with long straight sides, which often leave just a sliver of the panel, or nothing.
+fn any_ledges(edit rng: Rng, width: Int, height: Int) -> List<u16> {
+  var counts = List<u16>()
+  for _ in 0..1 + rng.below(3) {
+    count = if rng.below(2) == 0 { rng.below(width) } else { max(width - rng.below(4), 0) }
+    counts.grow_by(1 + rng.below(height), u16(count))
+  }
+
+  counts
 }
 
 fn any_cell(edit rng: Rng) -> Cell {

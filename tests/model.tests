@@ -1,8 +1,9 @@
 // Compares the package with a slow model of the README's rules, which calls none of its code.
 
 import random
-import subpixel { Color, Corner, Panel, Source }
-import ./helpers { any_setup }
+import subpixel { Color, Corner, Corners, Mapper, Panel, Source }
+import ./helpers { any_panel, any_setup }
+import ../patterns
 
 // `x` and `y` are the dot's center on the panel, in twelfths of a pixel.
 data ModelDot { dot: Int, color: Color, x: Int, y: Int }
@@ -181,14 +182,58 @@ test "each weight is the dot's share of that pixel, rounded, and they add up to 
   }
 }
 
+fn expect_plain_weights(panel: Panel, mapper: Mapper) {
+  dots = model_lines(panel).flat_map(line => line)
+  for at, sources in plain_sources(panel, dots) { expect mapper.dot_at(at)?.sources == sources }
+}
+
 test "the weights are exactly those that dividing every pixel gives" (seed: u64) {
   set_time_limit(120s)
   var rng = random.new(seed)
   (max_width, max_height) = [(40, 10), (10, 40), (22, 22)][rng.below(3)]
   setup = any_setup(edit rng, max_width, max_height)
-  dots = model_lines(setup.panel).flat_map(line => line)
-  for at, sources in plain_sources(setup.panel, dots) {
-    expect setup.mapper.dot_at(at)?.sources == sources
+  expect_plain_weights(setup.panel, setup.mapper)
+}
+
+// The work on a row of cells is reused for the next, while the outline around it stays the same.
+// Beside a deep cut, a pixel's nearest dot can be many rows away, so "around" has to reach as far.
+test "a sliver beside a deep cut gives its light to the nearest dots, however far they are" {
+  set_time_limit(120s)
+  (height, depth) = each((16, 12), (12, 8), (40, 30), (41, 33))
+  cut = Corner.steps(List.filled(depth, each(u16(4), 5)))
+  corners = each(
+    Corners { top_left: cut },
+    Corners { top_right: cut },
+    Corners { bottom_left: cut },
+    Corners { bottom_right: cut },
+  )
+
+  panel = Panel { cell: patterns.delta(), width: 6, height, corners }
+  expect_plain_weights(panel, Mapper.new(panel))
+}
+
+test "a sliver between two wide parts gives its light to the nearer one" {
+  set_time_limit(120s)
+  cut = Corner.steps(List.filled(each(2, 3), u16(0)) + List.filled(each(1..30), u16(5)))
+  panel = Panel {
+    cell: patterns.delta(),
+    width: 6,
+    height: 36,
+    corners: Corners { top_right: cut },
+  }
+
+  expect_plain_weights(panel, Mapper.new(panel))
+}
+
+test "a panel is refused just if it has no dot of some color" (seed: u64) {
+  var rng = random.new(seed)
+  panel = any_panel(edit rng, 8, 8)
+  dots = model_lines(panel).flat_map(line => line)
+  left = dots.filter(dot => not is_cut(panel, dot.x / 12, dot.y / 12))
+  if Color.all.first_where(color => left.all(dot => dot.color != color)) is some(missing) {
+    expect Mapper.new(panel) fails :missing_color(named) and named == missing
+  } else {
+    expect Mapper.new(panel) succeeds
   }
 }
 
