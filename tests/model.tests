@@ -1,150 +1,9 @@
-// Compares the package with a slow model of the README's rules, which calls none of its code.
+// Compares the package with the slow model.
 
 import random
-import subpixel { Color, Corner, Corners, Mapper, Panel, Source }
+import subpixel { Corners, Mapper }
 import ./helpers { any_panel, any_setup }
 import ../patterns
-
-// `x` and `y` are the dot's center on the panel, in twelfths of a pixel.
-data ModelDot { dot: Int, color: Color, x: Int, y: Int }
-
-// `x` and `y` count pixels inward from the corner.
-fn is_cut_by(corner: Corner, x: Int, y: Int) -> Bool {
-  match corner {
-    :square => false
-    :diagonal(size) => x + y < size
-    :round(radius) => {
-      (across, down) = (F64(radius) - F64(x) - 0.5, F64(radius) - F64(y) - 0.5)
-      across > 0.0 and down > 0.0 and (across * across + down * down).sqrt() > F64(radius)
-    }
-    :steps(counts) => y < counts.size and x < counts[y]
-  }
-}
-
-fn is_cut(panel: Panel, x: Int, y: Int) -> Bool {
-  (from_right, from_bottom) = (panel.width - 1 - x, panel.height - 1 - y)
-  is_cut_by(panel.corners.top_left, x, y)
-    or is_cut_by(panel.corners.top_right, from_right, y)
-    or is_cut_by(panel.corners.bottom_left, x, from_bottom)
-    or is_cut_by(panel.corners.bottom_right, from_right, from_bottom)
-}
-
-fn model_lines(panel: Panel) -> List<List<ModelDot>> {
-  cell = panel.cell
-  var lines = List<List<ModelDot>>()
-  for row in 0..panel.height {
-    for wire in cell.wires {
-      var columns = List.filled_by(panel.width, column => column)
-      if wire.direction == :right_to_left { columns.reverse() }
-      placed = columns.flat_map(column => wire.dots.map(dot => ModelDot {
-        dot,
-        color: cell.dots[dot].color,
-        x: 12 * column * cell.width + cell.dots[dot].x,
-        y: 12 * row * cell.height + cell.dots[dot].y,
-      }))
-
-      inside = placed.filter(dot => dot.x < 12 * panel.width and dot.y < 12 * panel.height)
-      if inside.is_empty() { continue }
-      lines.push(
-        inside.filter(
-          dot => panel.cut_dots == :zero_filled or not is_cut(panel, dot.x / 12, dot.y / 12)
-        )
-      )
-    }
-  }
-
-  lines
-}
-
-// Returns how much of each pixel goes to each dot, by trying every dot for every twelfth of a
-// pixel.
-fn model_areas(panel: Panel, dots: [ModelDot]) -> List<Map<(Int, Int), F64>> {
-  var areas = List.filled(dots.size, Map<(Int, Int), F64>())
-  for color in Color.all {
-    rivals = List.filled_by(dots.size, at => at).filter(at => {
-      dots[at].color == color and not is_cut(panel, dots[at].x / 12, dots[at].y / 12)
-    })
-
-    for y in 0..12 * panel.height {
-      for x in 0..12 * panel.width {
-        if is_cut(panel, x / 12, y / 12) { continue }
-        winners = nearest(dots, rivals, F64(x) + 0.5, F64(y) + 0.5)
-        for at in winners {
-          areas[at].get_or_insert((x / 12, y / 12), 0.0) += 1.0 / F64(winners.size)
-        }
-      }
-    }
-  }
-
-  areas
-}
-
-fn nearest(dots: [ModelDot], rivals: [Int], x: F64, y: F64) -> List<Int> {
-  var winners = List<Int>(), least = F64.infinity()
-  for at in rivals {
-    (across, down) = (F64(dots[at].x) - x, F64(dots[at].y) - y)
-    distance = across * across + down * down
-    if distance < least { winners.clear() }
-    if distance <= least { winners.push(at) }
-    least = min(least, distance)
-  }
-
-  winners
-}
-
-// Returns each dot's weights exactly, by dividing every pixel and rounding in reading order.
-fn plain_sources(panel: Panel, dots: [ModelDot]) -> List<List<Source>> {
-  var areas = List.filled(dots.size, Map<(Int, Int), Int>())
-  for color in Color.all {
-    rivals = List.filled_by(dots.size, at => at).filter(at => {
-      dots[at].color == color and not is_cut(panel, dots[at].x / 12, dots[at].y / 12)
-    })
-
-    for y in 0..panel.height {
-      for x in 0..panel.width {
-        if is_cut(panel, x, y) { continue }
-        close = close_to_pixel(dots, rivals, x, y)
-        for square in 0..144 {
-          winners =
-            nearest(dots, close, F64(12 * x + square % 12) + 0.5, F64(12 * y + square / 12) + 0.5)
-          for at in winners {
-            areas[at].get_or_insert((x, y), 0) += 2520.ceil_div(winners.size)
-          }
-        }
-      }
-    }
-  }
-
-  areas.map(rounded)
-}
-
-// A pixel is less than 17 twelfths from corner to corner, so no other rival can win any of it.
-fn close_to_pixel(dots: [ModelDot], rivals: [Int], x: Int, y: Int) -> List<Int> {
-  distances = rivals.map(
-    at => F64((dots[at].x - 12 * x - 6).pow(2) + (dots[at].y - 12 * y - 6).pow(2)).sqrt()
-  )
-  least = distances.min() else panic("each color has a dot")
-  var close = List<Int>()
-  for index, at in rivals {
-    if distances[index] <= least + 17.0 { close.push(at) }
-  }
-
-  close
-}
-
-// The running total of the weights is the running total of the areas, rounded to the nearest.
-fn rounded(areas: Map<(Int, Int), Int>) -> List<Source> {
-  total = areas.values().sum()
-  var sources = List<Source>(), covered = 0, given = 0
-  for (x, y), area in areas {
-    covered += area
-    weight = (128 * covered + total / 2) / total - given
-    given += weight
-    if weight > 0 { sources.push(Source { x, y, weight }) }
-  }
-
-  sources
-}
 
 test "each byte belongs to the dot that the wiring puts there" (seed: u64) {
   var rng = random.new(seed)
@@ -235,6 +94,14 @@ test "a panel is refused just if it has no dot of some color" (seed: u64) {
   } else {
     expect Mapper.new(panel) succeeds
   }
+}
+
+test "the weights are exact on a panel that even the largest cell repeats across" (seed: u64) {
+  set_time_limit(120s)
+  var rng = random.new(seed)
+  (max_width, max_height) = [(150, 24), (24, 150), (70, 70)][rng.below(3)]
+  setup = any_setup(edit rng, max_width, max_height)
+  expect_plain_weights(setup.panel, setup.mapper)
 }
 
 test "the shuffles give the same bytes as a plain conversion" (seed: u64) {
