@@ -81,7 +81,7 @@ Proved:
 
 Tested, on random cells, wirings, corners and formats unless it says otherwise:
 - The order of the bytes, and every dot's weights, agree exactly with a slow model of the rules above.
-- The shuffles give the same bytes as a plain conversion, dot by dot, with either kind of `vectors`. test/real_sizes.stet checks the built vector code too, on eight large panels, and on real threads.
+- The shuffles give the same bytes as a plain conversion, dot by dot, with either kind of `vectors`. test/real_sizes.sh checks the built vector code too, on eight large panels, and on real threads.
 - Partial updates give the same bytes as a plain full conversion, and write only their spans. The preview changes only inside the reported area.
 - A preview is the same as drawing one dot at a time.
 - Each of the 256 grays stays flat on the ready-made cells, with square, round and diagonal corners.

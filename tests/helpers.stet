@@ -2,7 +2,8 @@
 
 import random { Rng }
 import subpixel {
-  Cell, Color, Corner, Corners, CutDots, Direction, Dot, Format, Mapper, Panel, Vectors, Wire,
+  Cell, Color, Corner, Corners, CutDots, Direction, Dot, Format, Mapper, Panel, Rect, Source,
+  Vectors, Wire,
 }
 import ../patterns
 
@@ -90,16 +91,41 @@ pub fn Setup.any_picture(self, edit rng: Rng) -> List<u8> {
   List.filled_by(@pixel_at(@panel.width, @panel.height - 1), _ => u8(rng.below(256)))
 }
 
+// It may be empty, or stick out past any edge.
+pub fn any_rect(edit rng: Rng, panel: Panel) -> Rect {
+  (width, height) = if rng.below(2) == 0 { (4, 4) } else { (panel.width + 4, panel.height + 4) }
+  Rect {
+    x: rng.below(panel.width + 4) - 3,
+    y: rng.below(panel.height + 4) - 3,
+    width: rng.below(width),
+    height: rng.below(height),
+  }
+}
+
+pub fn Setup.scribble(self, rect: Rect, edit picture: [u8], edit rng: Rng) {
+  for y in max(rect.y, 0)..min(rect.y + rect.height, @panel.height) {
+    (left, right) = (max(rect.x, 0), min(rect.x + rect.width, @panel.width))
+    for at in @pixel_at(left, y)..@pixel_at(right, y) { picture[at] = u8(rng.below(256)) }
+  }
+}
+
 // A format's name has a letter for each byte of a pixel.
 pub fn Setup.pixel_at(self, x: Int, y: Int) -> Int { y * @row_size + x * @format.name.size }
+
+pub fn Setup.channel(self, color: Color) -> Int {
+  @format.name.find(color.name[0]) else panic("each format has each color")
+}
+
+// Returns one dot's byte.
+pub fn Setup.blend(self, sources: [Source], channel: Int, picture: [u8]) -> u8 {
+  total = sources.sum(source => source.weight * picture[@pixel_at(source.x, source.y) + channel])
+  u8((total + 64) / 128)
+}
 
 // Converts one dot at a time, from the weights that the mapper reports.
 pub fn Setup.plain_convert(self, picture: [u8]) -> List<u8> {
   List.filled_by(@mapper.data_size(), at => {
     dot = @mapper.dot_at(at) else panic("each byte has a dot")
-    channel = @format.name.find(dot.color.name[0]) else panic("each format has each color")
-    total =
-      dot.sources.sum(source => source.weight * picture[@pixel_at(source.x, source.y) + channel])
-    u8((total + 64) / 128)
+    @blend(dot.sources, @channel(dot.color), picture)
   })
 }

@@ -144,15 +144,17 @@ fn Division.divide_square(edit self, rivals: [Int], x: Int, y: Int, size: Int) {
 // `size` by `size` of them.
 fn close_to_square(dots: [ModelDot], rivals: [Int], x: Int, y: Int, size: Int) -> List<Int> {
   (middle_x, middle_y) = (12 * x + 6 * size, 12 * y + 6 * size)
-  distances =
-    rivals.map(at => F64((dots[at].x - middle_x).pow(2) + (dots[at].y - middle_y).pow(2)).sqrt())
-  least = distances.min() else panic("each color has a dot")
-  var close = List<Int>()
-  for index, at in rivals {
-    if distances[index] <= least + F64(17 * size) { close.push(at) }
+  var least = Int.max_value()
+  for at in rivals {
+    least = min(least, dots[at].squared_distance(middle_x, middle_y))
   }
 
-  close
+  limit = least.isqrt() + 1 + 17 * size
+  rivals.filter(at => dots[at].squared_distance(middle_x, middle_y) <= limit * limit)
+}
+
+fn ModelDot.squared_distance(self, x: Int, y: Int) -> Int {
+  (@x - x) * (@x - x) + (@y - y) * (@y - y)
 }
 
 // Returns how much of a pixel goes to each of the rivals.

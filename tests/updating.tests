@@ -1,25 +1,7 @@
-import random { Rng }
+import random
 import subpixel { Corners, Mapper, Panel, PanelDot, Rect, Span, Update, WrongSize }
-import ./helpers { Setup, any_setup }
+import ./helpers { Setup, any_rect, any_setup }
 import ../patterns
-
-// It may be empty, or stick out past any edge.
-fn any_rect(edit rng: Rng, panel: Panel) -> Rect {
-  (width, height) = if rng.below(2) == 0 { (4, 4) } else { (panel.width + 4, panel.height + 4) }
-  Rect {
-    x: rng.below(panel.width + 4) - 3,
-    y: rng.below(panel.height + 4) - 3,
-    width: rng.below(width),
-    height: rng.below(height),
-  }
-}
-
-fn scribble(setup: Setup, rect: Rect, edit picture: [u8], edit rng: Rng) {
-  for y in max(rect.y, 0)..min(rect.y + rect.height, setup.panel.height) {
-    (left, right) = (max(rect.x, 0), min(rect.x + rect.width, setup.panel.width))
-    for at in setup.pixel_at(left, y)..setup.pixel_at(right, y) { picture[at] = u8(rng.below(256)) }
-  }
-}
 
 test "partial updates give the same bytes as a plain full conversion" (seed: u64) {
   var rng = random.new(seed)
@@ -28,7 +10,7 @@ test "partial updates give the same bytes as a plain full conversion" (seed: u64
   var data = setup.mapper.convert(picture), sent = copy data
   for _ in 0..4 {
     changed = any_rect(edit rng, setup.panel)
-    scribble(setup, changed, edit picture, edit rng)
+    setup.scribble(changed, edit picture, edit rng)
 
     // The panel gets only the spans.
     for span in setup.mapper.update(picture, changed, edit data).spans {
@@ -59,7 +41,7 @@ test "nothing looks different outside the area that an update reports" (seed: u6
   scale = 1 + rng.below(7)
   before = setup.mapper.preview(setup.mapper.convert(picture), scale)
   changed = any_rect(edit rng, setup.panel)
-  scribble(setup, changed, edit picture, edit rng)
+  setup.scribble(changed, edit picture, edit rng)
   after = setup.mapper.preview(setup.mapper.convert(picture), scale)
 
   reported = setup.mapper.affected_by(changed).area

@@ -1,0 +1,3 @@
+#!/bin/sh
+# A processor that has AVX-512 would otherwise never run the AVX2 version of the vector code.
+exec sh test/real_sizes.sh --no-avx512
