@@ -1,5 +1,8 @@
 // Converts a row of cells that are all alike, by repeating a few pieces of vector code.
 
+part proofs/shuffles
+
+import ./blends { adds_up, blend }
 import ./pieces { Lines, Offset, Piece, Spacing, Term, lanes }
 
 // Which vector instructions the shuffles are laid out for. Both give the same bytes on any
@@ -8,7 +11,54 @@ pub type Vectors = wide | narrow
 
 // The work is done in repeats. One is usually a single piece that holds several cells, but a large
 // cell takes several pieces. The first cell's sources end at `terms_end`.
-pub type Shuffle { pieces: List<Piece>, terms_end: Offset }
+pub type Shuffle {
+  pieces: List<Piece>,
+  terms_end: Offset,
+
+  // What it was made for.
+  pub readonly cell: ProofOnly<List<List<Term>>>,
+  pub readonly cell_step: ProofOnly<Int>,
+  pub readonly max_count: ProofOnly<Int>,
+}
+  claim @cell.size > 0 and cover_a_repeat(@pieces)
+  claim every piece in @pieces { follows(piece, @cell, @cell_step, @max_count * @cell.size) }
+
+// What a byte of a row of cells has to be.
+pub spec fn row_byte(
+  cell: [List<Term>],
+  cell_step: Int,
+  picture: [u8],
+  source: Int,
+  index: Int,
+) -> Int {
+  require cell.size > 0, index >= 0
+
+  blend(cell[index % cell.size], picture, source + index / cell.size * cell_step)
+}
+
+pub spec fn Shuffle.byte(self, picture: [u8], source: Int, index: Int) -> Int {
+  require index >= 0
+
+  row_byte(@cell, @cell_step, picture, source, index)
+}
+
+pub spec fn Shuffle.accepts(self, lines: Lines) -> Bool {
+  lines.count > 0 and lines.are_apart() and lines.end - lines.target <= @max_count * @cell.size
+}
+
+// Each byte of the lines is right, and nothing else has changed but the 31 bytes after each.
+pub spec fn Shuffle.has_done(self, picture: [u8], lines: Lines, before: [u8], out: [u8]) -> Bool {
+  opaque
+  length = lines.end - lines.target
+  out.size == before.size and every at in 0..out.size {
+    index = lines.index_of(at)
+    if 0 <= index < length {
+      out[at] == @byte(picture, lines.source_of(at), index)
+    } else {
+      out[at] == before[at] or (0 <= index and length <= index < length + 31)
+    }
+  }
+}
 
 // Takes the terms of each of a cell's bytes, in rising order. Their weights add up to
 // `full_weight`, unless there are none. Each cell's sources are `cell_step` bytes on from the last
@@ -20,44 +70,104 @@ pub fn Shuffle.new(
   vectors: Vectors,
 ) -> Shuffle {
   require cell.size > 0, max_count > 0
+  proved require every terms in cell { adds_up(terms) }
+  claim result.cell == cell and result.cell_step == cell_step and result.max_count == max_count
 
   size = if max_count > 1 { shortest_period(cell, cell_step) } else { cell.size }
   step = if max_count > 1 { cell_step * size / cell.size } else { 0 }
-  terms_end = (cell.filter_map(terms => terms.last()?.offset).max() else -1) + 1
-  if size <= lanes {
-    max_periods = min(lanes, max_count * cell.size) / size
-    return Shuffle { pieces: [best_piece(cell[..size], step, max_periods, vectors)], terms_end }
+  spec length = max_count * cell.size
+  prove same_rows(cell[..size], step, cell, cell_step, length) by {
+    if max_count > 1 {
+      repeats_make_same_rows(cell, cell_step, cell[..size], step, length)
+    } else {
+      one_cell_has_any_step(cell, cell_step)
+    }
   }
 
-  pieces = List.filled_by(size.ceil_div(lanes), index => {
+  pieces: List<Piece> = if size <= lanes {
+    max_periods = min(lanes, max_count * cell.size) / size
+    piece = best_piece(cell[..size], step, max_periods, vectors)
+    proof {
+      follows_own_repeat(piece, piece.terms, length)
+      repeats_make_same_rows(piece.terms, piece.step, cell[..size], step, length)
+      follows_same_row(piece, piece.terms, piece.step, cell[..size], step, length)
+    }
+
+    [piece]
+  } else {
+    long_pieces(cell[..size], step, vectors)
+  }
+
+  prove every piece in pieces { follows(piece, cell, cell_step, length) } by {
+    if size > lanes { follows_own_repeat(piece, cell[..size], length) }
+    follows_same_row(piece, cell[..size], step, cell, cell_step, length)
+  }
+
+  Shuffle {
+    pieces,
+    terms_end: (cell.filter_map(terms => terms.last()?.offset).max() else -1) + 1,
+    cell: proof_only(cell),
+    cell_step: proof_only(cell_step),
+    max_count: proof_only(max_count),
+  }
+}
+
+// Divides a period that's too long for one piece.
+fn long_pieces(period: [List<Term>], step: Offset, vectors: Vectors) -> List<Piece> {
+  proved require period.size > lanes, every terms in period { adds_up(terms) }
+  claim cover_a_repeat(result)
+  claim every piece in result {
+    piece.size == period.size
+      and piece.step == step
+      and piece.terms == period[piece.first..piece.first + lanes]
+  }
+
+  size = period.size
+  List.filled_by(size.ceil_div(lanes), index => {
     // The last piece overlaps the one before, since it mustn't spill into the next repeat.
     first = min(index * lanes, size - lanes)
-    cheapest_piece(cell[first..first + lanes], Spacing { first, size, step }, vectors)
+    cheapest_piece(period[first..first + lanes], Spacing { first, size, step }, vectors)
   })
-
-  Shuffle { pieces, terms_end }
 }
 
 // Returns how many bytes it takes for the terms to repeat, which may be less than a cell.
 fn shortest_period(cell: [List<Term>], cell_step: Offset) -> Size {
+  proved require cell.size > 0
+  claim 0 < result <= cell.size
+  claim repeats(cell, cell_step, cell[..result], cell_step * result / cell.size)
+
   for period in 1..cell.size {
     if cell.size % period != 0 or cell_step * period % cell.size != 0 { continue }
     step = cell_step * period / cell.size
     if cell[period..] == cell[..cell.size - period].map(terms => moved(terms, step)) {
+      prove every later in period..cell.size {
+        are_alike(cell[later], 0, cell[later - period], step)
+      } by {
+        prove cell[later] == cell[period..][later - period]
+      }
+
+      proof period_repeats(cell, cell_step, period)
       return period
     }
   }
 
+  proof period_repeats(cell, cell_step, cell.size)
   cell.size
 }
 
 fn moved(terms: [Term], distance: Offset) -> List<Term> {
+  claim are_alike(result, 0, terms, distance)
+
   terms.map(term => Term { ..term, offset: term.offset + distance })
 }
 
 // Returns the piece that does the most periods for its cost. The longest isn't always the best,
 // since its sources may need more windows.
 fn best_piece(period: [List<Term>], step: Offset, max_periods: Size, vectors: Vectors) -> Piece {
+  proved require period.size > 0, max_periods > 0, max_periods * period.size <= lanes
+  proved require every terms in period { adds_up(terms) }
+  claim result.size <= lanes and repeats(result.terms, result.step, period, step)
+
   var best = cheapest_piece(period, Spacing { size: period.size, step }, vectors), best_periods = 1
   if max_periods == 1 { return best }
 
@@ -66,8 +176,18 @@ fn best_piece(period: [List<Term>], step: Offset, max_periods: Size, vectors: Ve
     lane => moved(period[lane % period.size], lane / period.size * step),
   )
 
+  prove every lane in 0..terms.size {
+    are_alike(terms[lane], 0, period[lane % period.size], lane / period.size * step)
+  }
+
+  prove every lane in 0..terms.size { adds_up(terms[lane]) } by {
+    alike_add_up(terms[lane], period[lane % period.size], lane / period.size * step)
+  }
+
   least_cost = best.cost()
   for periods in reverse 2..=max_periods {
+    invariant best.size <= lanes and repeats(best.terms, best.step, period, step)
+
     if periods * best.cost() <= best_periods * least_cost { break }
     size = periods * period.size
     piece = cheapest_piece(terms[..size], Spacing { size, step: periods * step }, vectors)
@@ -80,6 +200,14 @@ fn best_piece(period: [List<Term>], step: Offset, max_periods: Size, vectors: Ve
 }
 
 fn cheapest_piece(terms: [List<Term>], spacing: Spacing, vectors: Vectors) -> Piece {
+  proved require terms.size == min(spacing.size, lanes)
+  proved require spacing.first + terms.size <= spacing.size
+  proved require every lane in terms { adds_up(lane) }
+  claim result.terms == terms
+  claim result.first == spacing.first
+    and result.size == spacing.size
+    and result.step == spacing.step
+
   if vectors is :narrow { return Piece.new(terms, spacing, :quarters) }
 
   single = Piece.new(terms, spacing, :single)
@@ -93,10 +221,26 @@ fn cheapest_piece(terms: [List<Term>], spacing: Spacing, vectors: Vectors) -> Pi
 // `is_streaming` says that the bytes after these will be wanted soon, in both buffers.
 pub inline fn Shuffle.apply(self, picture: [u8], lines: Lines, edit out: [u8], is_streaming: Bool) {
   require lines.source + @terms_end <= picture.size
+  proved require @accepts(lines)
+  claim @has_done(picture, lines, old out, out)
 
+  proof no_piece_yet(self, picture, lines, out)
   if lines.count == 1 and @pieces.size == 1 and @pieces[0].try_short(picture, lines, edit out) {
+    proof {
+      next_piece(self, 0, picture, lines, old out, old out, out)
+      last_piece(self, picture, lines, old out, out)
+    }
+
     return
   }
 
-  for piece in @pieces { piece.apply(picture, lines, edit out, is_streaming) }
+  for at, piece in @pieces {
+    invariant @has_begun(at, picture, lines, old out, out)
+
+    spec before = out
+    piece.apply(picture, lines, edit out, is_streaming)
+    proof next_piece(self, at, picture, lines, old out, before, out)
+  }
+
+  proof last_piece(self, picture, lines, old out, out)
 }

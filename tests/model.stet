@@ -123,6 +123,8 @@ pub fn plain_sources(panel: Panel, dots: [ModelDot]) -> List<List<Source>> {
 
 // Divides `size` by `size` pixels, a quarter at a time.
 fn Division.divide_square(edit self, rivals: [Int], x: Int, y: Int, size: Int) {
+  decreases size
+
   if x >= @panel.width or y >= @panel.height { return }
 
   close = close_to_square(@dots, rivals, x, y, size)

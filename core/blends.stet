@@ -1,0 +1,37 @@
+// What a dot's byte has to be: the weighted average of some bytes of the picture. The proofs about
+// the vector code are all in these terms.
+
+import ./pieces { Term }
+
+// A place outside the picture counts as zero.
+pub spec fn byte_at(picture: [u8], at: Int) -> Int {
+  claim 0 <= result <= 255
+
+  if 0 <= at < picture.size { picture[at] } else { 0 }
+}
+
+// The terms' offsets are from `source`.
+pub spec fn weighted_sum(terms: [Term], picture: [u8], source: Int) -> Int {
+  terms.sum(term => term.weight * byte_at(picture, source + term.offset))
+}
+
+pub spec fn blend(terms: [Term], picture: [u8], source: Int) -> Int {
+  opaque
+  (weighted_sum(terms, picture, source) + 64) / 128
+}
+
+// A dot that's cut off has no terms.
+pub spec fn adds_up(terms: [Term]) -> Bool {
+  (every term in terms { term.weight > 0 })
+    and (terms.size == 0 or terms.sum(term => term.weight) == 128)
+}
+
+pub proof fn weighted_sum_is_bounded(terms: [Term], picture: [u8], source: Int) {
+  require every term in terms { term.weight > 0 }
+  claim 0 <= weighted_sum(terms, picture, source) <= 255 * terms.sum(term => term.weight)
+}
+
+pub proof fn division(index: Int, size: Int, count: Int) {
+  require count >= 0, size > 0, count * size <= index < count * size + size
+  claim index / size == count and index % size == index - count * size
+}
