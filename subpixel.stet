@@ -6,6 +6,7 @@
 pub module
 
 import ./core/cells
+import ./core/converters { Converter }
 import ./core/formats { Raster }
 import ./core/kernels
 import ./core/layouts { Layout }
@@ -95,7 +96,9 @@ pub data Source { x: Int, y: Int, weight: Int }
 pub data PanelDot { dot: Int, color: Color, x: Int, y: Int, sources: List<Source> }
 
 // The weights and shuffles for one panel and one format of picture. Using it doesn't change it.
-pub type Mapper { layout: Layout, plan: Plan }
+pub type Mapper { converter: Converter }
+
+fn Mapper.plan(self) -> read Plan { @converter.plan }
 
 // `row_size` is the number of bytes from one row of a picture to the next, if the rows are padded.
 // `vectors` changes only the speed. Pass `:narrow` on an x86 processor that has no AVX-512.
@@ -117,20 +120,19 @@ pub fn Mapper.new(
     fail :missing_color(color)
   }
 
-  plan = Plan.new(layout, raster, vectors)
-  Mapper { layout, plan }
+  Mapper { converter: Converter.new(Plan.new(layout, raster), vectors) }
 }
 
 // The number of bytes in a picture. The padding after its last row may be left off.
-pub fn Mapper.picture_size(self) -> Int { @plan.raster.offset(0, @layout.outline.height) }
+pub fn Mapper.picture_size(self) -> Int { @plan().raster.offset(0, @plan().layout.outline.height) }
 
 // The number of bytes of panel data.
-pub fn Mapper.data_size(self) -> Size { @plan.data_size }
+pub fn Mapper.data_size(self) -> Size { @plan().data_size }
 
 // Returns where each of the panel's lines lies in the panel data.
 pub fn Mapper.lines(self) -> List<Span> {
-  List.filled_by(@plan.lines.size, line => {
-    bytes = @plan.bytes_of(@plan.lines[line])
+  List.filled_by(@plan().lines.size, line => {
+    bytes = @plan().bytes_of(@plan().lines[line])
     Span { line, start: bytes.start, end: bytes.end }
   })
 }
@@ -139,17 +141,17 @@ pub fn Mapper.lines(self) -> List<Span> {
 pub fn Mapper.dot_at(self, at: Int) -> PanelDot? {
   if not (0 <= at < @data_size()) { return none }
 
-  Lane { site, kernel } = @plan.lane_at(at)
+  Lane { site, kernel } = @plan().lane_at(at)
   var sources = List<Source>()
   if kernel is some(id) {
-    for tap in @plan.kernels[id].taps {
+    for tap in @plan().kernels[id].taps {
       sources.push(Source { x: site.x + tap.dx, y: site.y + tap.dy, weight: tap.weight })
     }
   }
 
   PanelDot {
     dot: site.dot,
-    color: @layout.cell.dots[site.dot].color,
+    color: @plan().layout.cell.dots[site.dot].color,
     x: site.x,
     y: site.y,
     sources,
@@ -170,7 +172,7 @@ pub fn Mapper.convert_into(self, picture: [u8], edit data: [u8]) fails WrongSize
 
   @check_picture(picture)
   @check_data(data)
-  @plan.convert(picture, edit data)
+  @converter.convert(picture, edit data)
 }
 
 // Like `convert_into`, but shares the work among the processor's idle cores. That starts threads,
@@ -180,7 +182,7 @@ pub fn Mapper.convert_in_parallel(self, picture: [u8], edit data: [u8]) fails Wr
 
   @check_picture(picture)
   @check_data(data)
-  @plan.convert_in_parts(picture, max(data.size.ceil_div(max_parts), min_part_size), edit data)
+  @converter.convert_in_parts(picture, max(data.size.ceil_div(max_parts), min_part_size), edit data)
 }
 
 // Brings `data` up to date with a picture that has changed only inside `changed`, and returns what
@@ -189,15 +191,15 @@ pub fn Mapper.update(self, picture: [u8], changed: Rect, edit data: [u8]) -> Upd
     fails WrongSize {
   @check_picture(picture)
   @check_data(data)
-  damage = updates.find_damage(@plan, @on_panel(changed))
-  updates.repair(@plan, picture, damage.strips, edit data)
+  damage = updates.find_damage(@plan(), @on_panel(changed))
+  @converter.repair(picture, damage.strips, edit data)
   @report(damage)
 }
 
 // Returns what `update` would, without converting anything. `changed` may be partly or wholly off
 // the panel.
 pub fn Mapper.affected_by(self, changed: Rect) -> Update {
-  @report(updates.find_damage(@plan, @on_panel(changed)))
+  @report(updates.find_damage(@plan(), @on_panel(changed)))
 }
 
 fn Mapper.on_panel(self, rect: Rect) -> Region {
@@ -206,13 +208,13 @@ fn Mapper.on_panel(self, rect: Rect) -> Region {
     rows: Interval { start: rect.y, end: rect.y.saturating_add(rect.height) },
   }
 
-  region.intersection(@layout.outline.bounds())
+  region.intersection(@plan().layout.outline.bounds())
 }
 
 fn Mapper.report(self, take damage: Damage) -> Update {
   if damage.spans.is_empty() { return Update { spans: [], area: none } }
 
-  Region { columns, rows } = damage.faces.intersection(@layout.outline.bounds())
+  Region { columns, rows } = damage.faces.intersection(@plan().layout.outline.bounds())
   area = Rect {
     x: columns.start,
     y: rows.start,
@@ -227,12 +229,12 @@ fn Mapper.report(self, take damage: Damage) -> Update {
 // times as wide and as high as the panel.
 pub fn Mapper.preview(self, data: [u8], scale: Scale = 12) -> Preview fails WrongSize {
   @check_data(data)
-  previews.draw(@layout, @plan, data, scale)
+  previews.draw(@plan(), data, scale)
 }
 
 // A picture that's too long is refused too, since it probably has another format or width.
 fn Mapper.check_picture(self, picture: [u8]) fails WrongSize {
-  if not (@plan.pixels_end <= picture.size <= @picture_size()) {
+  if not (@plan().pixels_end <= picture.size <= @picture_size()) {
     fail WrongSize { buffer: :picture, size: picture.size, expected: @picture_size() }
   }
 }

@@ -5,7 +5,7 @@ import ../patterns
 
 // Each byte is shown as its color's letter and its pixel's column, or as a dot if it's cut off.
 fn lines_of(layout: Layout) -> List<Text> {
-  plan = Plan.new(layout, Raster { format: :rgb, row_size: u32(3 * layout.outline.width) }, :wide)
+  plan = Plan.new(layout, Raster { format: :rgb, row_size: u32(3 * layout.outline.width) })
   plan.lines.map(line => {
     bytes = plan.bytes_of(line)
     names = List.filled_by(bytes.end - bytes.start, index => {

@@ -1,23 +1,21 @@
 // Everything that's worked out ahead of time for one panel.
 //
-// Each different block is compiled once. Along a straight side, the lines of each row of cells
+// Each different block is kept once. Along a straight side, the lines of each row of cells
 // share their routes with the row above.
 
-import parallel
 import ./cells { Wire }
 import ./formats { Raster }
 import ./kernels { Kernel, Tap }
 import ./layouts { Layout, Site }
-import ./pieces { Lines, Term }
 import ./regions { Interval, Region }
 import ./routes { Block, Footprint, Lane, Position, Route, Run }
-import ./shuffles { Shuffle, Vectors }
 import ./territories { Territories }
 
 // A line starts at byte `start` of the panel data, and its cells start at row `top`.
 pub data Line { route: Size, start: Position, top: u16 }
 
 pub data Plan {
+  layout: Layout,
   raster: Raster,
   kernels: List<Kernel>,
   blocks: List<Block>,
@@ -37,27 +35,26 @@ pub data Plan {
   largest_block: Size,
 }
 
-// How the lines use a block: the step between its cells, and the longest run of them.
-data Use { step: Int, max_count: Size }
+// What a block is known by: its lanes, and the step between its cells.
+data Pattern { lanes: List<Lane>, step: Int }
 
-// A block's index is its position in `uses`.
+// `max_counts` has the longest run of each block, whose index is its position there.
 type Planner {
   layout: read Layout,
   raster: Raster,
-  vectors: Vectors,
   territories: Territories,
   kernels: List<Kernel>,
   kernel_ids: Map<List<Tap>, Int> = Map(),
-  uses: Map<List<Lane>, Use> = Map(),
+  max_counts: Map<Pattern, Size> = Map(),
 }
 
 // The panel must have a dot of each color.
-pub fn Plan.new(layout: Layout, raster: Raster, vectors: Vectors) -> Plan {
+pub fn Plan.new(layout: Layout, raster: Raster) -> Plan {
   territories = Territories.new(layout)
 
   // The regular kernels come first, so that each has the same index as its dot.
   regular = territories.regular.map(patches => Kernel.new(patches))
-  var planner = Planner { layout, raster, vectors, territories, kernels: regular }
+  var planner = Planner { layout, raster, territories, kernels: regular }
   var routes = List<Route>(), lines = List<Line>(), first_route = 0, data_size = 0
   for top in 0..layout.outline.height by layout.cell.height {
     if not planner.territories.is_like_row_above(top) {
@@ -74,7 +71,7 @@ pub fn Plan.new(layout: Layout, raster: Raster, vectors: Vectors) -> Plan {
     }
   }
 
-  blocks = planner.uses.map((lanes, use) => planner.compile(lanes, use))
+  blocks = planner.max_counts.map((pattern, max_count) => planner.block(pattern, max_count))
   var source_rows = Interval {}
   for edit route in routes {
     route.summarize(blocks)
@@ -82,6 +79,7 @@ pub fn Plan.new(layout: Layout, raster: Raster, vectors: Vectors) -> Plan {
   }
 
   Plan {
+    layout,
     raster,
     kernels: take planner.kernels,
     blocks,
@@ -101,24 +99,24 @@ fn Planner.route(edit self, wire: Wire, top: Int, stretches: [Interval]) -> Rout
   width = @layout.cell.width
   is_forward = wire.direction is :left_to_right
   step = if is_forward { width } else { -width }
-  var runs = List<Run>(), lanes = List<Lane>(), size = 0
+  var runs = List<Run>(), pattern = Pattern { lanes: [], step }, size = 0
   for visited in 0..stretches.size {
     columns = stretches[if is_forward { visited } else { stretches.size - 1 - visited }]
     x = width * (if is_forward { columns.start } else { columns.end - 1 })
-    lanes.clear()
+    pattern.lanes.clear()
     for dot in wire.dots {
       site = @layout.site_in_cell(dot, x, top)
       if not @layout.has_byte(site) { continue }
-      lanes.push(Lane {
+      pattern.lanes.push(Lane {
         site: Site { dot, x: site.x - x, y: site.y - top },
         kernel: @kernel_id(site),
       })
     }
 
-    if lanes.is_empty() { continue }
-    block = @uses.position_or_insert(lanes, Use { step, max_count: 0 })
+    if pattern.lanes.is_empty() { continue }
+    block = @max_counts.position_or_insert(pattern, 0)
     count = columns.end - columns.start
-    end = size + count * lanes.size
+    end = size + count * pattern.lanes.size
     if edit runs.last() is some(run) and run.block == block and x == run.x + run.count * step {
       (run.count, run.end) = (run.count + count, end)
     } else {
@@ -129,8 +127,8 @@ fn Planner.route(edit self, wire: Wire, top: Int, stretches: [Interval]) -> Rout
   }
 
   for run in runs {
-    edit use = @uses.value_at(run.block)
-    use.max_count = max(use.max_count, run.count)
+    edit max_count = @max_counts.value_at(run.block)
+    max_count = max(max_count, run.count)
   }
 
   Route { runs, size, step }
@@ -146,9 +144,9 @@ fn Planner.kernel_id(edit self, site: Site) -> Int? {
   id
 }
 
-fn Planner.compile(self, lanes: [Lane], use: Use) -> Block {
+fn Planner.block(self, pattern: Pattern, max_count: Size) -> Block {
   var footprints = List<Footprint>(), all_sources = Region {}
-  for index, lane in lanes {
+  for index, lane in pattern.lanes {
     kernel = lane.kernel else continue
     var sources = Region {}
     for tap in @kernels[kernel].taps {
@@ -159,22 +157,7 @@ fn Planner.compile(self, lanes: [Lane], use: Use) -> Block {
     all_sources = all_sources.hull(sources)
   }
 
-  shuffle = Shuffle.new(
-    lanes.map(lane => @terms(lane)),
-    @raster.offset(use.step, 0),
-    use.max_count,
-    @vectors,
-  )
-  Block { lanes: copy lanes, shuffle, footprints, sources: all_sources }
-}
-
-fn Planner.terms(self, lane: Lane) -> List<Term> {
-  kernel = lane.kernel else return []
-  channel = @raster.format.channel(@layout.cell.dots[lane.site.dot].color)
-  @kernels[kernel].taps.map(tap => Term {
-    offset: @raster.offset(lane.site.x + tap.dx, lane.site.y + tap.dy) + channel,
-    weight: tap.weight,
-  })
+  Block { lanes: pattern.lanes, step: pattern.step, max_count, footprints, sources: all_sources }
 }
 
 // Returns the lines of each row of cells that reaches some of `rows`. `reach` is from the top of
@@ -209,36 +192,4 @@ pub fn Plan.lane_at(self, at: Size) -> Lane {
   Lane { site, kernel } = lanes[along % lanes.size]
   left = run.x + along / lanes.size * route.step
   Lane { site: Site { dot: site.dot, x: left + site.x, y: line.top + site.y }, kernel }
-}
-
-// Fills all of `data`.
-pub fn Plan.convert(self, picture: [u8], edit data: [u8]) {
-  require picture.size >= @pixels_end, data.size == @data_size
-
-  @convert_lines(picture, @lines, 0, edit data)
-}
-
-// Does the same on several cores, in parts of about `part_size` bytes.
-pub fn Plan.convert_in_parts(self, picture: [u8], part_size: Size, edit data: [u8]) {
-  require picture.size >= @pixels_end, data.size == @data_size, part_size > 0
-
-  count = @data_size.ceil_div(part_size)
-  firsts =
-    List.filled_by(count + 1, part => @lines.partition_point(line => line.start < part * part_size))
-  bounds = firsts.map(first => @lines.get(first)?.start else @data_size)
-  parallel.parts(edit data, bounds, (part, edit out) => {
-    @convert_lines(picture, @lines[firsts[part]..firsts[part + 1]], bounds[part], edit out)
-  })
-}
-
-// `out` is the panel data from byte `start` to the end of the last of the lines.
-simd fn Plan.convert_lines(self, picture: [u8], lines: [Line], start: Position, edit out: [u8]) {
-  for line in lines {
-    row = Int(line.top) * @raster.row_size
-    at: Position = line.start - start
-    for run in @routes[line.route].runs {
-      cells = Lines { source: row + run.source, target: at + run.at, end: at + run.end }
-      @blocks[run.block].shuffle.apply(picture, cells, edit out, is_streaming: true)
-    }
-  }
 }

@@ -2,7 +2,6 @@
 
 import ./cells { steps_per_pixel }
 import ./formats { Format }
-import ./layouts { Layout }
 import ./plans { Plan }
 import ./regions { Interval }
 
@@ -22,7 +21,8 @@ data Stamp { columns: Interval, rows: Interval, channel: Int }
 data Painter { plan: read Plan, data: [u8], scale: Scale, stamps: List<Stamp>, reach: Interval }
 
 // `data` has a byte for each of the plan's dots.
-pub fn draw(layout: Layout, plan: Plan, data: [u8], scale: Scale) -> Preview {
+pub fn draw(plan: Plan, data: [u8], scale: Scale) -> Preview {
+  layout = plan.layout
   stamps = layout.cell.dots.map(dot => Stamp {
     columns: covered(dot.x, dot.width, scale),
     rows: covered(dot.y, dot.height, scale),

@@ -7,7 +7,6 @@ import ./layouts { Site }
 import ./outlines
 import ./pieces { Offset }
 import ./regions { Interval, Region }
-import ./shuffles { Shuffle }
 
 // A place in the panel data.
 pub type Position = Offset where it >= 0
@@ -20,8 +19,15 @@ pub data Lane { site: Site, kernel: Int? }
 // measured from the cell's top left pixel.
 pub data Footprint { lane: Size, sources: Region, face: Region }
 
+// Each cell of a run is `step` pixels on from the last, and no run has more than `max_count`.
 // `footprints` has one for each lane that isn't cut off, and `sources` covers all of theirs.
-pub data Block { lanes: List<Lane>, shuffle: Shuffle, footprints: List<Footprint>, sources: Region }
+pub data Block {
+  lanes: List<Lane>,
+  step: Int,
+  max_count: Size,
+  footprints: List<Footprint>,
+  sources: Region,
+}
 
 // Covers some of a line's dots: their bytes, and the pixels that their faces reach into.
 pub data Affected { bytes: Interval = Interval {}, faces: Region = Region {} }

@@ -1,6 +1,5 @@
-// Finds the dots that a change to part of the picture can reach, and converts them again.
+// Finds the dots that a change to part of the picture can reach.
 
-import ./pieces { Lines }
 import ./plans { Line, Plan }
 import ./regions { Interval, Region }
 
@@ -15,9 +14,6 @@ pub data Strip { first: Size, count: Size, bytes: Interval }
 // `strips` has the same bytes as `spans`. `faces` covers the dots that are affected, and may stick
 // out past the panel's edges.
 pub data Damage { spans: List<Span>, strips: List<Strip>, faces: Region }
-
-// How many bytes of a strip are made before they're copied out, so that they stay in the cache.
-const scratch_size = 8192
 
 // A dot is affected if the change overlaps the smallest rectangle around its sources. Each span
 // runs from the first such dot in its line to the last. `changed` must be on the panel.
@@ -68,49 +64,4 @@ inline fn is_alike(plan: Plan, one: Line, other: Line, changed: Region) -> Bool 
       or (route.main.block == other_route.main.block
         and route.main_columns.covers(changed.columns)
         and other_route.main_columns.covers(changed.columns)))
-}
-
-// Converts the strips, and leaves the rest of `data` as it is. A shuffle starts at a cell's first
-// byte, and may write past its last, so they're made in scratch lines and then copied.
-pub simd fn repair(plan: Plan, picture: [u8], strips: [Strip], edit data: [u8]) {
-  margin = plan.largest_block
-  var scratch = List<u8>()
-  for strip in strips {
-    size = strip.bytes.end - strip.bytes.start
-    pitch = margin + size + pieces.lanes
-    batch = if strip.count * pitch <= scratch_size {
-      strip.count
-    } else {
-      max(scratch_size / pitch, 1)
-    }
-
-    scratch.grow_to(batch * pitch, 0)
-    for done in 0..strip.count by batch {
-      (first_line, count) =
-        (strip.first + done * plan.lines_per_row, min(batch, strip.count - done))
-      line = plan.lines[first_line]
-      route = plan.routes[line.route]
-      Interval { start, end } = strip.bytes.moved(route.origin)
-      for run in route.runs {
-        if run.end <= start or end <= run.at { continue }
-        block = plan.blocks[run.block]
-        skipped = max(start - run.at, 0) / block.lanes.size
-        lines = Lines {
-          source: plan.raster.offset(run.x + skipped * route.step, line.top),
-          target: margin + run.at + skipped * block.lanes.size - start,
-          end: margin + min(end, run.end) - start,
-          count,
-          source_pitch: plan.raster.offset(0, plan.cell_height),
-          target_pitch: pitch,
-        }
-
-        block.shuffle.apply(picture, lines, edit scratch, is_streaming: false)
-      }
-
-      for index in 0..count {
-        at = plan.origin_of(first_line + index * plan.lines_per_row) + strip.bytes.start
-        data[at..at + size].copy_from(scratch[index * pitch + margin..][..size])
-      }
-    }
-  }
 }
