@@ -5,13 +5,16 @@
 
 pub module
 
+part proofs/subpixel
+
+import ./core/blends { byte_at }
 import ./core/cells
 import ./core/converters { Converter }
 import ./core/formats { Raster }
 import ./core/kernels
 import ./core/layouts { Layout }
 import ./core/outlines { Outline, Side, max_side }
-import ./core/plans { Plan }
+import ./core/plans { PlacedDot, Plan }
 import ./core/previews
 import ./core/regions { Interval, Region }
 import ./core/routes { Lane }
@@ -100,6 +103,28 @@ pub type Mapper { converter: Converter }
 
 fn Mapper.plan(self) -> read Plan { @converter.plan }
 
+// What one color of a pixel is, in a picture.
+pub spec fn Mapper.level(self, picture: [u8], x: Int, y: Int, color: Color) -> Int {
+  byte_at(picture, @converter.plan.raster.place(x, y, color))
+}
+
+// What a byte of the panel data has to be. The claims on `dot_at` spell it out.
+pub spec fn Mapper.byte(self, picture: [u8], at: Int) -> Int { @converter.plan.byte(picture, at) }
+
+pub spec fn Mapper.is_conversion(self, picture: [u8], data: [u8]) -> Bool {
+  data.size == @converter.plan.data_size
+    and every at in 0..data.size { data[at] == @byte(picture, at) }
+}
+
+// The padding after a picture's last row is optional.
+pub spec fn Mapper.fits(self, picture: [u8]) -> Bool {
+  raster = @converter.plan.raster
+  outline = @converter.plan.layout.outline
+  (outline.height - 1) * raster.row_size + outline.width * raster.format.pixel_size
+    <= picture.size
+    <= outline.height * raster.row_size
+}
+
 // `row_size` is the number of bytes from one row of a picture to the next, if the rows are padded.
 // `vectors` changes only the speed. Pass `:narrow` on an x86 processor that has no AVX-512.
 pub fn Mapper.new(
@@ -139,15 +164,33 @@ pub fn Mapper.lines(self) -> List<Span> {
 
 // Returns the dot that a byte of the panel data lights, or none if there's no such byte.
 pub fn Mapper.dot_at(self, at: Int) -> PanelDot? {
+  claim (result is not none) == (0 <= at < @data_size())
+
+  // The byte is the weighted average of the dot's own color in its sources, rounded to the nearest.
+  claim if result is some(dot) {
+    every picture: List<u8> {
+      total =
+        dot.sources.sum(source => source.weight * @level(picture, source.x, source.y, dot.color))
+      @byte(picture, at) == (total + 64) / 128
+    }
+  }
+
+  // The weights are positive and add up to exactly one, if there are any.
+  claim if result is some(dot) {
+    (every source in dot.sources { source.weight > 0 })
+      and (dot.sources.size == 0 or dot.sources.sum(source => source.weight) == 128)
+  }
+
   if not (0 <= at < @data_size()) { return none }
 
   Lane { site, kernel } = @plan().lane_at(at)
   var sources = List<Source>()
   if kernel is some(id) {
-    for tap in @plan().kernels[id].taps {
-      sources.push(Source { x: site.x + tap.dx, y: site.y + tap.dy, weight: tap.weight })
-    }
+    taps = @plan().kernels[id].taps
+    sources = taps.map(tap => Source { x: site.x + tap.dx, y: site.y + tap.dy, weight: tap.weight })
   }
+
+  proof sources_are_taps(sources, @converter.plan.dot_at(at), @converter.plan.raster)
 
   PanelDot {
     dot: site.dot,
@@ -160,6 +203,9 @@ pub fn Mapper.dot_at(self, at: Int) -> PanelDot? {
 
 // Returns the panel data for a picture.
 pub fn Mapper.convert(self, picture: [u8]) -> List<u8> fails WrongSize {
+  claim succeeds == @fits(picture)
+  claim if succeeds { @is_conversion(picture, result) }
+
   var data = List.filled(@data_size(), u8(0))
   @convert_into(picture, edit data)
   data
@@ -168,7 +214,8 @@ pub fn Mapper.convert(self, picture: [u8]) -> List<u8> fails WrongSize {
 // Like `convert`, but fills the caller's buffer, and doesn't allocate.
 pub fn Mapper.convert_into(self, picture: [u8], edit data: [u8]) fails WrongSize {
   claim never allocates
-  claim if fails { data == old data }
+  claim succeeds == (@fits(picture) and data.size == @data_size())
+  claim if succeeds { @is_conversion(picture, data) } else { data == old data }
 
   @check_picture(picture)
   @check_data(data)
@@ -178,7 +225,8 @@ pub fn Mapper.convert_into(self, picture: [u8], edit data: [u8]) fails WrongSize
 // Like `convert_into`, but shares the work among the processor's idle cores. That starts threads,
 // and allocates a little.
 pub fn Mapper.convert_in_parallel(self, picture: [u8], edit data: [u8]) fails WrongSize {
-  claim if fails { data == old data }
+  claim succeeds == (@fits(picture) and data.size == @data_size())
+  claim if succeeds { @is_conversion(picture, data) } else { data == old data }
 
   @check_picture(picture)
   @check_data(data)

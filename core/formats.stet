@@ -24,3 +24,13 @@ pub data Raster { format: Format, row_size: u32 }
 
 // Returns where a pixel starts. It also turns a distance in pixels into one in bytes.
 pub fn Raster.offset(self, x: Int, y: Int) -> Int { y * @row_size + x * @format.pixel_size }
+
+// Where one color of a pixel is. A format's name gives the order of its bytes.
+pub spec fn Raster.place(self, x: Int, y: Int, color: Color) -> Int {
+  is_reversed = @format is :bgr | :bgra
+  y * @row_size + x * @format.pixel_size + match color {
+    :red => if is_reversed { 2 } else { 0 }
+    :green => 1
+    :blue => if is_reversed { 0 } else { 2 }
+  }
+}

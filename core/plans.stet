@@ -3,36 +3,96 @@
 // Each different block is kept once. Along a straight side, the lines of each row of cells
 // share their routes with the row above.
 
-import ./cells { Wire }
+part proofs/plans
+
+import ./blends { byte_at }
+import ./cells { Color, Wire }
 import ./formats { Raster }
 import ./kernels { Kernel, Tap }
 import ./layouts { Layout, Site }
 import ./regions { Interval, Region }
-import ./routes { Block, Footprint, Lane, Position, Route, Run }
+import ./routes { Block, Footprint, Lane, Position, Route, Run, Spot, are_in_order }
 import ./territories { Territories }
 
 // A line starts at byte `start` of the panel data, and its cells start at row `top`.
 pub data Line { route: Size, start: Position, top: u16 }
 
-pub data Plan {
-  layout: Layout,
-  raster: Raster,
-  kernels: List<Kernel>,
-  blocks: List<Block>,
-  routes: List<Route>,
-  lines: List<Line>,
-  data_size: Size,
-  cell_height: Size,
+pub type Plan {
+  pub readonly layout: Layout,
+  pub readonly raster: Raster,
+  pub readonly kernels: List<Kernel>,
+  pub readonly blocks: List<Block>,
+  pub readonly routes: List<Route>,
+  pub readonly lines: List<Line>,
+  pub readonly data_size: Size,
+  pub readonly cell_height: Size,
 
   // Where a picture's last pixel ends.
-  pixels_end: Size,
+  pub readonly pixels_end: Size,
 
   // How many lines each row of cells has, though the last may have fewer.
-  lines_per_row: Size,
+  pub readonly lines_per_row: Size,
 
   // The rows that any line draws on, from the top of its cells.
-  source_rows: Interval,
-  largest_block: Size,
+  pub readonly source_rows: Interval,
+  pub readonly largest_block: Size,
+}
+  claim fill(@lines, sizes_of(@routes), @data_size)
+  claim every route in @routes { route.fits(@blocks, @raster) }
+  claim @pixels_end
+    == (@layout.outline.height - 1) * @raster.row_size
+      + @layout.outline.width * @raster.format.pixel_size
+
+// One of the panel's dots: its index in the cell, the pixel that its center lies in, and its taps.
+pub spec data PlacedDot { dot: Int, color: Color, x: Int, y: Int, taps: List<Tap> }
+
+pub spec fn PlacedDot.weighted_sum(self, raster: Raster, picture: [u8]) -> Int {
+  @taps.sum(tap => tap.weight * byte_at(picture, raster.place(@x + tap.dx, @y + tap.dy, @color)))
+}
+
+pub spec fn PlacedDot.byte(self, raster: Raster, picture: [u8]) -> Int {
+  (@weighted_sum(raster, picture) + 64) / 128
+}
+
+// What a byte of the panel data has to be.
+pub spec fn Plan.byte(self, picture: [u8], at: Int) -> Int { @dot_at(at).byte(@raster, picture) }
+
+pub spec fn Plan.dot_at(self, at: Int) -> PlacedDot {
+  opaque
+  line = @lines.get(@line_at(at)) else return no_dot()
+  @dot_in(@route_of(@line_at(at)).spot(@blocks, at - line.start), line.top)
+}
+
+// The dot at a spot in a line whose cells start at row `top`.
+pub spec fn Plan.dot_in(self, spot: Spot, top: Int) -> PlacedDot {
+  block = @blocks.get(spot.block) else return no_dot()
+  lane = block.lanes.get(spot.lane) else return no_dot()
+  Site { dot, x, y } = lane.site
+  PlacedDot { dot, color: @color_of(dot), x: spot.left + x, y: top + y, taps: @taps_of(lane) }
+}
+
+spec fn no_dot() -> PlacedDot { PlacedDot { dot: -1, color: :red, x: 0, y: 0, taps: [] } }
+
+pub spec fn Plan.color_of(self, dot: Int) -> Color { @layout.cell.dots.get(dot)?.color else :red }
+
+pub spec fn Plan.taps_of(self, lane: Lane) -> [Tap] {
+  if lane.kernel is some(id) and 0 <= id < @kernels.size { @kernels[id].taps } else { [] }
+}
+
+pub spec fn Plan.line_at(self, at: Int) -> Int {
+  opaque
+  @lines.partition_point(line => line.start <= at) - 1
+}
+
+// The line after the last starts where the data ends.
+pub spec fn Plan.start_of(self, line: Int) -> Int {
+  if 0 <= line < @lines.size { @lines[line].start } else { @data_size }
+}
+
+pub spec fn Plan.route_of(self, line: Int) -> Route {
+  require 0 <= line < @lines.size
+
+  @routes[@lines[line].route]
 }
 
 // What a block is known by: its lanes, and the step between its cells.
@@ -50,6 +110,8 @@ type Planner {
 
 // The panel must have a dot of each color.
 pub fn Plan.new(layout: Layout, raster: Raster) -> Plan {
+  claim result.layout == layout and result.raster == raster
+
   territories = Territories.new(layout)
 
   // The regular kernels come first, so that each has the same index as its dot.
@@ -57,15 +119,23 @@ pub fn Plan.new(layout: Layout, raster: Raster) -> Plan {
   var planner = Planner { layout, raster, territories, kernels: regular }
   var routes = List<Route>(), lines = List<Line>(), first_route = 0, data_size = 0
   for top in 0..layout.outline.height by layout.cell.height {
+    invariant planner.raster == raster and every route in routes { planner.has_counted(route) }
+    invariant 0 <= first_route <= routes.size and fill(lines, sizes_of(routes), data_size)
+
     if not planner.territories.is_like_row_above(top) {
       first_route = routes.size
       stretches = planner.territories.stretches(top)
       for wire in layout.cell.wires {
+        invariant planner.raster == raster and every route in routes { planner.has_counted(route) }
+        invariant first_route <= routes.size and fill(lines, sizes_of(routes), data_size)
+
         if layout.has_line(wire, top) { routes.push(planner.route(wire, top, stretches)) }
       }
     }
 
     for route in first_route..routes.size {
+      invariant fill(lines, sizes_of(routes), data_size)
+
       lines.push(Line { route, start: data_size, top: u16(top) })
       data_size += routes[route].size
     }
@@ -73,7 +143,10 @@ pub fn Plan.new(layout: Layout, raster: Raster) -> Plan {
 
   blocks = planner.max_counts.map((pattern, max_count) => planner.block(pattern, max_count))
   var source_rows = Interval {}
+  spec sizes = sizes_of(routes)
   for edit route in routes {
+    invariant sizes_of(routes) == sizes and every other in routes { other.fits(blocks, raster) }
+
     route.summarize(blocks)
     source_rows = source_rows.hull(route.sources.rows)
   }
@@ -96,15 +169,24 @@ pub fn Plan.new(layout: Layout, raster: Raster) -> Plan {
 
 // `stretches` divides the columns of cells into ranges whose cells are alike.
 fn Planner.route(edit self, wire: Wire, top: Int, stretches: [Interval]) -> Route {
+  claim @extends(old self) and @has_counted(result)
+
   width = @layout.cell.width
   is_forward = wire.direction is :left_to_right
   step = if is_forward { width } else { -width }
   var runs = List<Run>(), pattern = Pattern { lanes: [], step }, size = 0
   for visited in 0..stretches.size {
+    invariant @extends(old self) and pattern.step == step and are_in_order(runs, size)
+    invariant every run in runs { @knows(run, step) }
+
     columns = stretches[if is_forward { visited } else { stretches.size - 1 - visited }]
     x = width * (if is_forward { columns.start } else { columns.end - 1 })
+    prove x == x / step * step by { cases is_forward }
     pattern.lanes.clear()
+    spec counted = @max_counts
     for dot in wire.dots {
+      invariant identical(@max_counts, counted) and @raster == old @raster and pattern.step == step
+
       site = @layout.site_in_cell(dot, x, top)
       if not @layout.has_byte(site) { continue }
       pattern.lanes.push(Lane {
@@ -115,6 +197,8 @@ fn Planner.route(edit self, wire: Wire, top: Int, stretches: [Interval]) -> Rout
 
     if pattern.lanes.is_empty() { continue }
     block = @max_counts.position_or_insert(pattern, 0)
+    prove @max_counts.entry_list()[block].key == pattern
+    prove every run in runs { @knows(run, step) }
     count = columns.end - columns.start
     end = size + count * pattern.lanes.size
     if edit runs.last() is some(run) and run.block == block and x == run.x + run.count * step {
@@ -126,7 +210,12 @@ fn Planner.route(edit self, wire: Wire, top: Int, stretches: [Interval]) -> Rout
     size = end
   }
 
-  for run in runs {
+  for at, run in runs {
+    invariant @extends(old self) and every other in runs { @knows(other, step) }
+    invariant every other in runs[..at] {
+      other.count <= @max_counts.entry_list()[other.block].value
+    }
+
     edit max_count = @max_counts.value_at(run.block)
     max_count = max(max_count, run.count)
   }
@@ -135,6 +224,8 @@ fn Planner.route(edit self, wire: Wire, top: Int, stretches: [Interval]) -> Rout
 }
 
 fn Planner.kernel_id(edit self, site: Site) -> Int? {
+  claim identical(@max_counts, old @max_counts) and @raster == old @raster
+
   if @layout.is_cut(site) { return none }
   if @territories.is_regular(site) { return site.dot }
 
@@ -145,6 +236,10 @@ fn Planner.kernel_id(edit self, site: Site) -> Int? {
 }
 
 fn Planner.block(self, pattern: Pattern, max_count: Size) -> Block {
+  claim result.lanes == pattern.lanes
+    and result.step == pattern.step
+    and result.max_count == max_count
+
   var footprints = List<Footprint>(), all_sources = Region {}
   for index, lane in pattern.lanes {
     kernel = lane.kernel else continue
@@ -183,10 +278,26 @@ pub fn Plan.origin_of(self, line: Int) -> Int {
 // Returns the site and the kernel of one byte of the panel data.
 pub fn Plan.lane_at(self, at: Size) -> Lane {
   require at < @data_size
+  claim @dot_at(at) == PlacedDot {
+    dot: result.site.dot,
+    color: @color_of(result.site.dot),
+    x: result.site.x,
+    y: result.site.y,
+    taps: @taps_of(result),
+  }
 
   line = @lines[@lines.partition_point(other => other.start <= at) - 1]
   route = @routes[line.route]
-  run = route.runs[route.runs.partition_point(other => line.start + other.at <= at) - 1]
+  index = route.runs.partition_point(other => line.start + other.at <= at) - 1
+  run = route.runs[index]
+  proof {
+    unfold @line_at(at)
+    unfold @dot_at(at)
+    line_has_byte(self, at)
+    line_fits(self, @line_at(at))
+    routes.byte_is_in_run(route, @blocks, @raster, index, at - line.start)
+  }
+
   lanes = @blocks[run.block].lanes
   along = at - line.start - run.at
   Lane { site, kernel } = lanes[along % lanes.size]

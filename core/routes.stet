@@ -3,6 +3,9 @@
 // A block is one wire's bytes in one cell. Away from the outline one block repeats along the line,
 // so a line is just a few runs. Blocks at the outline have other weights, but run the same way.
 
+part proofs/routes
+
+import ./formats { Raster }
 import ./layouts { Site }
 import ./outlines
 import ./pieces { Offset }
@@ -65,8 +68,64 @@ pub data Route {
   origin: Int = 0,
 }
 
+// Where a byte is in a line: its block, its lane in that, and the column that its cell starts at.
+pub spec data Spot { block: Int, lane: Int, left: Int }
+
+pub spec fn Run.spot(self, blocks: [Block], index: Int) -> Spot {
+  block = blocks.get(@block) else return Spot { block: -1, lane: 0, left: 0 }
+  size = max(block.lanes.size, 1)
+  Spot { block: @block, lane: (index - @at) % size, left: @x + (index - @at) / size * block.step }
+}
+
+pub spec fn Route.run_at(self, index: Int) -> Int {
+  opaque
+  @runs.partition_point(run => run.at <= index) - 1
+}
+
+pub spec fn Route.spot(self, blocks: [Block], index: Int) -> Spot {
+  run = @runs.get(@run_at(index)) else return Spot { block: -1, lane: 0, left: 0 }
+  run.spot(blocks, index)
+}
+
+// Whether a run's numbers agree, for cells of `size` bytes that are `step` pixels apart.
+pub spec fn Run.is_laid_out(self, size: Int, step: Int, raster: Raster) -> Bool {
+  size > 0
+    and step != 0
+    and @end - @at == @count * size
+    and @x == @x / step * step
+    and @source == @x * raster.format.pixel_size
+}
+
+// Whether the runs follow one another, and have `size` bytes in all.
+pub spec fn are_in_order(runs: [Run], size: Int) -> Bool {
+  (every run in runs { run.at <= run.end <= size })
+    and (if runs.size == 0 {
+      size == 0
+    } else {
+      runs[0].at == 0 and runs[runs.size - 1].end == size
+    })
+    and (every later in 1..runs.size { runs[later].at == runs[later - 1].end })
+    and every later in 0..runs.size {
+      every earlier in 0..later { runs[earlier].end <= runs[later].at }
+    }
+}
+
+pub spec fn Route.fits(self, blocks: [Block], raster: Raster) -> Bool {
+  are_in_order(@runs, @size) and every run in @runs {
+    blocks.get(run.block) is some(block)
+      and block.step == @step
+      and run.count <= block.max_count
+      and run.is_laid_out(block.lanes.size, @step, raster)
+  }
+}
+
 // Works out what updates need to know about a route.
 pub fn Route.summarize(edit self, blocks: [Block]) {
+  claim @size == old @size and @step == old @step and @runs.size == old @runs.size
+  claim every at, run in @runs {
+    run == Run { ..(old self).runs[at], source_columns: run.source_columns }
+  }
+
   (@first_common_row, @last_common_row) = (-outlines.max_side, outlines.max_side)
   for edit run in @runs {
     block = blocks[run.block]

@@ -1,0 +1,77 @@
+// Why a plan's lines and runs fit together, so that each byte has one place in them.
+
+part of plans
+
+// Whether the lines follow one another, and have `size` bytes in all.
+spec fn fill(lines: [Line], sizes: [Int], size: Int) -> Bool {
+  (every line in lines {
+    line.route < sizes.size and line.start + sizes[line.route] <= size
+  })
+    and (if lines.size == 0 {
+      size == 0
+    } else {
+      lines[0].start == 0
+        and lines[lines.size - 1].start + sizes[lines[lines.size - 1].route] == size
+    })
+    and (every later in 1..lines.size {
+      lines[later].start == lines[later - 1].start + sizes[lines[later - 1].route]
+    })
+    and every later in 0..lines.size {
+      every earlier in 0..later {
+        lines[earlier].start + sizes[lines[earlier].route] <= lines[later].start
+      }
+    }
+}
+
+spec fn sizes_of(routes: [Route]) -> [Int] { routes.map(route => Int(route.size)) }
+
+// Whether a run is of a block that the planner knows. Its `max_count` may not be counted yet.
+spec fn Planner.knows(self, run: Run, step: Int) -> Bool {
+  run.block < @max_counts.size
+    and @max_counts.entry_list()[run.block].key.step == step
+    and run.is_laid_out(@max_counts.entry_list()[run.block].key.lanes.size, step, @raster)
+}
+
+spec fn Planner.has_counted(self, route: Route) -> Bool {
+  are_in_order(route.runs, route.size) and every run in route.runs {
+    @knows(run, route.step) and run.count <= @max_counts.entry_list()[run.block].value
+  }
+}
+
+// The planner only ever adds blocks, and raises their counts.
+spec fn Planner.extends(self, earlier: Planner) -> Bool {
+  @raster == earlier.raster
+    and @max_counts.size >= earlier.max_counts.size
+    and every at, entry in earlier.max_counts.entry_list() {
+      @max_counts.entry_list()[at].key == entry.key
+        and @max_counts.entry_list()[at].value >= entry.value
+    }
+}
+
+pub proof fn line_has_byte(plan: Plan, at: Int) {
+  require 0 <= at < plan.data_size
+
+  spec line = plan.line_at(at)
+  claim 0 <= line < plan.lines.size and plan.start_of(line) <= at < plan.start_of(line + 1)
+
+  unfold plan.line_at(at)
+}
+
+pub proof fn byte_is_in_line(plan: Plan, line: Int, at: Int) {
+  require 0 <= line < plan.lines.size, plan.start_of(line) <= at < plan.start_of(line + 1)
+  claim 0 <= at < plan.data_size and plan.line_at(at) == line
+
+  line_has_byte(plan, at)
+}
+
+pub proof fn line_fits(plan: Plan, line: Int) {
+  require 0 <= line < plan.lines.size
+  claim plan.lines[line].route < plan.routes.size
+  claim plan.start_of(line + 1) == plan.start_of(line) + plan.route_of(line).size
+  claim plan.route_of(line).fits(plan.blocks, plan.raster)
+}
+
+pub proof fn lines_are_in_order(plan: Plan, earlier: Int, later: Int) {
+  require 0 <= earlier <= later <= plan.lines.size
+  claim plan.start_of(0) == 0 and plan.start_of(earlier) <= plan.start_of(later) <= plan.data_size
+}
