@@ -57,6 +57,7 @@ pub type Cell {
   pub readonly wires: List<Wire>,
 }
   claim has_every_color(@dots)
+  claim every dot in @dots { is_well_placed(dot, @width, @height) }
   claim wires_each_dot_once(@wires, @dots.size)
 
 spec fn has_every_color(dots: [Dot]) -> Bool {

@@ -11,7 +11,7 @@ import ./plans { PlacedDot, Plan }
 import ./regions { Interval }
 import ./routes { Block, Lane, Position, Spot }
 import ./shuffles { Shuffle, Vectors }
-import ./updates { Strip }
+import ./updates { Strip, any_has, is_like_first }
 
 // How many bytes of a strip are made before they're copied out, so that they stay in the cache.
 const scratch_size = 8192
@@ -119,48 +119,107 @@ simd fn Converter.convert_lines(
   }
 }
 
-// Converts the strips, and leaves the rest of `data` as it is. A shuffle starts at a cell's first
-// byte, and may write past its last, so they're made in scratch lines and then copied.
+// Converts the strips, and leaves the rest of `data` as it is.
 pub simd fn Converter.repair(self, picture: [u8], strips: [Strip], edit data: [u8]) {
-  plan = @plan
-  margin = plan.largest_block
+  proved require every strip in strips { strip.is_sound(@plan) }
+  claim every at in 0..data.size {
+    data[at] == if any_has(strips, @plan, at) { @plan.byte(picture, at) } else { (old data)[at] }
+  }
+
   var scratch = List<u8>()
-  for strip in strips {
-    size = strip.bytes.end - strip.bytes.start
-    pitch = margin + size + pieces.lanes
-    batch = if strip.count * pitch <= scratch_size {
-      strip.count
-    } else {
-      max(scratch_size / pitch, 1)
+  for done, strip in strips {
+    invariant every at in 0..data.size {
+      data[at]
+        == if any_has(strips[..done], @plan, at) { @plan.byte(picture, at) } else { (old data)[at] }
     }
 
-    scratch.grow_to(batch * pitch, 0)
-    for done in 0..strip.count by batch {
-      (first_line, count) =
-        (strip.first + done * plan.lines_per_row, min(batch, strip.count - done))
-      line = plan.lines[first_line]
-      route = plan.routes[line.route]
-      Interval { start, end } = strip.bytes.moved(route.origin)
-      for run in route.runs {
-        if run.end <= start or end <= run.at { continue }
-        block = plan.blocks[run.block]
-        skipped = max(start - run.at, 0) / block.lanes.size
-        lines = Lines {
-          source: plan.raster.offset(run.x + skipped * route.step, line.top),
-          target: margin + run.at + skipped * block.lanes.size - start,
-          end: margin + min(end, run.end) - start,
-          count,
-          source_pitch: plan.raster.offset(0, plan.cell_height),
-          target_pitch: pitch,
-        }
+    @repair_strip(picture, strip, edit scratch, edit data)
+  }
+}
 
-        @shuffles[run.block].apply(picture, lines, edit scratch, is_streaming: false)
-      }
+// A shuffle starts at a cell's first byte, and may write past its last, so the lines are made in
+// `scratch` and then copied.
+inline fn Converter.repair_strip(
+  self,
+  picture: [u8],
+  strip: Strip,
+  edit scratch: List<u8>,
+  edit data: [u8],
+) {
+  proved require strip.is_sound(@plan)
+  claim is_repaired(@plan, picture, strip, strip.count, old data, data)
 
-      for index in 0..count {
-        at = plan.origin_of(first_line + index * plan.lines_per_row) + strip.bytes.start
-        data[at..at + size].copy_from(scratch[index * pitch + margin..][..size])
-      }
+  margin = @plan.largest_block
+  size = strip.bytes.end - strip.bytes.start
+  pitch = margin + size + pieces.lanes
+  batch = if strip.count * pitch <= scratch_size {
+    strip.count
+  } else {
+    max(scratch_size / pitch, 1)
+  }
+
+  scratch.grow_to(batch * pitch, 0)
+  proof updates.strip_starts_empty(strip, @plan)
+  for done in 0..strip.count by batch {
+    invariant is_repaired(@plan, picture, strip, min(done, strip.count), old data, data)
+
+    (first_line, count) = (strip.first + done * @plan.lines_per_row, min(batch, strip.count - done))
+    proof strip_has_line(@plan, strip, done)
+    @make_lines(picture, first_line, count, strip.bytes, pitch, edit scratch)
+    for index in 0..count {
+      invariant is_repaired(@plan, picture, strip, done + index, old data, data)
+
+      at = @plan.origin_of(first_line + index * @plan.lines_per_row) + strip.bytes.start
+      spec before = data
+      data[at..at + size].copy_from(scratch[index * pitch + margin..][..size])
+      proof next_copy(@plan, picture, strip, done, count, index, scratch, old data, before, data)
     }
+  }
+}
+
+// Makes `bytes` of `count` lines that are all like `first_line`, `pitch` apart in `scratch`. Each
+// has room for a block before it.
+inline fn Converter.make_lines(
+  self,
+  picture: [u8],
+  first_line: Int,
+  count: Size,
+  bytes: Interval,
+  pitch: Int,
+  edit scratch: [u8],
+) {
+  spec made = Batch { first_line, count, bytes }
+  proved require made.fits(@plan) and pitch == made.pitch(@plan)
+  claim made.is_in(scratch, @plan, picture, @plan.route_of(first_line).size)
+
+  margin = @plan.largest_block
+  line = @plan.lines[first_line]
+  route = @plan.routes[line.route]
+  Interval { start, end } = bytes.moved(route.origin)
+  proof plans.line_fits(@plan, first_line)
+  for index, run in route.runs {
+    invariant made.is_in(
+      scratch,
+      @plan,
+      picture,
+      if index == 0 { 0 } else { route.runs[index - 1].end },
+    )
+
+    if run.end <= start or end <= run.at { continue }
+    size = @plan.blocks[run.block].lanes.size
+    skipped = max(start - run.at, 0) / size
+    lines = Lines {
+      source: @plan.raster.offset(run.x + skipped * route.step, line.top),
+      target: margin + run.at + skipped * size - start,
+      end: margin + min(end, run.end) - start,
+      count,
+      source_pitch: @plan.raster.offset(0, @plan.cell_height),
+      target_pitch: pitch,
+    }
+
+    spec before = scratch
+    proof run_fits_shuffle(self, first_line, index)
+    @shuffles[run.block].apply(picture, lines, edit scratch, is_streaming: false)
+    proof next_run_of_batch(self, made, index, skipped, picture, lines, before, scratch)
   }
 }

@@ -63,7 +63,17 @@ pub fn Layout.has_byte(self, site: Site) -> Bool {
 
 // The last row of cells may hang over the bottom edge, with lines that aren't there.
 pub fn Layout.has_line(self, wire: Wire, top: Int) -> Bool {
+  claim result == @shows(wire, top)
+
   wire.dots.any(dot => @is_within_edges(@site_in_cell(dot, 0, top)))
+}
+
+pub spec fn Layout.shows(self, wire: Wire, top: Int) -> Bool {
+  wire.dots.any(index => {
+    @cell.dots.get(index) is some(dot)
+      and dot.x / 12 < @outline.width
+      and top + dot.y / 12 < @outline.height
+  })
 }
 
 fn Layout.is_within_edges(self, site: Site) -> Bool {

@@ -38,6 +38,10 @@ pub type Plan {
   pub readonly largest_block: Size,
 }
   claim fill(@lines, sizes_of(@routes), @data_size)
+  claim @lines_per_row > 0
+    and @cell_height > 0
+    and are_in_rows(@lines, @lines_per_row, @cell_height)
+  claim every block in @blocks { block.lanes.size <= @largest_block }
   claim every route in @routes { route.fits(@blocks, @raster) }
   claim @pixels_end
     == (@layout.outline.height - 1) * @raster.row_size
@@ -89,6 +93,11 @@ pub spec fn Plan.start_of(self, line: Int) -> Int {
   if 0 <= line < @lines.size { @lines[line].start } else { @data_size }
 }
 
+// The byte of the panel data that a line's affected dots are counted from.
+pub spec fn Plan.origin(self, line: Int) -> Int {
+  if 0 <= line < @lines.size { @lines[line].start + @route_of(line).origin } else { 0 }
+}
+
 pub spec fn Plan.route_of(self, line: Int) -> Route {
   require 0 <= line < @lines.size
 
@@ -113,6 +122,11 @@ pub fn Plan.new(layout: Layout, raster: Raster) -> Plan {
   claim result.layout == layout and result.raster == raster
 
   territories = Territories.new(layout)
+  lines_per_row = layout.cell.wires.count(wire => layout.has_line(wire, 0))
+  if lines_per_row == 0 { panic("the panel has a dot") }
+  prove lines_per_row == layout.cell.wires.count(wire => layout.shows(wire, 0))
+  spec wires = layout.cell.wires
+  spec height = layout.cell.height
 
   // The regular kernels come first, so that each has the same index as its dot.
   regular = territories.regular.map(patches => Kernel.new(patches))
@@ -121,11 +135,18 @@ pub fn Plan.new(layout: Layout, raster: Raster) -> Plan {
   for top in 0..layout.outline.height by layout.cell.height {
     invariant planner.raster == raster and every route in routes { planner.has_counted(route) }
     invariant 0 <= first_route <= routes.size and fill(lines, sizes_of(routes), data_size)
+    invariant are_in_rows(lines, lines_per_row, height)
+    invariant if top < layout.outline.height {
+      top == top / height * height
+        and lines.size == top / height * lines_per_row
+        and (top == 0 or routes.size - first_route == lines_per_row)
+    }
 
     if not planner.territories.is_like_row_above(top) {
       first_route = routes.size
       stretches = planner.territories.stretches(top)
-      for wire in layout.cell.wires {
+      for at, wire in layout.cell.wires {
+        invariant routes.size - first_route == wires[..at].count(other => layout.shows(other, top))
         invariant planner.raster == raster and every route in routes { planner.has_counted(route) }
         invariant first_route <= routes.size and fill(lines, sizes_of(routes), data_size)
 
@@ -133,15 +154,20 @@ pub fn Plan.new(layout: Layout, raster: Raster) -> Plan {
       }
     }
 
+    proof rows_have_their_lines(layout, top)
     for route in first_route..routes.size {
+      invariant are_in_rows(lines, lines_per_row, height)
+      invariant lines.size == top / height * lines_per_row + route - first_route
       invariant fill(lines, sizes_of(routes), data_size)
 
+      proof blends.division(lines.size, lines_per_row, top / height)
       lines.push(Line { route, start: data_size, top: u16(top) })
       data_size += routes[route].size
     }
   }
 
   blocks = planner.max_counts.map((pattern, max_count) => planner.block(pattern, max_count))
+  largest_block = blocks.map(block => block.lanes.size).max() else 0
   var source_rows = Interval {}
   spec sizes = sizes_of(routes)
   for edit route in routes {
@@ -161,9 +187,9 @@ pub fn Plan.new(layout: Layout, raster: Raster) -> Plan {
     data_size,
     cell_height: layout.cell.height,
     pixels_end: raster.offset(layout.outline.width, layout.outline.height - 1),
-    lines_per_row: layout.cell.wires.count(wire => layout.has_line(wire, 0)),
+    lines_per_row,
     source_rows,
-    largest_block: layout.cell.wires.map(wire => wire.dots.size).max() else 0,
+    largest_block,
   }
 }
 

@@ -1,5 +1,8 @@
 // Finds the dots that a change to part of the picture can reach.
 
+part proofs/updates
+
+import ./blends
 import ./plans { Line, Plan }
 import ./regions { Interval, Region }
 
@@ -10,6 +13,40 @@ pub data Span { line: Int, start: Int, end: Int }
 // `count` lines of one wire, one below another from the line `first`, that are affected alike.
 // `bytes` are counted from each line's origin.
 pub data Strip { first: Size, count: Size, bytes: Interval }
+
+// Whether a byte of the panel data is in one of the strip's first `count` lines.
+pub spec fn Strip.has(self, plan: Plan, at: Int, count: Int) -> Bool {
+  opaque
+  below = plan.line_at(at) - @first
+  0 <= at < plan.data_size
+    and below >= 0
+    and below % plan.lines_per_row == 0
+    and below / plan.lines_per_row < count
+    and @bytes.start <= at - plan.origin(plan.line_at(at)) < @bytes.end
+}
+
+pub spec fn any_has(strips: [Strip], plan: Plan, at: Int) -> Bool {
+  strips.any(strip => strip.has(plan, at, strip.count))
+}
+
+// Whether a line has these bytes, and they're at the same spots as in the line `first`.
+pub spec fn is_like_first(plan: Plan, line: Int, first: Int, bytes: Interval) -> Bool {
+  opaque
+  0 <= first <= line < plan.lines.size
+    and 0 <= plan.route_of(line).origin + bytes.start
+    and plan.route_of(line).origin + bytes.end <= plan.route_of(line).size
+    and every byte in bytes.start..bytes.end {
+      plan.route_of(line).spot(plan.blocks, plan.route_of(line).origin + byte)
+        == plan.route_of(first).spot(plan.blocks, plan.route_of(first).origin + byte)
+    }
+}
+
+// Whether one route can stand for all of the strip's lines.
+pub spec fn Strip.is_sound(self, plan: Plan) -> Bool {
+  @bytes.start < @bytes.end and every index in 0..@count {
+    is_like_first(plan, @first + index * plan.lines_per_row, @first, @bytes)
+  }
+}
 
 // `strips` has the same bytes as `spans`. `faces` covers the dots that are affected, and may stick
 // out past the panel's edges.

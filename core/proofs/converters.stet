@@ -156,3 +156,303 @@ proof fn next_run(
     if at >= cells.target { run_makes_dots(converter, line, index, picture, start + at) }
   }
 }
+
+// The strip's first `count` lines are right, and no other byte has changed.
+spec fn is_repaired(
+  plan: Plan,
+  picture: [u8],
+  strip: Strip,
+  count: Int,
+  before: [u8],
+  data: [u8],
+) -> Bool {
+  data.size == before.size and every at in 0..data.size {
+    data[at] == if strip.has(plan, at, count) { plan.byte(picture, at) } else { before[at] }
+  }
+}
+
+// Some lines of a strip, as they're laid out in scratch space.
+spec data Batch { first_line: Int, count: Int, bytes: Interval }
+
+spec fn Batch.fits(self, plan: Plan) -> Bool {
+  @count > 0
+    and 0 <= @first_line < plan.lines.size
+    and @bytes.start < @bytes.end
+    and 0 <= plan.route_of(@first_line).origin + @bytes.start
+    and plan.route_of(@first_line).origin + @bytes.end <= plan.route_of(@first_line).size
+}
+
+spec fn Batch.pitch(self, plan: Plan) -> Int { plan.largest_block + @bytes.end - @bytes.start + 32 }
+
+// Whether one byte of one of the lines is right. `index` is its place in the first line's route.
+spec fn Batch.has_byte_in(
+  self,
+  scratch: [u8],
+  plan: Plan,
+  picture: [u8],
+  row: Int,
+  index: Int,
+) -> Bool {
+  opaque
+
+  require @fits(plan)
+
+  route = plan.route_of(@first_line)
+  at = row * @pitch(plan) + plan.largest_block + index - route.origin - @bytes.start
+  top = plan.lines[@first_line].top + row * plan.cell_height
+  not (0 <= at < scratch.size)
+    or scratch[at] == plan.dot_in(route.spot(plan.blocks, index), top).byte(plan.raster, picture)
+}
+
+// Whether each line is right up to byte `end` of that route.
+spec fn Batch.is_in(self, scratch: [u8], plan: Plan, picture: [u8], end: Int) -> Bool {
+  require @fits(plan)
+
+  origin = plan.route_of(@first_line).origin
+  every row in 0..@count {
+    every index in origin + @bytes.start..min(origin + @bytes.end, end) {
+      @has_byte_in(scratch, plan, picture, row, index)
+    }
+  }
+}
+
+proof fn strip_has_line(plan: Plan, strip: Strip, index: Int) {
+  require strip.is_sound(plan), 0 <= index < strip.count
+
+  spec line = strip.first + index * plan.lines_per_row
+  claim is_like_first(plan, line, strip.first, strip.bytes)
+  claim Batch { first_line: line, count: 1, bytes: strip.bytes }.fits(plan)
+
+  prove is_like_first(plan, line, strip.first, strip.bytes)
+  unfold is_like_first(plan, line, strip.first, strip.bytes)
+}
+
+// Whether `lines` are the batch's part of a run, once `skipped` of its cells are left out.
+spec fn Batch.has_lines(self, plan: Plan, run_index: Int, skipped: Int, lines: Lines) -> Bool {
+  require @fits(plan)
+
+  route = plan.route_of(@first_line)
+  run = route.runs.get(run_index) else return false
+  block = plan.blocks.get(run.block) else return false
+  (start, end) = (route.origin + @bytes.start, route.origin + @bytes.end)
+  start < run.end
+    and run.at < end
+    and block.lanes.size > 0
+    and skipped == max(start - run.at, 0) / block.lanes.size
+    and lines.source
+      == Int(plan.lines[@first_line].top) * plan.raster.row_size
+        + (run.x + skipped * route.step) * plan.raster.format.pixel_size
+    and lines.target == plan.largest_block + run.at + skipped * block.lanes.size - start
+    and lines.end == plan.largest_block + min(end, run.end) - start
+    and lines.count == @count
+    and lines.source_pitch == plan.cell_height * plan.raster.row_size
+    and lines.target_pitch == @pitch(plan)
+}
+
+proof fn run_keeps_earlier_byte(
+  converter: Converter,
+  batch: Batch,
+  run_index: Int,
+  skipped: Int,
+  picture: [u8],
+  lines: Lines,
+  before: [u8],
+  scratch: [u8],
+  row: Int,
+  index: Int,
+) {
+  spec plan = converter.plan
+
+  require batch.fits(plan), batch.has_lines(plan, run_index, skipped, lines)
+
+  spec route = plan.route_of(batch.first_line)
+  spec run = route.runs[run_index]
+
+  require converter.shuffles[run.block].has_done(picture, lines, before, scratch)
+  require 0 <= row < batch.count, route.origin + batch.bytes.start <= index < run.at
+  require batch.has_byte_in(before, plan, picture, row, index)
+
+  claim batch.has_byte_in(scratch, plan, picture, row, index)
+
+  spec at = row * batch.pitch(plan) + plan.largest_block + index - route.origin - batch.bytes.start
+  unfold converter.shuffles[run.block].has_done(picture, lines, before, scratch)
+  unfold batch.has_byte_in(before, plan, picture, row, index)
+  unfold batch.has_byte_in(scratch, plan, picture, row, index)
+  prove skipped == 0
+  if row > 0 {
+    blends.division(at - lines.target, lines.target_pitch, row - 1)
+  }
+
+  prove lines.line_of(at) == max(row - 1, 0)
+  prove lines.index_of(at) < 0 or lines.index_of(at) >= lines.end - lines.target + 31
+}
+
+proof fn run_makes_own_byte(
+  converter: Converter,
+  batch: Batch,
+  run_index: Int,
+  skipped: Int,
+  picture: [u8],
+  lines: Lines,
+  before: [u8],
+  scratch: [u8],
+  row: Int,
+  index: Int,
+) {
+  spec plan = converter.plan
+
+  require batch.fits(plan), batch.has_lines(plan, run_index, skipped, lines)
+
+  spec route = plan.route_of(batch.first_line)
+  spec run = route.runs[run_index]
+
+  require converter.shuffles[run.block].has_done(picture, lines, before, scratch)
+  require 0 <= row < batch.count, run.at <= index < run.end
+  require batch.bytes.start <= index - route.origin < batch.bytes.end
+
+  claim batch.has_byte_in(scratch, plan, picture, row, index)
+
+  spec at = row * batch.pitch(plan) + plan.largest_block + index - route.origin - batch.bytes.start
+  spec size = plan.blocks[run.block].lanes.size
+  spec along = index - run.at - skipped * size
+  spec top = plan.lines[batch.first_line].top + row * plan.cell_height
+  spec left = run.x + skipped * route.step
+  plans.line_fits(plan, batch.first_line)
+  prove along >= 0 and skipped >= 0 and lines.are_apart()
+  pieces.place_in_line(lines, row, at)
+  prove lines.line_of(at) == row and lines.index_of(at) == along
+  prove lines.source_of(at) == top * plan.raster.row_size + left * plan.raster.format.pixel_size
+  routes.byte_is_in_run(route, plan.blocks, plan.raster, run_index, index)
+  blends.division(index - run.at, size, skipped + along / size)
+  prove route.spot(plan.blocks, index) == Spot {
+    block: run.block,
+    lane: along % size,
+    left: left + along / size * plan.blocks[run.block].step,
+  }
+
+  shuffle_makes_dots(converter, run.block, left, top, picture, along)
+  unfold converter.shuffles[run.block].has_done(picture, lines, before, scratch)
+  unfold batch.has_byte_in(scratch, plan, picture, row, index)
+}
+
+proof fn next_run_of_batch(
+  converter: Converter,
+  batch: Batch,
+  run_index: Int,
+  skipped: Int,
+  picture: [u8],
+  lines: Lines,
+  before: [u8],
+  scratch: [u8],
+) {
+  spec plan = converter.plan
+
+  require batch.fits(plan), batch.has_lines(plan, run_index, skipped, lines)
+
+  spec route = plan.route_of(batch.first_line)
+  spec run = route.runs[run_index]
+
+  require converter.shuffles[run.block].has_done(picture, lines, before, scratch)
+  require batch.is_in(before, plan, picture, run.at)
+
+  claim batch.is_in(scratch, plan, picture, run.end)
+
+  prove every row in 0..batch.count {
+    every index in route.origin + batch.bytes.start..min(route.origin + batch.bytes.end, run.end) {
+      batch.has_byte_in(scratch, plan, picture, row, index)
+    }
+  } by {
+    if index < run.at {
+      run_keeps_earlier_byte(
+        converter, batch, run_index, skipped, picture, lines, before, scratch, row, index,
+      )
+    } else {
+      run_makes_own_byte(
+        converter, batch, run_index, skipped, picture, lines, before, scratch, row, index,
+      )
+    }
+  }
+}
+
+// A batch is made from its first line's route, and this is why that suits its other lines.
+proof fn batch_byte_is_right(
+  plan: Plan,
+  picture: [u8],
+  strip: Strip,
+  done: Int,
+  count: Int,
+  row: Int,
+  scratch: [u8],
+  byte: Int,
+) {
+  spec batch = Batch {
+    first_line: strip.first + done * plan.lines_per_row,
+    count,
+    bytes: strip.bytes,
+  }
+
+  spec line = strip.first + (done + row) * plan.lines_per_row
+  spec from = row * batch.pitch(plan) + plan.largest_block + byte - strip.bytes.start
+
+  require strip.is_sound(plan), 0 <= done, 0 <= row < count <= strip.count - done, batch.fits(plan)
+  require batch.is_in(scratch, plan, picture, plan.route_of(batch.first_line).size)
+  require strip.bytes.start <= byte < strip.bytes.end, 0 <= from < scratch.size
+
+  claim scratch[from] == plan.byte(picture, plan.origin(line) + byte)
+
+  strip_has_line(plan, strip, done)
+  strip_has_line(plan, strip, done + row)
+  unfold is_like_first(plan, batch.first_line, strip.first, strip.bytes)
+  unfold is_like_first(plan, line, strip.first, strip.bytes)
+  spec index = plan.route_of(batch.first_line).origin + byte
+  prove plan.route_of(line).spot(plan.blocks, plan.route_of(line).origin + byte)
+    == plan.route_of(batch.first_line).spot(plan.blocks, index)
+  prove batch.has_byte_in(scratch, plan, picture, row, index)
+  unfold batch.has_byte_in(scratch, plan, picture, row, index)
+  plans.lines_go_down(plan, batch.first_line, row)
+  plans.line_fits(plan, line)
+  plans.byte_is_in_line(plan, line, plan.origin(line) + byte)
+  unfold plan.dot_at(plan.origin(line) + byte)
+}
+
+proof fn next_copy(
+  plan: Plan,
+  picture: [u8],
+  strip: Strip,
+  done: Int,
+  count: Int,
+  row: Int,
+  scratch: [u8],
+  first: [u8],
+  before: [u8],
+  data: [u8],
+) {
+  spec batch = Batch {
+    first_line: strip.first + done * plan.lines_per_row,
+    count,
+    bytes: strip.bytes,
+  }
+
+  spec origin = plan.origin(strip.first + (done + row) * plan.lines_per_row)
+  spec from = row * batch.pitch(plan) + plan.largest_block
+  spec size = strip.bytes.end - strip.bytes.start
+  spec to = origin + strip.bytes.start
+
+  require strip.is_sound(plan), 0 <= done, 0 <= row < count <= strip.count - done, batch.fits(plan)
+  require batch.is_in(scratch, plan, picture, plan.route_of(batch.first_line).size)
+  require is_repaired(plan, picture, strip, done + row, first, before)
+  require 0 <= from, from + size <= scratch.size, 0 <= to, to + size <= before.size
+  require data == before[..to] + scratch[from..from + size] + before[to + size..]
+
+  claim is_repaired(plan, picture, strip, done + row + 1, first, data)
+
+  strip_has_line(plan, strip, done + row)
+  prove every at in 0..data.size {
+    data[at] == if strip.has(plan, at, done + row + 1) { plan.byte(picture, at) } else { first[at] }
+  } by {
+    updates.strip_grows(strip, plan, done + row, at)
+    if to <= at < to + size {
+      batch_byte_is_right(plan, picture, strip, done, count, row, scratch, at - origin)
+    }
+  }
+}

@@ -23,6 +23,27 @@ spec fn fill(lines: [Line], sizes: [Int], size: Int) -> Bool {
     }
 }
 
+spec fn are_in_rows(lines: [Line], lines_per_row: Int, cell_height: Int) -> Bool {
+  lines_per_row > 0 and every at, line in lines { line.top == at / lines_per_row * cell_height }
+}
+
+// Each row of cells has as many lines as the first, unless it hangs over the bottom edge.
+proof fn rows_have_their_lines(layout: Layout, top: Int) {
+  require top >= 0
+
+  spec count = layout.cell.wires.count(wire => layout.shows(wire, top))
+  spec most = layout.cell.wires.count(wire => layout.shows(wire, 0))
+  claim count <= most and (count == most or top + layout.cell.height > layout.outline.height)
+
+  prove every wire in layout.cell.wires {
+    if layout.shows(wire, top) { layout.shows(wire, 0) }
+  }
+
+  if top + layout.cell.height <= layout.outline.height {
+    prove every wire in layout.cell.wires { layout.shows(wire, top) == layout.shows(wire, 0) }
+  }
+}
+
 spec fn sizes_of(routes: [Route]) -> [Int] { routes.map(route => Int(route.size)) }
 
 // Whether a run is of a block that the planner knows. Its `max_count` may not be counted yet.
@@ -74,4 +95,14 @@ pub proof fn line_fits(plan: Plan, line: Int) {
 pub proof fn lines_are_in_order(plan: Plan, earlier: Int, later: Int) {
   require 0 <= earlier <= later <= plan.lines.size
   claim plan.start_of(0) == 0 and plan.start_of(earlier) <= plan.start_of(later) <= plan.data_size
+}
+
+pub proof fn lines_go_down(plan: Plan, line: Int, rows: Int) {
+  spec lower = line + rows * plan.lines_per_row
+
+  require 0 <= line, 0 <= rows, lower < plan.lines.size
+
+  claim line <= lower and plan.lines[lower].top == plan.lines[line].top + rows * plan.cell_height
+
+  blends.division(lower, plan.lines_per_row, line / plan.lines_per_row + rows)
 }
