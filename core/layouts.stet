@@ -27,9 +27,22 @@ pub fn Layout.center(self, site: Site) -> (Int, Int) {
 
 // Returns the pixels that a dot's face reaches into. They may stick out past the panel's edges.
 pub fn Layout.face(self, site: Site) -> Region {
+  claim result.has_pixels() and @has_face_in(site.dot, site.x, site.y, result)
+
   Dot { width, height, .. } = @cell.dots[site.dot]
   (x, y) = @center(site)
   Region { columns: extent(x, width), rows: extent(y, height) }
+}
+
+// Whether a region has the whole face of the dot whose center is in the pixel at `x` and `y`. The
+// sums are in 24ths of a pixel.
+pub spec fn Layout.has_face_in(self, dot: Int, x: Int, y: Int, region: Region) -> Bool {
+  shape = @cell.dots.get(dot) else return false
+  (center_x, center_y) = (24 * x + 2 * (shape.x % 12), 24 * y + 2 * (shape.y % 12))
+  24 * region.columns.start <= center_x - shape.width
+    and center_x + shape.width <= 24 * region.columns.end
+    and 24 * region.rows.start <= center_y - shape.height
+    and center_y + shape.height <= 24 * region.rows.end
 }
 
 fn extent(center: Int, size: Int) -> Interval {

@@ -43,6 +43,13 @@ pub type Plan {
     and are_in_rows(@lines, @lines_per_row, @cell_height)
   claim every block in @blocks { block.lanes.size <= @largest_block }
   claim every route in @routes { route.fits(@blocks, @raster) }
+  claim every route in @routes {
+    route.is_summarized(@blocks)
+      and (not route.sources.has_pixels() or @source_rows.holds(route.sources.rows, 0))
+  }
+  claim every block in @blocks {
+    has_footprints(block.footprints, block.lanes, @kernels, @layout)
+  }
   claim @pixels_end
     == (@layout.outline.height - 1) * @raster.row_size
       + @layout.outline.width * @raster.format.pixel_size
@@ -79,8 +86,10 @@ spec fn no_dot() -> PlacedDot { PlacedDot { dot: -1, color: :red, x: 0, y: 0, ta
 
 pub spec fn Plan.color_of(self, dot: Int) -> Color { @layout.cell.dots.get(dot)?.color else :red }
 
-pub spec fn Plan.taps_of(self, lane: Lane) -> [Tap] {
-  if lane.kernel is some(id) and 0 <= id < @kernels.size { @kernels[id].taps } else { [] }
+pub spec fn Plan.taps_of(self, lane: Lane) -> [Tap] { taps_in(@kernels, lane) }
+
+spec fn taps_in(kernels: [Kernel], lane: Lane) -> [Tap] {
+  if lane.kernel is some(id) and 0 <= id < kernels.size { kernels[id].taps } else { [] }
 }
 
 pub spec fn Plan.line_at(self, at: Int) -> Int {
@@ -170,7 +179,16 @@ pub fn Plan.new(layout: Layout, raster: Raster) -> Plan {
   largest_block = blocks.map(block => block.lanes.size).max() else 0
   var source_rows = Interval {}
   spec sizes = sizes_of(routes)
-  for edit route in routes {
+  for done, edit route in routes {
+    invariant every other in routes[done..] {
+      other.main.count == 0 and other.main_columns == Interval {}
+    }
+
+    invariant every other in routes[..done] {
+      other.is_summarized(blocks)
+        and (not other.sources.has_pixels() or source_rows.holds(other.sources.rows, 0))
+    }
+
     invariant sizes_of(routes) == sizes and every other in routes { other.fits(blocks, raster) }
 
     route.summarize(blocks)
@@ -195,7 +213,7 @@ pub fn Plan.new(layout: Layout, raster: Raster) -> Plan {
 
 // `stretches` divides the columns of cells into ranges whose cells are alike.
 fn Planner.route(edit self, wire: Wire, top: Int, stretches: [Interval]) -> Route {
-  claim @extends(old self) and @has_counted(result)
+  claim @extends(old self) and @has_counted(result) and @layout == old @layout
 
   width = @layout.cell.width
   is_forward = wire.direction is :left_to_right
@@ -250,7 +268,9 @@ fn Planner.route(edit self, wire: Wire, top: Int, stretches: [Interval]) -> Rout
 }
 
 fn Planner.kernel_id(edit self, site: Site) -> Int? {
-  claim identical(@max_counts, old @max_counts) and @raster == old @raster
+  claim identical(@max_counts, old @max_counts)
+    and @raster == old @raster
+    and @layout == old @layout
 
   if @layout.is_cut(site) { return none }
   if @territories.is_regular(site) { return site.dot }
@@ -262,15 +282,31 @@ fn Planner.kernel_id(edit self, site: Site) -> Int? {
 }
 
 fn Planner.block(self, pattern: Pattern, max_count: Size) -> Block {
+  claim result.is_sound() and has_footprints(result.footprints, result.lanes, @kernels, @layout)
   claim result.lanes == pattern.lanes
     and result.step == pattern.step
     and result.max_count == max_count
 
   var footprints = List<Footprint>(), all_sources = Region {}
   for index, lane in pattern.lanes {
+    invariant has_footprints(footprints, pattern.lanes[..index], @kernels, @layout)
+    invariant Block {
+      lanes: pattern.lanes,
+      step: 0,
+      max_count,
+      footprints,
+      sources: all_sources,
+    }.is_sound()
+
     kernel = lane.kernel else continue
     var sources = Region {}
-    for tap in @kernels[kernel].taps {
+    taps = @kernels[kernel].taps
+    for done, tap in taps {
+      invariant done == 0 or sources.has_pixels()
+      invariant every other in taps[..done] {
+        sources.has(lane.site.x + other.dx, lane.site.y + other.dy)
+      }
+
       sources = sources.hull(Region.of_pixel(lane.site.x + tap.dx, lane.site.y + tap.dy))
     }
 
@@ -321,7 +357,7 @@ pub fn Plan.lane_at(self, at: Size) -> Lane {
     unfold @dot_at(at)
     line_has_byte(self, at)
     line_fits(self, @line_at(at))
-    routes.byte_is_in_run(route, @blocks, @raster, index, at - line.start)
+    routes.byte_is_in_run(route, @blocks, index, at - line.start)
   }
 
   lanes = @blocks[run.block].lanes

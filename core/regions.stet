@@ -75,3 +75,25 @@ pub fn Region.hull(self, other: Region) -> Region {
 pub fn Region.moved(self, x: Int, y: Int) -> Region {
   Region { columns: @columns.moved(x), rows: @rows.moved(y) }
 }
+
+// Whether this interval covers another that has been moved by `distance`.
+pub spec fn Interval.holds(self, other: Interval, distance: Int) -> Bool {
+  @start <= other.start + distance and other.end + distance <= @end
+}
+
+// Whether this interval, once it's moved by `distance`, overlaps another.
+pub spec fn Interval.meets(self, distance: Int, other: Interval) -> Bool {
+  max(@start + distance, other.start) < min(@end + distance, other.end)
+}
+
+pub spec fn Region.has(self, x: Int, y: Int) -> Bool {
+  @columns.start <= x < @columns.end and @rows.start <= y < @rows.end
+}
+
+pub spec fn Region.has_pixels(self) -> Bool {
+  @columns.start < @columns.end and @rows.start < @rows.end
+}
+
+pub spec fn Region.holds(self, other: Region, x: Int, y: Int) -> Bool {
+  @columns.holds(other.columns, x) and @rows.holds(other.rows, y)
+}

@@ -5,6 +5,7 @@
 
 part proofs/routes
 
+import ./blends
 import ./formats { Raster }
 import ./layouts { Site }
 import ./outlines
@@ -88,12 +89,8 @@ pub spec fn Route.spot(self, blocks: [Block], index: Int) -> Spot {
 }
 
 // Whether a run's numbers agree, for cells of `size` bytes that are `step` pixels apart.
-pub spec fn Run.is_laid_out(self, size: Int, step: Int, raster: Raster) -> Bool {
-  size > 0
-    and step != 0
-    and @end - @at == @count * size
-    and @x == @x / step * step
-    and @source == @x * raster.format.pixel_size
+pub spec fn Run.is_laid_out(self, size: Int, step: Int) -> Bool {
+  size > 0 and step != 0 and @end - @at == @count * size and @x == @x / step * step
 }
 
 // Whether the runs follow one another, and have `size` bytes in all.
@@ -111,23 +108,121 @@ pub spec fn are_in_order(runs: [Run], size: Int) -> Bool {
 }
 
 pub spec fn Route.fits(self, blocks: [Block], raster: Raster) -> Bool {
+  @is_on(blocks) and every run in @runs {
+    run.count <= blocks[run.block].max_count and run.source == run.x * raster.format.pixel_size
+  }
+}
+
+// Whether a route's runs agree with their blocks.
+pub spec fn Route.is_on(self, blocks: [Block]) -> Bool {
   are_in_order(@runs, @size) and every run in @runs {
     blocks.get(run.block) is some(block)
       and block.step == @step
-      and run.count <= block.max_count
-      and run.is_laid_out(block.lanes.size, @step, raster)
+      and block.is_sound()
+      and run.is_laid_out(block.lanes.size, @step)
   }
+}
+
+pub spec fn Block.is_sound(self) -> Bool {
+  (@footprints.size == 0 or @sources.has_pixels()) and every footprint in @footprints {
+    footprint.lane < @lanes.size
+      and footprint.sources.has_pixels()
+      and footprint.face.has_pixels()
+      and @sources.holds(footprint.sources, 0, 0)
+  }
+}
+
+// Whether the fields that `summarize` works out say what their comments do.
+pub spec fn Route.is_summarized(self, blocks: [Block]) -> Bool {
+  opaque
+  (every run in @runs {
+    blocks.get(run.block) is some(block)
+      and is_counted(run, block, @sources, @first_common_row, @last_common_row)
+      and (run.at == @main.at or not run.source_columns.meets(0, @main_columns))
+  }) and (@main_columns.end <= @main_columns.start or @has_main_run(blocks))
+}
+
+// Whether all the dots of a line that draw on `target` are covered.
+pub spec fn Affected.is_complete(self, route: Route, blocks: [Block], target: Region) -> Bool {
+  opaque
+  every index in 0..route.size {
+    @has_spot(route.spot(blocks, index), blocks, target, index - route.origin)
+  }
+}
+
+// Whether the dot at a spot is covered, if it draws on `target`.
+pub spec fn Affected.has_spot(
+  self,
+  spot: Spot,
+  blocks: [Block],
+  target: Region,
+  byte: Int,
+) -> Bool {
+  block = blocks.get(spot.block) else return true
+  every footprint in block.footprints {
+    footprint.lane != spot.lane or @has_dot(footprint, spot.left, target, byte)
+  }
+}
+
+// The same, for the dot with this footprint in the cell at column `left`.
+pub spec fn Affected.has_dot(
+  self,
+  footprint: Footprint,
+  left: Int,
+  target: Region,
+  byte: Int,
+) -> Bool {
+  if footprint.sources.columns.meets(left, target.columns)
+      and footprint.sources.rows.meets(0, target.rows) {
+    @bytes.start <= byte < @bytes.end and @faces.holds(footprint.face, left, 0)
+  } else {
+    true
+  }
+}
+
+// Whether the bytes are in the line. Within the main columns, they also have to start and end in
+// cells that are near the change.
+pub spec fn Affected.is_bounded(self, route: Route, blocks: [Block], columns: Interval) -> Bool {
+  0 <= route.origin + @bytes.start
+    and route.origin + @bytes.end <= route.size
+    and (not route.main_columns.holds(columns, 0)
+      or (blocks.get(route.main.block) is some(block)
+        and block.is_near(@bytes.start, columns)
+        and block.is_near(@bytes.end - 1, columns)))
+}
+
+// Whether a byte's cell draws on some of these columns, in an endless run that has byte 0 at
+// column 0.
+spec fn Block.is_near(self, byte: Int, columns: Interval) -> Bool {
+  @lanes.size > 0 and @sources.columns.meets(byte.floor_div(@lanes.size) * @step, columns)
 }
 
 // Works out what updates need to know about a route.
 pub fn Route.summarize(edit self, blocks: [Block]) {
+  proved require @main.count == 0 and @main_columns.end <= @main_columns.start
+  proved require @is_on(blocks)
+  claim @is_summarized(blocks)
   claim @size == old @size and @step == old @step and @runs.size == old @runs.size
   claim every at, run in @runs {
     run == Run { ..(old self).runs[at], source_columns: run.source_columns }
   }
 
   (@first_common_row, @last_common_row) = (-outlines.max_side, outlines.max_side)
-  for edit run in @runs {
+  for done, edit run in @runs {
+    invariant @runs.size == old @runs.size
+    invariant every at, other in @runs {
+      other == Run { ..(old self).runs[at], source_columns: other.source_columns }
+    }
+
+    invariant every at in 0..done {
+      is_counted(@runs[at], blocks[@runs[at].block], @sources, @first_common_row, @last_common_row)
+    }
+
+    invariant @main.count == 0
+      or (blocks.get(@main.block) is some(block)
+        and block.footprints.size > 0
+        and @runs[..done].has(@main))
+
     block = blocks[run.block]
     if block.footprints.is_empty() { continue }
 
@@ -153,13 +248,17 @@ pub fn Route.summarize(edit self, blocks: [Block]) {
     end: max(before.start, after.start),
   }
 
-  for run in @runs {
-    if run.source_columns.is_empty() { continue }
-    if run.x < @main.x {
-      @main_columns.start = max(@main_columns.start, run.source_columns.end)
+  spec widest = @main_columns
+  for done, run in @runs {
+    invariant widest.start <= @main_columns.start and @main_columns.end <= widest.end
+    invariant every other in @runs[..done] {
+      other.at == @main.at or not other.source_columns.meets(0, @main_columns)
     }
 
-    if run.x > @main.x {
+    if run.source_columns.is_empty() or run.at == @main.at { continue }
+    if run.x < @main.x {
+      @main_columns.start = max(@main_columns.start, run.source_columns.end)
+    } else {
       @main_columns.end = min(@main_columns.end, run.source_columns.start)
     }
   }
@@ -173,25 +272,77 @@ pub fn Route.has_all_rows_in(self, rows: Interval) -> Bool {
 // Returns the dots of a line that draw on `target`. Their bytes are counted from the route's
 // origin.
 pub fn Route.affected(self, blocks: [Block], target: Region) -> Affected {
-  var affected = Affected {}
-  if not @sources.overlaps(target) { return affected }
+  proved require @is_on(blocks) and @is_summarized(blocks)
+  claim result.is_complete(self, blocks, target)
+  claim result.bytes.end <= result.bytes.start
+    or (target.has_pixels() and result.is_bounded(self, blocks, target.columns))
 
-  if @main_columns.covers(target.columns) {
-    add_run(blocks, @main, @step, target, edit affected)
-  } else {
-    for run in @runs { add_run(blocks, run, @step, target, edit affected) }
+  var affected = Affected {}
+  if not @sources.overlaps(target) {
+    proof nothing_is_affected(self, blocks, target, affected)
+    return affected
   }
 
-  Affected { ..affected, bytes: affected.bytes.moved(-@origin) }
+  if @main_columns.covers(target.columns) {
+    proof unfold @is_summarized(blocks)
+    add_run(blocks, @main, @step, target, edit affected)
+    proof {
+      main_run_is_enough(self, blocks, target, affected)
+      if affected.bytes.start < affected.bytes.end {
+        main_spot(self, blocks, affected.bytes.start)
+        main_spot(self, blocks, affected.bytes.end - 1)
+      }
+    }
+  } else {
+    for done, run in @runs {
+      invariant every other in @runs[..done] {
+        affected.has_run(blocks[other.block], other, target)
+      }
+
+      invariant affected.bytes.end <= affected.bytes.start
+        or (0 <= affected.bytes.start and affected.bytes.end <= @size)
+
+      spec before = affected
+      proof unfold @is_summarized(blocks)
+      add_run(blocks, run, @step, target, edit affected)
+      prove every other in @runs[..done] {
+        affected.has_run(blocks[other.block], other, target)
+      } by {
+        widening_keeps_run(before, affected, blocks[other.block], other, target)
+      }
+    }
+  }
+
+  from_origin = Affected { ..affected, bytes: affected.bytes.moved(-@origin) }
+  proof runs_make_route(self, blocks, target, affected, from_origin)
+  from_origin
 }
 
 // Widens `affected` to cover a run's dots that draw on `target`.
 inline fn add_run(blocks: [Block], run: Run, step: Int, target: Region, edit affected: Affected) {
-  if not run.source_columns.overlaps(target.columns) { return }
+  proved require run.block < blocks.size and target.has_pixels()
+  proved require blocks[run.block].step == step and blocks[run.block].is_sound()
+  proved require run.is_laid_out(blocks[run.block].lanes.size, step)
+    and run.has_columns_of(blocks[run.block])
+  claim affected.has_run(blocks[run.block], run, target)
+  claim affected.widens(old affected)
+    and affected.ends_near(old affected, blocks[run.block], run, target.columns)
+
+  if not run.source_columns.overlaps(target.columns) {
+    proof run_is_missed(affected, blocks[run.block], run, target)
+    return
+  }
 
   block = blocks[run.block]
   columns = target.columns.moved(-run.x)
-  for footprint in block.footprints {
+  for done, footprint in block.footprints {
+    invariant every other in block.footprints[..done] {
+      affected.has_lane(block, run, other, target)
+    }
+
+    invariant affected.widens(old affected)
+      and affected.ends_near(old affected, block, run, target.columns)
+
     if not footprint.sources.rows.overlaps(target.rows) { continue }
 
     // Most runs at an outline are single cells, which need no division.
@@ -201,6 +352,7 @@ inline fn add_run(blocks: [Block], run: Run, step: Int, target: Region, edit aff
       footprint.sources.columns.repeats_over(columns, step, run.count)
     }
 
+    prove are_cells_over(repeats, block, run, footprint, target.columns)
     if repeats.is_empty() { continue }
 
     (first, last) = (repeats.start, repeats.end - 1)
@@ -217,5 +369,7 @@ inline fn add_run(blocks: [Block], run: Run, step: Int, target: Region, edit aff
       },
       rows: face.rows,
     })
+
+    proof lane_is_added(affected, block, run, footprint, target, repeats)
   }
 }

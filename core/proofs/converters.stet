@@ -113,13 +113,7 @@ proof fn run_makes_dots(converter: Converter, line: Int, index: Int, picture: [u
 
   plans.line_fits(plan, line)
   plans.byte_is_in_line(plan, line, at)
-  routes.byte_is_in_run(
-    plan.route_of(line),
-    plan.blocks,
-    plan.raster,
-    index,
-    at - plan.lines[line].start,
-  )
+  routes.byte_is_in_run(plan.route_of(line), plan.blocks, index, at - plan.lines[line].start)
   shuffle_makes_dots(converter, run.block, run.x, plan.lines[line].top, picture, at - first)
   unfold plan.dot_at(at)
 }
@@ -322,7 +316,7 @@ proof fn run_makes_own_byte(
   pieces.place_in_line(lines, row, at)
   prove lines.line_of(at) == row and lines.index_of(at) == along
   prove lines.source_of(at) == top * plan.raster.row_size + left * plan.raster.format.pixel_size
-  routes.byte_is_in_run(route, plan.blocks, plan.raster, run_index, index)
+  routes.byte_is_in_run(route, plan.blocks, run_index, index)
   blends.division(index - run.at, size, skipped + along / size)
   prove route.spot(plan.blocks, index) == Spot {
     block: run.block,

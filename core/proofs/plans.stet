@@ -50,13 +50,17 @@ spec fn sizes_of(routes: [Route]) -> [Int] { routes.map(route => Int(route.size)
 spec fn Planner.knows(self, run: Run, step: Int) -> Bool {
   run.block < @max_counts.size
     and @max_counts.entry_list()[run.block].key.step == step
-    and run.is_laid_out(@max_counts.entry_list()[run.block].key.lanes.size, step, @raster)
+    and run.is_laid_out(@max_counts.entry_list()[run.block].key.lanes.size, step)
+    and run.source == run.x * @raster.format.pixel_size
 }
 
 spec fn Planner.has_counted(self, route: Route) -> Bool {
-  are_in_order(route.runs, route.size) and every run in route.runs {
-    @knows(run, route.step) and run.count <= @max_counts.entry_list()[run.block].value
-  }
+  are_in_order(route.runs, route.size)
+    and route.main.count == 0
+    and route.main_columns == Interval {}
+    and every run in route.runs {
+      @knows(run, route.step) and run.count <= @max_counts.entry_list()[run.block].value
+    }
 }
 
 // The planner only ever adds blocks, and raises their counts.
@@ -90,6 +94,7 @@ pub proof fn line_fits(plan: Plan, line: Int) {
   claim plan.lines[line].route < plan.routes.size
   claim plan.start_of(line + 1) == plan.start_of(line) + plan.route_of(line).size
   claim plan.route_of(line).fits(plan.blocks, plan.raster)
+    and plan.route_of(line).is_summarized(plan.blocks)
 }
 
 pub proof fn lines_are_in_order(plan: Plan, earlier: Int, later: Int) {
@@ -105,4 +110,31 @@ pub proof fn lines_go_down(plan: Plan, line: Int, rows: Int) {
   claim line <= lower and plan.lines[lower].top == plan.lines[line].top + rows * plan.cell_height
 
   blends.division(lower, plan.lines_per_row, line / plan.lines_per_row + rows)
+}
+
+// Whether a footprint covers a lane's taps and its face.
+spec fn is_footprint_of(
+  footprint: Footprint,
+  lane: Lane,
+  kernels: [Kernel],
+  layout: Layout,
+) -> Bool {
+  layout.has_face_in(lane.site.dot, lane.site.x, lane.site.y, footprint.face)
+    and every tap in taps_in(kernels, lane) {
+      footprint.sources.has(lane.site.x + tap.dx, lane.site.y + tap.dy)
+    }
+}
+
+spec fn has_footprints(
+  footprints: [Footprint],
+  lanes: [Lane],
+  kernels: [Kernel],
+  layout: Layout,
+) -> Bool {
+  every index, lane in lanes {
+    lane.kernel is none
+      or footprints.any(
+        footprint => footprint.lane == index and is_footprint_of(footprint, lane, kernels, layout)
+      )
+  }
 }

@@ -11,11 +11,332 @@ pub proof fn run_has_byte(route: Route, index: Int) {
   unfold route.run_at(index)
 }
 
-pub proof fn byte_is_in_run(route: Route, blocks: [Block], raster: Raster, run: Int, index: Int) {
-  require route.fits(blocks, raster), 0 <= run < route.runs.size
+pub proof fn byte_is_in_run(route: Route, blocks: [Block], run: Int, index: Int) {
+  require route.is_on(blocks), 0 <= run < route.runs.size
   require route.runs[run].at <= index < route.runs[run].end
   claim route.run_at(index) == run
   claim route.spot(blocks, index) == route.runs[run].spot(blocks, index)
 
   run_has_byte(route, index)
+}
+
+// Whether a run's `source_columns` cover what its first and last cells draw on.
+spec fn Run.has_columns_of(self, block: Block) -> Bool {
+  block.footprints.size == 0
+    or (@source_columns.holds(block.sources.columns, @x)
+      and @source_columns.holds(block.sources.columns, @x + (@count - 1) * block.step))
+}
+
+// Whether a route's sources and common rows take a run into account.
+spec fn is_counted(
+  run: Run,
+  block: Block,
+  sources: Region,
+  first_common_row: Int,
+  last_common_row: Int,
+) -> Bool {
+  run.has_columns_of(block)
+    and (block.footprints.size == 0
+      or (sources.columns.holds(run.source_columns, 0)
+        and sources.rows.holds(block.sources.rows, 0)))
+    and every footprint in block.footprints {
+      footprint.sources.rows.start <= first_common_row
+        and last_common_row < footprint.sources.rows.end
+    }
+}
+
+// The main columns lie between what one more cell at either end of the main run would draw on.
+spec fn Route.has_main_run(self, blocks: [Block]) -> Bool {
+  block = blocks.get(@main.block) else return false
+  (before, after) = (@main.x - @step, @main.x + @main.count * @step)
+  @runs.has(@main)
+    and @main.count > 0
+    and @step != 0
+    and @origin == @main.at - @main.x / @step * block.lanes.size
+    and block.sources.columns.end + min(before, after) <= @main_columns.start
+    and @main_columns.end <= block.sources.columns.start + max(before, after)
+}
+
+spec fn Affected.has_lane(
+  self,
+  block: Block,
+  run: Run,
+  footprint: Footprint,
+  target: Region,
+) -> Bool {
+  every cell in 0..run.count {
+    @has_dot(
+      footprint,
+      run.x + cell * block.step,
+      target,
+      run.at + footprint.lane + cell * block.lanes.size,
+    )
+  }
+}
+
+spec fn Affected.has_run(self, block: Block, run: Run, target: Region) -> Bool {
+  every footprint in block.footprints { @has_lane(block, run, footprint, target) }
+}
+
+spec fn Affected.widens(self, before: Affected) -> Bool {
+  (before.bytes.end <= before.bytes.start or @bytes.holds(before.bytes, 0))
+    and (not before.faces.has_pixels() or @faces.holds(before.faces, 0, 0))
+}
+
+// Whether a byte is in one of a run's cells that draws on some of these columns.
+spec fn Run.is_near(self, block: Block, index: Int, columns: Interval) -> Bool {
+  block.lanes.size > 0
+    and @at <= index < @end
+    and block.sources.columns.meets(@x + (index - @at) / block.lanes.size * block.step, columns)
+}
+
+// Whether each end of the bytes is either where it was, or in such a cell.
+spec fn Affected.ends_near(
+  self,
+  before: Affected,
+  block: Block,
+  run: Run,
+  columns: Interval,
+) -> Bool {
+  had_bytes = before.bytes.start < before.bytes.end
+  @bytes.end <= @bytes.start
+    or (((had_bytes and @bytes.start == before.bytes.start)
+        or run.is_near(block, @bytes.start, columns))
+      and ((had_bytes and @bytes.end == before.bytes.end)
+        or run.is_near(block, @bytes.end - 1, columns)))
+}
+
+// Whether `cells` are exactly those of a run in which a dot draws on some of these columns.
+spec fn are_cells_over(
+  cells: Interval,
+  block: Block,
+  run: Run,
+  footprint: Footprint,
+  columns: Interval,
+) -> Bool {
+  every cell: Int {
+    (cells.start <= cell < cells.end)
+      == (0 <= cell < run.count
+        and footprint.sources.columns.meets(run.x + cell * block.step, columns))
+  }
+}
+
+proof fn between(first: Int, cell: Int, last: Int, step: Int) {
+  require first <= cell <= last
+  claim min(first * step, last * step) <= cell * step <= max(first * step, last * step)
+
+  cases step >= 0
+}
+
+proof fn widening_keeps_run(
+  before: Affected,
+  affected: Affected,
+  block: Block,
+  run: Run,
+  target: Region,
+) {
+  require block.is_sound(), before.has_run(block, run, target), affected.widens(before)
+  claim affected.has_run(block, run, target)
+}
+
+proof fn run_is_missed(affected: Affected, block: Block, run: Run, target: Region) {
+  require block.is_sound(),
+    run.has_columns_of(block),
+    not run.source_columns.meets(0, target.columns)
+  claim affected.has_run(block, run, target)
+
+  prove every footprint in block.footprints {
+    every cell in 0..run.count {
+      not footprint.sources.columns.meets(run.x + cell * block.step, target.columns)
+    }
+  } by {
+    between(0, cell, run.count - 1, block.step)
+  }
+}
+
+proof fn lane_is_added(
+  affected: Affected,
+  block: Block,
+  run: Run,
+  footprint: Footprint,
+  target: Region,
+  cells: Interval,
+) {
+  spec (first, last) = (cells.start, cells.end - 1)
+  spec start = run.at + footprint.lane + first * block.lanes.size
+  spec final = run.at + footprint.lane + last * block.lanes.size
+
+  require block.is_sound(),
+    block.footprints.has(footprint),
+    run.is_laid_out(block.lanes.size, block.step)
+  require are_cells_over(cells, block, run, footprint, target.columns), first <= last
+  require affected.bytes.start <= start, final < affected.bytes.end
+  require affected.faces.holds(footprint.face, run.x + first * block.step, 0)
+  require affected.faces.holds(footprint.face, run.x + last * block.step, 0)
+
+  claim affected.has_lane(block, run, footprint, target)
+  claim run.is_near(block, start, target.columns) and run.is_near(block, final, target.columns)
+
+  prove 0 <= first < run.count
+    and footprint.sources.columns.meets(run.x + first * block.step, target.columns)
+  prove 0 <= last < run.count
+    and footprint.sources.columns.meets(run.x + last * block.step, target.columns)
+  blends.division(start - run.at, block.lanes.size, first)
+  blends.division(final - run.at, block.lanes.size, last)
+  prove every cell in 0..run.count {
+    affected.has_dot(
+      footprint,
+      run.x + cell * block.step,
+      target,
+      run.at + footprint.lane + cell * block.lanes.size,
+    )
+  } by {
+    if first <= cell <= last {
+      between(first, cell, last, block.step)
+      between(first, cell, last, block.lanes.size)
+    }
+  }
+}
+
+// Where a byte is in its run.
+proof fn spot_in_run(route: Route, blocks: [Block], index: Int) {
+  require route.is_on(blocks), 0 <= index < route.size
+  claim 0 <= route.run_at(index) < route.runs.size
+
+  spec run = route.runs[route.run_at(index)]
+  spec block = blocks[run.block]
+  spec cell = (index - run.at) / block.lanes.size
+  spec spot = route.spot(blocks, index)
+  claim 0 <= cell < run.count and 0 <= spot.lane < block.lanes.size
+  claim spot.block == run.block and spot.left == run.x + cell * block.step
+  claim index == run.at + spot.lane + cell * block.lanes.size
+
+  run_has_byte(route, index)
+}
+
+// A route's `sources` cover each of its dots'.
+pub proof fn sources_cover_spot(route: Route, blocks: [Block], index: Int) {
+  require route.is_on(blocks), route.is_summarized(blocks), 0 <= index < route.size
+
+  spec spot = route.spot(blocks, index)
+  claim 0 <= spot.block < blocks.size and 0 <= spot.lane < blocks[spot.block].lanes.size
+  claim every footprint in blocks[spot.block].footprints {
+    route.sources.holds(footprint.sources, spot.left, 0)
+      and footprint.sources.rows.start <= route.first_common_row
+      and route.last_common_row < footprint.sources.rows.end
+  }
+
+  spot_in_run(route, blocks, index)
+  unfold route.is_summarized(blocks)
+  spec run = route.runs[route.run_at(index)]
+  between(0, (index - run.at) / blocks[run.block].lanes.size, run.count - 1, route.step)
+}
+
+proof fn nothing_is_affected(route: Route, blocks: [Block], target: Region, affected: Affected) {
+  require route.is_on(blocks), route.is_summarized(blocks)
+  require not (route.sources.columns.meets(0, target.columns)
+    and route.sources.rows.meets(0, target.rows))
+  claim affected.is_complete(route, blocks, target)
+
+  prove every index in 0..route.size {
+    affected.has_spot(route.spot(blocks, index), blocks, target, index - route.origin)
+  } by {
+    sources_cover_spot(route, blocks, index)
+  }
+}
+
+// A byte of the main run is where it would be in an endless run.
+proof fn main_spot(route: Route, blocks: [Block], index: Int) {
+  require route.is_on(blocks), route.has_main_run(blocks), route.main.at <= index < route.main.end
+
+  spec block = blocks[route.main.block]
+  spec byte = index - route.origin
+  claim block.lanes.size > 0 and 0 <= index < route.size
+  claim route.spot(blocks, index) == Spot {
+    block: route.main.block,
+    lane: byte.floor_mod(block.lanes.size),
+    left: byte.floor_div(block.lanes.size) * block.step,
+  }
+
+  claim route.spot(blocks, index) == route.main.spot(blocks, index)
+
+  if route.runs.find(route.main) is some(run) { byte_is_in_run(route, blocks, run, index) }
+  spec cell = route.main.x / route.step + (index - route.main.at) / block.lanes.size
+  prove byte == cell * block.lanes.size + (index - route.main.at) % block.lanes.size
+  floor_division(byte, block.lanes.size, cell)
+  prove cell * block.step == route.main.x + (index - route.main.at) / block.lanes.size * block.step
+}
+
+proof fn floor_division(byte: Int, size: Int, cell: Int) {
+  require size > 0, cell * size <= byte < cell * size + size
+  claim byte.floor_div(size) == cell and byte.floor_mod(size) == byte - cell * size
+}
+
+// Within the main columns, the cells that an endless run would have near a change are all real.
+proof fn near_is_in_main(route: Route, blocks: [Block], columns: Interval, byte: Int) {
+  require route.is_on(blocks), route.has_main_run(blocks), route.main_columns.holds(columns, 0)
+  require blocks[route.main.block].is_near(byte, columns)
+  claim route.main.at <= route.origin + byte < route.main.end
+
+  spec size = blocks[route.main.block].lanes.size
+  spec cell = byte.floor_div(size) - route.main.x / route.step
+  prove route.main.is_laid_out(size, route.step) and blocks[route.main.block].step == route.step
+  prove byte.floor_div(size) * route.step == route.main.x + cell * route.step
+  prove 0 <= cell < route.main.count by { cases route.step > 0 }
+  prove route.origin + byte == route.main.at + cell * size + byte.floor_mod(size)
+  mul_monotonic(cell + 1, route.main.count, size)
+}
+
+proof fn only_main_is_near(route: Route, blocks: [Block], columns: Interval, run: Run) {
+  require route.is_on(blocks), route.is_summarized(blocks), route.runs.has(run)
+  require route.main_columns.holds(columns, 0), columns.start < columns.end
+  claim route.has_main_run(blocks) and run.has_columns_of(blocks[run.block])
+  claim run == route.main or run.count == 0 or not run.source_columns.meets(0, columns)
+
+  unfold route.is_summarized(blocks)
+}
+
+proof fn main_run_is_enough(route: Route, blocks: [Block], target: Region, affected: Affected) {
+  require route.is_on(blocks), route.is_summarized(blocks), route.has_main_run(blocks)
+  require route.main_columns.holds(target.columns, 0), target.has_pixels()
+  require affected.has_run(blocks[route.main.block], route.main, target)
+  claim every run in route.runs { affected.has_run(blocks[run.block], run, target) } by {
+    only_main_is_near(route, blocks, target.columns, run)
+    if run != route.main and run.count > 0 {
+      run_is_missed(affected, blocks[run.block], run, target)
+    }
+  }
+}
+
+proof fn runs_make_route(
+  route: Route,
+  blocks: [Block],
+  target: Region,
+  affected: Affected,
+  from_origin: Affected,
+) {
+  require route.is_on(blocks),
+    every run in route.runs { affected.has_run(blocks[run.block], run, target) }
+  require from_origin.faces == affected.faces
+  require from_origin.bytes.start == affected.bytes.start - route.origin
+  require from_origin.bytes.end == affected.bytes.end - route.origin
+  claim from_origin.is_complete(route, blocks, target)
+
+  prove every index in 0..route.size {
+    from_origin.has_spot(route.spot(blocks, index), blocks, target, index - route.origin)
+  } by {
+    spot_in_run(route, blocks, index)
+    spec run = route.runs[route.run_at(index)]
+    spec block = blocks[run.block]
+    spec cell = (index - run.at) / block.lanes.size
+    prove affected.has_run(block, run, target)
+    prove every footprint in block.footprints {
+      affected.has_dot(
+        footprint,
+        run.x + cell * block.step,
+        target,
+        run.at + footprint.lane + cell * block.lanes.size,
+      )
+    }
+  }
 }
