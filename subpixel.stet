@@ -10,16 +10,61 @@ part proofs/subpixel
 import ./core/blends { byte_at }
 import ./core/cells
 import ./core/converters { Converter }
-import ./core/formats { Raster }
+import ./core/formats
 import ./core/kernels
-import ./core/layouts { Layout }
-import ./core/outlines { Outline, Side, max_side }
-import ./core/plans { PlacedDot, Plan }
+import ./core/layouts
+import ./core/outlines { max_side }
+import ./core/plans
 import ./core/previews
-import ./core/regions { Interval, Region }
-import ./core/routes { Lane }
+import ./core/regions
+import ./core/routes
 import ./core/shuffles
-import ./core/updates { Damage }
+import ./core/updates { Damage, any_span_has, are_in_lines }
+import ./core/pieces
+
+pub type PlacedDot = plans.PlacedDot
+
+pub type Line = plans.Line
+
+pub type Spot = routes.Spot
+
+pub type Affected = routes.Affected
+
+pub type Offset = pieces.Offset
+
+pub type Position = routes.Position
+
+pub type Run = routes.Run
+
+pub type Route = routes.Route
+
+pub type Footprint = routes.Footprint
+
+pub type Lane = routes.Lane
+
+pub type Block = routes.Block
+
+pub type Patch = kernels.Patch
+
+pub type Tap = kernels.Tap
+
+pub type Kernel = kernels.Kernel
+
+pub type Raster = formats.Raster
+
+pub type Region = regions.Region
+
+pub type Site = layouts.Site
+
+pub type Interval = regions.Interval
+
+pub type Side = outlines.Side
+
+pub type Outline = outlines.Outline
+
+pub type Layout = layouts.Layout
+
+pub type Plan = plans.Plan
 
 pub type Color = cells.Color
 pub type Dot = cells.Dot
@@ -123,6 +168,49 @@ pub spec fn Mapper.fits(self, picture: [u8]) -> Bool {
   (outline.height - 1) * raster.row_size + outline.width * raster.format.pixel_size
     <= picture.size
     <= outline.height * raster.row_size
+}
+
+pub spec fn Rect.has(self, x: Int, y: Int) -> Bool {
+  @x <= x < @x + @width and @y <= y < @y + @height
+}
+
+// Whether a pixel is within the panel's edges. It may still be cut off.
+pub spec fn Mapper.is_within(self, x: Int, y: Int) -> Bool {
+  outline = @converter.plan.layout.outline
+  0 <= x < outline.width and 0 <= y < outline.height
+}
+
+// Whether a byte's dot draws on some pixel of the panel that's in a rectangle.
+pub spec fn Mapper.draws_on(self, at: Int, rect: Rect) -> Bool {
+  dot = @converter.plan.dot_at(at)
+  dot.taps.any(
+    tap => rect.has(dot.x + tap.dx, dot.y + tap.dy) and @is_within(dot.x + tap.dx, dot.y + tap.dy)
+  )
+}
+
+// Whether the face of a byte's dot reaches into a pixel. The sums are in 24ths of a pixel.
+pub spec fn Mapper.shows_in(self, at: Int, x: Int, y: Int) -> Bool {
+  dot = @converter.plan.dot_at(at)
+  shape = @converter.plan.layout.cell.dots.get(dot.dot) else return true
+  (across, down) = (24 * (dot.x - x) + 2 * (shape.x % 12), 24 * (dot.y - y) + 2 * (shape.y % 12))
+  -shape.width < across < 24 + shape.width and -shape.height < down < 24 + shape.height
+}
+
+// Whether an update has a byte in its spans, and all of that dot's face that's on the panel in its
+// area.
+pub spec fn Mapper.reports(self, update: Update, at: Int) -> Bool {
+  any_span_has(update.spans, at) and every x: Int {
+    every y: Int {
+      if @is_within(x, y) and @shows_in(at, x, y) { update.area is some(area) and area.has(x, y) }
+    }
+  }
+}
+
+// Whether an update reports each dot that draws on `changed`, in spans that stay in their lines.
+pub spec fn Mapper.reports_all(self, update: Update, changed: Rect) -> Bool {
+  are_in_lines(update.spans, @converter.plan) and every at in 0..@converter.plan.data_size {
+    not @draws_on(at, changed) or @reports(update, at)
+  }
 }
 
 // `row_size` is the number of bytes from one row of a picture to the next, if the rows are padded.
@@ -237,20 +325,44 @@ pub fn Mapper.convert_in_parallel(self, picture: [u8], edit data: [u8]) fails Wr
 // was affected. `picture` is the whole of the new picture. No byte outside the spans is written.
 pub fn Mapper.update(self, picture: [u8], changed: Rect, edit data: [u8]) -> Update
     fails WrongSize {
+  claim succeeds == (@fits(picture) and data.size == @data_size())
+  claim if fails { data == old data }
+  claim if succeeds { @reports_all(result, changed) }
+
+  // The spans get the bytes of a full conversion, and nothing else is written.
+  claim if succeeds {
+    every at in 0..data.size {
+      data[at] == if any_span_has(result.spans, at) { @byte(picture, at) } else { (old data)[at] }
+    }
+  }
+
   @check_picture(picture)
   @check_data(data)
-  damage = updates.find_damage(@plan(), @on_panel(changed))
+  region = @on_panel(changed)
+  damage = updates.find_damage(@plan(), region)
   @converter.repair(picture, damage.strips, edit data)
-  @report(damage)
+  spec found = damage
+  update = @report(damage)
+  proof damage_is_reported(self, changed, region, found, update)
+  update
 }
 
 // Returns what `update` would, without converting anything. `changed` may be partly or wholly off
 // the panel.
 pub fn Mapper.affected_by(self, changed: Rect) -> Update {
-  @report(updates.find_damage(@plan(), @on_panel(changed)))
+  claim @reports_all(result, changed)
+
+  region = @on_panel(changed)
+  damage = updates.find_damage(@plan(), region)
+  spec found = damage
+  update = @report(damage)
+  proof damage_is_reported(self, changed, region, found, update)
+  update
 }
 
 fn Mapper.on_panel(self, rect: Rect) -> Region {
+  claim result.rows.start >= 0 and @is_part_on_panel(result, rect)
+
   region = Region {
     columns: Interval { start: rect.x, end: rect.x.saturating_add(rect.width) },
     rows: Interval { start: rect.y, end: rect.y.saturating_add(rect.height) },
@@ -260,6 +372,8 @@ fn Mapper.on_panel(self, rect: Rect) -> Region {
 }
 
 fn Mapper.report(self, take damage: Damage) -> Update {
+  claim @is_report_of(result, damage)
+
   if damage.spans.is_empty() { return Update { spans: [], area: none } }
 
   Region { columns, rows } = damage.faces.intersection(@plan().layout.outline.bounds())

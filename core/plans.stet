@@ -65,6 +65,10 @@ pub spec fn PlacedDot.byte(self, raster: Raster, picture: [u8]) -> Int {
   (@weighted_sum(raster, picture) + 64) / 128
 }
 
+pub spec fn PlacedDot.draws_on(self, region: Region) -> Bool {
+  @taps.any(tap => region.has(@x + tap.dx, @y + tap.dy))
+}
+
 // What a byte of the panel data has to be.
 pub spec fn Plan.byte(self, picture: [u8], at: Int) -> Int { @dot_at(at).byte(@raster, picture) }
 
@@ -320,9 +324,22 @@ fn Planner.block(self, pattern: Pattern, max_count: Size) -> Block {
 // Returns the lines of each row of cells that reaches some of `rows`. `reach` is from the top of
 // the cells, and both have `scale` rows to a pixel.
 pub fn Plan.lines_over(self, reach: Interval, scale: Int, rows: Interval) -> Interval {
+  claim 0 <= result.start <= result.end <= @lines.size
+  claim if scale == 1 {
+    every index, line in @lines {
+      not reach.meets(line.top, rows) or result.start <= index < result.end
+    }
+  }
+
   if rows.is_empty() { return Interval {} }
 
   cell_rows = reach.repeats_over(rows, @cell_height * scale, @lines.size.ceil_div(@lines_per_row))
+  prove if scale == 1 {
+    every index, line in @lines {
+      not reach.meets(line.top, rows) or cell_rows.start <= index / @lines_per_row < cell_rows.end
+    }
+  }
+
   end = min(max(cell_rows.end, 0) * @lines_per_row, @lines.size)
   Interval { start: min(cell_rows.start * @lines_per_row, end), end }
 }

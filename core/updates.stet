@@ -5,6 +5,7 @@ part proofs/updates
 import ./blends
 import ./plans { Line, Plan }
 import ./regions { Interval, Region }
+import ./routes { Affected }
 
 // The bytes from `start` up to, but not including, `end` of the panel data. They're all in one
 // line.
@@ -52,9 +53,46 @@ pub spec fn Strip.is_sound(self, plan: Plan) -> Bool {
 // out past the panel's edges.
 pub data Damage { spans: List<Span>, strips: List<Strip>, faces: Region }
 
+pub spec fn any_span_has(spans: [Span], at: Int) -> Bool {
+  spans.any(span => span.start <= at < span.end)
+}
+
+// Whether the spans are in order, and each is some of its own line's bytes.
+pub spec fn are_in_lines(spans: [Span], plan: Plan) -> Bool {
+  (every span in spans { span.is_in_line(plan) }) and every later in 0..spans.size {
+    every earlier in 0..later { spans[earlier].line < spans[later].line }
+  }
+}
+
+pub spec fn Span.is_in_line(self, plan: Plan) -> Bool {
+  0 <= @line < plan.lines.size and plan.start_of(@line) <= @start < @end <= plan.start_of(@line + 1)
+}
+
+// Whether a byte is in the strips and its dot's face is in `faces`, if that dot draws on `changed`.
+pub spec fn is_covered(
+  plan: Plan,
+  changed: Region,
+  strips: [Strip],
+  faces: Region,
+  at: Int,
+) -> Bool {
+  dot = plan.dot_at(at)
+  not dot.draws_on(changed)
+    or (any_has(strips, plan, at) and plan.layout.has_face_in(dot.dot, dot.x, dot.y, faces))
+}
+
 // A dot is affected if the change overlaps the smallest rectangle around its sources. Each span
 // runs from the first such dot in its line to the last. `changed` must be on the panel.
 pub fn find_damage(plan: Plan, changed: Region) -> Damage {
+  proved require changed.rows.start >= 0
+  claim every strip in result.strips { strip.is_sound(plan) }
+  claim are_in_lines(result.spans, plan)
+  claim every at in 0..plan.data_size {
+    any_span_has(result.spans, at) == any_has(result.strips, plan, at)
+  }
+
+  claim every at in 0..plan.data_size { is_covered(plan, changed, result.strips, result.faces, at) }
+
   lines = plan.lines_over(plan.source_rows, 1, changed.rows)
   var spans = List.filled(lines.end - lines.start, Span { line: 0, start: 0, end: 0 })
   var strips = List<Strip>(), faces = Region {}
@@ -62,12 +100,31 @@ pub fn find_damage(plan: Plan, changed: Region) -> Damage {
 
   // Each wire is followed down the panel, since most of its lines are affected like the one above.
   stride = plan.lines_per_row
+  proof nothing_is_searched(plan, changed, lines, Found { spans, strips, faces })
   for top_line in lines.start..min(lines.start + stride, lines.end) {
+    invariant Found { spans, strips, faces }.is_right(plan, changed, Search {
+      lines,
+      top_line,
+      first: top_line,
+    })
+
     var first = top_line
     while first < lines.end {
+      invariant Search { lines, top_line, first }.is_on_wire(stride)
+      invariant Found { spans, strips, faces }.is_right(plan, changed, Search {
+        lines,
+        top_line,
+        first,
+      })
+
+      spec search = Search { lines, top_line, first }
+      spec before = Found { spans, strips, faces }
       line = plan.lines[first]
-      affected = plan.routes[line.route].affected(plan.blocks, changed.moved(0, -Int(line.top)))
+      target = changed.moved(0, -Int(line.top))
+      proof plans.line_fits(plan, first)
+      affected = plan.routes[line.route].affected(plan.blocks, target)
       if affected.bytes.is_empty() {
+        proof line_is_unaffected(plan, changed, search, before, affected, target)
         first += stride
         continue
       }
@@ -75,24 +132,55 @@ pub fn find_damage(plan: Plan, changed: Region) -> Damage {
       var index = first, count = 0
       while index == first
           or (index < lines.end and is_alike(plan, line, plan.lines[index], changed)) {
+        invariant count >= 0
+          and index == first + count * stride
+          and (count == 0 or index - stride < lines.end)
+        invariant every done in 0..count {
+          stands_for(plan, changed, affected, first, first + done * stride)
+        }
+
+        invariant has_spans(spans, before.spans, plan, lines, first, count, affected.bytes)
+
+        proof line_is_alike(plan, changed, affected, target, first, index)
         bytes = affected.bytes.moved(plan.origin_of(index))
+        spec earlier = spans
         spans[index - lines.start] = Span { line: index, start: bytes.start, end: bytes.end }
+        proof next_span(spans, earlier, before.spans, plan, lines, first, count, affected.bytes)
         (index, count) = (index + stride, count + 1)
       }
 
       strips.push(Strip { first, count, bytes: affected.bytes })
       last_top = plan.lines[index - stride].top
       faces = faces.hull(affected.faces.moved(0, line.top)).hull(affected.faces.moved(0, last_top))
+      proof strip_is_added(
+        plan,
+        changed,
+        search,
+        before,
+        Found { spans, strips, faces },
+        affected,
+        count,
+      )
       first = index
     }
+
+    proof next_wire(
+      plan,
+      changed,
+      Search { lines, top_line, first },
+      Found { spans, strips, faces },
+    )
   }
 
+  proof all_is_searched(plan, changed, lines, Found { spans, strips, faces })
   spans.retain(span => span.start < span.end)
   Damage { spans, strips, faces }
 }
 
 // Whether a change is sure to affect the same bytes of two lines, as counted from their origins.
 inline fn is_alike(plan: Plan, one: Line, other: Line, changed: Region) -> Bool {
+  claim not result or are_alike(plan, one, other, changed)
+
   route = plan.routes[one.route]
   other_route = plan.routes[other.route]
   route.has_all_rows_in(changed.rows.moved(-Int(one.top)))

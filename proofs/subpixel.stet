@@ -24,3 +24,58 @@ proof fn sources_are_taps(sources: [Source], dot: PlacedDot, raster: Raster) {
     sources_are_taps(sources[1..], PlacedDot { ..dot, taps: dot.taps[1..] }, raster)
   }
 }
+
+spec fn Mapper.is_part_on_panel(self, region: Region, rect: Rect) -> Bool {
+  outline = @converter.plan.layout.outline
+  (left, right) = (max(rect.x, 0), min(rect.x + rect.width, outline.width))
+  (top, bottom) = (max(rect.y, 0), min(rect.y + rect.height, outline.height))
+  if left < right and top < bottom {
+    region.columns.start == left
+      and region.columns.end == right
+      and region.rows.start == top
+      and region.rows.end == bottom
+  } else {
+    not region.has_pixels()
+  }
+}
+
+spec fn Mapper.is_report_of(self, update: Update, damage: Damage) -> Bool {
+  update.spans == damage.spans
+    and (damage.spans.size == 0
+      or (update.area is some(area) and @is_part_of_faces(area, damage.faces)))
+}
+
+spec fn Mapper.is_part_of_faces(self, area: Rect, faces: Region) -> Bool {
+  every x: Int {
+    every y: Int { not (faces.has(x, y) and @is_within(x, y)) or area.has(x, y) }
+  }
+}
+
+proof fn damage_is_reported(
+  mapper: Mapper,
+  changed: Rect,
+  region: Region,
+  damage: Damage,
+  update: Update,
+) {
+  spec plan = mapper.converter.plan
+
+  require mapper.is_part_on_panel(region, changed), mapper.is_report_of(update, damage)
+  require are_in_lines(damage.spans, plan)
+  require every at in 0..plan.data_size {
+    any_span_has(damage.spans, at) == updates.any_has(damage.strips, plan, at)
+  }
+
+  require every at in 0..plan.data_size {
+    updates.is_covered(plan, region, damage.strips, damage.faces, at)
+  }
+
+  claim mapper.reports_all(update, changed)
+
+  prove every at in 0..plan.data_size {
+    not mapper.draws_on(at, changed) or mapper.reports(update, at)
+  } by {
+    prove plan.dot_at(at).draws_on(region)
+    prove updates.is_covered(plan, region, damage.strips, damage.faces, at)
+  }
+}

@@ -138,3 +138,36 @@ spec fn has_footprints(
       )
   }
 }
+
+// A dot that draws on some pixels has a footprint, which is within its route's sources.
+pub proof fn dot_has_footprint(plan: Plan, at: Int) {
+  require 0 <= at < plan.data_size,
+    0 <= plan.line_at(at) < plan.lines.size,
+    plan.dot_at(at).taps.size > 0
+
+  spec dot = plan.dot_at(at)
+  spec line = plan.lines[plan.line_at(at)]
+  spec route = plan.route_of(plan.line_at(at))
+  spec spot = route.spot(plan.blocks, at - line.start)
+  claim 0 <= spot.block < plan.blocks.size
+  claim plan.blocks[spot.block].footprints.any(footprint => {
+    footprint.lane == spot.lane
+      and plan.layout.has_face_in(dot.dot, dot.x - spot.left, dot.y - line.top, footprint.face)
+      and every tap in dot.taps {
+        footprint.sources.has(dot.x + tap.dx - spot.left, dot.y + tap.dy - line.top)
+      }
+  })
+
+  claim every tap in dot.taps { route.sources.has(dot.x + tap.dx, dot.y + tap.dy - line.top) }
+
+  line_has_byte(plan, at)
+  line_fits(plan, plan.line_at(at))
+  routes.sources_cover_spot(route, plan.blocks, at - line.start)
+  unfold plan.dot_at(at)
+  spec block = plan.blocks[spot.block]
+  prove has_footprints(block.footprints, block.lanes, plan.kernels, plan.layout)
+  prove block.footprints.any(
+    footprint => footprint.lane == spot.lane
+      and is_footprint_of(footprint, block.lanes[spot.lane], plan.kernels, plan.layout)
+  )
+}

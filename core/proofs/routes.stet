@@ -340,3 +340,119 @@ proof fn runs_make_route(
     }
   }
 }
+
+// A line whose dots all draw on the changed rows has every dot that it could have in those columns.
+pub proof fn same_route_is_alike(
+  route: Route,
+  blocks: [Block],
+  affected: Affected,
+  target: Region,
+  other_target: Region,
+) {
+  require route.is_on(blocks),
+    route.is_summarized(blocks),
+    affected.is_complete(route, blocks, target)
+  require target.has_pixels(), other_target.columns == target.columns
+  require target.rows.start <= route.last_common_row, route.first_common_row < target.rows.end
+  claim affected.is_complete(route, blocks, other_target)
+
+  unfold affected.is_complete(route, blocks, target)
+  prove every index in 0..route.size {
+    affected.has_spot(route.spot(blocks, index), blocks, other_target, index - route.origin)
+  } by {
+    sources_cover_spot(route, blocks, index)
+    prove affected.has_spot(route.spot(blocks, index), blocks, target, index - route.origin)
+  }
+}
+
+// Whether two routes have the same block in their main runs, and these columns are within both.
+pub spec fn share_main(one: Route, other: Route, blocks: [Block], columns: Interval) -> Bool {
+  one.is_on(blocks)
+    and one.is_summarized(blocks)
+    and other.is_on(blocks)
+    and other.is_summarized(blocks)
+    and one.main.block == other.main.block
+    and columns.start < columns.end
+    and one.main_columns.holds(columns, 0)
+    and other.main_columns.holds(columns, 0)
+}
+
+pub proof fn shared_main_has_same_spots(
+  one: Route,
+  other: Route,
+  blocks: [Block],
+  affected: Affected,
+  columns: Interval,
+) {
+  require share_main(one, other, blocks, columns)
+  require affected.bytes.start < affected.bytes.end, affected.is_bounded(one, blocks, columns)
+  claim 0 <= other.origin + affected.bytes.start and other.origin + affected.bytes.end <= other.size
+  claim every byte in affected.bytes.start..affected.bytes.end {
+    other.spot(blocks, other.origin + byte) == one.spot(blocks, one.origin + byte)
+  }
+
+  unfold one.is_summarized(blocks)
+  unfold other.is_summarized(blocks)
+  near_is_in_main(one, blocks, columns, affected.bytes.start)
+  near_is_in_main(one, blocks, columns, affected.bytes.end - 1)
+  near_is_in_main(other, blocks, columns, affected.bytes.start)
+  near_is_in_main(other, blocks, columns, affected.bytes.end - 1)
+  prove every byte in affected.bytes.start..affected.bytes.end {
+    other.spot(blocks, other.origin + byte) == one.spot(blocks, one.origin + byte)
+  } by {
+    main_spot(one, blocks, one.origin + byte)
+    main_spot(other, blocks, other.origin + byte)
+  }
+}
+
+// A dot of one route that draws on the shared columns is at the same spot in the other.
+proof fn shared_spot(one: Route, other: Route, blocks: [Block], columns: Interval, index: Int) {
+  spec spot = other.spot(blocks, index)
+  spec own_index = one.origin + index - other.origin
+
+  require share_main(one, other, blocks, columns), 0 <= index < other.size
+  require 0 <= spot.block < blocks.size, blocks[spot.block].footprints.size > 0
+  require blocks[spot.block].sources.columns.meets(spot.left, columns)
+
+  claim 0 <= own_index < one.size and one.spot(blocks, own_index) == spot
+
+  spot_in_run(other, blocks, index)
+  spec run = other.runs[other.run_at(index)]
+  only_main_is_near(other, blocks, columns, run)
+  between(0, (index - run.at) / blocks[run.block].lanes.size, run.count - 1, other.step)
+  prove run == other.main
+  main_spot(other, blocks, index)
+  unfold one.is_summarized(blocks)
+  near_is_in_main(one, blocks, columns, index - other.origin)
+  main_spot(one, blocks, own_index)
+}
+
+pub proof fn shared_main_is_alike(
+  one: Route,
+  other: Route,
+  blocks: [Block],
+  affected: Affected,
+  target: Region,
+) {
+  require share_main(one, other, blocks, target.columns), affected.is_complete(one, blocks, target)
+  claim affected.is_complete(other, blocks, target)
+
+  unfold affected.is_complete(one, blocks, target)
+  prove every index in 0..other.size {
+    affected.has_spot(other.spot(blocks, index), blocks, target, index - other.origin)
+  } by {
+    spot_in_run(other, blocks, index)
+    spec spot = other.spot(blocks, index)
+    spec block = blocks[spot.block]
+    prove block.is_sound()
+    if block.footprints.size > 0 and block.sources.columns.meets(spot.left, target.columns) {
+      shared_spot(one, other, blocks, target.columns, index)
+      prove affected.has_spot(
+        one.spot(blocks, one.origin + index - other.origin),
+        blocks,
+        target,
+        index - other.origin,
+      )
+    }
+  }
+}
