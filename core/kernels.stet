@@ -16,9 +16,17 @@ pub type Kernel { pub readonly taps: List<Tap> }
   claim @taps.sum(tap => tap.weight) == 128
   claim every tap in @taps { tap.weight > 0 }
 
+// Whether each tap is at the place of one of the patches.
+pub spec fn Kernel.is_from(self, patches: [Patch]) -> Bool {
+  every tap in @taps {
+    patches.any(patch => patch.dx == tap.dx and patch.dy == tap.dy)
+  }
+}
+
 // A patch that's too small to get any weight is left out.
 pub fn Kernel.new(patches: [Patch]) -> Kernel {
   require patches.any(patch => patch.area > 0)
+  claim result.is_from(patches)
 
   weights = apportion(patches.map(patch => patch.area))
   var taps = List<Tap>()

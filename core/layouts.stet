@@ -19,6 +19,11 @@ pub fn Layout.site_in_cell(self, dot: Int, left: Int, top: Int) -> Site {
   Site { dot, x: left + x / steps_per_pixel, y: top + y / steps_per_pixel }
 }
 
+// Whether a row of the panel is one that a cell's dot falls in.
+pub spec fn Layout.is_in_row_of(self, dot: Int, y: Int) -> Bool {
+  y >= 0 and @cell.dots.get(dot) is some(shape) and y % @cell.height == shape.y / 12
+}
+
 // Returns the center of a site's dot, in twelfths of a pixel from the panel's top left corner.
 pub fn Layout.center(self, site: Site) -> (Int, Int) {
   Dot { x, y, .. } = @cell.dots[site.dot]

@@ -42,6 +42,12 @@ fn round_cut(radius: Int, depth: Int) -> Int {
 }
 
 pub type Outline { pub readonly width: Side, pub readonly height: Side, rows: List<Interval> }
+  claim @rows.size == @height and every row in @rows { 0 <= row.start and row.end <= @width }
+
+pub spec fn Outline.columns(self, y: Int) -> Interval { @rows.get(y) else Interval {} }
+
+// Whether a pixel is on the panel, and not cut off.
+pub spec fn Outline.keeps(self, x: Int, y: Int) -> Bool { @columns(y).start <= x < @columns(y).end }
 
 pub fn Outline.new(width: Side, height: Side, corners: Corners) -> Outline {
   rows = List.filled_by(height, y => {
@@ -66,6 +72,10 @@ pub fn Outline.has(self, x: Int, y: Int) -> Bool { @row(y).has(x) }
 
 // Returns the columns of row `y` that have `margin` pixels of panel all around them.
 pub fn Outline.inner_row(self, y: Int, margin: Int) -> Interval {
+  claim every other in y - margin..=y + margin {
+    @columns(other).start + margin <= result.start and result.end <= @columns(other).end - margin
+  }
+
   var columns = @row(y)
   for other in y - margin..=y + margin { columns = columns.intersection(@row(other)) }
   Interval { start: columns.start + margin, end: columns.end - margin }
@@ -73,6 +83,8 @@ pub fn Outline.inner_row(self, y: Int, margin: Int) -> Interval {
 
 // Whether each row from `top` up to `bottom` has the same columns as the one `period` rows above.
 pub fn Outline.repeats(self, top: Int, bottom: Int, period: Int) -> Bool {
+  claim result == every y in top..bottom { @columns(y) == @columns(y - period) }
+
   for y in top..bottom {
     if @row(y) != @row(y - period) { return false }
   }

@@ -12,7 +12,9 @@ import ./kernels { Kernel, Tap }
 import ./layouts { Layout, Site }
 import ./regions { Interval, Region }
 import ./routes { Block, Footprint, Lane, Position, Route, Run, Spot, are_in_order }
-import ./territories { Territories }
+import ./territories {
+  Territories, usable_along_stretch, usable_in_row_below, usable_pixel_is_kept,
+}
 
 // A line starts at byte `start` of the panel data, and its cells start at row `top`.
 pub data Line { route: Size, start: Position, top: u16 }
@@ -43,6 +45,9 @@ pub type Plan {
     and are_in_rows(@lines, @lines_per_row, @cell_height)
   claim every block in @blocks { block.lanes.size <= @largest_block }
   claim every route in @routes { route.fits(@blocks, @raster) }
+  claim every line in @lines {
+    keeps_to_outline(@routes[line.route], line.top, @blocks, @kernels, @layout)
+  }
   claim every route in @routes {
     route.is_summarized(@blocks)
       and (not route.sources.has_pixels() or @source_rows.holds(route.sources.rows, 0))
@@ -146,6 +151,11 @@ pub fn Plan.new(layout: Layout, raster: Raster) -> Plan {
   var planner = Planner { layout, raster, territories, kernels: regular }
   var routes = List<Route>(), lines = List<Line>(), first_route = 0, data_size = 0
   for top in 0..layout.outline.height by layout.cell.height {
+    invariant planner.is_sound() and planner.layout == layout and planner.has_drawn(lines, routes)
+    invariant every route in routes[min(first_route, routes.size)..] {
+      planner.can_draw(route, top - height)
+    }
+
     invariant planner.raster == raster and every route in routes { planner.has_counted(route) }
     invariant 0 <= first_route <= routes.size and fill(lines, sizes_of(routes), data_size)
     invariant are_in_rows(lines, lines_per_row, height)
@@ -162,13 +172,27 @@ pub fn Plan.new(layout: Layout, raster: Raster) -> Plan {
         invariant routes.size - first_route == wires[..at].count(other => layout.shows(other, top))
         invariant planner.raster == raster and every route in routes { planner.has_counted(route) }
         invariant first_route <= routes.size and fill(lines, sizes_of(routes), data_size)
+        invariant planner.is_sound()
+          and planner.layout == layout
+          and planner.has_drawn(lines, routes)
+        invariant every cells in stretches { planner.territories.is_stretch(top, cells) }
+        invariant every route in routes[first_route..] { planner.can_draw(route, top) }
 
-        if layout.has_line(wire, top) { routes.push(planner.route(wire, top, stretches)) }
+        if not layout.has_line(wire, top) { continue }
+        spec earlier = planner
+        route = planner.route(wire, top, stretches)
+        proof extending_keeps_routes(planner, earlier)
+        routes.push(route)
+      }
+    } else {
+      prove every route in routes[first_route..] { planner.can_draw(route, top) } by {
+        route_suits_row_below(planner, route, top)
       }
     }
 
     proof rows_have_their_lines(layout, top)
     for route in first_route..routes.size {
+      invariant planner.has_drawn(lines, routes)
       invariant are_in_rows(lines, lines_per_row, height)
       invariant lines.size == top / height * lines_per_row + route - first_route
       invariant fill(lines, sizes_of(routes), data_size)
@@ -183,7 +207,10 @@ pub fn Plan.new(layout: Layout, raster: Raster) -> Plan {
   largest_block = blocks.map(block => block.lanes.size).max() else 0
   var source_rows = Interval {}
   spec sizes = sizes_of(routes)
+  spec planned = routes
   for done, edit route in routes {
+    invariant routes.size == planned.size
+      and every at, other in routes { other.has_runs_of(planned[at]) }
     invariant every other in routes[done..] {
       other.main.count == 0 and other.main_columns == Interval {}
     }
@@ -197,6 +224,12 @@ pub fn Plan.new(layout: Layout, raster: Raster) -> Plan {
 
     route.summarize(blocks)
     source_rows = source_rows.hull(route.sources.rows)
+  }
+
+  prove every line in lines {
+    keeps_to_outline(routes[line.route], line.top, blocks, planner.kernels, layout)
+  } by {
+    drawn_route_keeps_to_outline(planner, planned[line.route], routes[line.route], line.top, blocks)
   }
 
   Plan {
@@ -217,7 +250,9 @@ pub fn Plan.new(layout: Layout, raster: Raster) -> Plan {
 
 // `stretches` divides the columns of cells into ranges whose cells are alike.
 fn Planner.route(edit self, wire: Wire, top: Int, stretches: [Interval]) -> Route {
-  claim @extends(old self) and @has_counted(result) and @layout == old @layout
+  proved require @is_sound() and @territories.is_top(top)
+  proved require every cells in stretches { @territories.is_stretch(top, cells) }
+  claim @extends(old self) and @is_sound() and @has_counted(result) and @can_draw(result, top)
 
   width = @layout.cell.width
   is_forward = wire.direction is :left_to_right
@@ -225,31 +260,44 @@ fn Planner.route(edit self, wire: Wire, top: Int, stretches: [Interval]) -> Rout
   var runs = List<Run>(), pattern = Pattern { lanes: [], step }, size = 0
   for visited in 0..stretches.size {
     invariant @extends(old self) and pattern.step == step and are_in_order(runs, size)
-    invariant every run in runs { @knows(run, step) }
+    invariant @is_sound()
+      and every run in runs { @knows(run, step) and @can_draw_run(run, step, top) }
 
     columns = stretches[if is_forward { visited } else { stretches.size - 1 - visited }]
     x = width * (if is_forward { columns.start } else { columns.end - 1 })
     prove x == x / step * step by { cases is_forward }
     pattern.lanes.clear()
-    spec counted = @max_counts
+    spec earlier = self
     for dot in wire.dots {
-      invariant identical(@max_counts, counted) and @raster == old @raster and pattern.step == step
+      invariant identical(@max_counts, earlier.max_counts)
+        and @extends(earlier)
+        and @is_sound()
+        and pattern.step == step
+      invariant every lane in pattern.lanes { can_draw_lane(@territories, @kernels, lane, x, top) }
 
       site = @layout.site_in_cell(dot, x, top)
       if not @layout.has_byte(site) { continue }
-      pattern.lanes.push(Lane {
-        site: Site { dot, x: site.x - x, y: site.y - top },
-        kernel: @kernel_id(site),
-      })
+      spec kernels = @kernels
+      proof blends.division(site.y, @layout.cell.height, top / @layout.cell.height)
+      kernel = @kernel_id(site)
+      prove every lane in pattern.lanes { can_draw_lane(@territories, @kernels, lane, x, top) } by {
+        more_kernels_keep_lane(@territories, kernels, @kernels, lane, x, top)
+      }
+
+      pattern.lanes.push(Lane { site: Site { dot, x: site.x - x, y: site.y - top }, kernel })
     }
 
+    proof extending_keeps_runs(self, earlier, runs, step, top)
     if pattern.lanes.is_empty() { continue }
+    spec before = self
     block = @max_counts.position_or_insert(pattern, 0)
     prove @max_counts.entry_list()[block].key == pattern
-    prove every run in runs { @knows(run, step) }
+    proof extending_keeps_runs(self, before, runs, step, top)
     count = columns.end - columns.start
+    proof stretch_is_alike(@territories, @kernels, pattern.lanes, columns, x, step, top)
     end = size + count * pattern.lanes.size
     if edit runs.last() is some(run) and run.block == block and x == run.x + run.count * step {
+      proof cells_join(@territories, @kernels, pattern.lanes, run.x, run.count, count, step, top)
       (run.count, run.end) = (run.count + count, end)
     } else {
       runs.push(Run { block, at: size, end, count, x, source: @raster.offset(x, 0) })
@@ -258,7 +306,9 @@ fn Planner.route(edit self, wire: Wire, top: Int, stretches: [Interval]) -> Rout
     size = end
   }
 
+  spec uncounted = self
   for at, run in runs {
+    invariant @extends(uncounted) and @is_sound()
     invariant @extends(old self) and every other in runs { @knows(other, step) }
     invariant every other in runs[..at] {
       other.count <= @max_counts.entry_list()[other.block].value
@@ -268,13 +318,20 @@ fn Planner.route(edit self, wire: Wire, top: Int, stretches: [Interval]) -> Rout
     max_count = max(max_count, run.count)
   }
 
+  proof extending_keeps_runs(self, uncounted, runs, step, top)
   Route { runs, size, step }
 }
 
 fn Planner.kernel_id(edit self, site: Site) -> Int? {
-  claim identical(@max_counts, old @max_counts)
-    and @raster == old @raster
-    and @layout == old @layout
+  spec y = site.y % old @layout.cell.height
+  proved require @is_sound() and @layout.is_in_row_of(site.dot, site.y)
+  claim identical(@max_counts, old @max_counts) and @extends(old self) and @is_sound()
+  claim (result is not none) == @layout.outline.keeps(site.x, site.y)
+  claim if result is some(id) {
+    0 <= id < @kernels.size and every tap in @kernels[id].taps {
+      @territories.may_use(site.y - y, site.x, y, tap.dx, tap.dy)
+    }
+  }
 
   if @layout.is_cut(site) { return none }
   if @territories.is_regular(site) { return site.dot }

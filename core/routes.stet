@@ -132,6 +132,16 @@ pub spec fn Block.is_sound(self) -> Bool {
   }
 }
 
+// Whether two routes differ only in what `summarize` works out.
+pub spec fn Route.has_runs_of(self, other: Route) -> Bool {
+  @size == other.size
+    and @step == other.step
+    and @runs.size == other.runs.size
+    and every at, run in @runs {
+      run == Run { ..other.runs[at], source_columns: run.source_columns }
+    }
+}
+
 // Whether the fields that `summarize` works out say what their comments do.
 pub spec fn Route.is_summarized(self, blocks: [Block]) -> Bool {
   opaque
@@ -202,10 +212,7 @@ pub fn Route.summarize(edit self, blocks: [Block]) {
   proved require @main.count == 0 and @main_columns.end <= @main_columns.start
   proved require @is_on(blocks)
   claim @is_summarized(blocks)
-  claim @size == old @size and @step == old @step and @runs.size == old @runs.size
-  claim every at, run in @runs {
-    run == Run { ..(old self).runs[at], source_columns: run.source_columns }
-  }
+  claim @has_runs_of(old self)
 
   (@first_common_row, @last_common_row) = (-outlines.max_side, outlines.max_side)
   for done, edit run in @runs {

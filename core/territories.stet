@@ -1,6 +1,9 @@
 // Shares the picture among the dots. Each point on the panel gives its red to the nearest red dot
 // that exists, and likewise its green and blue. A dot's territory is all the points that it gets.
 
+part proofs/territories
+
+import ./blends
 import ./cells { Cell, Color, steps_per_pixel }
 import ./kernels { Patch }
 import ./layouts { Layout, Site }
@@ -25,7 +28,7 @@ type KnownSplits = Map<List<(Int, Int)>, List<Int>>
 // The territories of all of a panel's dots. A pixel divides as it would on an endless panel, unless
 // a dot that would get some of it is missing. Only those pixels are divided again.
 pub type Territories {
-  layout: read Layout,
+  pub readonly layout: read Layout,
 
   // By the dot's index in the cell.
   pub readonly regular: List<List<Patch>>,
@@ -36,31 +39,111 @@ pub type Territories {
   // For each row of cells, by the column and index of the dot, and then in reading order.
   gifts: List<List<Gift>>,
 }
+  claim @reach >= 0 and every patches in @regular {
+    every patch in patches { is_within(patch, @reach) }
+  }
+  claim are_sound(@gifts, @layout) and every row in @gifts { are_sorted(row) }
+
+// Whether a row of cells starts at this row of pixels.
+pub spec fn Territories.is_top(self, top: Int) -> Bool {
+  top >= 0 and top == top / @layout.cell.height * @layout.cell.height
+}
+
+spec fn Territories.gifts_at(self, top: Int) -> [Gift] {
+  if @gifts.get(top / @layout.cell.height) is some(row) { row } else { [] }
+}
+
+// Whether a dot may draw on the pixel that's `dx` and `dy` from its own. That has to be close by
+// and on the panel, or else a gift. `y` is from `top`, where the dot's row of cells starts.
+pub spec fn Territories.may_use(self, top: Int, x: Int, y: Int, dx: Int, dy: Int) -> Bool {
+  (-@reach <= dx <= @reach
+      and -@reach <= dy <= @reach
+      and @layout.outline.keeps(x + dx, top + y + dy))
+    or @gifts_at(top)
+      .any(gift => gift.x == x and gift.y == y and gift.patch.dx == dx and gift.patch.dy == dy)
+}
+
+pub spec fn Territories.allows(self, site: Site, patches: [Patch]) -> Bool {
+  y = site.y % @layout.cell.height
+  every patch in patches { @may_use(site.y - y, site.x, y, patch.dx, patch.dy) }
+}
+
+// Whether a row of cells has the same gifts as the one above, and the same outline around it.
+pub spec fn Territories.repeats_at(self, top: Int) -> Bool {
+  height = @layout.cell.height
+  top >= height
+    and @gifts_at(top) == @gifts_at(top - height)
+    and every y in top - @reach..top + height + @reach {
+      @layout.outline.columns(y) == @layout.outline.columns(y - height)
+    }
+}
+
+// Whether some columns of a row of cells have no gifts, and are well inside the outline.
+pub spec fn Territories.is_inner(self, top: Int, left: Int, right: Int) -> Bool {
+  (every gift in @gifts_at(top) { not (left <= gift.x < right) })
+    and every y in top - @reach..top + @layout.cell.height + @reach {
+      @layout.outline.columns(y).start + @reach <= left
+        and right <= @layout.outline.columns(y).end - @reach
+    }
+}
+
+pub spec fn Territories.is_cut_off(self, top: Int, left: Int, right: Int) -> Bool {
+  every y in top..top + @layout.cell.height {
+    columns = @layout.outline.columns(y)
+    min(right, columns.end) <= max(left, columns.start)
+  }
+}
+
+pub spec fn Territories.is_stretch(self, top: Int, cells: Interval) -> Bool {
+  (left, right) = (cells.start * @layout.cell.width, cells.end * @layout.cell.width)
+  cells.start < cells.end
+    and (cells.end == cells.start + 1
+      or @is_cut_off(top, left, right)
+      or @is_inner(top, left, right))
+}
 
 // The panel must have a dot of each color.
 pub fn Territories.new(layout: Layout) -> Territories {
+  claim result.layout == layout
+
   regular = regular_territories(layout.cell)
   reach = regular.flat_map(patches => patches.map(patch => distance(patch))).max() else 0
+  prove reach >= 0 and every patches in regular {
+    every patch in patches { is_within(patch, reach) }
+  }
+
   owners = usual_owners(layout, regular)
   cell_height = layout.cell.height
   var gifts = List.filled(layout.outline.height.ceil_div(cell_height), List<Gift>())
   var known = KnownSplits(), found = List<Gift>(), margin = reach
   for top in 0..layout.outline.height by cell_height {
+    invariant margin >= 0 and are_sound(gifts, layout)
+    invariant every gift in found { gift.is_found_at(layout, top - cell_height) }
+
     // Along a straight side, each row of cells has the same gifts as the one above it.
     if not layout.outline.repeats(top - margin, top + cell_height + margin, cell_height) {
       found = find_gifts(layout, owners, reach, top, edit known)
 
       // A dot that's farther off than this is farther from each point than the dot that has it.
       margin = max(reach, 2 * (found.map(gift => distance(gift.patch)).max() else 0) + 3)
+    } else {
+      proof gifts_repeat(found, layout, top)
     }
 
     for gift in found {
+      invariant are_sound(gifts, layout)
+
       y = top + gift.y
       gifts[y / cell_height].push(Gift { ..gift, y: y % cell_height })
     }
   }
 
-  for edit row in gifts { row.sort_by(gift => (gift.x, gift.dot)) }
+  for done, edit row in gifts {
+    invariant are_sound(gifts, layout) and every other in gifts[..done] { are_sorted(other) }
+
+    row.sort_by(gift => (gift.x, gift.dot))
+  }
+
   Territories { layout, regular, reach, gifts }
 }
 
@@ -90,12 +173,19 @@ fn find_gifts(
   top: Int,
   edit known: KnownSplits,
 ) -> List<Gift> {
+  claim every gift in result { gift.is_found_at(layout, top) }
+
   outline = layout.outline
   var gifts = List<Gift>()
   for y in top..min(top + layout.cell.height, outline.height) {
+    invariant every gift in gifts { gift.is_found_at(layout, top) }
+
     (row, inner) = (outline.row(y), outline.inner_row(y, reach))
     var x = row.start
     while x < row.end {
+      invariant x >= row.start
+      invariant every gift in gifts { gift.is_found_at(layout, top) }
+
       if inner.has(x) {
         x = inner.end
         continue
@@ -103,9 +193,13 @@ fn find_gifts(
 
       pixel = (y - top) * layout.cell.width + x % layout.cell.width
       for color in Color.all {
+        invariant every gift in gifts { gift.is_found_at(layout, top) }
+
         usual = owners[3 * pixel + Int(color)]
         if usual.all(patch => outline.has(x - patch.dx, y - patch.dy)) { continue }
         for portion in split_pixel(layout, color, x, y, edit known) {
+          invariant every gift in gifts { gift.is_found_at(layout, top) }
+
           site = portion.site
           gifts.push(Gift { x: site.x, y: site.y - top, dot: site.dot, patch: portion.patch(x, y) })
         }
@@ -121,6 +215,8 @@ fn find_gifts(
 // Whether each dot in a row of cells is like the one in the row above: beyond an edge, cut off, or
 // with the same territory.
 pub fn Territories.is_like_row_above(self, top: Int) -> Bool {
+  claim not result or not @is_top(top) or @repeats_at(top)
+
   (outline, height) = (@layout.outline, @layout.cell.height)
   0 < top <= outline.height - height
     and outline.repeats(top - @reach, top + height + @reach, height)
@@ -130,9 +226,21 @@ pub fn Territories.is_like_row_above(self, top: Int) -> Bool {
 // Divides a row of cells, from left to right, into ranges of columns whose cells are sure to be
 // alike. They're either wholly cut off or wholly regular. Any other cell is a range by itself.
 pub fn Territories.stretches(self, top: Int) -> List<Interval> {
+  claim every cells in result { @is_stretch(top, cells) }
+
   (outline, cell) = (@layout.outline, @layout.cell)
   var outer = Interval {}, inner = Interval { end: outline.width }
   for y in top..top + cell.height {
+    invariant every other in top..y {
+      outline.columns(other).end <= outline.columns(other).start
+        or outer.holds(outline.columns(other), 0)
+    }
+
+    invariant y == top or every other in top - @reach..y + @reach {
+      outline.columns(other).start + @reach <= inner.start
+        and inner.end <= outline.columns(other).end - @reach
+    }
+
     outer = outer.hull(outline.row(y))
     inner = inner.intersection(outline.inner_row(y, @reach))
   }
@@ -160,6 +268,10 @@ pub fn Territories.stretches(self, top: Int) -> List<Interval> {
 }
 
 fn Territories.gifts_to(self, site: Site) -> [Gift] {
+  claim every gift in result {
+    gift.x == site.x and gift.dot == site.dot and @gifts_at(site.y).has(gift)
+  }
+
   row = @gifts[site.y / @layout.cell.height]
   rest = row[row.partition_point(gift => (gift.x, gift.dot) < (site.x, site.dot))..]
   rest[..rest.find_where(gift => gift.x != site.x or gift.dot != site.dot) else rest.size]
@@ -167,6 +279,8 @@ fn Territories.gifts_to(self, site: Site) -> [Gift] {
 
 // Whether a dot has the same territory as on an endless panel.
 pub fn Territories.is_regular(self, site: Site) -> Bool {
+  claim not result or site.y < 0 or @allows(site, @regular[site.dot])
+
   @regular[site.dot].all(patch => @layout.outline.has(site.x + patch.dx, site.y + patch.dy))
     and @gifts_to(site).is_empty()
 }
@@ -174,7 +288,11 @@ pub fn Territories.is_regular(self, site: Site) -> Bool {
 // Returns the territory of a dot that's on the panel, in reading order. It's never empty, since no
 // dot is nearer than this one to the square that's below and to the right of its center.
 pub fn Territories.of_site(self, site: Site) -> List<Patch> {
+  proved require @layout.is_in_row_of(site.dot, site.y)
+  claim @allows(site, result)
+
   gifts = @gifts_to(site)
+  prove @allows(site, gifts.map(gift => gift.patch))
   var patches = List<Patch>(), next = 0
   patches.reserve(@regular[site.dot].size + gifts.size)
   for patch in @regular[site.dot] {
@@ -203,6 +321,8 @@ fn split_pixel(
   y: Int,
   edit known: KnownSplits,
 ) -> List<Portion> {
+  claim every portion in result { layout.is_in_row_of(portion.site.dot, portion.site.y) }
+
   sites = contenders(layout, color, x, y)
   centers = sites.map(site => {
     (center_x, center_y) = layout.center(site)
@@ -240,6 +360,8 @@ fn nearest_areas(centers: [(Int, Int)]) -> List<Int> {
 
 // Returns the dots of a color that could be the nearest to some point in a pixel.
 fn contenders(layout: Layout, color: Color, x: Int, y: Int) -> List<Site> {
+  claim every site in result { layout.is_in_row_of(site.dot, site.y) }
+
   var radius = 2
   while radius <= 4 * outlines.max_side {
     var sites = sites_around(layout, color, x, y, radius)
@@ -273,18 +395,27 @@ fn square(n: Int) -> Int { n * n }
 
 // Returns the dots of a color whose pixels are up to `radius` columns and rows from a pixel.
 fn sites_around(layout: Layout, color: Color, x: Int, y: Int, radius: Int) -> List<Site> {
+  claim every site in result { layout.is_in_row_of(site.dot, site.y) }
+
   (cell_width, cell_height) = (layout.cell.width, layout.cell.height)
   var sites = List<Site>()
   for index, dot in layout.cell.dots {
+    invariant every site in sites { layout.is_in_row_of(site.dot, site.y) }
+
     if dot.color != color { continue }
     first = layout.site_in_cell(index, 0, 0)
     top = max(y - radius, 0)
     bottom = min(y + radius + 1, layout.outline.height)
     for row in top + (first.y - top).floor_mod(cell_height)..bottom by cell_height {
+      invariant every site in sites { layout.is_in_row_of(site.dot, site.y) }
+      invariant row >= 0 and row % cell_height == first.y
+
       columns =
         layout.outline.row(row).intersection(Interval { start: x - radius, end: x + radius + 1 })
       left = columns.start + (first.x - columns.start).floor_mod(cell_width)
       for column in left..columns.end by cell_width {
+        invariant every site in sites { layout.is_in_row_of(site.dot, site.y) }
+
         sites.push(Site { dot: index, x: column, y: row })
       }
     }

@@ -63,9 +63,12 @@ spec fn Planner.has_counted(self, route: Route) -> Bool {
     }
 }
 
-// The planner only ever adds blocks, and raises their counts.
+// The planner only ever adds kernels and blocks, and raises the blocks' counts.
 spec fn Planner.extends(self, earlier: Planner) -> Bool {
   @raster == earlier.raster
+    and @layout == earlier.layout
+    and identical(@territories, earlier.territories)
+    and earlier.kernels.is_prefix_of(@kernels)
     and @max_counts.size >= earlier.max_counts.size
     and every at, entry in earlier.max_counts.entry_list() {
       @max_counts.entry_list()[at].key == entry.key
@@ -170,4 +173,432 @@ pub proof fn dot_has_footprint(plan: Plan, at: Int) {
     footprint => footprint.lane == spot.lane
       and is_footprint_of(footprint, block.lanes[spot.lane], plan.kernels, plan.layout)
   )
+}
+
+// Whether the planner's ids lead to the right kernels.
+spec fn Planner.is_sound(self) -> Bool {
+  @territories.layout == @layout
+    and @territories.regular.size <= @kernels.size
+    and (every dot, patches in @territories.regular { @kernels[dot].is_from(patches) })
+    and every taps, id in @kernel_ids { 0 <= id < @kernels.size and @kernels[id].taps == taps }
+}
+
+// Whether a lane suits the cell at `left` and `top`. It has a kernel just if its dot isn't cut off.
+spec fn can_draw_lane(
+  territories: Territories,
+  kernels: [Kernel],
+  lane: Lane,
+  left: Int,
+  top: Int,
+) -> Bool {
+  Site { x, y, .. } = lane.site
+  0 <= x < territories.layout.cell.width
+    and 0 <= y < territories.layout.cell.height
+    and (lane.kernel is not none) == territories.layout.outline.keeps(left + x, top + y)
+    and (lane.kernel is none or (lane.kernel is some(id) and 0 <= id < kernels.size))
+    and every tap in taps_in(kernels, lane) {
+      territories.may_use(top, left + x, y, tap.dx, tap.dy)
+    }
+}
+
+spec fn can_draw_cells(
+  territories: Territories,
+  kernels: [Kernel],
+  lanes: [Lane],
+  x: Int,
+  count: Int,
+  step: Int,
+  top: Int,
+) -> Bool {
+  opaque
+  every cell in 0..count {
+    every lane in lanes {
+      can_draw_lane(territories, kernels, lane, x + cell * step, top)
+    }
+  }
+}
+
+spec fn Planner.can_draw_run(self, run: Run, step: Int, top: Int) -> Bool {
+  run.block < @max_counts.size
+    and can_draw_cells(
+      @territories,
+      @kernels,
+      @max_counts.entry_list()[run.block].key.lanes,
+      run.x,
+      run.count,
+      step,
+      top,
+    )
+}
+
+spec fn Planner.can_draw(self, route: Route, top: Int) -> Bool {
+  opaque
+  @territories.is_top(top) and every run in route.runs { @can_draw_run(run, route.step, top) }
+}
+
+spec fn Planner.has_drawn(self, lines: [Line], routes: [Route]) -> Bool {
+  every line in lines {
+    line.route < routes.size and @can_draw(routes[line.route], line.top)
+  }
+}
+
+proof fn more_kernels_keep_lane(
+  territories: Territories,
+  earlier: [Kernel],
+  kernels: [Kernel],
+  lane: Lane,
+  left: Int,
+  top: Int,
+) {
+  require earlier.is_prefix_of(kernels), can_draw_lane(territories, earlier, lane, left, top)
+  claim can_draw_lane(territories, kernels, lane, left, top)
+
+  prove taps_in(kernels, lane) == taps_in(earlier, lane)
+}
+
+proof fn extending_keeps_run(planner: Planner, earlier: Planner, run: Run, step: Int, top: Int) {
+  require planner.extends(earlier), earlier.can_draw_run(run, step, top)
+  claim planner.can_draw_run(run, step, top)
+
+  spec lanes = earlier.max_counts.entry_list()[run.block].key.lanes
+  unfold can_draw_cells(earlier.territories, earlier.kernels, lanes, run.x, run.count, step, top)
+  prove every cell in 0..run.count {
+    every lane in lanes {
+      can_draw_lane(planner.territories, planner.kernels, lane, run.x + cell * step, top)
+    }
+  } by {
+    more_kernels_keep_lane(
+      planner.territories,
+      earlier.kernels,
+      planner.kernels,
+      lane,
+      run.x + cell * step,
+      top,
+    )
+  }
+}
+
+proof fn extending_keeps_runs(
+  planner: Planner,
+  earlier: Planner,
+  runs: [Run],
+  step: Int,
+  top: Int,
+) {
+  require planner.extends(earlier),
+    every run in runs {
+      earlier.knows(run, step) and earlier.can_draw_run(run, step, top)
+    }
+
+  claim every run in runs {
+    planner.knows(run, step) and planner.can_draw_run(run, step, top)
+  } by {
+    extending_keeps_run(planner, earlier, run, step, top)
+  }
+}
+
+proof fn extending_keeps_route(planner: Planner, earlier: Planner, route: Route, top: Int) {
+  require planner.extends(earlier), earlier.can_draw(route, top)
+  claim planner.can_draw(route, top)
+
+  unfold earlier.can_draw(route, top)
+  prove every run in route.runs { planner.can_draw_run(run, route.step, top) } by {
+    extending_keeps_run(planner, earlier, run, route.step, top)
+  }
+}
+
+proof fn extending_keeps_routes(planner: Planner, earlier: Planner) {
+  require planner.extends(earlier)
+  claim every route: Route {
+    every top: Int {
+      not earlier.can_draw(route, top) or planner.can_draw(route, top)
+    }
+  } by {
+    extending_keeps_route(planner, earlier, route, top)
+  }
+}
+
+// The lanes of a stretch's first cell suit all of its cells.
+proof fn stretch_is_alike(
+  territories: Territories,
+  kernels: [Kernel],
+  lanes: [Lane],
+  cells: Interval,
+  x: Int,
+  step: Int,
+  top: Int,
+) {
+  spec width = territories.layout.cell.width
+
+  require territories.is_stretch(top, cells)
+  require (step == width and x == cells.start * width)
+    or (step == -width and x == (cells.end - 1) * width)
+  require every lane in lanes { can_draw_lane(territories, kernels, lane, x, top) }
+
+  claim can_draw_cells(territories, kernels, lanes, x, cells.end - cells.start, step, top)
+
+  spec (left, right) = (cells.start * width, cells.end * width)
+  prove every cell in 0..cells.end - cells.start {
+    every lane in lanes {
+      can_draw_lane(territories, kernels, lane, x + cell * step, top)
+    }
+  } by {
+    prove left <= x + cell * step <= right - width and left <= x <= right - width
+    if cell > 0 {
+      lane_suits_other_cell(territories, kernels, lane, left, right, x, x + cell * step, top)
+    }
+  }
+}
+
+proof fn lane_suits_other_cell(
+  territories: Territories,
+  kernels: [Kernel],
+  lane: Lane,
+  left: Int,
+  right: Int,
+  x: Int,
+  other_x: Int,
+  top: Int,
+) {
+  spec last = right - territories.layout.cell.width
+
+  require territories.is_cut_off(top, left, right) or territories.is_inner(top, left, right)
+  require left <= x <= last,
+    left <= other_x <= last,
+    can_draw_lane(territories, kernels, lane, x, top)
+
+  claim can_draw_lane(territories, kernels, lane, other_x, top)
+
+  spec site = lane.site
+  spec outline = territories.layout.outline
+  prove outline.keeps(x + site.x, top + site.y) == outline.keeps(other_x + site.x, top + site.y)
+  if territories.is_inner(top, left, right) {
+    prove every tap in taps_in(kernels, lane) {
+      territories.may_use(top, other_x + site.x, site.y, tap.dx, tap.dy)
+    } by {
+      usable_along_stretch(
+        territories,
+        top,
+        left,
+        right,
+        x + site.x,
+        other_x + site.x,
+        site.y,
+        tap.dx,
+        tap.dy,
+      )
+    }
+  }
+}
+
+proof fn cells_join(
+  territories: Territories,
+  kernels: [Kernel],
+  lanes: [Lane],
+  x: Int,
+  count: Int,
+  more: Int,
+  step: Int,
+  top: Int,
+) {
+  require count >= 0, more >= 0, can_draw_cells(territories, kernels, lanes, x, count, step, top)
+  require can_draw_cells(territories, kernels, lanes, x + count * step, more, step, top)
+  claim can_draw_cells(territories, kernels, lanes, x, count + more, step, top)
+
+  unfold can_draw_cells(territories, kernels, lanes, x, count, step, top)
+  unfold can_draw_cells(territories, kernels, lanes, x + count * step, more, step, top)
+  prove every cell in 0..count + more {
+    every lane in lanes {
+      can_draw_lane(territories, kernels, lane, x + cell * step, top)
+    }
+  } by {
+    if cell >= count {
+      prove can_draw_lane(territories, kernels, lane, x + count * step + (cell - count) * step, top)
+    }
+  }
+}
+
+proof fn lane_suits_row_below(
+  territories: Territories,
+  kernels: [Kernel],
+  lane: Lane,
+  left: Int,
+  top: Int,
+) {
+  spec height = territories.layout.cell.height
+
+  require territories.is_top(top),
+    territories.repeats_at(top),
+    can_draw_lane(territories, kernels, lane, left, top - height)
+
+  claim can_draw_lane(territories, kernels, lane, left, top)
+
+  spec site = lane.site
+  prove territories.layout.outline.columns(top + site.y)
+    == territories.layout.outline.columns(top + site.y - height)
+  prove every tap in taps_in(kernels, lane) {
+    territories.may_use(top, left + site.x, site.y, tap.dx, tap.dy)
+  } by {
+    usable_in_row_below(territories, top, left + site.x, site.y, tap.dx, tap.dy)
+  }
+}
+
+proof fn route_suits_row_below(planner: Planner, route: Route, top: Int) {
+  spec above = top - planner.territories.layout.cell.height
+
+  require planner.territories.is_top(top),
+    planner.territories.repeats_at(top),
+    planner.can_draw(route, above)
+
+  claim planner.can_draw(route, top)
+
+  unfold planner.can_draw(route, above)
+  prove every run in route.runs { planner.can_draw_run(run, route.step, top) } by {
+    spec lanes = planner.max_counts.entry_list()[run.block].key.lanes
+    unfold can_draw_cells(
+      planner.territories, planner.kernels, lanes, run.x, run.count, route.step, above,
+    )
+    prove every cell in 0..run.count {
+      every lane in lanes {
+        can_draw_lane(planner.territories, planner.kernels, lane, run.x + cell * route.step, top)
+      }
+    } by {
+      lane_suits_row_below(
+        planner.territories,
+        planner.kernels,
+        lane,
+        run.x + cell * route.step,
+        top,
+      )
+    }
+  }
+}
+
+spec fn lane_keeps_to_outline(
+  lane: Lane,
+  left: Int,
+  top: Int,
+  kernels: [Kernel],
+  layout: Layout,
+) -> Bool {
+  (x, y) = (left + lane.site.x, top + lane.site.y)
+  (taps_in(kernels, lane).size > 0) == layout.outline.keeps(x, y)
+    and every tap in taps_in(kernels, lane) { layout.outline.keeps(x + tap.dx, y + tap.dy) }
+}
+
+// Whether a line's dots have taps just if they aren't cut off, and no tap's pixel is cut off.
+spec fn keeps_to_outline(
+  route: Route,
+  top: Int,
+  blocks: [Block],
+  kernels: [Kernel],
+  layout: Layout,
+) -> Bool {
+  opaque
+  every run in route.runs {
+    blocks.get(run.block) is some(block) and every cell in 0..run.count {
+      every lane in block.lanes {
+        lane_keeps_to_outline(lane, run.x + cell * route.step, top, kernels, layout)
+      }
+    }
+  }
+}
+
+proof fn drawn_route_keeps_to_outline(
+  planner: Planner,
+  planned: Route,
+  route: Route,
+  top: Int,
+  blocks: [Block],
+) {
+  require planner.is_sound(), planner.can_draw(planned, top), route.has_runs_of(planned)
+  require blocks.size == planner.max_counts.size
+  require every at, block in blocks { block.lanes == planner.max_counts.entry_list()[at].key.lanes }
+  claim keeps_to_outline(route, top, blocks, planner.kernels, planner.layout)
+
+  unfold planner.can_draw(planned, top)
+  prove every run in route.runs { planner.can_draw_run(run, route.step, top) }
+  prove every run in route.runs {
+    every cell in 0..run.count {
+      every lane in blocks[run.block].lanes {
+        lane_keeps_to_outline(lane, run.x + cell * route.step, top, planner.kernels, planner.layout)
+      }
+    }
+  } by {
+    spec left = run.x + cell * route.step
+    unfold can_draw_cells(
+      planner.territories,
+      planner.kernels,
+      blocks[run.block].lanes,
+      run.x,
+      run.count,
+      route.step,
+      top,
+    )
+    prove can_draw_lane(planner.territories, planner.kernels, lane, left, top)
+    prove every tap in taps_in(planner.kernels, lane) {
+      planner.layout.outline.keeps(left + lane.site.x + tap.dx, top + lane.site.y + tap.dy)
+    } by {
+      usable_pixel_is_kept(
+        planner.territories,
+        top,
+        left + lane.site.x,
+        lane.site.y,
+        tap.dx,
+        tap.dy,
+      )
+    }
+  }
+}
+
+proof fn lane_of_route(
+  route: Route,
+  top: Int,
+  blocks: [Block],
+  kernels: [Kernel],
+  layout: Layout,
+  run: Run,
+  cell: Int,
+  lane: Int,
+) {
+  require keeps_to_outline(route, top, blocks, kernels, layout), route.runs.has(run)
+  require run.block < blocks.size, 0 <= cell < run.count, 0 <= lane < blocks[run.block].lanes.size
+  claim lane_keeps_to_outline(
+    blocks[run.block].lanes[lane],
+    run.x + cell * route.step,
+    top,
+    kernels,
+    layout,
+  )
+
+  unfold keeps_to_outline(route, top, blocks, kernels, layout)
+}
+
+pub proof fn dot_keeps_to_outline(plan: Plan, at: Int) {
+  require 0 <= at < plan.data_size
+
+  spec dot = plan.dot_at(at)
+  claim (dot.taps.size > 0) == plan.layout.outline.keeps(dot.x, dot.y)
+  claim every tap in dot.taps { plan.layout.outline.keeps(dot.x + tap.dx, dot.y + tap.dy) }
+  claim dot.taps.size == 0 or dot.taps.sum(tap => tap.weight) == 128
+
+  line_has_byte(plan, at)
+  line_fits(plan, plan.line_at(at))
+  spec line = plan.lines[plan.line_at(at)]
+  spec route = plan.route_of(plan.line_at(at))
+  spec spot = route.spot(plan.blocks, at - line.start)
+  routes.spot_in_run(route, plan.blocks, at - line.start)
+  spec run = route.runs[route.run_at(at - line.start)]
+  spec cell = (at - line.start - run.at) / plan.blocks[run.block].lanes.size
+  prove keeps_to_outline(route, line.top, plan.blocks, plan.kernels, plan.layout)
+  prove plan.blocks[run.block].step == route.step
+  lane_of_route(route, line.top, plan.blocks, plan.kernels, plan.layout, run, cell, spot.lane)
+  prove lane_keeps_to_outline(
+    plan.blocks[spot.block].lanes[spot.lane],
+    spot.left,
+    line.top,
+    plan.kernels,
+    plan.layout,
+  )
+  unfold plan.dot_at(at)
 }

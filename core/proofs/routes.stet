@@ -199,7 +199,7 @@ proof fn lane_is_added(
 }
 
 // Where a byte is in its run.
-proof fn spot_in_run(route: Route, blocks: [Block], index: Int) {
+pub proof fn spot_in_run(route: Route, blocks: [Block], index: Int) {
   require route.is_on(blocks), 0 <= index < route.size
   claim 0 <= route.run_at(index) < route.runs.size
 
