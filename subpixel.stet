@@ -5,7 +5,7 @@
 
 pub module
 
-part proofs/subpixel
+part laws, proofs/subpixel
 
 import ./core/blends { byte_at }
 import ./core/cells
@@ -148,71 +148,6 @@ pub type Mapper { converter: Converter }
 
 fn Mapper.plan(self) -> read Plan { @converter.plan }
 
-// What one color of a pixel is, in a picture.
-pub spec fn Mapper.level(self, picture: [u8], x: Int, y: Int, color: Color) -> Int {
-  byte_at(picture, @converter.plan.raster.place(x, y, color))
-}
-
-// What a byte of the panel data has to be. The claims on `dot_at` spell it out.
-pub spec fn Mapper.byte(self, picture: [u8], at: Int) -> Int { @converter.plan.byte(picture, at) }
-
-pub spec fn Mapper.is_conversion(self, picture: [u8], data: [u8]) -> Bool {
-  data.size == @converter.plan.data_size
-    and every at in 0..data.size { data[at] == @byte(picture, at) }
-}
-
-// The padding after a picture's last row is optional.
-pub spec fn Mapper.fits(self, picture: [u8]) -> Bool {
-  raster = @converter.plan.raster
-  outline = @converter.plan.layout.outline
-  (outline.height - 1) * raster.row_size + outline.width * raster.format.pixel_size
-    <= picture.size
-    <= outline.height * raster.row_size
-}
-
-pub spec fn Rect.has(self, x: Int, y: Int) -> Bool {
-  @x <= x < @x + @width and @y <= y < @y + @height
-}
-
-// Whether a pixel is within the panel's edges. It may still be cut off.
-pub spec fn Mapper.is_within(self, x: Int, y: Int) -> Bool {
-  outline = @converter.plan.layout.outline
-  0 <= x < outline.width and 0 <= y < outline.height
-}
-
-// Whether a byte's dot draws on some pixel of the panel that's in a rectangle.
-pub spec fn Mapper.draws_on(self, at: Int, rect: Rect) -> Bool {
-  dot = @converter.plan.dot_at(at)
-  dot.taps.any(
-    tap => rect.has(dot.x + tap.dx, dot.y + tap.dy) and @is_within(dot.x + tap.dx, dot.y + tap.dy)
-  )
-}
-
-// Whether the face of a byte's dot reaches into a pixel. The sums are in 24ths of a pixel.
-pub spec fn Mapper.shows_in(self, at: Int, x: Int, y: Int) -> Bool {
-  dot = @converter.plan.dot_at(at)
-  shape = @converter.plan.layout.cell.dots.get(dot.dot) else return true
-  (across, down) = (24 * (dot.x - x) + 2 * (shape.x % 12), 24 * (dot.y - y) + 2 * (shape.y % 12))
-  -shape.width < across < 24 + shape.width and -shape.height < down < 24 + shape.height
-}
-
-// Whether an update has a byte in its spans, and all of that dot's face that's on the panel in its
-// area.
-pub spec fn Mapper.reports(self, update: Update, at: Int) -> Bool {
-  any_span_has(update.spans, at) and every x: Int {
-    every y: Int {
-      if @is_within(x, y) and @shows_in(at, x, y) { update.area is some(area) and area.has(x, y) }
-    }
-  }
-}
-
-// Whether an update reports each dot that draws on `changed`, in spans that stay in their lines.
-pub spec fn Mapper.reports_all(self, update: Update, changed: Rect) -> Bool {
-  are_in_lines(update.spans, @converter.plan) and every at in 0..@converter.plan.data_size {
-    not @draws_on(at, changed) or @reports(update, at)
-  }
-}
-
 // `row_size` is the number of bytes from one row of a picture to the next, if the rows are padded.
 // `vectors` changes only the speed. Pass `:narrow` on an x86 processor that has no AVX-512.
 pub fn Mapper.new(
@@ -221,6 +156,9 @@ pub fn Mapper.new(
   row_size: u32? = none,
   vectors: Vectors = :wide,
 ) -> Mapper fails PanelError {
+  // The mapper is for this panel and this kind of picture.
+  claim if succeeds { result.is_for(panel, format, row_size) }
+
   width = Side.of(panel.width) else fail :bad_size
   height = Side.of(panel.height) else fail :bad_size
   packed_size = u32(width * format.pixel_size)
@@ -263,10 +201,12 @@ pub fn Mapper.dot_at(self, at: Int) -> PanelDot? {
     }
   }
 
-  // The weights are positive and add up to exactly one, if there are any.
+  // The weights add up to exactly one, unless the dot is cut off, and no source is cut off.
   claim if result is some(dot) {
-    (every source in dot.sources { source.weight > 0 })
-      and (dot.sources.size == 0 or dot.sources.sum(source => source.weight) == 128)
+    dot.color == @color_of(at)
+      and @is_cut(at) == not @keeps(dot.x, dot.y)
+      and dot.sources.sum(source => source.weight) == (if @is_cut(at) { 0 } else { 128 })
+      and every source in dot.sources { source.weight > 0 and @keeps(source.x, source.y) }
   }
 
   if not (0 <= at < @data_size()) { return none }
@@ -278,6 +218,7 @@ pub fn Mapper.dot_at(self, at: Int) -> PanelDot? {
     sources = taps.map(tap => Source { x: site.x + tap.dx, y: site.y + tap.dy, weight: tap.weight })
   }
 
+  proof plans.dot_keeps_to_outline(@converter.plan, at)
   proof sources_are_taps(sources, @converter.plan.dot_at(at), @converter.plan.raster)
 
   PanelDot {
@@ -336,6 +277,15 @@ pub fn Mapper.update(self, picture: [u8], changed: Rect, edit data: [u8]) -> Upd
     }
   }
 
+  // So data that was right for the earlier picture is now what a full conversion would give.
+  claim every earlier: List<u8> {
+    if succeeds
+        and @is_conversion(earlier, old data)
+        and @differ_only_in(changed, earlier, picture) {
+      @is_conversion(picture, data)
+    }
+  }
+
   @check_picture(picture)
   @check_data(data)
   region = @on_panel(changed)
@@ -344,6 +294,16 @@ pub fn Mapper.update(self, picture: [u8], changed: Rect, edit data: [u8]) -> Upd
   spec found = damage
   update = @report(damage)
   proof damage_is_reported(self, changed, region, found, update)
+  prove every earlier: List<u8> {
+    every at in 0..data.size {
+      if @differ_only_in(changed, earlier, picture) and not @draws_on(at, changed) {
+        @byte(earlier, at) == @byte(picture, at)
+      }
+    }
+  } by {
+    change_is_unseen(self, changed, earlier, picture, at)
+  }
+
   update
 }
 

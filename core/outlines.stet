@@ -24,8 +24,23 @@ pub fn Corners.all(corner: Corner) -> Corners {
   Corners { top_left: corner, top_right: corner, bottom_left: corner, bottom_right: corner }
 }
 
+// Whether a corner cuts off the pixel that's `x` columns and `y` rows in from it.
+spec fn Corner.cuts(self, x: Int, y: Int) -> Bool {
+  match self {
+    :square => false
+    :diagonal(size) => x + y < size
+    :round(radius) => {
+      (across, down) = (2 * (radius - x) - 1, 2 * (radius - y) - 1)
+      across > 0 and down > 0 and across * across + down * down > 4 * Int(radius) * radius
+    }
+    :steps(counts) => 0 <= y < counts.size and x < counts[y]
+  }
+}
+
 // Returns how many pixels are cut from the row that's `depth` rows from the top or bottom edge.
 fn Corner.cut_at(self, depth: u16) -> Int {
+  claim result >= 0 and every x: u16 { (x < result) == @cuts(x, depth) }
+
   match self {
     :square => 0
     :diagonal(size) => max(Int(size) - depth, 0)
@@ -36,6 +51,13 @@ fn Corner.cut_at(self, depth: u16) -> Int {
 
 // Lengths here are in half pixels, so that each pixel's center is a whole number.
 fn round_cut(radius: Int, depth: Int) -> Int {
+  proved require 0 <= depth < radius
+  claim result >= 0
+  claim every x: u16 {
+    (across, down) = (2 * (radius - x) - 1, 2 * (radius - depth) - 1)
+    (x < result) == (across > 0 and across * across + down * down > 4 * radius * radius)
+  }
+
   rise = 2 * (radius - depth) - 1
   half_chord = (4 * radius * radius - rise * rise).isqrt()
   (2 * radius - half_chord) / 2
@@ -49,7 +71,23 @@ pub spec fn Outline.columns(self, y: Int) -> Interval { @rows.get(y) else Interv
 // Whether a pixel is on the panel, and not cut off.
 pub spec fn Outline.keeps(self, x: Int, y: Int) -> Bool { @columns(y).start <= x < @columns(y).end }
 
+// Whether an outline keeps exactly the pixels that no corner cuts off.
+pub spec fn Outline.is_cut_by(self, corners: Corners) -> Bool {
+  every y in 0..@height {
+    every x in 0..@width {
+      (from_right, from_bottom) = (@width - 1 - x, @height - 1 - y)
+      @keeps(x, y)
+        == not (corners.top_left.cuts(x, y)
+          or corners.top_right.cuts(from_right, y)
+          or corners.bottom_left.cuts(x, from_bottom)
+          or corners.bottom_right.cuts(from_right, from_bottom))
+    }
+  }
+}
+
 pub fn Outline.new(width: Side, height: Side, corners: Corners) -> Outline {
+  claim result.width == width and result.height == height and result.is_cut_by(corners)
+
   rows = List.filled_by(height, y => {
     (from_top, from_bottom) = (u16(y), u16(height - 1 - y))
     left = max(corners.top_left.cut_at(from_top), corners.bottom_left.cut_at(from_bottom))

@@ -79,3 +79,43 @@ proof fn damage_is_reported(
     prove updates.is_covered(plan, region, damage.strips, damage.faces, at)
   }
 }
+
+proof fn flat_sum(dot: PlacedDot, raster: Raster, picture: [u8], level: Int) {
+  require every tap in dot.taps {
+    byte_at(picture, raster.place(dot.x + tap.dx, dot.y + tap.dy, dot.color)) == level
+  }
+
+  claim dot.weighted_sum(raster, picture) == dot.taps.sum(tap => tap.weight) * level
+  decreases dot.taps.size
+
+  if dot.taps.size > 0 {
+    flat_sum(PlacedDot { ..dot, taps: dot.taps[1..] }, raster, picture, level)
+  }
+}
+
+proof fn flat_byte(mapper: Mapper, picture: [u8], level: u8, at: Int) {
+  require 0 <= at < mapper.data_size(), mapper.is_flat(picture, mapper.color_of(at), level)
+  claim mapper.byte(picture, at) == if mapper.is_cut(at) { 0 } else { level }
+
+  spec dot = mapper.converter.plan.dot_at(at)
+  plans.dot_keeps_to_outline(mapper.converter.plan, at)
+  prove every tap in dot.taps {
+    mapper.level(picture, dot.x + tap.dx, dot.y + tap.dy, dot.color) == level
+  }
+
+  flat_sum(dot, mapper.converter.plan.raster, picture, level)
+}
+
+proof fn change_is_unseen(mapper: Mapper, changed: Rect, one: [u8], other: [u8], at: Int) {
+  require 0 <= at < mapper.data_size(),
+    mapper.differ_only_in(changed, one, other),
+    not mapper.draws_on(at, changed)
+  claim mapper.byte(one, at) == mapper.byte(other, at)
+
+  spec dot = mapper.converter.plan.dot_at(at)
+  plans.dot_keeps_to_outline(mapper.converter.plan, at)
+  prove every tap in dot.taps {
+    (x, y) = (dot.x + tap.dx, dot.y + tap.dy)
+    mapper.level(one, x, y, dot.color) == mapper.level(other, x, y, dot.color)
+  }
+}
