@@ -1,7 +1,8 @@
 // Maps ordinary pictures onto screens whose colored dots follow unusual repeating patterns.
 //
 // Describe the panel once, to make a Mapper. It then turns pictures into panel data, which has one
-// byte for each dot, in the order that the panel is wired.
+// byte for each dot, in the order that the panel is wired. laws.stet has the words that the claims
+// here use, and the rules that compare two pictures or calls.
 
 pub module
 
@@ -312,12 +313,7 @@ pub fn Mapper.update(self, picture: [u8], changed: Rect, edit data: [u8]) -> Upd
 pub fn Mapper.affected_by(self, changed: Rect) -> Update {
   claim @reports_all(result, changed)
 
-  region = @on_panel(changed)
-  damage = updates.find_damage(@plan(), region)
-  spec found = damage
-  update = @report(damage)
-  proof damage_is_reported(self, changed, region, found, update)
-  update
+  @report(updates.find_damage(@plan(), @on_panel(changed)))
 }
 
 fn Mapper.on_panel(self, rect: Rect) -> Region {

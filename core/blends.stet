@@ -31,6 +31,7 @@ pub proof fn weighted_sum_is_bounded(terms: [Term], picture: [u8], source: Int) 
   claim 0 <= weighted_sum(terms, picture, source) <= 255 * terms.sum(term => term.weight)
 }
 
+// Names the quotient, for the proofs that split an index into a repeat and a place in it.
 pub proof fn division(index: Int, size: Int, count: Int) {
   require count >= 0, size > 0, count * size <= index < count * size + size
   claim index / size == count and index % size == index - count * size

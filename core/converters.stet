@@ -5,7 +5,6 @@ part proofs/converters
 import parallel
 import ./blends { adds_up }
 import ./formats { Raster }
-import ./kernels { Tap }
 import ./pieces { Lines, Term }
 import ./plans { PlacedDot, Plan }
 import ./regions { Interval }
@@ -41,14 +40,10 @@ fn terms_of(plan: Plan, lane: Lane) -> List<Term> {
 
   kernel = lane.kernel else return []
   channel = plan.raster.format.channel(plan.layout.cell.dots[lane.site.dot].color)
-  taps = plan.kernels[kernel].taps
-  terms = taps.map(tap => Term {
+  plan.kernels[kernel].taps.map(tap => Term {
     offset: plan.raster.offset(lane.site.x + tap.dx, lane.site.y + tap.dy) + channel,
     weight: tap.weight,
   })
-
-  proof same_weights(terms, taps)
-  terms
 }
 
 // Fills all of `data`.
@@ -56,7 +51,6 @@ pub fn Converter.convert(self, picture: [u8], edit data: [u8]) {
   require picture.size >= @plan.pixels_end, data.size == @plan.data_size
   claim every at in 0..data.size { data[at] == @plan.byte(picture, at) }
 
-  proof plans.lines_are_in_order(@plan, 0, 0)
   @convert_lines(picture, 0, @plan.lines.size, 0, edit data)
 }
 
@@ -71,10 +65,9 @@ pub fn Converter.convert_in_parts(self, picture: [u8], part_size: Size, edit dat
     part => @plan.lines.partition_point(line => line.start < part * part_size),
   )
   bounds = firsts.map(first => @plan.lines.get(first)?.start else @plan.data_size)
-  prove every part in 0..=count { bounds[part] == @plan.start_of(firsts[part]) }
-  proof plans.lines_are_in_order(@plan, 0, 0)
   prove bounds[0] == 0 and bounds[count] == data.size
   parallel.parts(edit data, bounds, (part, edit out) => {
+    // Each part has whole lines, and what a shuffle writes past a line stays inside the part.
     invariant every at in 0..data.size { at >= bounds[part] or data[at] == @plan.byte(picture, at) }
 
     @convert_lines(picture, firsts[part], firsts[part + 1], bounds[part], edit out)
@@ -97,7 +90,6 @@ simd fn Converter.convert_lines(
   for done, line in @plan.lines[first..end] {
     invariant is_right_until(@plan, picture, start, @plan.start_of(first + done), out)
 
-    proof plans.line_fits(@plan, first + done)
     row = Int(line.top) * @plan.raster.row_size
     at: Position = line.start - start
     runs = @plan.routes[line.route].runs
@@ -127,14 +119,7 @@ pub simd fn Converter.repair(self, picture: [u8], strips: [Strip], edit data: [u
   }
 
   var scratch = List<u8>()
-  for done, strip in strips {
-    invariant every at in 0..data.size {
-      data[at]
-        == if any_has(strips[..done], @plan, at) { @plan.byte(picture, at) } else { (old data)[at] }
-    }
-
-    @repair_strip(picture, strip, edit scratch, edit data)
-  }
+  for strip in strips { @repair_strip(picture, strip, edit scratch, edit data) }
 }
 
 // A shuffle starts at a cell's first byte, and may write past its last, so the lines are made in
@@ -167,8 +152,6 @@ inline fn Converter.repair_strip(
     proof strip_has_line(@plan, strip, done)
     @make_lines(picture, first_line, count, strip.bytes, pitch, edit scratch)
     for index in 0..count {
-      invariant is_repaired(@plan, picture, strip, done + index, old data, data)
-
       at = @plan.origin_of(first_line + index * @plan.lines_per_row) + strip.bytes.start
       spec before = data
       data[at..at + size].copy_from(scratch[index * pitch + margin..][..size])

@@ -47,7 +47,7 @@ type Form = blank | three_rows | other
 
 // Makes `lanes` bytes of each repeat, from its byte `first` on. A repeat has `size` bytes, and its
 // sources are `step` bytes on from the last one's. All the windows lie between the offsets `start`
-// and `end`, so one test covers all of their loads.
+// and `end`, so one test covers all of their loads. `terms` are what each lane has to add up.
 pub type Piece {
   pub readonly terms: ProofOnly<List<List<Term>>>,
   pub readonly first: Offset,
@@ -93,7 +93,6 @@ pub fn Piece.new(terms_by_lane: [List<Term>], spacing: Spacing, window: Window) 
   share_size = lanes / window.count
   var waiting = terms_by_lane.map(terms => terms[..]), passes = List<Pass>()
   while lowest_offset(waiting) is some(lowest) {
-    invariant waiting.size == terms_by_lane.size
     invariant passes.size > 0 or waiting == terms_by_lane
     invariant every terms in waiting {
       every term in terms { term.weight > 0 }
@@ -116,10 +115,6 @@ pub fn Piece.new(terms_by_lane: [List<Term>], spacing: Spacing, window: Window) 
       invariant waiting.size == before.size and pass.is_sound(window)
       invariant every lane in 0..waiting.size {
         pass.took(window, lane, before[lane], waiting[lane])
-      }
-
-      invariant every item in 0..64 {
-        item < 2 * index * share_size or pass.negated_weights[item] == 0
       }
 
       edit share = waiting.chunk_up_to(index, share_size)
@@ -206,17 +201,11 @@ fn Pass.fill(edit self, index: Int, window: Window, edit waiting: [[Term]]) {
   start = @windows[index]
   for lane, edit terms in waiting {
     invariant @is_sound(window) and @is_like_outside(old self, first, first + lane)
-    invariant waiting.size == (old waiting).size
     invariant every other in lane..waiting.size { waiting[other] == (old waiting)[other] }
-    invariant every other in 0..lane {
-      @took(window, first + other, (old waiting)[other], waiting[other])
-    }
 
     first_item = 2 * (index * lanes / window.count + lane)
-    spec earlier = self
     spec all = terms
     for item in first_item..first_item + 2 {
-      invariant @is_sound(window) and @is_like_outside(earlier, first + lane, first + lane + 1)
       invariant all.size - terms.size == item - first_item
         and @took(window, first + lane, all, terms)
 
@@ -384,21 +373,13 @@ pub inline fn Piece.try_short(self, picture: [u8], line: Lines, edit out: [u8]) 
   }
 
   var sums = [i16(full_weight / 2); lanes]
-  proof no_pass_yet(self, picture, line.source, sums)
   for at in 0..4 {
-    invariant @has_added(at, picture, line.source, sums)
-
     spec before = sums
     @passes[at].weigh(@passes[at].gather<64>(picture, line.source), edit sums)
     proof next_pass(self, at, picture, line.source, before, sums)
   }
 
   store(sums, edit out, line.target)
-  proof {
-    sums_are_stored(self, picture, line.source, sums, line.target, old out, out)
-    short_line_is_done(self, picture, line, old out, out)
-  }
-
   true
 }
 
@@ -417,18 +398,18 @@ inline fn Piece.three_rows<width>(
   // These are copies, so that they stay in registers.
   var above = @passes[0], middle = @passes[1], rest = @passes[2], below = @passes[3]
   var source = lines.source, target = lines.target + @first, end = lines.end
-  proof no_line_yet(self, picture, lines, out)
   for line in 0..lines.count {
     invariant source == lines.source + line * lines.source_pitch
     invariant target == lines.target + line * lines.target_pitch + @first
     invariant end == lines.end + line * lines.target_pitch
+
+    // A line that's left half done has spoiled nothing, so `finish` can do it again.
     invariant @has_done(picture, lines, line, old out, out)
 
     if end > out.size - lanes { return line }
     var from = source, to = target
     spec at_line = out
     spec var repeat = 0
-    proof no_repeat_yet(self, picture, source, target, end, out)
     while to < end {
       invariant repeat >= 0 and from == source + repeat * @step and to == target + repeat * @size
       invariant @has_made(picture, source, target, end, to, at_line, out)
@@ -437,7 +418,6 @@ inline fn Piece.three_rows<width>(
       if not @fits(picture, from) { return line }
       if is_streaming { @prefetch<width>(picture, from, out, to) }
       var sums = [i16(full_weight / 2); lanes]
-      proof no_pass_yet(self, picture, from, sums)
       spec sums0 = sums
       own_row = load<width>(picture, from + middle.windows[0])
       above.weigh(above.pick<width>(load<width>(picture, from + above.windows[0])), edit sums)
@@ -462,7 +442,6 @@ inline fn Piece.three_rows<width>(
       spec repeat += 1
     }
 
-    proof next_line(self, picture, lines, line, to, old out, at_line, out)
     source += lines.source_pitch
     (target, end) = (target + lines.target_pitch, end + lines.target_pitch)
   }
@@ -505,7 +484,6 @@ inline fn Piece.any_form<width>(
   (step, size, last) = (@step, @size, batch_size - 1)
   var from = source, to = target
   spec var made = 0
-  proof no_repeat_yet(self, picture, source, target, end, out)
   while to + last * size < end
       and to + last * size <= out.size - lanes
       and @fits(picture, from)
@@ -514,17 +492,7 @@ inline fn Piece.any_form<width>(
     invariant @has_made(picture, source, target, end, to, old out, out)
 
     var sums = [[i16(full_weight / 2); lanes]; batch_size]
-    prove every repeat in 0..batch_size {
-      @has_added(0, picture, from + repeat * step, sums[repeat])
-    } by {
-      no_pass_yet(self, picture, from + repeat * step, sums[repeat])
-    }
-
     for at, pass in @passes {
-      invariant every repeat in 0..batch_size {
-        @has_added(at, picture, from + repeat * step, sums[repeat])
-      }
-
       for repeat in 0..batch_size {
         invariant every other in 0..batch_size {
           @has_added(
@@ -542,26 +510,13 @@ inline fn Piece.any_form<width>(
     }
 
     for repeat in 0..batch_size {
-      invariant @has_made(picture, source, target, end, to + repeat * size, old out, out)
-
       if is_streaming {
         @prefetch<width>(picture, from + repeat * step, out, to + repeat * size)
       }
 
       spec before = out
       store(sums[repeat], edit out, to + repeat * size)
-      proof {
-        sums_are_stored(
-          self,
-          picture,
-          from + repeat * step,
-          sums[repeat],
-          to + repeat * size,
-          before,
-          out,
-        )
-        next_repeat(self, picture, source, target, end, made + repeat, old out, before, out)
-      }
+      proof next_repeat(self, picture, source, target, end, made + repeat, old out, before, out)
     }
 
     (from, to) = (from + batch_size * step, to + batch_size * size)
@@ -572,10 +527,8 @@ inline fn Piece.any_form<width>(
     invariant made >= 0 and from == source + made * step and to == target + made * size
     invariant @has_made(picture, source, target, end, to, old out, out)
 
-    spec before = out
     if 0 <= to <= out.size - lanes and @fits(picture, from) {
       var sums = [i16(full_weight / 2); lanes]
-      proof no_pass_yet(self, picture, from, sums)
       for at, pass in @passes {
         invariant @has_added(at, picture, from, sums)
 
@@ -585,18 +538,13 @@ inline fn Piece.any_form<width>(
       }
 
       store(sums, edit out, to)
-      proof sums_are_stored(self, picture, from, sums, to, before, out)
     } else {
       @blend_by_lane(picture, from, edit out[to..min(to + lanes, end)])
-      proof unfold @has_stored(picture, from, to, end, before, out)
     }
 
-    proof next_repeat(self, picture, source, target, end, made, old out, before, out)
     (from, to) = (from + step, to + size)
     spec made += 1
   }
-
-  proof last_repeat(self, picture, source, target, end, to, old out, out)
 }
 
 inline fn Piece.fits(self, picture: [u8], source: Int) -> Bool {
@@ -678,10 +626,6 @@ fn Piece.blend_by_lane(self, picture: [u8], source: Int, edit out: [u8]) {
   }
 
   for lane, edit byte in out {
-    invariant every done in 0..min(lane, @terms.size) {
-      out[done] == blend(@terms[done], picture, source)
-    }
-
     index = lane * @window.count / lanes
     var sum = full_weight / 2
     for passed, pass in @passes {
@@ -705,7 +649,6 @@ fn Piece.blend_by_lane(self, picture: [u8], source: Int, edit out: [u8]) {
       }
     }
 
-    proof if lane < @terms.size { total_is_blend(self, picture, source, lane) }
     byte = u8(sum >> weight_bits)
   }
 }

@@ -151,13 +151,9 @@ pub fn Plan.new(layout: Layout, raster: Raster) -> Plan {
   var planner = Planner { layout, raster, territories, kernels: regular }
   var routes = List<Route>(), lines = List<Line>(), first_route = 0, data_size = 0
   for top in 0..layout.outline.height by layout.cell.height {
-    invariant planner.is_sound() and planner.layout == layout and planner.has_drawn(lines, routes)
-    invariant every route in routes[min(first_route, routes.size)..] {
-      planner.can_draw(route, top - height)
-    }
-
-    invariant planner.raster == raster and every route in routes { planner.has_counted(route) }
-    invariant 0 <= first_route <= routes.size and fill(lines, sizes_of(routes), data_size)
+    invariant planner.layout == layout and planner.raster == raster
+    invariant planner.has_planned(routes, lines, data_size) and 0 <= first_route <= routes.size
+    invariant every route in routes[first_route..] { planner.can_draw(route, top - height) }
     invariant are_in_rows(lines, lines_per_row, height)
     invariant if top < layout.outline.height {
       top == top / height * height
@@ -170,11 +166,8 @@ pub fn Plan.new(layout: Layout, raster: Raster) -> Plan {
       stretches = planner.territories.stretches(top)
       for at, wire in layout.cell.wires {
         invariant routes.size - first_route == wires[..at].count(other => layout.shows(other, top))
-        invariant planner.raster == raster and every route in routes { planner.has_counted(route) }
-        invariant first_route <= routes.size and fill(lines, sizes_of(routes), data_size)
-        invariant planner.is_sound()
-          and planner.layout == layout
-          and planner.has_drawn(lines, routes)
+        invariant planner.layout == layout and planner.raster == raster
+        invariant planner.has_planned(routes, lines, data_size) and first_route <= routes.size
         invariant every cells in stretches { planner.territories.is_stretch(top, cells) }
         invariant every route in routes[first_route..] { planner.can_draw(route, top) }
 
@@ -192,10 +185,9 @@ pub fn Plan.new(layout: Layout, raster: Raster) -> Plan {
 
     proof rows_have_their_lines(layout, top)
     for route in first_route..routes.size {
-      invariant planner.has_drawn(lines, routes)
+      invariant planner.has_planned(routes, lines, data_size)
       invariant are_in_rows(lines, lines_per_row, height)
       invariant lines.size == top / height * lines_per_row + route - first_route
-      invariant fill(lines, sizes_of(routes), data_size)
 
       proof blends.division(lines.size, lines_per_row, top / height)
       lines.push(Line { route, start: data_size, top: u16(top) })
@@ -350,20 +342,10 @@ fn Planner.block(self, pattern: Pattern, max_count: Size) -> Block {
 
   var footprints = List<Footprint>(), all_sources = Region {}
   for index, lane in pattern.lanes {
-    invariant has_footprints(footprints, pattern.lanes[..index], @kernels, @layout)
-    invariant Block {
-      lanes: pattern.lanes,
-      step: 0,
-      max_count,
-      footprints,
-      sources: all_sources,
-    }.is_sound()
-
     kernel = lane.kernel else continue
     var sources = Region {}
     taps = @kernels[kernel].taps
     for done, tap in taps {
-      invariant done == 0 or sources.has_pixels()
       invariant every other in taps[..done] {
         sources.has(lane.site.x + other.dx, lane.site.y + other.dy)
       }

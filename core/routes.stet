@@ -255,13 +255,7 @@ pub fn Route.summarize(edit self, blocks: [Block]) {
     end: max(before.start, after.start),
   }
 
-  spec widest = @main_columns
-  for done, run in @runs {
-    invariant widest.start <= @main_columns.start and @main_columns.end <= widest.end
-    invariant every other in @runs[..done] {
-      other.at == @main.at or not other.source_columns.meets(0, @main_columns)
-    }
-
+  for run in @runs {
     if run.source_columns.is_empty() or run.at == @main.at { continue }
     if run.x < @main.x {
       @main_columns.start = max(@main_columns.start, run.source_columns.end)
@@ -285,13 +279,9 @@ pub fn Route.affected(self, blocks: [Block], target: Region) -> Affected {
     or (target.has_pixels() and result.is_bounded(self, blocks, target.columns))
 
   var affected = Affected {}
-  if not @sources.overlaps(target) {
-    proof nothing_is_affected(self, blocks, target, affected)
-    return affected
-  }
+  if not @sources.overlaps(target) { return affected }
 
   if @main_columns.covers(target.columns) {
-    proof unfold @is_summarized(blocks)
     add_run(blocks, @main, @step, target, edit affected)
     proof {
       main_run_is_enough(self, blocks, target, affected)
@@ -302,15 +292,10 @@ pub fn Route.affected(self, blocks: [Block], target: Region) -> Affected {
     }
   } else {
     for done, run in @runs {
-      invariant every other in @runs[..done] {
-        affected.has_run(blocks[other.block], other, target)
-      }
-
       invariant affected.bytes.end <= affected.bytes.start
         or (0 <= affected.bytes.start and affected.bytes.end <= @size)
 
       spec before = affected
-      proof unfold @is_summarized(blocks)
       add_run(blocks, run, @step, target, edit affected)
       prove every other in @runs[..done] {
         affected.has_run(blocks[other.block], other, target)
@@ -335,10 +320,7 @@ inline fn add_run(blocks: [Block], run: Run, step: Int, target: Region, edit aff
   claim affected.widens(old affected)
     and affected.ends_near(old affected, blocks[run.block], run, target.columns)
 
-  if not run.source_columns.overlaps(target.columns) {
-    proof run_is_missed(affected, blocks[run.block], run, target)
-    return
-  }
+  if not run.source_columns.overlaps(target.columns) { return }
 
   block = blocks[run.block]
   columns = target.columns.moved(-run.x)
@@ -346,9 +328,6 @@ inline fn add_run(blocks: [Block], run: Run, step: Int, target: Region, edit aff
     invariant every other in block.footprints[..done] {
       affected.has_lane(block, run, other, target)
     }
-
-    invariant affected.widens(old affected)
-      and affected.ends_near(old affected, block, run, target.columns)
 
     if not footprint.sources.rows.overlaps(target.rows) { continue }
 
@@ -359,7 +338,6 @@ inline fn add_run(blocks: [Block], run: Run, step: Int, target: Region, edit aff
       footprint.sources.columns.repeats_over(columns, step, run.count)
     }
 
-    prove are_cells_over(repeats, block, run, footprint, target.columns)
     if repeats.is_empty() { continue }
 
     (first, last) = (repeats.start, repeats.end - 1)

@@ -79,19 +79,13 @@ pub fn Shuffle.new(
   prove same_rows(cell[..size], step, cell, cell_step, length) by {
     if max_count > 1 {
       repeats_make_same_rows(cell, cell_step, cell[..size], step, length)
-    } else {
-      one_cell_has_any_step(cell, cell_step)
     }
   }
 
   pieces: List<Piece> = if size <= lanes {
     max_periods = min(lanes, max_count * cell.size) / size
     piece = best_piece(cell[..size], step, max_periods, vectors)
-    proof {
-      follows_own_repeat(piece, piece.terms, length)
-      repeats_make_same_rows(piece.terms, piece.step, cell[..size], step, length)
-      follows_same_row(piece, piece.terms, piece.step, cell[..size], step, length)
-    }
+    proof repeats_make_same_rows(piece.terms, piece.step, cell[..size], step, length)
 
     [piece]
   } else {
@@ -99,7 +93,6 @@ pub fn Shuffle.new(
   }
 
   prove every piece in pieces { follows(piece, cell, cell_step, length) } by {
-    if size > lanes { follows_own_repeat(piece, cell[..size], length) }
     follows_same_row(piece, cell[..size], step, cell, cell_step, length)
   }
 
@@ -140,18 +133,11 @@ fn shortest_period(cell: [List<Term>], cell_step: Offset) -> Size {
     if cell.size % period != 0 or cell_step * period % cell.size != 0 { continue }
     step = cell_step * period / cell.size
     if cell[period..] == cell[..cell.size - period].map(terms => moved(terms, step)) {
-      prove every later in period..cell.size {
-        are_alike(cell[later], 0, cell[later - period], step)
-      } by {
-        prove cell[later] == cell[period..][later - period]
-      }
-
       proof period_repeats(cell, cell_step, period)
       return period
     }
   }
 
-  proof period_repeats(cell, cell_step, cell.size)
   cell.size
 }
 
@@ -180,14 +166,10 @@ fn best_piece(period: [List<Term>], step: Offset, max_periods: Size, vectors: Ve
     are_alike(terms[lane], 0, period[lane % period.size], lane / period.size * step)
   }
 
-  prove every lane in 0..terms.size { adds_up(terms[lane]) } by {
-    alike_add_up(terms[lane], period[lane % period.size], lane / period.size * step)
-  }
+  prove every lane in 0..terms.size { adds_up(terms[lane]) }
 
   least_cost = best.cost()
   for periods in reverse 2..=max_periods {
-    invariant best.size <= lanes and repeats(best.terms, best.step, period, step)
-
     if periods * best.cost() <= best_periods * least_cost { break }
     size = periods * period.size
     piece = cheapest_piece(terms[..size], Spacing { size, step: periods * step }, vectors)
@@ -224,23 +206,18 @@ pub inline fn Shuffle.apply(self, picture: [u8], lines: Lines, edit out: [u8], i
   proved require @accepts(lines)
   claim @has_done(picture, lines, old out, out)
 
-  proof no_piece_yet(self, picture, lines, out)
   if lines.count == 1 and @pieces.size == 1 and @pieces[0].try_short(picture, lines, edit out) {
-    proof {
-      next_piece(self, 0, picture, lines, old out, old out, out)
-      last_piece(self, picture, lines, old out, out)
-    }
+    proof next_piece(self, 0, picture, lines, old out, old out, out)
 
     return
   }
 
   for at, piece in @pieces {
+    // No piece undoes another's work, since where two overlap they make the same bytes.
     invariant @has_begun(at, picture, lines, old out, out)
 
     spec before = out
     piece.apply(picture, lines, edit out, is_streaming)
     proof next_piece(self, at, picture, lines, old out, before, out)
   }
-
-  proof last_piece(self, picture, lines, old out, out)
 }

@@ -178,13 +178,10 @@ fn find_gifts(
   outline = layout.outline
   var gifts = List<Gift>()
   for y in top..min(top + layout.cell.height, outline.height) {
-    invariant every gift in gifts { gift.is_found_at(layout, top) }
-
     (row, inner) = (outline.row(y), outline.inner_row(y, reach))
     var x = row.start
     while x < row.end {
       invariant x >= row.start
-      invariant every gift in gifts { gift.is_found_at(layout, top) }
 
       if inner.has(x) {
         x = inner.end
@@ -193,13 +190,9 @@ fn find_gifts(
 
       pixel = (y - top) * layout.cell.width + x % layout.cell.width
       for color in Color.all {
-        invariant every gift in gifts { gift.is_found_at(layout, top) }
-
         usual = owners[3 * pixel + Int(color)]
         if usual.all(patch => outline.has(x - patch.dx, y - patch.dy)) { continue }
         for portion in split_pixel(layout, color, x, y, edit known) {
-          invariant every gift in gifts { gift.is_found_at(layout, top) }
-
           site = portion.site
           gifts.push(Gift { x: site.x, y: site.y - top, dot: site.dot, patch: portion.patch(x, y) })
         }
@@ -407,15 +400,12 @@ fn sites_around(layout: Layout, color: Color, x: Int, y: Int, radius: Int) -> Li
     top = max(y - radius, 0)
     bottom = min(y + radius + 1, layout.outline.height)
     for row in top + (first.y - top).floor_mod(cell_height)..bottom by cell_height {
-      invariant every site in sites { layout.is_in_row_of(site.dot, site.y) }
       invariant row >= 0 and row % cell_height == first.y
 
       columns =
         layout.outline.row(row).intersection(Interval { start: x - radius, end: x + radius + 1 })
       left = columns.start + (first.x - columns.start).floor_mod(cell_width)
       for column in left..columns.end by cell_width {
-        invariant every site in sites { layout.is_in_row_of(site.dot, site.y) }
-
         sites.push(Site { dot: index, x: column, y: row })
       }
     }

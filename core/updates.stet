@@ -102,15 +102,8 @@ pub fn find_damage(plan: Plan, changed: Region) -> Damage {
   stride = plan.lines_per_row
   proof nothing_is_searched(plan, changed, lines, Found { spans, strips, faces })
   for top_line in lines.start..min(lines.start + stride, lines.end) {
-    invariant Found { spans, strips, faces }.is_right(plan, changed, Search {
-      lines,
-      top_line,
-      first: top_line,
-    })
-
     var first = top_line
     while first < lines.end {
-      invariant Search { lines, top_line, first }.is_on_wire(stride)
       invariant Found { spans, strips, faces }.is_right(plan, changed, Search {
         lines,
         top_line,
@@ -121,7 +114,6 @@ pub fn find_damage(plan: Plan, changed: Region) -> Damage {
       spec before = Found { spans, strips, faces }
       line = plan.lines[first]
       target = changed.moved(0, -Int(line.top))
-      proof plans.line_fits(plan, first)
       affected = plan.routes[line.route].affected(plan.blocks, target)
       if affected.bytes.is_empty() {
         proof line_is_unaffected(plan, changed, search, before, affected, target)
@@ -152,24 +144,10 @@ pub fn find_damage(plan: Plan, changed: Region) -> Damage {
       strips.push(Strip { first, count, bytes: affected.bytes })
       last_top = plan.lines[index - stride].top
       faces = faces.hull(affected.faces.moved(0, line.top)).hull(affected.faces.moved(0, last_top))
-      proof strip_is_added(
-        plan,
-        changed,
-        search,
-        before,
-        Found { spans, strips, faces },
-        affected,
-        count,
-      )
+      spec after = Found { spans, strips, faces }
+      proof strip_is_added(plan, changed, search, before, after, affected, count)
       first = index
     }
-
-    proof next_wire(
-      plan,
-      changed,
-      Search { lines, top_line, first },
-      Found { spans, strips, faces },
-    )
   }
 
   proof all_is_searched(plan, changed, lines, Found { spans, strips, faces })

@@ -76,7 +76,6 @@ proof fn damage_is_reported(
     not mapper.draws_on(at, changed) or mapper.reports(update, at)
   } by {
     prove plan.dot_at(at).draws_on(region)
-    prove updates.is_covered(plan, region, damage.strips, damage.faces, at)
   }
 }
 
@@ -99,9 +98,6 @@ proof fn flat_byte(mapper: Mapper, picture: [u8], level: u8, at: Int) {
 
   spec dot = mapper.converter.plan.dot_at(at)
   plans.dot_keeps_to_outline(mapper.converter.plan, at)
-  prove every tap in dot.taps {
-    mapper.level(picture, dot.x + tap.dx, dot.y + tap.dy, dot.color) == level
-  }
 
   flat_sum(dot, mapper.converter.plan.raster, picture, level)
 }

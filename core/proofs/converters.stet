@@ -22,11 +22,6 @@ spec fn is_for(shuffle: Shuffle, plan: Plan, block: Block) -> Bool {
     and every at in 0..block.lanes.size { are_terms_of(shuffle.cell[at], plan, block.lanes[at]) }
 }
 
-proof fn same_weights(terms: [Term], taps: [Tap]) {
-  require terms.size == taps.size, every at in 0..taps.size { terms[at].weight == taps[at].weight }
-  claim terms.sum(term => term.weight) == taps.sum(tap => tap.weight)
-}
-
 proof fn same_sums(terms: [Term], source: Int, dot: PlacedDot, raster: Raster, picture: [u8]) {
   require terms.size == dot.taps.size
   require every at in 0..terms.size {
@@ -70,10 +65,7 @@ proof fn shuffle_makes_dots(
   spec shuffle = converter.shuffles[block]
   spec from = source + index / size * shuffle.cell_step
   prove is_for(shuffle, plan, plan.blocks[block])
-  prove are_terms_of(shuffle.cell[spot.lane], plan, plan.blocks[block].lanes[spot.lane])
-  prove from == top * plan.raster.row_size + spot.left * plan.raster.format.pixel_size
   same_sums(shuffle.cell[spot.lane], from, plan.dot_in(spot, top), plan.raster, picture)
-  unfold blends.blend(shuffle.cell[spot.lane], picture, from)
 }
 
 // Whether `out`, which starts at byte `start` of the panel data, is right up to byte `end`.
@@ -92,10 +84,6 @@ proof fn run_fits_shuffle(converter: Converter, line: Int, index: Int) {
   claim run.block < plan.blocks.size
   claim run.end - run.at
     <= converter.shuffles[run.block].max_count * converter.shuffles[run.block].cell.size
-
-  plans.line_fits(plan, line)
-  prove is_for(converter.shuffles[run.block], plan, plan.blocks[run.block])
-  mul_monotonic(run.count, plan.blocks[run.block].max_count, plan.blocks[run.block].lanes.size)
 }
 
 proof fn run_makes_dots(converter: Converter, line: Int, index: Int, picture: [u8], at: Int) {
@@ -115,7 +103,6 @@ proof fn run_makes_dots(converter: Converter, line: Int, index: Int, picture: [u
   plans.byte_is_in_line(plan, line, at)
   routes.byte_is_in_run(plan.route_of(line), plan.blocks, index, at - plan.lines[line].start)
   shuffle_makes_dots(converter, run.block, run.x, plan.lines[line].top, picture, at - first)
-  unfold plan.dot_at(at)
 }
 
 proof fn next_run(
@@ -216,9 +203,6 @@ proof fn strip_has_line(plan: Plan, strip: Strip, index: Int) {
   spec line = strip.first + index * plan.lines_per_row
   claim is_like_first(plan, line, strip.first, strip.bytes)
   claim Batch { first_line: line, count: 1, bytes: strip.bytes }.fits(plan)
-
-  prove is_like_first(plan, line, strip.first, strip.bytes)
-  unfold is_like_first(plan, line, strip.first, strip.bytes)
 }
 
 // Whether `lines` are the batch's part of a run, once `skipped` of its cells are left out.
@@ -270,15 +254,9 @@ proof fn run_keeps_earlier_byte(
 
   spec at = row * batch.pitch(plan) + plan.largest_block + index - route.origin - batch.bytes.start
   unfold converter.shuffles[run.block].has_done(picture, lines, before, scratch)
-  unfold batch.has_byte_in(before, plan, picture, row, index)
-  unfold batch.has_byte_in(scratch, plan, picture, row, index)
-  prove skipped == 0
   if row > 0 {
     blends.division(at - lines.target, lines.target_pitch, row - 1)
   }
-
-  prove lines.line_of(at) == max(row - 1, 0)
-  prove lines.index_of(at) < 0 or lines.index_of(at) >= lines.end - lines.target + 31
 }
 
 proof fn run_makes_own_byte(
@@ -311,22 +289,12 @@ proof fn run_makes_own_byte(
   spec along = index - run.at - skipped * size
   spec top = plan.lines[batch.first_line].top + row * plan.cell_height
   spec left = run.x + skipped * route.step
-  plans.line_fits(plan, batch.first_line)
-  prove along >= 0 and skipped >= 0 and lines.are_apart()
   pieces.place_in_line(lines, row, at)
-  prove lines.line_of(at) == row and lines.index_of(at) == along
   prove lines.source_of(at) == top * plan.raster.row_size + left * plan.raster.format.pixel_size
   routes.byte_is_in_run(route, plan.blocks, run_index, index)
   blends.division(index - run.at, size, skipped + along / size)
-  prove route.spot(plan.blocks, index) == Spot {
-    block: run.block,
-    lane: along % size,
-    left: left + along / size * plan.blocks[run.block].step,
-  }
 
   shuffle_makes_dots(converter, run.block, left, top, picture, along)
-  unfold converter.shuffles[run.block].has_done(picture, lines, before, scratch)
-  unfold batch.has_byte_in(scratch, plan, picture, row, index)
 }
 
 proof fn next_run_of_batch(
@@ -397,16 +365,12 @@ proof fn batch_byte_is_right(
   strip_has_line(plan, strip, done)
   strip_has_line(plan, strip, done + row)
   unfold is_like_first(plan, batch.first_line, strip.first, strip.bytes)
-  unfold is_like_first(plan, line, strip.first, strip.bytes)
   spec index = plan.route_of(batch.first_line).origin + byte
   prove plan.route_of(line).spot(plan.blocks, plan.route_of(line).origin + byte)
     == plan.route_of(batch.first_line).spot(plan.blocks, index)
   prove batch.has_byte_in(scratch, plan, picture, row, index)
-  unfold batch.has_byte_in(scratch, plan, picture, row, index)
   plans.lines_go_down(plan, batch.first_line, row)
-  plans.line_fits(plan, line)
   plans.byte_is_in_line(plan, line, plan.origin(line) + byte)
-  unfold plan.dot_at(plan.origin(line) + byte)
 }
 
 proof fn next_copy(
@@ -440,7 +404,6 @@ proof fn next_copy(
 
   claim is_repaired(plan, picture, strip, done + row + 1, first, data)
 
-  strip_has_line(plan, strip, done + row)
   prove every at in 0..data.size {
     data[at] == if strip.has(plan, at, done + row + 1) { plan.byte(picture, at) } else { first[at] }
   } by {

@@ -120,7 +120,6 @@ proof fn pairing_rearranges(passes: [Pass], at: Int, others: [Pass], blank: Pass
   require others == (passes[..at - 1] + passes[at + 1..] + [blank, blank])[..2]
   claim is_rearranged([others[0], passes[at - 1], passes[at], others[1]], passes)
 
-  unfold is_rearranged([others[0], passes[at - 1], passes[at], others[1]], passes)
   spec rest = passes[..at - 1] + passes[at + 1..]
   spec pair = [passes[at - 1], passes[at]]
   spec padding = [blank, blank][..4 - passes.size]
@@ -159,8 +158,6 @@ proof fn blanks_add_nothing(passes: [Pass], window: Window, picture: [u8], sourc
 
   prove every pass in passes {
     if pass.is_blank() { pass.share(window, picture, source, lane) == 0 }
-  } by {
-    unfold pass.share(window, picture, source, lane)
   }
 }
 
@@ -175,9 +172,6 @@ proof fn rearranging_keeps_terms(
   claim holds(arranged, window, terms)
   claim every pass in arranged { pass.is_sound(window) }
 
-  unfold is_rearranged(arranged, passes)
-  unfold holds(passes, window, terms)
-  unfold holds(arranged, window, terms)
   prove every picture: List<u8> {
     every source: Int {
       every lane in 0..terms.size {
@@ -187,7 +181,6 @@ proof fn rearranging_keeps_terms(
     }
   } by {
     blanks_add_nothing(arranged, window, picture, source, lane)
-    blanks_add_nothing(passes, window, picture, source, lane)
   }
 }
 
@@ -199,19 +192,12 @@ spec fn Piece.has_added(self, count: Int, picture: [u8], source: Int, sums: [i16
   }
 }
 
-proof fn no_pass_yet(piece: Piece, picture: [u8], source: Int, sums: [i16; lanes]) {
-  require every lane in 0..32 { sums[lane] == 64 }
-  claim piece.has_added(0, picture, source, sums)
-}
-
 proof fn total_is_blend(piece: Piece, picture: [u8], source: Int, lane: Int) {
   require 0 <= lane < piece.terms.size, -(1 << 63) <= source < 1 << 63
 
   spec sum = total(piece.passes, piece.window, picture, source, lane)
   claim 0 <= sum <= 255 * 128 and (sum + 64) / 128 == blend(piece.terms[lane], picture, source)
 
-  unfold holds(piece.passes, piece.window, piece.terms)
-  unfold blend(piece.terms[lane], picture, source)
   blends.weighted_sum_is_bounded(piece.terms[lane], picture, source)
 }
 
@@ -232,10 +218,6 @@ proof fn totals_grow(
   claim 0 <= so_far
     and 0 <= share
     and so_far + share <= total(passes, window, picture, source, lane)
-
-  prove every pass in passes { pass.share(window, picture, source, lane) >= 0 } by {
-    unfold pass.share(window, picture, source, lane)
-  }
 }
 
 // This is why 16 bits are enough.
@@ -259,12 +241,9 @@ proof fn next_pass(
 
   claim piece.has_added(at + 1, picture, source, sums)
 
-  unfold piece.has_added(at, picture, source, before)
-  unfold piece.has_added(at + 1, picture, source, sums)
   prove every lane in 0..piece.terms.size {
     sums[lane] == 64 + total(piece.passes[..at + 1], piece.window, picture, source, lane)
   } by {
-    unfold piece.passes[at].share(piece.window, picture, source, lane)
     total_is_blend(piece, picture, source, lane)
     totals_grow(piece.passes, piece.window, at, picture, source, lane)
   }
@@ -313,13 +292,6 @@ proof fn sums_are_stored(
     is_stored(sums, to, before, out)
   require -(1 << 63) <= source < 1 << 63
   claim every end: Int { piece.has_stored(picture, source, to, end, before, out) }
-
-  unfold piece.has_added(piece.passes.size, picture, source, sums)
-  prove every lane in 0..piece.terms.size {
-    sums[lane] >= 0 and sums[lane] / 128 == blend(piece.terms[lane], picture, source)
-  } by {
-    total_is_blend(piece, picture, source, lane)
-  }
 }
 
 // The piece has made its bytes of one line, in the repeats that it starts before `to`. Like `to`,
@@ -345,10 +317,6 @@ spec fn Piece.has_made(
   }
 }
 
-proof fn no_repeat_yet(piece: Piece, picture: [u8], source: Int, target: Int, end: Int, out: [u8]) {
-  claim piece.has_made(picture, source, target, end, target, out, out)
-}
-
 proof fn next_repeat(
   piece: Piece,
   picture: [u8],
@@ -367,23 +335,6 @@ proof fn next_repeat(
   require piece.has_stored(picture, source + repeat * piece.step, to, end, before, out)
 
   claim piece.has_made(picture, source, target, end, to + piece.size, first, out)
-
-  unfold piece.has_made(picture, source, target, end, to, first, before)
-  unfold piece.has_stored(picture, source + repeat * piece.step, to, end, before, out)
-  unfold piece.has_made(picture, source, target, end, to + piece.size, first, out)
-  spec start = target - piece.first
-  prove every at in 0..out.size {
-    if piece.makes(end - start, at - start) {
-      at >= to + piece.size or out[at] == piece.byte(picture, source, at - start)
-    } else {
-      out[at] == first[at] or (start <= at and end <= at < end + 31)
-    }
-  } by {
-    if to <= at < to + piece.size - piece.first { blends.division(at - start, piece.size, repeat) }
-    if to + piece.size - piece.first <= at < to + piece.size {
-      blends.division(at - start, piece.size, repeat + 1)
-    }
-  }
 }
 
 proof fn no_line_yet(piece: Piece, picture: [u8], lines: Lines, out: [u8]) {
@@ -397,10 +348,6 @@ pub proof fn place_in_line(lines: Lines, line: Int, at: Int) {
   spec index = at - lines.target - line * lines.target_pitch
   claim if 0 <= index < lines.end - lines.target + 32 { lines.line_of(at) == line }
   claim if lines.line_of(at) == line { lines.index_of(at) == index }
-
-  if lines.count > 1 and 0 <= index < lines.target_pitch {
-    blends.division(at - lines.target, lines.target_pitch, line)
-  }
 }
 
 proof fn next_line(
@@ -424,9 +371,6 @@ proof fn next_line(
   spec done = if to >= end { line + 1 } else { line }
   claim piece.has_done(picture, lines, done, first, out)
 
-  unfold piece.has_done(picture, lines, line, first, before)
-  unfold piece.has_made(picture, source, target, end, to, before, out)
-  unfold piece.has_done(picture, lines, done, first, out)
   spec length = lines.end - lines.target
   prove every at in 0..out.size {
     index = lines.index_of(at)
@@ -440,31 +384,6 @@ proof fn next_line(
   }
 }
 
-proof fn last_repeat(
-  piece: Piece,
-  picture: [u8],
-  source: Int,
-  target: Int,
-  end: Int,
-  to: Int,
-  before: [u8],
-  out: [u8],
-) {
-  require to >= end, piece.has_made(picture, source, target, end, to, before, out)
-  claim piece.has_made(picture, source, target, end, end, before, out)
-}
-
-proof fn short_line_is_done(piece: Piece, picture: [u8], line: Lines, before: [u8], out: [u8]) {
-  require line.count == 1, 0 < line.end - line.target <= piece.size <= 32
-  require piece.has_stored(picture, line.source, line.target, line.end, before, out)
-  claim piece.has_done(picture, line, 1, before, out)
-
-  no_line_yet(piece, picture, line, before)
-  no_repeat_yet(piece, picture, line.source, line.target, line.end, before)
-  next_repeat(piece, picture, line.source, line.target, line.end, 0, before, before, out)
-  next_line(piece, picture, line, 0, line.target + piece.size, before, before, out)
-}
-
 proof fn blank_line_is_done(piece: Piece, picture: [u8], line: Lines, before: [u8], out: [u8]) {
   require line.count == 1, piece.size <= 32, piece.form is :blank, out.size == before.size
   require every at in 0..out.size {
@@ -476,7 +395,4 @@ proof fn blank_line_is_done(piece: Piece, picture: [u8], line: Lines, before: [u
   }
 
   claim piece.has_done(picture, line, 1, before, out)
-
-  unfold piece.has_done(picture, line, 1, before, out)
-  prove every terms in piece.terms { terms.size == 0 }
 }

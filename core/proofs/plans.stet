@@ -34,14 +34,6 @@ proof fn rows_have_their_lines(layout: Layout, top: Int) {
   spec count = layout.cell.wires.count(wire => layout.shows(wire, top))
   spec most = layout.cell.wires.count(wire => layout.shows(wire, 0))
   claim count <= most and (count == most or top + layout.cell.height > layout.outline.height)
-
-  prove every wire in layout.cell.wires {
-    if layout.shows(wire, top) { layout.shows(wire, 0) }
-  }
-
-  if top + layout.cell.height <= layout.outline.height {
-    prove every wire in layout.cell.wires { layout.shows(wire, top) == layout.shows(wire, 0) }
-  }
 }
 
 spec fn sizes_of(routes: [Route]) -> [Int] { routes.map(route => Int(route.size)) }
@@ -81,15 +73,11 @@ pub proof fn line_has_byte(plan: Plan, at: Int) {
 
   spec line = plan.line_at(at)
   claim 0 <= line < plan.lines.size and plan.start_of(line) <= at < plan.start_of(line + 1)
-
-  unfold plan.line_at(at)
 }
 
 pub proof fn byte_is_in_line(plan: Plan, line: Int, at: Int) {
   require 0 <= line < plan.lines.size, plan.start_of(line) <= at < plan.start_of(line + 1)
   claim 0 <= at < plan.data_size and plan.line_at(at) == line
-
-  line_has_byte(plan, at)
 }
 
 pub proof fn line_fits(plan: Plan, line: Int) {
@@ -100,19 +88,12 @@ pub proof fn line_fits(plan: Plan, line: Int) {
     and plan.route_of(line).is_summarized(plan.blocks)
 }
 
-pub proof fn lines_are_in_order(plan: Plan, earlier: Int, later: Int) {
-  require 0 <= earlier <= later <= plan.lines.size
-  claim plan.start_of(0) == 0 and plan.start_of(earlier) <= plan.start_of(later) <= plan.data_size
-}
-
 pub proof fn lines_go_down(plan: Plan, line: Int, rows: Int) {
   spec lower = line + rows * plan.lines_per_row
 
   require 0 <= line, 0 <= rows, lower < plan.lines.size
 
   claim line <= lower and plan.lines[lower].top == plan.lines[line].top + rows * plan.cell_height
-
-  blends.division(lower, plan.lines_per_row, line / plan.lines_per_row + rows)
 }
 
 // Whether a footprint covers a lane's taps and its face.
@@ -163,16 +144,10 @@ pub proof fn dot_has_footprint(plan: Plan, at: Int) {
 
   claim every tap in dot.taps { route.sources.has(dot.x + tap.dx, dot.y + tap.dy - line.top) }
 
-  line_has_byte(plan, at)
-  line_fits(plan, plan.line_at(at))
   routes.sources_cover_spot(route, plan.blocks, at - line.start)
   unfold plan.dot_at(at)
   spec block = plan.blocks[spot.block]
   prove has_footprints(block.footprints, block.lanes, plan.kernels, plan.layout)
-  prove block.footprints.any(
-    footprint => footprint.lane == spot.lane
-      and is_footprint_of(footprint, block.lanes[spot.lane], plan.kernels, plan.layout)
-  )
 }
 
 // Whether the planner's ids lead to the right kernels.
@@ -242,6 +217,14 @@ spec fn Planner.has_drawn(self, lines: [Line], routes: [Route]) -> Bool {
   }
 }
 
+// What holds of a plan at each stage of making it.
+spec fn Planner.has_planned(self, routes: [Route], lines: [Line], data_size: Int) -> Bool {
+  @is_sound()
+    and (every route in routes { @has_counted(route) })
+    and fill(lines, sizes_of(routes), data_size)
+    and @has_drawn(lines, routes)
+}
+
 proof fn more_kernels_keep_lane(
   territories: Territories,
   earlier: [Kernel],
@@ -252,30 +235,11 @@ proof fn more_kernels_keep_lane(
 ) {
   require earlier.is_prefix_of(kernels), can_draw_lane(territories, earlier, lane, left, top)
   claim can_draw_lane(territories, kernels, lane, left, top)
-
-  prove taps_in(kernels, lane) == taps_in(earlier, lane)
 }
 
 proof fn extending_keeps_run(planner: Planner, earlier: Planner, run: Run, step: Int, top: Int) {
   require planner.extends(earlier), earlier.can_draw_run(run, step, top)
   claim planner.can_draw_run(run, step, top)
-
-  spec lanes = earlier.max_counts.entry_list()[run.block].key.lanes
-  unfold can_draw_cells(earlier.territories, earlier.kernels, lanes, run.x, run.count, step, top)
-  prove every cell in 0..run.count {
-    every lane in lanes {
-      can_draw_lane(planner.territories, planner.kernels, lane, run.x + cell * step, top)
-    }
-  } by {
-    more_kernels_keep_lane(
-      planner.territories,
-      earlier.kernels,
-      planner.kernels,
-      lane,
-      run.x + cell * step,
-      top,
-    )
-  }
 }
 
 proof fn extending_keeps_runs(
@@ -301,7 +265,6 @@ proof fn extending_keeps_route(planner: Planner, earlier: Planner, route: Route,
   require planner.extends(earlier), earlier.can_draw(route, top)
   claim planner.can_draw(route, top)
 
-  unfold earlier.can_draw(route, top)
   prove every run in route.runs { planner.can_draw_run(run, route.step, top) } by {
     extending_keeps_run(planner, earlier, run, route.step, top)
   }
@@ -336,59 +299,6 @@ proof fn stretch_is_alike(
   require every lane in lanes { can_draw_lane(territories, kernels, lane, x, top) }
 
   claim can_draw_cells(territories, kernels, lanes, x, cells.end - cells.start, step, top)
-
-  spec (left, right) = (cells.start * width, cells.end * width)
-  prove every cell in 0..cells.end - cells.start {
-    every lane in lanes {
-      can_draw_lane(territories, kernels, lane, x + cell * step, top)
-    }
-  } by {
-    prove left <= x + cell * step <= right - width and left <= x <= right - width
-    if cell > 0 {
-      lane_suits_other_cell(territories, kernels, lane, left, right, x, x + cell * step, top)
-    }
-  }
-}
-
-proof fn lane_suits_other_cell(
-  territories: Territories,
-  kernels: [Kernel],
-  lane: Lane,
-  left: Int,
-  right: Int,
-  x: Int,
-  other_x: Int,
-  top: Int,
-) {
-  spec last = right - territories.layout.cell.width
-
-  require territories.is_cut_off(top, left, right) or territories.is_inner(top, left, right)
-  require left <= x <= last,
-    left <= other_x <= last,
-    can_draw_lane(territories, kernels, lane, x, top)
-
-  claim can_draw_lane(territories, kernels, lane, other_x, top)
-
-  spec site = lane.site
-  spec outline = territories.layout.outline
-  prove outline.keeps(x + site.x, top + site.y) == outline.keeps(other_x + site.x, top + site.y)
-  if territories.is_inner(top, left, right) {
-    prove every tap in taps_in(kernels, lane) {
-      territories.may_use(top, other_x + site.x, site.y, tap.dx, tap.dy)
-    } by {
-      usable_along_stretch(
-        territories,
-        top,
-        left,
-        right,
-        x + site.x,
-        other_x + site.x,
-        site.y,
-        tap.dx,
-        tap.dy,
-      )
-    }
-  }
 }
 
 proof fn cells_join(
@@ -404,18 +314,6 @@ proof fn cells_join(
   require count >= 0, more >= 0, can_draw_cells(territories, kernels, lanes, x, count, step, top)
   require can_draw_cells(territories, kernels, lanes, x + count * step, more, step, top)
   claim can_draw_cells(territories, kernels, lanes, x, count + more, step, top)
-
-  unfold can_draw_cells(territories, kernels, lanes, x, count, step, top)
-  unfold can_draw_cells(territories, kernels, lanes, x + count * step, more, step, top)
-  prove every cell in 0..count + more {
-    every lane in lanes {
-      can_draw_lane(territories, kernels, lane, x + cell * step, top)
-    }
-  } by {
-    if cell >= count {
-      prove can_draw_lane(territories, kernels, lane, x + count * step + (cell - count) * step, top)
-    }
-  }
 }
 
 proof fn lane_suits_row_below(
@@ -432,15 +330,6 @@ proof fn lane_suits_row_below(
     can_draw_lane(territories, kernels, lane, left, top - height)
 
   claim can_draw_lane(territories, kernels, lane, left, top)
-
-  spec site = lane.site
-  prove territories.layout.outline.columns(top + site.y)
-    == territories.layout.outline.columns(top + site.y - height)
-  prove every tap in taps_in(kernels, lane) {
-    territories.may_use(top, left + site.x, site.y, tap.dx, tap.dy)
-  } by {
-    usable_in_row_below(territories, top, left + site.x, site.y, tap.dx, tap.dy)
-  }
 }
 
 proof fn route_suits_row_below(planner: Planner, route: Route, top: Int) {
@@ -452,12 +341,8 @@ proof fn route_suits_row_below(planner: Planner, route: Route, top: Int) {
 
   claim planner.can_draw(route, top)
 
-  unfold planner.can_draw(route, above)
   prove every run in route.runs { planner.can_draw_run(run, route.step, top) } by {
     spec lanes = planner.max_counts.entry_list()[run.block].key.lanes
-    unfold can_draw_cells(
-      planner.territories, planner.kernels, lanes, run.x, run.count, route.step, above,
-    )
     prove every cell in 0..run.count {
       every lane in lanes {
         can_draw_lane(planner.territories, planner.kernels, lane, run.x + cell * route.step, top)
@@ -516,8 +401,6 @@ proof fn drawn_route_keeps_to_outline(
   require every at, block in blocks { block.lanes == planner.max_counts.entry_list()[at].key.lanes }
   claim keeps_to_outline(route, top, blocks, planner.kernels, planner.layout)
 
-  unfold planner.can_draw(planned, top)
-  prove every run in route.runs { planner.can_draw_run(run, route.step, top) }
   prove every run in route.runs {
     every cell in 0..run.count {
       every lane in blocks[run.block].lanes {
@@ -525,7 +408,6 @@ proof fn drawn_route_keeps_to_outline(
       }
     }
   } by {
-    spec left = run.x + cell * route.step
     unfold can_draw_cells(
       planner.territories,
       planner.kernels,
@@ -535,19 +417,6 @@ proof fn drawn_route_keeps_to_outline(
       route.step,
       top,
     )
-    prove can_draw_lane(planner.territories, planner.kernels, lane, left, top)
-    prove every tap in taps_in(planner.kernels, lane) {
-      planner.layout.outline.keeps(left + lane.site.x + tap.dx, top + lane.site.y + tap.dy)
-    } by {
-      usable_pixel_is_kept(
-        planner.territories,
-        top,
-        left + lane.site.x,
-        lane.site.y,
-        tap.dx,
-        tap.dy,
-      )
-    }
   }
 }
 
@@ -570,8 +439,6 @@ proof fn lane_of_route(
     kernels,
     layout,
   )
-
-  unfold keeps_to_outline(route, top, blocks, kernels, layout)
 }
 
 pub proof fn dot_keeps_to_outline(plan: Plan, at: Int) {
@@ -582,23 +449,13 @@ pub proof fn dot_keeps_to_outline(plan: Plan, at: Int) {
   claim every tap in dot.taps { plan.layout.outline.keeps(dot.x + tap.dx, dot.y + tap.dy) }
   claim dot.taps.size == 0 or dot.taps.sum(tap => tap.weight) == 128
 
-  line_has_byte(plan, at)
-  line_fits(plan, plan.line_at(at))
   spec line = plan.lines[plan.line_at(at)]
   spec route = plan.route_of(plan.line_at(at))
   spec spot = route.spot(plan.blocks, at - line.start)
   routes.spot_in_run(route, plan.blocks, at - line.start)
   spec run = route.runs[route.run_at(at - line.start)]
   spec cell = (at - line.start - run.at) / plan.blocks[run.block].lanes.size
-  prove keeps_to_outline(route, line.top, plan.blocks, plan.kernels, plan.layout)
   prove plan.blocks[run.block].step == route.step
   lane_of_route(route, line.top, plan.blocks, plan.kernels, plan.layout, run, cell, spot.lane)
-  prove lane_keeps_to_outline(
-    plan.blocks[spot.block].lanes[spot.lane],
-    spot.left,
-    line.top,
-    plan.kernels,
-    plan.layout,
-  )
   unfold plan.dot_at(at)
 }

@@ -2,22 +2,11 @@
 
 part of routes
 
-pub proof fn run_has_byte(route: Route, index: Int) {
-  require are_in_order(route.runs, route.size), 0 <= index < route.size
-
-  spec run = route.run_at(index)
-  claim 0 <= run < route.runs.size and route.runs[run].at <= index < route.runs[run].end
-
-  unfold route.run_at(index)
-}
-
 pub proof fn byte_is_in_run(route: Route, blocks: [Block], run: Int, index: Int) {
   require route.is_on(blocks), 0 <= run < route.runs.size
   require route.runs[run].at <= index < route.runs[run].end
   claim route.run_at(index) == run
   claim route.spot(blocks, index) == route.runs[run].spot(blocks, index)
-
-  run_has_byte(route, index)
 }
 
 // Whether a run's `source_columns` cover what its first and last cells draw on.
@@ -124,8 +113,6 @@ spec fn are_cells_over(
 proof fn between(first: Int, cell: Int, last: Int, step: Int) {
   require first <= cell <= last
   claim min(first * step, last * step) <= cell * step <= max(first * step, last * step)
-
-  cases step >= 0
 }
 
 proof fn widening_keeps_run(
@@ -144,14 +131,6 @@ proof fn run_is_missed(affected: Affected, block: Block, run: Run, target: Regio
     run.has_columns_of(block),
     not run.source_columns.meets(0, target.columns)
   claim affected.has_run(block, run, target)
-
-  prove every footprint in block.footprints {
-    every cell in 0..run.count {
-      not footprint.sources.columns.meets(run.x + cell * block.step, target.columns)
-    }
-  } by {
-    between(0, cell, run.count - 1, block.step)
-  }
 }
 
 proof fn lane_is_added(
@@ -177,25 +156,9 @@ proof fn lane_is_added(
   claim affected.has_lane(block, run, footprint, target)
   claim run.is_near(block, start, target.columns) and run.is_near(block, final, target.columns)
 
-  prove 0 <= first < run.count
-    and footprint.sources.columns.meets(run.x + first * block.step, target.columns)
   prove 0 <= last < run.count
     and footprint.sources.columns.meets(run.x + last * block.step, target.columns)
   blends.division(start - run.at, block.lanes.size, first)
-  blends.division(final - run.at, block.lanes.size, last)
-  prove every cell in 0..run.count {
-    affected.has_dot(
-      footprint,
-      run.x + cell * block.step,
-      target,
-      run.at + footprint.lane + cell * block.lanes.size,
-    )
-  } by {
-    if first <= cell <= last {
-      between(first, cell, last, block.step)
-      between(first, cell, last, block.lanes.size)
-    }
-  }
 }
 
 // Where a byte is in its run.
@@ -210,8 +173,6 @@ pub proof fn spot_in_run(route: Route, blocks: [Block], index: Int) {
   claim 0 <= cell < run.count and 0 <= spot.lane < block.lanes.size
   claim spot.block == run.block and spot.left == run.x + cell * block.step
   claim index == run.at + spot.lane + cell * block.lanes.size
-
-  run_has_byte(route, index)
 }
 
 // A route's `sources` cover each of its dots'.
@@ -227,22 +188,6 @@ pub proof fn sources_cover_spot(route: Route, blocks: [Block], index: Int) {
   }
 
   spot_in_run(route, blocks, index)
-  unfold route.is_summarized(blocks)
-  spec run = route.runs[route.run_at(index)]
-  between(0, (index - run.at) / blocks[run.block].lanes.size, run.count - 1, route.step)
-}
-
-proof fn nothing_is_affected(route: Route, blocks: [Block], target: Region, affected: Affected) {
-  require route.is_on(blocks), route.is_summarized(blocks)
-  require not (route.sources.columns.meets(0, target.columns)
-    and route.sources.rows.meets(0, target.rows))
-  claim affected.is_complete(route, blocks, target)
-
-  prove every index in 0..route.size {
-    affected.has_spot(route.spot(blocks, index), blocks, target, index - route.origin)
-  } by {
-    sources_cover_spot(route, blocks, index)
-  }
 }
 
 // A byte of the main run is where it would be in an endless run.
@@ -262,9 +207,7 @@ proof fn main_spot(route: Route, blocks: [Block], index: Int) {
 
   if route.runs.find(route.main) is some(run) { byte_is_in_run(route, blocks, run, index) }
   spec cell = route.main.x / route.step + (index - route.main.at) / block.lanes.size
-  prove byte == cell * block.lanes.size + (index - route.main.at) % block.lanes.size
   floor_division(byte, block.lanes.size, cell)
-  prove cell * block.step == route.main.x + (index - route.main.at) / block.lanes.size * block.step
 }
 
 proof fn floor_division(byte: Int, size: Int, cell: Int) {
@@ -281,10 +224,7 @@ proof fn near_is_in_main(route: Route, blocks: [Block], columns: Interval, byte:
   spec size = blocks[route.main.block].lanes.size
   spec cell = byte.floor_div(size) - route.main.x / route.step
   prove route.main.is_laid_out(size, route.step) and blocks[route.main.block].step == route.step
-  prove byte.floor_div(size) * route.step == route.main.x + cell * route.step
-  prove 0 <= cell < route.main.count by { cases route.step > 0 }
-  prove route.origin + byte == route.main.at + cell * size + byte.floor_mod(size)
-  mul_monotonic(cell + 1, route.main.count, size)
+  prove 0 <= cell < route.main.count
 }
 
 proof fn only_main_is_near(route: Route, blocks: [Block], columns: Interval, run: Run) {
@@ -292,8 +232,6 @@ proof fn only_main_is_near(route: Route, blocks: [Block], columns: Interval, run
   require route.main_columns.holds(columns, 0), columns.start < columns.end
   claim route.has_main_run(blocks) and run.has_columns_of(blocks[run.block])
   claim run == route.main or run.count == 0 or not run.source_columns.meets(0, columns)
-
-  unfold route.is_summarized(blocks)
 }
 
 proof fn main_run_is_enough(route: Route, blocks: [Block], target: Region, affected: Affected) {
@@ -325,11 +263,9 @@ proof fn runs_make_route(
   prove every index in 0..route.size {
     from_origin.has_spot(route.spot(blocks, index), blocks, target, index - route.origin)
   } by {
-    spot_in_run(route, blocks, index)
     spec run = route.runs[route.run_at(index)]
     spec block = blocks[run.block]
     spec cell = (index - run.at) / block.lanes.size
-    prove affected.has_run(block, run, target)
     prove every footprint in block.footprints {
       affected.has_dot(
         footprint,
@@ -357,12 +293,6 @@ pub proof fn same_route_is_alike(
   claim affected.is_complete(route, blocks, other_target)
 
   unfold affected.is_complete(route, blocks, target)
-  prove every index in 0..route.size {
-    affected.has_spot(route.spot(blocks, index), blocks, other_target, index - route.origin)
-  } by {
-    sources_cover_spot(route, blocks, index)
-    prove affected.has_spot(route.spot(blocks, index), blocks, target, index - route.origin)
-  }
 }
 
 // Whether two routes have the same block in their main runs, and these columns are within both.
@@ -391,8 +321,6 @@ pub proof fn shared_main_has_same_spots(
     other.spot(blocks, other.origin + byte) == one.spot(blocks, one.origin + byte)
   }
 
-  unfold one.is_summarized(blocks)
-  unfold other.is_summarized(blocks)
   near_is_in_main(one, blocks, columns, affected.bytes.start)
   near_is_in_main(one, blocks, columns, affected.bytes.end - 1)
   near_is_in_main(other, blocks, columns, affected.bytes.start)
@@ -420,9 +348,7 @@ proof fn shared_spot(one: Route, other: Route, blocks: [Block], columns: Interva
   spec run = other.runs[other.run_at(index)]
   only_main_is_near(other, blocks, columns, run)
   between(0, (index - run.at) / blocks[run.block].lanes.size, run.count - 1, other.step)
-  prove run == other.main
   main_spot(other, blocks, index)
-  unfold one.is_summarized(blocks)
   near_is_in_main(one, blocks, columns, index - other.origin)
   main_spot(one, blocks, own_index)
 }
@@ -437,22 +363,14 @@ pub proof fn shared_main_is_alike(
   require share_main(one, other, blocks, target.columns), affected.is_complete(one, blocks, target)
   claim affected.is_complete(other, blocks, target)
 
-  unfold affected.is_complete(one, blocks, target)
   prove every index in 0..other.size {
     affected.has_spot(other.spot(blocks, index), blocks, target, index - other.origin)
   } by {
-    spot_in_run(other, blocks, index)
     spec spot = other.spot(blocks, index)
     spec block = blocks[spot.block]
     prove block.is_sound()
     if block.footprints.size > 0 and block.sources.columns.meets(spot.left, target.columns) {
       shared_spot(one, other, blocks, target.columns, index)
-      prove affected.has_spot(
-        one.spot(blocks, one.origin + index - other.origin),
-        blocks,
-        target,
-        index - other.origin,
-      )
     }
   }
 }

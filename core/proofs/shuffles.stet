@@ -10,47 +10,6 @@ spec fn are_alike(one: [Term], one_distance: Int, other: [Term], other_distance:
   }
 }
 
-proof fn alike_blend_alike(
-  one: [Term],
-  one_distance: Int,
-  other: [Term],
-  other_distance: Int,
-  picture: [u8],
-  source: Int,
-) {
-  require are_alike(one, one_distance, other, other_distance)
-  claim blend(one, picture, source + one_distance) == blend(other, picture, source + other_distance)
-
-  alike_sum_alike(one, one_distance, other, other_distance, picture, source)
-  unfold blend(one, picture, source + one_distance)
-  unfold blend(other, picture, source + other_distance)
-}
-
-proof fn alike_sum_alike(
-  one: [Term],
-  one_distance: Int,
-  other: [Term],
-  other_distance: Int,
-  picture: [u8],
-  source: Int,
-) {
-  require are_alike(one, one_distance, other, other_distance)
-  claim blends.weighted_sum(one, picture, source + one_distance)
-    == blends.weighted_sum(other, picture, source + other_distance)
-  claim one.sum(term => term.weight) == other.sum(term => term.weight)
-
-  if one.size > 0 {
-    alike_sum_alike(one[1..], one_distance, other[1..], other_distance, picture, source)
-  }
-}
-
-proof fn alike_add_up(one: [Term], other: [Term], distance: Int) {
-  require are_alike(one, 0, other, distance), adds_up(other)
-  claim adds_up(one)
-
-  alike_sum_alike(one, 0, other, distance, [], 0)
-}
-
 // Whether `whole` is some copies of `period`, each `step` on from the last.
 spec fn repeats(whole: [List<Term>], whole_step: Int, period: [List<Term>], step: Int) -> Bool {
   period.size > 0
@@ -81,18 +40,6 @@ spec fn same_rows(
   }
 }
 
-proof fn regroup(index: Int, size: Int, count: Int, step: Int) {
-  require index >= 0, size > 0, count > 0
-
-  spec whole = count * size
-  claim index % whole % size == index % size
-  claim index / whole * (count * step) + index % whole / size * step == index / size * step
-
-  spec inner = index % whole
-  prove index == (index / whole * count + inner / size) * size + inner % size
-  blends.division(index, size, index / whole * count + inner / size)
-}
-
 proof fn repeats_make_same_rows(
   whole: [List<Term>],
   whole_step: Int,
@@ -103,31 +50,6 @@ proof fn repeats_make_same_rows(
   require repeats(whole, whole_step, period, step)
   claim same_rows(whole, whole_step, period, step, length)
   claim same_rows(period, step, whole, whole_step, length)
-
-  prove every index in 0..length {
-    are_alike(
-      whole[index % whole.size],
-      index / whole.size * whole_step,
-      period[index % period.size],
-      index / period.size * step,
-    )
-  } by {
-    regroup(index, period.size, whole.size / period.size, step)
-    prove are_alike(
-      whole[index % whole.size],
-      0,
-      period[index % whole.size % period.size],
-      index % whole.size / period.size * step,
-    )
-  }
-
-  unfold same_rows(whole, whole_step, period, step, length)
-  unfold same_rows(period, step, whole, whole_step, length)
-}
-
-proof fn one_cell_has_any_step(cell: [List<Term>], cell_step: Int) {
-  require cell.size > 0
-  claim same_rows(cell, 0, cell, cell_step, cell.size)
 }
 
 // A cell that matches itself one period on is made of copies of that period.
@@ -136,11 +58,7 @@ proof fn shifted_cell_repeats(cell: [List<Term>], period: Int, step: Int, lane: 
   require every later in period..cell.size { are_alike(cell[later], 0, cell[later - period], step) }
   claim are_alike(cell[lane], 0, cell[lane % period], lane / period * step)
 
-  if lane >= period {
-    shifted_cell_repeats(cell, period, step, lane - period)
-    blends.division(lane, period, (lane - period) / period + 1)
-    prove are_alike(cell[lane], 0, cell[lane - period], step)
-  }
+  if lane >= period { shifted_cell_repeats(cell, period, step, lane - period) }
 }
 
 proof fn period_repeats(cell: [List<Term>], cell_step: Int, period: Int) {
@@ -151,7 +69,6 @@ proof fn period_repeats(cell: [List<Term>], cell_step: Int, period: Int) {
 
   claim repeats(cell, cell_step, cell[..period], step)
 
-  prove cell_step * period == cell.size / period * step * period
   prove every lane in 0..cell.size {
     are_alike(cell[lane], 0, cell[lane % period], lane / period * step)
   } by {
@@ -174,12 +91,6 @@ spec fn follows(piece: Piece, cell: [List<Term>], cell_step: Int, length: Int) -
   }
 }
 
-proof fn follows_own_repeat(piece: Piece, repeat: [List<Term>], length: Int) {
-  require piece.size == repeat.size,
-    piece.terms == repeat[piece.first..piece.first + piece.terms.size]
-  claim follows(piece, repeat, piece.step, length)
-}
-
 proof fn follows_same_row(
   piece: Piece,
   one: [List<Term>],
@@ -190,10 +101,6 @@ proof fn follows_same_row(
 ) {
   require follows(piece, one, one_step, length), same_rows(one, one_step, other, other_step, length)
   claim follows(piece, other, other_step, length)
-
-  unfold follows(piece, one, one_step, length)
-  unfold same_rows(one, one_step, other, other_step, length)
-  unfold follows(piece, other, other_step, length)
 }
 
 proof fn follows_in_bytes(
@@ -207,16 +114,6 @@ proof fn follows_in_bytes(
 ) {
   require follows(piece, cell, cell_step, length), piece.makes(length, index), cell.size > 0
   claim piece.byte(picture, source, index) == row_byte(cell, cell_step, picture, source, index)
-
-  unfold follows(piece, cell, cell_step, length)
-  alike_blend_alike(
-    piece.terms[index % piece.size - piece.first],
-    index / piece.size * piece.step,
-    cell[index % cell.size],
-    index / cell.size * cell_step,
-    picture,
-    source,
-  )
 }
 
 // Whether the pieces have one size of repeat, and make all of it between them.
@@ -247,10 +144,6 @@ spec fn Shuffle.has_begun(
   }
 }
 
-proof fn no_piece_yet(shuffle: Shuffle, picture: [u8], lines: Lines, out: [u8]) {
-  claim shuffle.has_begun(0, picture, lines, out, out)
-}
-
 proof fn next_piece(
   shuffle: Shuffle,
   count: Int,
@@ -267,9 +160,6 @@ proof fn next_piece(
 
   spec piece = shuffle.pieces[count]
   spec length = lines.end - lines.target
-  unfold shuffle.has_begun(count, picture, lines, first, before)
-  unfold piece.has_done(picture, lines, lines.count, before, out)
-  unfold shuffle.has_begun(count + 1, picture, lines, first, out)
   prove every at in 0..out.size {
     if piece.makes(length, lines.index_of(at)) {
       out[at] == shuffle.byte(picture, lines.source_of(at), lines.index_of(at))
@@ -285,12 +175,4 @@ proof fn next_piece(
       lines.index_of(at),
     )
   }
-}
-
-proof fn last_piece(shuffle: Shuffle, picture: [u8], lines: Lines, before: [u8], out: [u8]) {
-  require shuffle.has_begun(shuffle.pieces.size, picture, lines, before, out)
-  claim shuffle.has_done(picture, lines, before, out)
-
-  unfold shuffle.has_begun(shuffle.pieces.size, picture, lines, before, out)
-  unfold shuffle.has_done(picture, lines, before, out)
 }

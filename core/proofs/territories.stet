@@ -39,12 +39,7 @@ proof fn gifts_repeat(found: [Gift], layout: Layout, top: Int) {
     layout.outline.columns(y) == layout.outline.columns(y - height)
   }
 
-  claim every gift in found { gift.is_found_at(layout, top) } by {
-    prove gift.is_found_at(layout, top - height)
-    blends.division(top + gift.y, height, (top - height + gift.y) / height + 1)
-    prove layout.outline.columns(top + gift.y + gift.patch.dy)
-      == layout.outline.columns(top + gift.y + gift.patch.dy - height)
-  }
+  claim every gift in found { gift.is_found_at(layout, top) }
 }
 
 pub proof fn usable_pixel_is_kept(
@@ -73,11 +68,6 @@ pub proof fn usable_in_row_below(
   require territories.may_use(top - height, x, y, dx, dy)
 
   claim territories.may_use(top, x, y, dx, dy)
-
-  blends.division(top - height, height, top / height - 1)
-  spec outline = territories.layout.outline
-  prove not (-territories.reach <= dy <= territories.reach)
-    or outline.columns(top + y + dy) == outline.columns(top + y + dy - height)
 }
 
 pub proof fn usable_along_stretch(
@@ -94,8 +84,4 @@ pub proof fn usable_along_stretch(
   require territories.is_inner(top, left, right), left <= x < right, left <= other_x < right
   require 0 <= y < territories.layout.cell.height, territories.may_use(top, x, y, dx, dy)
   claim territories.may_use(top, other_x, y, dx, dy)
-
-  prove -territories.reach <= dx <= territories.reach
-    and -territories.reach <= dy <= territories.reach
-  prove territories.layout.outline.columns(top + y + dy).start + territories.reach <= left
 }

@@ -16,13 +16,6 @@ pub proof fn strip_grows(strip: Strip, plan: Plan, index: Int, at: Int) {
     == (strip.has(plan, at, index) or strip.bytes.start <= at - plan.origin(line) < strip.bytes.end)
 
   unfold is_like_first(plan, line, strip.first, strip.bytes)
-  unfold strip.has(plan, at, index)
-  unfold strip.has(plan, at, index + 1)
-  plans.line_fits(plan, line)
-  blends.division(index * plan.lines_per_row, plan.lines_per_row, index)
-  if strip.bytes.start <= at - plan.origin(line) < strip.bytes.end {
-    plans.byte_is_in_line(plan, line, at)
-  }
 }
 
 spec fn are_alike(plan: Plan, one: Line, other: Line, changed: Region) -> Bool {
@@ -73,12 +66,9 @@ proof fn complete_covers_line(
   claim covers_line(plan, changed, affected, line)
 
   spec route = plan.route_of(line)
-  unfold affected.is_complete(route, plan.blocks, target)
-  plans.line_fits(plan, line)
   prove every at in plan.start_of(line)..plan.start_of(line + 1) {
     covers_byte(plan, changed, affected, line, at)
   } by {
-    plans.byte_is_in_line(plan, line, at)
     plans.dot_has_footprint(plan, at)
     prove affected.has_spot(
       route.spot(plan.blocks, at - plan.start_of(line)),
@@ -114,13 +104,7 @@ proof fn line_is_alike(
 
   claim stands_for(plan, changed, affected, first, line)
 
-  plans.line_fits(plan, first)
-  plans.line_fits(plan, line)
-  unfold is_like_first(plan, line, first, affected.bytes)
-  if line == first {
-    complete_covers_line(plan, changed, affected, target, line)
-    return
-  }
+  if line == first { return }
 
   spec top = Int(plan.lines[line].top)
   spec other_target = Region {
@@ -167,20 +151,6 @@ proof fn search_goes_down(search: Search, count: Int, stride: Int, line: Int) {
   claim next.has_done(line, stride)
     == (search.has_done(line, stride) or is_below(line, search.first, count, stride))
   claim not (search.has_done(line, stride) and is_below(line, search.first, count, stride))
-
-  spec start = search.lines.start
-  spec row = (search.first - start) / stride
-  blends.division(next.first - start, stride, row + count)
-  if line >= search.first {
-    if (line - search.first) % stride == 0 {
-      blends.division(line - start, stride, row + (line - search.first) / stride)
-    }
-
-    if (line - start) % stride == search.top_line - start {
-      prove (line - start) / stride >= row
-      blends.division(line - search.first, stride, (line - start) / stride - row)
-    }
-  }
 }
 
 // What a search has found. `spans` has an item for each of its lines, which may be empty.
@@ -235,23 +205,7 @@ proof fn line_is_unaffected(
 
   unfold found.is_right(plan, changed, search)
   complete_covers_line(plan, changed, affected, target, search.first)
-  unfold covers_line(plan, changed, affected, search.first)
   search_goes_down(search, 1, plan.lines_per_row, search.first)
-  prove every line in search.lines.start..search.lines.end { found.has_line(plan, next, line) } by {
-    prove found.has_line(plan, search, line)
-  }
-
-  prove every at in 0..plan.data_size { found.has_byte(plan, changed, next, at) } by {
-    prove found.has_byte(plan, changed, search, at)
-    plans.line_has_byte(plan, at)
-    if plan.line_at(at) >= search.lines.start {
-      search_goes_down(search, 1, plan.lines_per_row, plan.line_at(at))
-    }
-
-    if plan.line_at(at) == search.first {
-      prove covers_byte(plan, changed, affected, search.first, at)
-    }
-  }
 }
 
 // Whether `spans` is `before`, with the spans of `count` lines from `first` down filled in.
@@ -301,8 +255,6 @@ proof fn next_span(
   }
 
   claim has_spans(spans, before, plan, lines, first, count + 1, bytes)
-
-  blends.division(count * plan.lines_per_row, plan.lines_per_row, count)
 }
 
 // Whether `found` is `before` with one more strip, of `count` lines.
@@ -355,8 +307,6 @@ proof fn strip_line_fits(
 
   spec done = (line - search.first) / plan.lines_per_row
   prove stands_for(plan, changed, affected, search.first, search.first + done * plan.lines_per_row)
-  unfold is_like_first(plan, line, search.first, affected.bytes)
-  plans.line_fits(plan, line)
   plans.lines_go_down(plan, search.first, done)
   plans.lines_go_down(plan, line, count - 1 - done)
 }
@@ -382,18 +332,10 @@ proof fn strip_keeps_byte(
   )
 
   spec line = plan.line_at(at)
-  spec strip = found.strips[found.strips.size - 1]
-  unfold before.is_right(plan, changed, search)
-  unfold strip.has(plan, at, strip.count)
-  plans.line_has_byte(plan, at)
   prove before.has_byte(plan, changed, search, at)
-  prove any_has(found.strips, plan, at)
-    == (any_has(before.strips, plan, at) or strip.has(plan, at, strip.count))
   if line >= search.lines.start { search_goes_down(search, count, plan.lines_per_row, line) }
   if is_below(line, search.first, count, plan.lines_per_row) {
     strip_line_fits(plan, changed, search, before, found, affected, count, line)
-    unfold covers_line(plan, changed, affected, line)
-    prove before.has_line(plan, search, line) and covers_byte(plan, changed, affected, line, at)
     prove is_covered(plan, changed, found.strips, found.faces, at)
   } else {
     prove not is_covered(plan, changed, before.strips, before.faces, at)
@@ -417,11 +359,7 @@ proof fn strip_is_added(
   spec next = Search { ..search, first: search.first + count * plan.lines_per_row }
   claim found.is_right(plan, changed, next) and next.is_on_wire(plan.lines_per_row)
 
-  unfold before.is_right(plan, changed, search)
-  search_goes_down(search, count, plan.lines_per_row, search.first)
   prove every line in search.lines.start..search.lines.end { found.has_line(plan, next, line) } by {
-    prove before.has_line(plan, search, line)
-    search_goes_down(search, count, plan.lines_per_row, line)
     if is_below(line, search.first, count, plan.lines_per_row) {
       strip_line_fits(plan, changed, search, before, found, affected, count, line)
     }
@@ -429,30 +367,6 @@ proof fn strip_is_added(
 
   prove every at in 0..plan.data_size { found.has_byte(plan, changed, next, at) } by {
     strip_keeps_byte(plan, changed, search, before, found, affected, count, at)
-  }
-
-  prove found.strips[found.strips.size - 1].is_sound(plan)
-}
-
-proof fn next_wire(plan: Plan, changed: Region, search: Search, found: Found) {
-  require found.is_right(plan, changed, search), search.first >= search.lines.end
-  require search.lines.start <= search.top_line
-
-  spec next = Search {
-    lines: search.lines,
-    top_line: search.top_line + 1,
-    first: search.top_line + 1,
-  }
-
-  claim found.is_right(plan, changed, next)
-
-  unfold found.is_right(plan, changed, search)
-  prove every line in search.lines.start..search.lines.end { found.has_line(plan, next, line) } by {
-    prove found.has_line(plan, search, line)
-  }
-
-  prove every at in 0..plan.data_size { found.has_byte(plan, changed, next, at) } by {
-    prove found.has_byte(plan, changed, search, at)
   }
 }
 
@@ -471,27 +385,19 @@ proof fn all_is_searched(plan: Plan, changed: Region, lines: Interval, found: Fo
   claim every at in 0..plan.data_size { any_span_has(kept, at) == any_has(found.strips, plan, at) }
   claim every at in 0..plan.data_size { is_covered(plan, changed, found.strips, found.faces, at) }
 
-  unfold found.is_right(plan, changed, search)
   prove every index, span in found.spans {
     span.end <= span.start or (span.line == lines.start + index and span.is_in_line(plan))
-  } by {
-    prove found.has_line(plan, search, lines.start + index)
   }
 
   prove every at in 0..plan.data_size {
     any_span_has(found.spans, at) == any_has(found.strips, plan, at)
   } by {
     prove found.has_byte(plan, changed, search, at)
-    if found.spans.first_where(span => span.start <= at < span.end) is some(span) {
-      plans.byte_is_in_line(plan, span.line, at)
-    }
   }
 
   prove every at in 0..plan.data_size {
     is_covered(plan, changed, found.strips, found.faces, at)
   } by {
-    prove found.has_byte(plan, changed, search, at)
-    plans.line_has_byte(plan, at)
     plans.dot_has_footprint(plan, at)
   }
 }
