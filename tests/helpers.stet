@@ -68,12 +68,15 @@ fn any_cell(edit rng: Rng) -> Cell {
   // Dots on a coarse grid often tie for a point.
   grid = [1, 2, 6][rng.below(3)]
   count = 3 + rng.below(if rng.below(4) == 0 { 20 } else { 5 })
+
+  // A dot's face may reach across many cells.
+  max_size = if rng.below(6) == 0 { 192 } else { 20 }
   dots = List.filled_by(count, index => Dot {
     color: Color.all[if index < 3 { index } else { rng.below(3) }],
     x: rng.below(12 * width / grid) * grid,
     y: rng.below(12 * height / grid) * grid,
-    width: 1 + rng.below(20),
-    height: 1 + rng.below(20),
+    width: 1 + rng.below(max_size),
+    height: 1 + rng.below(max_size),
   })
 
   var order = List.filled_by(count, index => index), wires = List<Wire>()

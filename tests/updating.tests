@@ -112,7 +112,9 @@ test "on a tall panel, whose lines are updated many at a time, each still gets i
   picture = setup.any_picture(edit rng)
   full = setup.plain_convert(picture)
   var data = full.map(byte => ~byte), expected = copy data
-  for span in setup.mapper.update(picture, changed, edit data).spans {
+  update = setup.mapper.update(picture, changed, edit data)
+  expect update == setup.mapper.affected_by(changed)
+  for span in update.spans {
     expected[span.start..span.end].copy_from(full[span.start..span.end])
   }
 
