@@ -74,16 +74,25 @@ On four cores, `convert_in_parallel` is 1.5 to 3.5 times as fast as `convert_int
 **On an x86 processor without AVX-512, pass `vectors: :narrow` to `Mapper.new`.** The bytes are the same either way. With only AVX2, frames take 2.5 to 5 times as long as the table says with `:narrow`, and 4 to 9 times as long without it. No other processor has been timed.
 
 ## What's proved, and what's tested
-Proved:
+The claims are on the calls in subpixel.stet and in laws.stet, and their lemmas are in proofs/ and core/proofs/.
+
+Proved, for any panel, format and picture:
 - A cell is accepted exactly when it has all three colors, wires each dot once and nothing else, has no empty wire, and has its sizes and places in range.
-- Every set of weights that's derived is positive and adds up to exactly one. Rounding moves no weight by as much as 1/128. Measuring the areas, matching each weight to its pixel and applying the weights are only tested.
-- `convert_into` doesn't allocate, and writes nothing if it fails. `convert_in_parallel` writes nothing if it fails either.
+- A mapper has exactly the pixels that the panel's corners don't cut off.
+- `convert`, `convert_into` and `convert_in_parallel` give each byte the weighted average that `dot_at` describes, of that dot's own color, rounded to the nearest. So the bytes don't depend on the number of cores. They don't depend on `vectors` either.
+- Each dot's weights are positive and add up to exactly one, unless it's cut off, and then it has none. Rounding moves no weight by as much as 1/128 from its share of the measured areas.
+- A flat color stays flat in the bytes, at the edges and corners too, and a dot that's cut off gets zero.
+- A pixel that's cut off lights nothing, and nor does alpha or padding.
+- If the data was right for the earlier picture, and the picture has changed only in the given rectangle, `update` leaves the same bytes as a full conversion. In any case, it gives its spans a full conversion's bytes, and writes nothing else.
+- Every dot that such a change alters is in the spans that `update` or `affected_by` reports, and all of its face that's on the panel is in the area. The spans are in order, and each is inside its own line.
+- Those three conversions and `update` fail exactly when a buffer has the wrong size, and then they write nothing. `convert_into` doesn't allocate.
 
-Tested, on random cells, wirings, corners and formats unless it says otherwise:
-- The order of the bytes, and every dot's weights, agree exactly with a slow model of the rules above.
-- The shuffles give the same bytes as a plain conversion, dot by dot, with either kind of `vectors`. test/real_sizes.sh checks the built vector code too, on eight large panels, and on real threads.
-- Partial updates give the same bytes as a plain full conversion, and write only their spans. The preview changes only inside the reported area.
-- A preview is the same as drawing one dot at a time.
-- Each of the 256 grays stays flat on the ready-made cells, with square, round and diagonal corners.
+The proofs are about calls that return, and don't rule out a panic. Indexes and sums that aren't proved safe are checked at run time. The proofs also stop at the source code, so the instructions that it's built into are only tested.
 
-Buffer sizes are checked on every call. Indexes and sums that aren't proved safe are checked at run time.
+Only tested, on random cells, wirings, corners and formats unless it says otherwise:
+- **Which dot each byte belongs to,** that every dot has one, and where the lines are. These agree with a slow model of the rules above, in tests/model.stet.
+- **That the weights are those of the nearest dots.** The proofs would allow any weights that add up to one on pixels that aren't cut off. They agree exactly with the model, beside deep cuts too.
+- That a panel is refused just if its size is wrong, its rows are too short or it lacks a color. The first two are tested by examples.
+- That the spans and the area are no larger than they need be, and that `affected_by` returns what `update` does.
+- That a preview is the same as drawing one dot at a time, and changes only inside the reported area.
+- **The real vector instructions and threads.** The scripts in test/ build tests/real_sizes.stet, with and without AVX-512, and compare its weights, frames and updates with the model. It tries eight large panels, in all four formats, with and without padding, and with both kinds of `vectors` and `cut_dots`. It also tries 500 random ones. This has only been run on x86-64.
