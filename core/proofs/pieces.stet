@@ -198,6 +198,11 @@ proof fn total_is_blend(piece: Piece, picture: [u8], source: Int, lane: Int) {
   spec sum = total(piece.passes, piece.window, picture, source, lane)
   claim 0 <= sum <= 255 * 128 and (sum + 64) / 128 == blend(piece.terms[lane], picture, source)
 
+  // The passes hold the lane's terms, whose weights add up to 128.
+  prove sum == weighted_sum(piece.terms[lane], picture, source) by {
+    unfold holds(piece.passes, piece.window, piece.terms)
+  }
+
   blends.weighted_sum_is_bounded(piece.terms[lane], picture, source)
 }
 
@@ -244,6 +249,9 @@ proof fn next_pass(
   prove every lane in 0..piece.terms.size {
     sums[lane] == 64 + total(piece.passes[..at + 1], piece.window, picture, source, lane)
   } by {
+    // The pass's share keeps the sum within the total, which fits, so nothing is clamped or wraps.
+    unfold piece.has_added(at, picture, source, before)
+    unfold piece.passes[at].share(piece.window, picture, source, lane)
     total_is_blend(piece, picture, source, lane)
     totals_grow(piece.passes, piece.window, at, picture, source, lane)
   }
@@ -292,6 +300,14 @@ proof fn sums_are_stored(
     is_stored(sums, to, before, out)
   require -(1 << 63) <= source < 1 << 63
   claim every end: Int { piece.has_stored(picture, source, to, end, before, out) }
+
+  // Once all the passes are in, each sum is the lane's byte in fixed point.
+  prove every lane in 0..piece.terms.size {
+    sums[lane] >= 0 and sums[lane] / 128 == blend(piece.terms[lane], picture, source)
+  } by {
+    unfold piece.has_added(piece.passes.size, picture, source, sums)
+    total_is_blend(piece, picture, source, lane)
+  }
 }
 
 // The piece has made its bytes of one line, in the repeats that it starts before `to`. Like `to`,
