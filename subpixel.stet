@@ -290,8 +290,7 @@ pub fn Mapper.update(self, picture: [u8], changed: Rect, edit data: [u8]) -> Upd
   @check_picture(picture)
   @check_data(data)
   region = @on_panel(changed)
-  damage = updates.find_damage(@plan(), region)
-  @converter.repair(picture, damage.strips, edit data)
+  damage = @converter.update(picture, region, edit data)
   spec found = damage
   update = @report(damage)
   proof damage_is_reported(self, changed, region, found, update)

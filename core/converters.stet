@@ -7,10 +7,10 @@ import ./blends { adds_up }
 import ./formats { Raster }
 import ./pieces { Lines, Term }
 import ./plans { PlacedDot, Plan }
-import ./regions { Interval }
+import ./regions { Interval, Region }
 import ./routes { Block, Lane, Position, Spot }
 import ./shuffles { Shuffle, Vectors }
-import ./updates { Strip, any_has, is_like_first }
+import ./updates { Damage, Strip, any_has, any_span_has, is_like_first }
 
 // How many bytes of a strip are made before they're copied out, so that they stay in the cache.
 const scratch_size = 8192
@@ -111,8 +111,21 @@ simd fn Converter.convert_lines(
   }
 }
 
-// Converts the strips, and leaves the rest of `data` as it is.
-pub simd fn Converter.repair(self, picture: [u8], strips: [Strip], edit data: [u8]) {
+// Converts the spans that a change affects, and leaves the rest of `data` as it is.
+pub inline fn Converter.update(self, picture: [u8], changed: Region, edit data: [u8]) -> Damage {
+  require changed.rows.start >= 0, data.size == @plan.data_size
+  claim result.covers(@plan, changed)
+  claim every at in 0..data.size {
+    data[at]
+      == if any_span_has(result.spans, at) { @plan.byte(picture, at) } else { (old data)[at] }
+  }
+
+  damage = updates.find_damage(@plan, changed)
+  @repair(picture, damage.strips, edit data)
+  damage
+}
+
+simd fn Converter.repair(self, picture: [u8], strips: [Strip], edit data: [u8]) {
   proved require every strip in strips { strip.is_sound(@plan) }
   claim every at in 0..data.size {
     data[at] == if any_has(strips, @plan, at) { @plan.byte(picture, at) } else { (old data)[at] }

@@ -80,7 +80,7 @@ pub type Piece {
 pub data Spacing { first: Offset = 0, size: Offset, step: Offset }
 
 // Takes the terms of each lane, in rising order.
-pub fn Piece.new(terms_by_lane: [List<Term>], spacing: Spacing, window: Window) -> Piece {
+internal fn Piece.new(terms_by_lane: [List<Term>], spacing: Spacing, window: Window) -> Piece {
   require terms_by_lane.size <= lanes
   proved require terms_by_lane.size == min(spacing.size, lanes)
   proved require spacing.first + terms_by_lane.size <= spacing.size
@@ -320,7 +320,13 @@ pub spec fn Piece.has_done(
 
 // Up to 31 bytes after each line may be overwritten too, if `out` has them. `is_streaming` says
 // that the bytes after these will be wanted soon, in both buffers.
-pub inline fn Piece.apply(self, picture: [u8], lines: Lines, edit out: [u8], is_streaming: Bool) {
+internal inline fn Piece.apply(
+  self,
+  picture: [u8],
+  lines: Lines,
+  edit out: [u8],
+  is_streaming: Bool,
+) {
   proved require lines.are_apart()
   claim @has_done(picture, lines, lines.count, old out, out)
 
@@ -353,7 +359,7 @@ pub inline fn Piece.apply(self, picture: [u8], lines: Lines, edit out: [u8], is_
 
 // Does a line that's blank, or no longer than one repeat, with less to set up than `apply` has.
 // Returns false if it didn't. Most of an outline is such lines.
-pub inline fn Piece.try_short(self, picture: [u8], line: Lines, edit out: [u8]) -> Bool {
+internal inline fn Piece.try_short(self, picture: [u8], line: Lines, edit out: [u8]) -> Bool {
   proved require line.count == 1 and @size <= lanes
   claim if result { @has_done(picture, line, 1, old out, out) } else { out == old out }
 

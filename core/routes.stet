@@ -208,7 +208,7 @@ spec fn Block.is_near(self, byte: Int, columns: Interval) -> Bool {
 }
 
 // Works out what updates need to know about a route.
-pub fn Route.summarize(edit self, blocks: [Block]) {
+internal fn Route.summarize(edit self, blocks: [Block]) {
   proved require @main.count == 0 and @main_columns.end <= @main_columns.start
   proved require @is_on(blocks)
   claim @is_summarized(blocks)
@@ -272,7 +272,7 @@ pub fn Route.has_all_rows_in(self, rows: Interval) -> Bool {
 
 // Returns the dots of a line that draw on `target`. Their bytes are counted from the route's
 // origin.
-pub fn Route.affected(self, blocks: [Block], target: Region) -> Affected {
+internal fn Route.affected(self, blocks: [Block], target: Region) -> Affected {
   proved require @is_on(blocks) and @is_summarized(blocks)
   claim result.is_complete(self, blocks, target)
   claim result.bytes.end <= result.bytes.start

@@ -63,7 +63,7 @@ pub spec fn Shuffle.has_done(self, picture: [u8], lines: Lines, before: [u8], ou
 // Takes the terms of each of a cell's bytes, in rising order. Their weights add up to
 // `full_weight`, unless there are none. Each cell's sources are `cell_step` bytes on from the last
 // one's, and no row will be longer than `max_count` cells.
-pub fn Shuffle.new(
+internal fn Shuffle.new(
   cell: [List<Term>],
   cell_step: Offset,
   max_count: Size,
@@ -201,7 +201,13 @@ fn cheapest_piece(terms: [List<Term>], spacing: Spacing, vectors: Vectors) -> Pi
 // Each of the lines has to start at a cell's first byte. Up to 31 bytes after each may be
 // overwritten too, if `out` has them, so it has to be filled from its start to its end.
 // `is_streaming` says that the bytes after these will be wanted soon, in both buffers.
-pub inline fn Shuffle.apply(self, picture: [u8], lines: Lines, edit out: [u8], is_streaming: Bool) {
+internal inline fn Shuffle.apply(
+  self,
+  picture: [u8],
+  lines: Lines,
+  edit out: [u8],
+  is_streaming: Bool,
+) {
   require lines.source + @terms_end <= picture.size
   proved require @accepts(lines)
   claim @has_done(picture, lines, old out, out)

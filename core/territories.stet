@@ -280,7 +280,7 @@ pub fn Territories.is_regular(self, site: Site) -> Bool {
 
 // Returns the territory of a dot that's on the panel, in reading order. It's never empty, since no
 // dot is nearer than this one to the square that's below and to the right of its center.
-pub fn Territories.of_site(self, site: Site) -> List<Patch> {
+internal fn Territories.of_site(self, site: Site) -> List<Patch> {
   proved require @layout.is_in_row_of(site.dot, site.y)
   claim @allows(site, result)
 

@@ -81,17 +81,18 @@ pub spec fn is_covered(
     or (any_has(strips, plan, at) and plan.layout.has_face_in(dot.dot, dot.x, dot.y, faces))
 }
 
+pub spec fn Damage.covers(self, plan: Plan, changed: Region) -> Bool {
+  are_in_lines(@spans, plan)
+    and (every at in 0..plan.data_size { any_span_has(@spans, at) == any_has(@strips, plan, at) })
+    and every at in 0..plan.data_size { is_covered(plan, changed, @strips, @faces, at) }
+}
+
 // A dot is affected if the change overlaps the smallest rectangle around its sources. Each span
 // runs from the first such dot in its line to the last. `changed` must be on the panel.
 pub fn find_damage(plan: Plan, changed: Region) -> Damage {
-  proved require changed.rows.start >= 0
+  require changed.rows.start >= 0
   claim every strip in result.strips { strip.is_sound(plan) }
-  claim are_in_lines(result.spans, plan)
-  claim every at in 0..plan.data_size {
-    any_span_has(result.spans, at) == any_has(result.strips, plan, at)
-  }
-
-  claim every at in 0..plan.data_size { is_covered(plan, changed, result.strips, result.faces, at) }
+  claim result.covers(plan, changed)
 
   lines = plan.lines_over(plan.source_rows, 1, changed.rows)
   var spans = List.filled(lines.end - lines.start, Span { line: 0, start: 0, end: 0 })

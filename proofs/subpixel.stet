@@ -61,14 +61,7 @@ proof fn damage_is_reported(
   spec plan = mapper.converter.plan
 
   require mapper.is_part_on_panel(region, changed), mapper.is_report_of(update, damage)
-  require are_in_lines(damage.spans, plan)
-  require every at in 0..plan.data_size {
-    any_span_has(damage.spans, at) == updates.any_has(damage.strips, plan, at)
-  }
-
-  require every at in 0..plan.data_size {
-    updates.is_covered(plan, region, damage.strips, damage.faces, at)
-  }
+  require damage.covers(plan, region)
 
   claim mapper.reports_all(update, changed)
 
