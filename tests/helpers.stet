@@ -57,7 +57,7 @@ fn any_ledges(edit rng: Rng, width: Int, height: Int) -> List<u16> {
   counts
 }
 
-fn any_cell(edit rng: Rng) -> Cell {
+pub fn any_cell(edit rng: Rng) -> Cell {
   if rng.below(4) == 0 {
     return [patterns.stripe(), patterns.pentile(), patterns.delta()][rng.below(3)]
   }
