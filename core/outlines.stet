@@ -129,3 +129,13 @@ pub fn Outline.repeats(self, top: Int, bottom: Int, period: Int) -> Bool {
 
   true
 }
+
+// Returns the panel's rows from `top` down, for as long as each has the same columns as the one
+// `period` rows above.
+pub fn Outline.repeating_rows(self, top: Int, period: Int) -> Interval {
+  claim every y in result.start..result.end { @columns(y) == @columns(y - period) }
+
+  var end = top
+  while end < @height and @row(end) == @row(end - period) { end += 1 }
+  Interval { start: top, end }
+}

@@ -115,13 +115,17 @@ pub fn Territories.new(layout: Layout) -> Territories {
   owners = usual_owners(layout, regular)
   cell_height = layout.cell.height
   var gifts = List.filled(layout.outline.height.ceil_div(cell_height), List<Gift>())
-  var known = KnownSplits(), found = List<Gift>(), margin = reach
+  var known = KnownSplits(), found = List<Gift>(), margin = reach, straight = Interval {}
   for top in 0..layout.outline.height by cell_height {
     invariant margin >= 0 and are_sound(gifts, layout)
     invariant every gift in found { gift.is_found_at(layout, top - cell_height) }
+    invariant every y in straight.start..straight.end {
+      layout.outline.columns(y) == layout.outline.columns(y - cell_height)
+    }
 
     // Along a straight side, each row of cells has the same gifts as the one above it.
-    if not layout.outline.repeats(top - margin, top + cell_height + margin, cell_height) {
+    if top >= straight.end { straight = layout.outline.repeating_rows(top, cell_height) }
+    if not straight.covers(Interval { start: top - margin, end: top + cell_height + margin }) {
       found = find_gifts(layout, owners, reach, top, edit known)
 
       // A dot that's farther off than this is farther from each point than the dot that has it.
@@ -246,7 +250,8 @@ pub fn Territories.stretches(self, top: Int) -> List<Interval> {
     } else if left < outer.start {
       min(outer.start, outline.width)
     } else if inner.has(left) {
-      next_gift = @gifts[top / cell.height].first_where(gift => gift.x >= left)
+      gifts = @gifts[top / cell.height]
+      next_gift = gifts.get(gifts.partition_point(gift => gift.x < left))
       min(inner.end, next_gift?.x else inner.end)
     } else {
       left
