@@ -60,14 +60,22 @@ fn extent(center: Int, size: Int) -> Interval {
 
 pub fn Layout.is_cut(self, site: Site) -> Bool { not @outline.has(site.x, site.y) }
 
+// Returns the columns from the first of a cell's dot that's on the panel to the last, in a row that
+// the dot falls in.
+pub fn Layout.columns_of(self, dot: Int, y: Int) -> Interval {
+  (row, x) = (@outline.row(y), @site_in_cell(dot, 0, 0).x)
+  Interval {
+    start: row.start + (x - row.start).floor_mod(@cell.width),
+    end: row.end - (row.end - 1 - x).floor_mod(@cell.width),
+  }
+}
+
 // Whether any dot of a color is on the panel, which may be smaller than its cell, or cut away.
 pub fn Layout.has_color(self, color: Color) -> Bool {
   for index, dot in @cell.dots {
     if dot.color != color { continue }
-    first = @site_in_cell(index, 0, 0)
-    for y in first.y..@outline.height by @cell.height {
-      row = @outline.row(y)
-      if row.start + (first.x - row.start).floor_mod(@cell.width) < row.end { return true }
+    for y in dot.y / steps_per_pixel..@outline.height by @cell.height {
+      if not @columns_of(index, y).is_empty() { return true }
     }
   }
 

@@ -5,6 +5,7 @@ part proofs/territories
 
 import ./blends
 import ./cells { Cell, Color, steps_per_pixel }
+import ./finders { Finder }
 import ./kernels { Patch }
 import ./layouts { Layout, Site }
 import ./outlines { Corners, Outline }
@@ -112,7 +113,7 @@ pub fn Territories.new(layout: Layout) -> Territories {
     every patch in patches { is_within(patch, reach) }
   }
 
-  owners = usual_owners(layout, regular)
+  (finder, owners) = (Finder.new(layout), usual_owners(layout, regular))
   cell_height = layout.cell.height
   var gifts = List.filled(layout.outline.height.ceil_div(cell_height), List<Gift>())
   var known = KnownSplits(), found = List<Gift>(), margin = reach, straight = Interval {}
@@ -126,7 +127,7 @@ pub fn Territories.new(layout: Layout) -> Territories {
     // Along a straight side, each row of cells has the same gifts as the one above it.
     if top >= straight.end { straight = layout.outline.repeating_rows(top, cell_height) }
     if not straight.covers(Interval { start: top - margin, end: top + cell_height + margin }) {
-      found = find_gifts(layout, owners, reach, top, edit known)
+      found = find_gifts(finder, owners, reach, top, edit known)
 
       // A dot that's farther off than this is farther from each point than the dot that has it.
       margin = max(reach, 2 * (found.map(gift => distance(gift.patch)).max() else 0) + 3)
@@ -171,14 +172,15 @@ fn usual_owners(layout: Layout, regular: [List<Patch>]) -> List<List<Patch>> {
 
 // Returns the gifts that come from the pixels of one row of cells, in reading order.
 fn find_gifts(
-  layout: Layout,
+  finder: Finder,
   owners: [List<Patch>],
   reach: Int,
   top: Int,
   edit known: KnownSplits,
 ) -> List<Gift> {
-  claim every gift in result { gift.is_found_at(layout, top) }
+  claim every gift in result { gift.is_found_at(finder.layout, top) }
 
+  layout = finder.layout
   outline = layout.outline
   var gifts = List<Gift>()
   for y in top..min(top + layout.cell.height, outline.height) {
@@ -196,7 +198,7 @@ fn find_gifts(
       for color in Color.all {
         usual = owners[3 * pixel + Int(color)]
         if usual.all(patch => outline.has(x - patch.dx, y - patch.dy)) { continue }
-        for portion in split_pixel(layout, color, x, y, edit known) {
+        for portion in split_pixel(finder, color, x, y, edit known) {
           site = portion.site
           gifts.push(Gift { x: site.x, y: site.y - top, dot: site.dot, patch: portion.patch(x, y) })
         }
@@ -313,17 +315,17 @@ internal fn Territories.of_site(self, site: Site) -> List<Patch> {
 
 // Divides one color of a pixel among the nearest dots. The panel must have a dot of that color.
 fn split_pixel(
-  layout: Layout,
+  finder: Finder,
   color: Color,
   x: Int,
   y: Int,
   edit known: KnownSplits,
 ) -> List<Portion> {
-  claim every portion in result { layout.is_in_row_of(portion.site.dot, portion.site.y) }
+  claim every portion in result { finder.layout.is_in_row_of(portion.site.dot, portion.site.y) }
 
-  sites = contenders(layout, color, x, y)
+  sites = finder.contenders(color, x, y)
   centers = sites.map(site => {
-    (center_x, center_y) = layout.center(site)
+    (center_x, center_y) = finder.layout.center(site)
     (center_x - x * steps_per_pixel, center_y - y * steps_per_pixel)
   })
 
@@ -356,79 +358,17 @@ fn nearest_areas(centers: [(Int, Int)]) -> List<Int> {
   areas
 }
 
-// Returns the dots of a color that could be the nearest to some point in a pixel.
-fn contenders(layout: Layout, color: Color, x: Int, y: Int) -> List<Site> {
-  claim every site in result { layout.is_in_row_of(site.dot, site.y) }
-
-  var radius = 2
-  while radius <= 4 * outlines.max_side {
-    var sites = sites_around(layout, color, x, y, radius)
-
-    // A dot that's nowhere nearer than some other dot is at its farthest can't win any point.
-    // Every dot that wasn't found is at least `radius` pixels away.
-    var limit = Int.max_value()
-    for site in sites { limit = min(limit, distance_range(layout, site, x, y).1) }
-    if limit <= square(radius * steps_per_pixel) {
-      sites.retain(site => distance_range(layout, site, x, y).0 <= limit)
-      return sites
-    }
-
-    radius *= 2
-  }
-
-  panic("the panel has a dot of each color")
-}
-
-// Returns the least and the greatest squared distance from a dot to a point in a pixel, in steps.
-fn distance_range(layout: Layout, site: Site, x: Int, y: Int) -> (Int, Int) {
-  half = steps_per_pixel / 2
-  (center_x, center_y) = layout.center(site)
-  across = (x * steps_per_pixel + half - center_x).abs()
-  down = (y * steps_per_pixel + half - center_y).abs()
-  least = square(max(across - half, 0)) + square(max(down - half, 0))
-  (least, square(across + half) + square(down + half))
-}
-
-fn square(n: Int) -> Int { n * n }
-
-// Returns the dots of a color whose pixels are up to `radius` columns and rows from a pixel.
-fn sites_around(layout: Layout, color: Color, x: Int, y: Int, radius: Int) -> List<Site> {
-  claim every site in result { layout.is_in_row_of(site.dot, site.y) }
-
-  (cell_width, cell_height) = (layout.cell.width, layout.cell.height)
-  var sites = List<Site>()
-  for index, dot in layout.cell.dots {
-    invariant every site in sites { layout.is_in_row_of(site.dot, site.y) }
-
-    if dot.color != color { continue }
-    first = layout.site_in_cell(index, 0, 0)
-    top = max(y - radius, 0)
-    bottom = min(y + radius + 1, layout.outline.height)
-    for row in top + (first.y - top).floor_mod(cell_height)..bottom by cell_height {
-      invariant row >= 0 and row % cell_height == first.y
-
-      columns =
-        layout.outline.row(row).intersection(Interval { start: x - radius, end: x + radius + 1 })
-      left = columns.start + (first.x - columns.start).floor_mod(cell_width)
-      for column in left..columns.end by cell_width {
-        sites.push(Site { dot: index, x: column, y: row })
-      }
-    }
-  }
-
-  sites
-}
-
 // Returns each of the cell's dots' territory on a panel that has no edges. The pattern repeats, so
 // it's enough to divide one cell's pixels, and no point's nearest dot is beyond the next cell.
 fn regular_territories(cell: Cell) -> List<List<Patch>> {
   outline = Outline.new(3 * cell.width, 3 * cell.height, Corners {})
   layout = Layout { cell, outline, cut_dots: :left_out }
+  finder = Finder.new(layout)
   var territories = List.filled(cell.dots.size, List<Patch>()), known = KnownSplits()
   for y in cell.height..2 * cell.height {
     for x in cell.width..2 * cell.width {
       for color in Color.all {
-        for portion in split_pixel(layout, color, x, y, edit known) {
+        for portion in split_pixel(finder, color, x, y, edit known) {
           territories[portion.site.dot].push(portion.patch(x, y))
         }
       }

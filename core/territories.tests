@@ -24,7 +24,7 @@ test "a pixel's light goes to the nearest dot that's left, however far it is" {
   outline = Outline.new(2, 41, Corners { top_right: :steps(List.filled(40, u16(1))) })
   layout = Layout { cell: patterns.delta(), outline, cut_dots: :left_out }
   var known = KnownSplits()
-  expect split_pixel(layout, :green, 0, 0, edit known)
+  expect split_pixel(Finder.new(layout), :green, 0, 0, edit known)
     == [Portion { site: Site { dot: 1, x: 1, y: 40 }, area: 144 * square_area }]
 }
 

@@ -2,7 +2,7 @@
 
 import random
 import subpixel { Cell, Corners, Dot, Mapper, Wire }
-import ./helpers { any_panel, any_setup }
+import ./helpers { any_cell, any_panel, any_setup }
 import ../patterns
 
 test "each byte belongs to the dot that the wiring puts there" (seed: u64) {
@@ -107,6 +107,21 @@ test "a pixel finds a dot that's hundreds of rows away" {
   corners = Corners { top_right: :steps(List.filled(600, u16(1))) }
   panel = Panel { cell: patterns.delta(), width: 2, height: 602, corners }
   expect_plain_weights(panel, Mapper.new(panel))
+}
+
+// The rows' dots may lie far to either side, with many that are nearly as near as each other.
+test "the weights are exact however ragged the sides are" (seed: u64) {
+  set_time_limit(120s)
+  var rng = random.new(seed)
+  (width, height) = (1 + rng.below(50), 1 + rng.below(50))
+  sides = List.filled_by(2, _ => {
+    teeth = List.filled_by(1 + rng.below(17), _ => u16(rng.below(2) * rng.below(width + 2)))
+    Corner.steps(List.filled_by(height, y => teeth[y % teeth.size]))
+  })
+
+  corners = Corners { top_left: sides[0], bottom_right: sides[1] }
+  panel = Panel { cell: any_cell(edit rng), width, height, corners }
+  expect_plain_weights(panel, Mapper.new(panel) catch :missing_color(_) { return })
 }
 
 // A square's area is 2,520, so the last of these leaves less than one for each dot.
