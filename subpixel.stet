@@ -11,61 +11,16 @@ part laws, proofs/subpixel
 import ./core/blends { byte_at }
 import ./core/cells
 import ./core/converters { Converter }
-import ./core/formats
+import ./core/formats { Raster }
 import ./core/kernels
-import ./core/layouts
-import ./core/outlines { max_side }
-import ./core/plans
+import ./core/layouts { Layout }
+import ./core/outlines { Outline, Side, max_side }
+import ./core/plans { PlacedDot, Plan }
 import ./core/previews
-import ./core/regions
-import ./core/routes
+import ./core/regions { Interval, Region }
+import ./core/routes { Lane }
 import ./core/shuffles
 import ./core/updates { Damage, any_span_has, are_in_lines }
-import ./core/pieces
-
-pub type PlacedDot = plans.PlacedDot
-
-pub type Line = plans.Line
-
-pub type Spot = routes.Spot
-
-pub type Affected = routes.Affected
-
-pub type Offset = pieces.Offset
-
-pub type Position = routes.Position
-
-pub type Run = routes.Run
-
-pub type Route = routes.Route
-
-pub type Footprint = routes.Footprint
-
-pub type Lane = routes.Lane
-
-pub type Block = routes.Block
-
-pub type Patch = kernels.Patch
-
-pub type Tap = kernels.Tap
-
-pub type Kernel = kernels.Kernel
-
-pub type Raster = formats.Raster
-
-pub type Region = regions.Region
-
-pub type Site = layouts.Site
-
-pub type Interval = regions.Interval
-
-pub type Side = outlines.Side
-
-pub type Outline = outlines.Outline
-
-pub type Layout = layouts.Layout
-
-pub type Plan = plans.Plan
 
 pub type Color = cells.Color
 pub type Dot = cells.Dot

@@ -64,7 +64,7 @@ pub spec fn are_in_lines(spans: [Span], plan: Plan) -> Bool {
   }
 }
 
-pub spec fn Span.is_in_line(self, plan: Plan) -> Bool {
+spec fn Span.is_in_line(self, plan: Plan) -> Bool {
   0 <= @line < plan.lines.size and plan.start_of(@line) <= @start < @end <= plan.start_of(@line + 1)
 }
 
