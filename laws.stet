@@ -91,6 +91,12 @@ pub spec fn Mapper.is_cut(self, at: Int) -> Bool {
 
 pub spec fn Mapper.color_of(self, at: Int) -> Color { @converter.plan.dot_at(at).color }
 
+// Whether this is the dot that the other claims mean by a byte's.
+pub spec fn Mapper.is_dot_of(self, at: Int, dot: PanelDot) -> Bool {
+  placed = @converter.plan.dot_at(at)
+  dot.dot == placed.dot and dot.color == placed.color and dot.x == placed.x and dot.y == placed.y
+}
+
 pub spec fn Mapper.is_for(self, panel: Panel, format: Format, row_size: u32?) -> Bool {
   plan = @converter.plan
   plan.layout.cell == panel.cell

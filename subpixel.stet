@@ -138,6 +138,13 @@ pub fn Mapper.data_size(self) -> Size { @plan().data_size }
 
 // Returns where each of the panel's lines lies in the panel data.
 pub fn Mapper.lines(self) -> List<Span> {
+  // These are the lines that the claims about an update's spans speak of.
+  claim result.size == @converter.plan.lines.size and every line, span in result {
+    span.line == line
+      and span.start == @converter.plan.start_of(line)
+      and span.end == @converter.plan.start_of(line + 1)
+  }
+
   List.filled_by(@plan().lines.size, line => {
     bytes = @plan().bytes_of(@plan().lines[line])
     Span { line, start: bytes.start, end: bytes.end }
@@ -147,6 +154,7 @@ pub fn Mapper.lines(self) -> List<Span> {
 // Returns the dot that a byte of the panel data lights, or none if there's no such byte.
 pub fn Mapper.dot_at(self, at: Int) -> PanelDot? {
   claim (result is not none) == (0 <= at < @data_size())
+  claim if result is some(dot) { @is_dot_of(at, dot) }
 
   // The byte is the weighted average of the dot's own color in its sources, rounded to the nearest.
   claim if result is some(dot) {
@@ -159,8 +167,7 @@ pub fn Mapper.dot_at(self, at: Int) -> PanelDot? {
 
   // The weights add up to exactly one, unless the dot is cut off, and no source is cut off.
   claim if result is some(dot) {
-    dot.color == @color_of(at)
-      and @is_cut(at) == not @keeps(dot.x, dot.y)
+    @is_cut(at) == not @keeps(dot.x, dot.y)
       and dot.sources.sum(source => source.weight) == (if @is_cut(at) { 0 } else { 128 })
       and every source in dot.sources { source.weight > 0 and @keeps(source.x, source.y) }
   }

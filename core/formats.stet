@@ -11,6 +11,11 @@ pub table Format | pixel_size: Int | red: Int | green: Int | blue: Int {
   bgra           | 4               | 2        | 1          | 0
 }
 
+// The claims about pictures use `pixel_size` too, so it needs one of its own.
+claim every format: Format {
+  format.pixel_size == if format is :rgb | :bgr { 3 } else { 4 }
+}
+
 pub fn Format.channel(self, color: Color) -> Int {
   match color {
     :red => @red

@@ -11,6 +11,8 @@ pub data Patch { dx: Int, dy: Int, area: u32 }
 // A pixel that a dot draws on. `dx` and `dy` are from the dot's own pixel.
 pub data Tap { dx: Int, dy: Int, weight: Int }
 
+spec fn Tap.is_at(self, patch: Patch) -> Bool { @dx == patch.dx and @dy == patch.dy }
+
 // All the pixels that one dot draws on.
 pub type Kernel { pub readonly taps: List<Tap> }
   claim @taps.sum(tap => tap.weight) == 128
@@ -18,15 +20,25 @@ pub type Kernel { pub readonly taps: List<Tap> }
 
 // Whether each tap is at the place of one of the patches.
 pub spec fn Kernel.is_from(self, patches: [Patch]) -> Bool {
-  every tap in @taps {
-    patches.any(patch => patch.dx == tap.dx and patch.dy == tap.dy)
-  }
+  every tap in @taps { patches.any(patch => tap.is_at(patch)) }
 }
 
 // A patch that's too small to get any weight is left out.
 pub fn Kernel.new(patches: [Patch]) -> Kernel {
   require patches.any(patch => patch.area > 0)
+  spec total = patches.sum(patch => patch.area)
   claim result.is_from(patches)
+
+  // Each tap has its own patch's share, to less than a unit, and no larger share is left out.
+  claim every tap in result.taps {
+    patches.any(
+      patch => tap.is_at(patch) and -total < tap.weight * total - 128 * patch.area < total
+    )
+  }
+
+  claim every patch in patches {
+    128 * patch.area < total or result.taps.any(tap => tap.is_at(patch))
+  }
 
   weights = apportion(patches.map(patch => patch.area))
   var taps = List<Tap>()
