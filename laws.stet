@@ -97,6 +97,15 @@ pub spec fn Mapper.is_dot_of(self, at: Int, dot: PanelDot) -> Bool {
   dot.dot == placed.dot and dot.color == placed.color and dot.x == placed.x and dot.y == placed.y
 }
 
+// Whether a pixel that no corner cuts off has a dot of a color.
+pub spec fn Panel.has_color(self, color: Color) -> Bool {
+  any y in 0..@height {
+    any x in 0..@width {
+      not @corners.cut(@width, @height, x, y) and @cell.has_dot(color, x, y)
+    }
+  }
+}
+
 pub spec fn Mapper.is_for(self, panel: Panel, format: Format, row_size: u32?) -> Bool {
   plan = @converter.plan
   plan.layout.cell == panel.cell

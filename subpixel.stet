@@ -115,6 +115,16 @@ pub fn Mapper.new(
   // The mapper is for this panel and this kind of picture.
   claim if succeeds { result.is_for(panel, format, row_size) }
 
+  // It's refused just if a side is out of range, the rows overlap or some color has no dot.
+  spec has_sides = 1 <= panel.width <= 65_535 and 1 <= panel.height <= 65_535
+  spec has_rows = if row_size is some(size) {
+    size >= panel.width * format.pixel_size
+  } else {
+    true
+  }
+
+  claim succeeds == (has_sides and has_rows and every color: Color { panel.has_color(color) })
+
   width = Side.of(panel.width) else fail :bad_size
   height = Side.of(panel.height) else fail :bad_size
   packed_size = u32(width * format.pixel_size)

@@ -60,6 +60,11 @@ pub type Cell {
   claim every dot in @dots { is_well_placed(dot, @width, @height) }
   claim wires_each_dot_once(@wires, @dots.size)
 
+// Whether a pixel has a dot of a color, where the cell repeats from the top left corner.
+pub spec fn Cell.has_dot(self, color: Color, x: Int, y: Int) -> Bool {
+  @dots.any(dot => dot.color == color and dot.x / 12 == x % @width and dot.y / 12 == y % @height)
+}
+
 spec fn has_every_color(dots: [Dot]) -> Bool {
   dots.any(dot => dot.color == :red)
     and dots.any(dot => dot.color == :green)

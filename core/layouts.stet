@@ -63,6 +63,13 @@ pub fn Layout.is_cut(self, site: Site) -> Bool { not @outline.has(site.x, site.y
 // Returns the columns from the first of a cell's dot that's on the panel to the last, in a row that
 // the dot falls in.
 pub fn Layout.columns_of(self, dot: Int, y: Int) -> Interval {
+  claim every column in @outline.columns(y).start..@outline.columns(y).end {
+    if column % @cell.width == @cell.dots[dot].x / 12 { result.start <= column < result.end }
+  }
+
+  claim result.end <= result.start
+    or (@outline.keeps(result.start, y) and result.start % @cell.width == @cell.dots[dot].x / 12)
+
   (row, x) = (@outline.row(y), @site_in_cell(dot, 0, 0).x)
   Interval {
     start: row.start + (x - row.start).floor_mod(@cell.width),
@@ -72,14 +79,39 @@ pub fn Layout.columns_of(self, dot: Int, y: Int) -> Interval {
 
 // Whether any dot of a color is on the panel, which may be smaller than its cell, or cut away.
 pub fn Layout.has_color(self, color: Color) -> Bool {
+  claim result == any y in 0..@outline.height {
+    any x in 0..@outline.width { @outline.keeps(x, y) and @cell.has_dot(color, x, y) }
+  }
+
   for index, dot in @cell.dots {
+    invariant every other in @cell.dots[..index] {
+      other.color != color or @lacks(other, @outline.height)
+    }
+
     if dot.color != color { continue }
     for y in dot.y / steps_per_pixel..@outline.height by @cell.height {
-      if not @columns_of(index, y).is_empty() { return true }
+      invariant y % @cell.height == dot.y / 12 and @lacks(dot, y)
+
+      columns = @columns_of(index, y)
+      if not columns.is_empty() {
+        prove @outline.keeps(columns.start, y) and @cell.has_dot(color, columns.start, y)
+        return true
+      }
     }
   }
 
   false
+}
+
+// Whether one of the cell's dots is nowhere on the panel above row `bottom`.
+spec fn Layout.lacks(self, dot: Dot, bottom: Int) -> Bool {
+  every y in 0..bottom {
+    every x in 0..@outline.width {
+      not (@outline.keeps(x, y)
+        and dot.x / 12 == x % @cell.width
+        and dot.y / 12 == y % @cell.height)
+    }
+  }
 }
 
 // Dots beyond the right or bottom edge have no bytes, and those that are cut off may have none.

@@ -37,6 +37,15 @@ spec fn Corner.cuts(self, x: Int, y: Int) -> Bool {
   }
 }
 
+// Whether some corner cuts off a pixel of a panel that's `width` by `height`.
+pub spec fn Corners.cut(self, width: Int, height: Int, x: Int, y: Int) -> Bool {
+  (from_right, from_bottom) = (width - 1 - x, height - 1 - y)
+  @top_left.cuts(x, y)
+    or @top_right.cuts(from_right, y)
+    or @bottom_left.cuts(x, from_bottom)
+    or @bottom_right.cuts(from_right, from_bottom)
+}
+
 // Returns how many pixels are cut from the row that's `depth` rows from the top or bottom edge.
 fn Corner.cut_at(self, depth: u16) -> Int {
   claim result >= 0 and every x: u16 { (x < result) == @cuts(x, depth) }
@@ -74,14 +83,7 @@ pub spec fn Outline.keeps(self, x: Int, y: Int) -> Bool { @columns(y).start <= x
 // Whether an outline keeps exactly the pixels that no corner cuts off.
 pub spec fn Outline.is_cut_by(self, corners: Corners) -> Bool {
   every y in 0..@height {
-    every x in 0..@width {
-      (from_right, from_bottom) = (@width - 1 - x, @height - 1 - y)
-      @keeps(x, y)
-        == not (corners.top_left.cuts(x, y)
-          or corners.top_right.cuts(from_right, y)
-          or corners.bottom_left.cuts(x, from_bottom)
-          or corners.bottom_right.cuts(from_right, from_bottom))
-    }
+    every x in 0..@width { @keeps(x, y) == not corners.cut(@width, @height, x, y) }
   }
 }
 
