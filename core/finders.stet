@@ -99,6 +99,7 @@ fn Finder.search_row(self, y: Size, edit search: Search) {
     if end <= start { continue }
     middle = start + (search.x.clamp(start, end - 1) - start) / cell.width * cell.width
     for x in max(middle - cell.width, start)..min(middle + cell.width + 1, end) by cell.width {
+      if search.gap(Region.of_pixel(x, y)) > search.limit { continue }
       site = Site { dot: index, x, y }
       distance = @greatest_distance(site, search.x, search.y)
       if distance < search.limit { (search.best, search.limit) = (site, distance) }
