@@ -6,6 +6,13 @@
   dimmer than they should.
 - **Do panels need other depths than one byte for each dot?** SPEC.md doesn't say, so packing into
   RGB565 or the like is left to the driver.
+- **May a thin line vanish on a very sparse panel?** Weights are out of 128, so a dot that draws on more
+  pixels than that gives some of them nothing. With one dot of a color in a 16 by 16 cell, that's every
+  other column: an upright line one pixel wide is either twice as bright as it should be, or dark.
+  SPEC.md asks for small weights, so that's allowed. Finer ones would need wider lanes and be slower, or
+  such cells could be refused.
+- **Are any panels wired in columns, or from the bottom up?** A line always runs along a row of cells,
+  and the rows go from the top. A driver for such a panel has to turn its picture first.
 - **Do most drivers have AVX-512?** The shuffles are laid out for it unless a driver passes
   `vectors: :narrow`, since the machine that they were tuned on has it. With only AVX2, that default
   takes about twice as long over a frame as `:narrow`. The package can't choose by itself: Stet lets it
@@ -25,11 +32,12 @@
 ## Other rules
 - A panel is refused if its size or its cuts leave it with no dot of some color.
 - Dots may overlap. In a preview each lights only its own channel, and the brighter of two of one color shows.
-- A line that lies wholly below the bottom edge isn't counted. One that's wholly cut off by corners keeps
-  its number, even if it has no bytes.
+- A line that lies wholly beyond the bottom or right edge isn't counted. One that's wholly cut off by
+  corners keeps its number, even if it has no bytes.
 - A share of less than 1/128 of a dot may be rounded to nothing. A dot's byte is rounded to the nearest, with halves going up.
 - A dot counts as affected if the change overlaps the smallest rectangle around its sources. A span runs
   from a line's first affected dot to its last, so it may include bytes that haven't changed.
 - An update's area covers the whole face of each affected dot, in whole pixels, up to the panel's edges.
 - A changed rectangle may be empty, or stick out past the panel. Only the part on the panel counts.
+- No scale of preview is refused. One that's too large for memory stops the program.
 - A picture that's too long is refused, like one that's too short. The padding after its last row is optional.

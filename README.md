@@ -53,21 +53,23 @@ demo/main.stet drives a round watch screen. Build it with `stet build demo/main.
 | `convert_in_parallel(picture, edit data)` | Does the same on the idle cores. It starts threads, and allocates a little. |
 | `update(picture, changed, edit data)` | Converts what a changed rectangle affects. It returns the `spans` of bytes to send, and the `area` of the panel in which they show. |
 | `affected_by(changed)` | Returns the same, without converting. |
-| `preview(data, scale)` | Draws the dots, 12 times enlarged unless you give a scale. |
+| `preview(data, scale)` | Draws the dots, 12 times enlarged unless you give a scale. That takes 432 bytes for each pixel, so give a large panel a small one. |
 | `lines()`, `dot_at(at)` | Say where each line is in the data, and which dot and weights a byte has. |
 
 ## How brightness is shared
 Each point of the panel gives its red to the nearest red dot that exists, and likewise its green and blue. Dots that tie split it equally. A dot shows the average of the points that it gets, which are measured 12 by 12 to a pixel and rounded to weights out of 128. So at an edge or a corner, the remaining dots take over from the missing ones. Bytes are blended as they are, with no gamma correction.
 
 ## Speed
-bench/driver.stet measured these on one core of an AMD EPYC with AVX-512, for RGB pictures. Its updates are mostly glyphs and icons, with one in fifty a band across the panel. BGRA takes about as long, apart from the phone's frames, which wait for memory and take 0.4 ms. bench/main.stet times single calls on the ready-made cells.
+bench/driver.stet measured these on one core of an AMD EPYC with AVX-512, for RGB pictures, and the setup on an Intel Xeon. Its updates are mostly glyphs and icons, with one in fifty a band across the panel. BGRA takes about as long, apart from the phone's frames, which wait for memory and take 0.4 ms. bench/main.stet times single calls on the ready-made cells.
 
 | Panel | Setup | Full frame | Update | Preview at scale 3 |
 |-|-|-|-|-|
-| 466 by 466 PenTile, round | 2 ms | 0.04 ms | 2.2 µs | 1 ms |
-| 800 by 480, with 18 dots on one wire | 4 ms | 0.06 ms | 1.7 µs | 3 ms |
-| 1280 by 960 delta | 2 ms | 0.11 ms | 1.3 µs | 4 ms |
-| 1080 by 2400 PenTile | 3 ms | 0.3 ms | 1.5 µs | 10 to 35 ms |
+| 466 by 466 PenTile, round | 3 ms | 0.04 ms | 2.2 µs | 1 ms |
+| 800 by 480, with 18 dots on one wire | 5 ms | 0.06 ms | 1.7 µs | 3 ms |
+| 1280 by 960 delta | 3 ms | 0.11 ms | 1.3 µs | 4 ms |
+| 1080 by 2400 PenTile | 4 ms | 0.3 ms | 1.5 µs | 10 to 35 ms |
+
+Setup grows with the length of the outline, and with the number of pixels that lose a dot to it. A round PenTile panel of 65,535 by 65,535 takes under a second.
 
 On four cores, `convert_in_parallel` is 1.5 to 3.5 times as fast as `convert_into`. A program that uses it keeps more of the memory that it frees, which raised this benchmark's peak from 74 to 110 MB.
 
@@ -78,21 +80,23 @@ The claims are on the calls in subpixel.stet and in laws.stet, and their lemmas 
 
 Proved, for any panel, format and picture:
 - A cell is accepted exactly when it has all three colors, wires each dot once and nothing else, has no empty wire, and has its sizes and places in range.
-- A mapper has exactly the pixels that the panel's corners don't cut off.
+- A panel is accepted exactly when its sides are in range, the picture's rows are long enough and a dot of each color is left. Its mapper has exactly the pixels that the panel's corners don't cut off.
 - `convert`, `convert_into` and `convert_in_parallel` give each byte the weighted average that `dot_at` describes, of that dot's own color, rounded to the nearest. So the bytes don't depend on the number of cores. They don't depend on `vectors` either.
-- Each dot's weights are positive and add up to exactly one, unless it's cut off, and then it has none. Rounding moves no weight by as much as 1/128 from its share of the measured areas.
+- Each dot's weights are positive and add up to exactly one, unless it's cut off, and then it has none.
+- The step that rounds a dot's areas to weights moves none by as much as 1/128 from its share. Measuring the areas, and giving the weights to the right dot, are only tested.
 - A flat color stays flat in the bytes, at the edges and corners too, and a dot that's cut off gets zero.
 - A pixel that's cut off lights nothing, and nor does alpha or padding.
 - If the data was right for the earlier picture, and the picture has changed only in the given rectangle, `update` leaves the same bytes as a full conversion. In any case, it gives its spans a full conversion's bytes, and writes nothing else.
-- Every dot that such a change alters is in the spans that `update` or `affected_by` reports, and all of its face that's on the panel is in the area. The spans are in order, and each is inside its own line.
+- Every dot that such a change alters is in the spans that `update` or `affected_by` reports, and all of its face that's on the panel is in the area. The spans are in order, and each is inside its own line, as `lines` gives it.
 - Those three conversions and `update` fail exactly when a buffer has the wrong size, and then they write nothing. `convert_into` doesn't allocate.
 
 The proofs are about calls that return, and don't rule out a panic. Indexes and sums that aren't proved safe are checked at run time. The proofs also stop at the source code, so the instructions that it's built into are only tested.
 
 Only tested, on random cells, wirings, corners and formats unless it says otherwise:
 - **Which dot each byte belongs to,** that every dot has one, and where the lines are. These agree with a slow model of the rules above, in tests/model.stet.
-- **That the weights are those of the nearest dots.** The proofs would allow any weights that add up to one on pixels that aren't cut off. They agree exactly with the model, beside deep cuts too.
-- That a panel is refused just if its size is wrong, its rows are too short or it lacks a color. The first two are tested by examples.
+- **That the weights are those of the nearest dots.** The proofs would allow any weights that add up to one on pixels that aren't cut off. They agree exactly with the model, beside deep cuts and ragged sides too.
+- Which reason is given when a cell, a panel or a buffer is refused, mostly by examples.
+- That setup doesn't grow with the square of a panel's sides, on round, diagonal and single-step cuts.
 - That the spans and the area are no larger than they need be, and that `affected_by` returns what `update` does.
 - That a preview is the same as drawing one dot at a time, and changes only inside the reported area.
 - **The real vector instructions and threads.** The scripts in test/ build tests/real_sizes.stet, with and without AVX-512, and compare its weights, frames and updates with the model. It tries eight large panels, in all four formats, with and without padding, and with both kinds of `vectors` and `cut_dots`. It also tries 500 random ones. This has only been run on x86-64.
