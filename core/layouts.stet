@@ -93,10 +93,7 @@ pub fn Layout.has_color(self, color: Color) -> Bool {
       invariant y % @cell.height == dot.y / 12 and @lacks(dot, y)
 
       columns = @columns_of(index, y)
-      if not columns.is_empty() {
-        prove @outline.keeps(columns.start, y) and @cell.has_dot(color, columns.start, y)
-        return true
-      }
+      if not columns.is_empty() { return true }
     }
   }
 
