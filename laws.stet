@@ -182,3 +182,9 @@ pub spec fn Mapper.reports_all(self, update: Update, changed: Rect) -> Bool {
     not @draws_on(at, changed) or @reports(update, at)
   }
 }
+
+// How many pixels a preview has at a scale, whatever the corners cut off.
+pub spec fn Mapper.preview_pixels(self, scale: Int) -> Int {
+  outline = @converter.plan.layout.outline
+  outline.width * outline.height * scale * scale
+}

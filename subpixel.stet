@@ -8,6 +8,7 @@ pub module
 
 part laws, proofs/subpixel
 
+import cost
 import ./core/blends { byte_at }
 import ./core/cells
 import ./core/converters { Converter }
@@ -207,6 +208,7 @@ pub fn Mapper.dot_at(self, at: Int) -> PanelDot? {
 pub fn Mapper.convert(self, picture: [u8]) -> List<u8> fails WrongSize {
   claim succeeds == @fits(picture)
   claim if succeeds { @is_conversion(picture, result) }
+  claim if fails { cost.memory() == 0 }
 
   var data = List.filled(@data_size(), u8(0))
   @convert_into(picture, edit data)
@@ -317,6 +319,10 @@ fn Mapper.report(self, take damage: Damage) -> Update {
 // Draws each dot at its place and size, as bright as `data` says, on black. The preview is `scale`
 // times as wide and as high as the panel.
 pub fn Mapper.preview(self, data: [u8], scale: Scale = 12) -> Preview fails WrongSize {
+  claim succeeds == (data.size == @data_size() and @preview_pixels(scale) <= 500_000_000)
+  claim if succeeds { result.width * result.height <= 500_000_000 }
+  claim if fails { cost.memory() == 0 }
+
   @check_data(data)
   previews.draw(@plan(), data, scale)
 }

@@ -22,6 +22,9 @@ data Painter { plan: read Plan, data: [u8], scale: Scale, stamps: List<Stamp>, r
 
 // `data` has a byte for each of the plan's dots.
 pub fn draw(plan: Plan, data: [u8], scale: Scale) -> Preview {
+  proved require plan.layout.outline.width * plan.layout.outline.height * scale * scale
+    <= 500_000_000
+
   layout = plan.layout
   stamps = layout.cell.dots.map(dot => Stamp {
     columns: covered(dot.x, dot.width, scale),
