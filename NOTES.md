@@ -28,6 +28,8 @@
 5. Each byte of the panel data belongs to the dot that the wiring puts there, and shows only its color.
 6. Brightness goes to the dots that exist. A pixel that's cut off lights nothing.
 7. The bytes are the same whatever the processor, the `vectors` or the number of cores.
+8. Asking for a preview gives a picture of at most 500,000,000 pixels or a refusal. It's refused only for
+   too many pixels or for data of the wrong size, and without first taking its memory.
 
 ## Other rules
 - A panel is refused if its size or its cuts leave it with no dot of some color.
@@ -39,5 +41,4 @@
   from a line's first affected dot to its last, so it may include bytes that haven't changed.
 - An update's area covers the whole face of each affected dot, in whole pixels, up to the panel's edges.
 - A changed rectangle may be empty, or stick out past the panel. Only the part on the panel counts.
-- No scale of preview is refused. One that's too large for memory stops the program.
 - A picture that's too long is refused, like one that's too short. The padding after its last row is optional.

@@ -56,6 +56,10 @@ demo/main.stet drives a round watch screen. Build it with `stet build demo/main.
 | `preview(data, scale)` | Draws the dots, 12 times enlarged unless you give a scale. That takes 432 bytes for each pixel, so give a large panel a small one. |
 | `lines()`, `dot_at(at)` | Say where each line is in the data, and which dot and weights a byte has. |
 
+## The size of a preview
+A preview has the panel's width times its height times the square of the scale in pixels, whatever the corners cut off. Each takes 3 bytes, and `ppm()` makes a second copy.
+- **More than 500,000,000 pixels are refused,** with `TooManyPixels`. Its `largest_scale` is the largest that the panel allows, or none if even 1 is too large, and its text says the same. If the data has the wrong size too, the failure is `WrongSize`.
+
 ## How brightness is shared
 Each point of the panel gives its red to the nearest red dot that exists, and likewise its green and blue. Dots that tie split it equally. A dot shows the average of the points that it gets, which are measured 12 by 12 to a pixel and rounded to weights out of 128. So at an edge or a corner, the remaining dots take over from the missing ones. Bytes are blended as they are, with no gamma correction.
 

@@ -37,6 +37,7 @@ pub type Vectors = shuffles.Vectors
 pub type Span = updates.Span
 pub type Preview = previews.Preview
 pub type Scale = previews.Scale
+pub type TooManyPixels = previews.TooManyPixels
 
 // The weight that stands for one.
 pub const full_weight = kernels.full_weight
@@ -210,6 +211,7 @@ pub fn Mapper.convert(self, picture: [u8]) -> List<u8> fails WrongSize {
   claim if succeeds { @is_conversion(picture, result) }
   claim if fails { cost.memory() == 0 }
 
+  @check_picture(picture)
   var data = List.filled(@data_size(), u8(0))
   @convert_into(picture, edit data)
   data
@@ -317,13 +319,22 @@ fn Mapper.report(self, take damage: Damage) -> Update {
 }
 
 // Draws each dot at its place and size, as bright as `data` says, on black. The preview is `scale`
-// times as wide and as high as the panel.
-pub fn Mapper.preview(self, data: [u8], scale: Scale = 12) -> Preview fails WrongSize {
+// times as wide and as high as the panel, and is refused if that's more than 500,000,000 pixels.
+pub fn Mapper.preview(self, data: [u8], scale: Scale = 12) -> Preview
+    fails WrongSize | TooManyPixels {
   claim succeeds == (data.size == @data_size() and @preview_pixels(scale) <= 500_000_000)
   claim if succeeds { result.width * result.height <= 500_000_000 }
   claim if fails { cost.memory() == 0 }
 
+  // The wrong size comes first. The other refusal gives the largest scale that's allowed.
+  claim (fails WrongSize) == (data.size != @data_size())
+  claim if fails TooManyPixels(refusal) {
+    largest = refusal.largest_scale else 0
+    @preview_pixels(largest) <= 500_000_000 < @preview_pixels(largest + 1)
+  }
+
   @check_data(data)
+  previews.check_scale(@plan().layout.outline, scale)
   previews.draw(@plan(), data, scale)
 }
 

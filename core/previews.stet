@@ -2,8 +2,12 @@
 
 import ./cells { steps_per_pixel }
 import ./formats { Format }
+import ./outlines { Outline }
 import ./plans { Plan }
 import ./regions { Interval }
+
+// A preview takes three bytes for each of its pixels.
+const max_pixels = 500_000_000
 
 // How many of a preview's pixels there are across one of the panel's.
 pub type Scale = Int where it >= 1
@@ -13,6 +17,32 @@ pub data Preview { width: Int, height: Int, rgb: List<u8> }
 
 // Returns the preview as a binary PPM file, which most image viewers can open.
 pub fn Preview.ppm(self) -> List<u8> { concat(["P6\n{@width} {@height}\n255\n", @rgb]) }
+
+// A preview would be too large. `largest_scale` is the largest that the panel allows, if any.
+pub data TooManyPixels { largest_scale: Scale? }
+
+TooManyPixels is Shown {
+  fn text(self) -> Text {
+    advice = if @largest_scale is some(scale) {
+      "the largest scale for this panel is {scale}"
+    } else {
+      "no scale is allowed for this panel"
+    }
+
+    "a preview can't have more than {max_pixels.with_commas()} pixels, so {advice}"
+  }
+}
+
+// This compares scales and not pixels, since counting a huge scale's pixels would overflow.
+pub fn check_scale(outline: Outline, scale: Scale) fails TooManyPixels {
+  largest = largest_scale(outline, max_pixels)
+  if scale > largest { fail TooManyPixels { largest_scale: Scale.of(largest) } }
+}
+
+// Returns the largest scale that makes at most `pixels` pixels, or 0 if even 1 makes more.
+fn largest_scale(outline: Outline, pixels: Size) -> Int {
+  (pixels / (outline.width * outline.height)).isqrt()
+}
 
 // The preview's pixels that one of the cell's dots covers, from the cell's top left corner.
 data Stamp { columns: Interval, rows: Interval, channel: Int }

@@ -1,5 +1,5 @@
 import random
-import subpixel { Corners, Mapper, Panel, Preview, WrongSize }
+import subpixel { Corners, Mapper, Panel, Preview, TooManyPixels, WrongSize }
 import ./helpers { Setup, any_setup }
 import ../patterns
 
@@ -88,3 +88,49 @@ test "a preview can be saved as a PPM file" {
   expect mapper.preview("abc", 1).ppm().utf8() == "P6\n1 1\n255\nabc"
   expect mapper.preview("ab") fails WrongSize { buffer: :panel_data, size: 2, expected: 3 }
 }
+
+test "a preview with too many pixels is refused, with the largest scale that's allowed" {
+  (width, height, scale, largest) = each(
+    (4, 4, 5591, 5590),
+    (4, 4, 100_000, 5590),
+    (4, 4, 1 << 62, 5590),
+    (3840, 2160, 8, 7),
+    (3840, 2160, 12, 7),
+    (500, 400, 51, 50),  // Scale 50 is exactly on the limit.
+    (501, 400, 50, 49),
+  )
+
+  mapper = Mapper.new(Panel { cell: patterns.pentile(), width, height })
+  expect mapper.preview(List.filled(mapper.data_size(), u8(0)), scale) fails TooManyPixels(refusal)
+    and refusal.largest_scale == largest
+}
+
+test "a panel may allow no scale at all, however much its corners cut off" {
+  corners = Corners { bottom_right: :diagonal(59_997) }
+  mapper = Mapper.new(Panel {
+    cell: patterns.stripe(),
+    width: 30_000,
+    height: 30_000,
+    corners,
+    cut_dots: :left_out,
+  })
+
+  data = List.filled(9, u8(255))
+  expect mapper.preview(data, 1) fails TooManyPixels { largest_scale: none }
+  expect mapper.preview(data) fails TooManyPixels { largest_scale: none }
+}
+
+test "data of the wrong size is reported ahead of too many pixels" {
+  mapper = Mapper.new(Panel { cell: patterns.pentile(), width: 4, height: 4 })
+  expect mapper.preview(List.filled(31, u8(0)), 100_000) fails WrongSize {
+    buffer: :panel_data,
+    size: 31,
+    expected: 32,
+  }
+}
+
+expect "{TooManyPixels { largest_scale: 5590 }}"
+  == "a preview can't have more than 500,000,000 pixels, so the largest scale for this panel is 5590"
+
+expect "{TooManyPixels { largest_scale: none }}"
+  == "a preview can't have more than 500,000,000 pixels, so no scale is allowed for this panel"
