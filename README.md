@@ -53,12 +53,13 @@ demo/main.stet drives a round watch screen. Build it with `stet build demo/main.
 | `convert_in_parallel(picture, edit data)` | Does the same on the idle cores. It starts threads, and allocates a little. |
 | `update(picture, changed, edit data)` | Converts what a changed rectangle affects. It returns the `spans` of bytes to send, and the `area` of the panel in which they show. |
 | `affected_by(changed)` | Returns the same, without converting. |
-| `preview(data, scale)` | Draws the dots, 12 times enlarged unless you give a scale. That takes 432 bytes for each pixel, so give a large panel a small one. |
+| `preview(data, scale)` | Draws the dots, enlarged. The scale is optional, and has the limits below. |
 | `lines()`, `dot_at(at)` | Say where each line is in the data, and which dot and weights a byte has. |
 
 ## The size of a preview
 A preview has the panel's width times its height times the square of the scale in pixels, whatever the corners cut off. Each takes 3 bytes, and `ppm()` makes a second copy.
 - **More than 500,000,000 pixels are refused,** with `TooManyPixels`. Its `largest_scale` is the largest that the panel allows, or none if even 1 is too large, and its text says the same. If the data has the wrong size too, the failure is `WrongSize`.
+- **With no scale,** you get the largest from 1 to 12 that makes at most 100,000,000 pixels, or 1 if none does. A scale that you give is never changed.
 
 ## How brightness is shared
 Each point of the panel gives its red to the nearest red dot that exists, and likewise its green and blue. Dots that tie split it equally. A dot shows the average of the points that it gets, which are measured 12 by 12 to a pixel and rounded to weights out of 128. So at an edge or a corner, the remaining dots take over from the missing ones. Bytes are blended as they are, with no gamma correction.

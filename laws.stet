@@ -185,6 +185,21 @@ pub spec fn Mapper.reports_all(self, update: Update, changed: Rect) -> Bool {
 
 // How many pixels a preview has at a scale, whatever the corners cut off.
 pub spec fn Mapper.preview_pixels(self, scale: Int) -> Int {
+  previews.pixels_at(@converter.plan.layout.outline, scale)
+}
+
+// Whether a scale is the largest from 1 to 12 that makes at most 100,000,000 pixels, or 1 if none
+// does.
+pub spec fn Mapper.is_default_scale(self, scale: Int) -> Bool {
+  1 <= scale <= 12
+    and (scale == 1 or @preview_pixels(scale) <= 100_000_000)
+    and (scale == 12 or @preview_pixels(scale + 1) > 100_000_000)
+}
+
+// Whether a preview has the size that a scale gives it.
+pub spec fn Mapper.is_at_scale(self, preview: Preview, scale: Int) -> Bool {
   outline = @converter.plan.layout.outline
-  outline.width * outline.height * scale * scale
+  preview.width == outline.width * scale
+    and preview.height == outline.height * scale
+    and preview.rgb.size == 3 * preview.width * preview.height
 }

@@ -320,9 +320,10 @@ fn Mapper.report(self, take damage: Damage) -> Update {
 
 // Draws each dot at its place and size, as bright as `data` says, on black. The preview is `scale`
 // times as wide and as high as the panel, and is refused if that's more than 500,000,000 pixels.
-pub fn Mapper.preview(self, data: [u8], scale: Scale = 12) -> Preview
+// With no scale, it gets the largest from 1 to 12 that makes at most 100,000,000, or else 1.
+pub fn Mapper.preview(self, data: [u8], scale: Scale? = none) -> Preview
     fails WrongSize | TooManyPixels {
-  claim succeeds == (data.size == @data_size() and @preview_pixels(scale) <= 500_000_000)
+  claim succeeds == (data.size == @data_size() and @preview_pixels(scale else 1) <= 500_000_000)
   claim if succeeds { result.width * result.height <= 500_000_000 }
   claim if fails { cost.memory() == 0 }
 
@@ -333,9 +334,21 @@ pub fn Mapper.preview(self, data: [u8], scale: Scale = 12) -> Preview
     @preview_pixels(largest) <= 500_000_000 < @preview_pixels(largest + 1)
   }
 
+  // A scale that's given is never changed.
+  claim if succeeds {
+    if scale is some(given) {
+      @is_at_scale(result, given)
+    } else {
+      any chosen in 1..=12 { @is_default_scale(chosen) and @is_at_scale(result, chosen) }
+    }
+  }
+
   @check_data(data)
-  previews.check_scale(@plan().layout.outline, scale)
-  previews.draw(@plan(), data, scale)
+  outline = @plan().layout.outline
+  used = scale else previews.default_scale(outline)
+  prove if scale is none { @is_default_scale(used) }
+  previews.check_scale(outline, used)
+  previews.draw(@plan(), data, used)
 }
 
 // A picture that's too long is refused too, since it probably has another format or width.

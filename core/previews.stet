@@ -9,6 +9,10 @@ import ./regions { Interval }
 // A preview takes three bytes for each of its pixels.
 const max_pixels = 500_000_000
 
+// The limits on a preview that's given no scale.
+const max_default_scale = 12
+const max_default_pixels = 100_000_000
+
 // How many of a preview's pixels there are across one of the panel's.
 pub type Scale = Int where it >= 1
 
@@ -33,14 +37,31 @@ TooManyPixels is Shown {
   }
 }
 
+// How many pixels a preview has at a scale, whatever the corners cut off.
+pub spec fn pixels_at(outline: Outline, scale: Int) -> Int {
+  outline.width * outline.height * scale * scale
+}
+
+pub fn default_scale(outline: Outline) -> Scale {
+  claim never panics
+
+  largest_scale(outline, max_default_pixels).clamp(1, max_default_scale)
+}
+
 // This compares scales and not pixels, since counting a huge scale's pixels would overflow.
 pub fn check_scale(outline: Outline, scale: Scale) fails TooManyPixels {
+  claim never panics
+
   largest = largest_scale(outline, max_pixels)
   if scale > largest { fail TooManyPixels { largest_scale: Scale.of(largest) } }
 }
 
 // Returns the largest scale that makes at most `pixels` pixels, or 0 if even 1 makes more.
 fn largest_scale(outline: Outline, pixels: Size) -> Int {
+  claim result >= 0 and every scale: Int {
+    if scale >= 0 { (scale <= result) == (pixels_at(outline, scale) <= pixels) }
+  }
+
   (pixels / (outline.width * outline.height)).isqrt()
 }
 
@@ -52,8 +73,10 @@ data Painter { plan: read Plan, data: [u8], scale: Scale, stamps: List<Stamp>, r
 
 // `data` has a byte for each of the plan's dots.
 pub fn draw(plan: Plan, data: [u8], scale: Scale) -> Preview {
-  proved require plan.layout.outline.width * plan.layout.outline.height * scale * scale
-    <= 500_000_000
+  proved require pixels_at(plan.layout.outline, scale) <= 500_000_000
+  claim result.width == plan.layout.outline.width * scale
+    and result.height == plan.layout.outline.height * scale
+    and result.rgb.size == 3 * result.width * result.height
 
   layout = plan.layout
   stamps = layout.cell.dots.map(dot => Stamp {
@@ -77,6 +100,8 @@ pub fn draw(plan: Plan, data: [u8], scale: Scale) -> Preview {
   var rgb = List<u8>(), row = List.filled(row_size, u8(0))
   rgb.reserve_exact(row_size * height)
   for y in 0..height {
+    invariant row.size == row_size and rgb.size == y * row_size
+
     if y == 0 or is_new[y % period] { painter.paint(y, edit row) }
     rgb.extend(row)
   }
