@@ -89,6 +89,14 @@ test "a preview can be saved as a PPM file" {
   expect mapper.preview("ab") fails WrongSize { buffer: :panel_data, size: 2, expected: 3 }
 }
 
+test "a saved preview gives its width, then its height, and then its pixels" {
+  mapper = Mapper.new(Panel { cell: patterns.stripe(), width: 3, height: 2 })
+  preview = mapper.preview(List.filled_by(18, at => u8(1 + at)), 2)
+  file = preview.ppm()
+  expect file.size == 83
+  expect file.starts_with("P6\n6 4\n255\n") and file[11..] == preview.rgb
+}
+
 test "a preview with too many pixels is refused, with the largest scale that's allowed" {
   (width, height, scale, largest) = each(
     (4, 4, 5591, 5590),
