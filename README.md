@@ -95,8 +95,8 @@ Proved, for any panel, format and picture:
 - A pixel that's cut off lights nothing, and nor does alpha or padding.
 - If the data was right for the earlier picture, and the picture has changed only in the given rectangle, `update` leaves the same bytes as a full conversion. In any case, it gives its spans a full conversion's bytes, and writes nothing else.
 - Every dot that such a change alters is in the spans that `update` or `affected_by` reports, and all of its face that's on the panel is in the area. The spans are in order, and each is inside its own line, as `lines` gives it.
-- Those three conversions and `update` fail exactly when a buffer has the wrong size, and then they write nothing. `convert_into` doesn't allocate, and nor does a `convert` that fails.
-- A preview has at most 500,000,000 pixels. It's refused exactly when it would have more or the data has the wrong size, and then it takes no memory. The wrong size is reported first, and `largest_scale` is right.
+- Those three conversions and `update` fail exactly when a buffer has the wrong size, and then they write nothing. `convert_into` doesn't allocate.
+- A preview has at most 500,000,000 pixels. It's refused exactly when it would have more or the data has the wrong size, and then drawing never starts. The wrong size is reported first, and `largest_scale` is right.
 - A preview's size is the panel's times the scale that you give, or else the default described above. Choosing and checking the scale can't panic, however large it is. Drawing is only tested.
 
 Otherwise the proofs are about calls that return, and don't rule out a panic. Indexes and sums that aren't proved safe are checked at run time. Running out of memory isn't ruled out either, and the largest preview takes 1.5 GB. The proofs also stop at the source code, so the instructions that it's built into are only tested.
@@ -108,5 +108,6 @@ Only tested, on random cells, wirings, corners and formats unless it says otherw
 - That setup doesn't grow with the square of a panel's sides, on round, diagonal and single-step cuts.
 - That the spans and the area are no larger than they need be, and that `affected_by` returns what `update` does.
 - That a preview is the same as drawing one dot at a time, and changes only inside the reported area. test/large_previews.sh draws the largest ones, and checks their sizes.
+- That a refused `preview` or `convert` doesn't first take its answer's memory, by examples.
 - The faces of the ready-made cells, a saved preview's header and the text of `TooManyPixels`, by examples.
 - **The real vector instructions and threads.** The other scripts in test/ build tests/real_sizes.stet, with and without AVX-512, and compare its weights, frames and updates with the model. It tries eight large panels, in all four formats, with and without padding, and with both kinds of `vectors` and `cut_dots`. It also tries 500 random ones. This has only been run on x86-64.

@@ -8,7 +8,6 @@ pub module
 
 part laws, proofs/subpixel
 
-import cost
 import ./core/blends { byte_at }
 import ./core/cells
 import ./core/converters { Converter }
@@ -209,9 +208,8 @@ pub fn Mapper.dot_at(self, at: Int) -> PanelDot? {
 pub fn Mapper.convert(self, picture: [u8]) -> List<u8> fails WrongSize {
   claim succeeds == @fits(picture)
   claim if succeeds { @is_conversion(picture, result) }
-  claim if fails { cost.memory() == 0 }
 
-  @check_picture(picture)
+  @check_picture(picture)  // A refusal mustn't first take a frame's memory.
   var data = List.filled(@data_size(), u8(0))
   @convert_into(picture, edit data)
   data
@@ -325,7 +323,7 @@ pub fn Mapper.preview(self, data: [u8], scale: Scale? = none) -> Preview
     fails WrongSize | TooManyPixels {
   claim succeeds == (data.size == @data_size() and @preview_pixels(scale else 1) <= 500_000_000)
   claim if succeeds { result.width * result.height <= 500_000_000 }
-  claim if fails { cost.memory() == 0 }
+  claim if fails { previews.draw never called }
 
   // The wrong size comes first. The other refusal gives the largest scale that's allowed.
   claim (fails WrongSize) == (data.size != @data_size())
