@@ -11,6 +11,7 @@ part laws, proofs/subpixel
 import ./core/blends { byte_at }
 import ./core/cells
 import ./core/converters { Converter }
+import ./core/curves
 import ./core/formats { Raster }
 import ./core/kernels
 import ./core/layouts { Layout }
@@ -31,6 +32,9 @@ pub type CellError = cells.CellError
 pub type Corner = outlines.Corner
 pub type Corners = outlines.Corners
 pub type CutDots = layouts.CutDots
+pub type Curve = curves.Curve
+pub type Curves = curves.Curves
+pub type CurveError = curves.CurveError
 pub type Format = formats.Format
 pub type Vectors = shuffles.Vectors
 pub type Span = updates.Span
