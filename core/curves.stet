@@ -28,9 +28,10 @@ CurveError is Shown {
 }
 
 // A checked list of the light that each level gives, from level 0 up.
-pub type Curve { pub readonly lights: List<u16> }
-  where 2 <= lights.size <= max_levels
-  claim every high in 0..@lights.size { every low in 0..high { @lights[low] <= @lights[high] } }
+pub type Curve { pub readonly lights: List<u16> } where 2 <= lights.size <= max_levels
+  claim every high in 0..@lights.size {
+    every low in 0..high { @lights[low] <= @lights[high] }
+  }
 
 // Whether the first `count` lights are in range, and none is less than the one before.
 spec fn are_sound(lights: [Int], count: Int) -> Bool {
@@ -45,7 +46,8 @@ pub fn Curve.new(lights: [Int]) -> Curve fails CurveError {
       and are_sound(lights, lights.size)
       and lights[0] < lights[lights.size - 1])
   claim if succeeds {
-    result.lights.size == lights.size and every level, light in lights { result.lights[level] == light }
+    result.lights.size == lights.size
+      and every level, light in lights { result.lights[level] == light }
   }
 
   // A refusal says what's wrong, and gives the first level at fault.
@@ -100,13 +102,16 @@ pub type Curves {
   pub readonly red: Curve,
   pub readonly green: Curve,
   pub readonly blue: Curve,
-}
-  where picture.lights.size == max_levels
+} where picture.lights.size == max_levels
 
-pub fn Curves.new(picture: Curve, red: Curve, green: Curve, blue: Curve) -> Curves fails CurveError {
+pub fn Curves.new(picture: Curve, red: Curve, green: Curve, blue: Curve) -> Curves
+    fails CurveError {
   claim succeeds == (picture.lights.size == 256)
   claim if succeeds {
-    result.picture == picture and result.red == red and result.green == green and result.blue == blue
+    result.picture == picture
+      and result.red == red
+      and result.green == green
+      and result.blue == blue
   }
 
   if picture.lights.size != max_levels { fail :bad_picture_length(picture.lights.size) }
@@ -126,4 +131,67 @@ pub fn Curves.of(self, color: Color) -> read Curve {
     :green => @green
     :blue => @blue
   }
+}
+
+// Whether a level is the one for a wanted light, which is in 128ths. Of two lights that are equally
+// near, that's the brighter, and of levels with the same light, the lowest.
+pub spec fn Curve.is_nearest(self, wanted: Int, level: Int) -> Bool {
+  0 <= level < @lights.size and every other in 0..@lights.size { @is_as_good(wanted, level, other) }
+}
+
+spec fn Curve.is_as_good(self, wanted: Int, level: Int, other: Int) -> Bool {
+  require 0 <= level < @lights.size, 0 <= other < @lights.size
+
+  (light, other_light) = (Int(@lights[level]), Int(@lights[other]))
+  (miss, other_miss) = ((128 * light - wanted).abs(), (128 * other_light - wanted).abs())
+  if light == other_light {
+    level <= other
+  } else {
+    miss < other_miss or (miss == other_miss and light > other_light)
+  }
+}
+
+// There's always exactly one such level.
+pub spec fn Curve.nearest(self, wanted: Int) -> Int {
+  opaque
+
+  claim @is_nearest(wanted, result)
+
+  @nearest_up_to(wanted, @lights.size - 1)
+}
+
+spec fn Curve.nearest_up_to(self, wanted: Int, top: Int) -> Int {
+  require 0 <= top < @lights.size
+  claim 0 <= result <= top and every other in 0..top + 1 { @is_as_good(wanted, result, other) }
+  decreases top
+
+  if top == 0 { return 0 }
+  best = @nearest_up_to(wanted, top - 1)
+  if @is_as_good(wanted, best, top) { best } else { top }
+}
+
+// How many items a table of levels has.
+pub const table_size = 2 * (max_light + 1)
+
+// Returns the nearest level for each half of a unit of light. The choice only changes midway
+// between two lights, so it's the same all through a half.
+internal fn Curve.level_table(self) -> List<u8> {
+  claim result.size == table_size
+  claim every wanted in 0..64 * table_size { result[wanted / 64] == @nearest(wanted) }
+
+  var table = List<u8>(), level = 0
+  table.reserve_exact(table_size)
+  for next, light in @lights {
+    invariant 0 <= level < max(next, 1) and @lights[level] == @lights[max(next - 1, 0)]
+    invariant level == 0 or @lights[level - 1] < @lights[level]
+    invariant table.size == if level == 0 { 0 } else { @lights[level - 1] + @lights[level] }
+    invariant every wanted in 0..64 * table.size { @is_nearest(wanted, table[wanted / 64]) }
+
+    if light == @lights[level] { continue }
+    table.grow_to(Int(@lights[level]) + light, u8(level))
+    level = next
+  }
+
+  table.grow_to(table_size, u8(level))
+  table
 }
