@@ -104,18 +104,21 @@ pub data Source { x: Int, y: Int, weight: Int }
 // dot that's cut off has no sources.
 pub data PanelDot { dot: Int, color: Color, x: Int, y: Int, sources: List<Source> }
 
-// The weights and shuffles for one panel and one format of picture. Using it doesn't change it.
+// The weights, shuffles and curves for one panel and one format of picture. Using it doesn't change
+// it.
 pub type Mapper { converter: Converter }
 
 fn Mapper.plan(self) -> read Plan { @converter.plan }
 
 // `row_size` is the number of bytes from one row of a picture to the next, if the rows are padded.
 // `vectors` changes only the speed. Pass `:narrow` on an x86 processor that has no AVX-512.
+// With `curves`, dots share light, and without them they share the picture's bytes as they come.
 pub fn Mapper.new(
   panel: Panel,
   format: Format = :rgb,
   row_size: u32? = none,
   vectors: Vectors = :wide,
+  curves: Curves? = none,
 ) -> Mapper fails PanelError {
   // The mapper is for this panel and this kind of picture.
   claim if succeeds { result.is_for(panel, format, row_size) }
@@ -142,7 +145,7 @@ pub fn Mapper.new(
     fail :missing_color(color)
   }
 
-  Mapper { converter: Converter.new(Plan.new(layout, raster), vectors) }
+  Mapper { converter: Converter.new(Plan.new(layout, raster, curves), vectors) }
 }
 
 // The number of bytes in a picture. The padding after its last row may be left off.

@@ -1,6 +1,8 @@
-// What a dot's byte has to be: the weighted average of some bytes of the picture. The proofs about
-// the vector code are all in these terms.
+// What a dot's byte has to be: the weighted average of some bytes of the picture, or with curves
+// the level that's nearest to the average of their light. The proofs about the vector code are all
+// in these terms.
 
+import ./curves { Curves }
 import ./pieces { Term }
 
 // A place outside the picture counts as zero.
@@ -15,9 +17,15 @@ pub spec fn weighted_sum(terms: [Term], picture: [u8], source: Int) -> Int {
   terms.sum(term => term.weight * byte_at(picture, source + term.offset))
 }
 
-pub spec fn blend(terms: [Term], picture: [u8], source: Int) -> Int {
+pub spec fn weighted_light(terms: [Term], curves: Curves, picture: [u8], source: Int) -> Int {
+  terms.sum(term => term.weight * curves.picture.lights[byte_at(picture, source + term.offset)])
+}
+
+pub spec fn blend(terms: [Term], curves: Curves?, picture: [u8], source: Int) -> Int {
   opaque
-  (weighted_sum(terms, picture, source) + 64) / 128
+  given = curves else return (weighted_sum(terms, picture, source) + 64) / 128
+  first = terms.first() else return 0
+  given.of(first.color).nearest(weighted_light(terms, given, picture, source))
 }
 
 // A dot that's cut off has no terms.

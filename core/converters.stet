@@ -5,6 +5,7 @@ part proofs/converters
 import parallel
 import ./blends { adds_up }
 import ./formats { Raster }
+import ./lookups { Lookup, curves_of }
 import ./pieces { Lines, Term }
 import ./plans { PlacedDot, Plan }
 import ./regions { Interval, Region }
@@ -23,26 +24,30 @@ pub type Converter { pub readonly plan: Plan, shuffles: List<Shuffle> }
 pub fn Converter.new(take plan: Plan, vectors: Vectors) -> Converter {
   claim identical(result.plan, plan)
 
+  lookup = plan.curves.map(curves => Frozen.of(Lookup.new(curves)))
   var shuffles = List<Shuffle>()
-  for block in plan.blocks { shuffles.push(shuffle_for(plan, block, vectors)) }
+  for block in plan.blocks { shuffles.push(shuffle_for(plan, block, vectors, lookup)) }
   Converter { plan, shuffles }
 }
 
-fn shuffle_for(plan: Plan, block: Block, vectors: Vectors) -> Shuffle {
+fn shuffle_for(plan: Plan, block: Block, vectors: Vectors, lookup: Frozen<Lookup>?) -> Shuffle {
+  proved require curves_of(lookup) == plan.curves
   claim is_for(result, plan, block)
 
   cell = block.lanes.map(lane => terms_of(plan, lane))
-  Shuffle.new(cell, plan.raster.offset(block.step, 0), block.max_count, vectors)
+  Shuffle.new(cell, plan.raster.offset(block.step, 0), block.max_count, vectors, lookup)
 }
 
 fn terms_of(plan: Plan, lane: Lane) -> List<Term> {
   claim are_terms_of(result, plan, lane) and adds_up(result)
 
   kernel = lane.kernel else return []
-  channel = plan.raster.format.channel(plan.layout.cell.dots[lane.site.dot].color)
+  color = plan.layout.cell.dots[lane.site.dot].color
+  channel = plan.raster.format.channel(color)
   plan.kernels[kernel].taps.map(tap => Term {
     offset: plan.raster.offset(lane.site.x + tap.dx, lane.site.y + tap.dy) + channel,
     weight: tap.weight,
+    color: if plan.curves is none { :red } else { color },
   })
 }
 

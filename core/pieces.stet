@@ -4,10 +4,13 @@
 // multiply-add weighs them. With AVX-512 that's vpermb and vpmaddubsw. Dots with more sources, or
 // sources farther apart, take more passes.
 
-part proofs/pieces
+part shaders, proofs/pieces
 
 import ./blends { adds_up, blend, byte_at, weighted_sum }
+import ./cells { Color }
+import ./curves { Curves }
 import ./kernels { full_weight, weight_bits }
+import ./lookups { Lookup, curves_of }
 
 pub const lanes = 32
 const items = 2 * lanes
@@ -27,7 +30,9 @@ pub type Offset = Int where -(1 << 50) <= it <= 1 << 50
 pub type Place = Int where -(1 << 53) <= it <= 1 << 53
 
 // One byte of the picture that goes into a dot. Its offset is from a place that the caller chooses.
-pub data Term { offset: Offset, weight: Int }
+// `color` says which curve gives the dot's level. It's left alone if there are no curves, so that
+// dots of different colors can be repeats of each other.
+pub data Term { offset: Offset, weight: Int, color: Color = :red }
 
 // What a pass loads: `count` windows of `size` bytes, each for its own share of the lanes. `cost`
 // is roughly how long the pass takes.
@@ -42,12 +47,14 @@ pub table Window | size: Int | count: Int | cost: Int {
 type Pass { windows: [Offset; 4], picks: [u8; items], negated_weights: [i8; items] }
 
 // Which loop runs a piece. Most dots draw on their own row, and on up to two pixels in the rows
-// above and below. That's `three_rows`: four passes, of which the middle two share a window.
+// above and below. That's `three_rows`: four passes, of which the middle two share a window. With
+// curves, such dots have no loop of their own.
 type Form = blank | three_rows | other
 
 // Makes `lanes` bytes of each repeat, from its byte `first` on. A repeat has `size` bytes, and its
 // sources are `step` bytes on from the last one's. All the windows lie between the offsets `start`
 // and `end`, so one test covers all of their loads. `terms` are what each lane has to add up.
+// It has a `shader` if there are curves.
 pub type Piece {
   pub readonly terms: ProofOnly<List<List<Term>>>,
   pub readonly first: Offset,
@@ -58,6 +65,7 @@ pub type Piece {
   passes: List<Pass>,
   start: Offset,
   end: Offset,
+  shader: Box<Shader>?,
 }
   where first >= 0,
     size > 0,
@@ -73,19 +81,29 @@ pub type Piece {
   claim every pass in @passes { pass.is_sound(@window) }
   claim @form != :blank or every terms in @terms { terms.size == 0 }
   claim @form != :three_rows or @passes[1].windows[0] == @passes[2].windows[0]
+  claim @form != :three_rows or @shader is none
   claim holds(@passes, @window, @terms)
+
+pub spec fn Piece.curves(self) -> Curves? {
+  if @shader is some(shader) { shader.lookup.curves } else { none }
+}
 
 // A repeat's size, where a piece starts in it, and the distance between repeats in the picture.
 // That is 0 if there's never more than one.
 pub data Spacing { first: Offset = 0, size: Offset, step: Offset }
 
 // Takes the terms of each lane, in rising order.
-internal fn Piece.new(terms_by_lane: [List<Term>], spacing: Spacing, window: Window) -> Piece {
+internal fn Piece.new(
+  terms_by_lane: [List<Term>],
+  spacing: Spacing,
+  window: Window,
+  lookup: Frozen<Lookup>? = none,
+) -> Piece {
   require terms_by_lane.size <= lanes
   proved require terms_by_lane.size == min(spacing.size, lanes)
   proved require spacing.first + terms_by_lane.size <= spacing.size
   proved require every terms in terms_by_lane { adds_up(terms) }
-  claim result.terms == terms_by_lane
+  claim result.terms == terms_by_lane and result.curves() == curves_of(lookup)
   claim result.first == spacing.first
     and result.size == spacing.size
     and result.step == spacing.step
@@ -153,7 +171,8 @@ internal fn Piece.new(terms_by_lane: [List<Term>], spacing: Spacing, window: Win
   }
 
   // One or two passes are quicker as they are, if they're repeated.
-  if window is not :quarters
+  if lookup is none
+      and window is not :quarters
       and (passes.size > 2 or spacing.step == 0)
       and as_three_rows(passes) is some(arranged) {
     proof rearranging_keeps_terms(arranged, passes, window, terms_by_lane)
@@ -162,7 +181,19 @@ internal fn Piece.new(terms_by_lane: [List<Term>], spacing: Spacing, window: Win
 
   passes.shrink_to_fit()
   Spacing { first, size, step } = spacing
-  Piece { terms: proof_only(terms_by_lane), first, size, step, window, form, passes, start, end }
+  shader = lookup.map(tables => Box.of(Shader.new(tables, terms_by_lane)))
+  Piece {
+    terms: proof_only(terms_by_lane),
+    first,
+    size,
+    step,
+    window,
+    form,
+    passes,
+    start,
+    end,
+    shader,
+  }
 }
 
 fn Pass.blank(window: Offset) -> Pass {
@@ -293,7 +324,7 @@ pub spec fn Piece.makes(self, length: Int, index: Int) -> Bool {
 pub spec fn Piece.byte(self, picture: [u8], source: Int, index: Int) -> Int {
   lane = index % @size - @first
   if not (0 <= lane < @terms.size) { return 0 }
-  blend(@terms[lane], picture, source + index / @size * @step)
+  blend(@terms[lane], @curves(), picture, source + index / @size * @step)
 }
 
 // The piece has made its bytes of the first `done` lines. It has changed no other piece's, and
@@ -468,6 +499,10 @@ simd fn Piece.finish(
 ) {
   claim @has_made(picture, source, target, end, end, old out, out)
 
+  if @shader is some(shader) {
+    return @shade(shader, picture, source, edit out, target, end)
+  }
+
   match @window {
     :quarters => @any_form<16>(picture, source, edit out, target, end, is_streaming)
     :single => @any_form<64>(picture, source, edit out, target, end, is_streaming)
@@ -628,7 +663,7 @@ inline fn store(sums: [i16; lanes], edit out: [u8], at: Int) {
 fn Piece.blend_by_lane(self, picture: [u8], source: Int, edit out: [u8]) {
   proved require out.size <= lanes
   claim every lane in 0..min(out.size, @terms.size) {
-    out[lane] == blend(@terms[lane], picture, source)
+    out[lane] == blend(@terms[lane], @curves(), picture, source)
   }
 
   for lane, edit byte in out {

@@ -7,6 +7,7 @@ part proofs/plans
 
 import ./blends { byte_at }
 import ./cells { Color, Wire }
+import ./curves { Curves }
 import ./formats { Raster }
 import ./kernels { Kernel, Tap }
 import ./layouts { Layout, Site }
@@ -22,6 +23,7 @@ pub data Line { route: Size, start: Position, top: u16 }
 pub type Plan {
   pub readonly layout: Layout,
   pub readonly raster: Raster,
+  pub readonly curves: Curves?,
   pub readonly kernels: List<Kernel>,
   pub readonly blocks: List<Block>,
   pub readonly routes: List<Route>,
@@ -66,8 +68,17 @@ pub spec fn PlacedDot.weighted_sum(self, raster: Raster, picture: [u8]) -> Int {
   @taps.sum(tap => tap.weight * byte_at(picture, raster.place(@x + tap.dx, @y + tap.dy, @color)))
 }
 
-pub spec fn PlacedDot.byte(self, raster: Raster, picture: [u8]) -> Int {
-  (@weighted_sum(raster, picture) + 64) / 128
+pub spec fn PlacedDot.weighted_light(self, raster: Raster, curves: Curves, picture: [u8]) -> Int {
+  lights = curves.picture.lights
+  @taps.sum(
+    tap => tap.weight * lights[byte_at(picture, raster.place(@x + tap.dx, @y + tap.dy, @color))]
+  )
+}
+
+pub spec fn PlacedDot.byte(self, raster: Raster, curves: Curves?, picture: [u8]) -> Int {
+  given = curves else return (@weighted_sum(raster, picture) + 64) / 128
+  if @taps.size == 0 { return 0 }
+  given.of(@color).nearest(@weighted_light(raster, given, picture))
 }
 
 pub spec fn PlacedDot.draws_on(self, region: Region) -> Bool {
@@ -75,7 +86,9 @@ pub spec fn PlacedDot.draws_on(self, region: Region) -> Bool {
 }
 
 // What a byte of the panel data has to be.
-pub spec fn Plan.byte(self, picture: [u8], at: Int) -> Int { @dot_at(at).byte(@raster, picture) }
+pub spec fn Plan.byte(self, picture: [u8], at: Int) -> Int {
+  @dot_at(at).byte(@raster, @curves, picture)
+}
 
 pub spec fn Plan.dot_at(self, at: Int) -> PlacedDot {
   opaque
@@ -136,8 +149,8 @@ type Planner {
 }
 
 // The panel must have a dot of each color.
-pub fn Plan.new(layout: Layout, raster: Raster) -> Plan {
-  claim result.layout == layout and result.raster == raster
+pub fn Plan.new(layout: Layout, raster: Raster, curves: Curves? = none) -> Plan {
+  claim result.layout == layout and result.raster == raster and result.curves == curves
 
   territories = Territories.new(layout)
   lines_per_row = layout.cell.wires.count(wire => layout.has_line(wire, 0))
@@ -227,6 +240,7 @@ pub fn Plan.new(layout: Layout, raster: Raster) -> Plan {
   Plan {
     layout,
     raster,
+    curves,
     kernels: take planner.kernels,
     blocks,
     routes,

@@ -3,6 +3,8 @@
 part proofs/shuffles
 
 import ./blends { adds_up, blend }
+import ./curves { Curves }
+import ./lookups { Lookup, curves_of }
 import ./pieces { Lines, Offset, Piece, Spacing, Term, lanes }
 
 // Which vector instructions the shuffles are laid out for. Both give the same bytes on any
@@ -19,27 +21,30 @@ pub type Shuffle {
   pub readonly cell: ProofOnly<List<List<Term>>>,
   pub readonly cell_step: ProofOnly<Int>,
   pub readonly max_count: ProofOnly<Int>,
+  pub readonly curves: ProofOnly<Curves?>,
 }
   claim @cell.size > 0 and cover_a_repeat(@pieces)
   claim every piece in @pieces { follows(piece, @cell, @cell_step, @max_count * @cell.size) }
+  claim every piece in @pieces { piece.curves() == @curves }
 
 // What a byte of a row of cells has to be.
 pub spec fn row_byte(
   cell: [List<Term>],
   cell_step: Int,
+  curves: Curves?,
   picture: [u8],
   source: Int,
   index: Int,
 ) -> Int {
   require cell.size > 0, index >= 0
 
-  blend(cell[index % cell.size], picture, source + index / cell.size * cell_step)
+  blend(cell[index % cell.size], curves, picture, source + index / cell.size * cell_step)
 }
 
 pub spec fn Shuffle.byte(self, picture: [u8], source: Int, index: Int) -> Int {
   require index >= 0
 
-  row_byte(@cell, @cell_step, picture, source, index)
+  row_byte(@cell, @cell_step, @curves, picture, source, index)
 }
 
 pub spec fn Shuffle.accepts(self, lines: Lines) -> Bool {
@@ -68,10 +73,12 @@ internal fn Shuffle.new(
   cell_step: Offset,
   max_count: Size,
   vectors: Vectors,
+  lookup: Frozen<Lookup>? = none,
 ) -> Shuffle {
   require cell.size > 0, max_count > 0
   proved require every terms in cell { adds_up(terms) }
   claim result.cell == cell and result.cell_step == cell_step and result.max_count == max_count
+  claim result.curves == curves_of(lookup)
 
   size = if max_count > 1 { shortest_period(cell, cell_step) } else { cell.size }
   step = if max_count > 1 { cell_step * size / cell.size } else { 0 }
@@ -84,12 +91,12 @@ internal fn Shuffle.new(
 
   pieces: List<Piece> = if size <= lanes {
     max_periods = min(lanes, max_count * cell.size) / size
-    piece = best_piece(cell[..size], step, max_periods, vectors)
+    piece = best_piece(cell[..size], step, max_periods, vectors, lookup)
     proof repeats_make_same_rows(piece.terms, piece.step, cell[..size], step, length)
 
     [piece]
   } else {
-    long_pieces(cell[..size], step, vectors)
+    long_pieces(cell[..size], step, vectors, lookup)
   }
 
   prove every piece in pieces { follows(piece, cell, cell_step, length) } by {
@@ -102,11 +109,17 @@ internal fn Shuffle.new(
     cell: proof_only(cell),
     cell_step: proof_only(cell_step),
     max_count: proof_only(max_count),
+    curves: proof_only(curves_of(lookup)),
   }
 }
 
 // Divides a period that's too long for one piece.
-fn long_pieces(period: [List<Term>], step: Offset, vectors: Vectors) -> List<Piece> {
+fn long_pieces(
+  period: [List<Term>],
+  step: Offset,
+  vectors: Vectors,
+  lookup: Frozen<Lookup>?,
+) -> List<Piece> {
   proved require period.size > lanes, every terms in period { adds_up(terms) }
   claim cover_a_repeat(result)
   claim every piece in result {
@@ -119,7 +132,7 @@ fn long_pieces(period: [List<Term>], step: Offset, vectors: Vectors) -> List<Pie
   List.filled_by(size.ceil_div(lanes), index => {
     // The last piece overlaps the one before, since it mustn't spill into the next repeat.
     first = min(index * lanes, size - lanes)
-    cheapest_piece(period[first..first + lanes], Spacing { first, size, step }, vectors)
+    cheapest_piece(period[first..first + lanes], Spacing { first, size, step }, vectors, lookup)
   })
 }
 
@@ -149,12 +162,19 @@ fn moved(terms: [Term], distance: Offset) -> List<Term> {
 
 // Returns the piece that does the most periods for its cost. The longest isn't always the best,
 // since its sources may need more windows.
-fn best_piece(period: [List<Term>], step: Offset, max_periods: Size, vectors: Vectors) -> Piece {
+fn best_piece(
+  period: [List<Term>],
+  step: Offset,
+  max_periods: Size,
+  vectors: Vectors,
+  lookup: Frozen<Lookup>?,
+) -> Piece {
   proved require period.size > 0, max_periods > 0, max_periods * period.size <= lanes
   proved require every terms in period { adds_up(terms) }
   claim result.size <= lanes and repeats(result.terms, result.step, period, step)
 
-  var best = cheapest_piece(period, Spacing { size: period.size, step }, vectors), best_periods = 1
+  var best = cheapest_piece(period, Spacing { size: period.size, step }, vectors, lookup)
+  var best_periods = 1
   if max_periods == 1 { return best }
 
   terms = List.filled_by(
@@ -172,7 +192,7 @@ fn best_piece(period: [List<Term>], step: Offset, max_periods: Size, vectors: Ve
   for periods in reverse 2..=max_periods {
     if periods * best.cost() <= best_periods * least_cost { break }
     size = periods * period.size
-    piece = cheapest_piece(terms[..size], Spacing { size, step: periods * step }, vectors)
+    piece = cheapest_piece(terms[..size], Spacing { size, step: periods * step }, vectors, lookup)
     if periods * best.cost() > best_periods * piece.cost() {
       (best, best_periods) = (piece, periods)
     }
@@ -181,7 +201,12 @@ fn best_piece(period: [List<Term>], step: Offset, max_periods: Size, vectors: Ve
   best
 }
 
-fn cheapest_piece(terms: [List<Term>], spacing: Spacing, vectors: Vectors) -> Piece {
+fn cheapest_piece(
+  terms: [List<Term>],
+  spacing: Spacing,
+  vectors: Vectors,
+  lookup: Frozen<Lookup>?,
+) -> Piece {
   proved require terms.size == min(spacing.size, lanes)
   proved require spacing.first + terms.size <= spacing.size
   proved require every lane in terms { adds_up(lane) }
@@ -190,11 +215,11 @@ fn cheapest_piece(terms: [List<Term>], spacing: Spacing, vectors: Vectors) -> Pi
     and result.size == spacing.size
     and result.step == spacing.step
 
-  if vectors is :narrow { return Piece.new(terms, spacing, :quarters) }
+  if vectors is :narrow { return Piece.new(terms, spacing, :quarters, lookup) }
 
-  single = Piece.new(terms, spacing, :single)
+  single = Piece.new(terms, spacing, :single, lookup)
   if single.is_three_rows() { return single }
-  double = Piece.new(terms, spacing, :double)
+  double = Piece.new(terms, spacing, :double, lookup)
   if double.cost() < single.cost() { double } else { single }
 }
 

@@ -2,22 +2,26 @@
 
 import random { Rng }
 import subpixel {
-  Cell, Color, Corner, Corners, CutDots, Direction, Dot, Format, Mapper, Panel, Rect, Source,
-  Vectors, Wire,
+  Cell, Color, Corner, Corners, Curve, Curves, CutDots, Direction, Dot, Format, Mapper, Panel, Rect,
+  Source, Vectors, Wire,
 }
 import ../patterns
+import ./model { nearest_level, panel_lights }
 
-pub data Setup { panel: Panel, format: Format, row_size: Int, mapper: Mapper }
+pub data Setup { panel: Panel, format: Format, row_size: Int, curves: Curves?, mapper: Mapper }
 
 // Returns a mapper for a panel of up to the given size, with any cell, corners, format and vectors.
-pub fn any_setup(edit rng: Rng, max_width: Int, max_height: Int) -> Setup {
+pub fn any_setup(edit rng: Rng, max_width: Int, max_height: Int, curves: Curves? = none) -> Setup {
   loop {
     panel = any_panel(edit rng, max_width, max_height)
     format = Format.all[rng.below(4)]
     row_size = panel.width * format.name.size + rng.below(2) * rng.below(9)
     vectors = Vectors.all[rng.below(2)]
-    mapper = Mapper.new(panel, format, u32(row_size), vectors) catch :missing_color(_) { continue }
-    return Setup { panel, format, row_size, mapper }
+    mapper = Mapper.new(panel, format, u32(row_size), vectors, curves) catch :missing_color(_) {
+      continue
+    }
+
+    return Setup { panel, format, row_size, curves, mapper }
   }
 }
 
@@ -89,6 +93,28 @@ pub fn any_cell(edit rng: Rng) -> Cell {
   Cell.new(width, height, dots, wires)
 }
 
+pub fn any_curves(edit rng: Rng) -> Curves {
+  picture = any_curve(edit rng, 256)
+  panel = List.filled_by(3, _ => {
+    levels = [2, 256, 2 + rng.below(255)][rng.below(3)]
+    if rng.below(4) == 0 { copy picture } else { any_curve(edit rng, levels) }
+  })
+
+  Curves.new(picture, panel[0], panel[1], panel[2])
+}
+
+// In a narrow range, neighbors are often equal, and wanted lights often tie or are out of reach.
+fn any_curve(edit rng: Rng, levels: Int) -> Curve {
+  if rng.below(4) == 0 {
+    return if rng.below(2) == 0 { Curve.srgb(levels) } else { Curve.even(levels) }
+  }
+
+  range = [1, 20, 600, 30_000, 65_535][rng.below(5)]
+  black = [0, rng.below(65_536 - range), 65_535 - range][rng.below(3)]
+  between = List.filled_by(levels - 2, _ => black + rng.below(range + 1))
+  Curve.new([black] + between.sorted() + [black + range])
+}
+
 // The padding after the last row is left off, so that reading it would panic.
 pub fn Setup.any_picture(self, edit rng: Rng) -> List<u8> {
   List.filled_by(@pixel_at(@panel.width, @panel.height - 1), _ => u8(rng.below(256)))
@@ -120,7 +146,17 @@ pub fn Setup.channel(self, color: Color) -> Int {
 }
 
 // Returns one dot's byte.
-pub fn Setup.blend(self, sources: [Source], channel: Int, picture: [u8]) -> u8 {
+pub fn Setup.blend(self, sources: [Source], color: Color, picture: [u8]) -> u8 {
+  channel = @channel(color)
+  if @curves is some(curves) {
+    if sources.is_empty() { return 0 }
+    wanted = sources.sum(source => {
+      source.weight * curves.picture.lights[picture[@pixel_at(source.x, source.y) + channel]]
+    })
+
+    return nearest_level(panel_lights(curves, color), wanted)
+  }
+
   total = sources.sum(source => source.weight * picture[@pixel_at(source.x, source.y) + channel])
   u8((total + 64) / 128)
 }
@@ -129,6 +165,6 @@ pub fn Setup.blend(self, sources: [Source], channel: Int, picture: [u8]) -> u8 {
 pub fn Setup.plain_convert(self, picture: [u8]) -> List<u8> {
   List.filled_by(@mapper.data_size(), at => {
     dot = @mapper.dot_at(at) else panic("each byte has a dot")
-    @blend(dot.sources, @channel(dot.color), picture)
+    @blend(dot.sources, dot.color, picture)
   })
 }

@@ -1,6 +1,6 @@
 // A slow model of the README's rules, which calls none of the package's code.
 
-import subpixel { Color, Corner, Panel, Source }
+import subpixel { Color, Corner, Curves, Panel, Source }
 
 // `x` and `y` are the dot's center on the panel, in twelfths of a pixel.
 pub data ModelDot { dot: Int, color: Color, x: Int, y: Int }
@@ -185,4 +185,24 @@ fn rounded(shares: [Share]) -> List<Source> {
   }
 
   sources
+}
+
+pub fn panel_lights(curves: Curves, color: Color) -> [u16] {
+  match color {
+    :red => curves.red.lights
+    :green => curves.green.lights
+    :blue => curves.blue.lights
+  }
+}
+
+// Tries every level for a wanted light, which is in 128ths. Of two lights that are equally near it
+// takes the brighter, and of levels with the same light, the lowest.
+pub fn nearest_level(lights: [u16], wanted: Int) -> u8 {
+  var best = 0, least = Int.max_value()
+  for level, light in lights {
+    miss = (128 * Int(light) - wanted).abs()
+    if miss < least or (miss == least and light > lights[best]) { (best, least) = (level, miss) }
+  }
+
+  u8(best)
 }

@@ -22,11 +22,7 @@ fn Model.new(panel: Panel) -> Model {
 }
 
 fn Model.convert(self, setup: Setup, picture: [u8]) -> List<u8> {
-  channels = Color.all.map(color => setup.channel(color))
-  List.filled_by(
-    @dots.size,
-    at => setup.blend(@sources[at], channels[Int(@dots[at].color)], picture),
-  )
+  List.filled_by(@dots.size, at => setup.blend(@sources[at], @dots[at].color, picture))
 }
 
 fn compare(name: Str, found: [u8], expected: [u8]) {
@@ -101,7 +97,7 @@ fn try_panel(name: Str, cell: Cell, width: Size, height: Size, corner: Corner) {
         row_size = width * format.name.size + padding
         mapper = Mapper.new(panel, format, u32(row_size), vectors)
         _ = mapper.preview(List.filled(mapper.data_size(), u8(255)), 2)
-        setup = Setup { panel: copy panel, format, row_size, mapper }
+        setup = Setup { panel: copy panel, format, row_size, curves: none, mapper }
         changes = changes_of(panel, edit rng)
         try_bytes("{name}, {format.name}, {vectors.name}", model, setup, changes, edit rng)
       }

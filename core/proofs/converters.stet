@@ -60,7 +60,7 @@ proof fn shuffle_makes_dots(
 
   spec source = top * plan.raster.row_size + left * plan.raster.format.pixel_size
   claim converter.shuffles[block].byte(picture, source, index)
-    == plan.dot_in(spot, top).byte(plan.raster, picture)
+    == plan.dot_in(spot, top).byte(plan.raster, plan.curves, picture)
 
   spec shuffle = converter.shuffles[block]
   spec from = source + index / size * shuffle.cell_step
@@ -182,7 +182,8 @@ spec fn Batch.has_byte_in(
   at = row * @pitch(plan) + plan.largest_block + index - route.origin - @bytes.start
   top = plan.lines[@first_line].top + row * plan.cell_height
   not (0 <= at < scratch.size)
-    or scratch[at] == plan.dot_in(route.spot(plan.blocks, index), top).byte(plan.raster, picture)
+    or scratch[at]
+      == plan.dot_in(route.spot(plan.blocks, index), top).byte(plan.raster, plan.curves, picture)
 }
 
 // Whether each line is right up to byte `end` of that route.

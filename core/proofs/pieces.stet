@@ -196,7 +196,8 @@ proof fn total_is_blend(piece: Piece, picture: [u8], source: Int, lane: Int) {
   require 0 <= lane < piece.terms.size, -(1 << 63) <= source < 1 << 63
 
   spec sum = total(piece.passes, piece.window, picture, source, lane)
-  claim 0 <= sum <= 255 * 128 and (sum + 64) / 128 == blend(piece.terms[lane], picture, source)
+  claim 0 <= sum <= 255 * 128
+    and (sum + 64) / 128 == blend(piece.terms[lane], none, picture, source)
 
   // The passes hold the lane's terms, whose weights add up to 128.
   prove sum == weighted_sum(piece.terms[lane], picture, source) by {
@@ -280,7 +281,9 @@ spec fn Piece.has_stored(
   opaque
   out.size == before.size and every at in 0..out.size {
     if to <= at < to + 32 {
-      at >= end or at - to >= @terms.size or out[at] == blend(@terms[at - to], picture, source)
+      at >= end
+        or at - to >= @terms.size
+        or out[at] == blend(@terms[at - to], @curves(), picture, source)
     } else {
       out[at] == before[at]
     }
@@ -303,7 +306,7 @@ proof fn sums_are_stored(
 
   // Once all the passes are in, each sum is the lane's byte in fixed point.
   prove every lane in 0..piece.terms.size {
-    sums[lane] >= 0 and sums[lane] / 128 == blend(piece.terms[lane], picture, source)
+    sums[lane] >= 0 and sums[lane] / 128 == blend(piece.terms[lane], none, picture, source)
   } by {
     unfold piece.has_added(piece.passes.size, picture, source, sums)
     total_is_blend(piece, picture, source, lane)

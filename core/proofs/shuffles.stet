@@ -113,7 +113,8 @@ proof fn follows_in_bytes(
   index: Int,
 ) {
   require follows(piece, cell, cell_step, length), piece.makes(length, index), cell.size > 0
-  claim piece.byte(picture, source, index) == row_byte(cell, cell_step, picture, source, index)
+  claim piece.byte(picture, source, index)
+    == row_byte(cell, cell_step, piece.curves(), picture, source, index)
 }
 
 // Whether the pieces have one size of repeat, and make all of it between them.
