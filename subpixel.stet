@@ -326,6 +326,7 @@ fn Mapper.report(self, take damage: Damage) -> Update {
 // Draws each dot at its place and size, as bright as `data` says, on black. The preview is `scale`
 // times as wide and as high as the panel, and is refused if that's more than 500,000,000 pixels.
 // With no scale, it gets the largest from 1 to 12 that makes at most 100,000,000, or else 1.
+// With curves, a dot is drawn at the picture's level whose light is nearest to its own.
 pub fn Mapper.preview(self, data: [u8], scale: Scale? = none) -> Preview
     fails WrongSize | TooManyPixels {
   claim succeeds == (data.size == @data_size() and @preview_pixels(scale else 1) <= 500_000_000)

@@ -1,6 +1,7 @@
 // Draws panel data as it would look under a magnifying glass.
 
-import ./cells { steps_per_pixel }
+import ./cells { Color, steps_per_pixel }
+import ./curves { Curves }
 import ./formats { Format }
 import ./outlines { Outline }
 import ./plans { Plan }
@@ -68,8 +69,29 @@ fn largest_scale(outline: Outline, pixels: Size) -> Int {
 // The preview's pixels that one of the cell's dots covers, from the cell's top left corner.
 data Stamp { columns: Interval, rows: Interval, channel: Int }
 
-// `stamps` has an item for each of the cell's dots, and `reach` covers all of their rows.
-data Painter { plan: read Plan, data: [u8], scale: Scale, stamps: List<Stamp>, reach: Interval }
+// `stamps` has an item for each of the cell's dots, and `reach` covers all of their rows. If there
+// are curves, `shades` has a table for each channel.
+data Painter {
+  plan: read Plan,
+  data: [u8],
+  scale: Scale,
+  stamps: List<Stamp>,
+  reach: Interval,
+  shades: List<Shades>?,
+}
+
+// The picture's level that each byte of one color is drawn at.
+type Shades = [u8; 256]
+
+fn shades_of(curves: Curves) -> List<Shades> {
+  levels = curves.picture.level_table()
+  Color.all.map(color => {
+    lights = curves.of(color).lights
+    var shades = [u8(0); 256]
+    for byte, edit shade in shades { shade = levels[2 * Int(lights[min(byte, lights.size - 1)])] }
+    shades
+  })
+}
 
 // `data` has a byte for each of the plan's dots.
 pub fn draw(plan: Plan, data: [u8], scale: Scale) -> Preview {
@@ -94,7 +116,8 @@ pub fn draw(plan: Plan, data: [u8], scale: Scale) -> Preview {
     reach = reach.hull(stamp.rows)
   }
 
-  painter = Painter { plan, data, scale, stamps, reach }
+  shades = plan.curves.map(curves => shades_of(curves))
+  painter = Painter { plan, data, scale, stamps, reach, shades }
   (width, height) = (layout.outline.width * scale, layout.outline.height * scale)
   row_size = 3 * width
   var rgb = List<u8>(), row = List.filled(row_size, u8(0))
@@ -123,7 +146,13 @@ fn Painter.paint(self, y: Int, edit row: [u8]) {
         levels = @data[line.start + run.at + index..line.start + run.end]
         for column in stamp.columns.start..stamp.columns.end {
           first = 3 * (run.x * @scale + column) + stamp.channel
-          light(levels, lanes.size, edit row, first, 3 * route.step * @scale)
+          step = 3 * route.step * @scale
+          if @shades is some(shades) {
+            table = shades[stamp.channel]
+            light(levels, lanes.size, edit row, first, step, level => table[level])
+          } else {
+            light(levels, lanes.size, edit row, first, step, level => level)
+          }
         }
       }
     }
@@ -132,10 +161,17 @@ fn Painter.paint(self, y: Int, edit row: [u8]) {
 
 // Lights every `step`th byte of the row from `first` on, with every `stride`th of the levels. Where
 // two dots of one color overlap, the brighter one shows. A dot may stick out past either end.
-inline fn light(levels: [u8], stride: Size, edit row: [u8], first: Int, step: Int) {
+inline fn light(
+  levels: [u8],
+  stride: Size,
+  edit row: [u8],
+  first: Int,
+  step: Int,
+  shade: fn(u8) -> u8,
+) {
   var from = 0, to = first
   while from < levels.size {
-    if 0 <= to < row.size { row[to] = max(row[to], levels[from]) }
+    if 0 <= to < row.size { row[to] = max(row[to], shade(levels[from])) }
     (from, to) = (from + stride, to + step)
   }
 }

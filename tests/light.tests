@@ -1,4 +1,4 @@
-// Converting with curves.
+// Converting and previewing with curves.
 
 import random
 import subpixel {
@@ -46,6 +46,10 @@ test "each color gets a level of its own curve" {
     dot = mapper.dot_at(at) else panic("each byte has a dot")
     expect byte == if dot.sources.is_empty() { 0 } else { [u8(24), 25, 6][Int(dot.color)] }
   }
+
+  var drawn = Set<(Int, u8)>()
+  for at, level in mapper.preview(data).rgb { _ = drawn.add((at % 3, level)) }
+  expect drawn.keys().sorted() == [(0, 0), (0, 197), (1, 0), (1, 101), (2, 0), (2, 49)]
 }
 
 test "a tie goes to the brighter light, and to the lowest level that has it" {
@@ -53,6 +57,9 @@ test "a tie goes to the brighter light, and to the lowest level that has it" {
   mapper = Mapper.new(stripes(1), curves: curves)
   expect mapper.convert([0, 1, 2]) == [0, 2, 2]
   expect mapper.convert([5, 6, 255]) == [2, 4, 4]
+
+  // A byte above the top level is drawn as the top level.
+  expect mapper.preview([1, 3, 200], 1).rgb == [0, 2, 10]
 }
 
 test "a dot that's cut off stays at zero, even if level 0 gives some light" {
@@ -61,6 +68,7 @@ test "a dot that's cut off stays at zero, even if level 0 gives some light" {
   mapper = Mapper.new(panel, curves: curves)
   data = mapper.convert([255, 255, 255, 0, 188, 255])
   expect data == [0, 0, 0, 0, 1, 2]
+  expect mapper.preview(data, 1).rgb == [0, 0, 0, 33, 180, 255]
 }
 
 // Without curves, each of these bytes is worked out just like the one before.

@@ -1,6 +1,7 @@
 import random
-import subpixel { Corners, Mapper, Panel, Preview, TooManyPixels, WrongSize }
-import ./helpers { Setup, any_setup }
+import subpixel { Color, Corners, Mapper, Panel, Preview, TooManyPixels, WrongSize }
+import ./helpers { Setup, any_curves, any_setup }
+import ./model { nearest_level, panel_lights }
 import ../patterns
 
 // Shows each pixel as the letter of the first channel that's lit.
@@ -54,13 +55,21 @@ fn plain_extent(center: Int, size: Int, scale: Int, limit: Int) -> (Int, Int) {
   (max(start, 0), min(end, limit))
 }
 
+fn plain_shade(setup: Setup, color: Color, byte: u8) -> u8 {
+  curves = setup.curves else return byte
+  lights = panel_lights(curves, color)
+  light = if byte < lights.size { lights[byte] } else { lights[lights.size - 1] }
+  nearest_level(curves.picture.lights, 128 * Int(light))
+}
+
 // Draws one dot at a time.
 fn plain_preview(setup: Setup, data: [u8], scale: Int) -> Preview {
   (width, height) = (setup.panel.width * scale, setup.panel.height * scale)
   var rgb = List.filled(3 * width * height, u8(0))
-  for at, level in data {
+  for at, byte in data {
     dot = setup.mapper.dot_at(at) else panic("each byte has a dot")
     if dot.sources.is_empty() { continue }
+    level = plain_shade(setup, dot.color, byte)
     shape = setup.panel.cell.dots[dot.dot]
     (left, right) = plain_extent(12 * dot.x + shape.x % 12, shape.width, scale, width)
     (top, bottom) = plain_extent(12 * dot.y + shape.y % 12, shape.height, scale, height)
@@ -79,6 +88,15 @@ test "a preview is the same as drawing one dot at a time" (seed: u64) {
   var rng = random.new(seed)
   setup = any_setup(edit rng, 24, 24)
   data = List.filled_by(setup.mapper.data_size(), _ => u8(rng.below(256)))
+  scale = 1 + rng.below(7)
+  expect setup.mapper.preview(data, scale) == plain_preview(setup, data, scale)
+}
+
+test "so is one with curves, whatever bytes the data has" (seed: u64) {
+  var rng = random.new(seed)
+  curves = any_curves(edit rng)
+  setup = any_setup(edit rng, 16, 16, curves)
+  data = List.filled_by(setup.mapper.data_size(), _ => u8(rng.below(256) >> rng.below(8)))
   scale = 1 + rng.below(7)
   expect setup.mapper.preview(data, scale) == plain_preview(setup, data, scale)
 }
