@@ -1,8 +1,13 @@
 // A display driver's work on four panels, which is the load that the package is tuned for. Build it
 // first, so that it's optimized. The checksums go to standard output, and the times to the log.
+//
+// With the argument `srgb` it has those curves all round, and with `565` the panel's have 32, 64
+// and 32 levels. With `narrow` it uses those vectors.
 
 import random { Rng }
-import subpixel { Cell, Color, Corner, Corners, Dot, Format, Mapper, Panel, Rect, Wire }
+import subpixel {
+  Cell, Color, Corner, Corners, Curve, Curves, Dot, Format, Mapper, Panel, Rect, Vectors, Wire,
+}
 import ../patterns
 
 const rounds = 3
@@ -58,10 +63,10 @@ fn checksum(bytes: [u8]) -> u64 {
   sum
 }
 
-fn drive(name: Str, panel: Panel, format: Format) {
+fn drive(name: Str, panel: Panel, format: Format, vectors: Vectors, curves: Curves?) {
   var rng = random.new(1), sum: u64 = 0
   started = Clock.monotonic()
-  mapper = Mapper.new(panel, format)
+  mapper = Mapper.new(panel, format, none, vectors, curves)
   setup_time = Clock.monotonic() - started
 
   // The driver draws into two pictures in turn.
@@ -101,13 +106,28 @@ fn panel_of(cell: Cell, width: Int, height: Int, corner: Corner) -> Panel {
   Panel { cell, width, height, corners: Corners.all(corner) }
 }
 
+fn is_asked(word: Str) -> Bool { Env.args().any(arg => arg == word) }
+
+fn asked_curves() -> Curves? {
+  if is_asked("srgb") { return Curves.srgb() }
+  if not is_asked("565") { return none }
+  Curves.new(Curve.srgb(256), Curve.srgb(32), Curve.srgb(64), Curve.srgb(32))
+}
+
 fn main() {
+  (vectors, curves) = (if is_asked("narrow") { Vectors.narrow } else { :wide }, asked_curves())
   for _ in 0..rounds {
     for format in [Format.rgb, :bgra] {
-      drive("watch", panel_of(patterns.pentile(), 466, 466, :round(233)), format)
-      drive("viewfinder", panel_of(patterns.delta(), 1280, 960, :diagonal(40)), format)
-      drive("phone", panel_of(patterns.pentile(), 1080, 2400, :round(100)), format)
-      drive("dashboard", panel_of(staggered_cell(), 800, 480, :square), format)
+      drive("watch", panel_of(patterns.pentile(), 466, 466, :round(233)), format, vectors, curves)
+      drive(
+        "viewfinder",
+        panel_of(patterns.delta(), 1280, 960, :diagonal(40)),
+        format,
+        vectors,
+        curves,
+      )
+      drive("phone", panel_of(patterns.pentile(), 1080, 2400, :round(100)), format, vectors, curves)
+      drive("dashboard", panel_of(staggered_cell(), 800, 480, :square), format, vectors, curves)
     }
   }
 }

@@ -1,6 +1,6 @@
 // Times the package on a watch's screen and a phone's. Build it first, so that it's optimized.
 
-import subpixel { Cell, Corners, Mapper, Panel, Rect }
+import subpixel { Cell, Corners, Curves, Mapper, Panel, Rect }
 import ../patterns
 
 // Returns the best of many runs, which is the least disturbed by the rest of the machine.
@@ -16,9 +16,10 @@ fn best_time<E>(work: fn() fails E) -> Duration fails E {
   best
 }
 
-fn measure(name: Str, cell: Cell, width: Size, height: Size, radius: u16) {
+fn measure(name: Str, cell: Cell, width: Size, height: Size, radius: u16, curves: Curves?) {
   start = Clock.monotonic()
-  mapper = Mapper.new(Panel { cell, width, height, corners: Corners.all(:round(radius)) })
+  mapper =
+    Mapper.new(Panel { cell, width, height, corners: Corners.all(:round(radius)) }, curves: curves)
   setup = Clock.monotonic() - start
 
   picture = List.filled_by(mapper.picture_size(), at => u8(at * 37 % 251))
@@ -38,9 +39,12 @@ fn measure(name: Str, cell: Cell, width: Size, height: Size, radius: u16) {
 }
 
 fn main() {
-  for (width, height, radius) in [(480, 480, u16(0)), (480, 480, 240), (1080, 2400, 100)] {
-    measure("stripe ", patterns.stripe(), width, height, radius)
-    measure("pentile", patterns.pentile(), width, height, radius)
-    measure("delta  ", patterns.delta(), width, height, radius)
+  for (title, curves) in [("No curves", none), ("sRGB", some(Curves.srgb()))] {
+    Console.print(title)
+    for (width, height, radius) in [(480, 480, u16(0)), (480, 480, 240), (1080, 2400, 100)] {
+      measure("stripe ", patterns.stripe(), width, height, radius, curves)
+      measure("pentile", patterns.pentile(), width, height, radius, curves)
+      measure("delta  ", patterns.delta(), width, height, radius, curves)
+    }
   }
 }

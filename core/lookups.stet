@@ -1,33 +1,36 @@
 // The tables that take a picture's bytes to light, and a dot's light to its level.
 
+import arrays
 import ./cells { Color }
 import ./curves { Curves, max_levels, table_size }
 
-// `low` and `high` have the two bytes of each light of the picture's curve, so that the shuffles
-// can weigh them like any other bytes. They count from the light of level 0, since a lane that
-// loads nothing has to add nothing. `levels` has each color's table of levels in turn.
+// A place in a lookup's `levels`.
+pub const last_slot = 3 * table_size - 1
+pub type Slot = u32 where it <= last_slot
+
+// `lights` is the picture's curve, less the light of level 0, so that a zero adds nothing to a sum,
+// as it does without curves. `low` and `high` have the two bytes of each, for the shuffles.
+// `levels` has each color's table of levels in turn.
 pub type Lookup {
   pub readonly curves: Curves,
+  pub readonly lights: [u16; max_levels],
   pub readonly low: [u8; max_levels],
   pub readonly high: [u8; max_levels],
   pub readonly levels: List<u8>,
 } where levels.size == 3 * table_size
 
 pub fn Lookup.new(curves: Curves) -> Lookup {
-  lights = curves.picture.lights
-  var low = [u8(0); max_levels], high = [u8(0); max_levels]
-  for level, light in lights {
-    above_black = light - lights[0]
-    (low[level], high[level]) = (u8(above_black % 256), u8(above_black / 256))
-  }
-
+  var lights = [u16(0); max_levels]
+  for level, light in curves.picture.lights { lights[level] = light - curves.picture.lights[0] }
+  low = arrays.map(lights, light => u8(light % 256))
+  high = arrays.map(lights, light => u8(light / 256))
   levels = curves.red.level_table() + curves.green.level_table() + curves.blue.level_table()
-  Lookup { curves, low, high, levels }
+  Lookup { curves, lights, low, high, levels }
 }
 
 // Returns where `levels` has the level for a dot whose sources are all at level 0. Each half of a
 // unit of light more is one item further on.
-pub fn Lookup.black_slot(self, color: Color) -> u32 {
+pub fn Lookup.black_slot(self, color: Color) -> Slot {
   u32(Int(color) * table_size + 2 * Int(@curves.picture.lights[0]))
 }
 

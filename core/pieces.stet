@@ -10,7 +10,7 @@ import ./blends { adds_up, blend, byte_at, weighted_sum }
 import ./cells { Color }
 import ./curves { Curves }
 import ./kernels { full_weight, weight_bits }
-import ./lookups { Lookup, curves_of }
+import ./lookups { Lookup, Slot, curves_of, last_slot }
 
 pub const lanes = 32
 const items = 2 * lanes
@@ -608,11 +608,20 @@ inline fn Pass.gather<width>(self, picture: [u8], source: Int) -> [u8; items] {
     return @pick<width>(load<width>(picture, source + @windows[0]))
   }
 
-  var quarters = [u8(0); items], picked = [u8(0); items]
+  var quarters = [u8(0); items]
   for k in 0..16 { quarters[k] = picture[source + @windows[0] + k] }
   for k in 0..16 { quarters[16 + k] = picture[source + @windows[1] + k] }
   for k in 0..16 { quarters[32 + k] = picture[source + @windows[2] + k] }
   for k in 0..16 { quarters[48 + k] = picture[source + @windows[3] + k] }
+  @pick_in_quarters(quarters)
+}
+
+inline fn Pass.pick_in_quarters(self, quarters: [u8; items]) -> [u8; items] {
+  claim every k in 0..64 {
+    if @picks[k] < 16 { result[k] == quarters[k / 16 * 16 + @picks[k]] }
+  }
+
+  var picked = [u8(0); items]
   for k in 0..items { picked[k] = quarters[(k & 48) + Int(@picks[k] & 15)] }
   picked
 }

@@ -195,12 +195,14 @@ pub fn panel_lights(curves: Curves, color: Color) -> [u16] {
   }
 }
 
-// Tries every level for a wanted light, which is in 128ths. Of two lights that are equally near it
-// takes the brighter, and of levels with the same light, the lowest.
+// Tries each level for a wanted light, which is in 128ths, until they get further from it. Of two
+// lights that are equally near it takes the brighter, and of levels with the same light, the
+// lowest.
 pub fn nearest_level(lights: [u16], wanted: Int) -> u8 {
   var best = 0, least = Int.max_value()
   for level, light in lights {
     miss = (128 * Int(light) - wanted).abs()
+    if miss > least { break }
     if miss < least or (miss == least and light > lights[best]) { (best, least) = (level, miss) }
   }
 

@@ -4,10 +4,11 @@
 
 import random { Rng }
 import subpixel {
-  Cell, Color, Corner, Corners, CutDots, Dot, Format, Mapper, Panel, Rect, Source, Vectors, Wire,
+  Cell, Color, Corner, Corners, Curves, CutDots, Dot, Format, Mapper, Panel, Rect, Source, Vectors,
+  Wire,
 }
 import ../patterns
-import ./helpers { Setup, any_rect, any_setup }
+import ./helpers { Setup, any_curves, any_rect, any_setup }
 import ./model { ModelDot, model_lines, plain_sources }
 
 data Mismatch { name: Text, at: Int }
@@ -85,6 +86,10 @@ fn changes_of(panel: Panel, edit rng: Rng) -> List<Rect> {
 // with dots that are left out.
 const pictures = [(Format.rgb, 0), (:bgra, 12), (:bgr, 1), (:rgba, 0)]
 
+fn variations(edit rng: Rng) -> List<(Vectors, Curves?)> {
+  [(:wide, none), (:narrow, none), (:wide, any_curves(edit rng)), (:narrow, any_curves(edit rng))]
+}
+
 fn try_panel(name: Str, cell: Cell, width: Size, height: Size, corner: Corner) {
   var rng = random.new(1)
   var panel = Panel { cell, width, height, corners: Corners.all(corner) }
@@ -93,13 +98,14 @@ fn try_panel(name: Str, cell: Cell, width: Size, height: Size, corner: Corner) {
     model = Model.new(panel)
     try_weights("{name}, {cut_dots.name}", model, Mapper.new(panel))
     for (format, padding) in pictures[2 * Int(cut_dots)..][..2] {
-      for vectors in Vectors.all {
+      for (vectors, curves) in variations(edit rng) {
         row_size = width * format.name.size + padding
-        mapper = Mapper.new(panel, format, u32(row_size), vectors)
+        mapper = Mapper.new(panel, format, u32(row_size), vectors, curves)
         _ = mapper.preview(List.filled(mapper.data_size(), u8(255)), 2)
-        setup = Setup { panel: copy panel, format, row_size, curves: none, mapper }
+        setup = Setup { panel: copy panel, format, row_size, curves, mapper }
         changes = changes_of(panel, edit rng)
-        try_bytes("{name}, {format.name}, {vectors.name}", model, setup, changes, edit rng)
+        kind = if curves is none { "no curves" } else { "curves" }
+        try_bytes("{name}, {format.name}, {vectors.name}, {kind}", model, setup, changes, edit rng)
       }
     }
 
@@ -107,10 +113,11 @@ fn try_panel(name: Str, cell: Cell, width: Size, height: Size, corner: Corner) {
   }
 }
 
-fn try_random_panel(seed: u64) {
+fn try_random_panel(seed: u64, has_curves: Bool) {
   var rng = random.new(seed)
   (max_width, max_height) = [(300, 20), (12, 200), (90, 90)][rng.below(3)]
-  setup = any_setup(edit rng, max_width, max_height)
+  curves: Curves? = if has_curves { any_curves(edit rng) } else { none }
+  setup = any_setup(edit rng, max_width, max_height, curves)
   (name, model) = ("seed {seed}", Model.new(setup.panel))
   try_weights(name, model, setup.mapper)
   changes = changes_of(setup.panel, edit rng)
@@ -150,5 +157,5 @@ fn main() {
   try_panel("widest", patterns.pentile(), 65_535, 3, :square)
   try_panel("tallest", patterns.delta(), 3, 65_535, :square)
   try_panel("sparse", sparse_cell(), 300, 300, :round(150))
-  for seed in 0..500 { try_random_panel(u64(seed)) }
+  for seed in 0..1000 { try_random_panel(u64(seed), has_curves: seed >= 500) }
 }
