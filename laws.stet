@@ -8,11 +8,42 @@ pub proof fn flat_stays_flat(mapper: Mapper, picture: [u8], data: [u8], color: C
   require mapper.is_conversion(picture, data), mapper.is_flat(picture, color, level)
   claim every at, byte in data {
     if mapper.color_of(at) == color {
-      byte == if mapper.is_cut(at) { 0 } else { level }
+      byte == if mapper.is_cut(at) { 0 } else { mapper.flat_level(color, level) }
     }
   } by {
     if mapper.color_of(at) == color { flat_byte(mapper, picture, level, at) }
   }
+}
+
+// Where the picture and a color have the same curve, with no equal neighbors, a flat color keeps
+// the picture's own level, as it does without curves.
+pub proof fn same_curve_keeps_level(mapper: Mapper, color: Color, level: u8) {
+  require if mapper.curves() is some(given) {
+    lights = given.picture.lights
+    given.of(color) == given.picture and every next in 1..256 { lights[next - 1] != lights[next] }
+  }
+
+  claim mapper.flat_level(color, level) == level
+}
+
+// With curves, a dot gets a level that its color has, and no other level's light is nearer to what
+// it wants.
+pub proof fn no_level_is_nearer(mapper: Mapper, given: Curves, picture: [u8], data: [u8], at: Int) {
+  require mapper.curves() == some(given), mapper.is_conversion(picture, data)
+  require 0 <= at < data.size, not mapper.is_cut(at)
+
+  spec lights = match mapper.color_of(at) {
+    :red => given.red.lights
+    :green => given.green.lights
+    :blue => given.blue.lights
+  }
+
+  spec wanted = mapper.wanted_light(given, picture, at)
+  claim data[at] < lights.size and every light in lights {
+    (128 * lights[data[at]] - wanted).abs() <= (128 * light - wanted).abs()
+  }
+
+  plans.dot_keeps_to_outline(mapper.converter.plan, at)
 }
 
 // A change shows only in the spans and the area that `update` or `affected_by` reports for it.
@@ -47,11 +78,12 @@ pub proof fn vectors_change_nothing(
   panel: Panel,
   format: Format,
   row_size: u32?,
+  given: Curves?,
   picture: [u8],
   data: [u8],
 ) {
-  claim if Mapper.new(panel, format, row_size, :wide) returns wide
-      and Mapper.new(panel, format, row_size, :narrow) returns narrow {
+  claim if Mapper.new(panel, format, row_size, :wide, given) returns wide
+      and Mapper.new(panel, format, row_size, :narrow, given) returns narrow {
     wide.is_conversion(picture, data) == narrow.is_conversion(picture, data)
   }
 }
@@ -63,6 +95,19 @@ pub spec fn Mapper.level(self, picture: [u8], x: Int, y: Int, color: Color) -> I
 
 // What a byte of the panel data has to be. The claims on `dot_at` spell it out.
 pub spec fn Mapper.byte(self, picture: [u8], at: Int) -> Int { @converter.plan.byte(picture, at) }
+
+pub spec fn Mapper.curves(self) -> Curves? { @converter.plan.curves }
+
+// The weighted average of the light of a dot's sources, in 128ths.
+pub spec fn Mapper.wanted_light(self, given: Curves, picture: [u8], at: Int) -> Int {
+  @converter.plan.dot_at(at).weighted_light(@converter.plan.raster, given, picture)
+}
+
+// The level that all the dots of a color get from a flat picture.
+pub spec fn Mapper.flat_level(self, color: Color, level: u8) -> Int {
+  given = @curves() else return level
+  given.of(color).nearest(128 * given.picture.lights[level])
+}
 
 pub spec fn Mapper.is_conversion(self, picture: [u8], data: [u8]) -> Bool {
   data.size == @converter.plan.data_size

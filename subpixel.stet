@@ -120,8 +120,10 @@ pub fn Mapper.new(
   vectors: Vectors = :wide,
   curves: Curves? = none,
 ) -> Mapper fails PanelError {
-  // The mapper is for this panel and this kind of picture.
-  claim if succeeds { result.is_for(panel, format, row_size) }
+  // The mapper is for this panel, this kind of picture and these curves.
+  claim if succeeds {
+    result.is_for(panel, format, row_size) and result.curves() == curves
+  }
 
   // It's refused just if a side is out of range, the rows overlap or some color has no dot.
   spec has_sides = 1 <= panel.width <= 65_535 and 1 <= panel.height <= 65_535
@@ -174,12 +176,26 @@ pub fn Mapper.dot_at(self, at: Int) -> PanelDot? {
   claim (result is not none) == (0 <= at < @data_size())
   claim if result is some(dot) { @is_dot_of(at, dot) }
 
-  // The byte is the weighted average of the dot's own color in its sources, rounded to the nearest.
-  claim if result is some(dot) {
+  // Without curves, the byte is the weighted average of the dot's own color in its sources, rounded
+  // to the nearest.
+  claim if result is some(dot) and @curves() is none {
     every picture: List<u8> {
       total =
         dot.sources.sum(source => source.weight * @level(picture, source.x, source.y, dot.color))
       @byte(picture, at) == (total + 64) / 128
+    }
+  }
+
+  // With curves, it's the level of the dot's own color that's nearest to the weighted average of
+  // their light, or zero if it has none.
+  claim if result is some(dot) and @curves() is some(given) {
+    every picture: List<u8> {
+      wanted = dot.sources.sum(source => {
+        source.weight * given.picture.lights[@level(picture, source.x, source.y, dot.color)]
+      })
+
+      byte = @byte(picture, at)
+      if dot.sources.size == 0 { byte == 0 } else { given.of(dot.color).is_nearest(wanted, byte) }
     }
   }
 
@@ -200,7 +216,7 @@ pub fn Mapper.dot_at(self, at: Int) -> PanelDot? {
   }
 
   proof plans.dot_keeps_to_outline(@converter.plan, at)
-  proof sources_are_taps(sources, @converter.plan.dot_at(at), @converter.plan.raster)
+  proof sources_are_taps(sources, @converter.plan.dot_at(at), @converter.plan.raster, @curves())
 
   PanelDot {
     dot: site.dot,

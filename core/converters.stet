@@ -4,6 +4,7 @@ part proofs/converters
 
 import parallel
 import ./blends { adds_up }
+import ./curves { Curves }
 import ./formats { Raster }
 import ./lookups { Lookup, curves_of }
 import ./pieces { Lines, Term }

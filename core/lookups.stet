@@ -18,8 +18,21 @@ pub type Lookup {
   pub readonly high: [u8; max_levels],
   pub readonly levels: List<u8>,
 } where levels.size == 3 * table_size
+  claim every level in 0..256 {
+    @lights[level] == @curves.picture.lights[level] - @curves.picture.lights[0]
+      and @low[level] == @lights[level] % 256
+      and @high[level] == @lights[level] / 256
+  }
+  claim every color: Color {
+    every wanted in 0..64 * table_size {
+      @levels[Int(color) * table_size + wanted / 64] == @curves.of(color).nearest(wanted)
+    }
+  }
+  claim @levels[0] == 0
 
 pub fn Lookup.new(curves: Curves) -> Lookup {
+  claim result.curves == curves
+
   var lights = [u16(0); max_levels]
   for level, light in curves.picture.lights { lights[level] = light - curves.picture.lights[0] }
   low = arrays.map(lights, light => u8(light % 256))

@@ -4,7 +4,7 @@
 // multiply-add weighs them. With AVX-512 that's vpermb and vpmaddubsw. Dots with more sources, or
 // sources farther apart, take more passes.
 
-part shaders, proofs/pieces
+part shaders, proofs/pieces, proofs/shaders
 
 import ./blends { adds_up, blend, byte_at, weighted_sum }
 import ./cells { Color }
@@ -82,6 +82,7 @@ pub type Piece {
   claim @form != :blank or every terms in @terms { terms.size == 0 }
   claim @form != :three_rows or @passes[1].windows[0] == @passes[2].windows[0]
   claim @form != :three_rows or @shader is none
+  claim if @shader is some(shader) { shader.is_for(@terms) }
   claim holds(@passes, @window, @terms)
 
 pub spec fn Piece.curves(self) -> Curves? {
@@ -520,6 +521,7 @@ inline fn Piece.any_form<width>(
   is_streaming: Bool,
 ) {
   require @window.size == width
+  proved require @shader is none
   claim @has_made(picture, source, target, end, end, old out, out)
 
   (step, size, last) = (@step, @size, batch_size - 1)
@@ -670,7 +672,7 @@ inline fn store(sums: [i16; lanes], edit out: [u8], at: Int) {
 
 // Does one repeat where a load or a store would run past the end of its buffer.
 fn Piece.blend_by_lane(self, picture: [u8], source: Int, edit out: [u8]) {
-  proved require out.size <= lanes
+  proved require out.size <= lanes and @shader is none
   claim every lane in 0..min(out.size, @terms.size) {
     out[lane] == blend(@terms[lane], @curves(), picture, source)
   }

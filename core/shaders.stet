@@ -16,6 +16,7 @@ type Shader { lookup: Frozen<Lookup>, black_slots: [Slot; lanes] }
 // A dot that's cut off keeps slot 0, which has level 0 with any curve.
 fn Shader.new(lookup: Frozen<Lookup>, terms_by_lane: [List<Term>]) -> Shader {
   require terms_by_lane.size <= lanes
+  claim result.lookup.curves == lookup.curves and result.is_for(terms_by_lane)
 
   var black_slots: [Slot; lanes] = [0; lanes]
   for lane, terms in terms_by_lane {
@@ -35,6 +36,9 @@ simd fn Piece.shade(
   target: Size,
   end: Place,
 ) {
+  proved require @has_shader(shader)
+  claim @has_made(picture, source, target, end, end, old out, out)
+
   match @window {
     :quarters => @shade_line<16>(shader, picture, source, edit out, target, end)
     :single => @shade_line<64>(shader, picture, source, edit out, target, end)
@@ -52,31 +56,85 @@ inline fn Piece.shade_line<width>(
   end: Place,
 ) {
   require @window.size == width
+  proved require @has_shader(shader)
+  claim @has_made(picture, source, target, end, end, old out, out)
 
   (step, size, levels) = (@step, @size, shader.lookup.levels[..])
   var ring: [[Slot; lanes]; ring_size] = [[0; lanes]; ring_size]
   var from = source, to = target
+  spec var made = 0
   while to < end {
+    invariant made >= 0 and from == source + made * step and to == target + made * size
+    invariant @has_made(picture, source, target, end, to, old out, out)
+
+    spec first = made
+
     // The slots are found from `ahead` on, while the levels are still being stored from `to` on.
     var ahead = to, found: Size = 0
     while ahead < end and ahead <= out.size - lanes and @fits(picture, from) {
+      invariant made == first + max(found - lag, 0) and to == target + made * size
+      invariant from == source + (first + found) * step and ahead == target + (first + found) * size
+      invariant found == 0 or ahead - size < end
+      invariant @has_made(picture, source, target, end, to, old out, out)
+      invariant every index in max(found - lag, 0)..found {
+        @has_found(levels, picture, source + (first + index) * step, ring[index % ring_size])
+      }
+
       ring[found % ring_size] = @find_slots<width>(shader, picture, from)
       if found >= lag {
+        spec before = out
         store_levels(levels, ring[(found - lag) % ring_size], edit out, to)
+        proof {
+          slots_are_stored(
+            self,
+            levels,
+            picture,
+            source + made * step,
+            ring[(found - lag) % ring_size],
+            to,
+            before,
+            out,
+          )
+          next_repeat(self, picture, source, target, end, made, old out, before, out)
+        }
+
         to += size
+        spec made += 1
       }
 
       (from, ahead, found) = (from + step, ahead + size, found + 1)
     }
 
     for waiting in max(found - lag, 0)..found {
+      invariant made == first + waiting and to == target + made * size
+      invariant @has_made(picture, source, target, end, to, old out, out)
+
+      spec before = out
       store_levels(levels, ring[waiting % ring_size], edit out, to)
+      proof {
+        slots_are_stored(
+          self,
+          levels,
+          picture,
+          source + made * step,
+          ring[waiting % ring_size],
+          to,
+          before,
+          out,
+        )
+        next_repeat(self, picture, source, target, end, made, old out, before, out)
+      }
+
       to += size
+      spec made += 1
     }
 
     if found == 0 {
+      spec before = out
       @shade_by_lane(shader, picture, from, edit out[to..min(to + lanes, end)])
+      proof next_repeat(self, picture, source, target, end, made, old out, before, out)
       (from, to) = (from + step, to + size)
+      spec made += 1
     }
   }
 }
@@ -89,17 +147,37 @@ inline fn Piece.find_slots<width>(
   picture: [u8],
   source: Int,
 ) -> [Slot; lanes] {
+  proved require @window.size == width and @has_shader(shader)
+  claim @has_found(shader.lookup.levels, picture, source, result)
+
+  spec low_bytes = translated(picture, shader.lookup.low)
+  spec high_bytes = translated(picture, shader.lookup.high)
   var lows = [i16(0); lanes], highs = [i16(0); lanes]
-  for pass in @passes {
+  for at, pass in @passes {
+    invariant @has_weighed(at, low_bytes, source, lows)
+      and @has_weighed(at, high_bytes, source, highs)
+
+    spec (lows_before, highs_before) = (lows, highs)
     (low, high) = pass.gather_lights<width>(shader.lookup, picture, source)
     pass.weigh(low, edit lows)
+    proof next_weighing(self, at, low_bytes, source, lows_before, lows)
     pass.weigh(high, edit highs)
+    proof next_weighing(self, at, high_bytes, source, highs_before, highs)
   }
 
+  // A lane's light is 256 times one sum plus the other, in 128ths, and each half has a slot.
   var slots: [Slot; lanes] = [0; lanes]
   for k in 0..lanes {
     halves = 4 * u32(u16.wrap(highs[k])) + u32(u16.wrap(lows[k])) / 64
     slots[k] = min(shader.black_slots[k] + halves, last_slot)
+  }
+
+  prove every lane in 0..@terms.size {
+    shader.lookup.levels[slots[lane]] == blend(@terms[lane], @curves(), picture, source)
+  } by {
+    unfold @has_weighed(@passes.size, low_bytes, source, lows)
+    unfold @has_weighed(@passes.size, high_bytes, source, highs)
+    totals_find_level(self, shader, picture, source, lane)
   }
 
   slots
@@ -112,6 +190,17 @@ inline fn Pass.gather_lights<width>(
   picture: [u8],
   source: Int,
 ) -> ([u8; items], [u8; items]) {
+  claim every item in 0..64 {
+    if @picks[item] < width {
+      result.0[item] == @picked(width, translated(picture, lookup.low), source, item)
+        and result.1[item] == @picked(width, translated(picture, lookup.high), source, item)
+    }
+  } by {
+    spec at = source + @windows[window_of(width, item / 2)] + @picks[item]
+    translated_byte(picture, lookup.low, at)
+    translated_byte(picture, lookup.high, at)
+  }
+
   if width > 16 {
     picked = @gather<width>(picture, source)
     return (translate(picked, lookup.low), translate(picked, lookup.high))
@@ -139,6 +228,8 @@ inline fn Pass.gather_lights<width>(
 
 // A wide shuffle reaches 128 bytes, so each half of the table takes one.
 inline fn translate(bytes: [u8; items], table: [u8; 256]) -> [u8; items] {
+  claim every k in 0..64 { result[k] == table[bytes[k]] }
+
   (lower, upper) = (load<128>(table, 0), load<128>(table, 128))
   var below = [u8(0); items], above = [u8(0); items], found = [u8(0); items]
   for k in 0..items { below[k] = lower[bytes[k] & 127] }
@@ -153,6 +244,7 @@ inline fn translate(bytes: [u8; items], table: [u8; 256]) -> [u8; items] {
 // A plain loop would collect the bytes in a vector, which is slower than storing each.
 inline fn store_levels(levels: [u8], slots: [Slot; lanes], edit out: [u8], at: Int) {
   require 0 <= at, at + lanes <= out.size, levels.size == last_slot + 1
+  claim are_levels_stored(levels, slots, at, old out, out)
 
   for k in 0..lanes by 4 {
     out[at + k] = levels[slots[k]]
@@ -164,20 +256,50 @@ inline fn store_levels(levels: [u8], slots: [Slot; lanes], edit out: [u8], at: I
 
 // Does one repeat where a load or a store would run past the end of its buffer.
 fn Piece.shade_by_lane(self, shader: Shader, picture: [u8], source: Int, edit out: [u8]) {
-  proved require out.size <= lanes
+  proved require out.size <= lanes and @has_shader(shader)
+  claim every lane in 0..min(out.size, @terms.size) {
+    out[lane] == blend(@terms[lane], @curves(), picture, source)
+  }
 
-  lookup = shader.lookup
   for lane, edit byte in out {
-    var low = 0, high = 0
-    for pass in @passes {
-      for item in 2 * lane..2 * lane + 2 {
-        weight = -Int(pass.negated_weights[item])
-        if weight == 0 { continue }
-        level = picture[source + pass.windows[lane * @window.count / lanes] + pass.picks[item]]
-        (low, high) = (low + weight * lookup.low[level], high + weight * lookup.high[level])
-      }
+    low = @weigh_lane(shader.lookup.low, picture, source, lane)
+    high = @weigh_lane(shader.lookup.high, picture, source, lane)
+    proof {
+      if lane < @terms.size { totals_find_level(self, shader, picture, source, lane) }
     }
 
-    byte = lookup.levels[shader.black_slots[lane] + (256 * high + low) / (full_weight / 2)]
+    byte = shader.lookup.levels[shader.black_slots[lane] + 4 * high + low / 64]
   }
+}
+
+// Adds up what a table has for each of a lane's sources.
+fn Piece.weigh_lane(self, table: [u8; 256], picture: [u8], source: Int, lane: Int) -> Int {
+  spec bytes = translated(picture, table)
+  proved require 0 <= lane < lanes and table[0] == 0
+  claim result == total(@passes, @window, bytes, source, lane)
+
+  var sum = 0
+  for passed, pass in @passes {
+    invariant sum == total(@passes[..passed], @window, bytes, source, lane)
+
+    spec before = sum
+    proof unfold pass.share(@window, bytes, source, lane)
+    for item in 2 * lane..2 * lane + 2 {
+      invariant sum
+        == before
+          + (if item > 2 * lane { pass.product(@window, bytes, source, 2 * lane) } else { 0 })
+          + (if item > 2 * lane + 1 {
+            pass.product(@window, bytes, source, 2 * lane + 1)
+          } else {
+            0
+          })
+
+      if pass.negated_weights[item] == 0 { continue }
+      at = source + pass.windows[lane * @window.count / lanes] + pass.picks[item]
+      proof translated_byte(picture, table, at)
+      sum -= Int(pass.negated_weights[item]) * table[picture[at]]
+    }
+  }
+
+  sum
 }

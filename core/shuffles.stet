@@ -121,7 +121,7 @@ fn long_pieces(
   lookup: Frozen<Lookup>?,
 ) -> List<Piece> {
   proved require period.size > lanes, every terms in period { adds_up(terms) }
-  claim cover_a_repeat(result)
+  claim cover_a_repeat(result) and every piece in result { piece.curves() == curves_of(lookup) }
   claim every piece in result {
     piece.size == period.size
       and piece.step == step
@@ -172,6 +172,7 @@ fn best_piece(
   proved require period.size > 0, max_periods > 0, max_periods * period.size <= lanes
   proved require every terms in period { adds_up(terms) }
   claim result.size <= lanes and repeats(result.terms, result.step, period, step)
+  claim result.curves() == curves_of(lookup)
 
   var best = cheapest_piece(period, Spacing { size: period.size, step }, vectors, lookup)
   var best_periods = 1
@@ -210,7 +211,7 @@ fn cheapest_piece(
   proved require terms.size == min(spacing.size, lanes)
   proved require spacing.first + terms.size <= spacing.size
   proved require every lane in terms { adds_up(lane) }
-  claim result.terms == terms
+  claim result.terms == terms and result.curves() == curves_of(lookup)
   claim result.first == spacing.first
     and result.size == spacing.size
     and result.step == spacing.step

@@ -9,7 +9,7 @@ spec fn are_sources_of(sources: [Source], dot: PlacedDot) -> Bool {
   }
 }
 
-proof fn sources_are_taps(sources: [Source], dot: PlacedDot, raster: Raster) {
+proof fn sources_are_taps(sources: [Source], dot: PlacedDot, raster: Raster, given: Curves?) {
   require are_sources_of(sources, dot)
   claim sources.sum(source => source.weight) == dot.taps.sum(tap => tap.weight)
   claim every picture: List<u8> {
@@ -18,10 +18,19 @@ proof fn sources_are_taps(sources: [Source], dot: PlacedDot, raster: Raster) {
     ) == dot.weighted_sum(raster, picture)
   }
 
+  claim if given is some(found) {
+    every picture: List<u8> {
+      sources.sum(source => {
+        source.weight
+          * found.picture.lights[byte_at(picture, raster.place(source.x, source.y, dot.color))]
+      }) == dot.weighted_light(raster, found, picture)
+    }
+  }
+
   decreases sources.size
 
   if sources.size > 0 {
-    sources_are_taps(sources[1..], PlacedDot { ..dot, taps: dot.taps[1..] }, raster)
+    sources_are_taps(sources[1..], PlacedDot { ..dot, taps: dot.taps[1..] }, raster, given)
   }
 }
 
@@ -72,27 +81,57 @@ proof fn damage_is_reported(
   }
 }
 
-proof fn flat_sum(dot: PlacedDot, raster: Raster, picture: [u8], level: Int) {
+proof fn flat_sum(dot: PlacedDot, raster: Raster, given: Curves?, picture: [u8], level: u8) {
   require every tap in dot.taps {
     byte_at(picture, raster.place(dot.x + tap.dx, dot.y + tap.dy, dot.color)) == level
   }
 
   claim dot.weighted_sum(raster, picture) == dot.taps.sum(tap => tap.weight) * level
+  claim if given is some(found) {
+    dot.weighted_light(raster, found, picture)
+      == dot.taps.sum(tap => tap.weight) * found.picture.lights[level]
+  }
+
   decreases dot.taps.size
 
   if dot.taps.size > 0 {
-    flat_sum(PlacedDot { ..dot, taps: dot.taps[1..] }, raster, picture, level)
+    flat_sum(PlacedDot { ..dot, taps: dot.taps[1..] }, raster, given, picture, level)
   }
 }
 
 proof fn flat_byte(mapper: Mapper, picture: [u8], level: u8, at: Int) {
   require 0 <= at < mapper.data_size(), mapper.is_flat(picture, mapper.color_of(at), level)
-  claim mapper.byte(picture, at) == if mapper.is_cut(at) { 0 } else { level }
+  claim mapper.byte(picture, at)
+    == if mapper.is_cut(at) { 0 } else { mapper.flat_level(mapper.color_of(at), level) }
 
   spec dot = mapper.converter.plan.dot_at(at)
   plans.dot_keeps_to_outline(mapper.converter.plan, at)
 
-  flat_sum(dot, mapper.converter.plan.raster, picture, level)
+  flat_sum(dot, mapper.converter.plan.raster, mapper.curves(), picture, level)
+}
+
+proof fn same_sources_same_sums(
+  dot: PlacedDot,
+  raster: Raster,
+  given: Curves?,
+  one: [u8],
+  other: [u8],
+) {
+  require every tap in dot.taps {
+    at = raster.place(dot.x + tap.dx, dot.y + tap.dy, dot.color)
+    byte_at(one, at) == byte_at(other, at)
+  }
+
+  claim dot.weighted_sum(raster, one) == dot.weighted_sum(raster, other)
+  claim if given is some(found) {
+    dot.weighted_light(raster, found, one) == dot.weighted_light(raster, found, other)
+  }
+
+  decreases dot.taps.size
+
+  if dot.taps.size > 0 {
+    same_sources_same_sums(PlacedDot { ..dot, taps: dot.taps[1..] }, raster, given, one, other)
+  }
 }
 
 proof fn change_is_unseen(mapper: Mapper, changed: Rect, one: [u8], other: [u8], at: Int) {
@@ -107,4 +146,6 @@ proof fn change_is_unseen(mapper: Mapper, changed: Rect, one: [u8], other: [u8],
     (x, y) = (dot.x + tap.dx, dot.y + tap.dy)
     mapper.level(one, x, y, dot.color) == mapper.level(other, x, y, dot.color)
   }
+
+  same_sources_same_sums(dot, mapper.converter.plan.raster, mapper.curves(), one, other)
 }

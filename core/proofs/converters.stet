@@ -7,6 +7,7 @@ spec fn are_terms_of(terms: [Term], plan: Plan, lane: Lane) -> Bool {
   taps = plan.taps_of(lane)
   terms.size == taps.size and every at in 0..taps.size {
     terms[at].weight == taps[at].weight
+      and (plan.curves is none or terms[at].color == plan.color_of(lane.site.dot))
       and terms[at].offset == plan.raster.place(
         lane.site.x + taps[at].dx,
         lane.site.y + taps[at].dy,
@@ -19,10 +20,18 @@ spec fn is_for(shuffle: Shuffle, plan: Plan, block: Block) -> Bool {
   shuffle.cell.size == block.lanes.size
     and shuffle.cell_step == block.step * plan.raster.format.pixel_size
     and shuffle.max_count == block.max_count
+    and shuffle.curves == plan.curves
     and every at in 0..block.lanes.size { are_terms_of(shuffle.cell[at], plan, block.lanes[at]) }
 }
 
-proof fn same_sums(terms: [Term], source: Int, dot: PlacedDot, raster: Raster, picture: [u8]) {
+proof fn same_sums(
+  terms: [Term],
+  source: Int,
+  dot: PlacedDot,
+  raster: Raster,
+  curves: Curves?,
+  picture: [u8],
+) {
   require terms.size == dot.taps.size
   require every at in 0..terms.size {
     terms[at].weight == dot.taps[at].weight
@@ -31,10 +40,15 @@ proof fn same_sums(terms: [Term], source: Int, dot: PlacedDot, raster: Raster, p
   }
 
   claim blends.weighted_sum(terms, picture, source) == dot.weighted_sum(raster, picture)
+  claim if curves is some(given) {
+    blends.weighted_light(terms, given, picture, source)
+      == dot.weighted_light(raster, given, picture)
+  }
+
   decreases terms.size
 
   if terms.size > 0 {
-    same_sums(terms[1..], source, PlacedDot { ..dot, taps: dot.taps[1..] }, raster, picture)
+    same_sums(terms[1..], source, PlacedDot { ..dot, taps: dot.taps[1..] }, raster, curves, picture)
   }
 }
 
@@ -65,7 +79,14 @@ proof fn shuffle_makes_dots(
   spec shuffle = converter.shuffles[block]
   spec from = source + index / size * shuffle.cell_step
   prove is_for(shuffle, plan, plan.blocks[block])
-  same_sums(shuffle.cell[spot.lane], from, plan.dot_in(spot, top), plan.raster, picture)
+  same_sums(
+    shuffle.cell[spot.lane],
+    from,
+    plan.dot_in(spot, top),
+    plan.raster,
+    plan.curves,
+    picture,
+  )
 }
 
 // Whether `out`, which starts at byte `start` of the panel data, is right up to byte `end`.

@@ -301,6 +301,7 @@ proof fn sums_are_stored(
 ) {
   require piece.has_added(piece.passes.size, picture, source, sums),
     is_stored(sums, to, before, out)
+  require piece.shader is none
   require -(1 << 63) <= source < 1 << 63
   claim every end: Int { piece.has_stored(picture, source, to, end, before, out) }
 

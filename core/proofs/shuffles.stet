@@ -2,10 +2,12 @@
 
 part of shuffles
 
-// Whether two lists of terms name the same bytes and weights, once each is moved by its distance.
+// Whether two lists of terms have the same bytes, weights and colors, once each is moved by its
+// distance.
 spec fn are_alike(one: [Term], one_distance: Int, other: [Term], other_distance: Int) -> Bool {
   one.size == other.size and every at in 0..one.size {
     one[at].weight == other[at].weight
+      and one[at].color == other[at].color
       and one[at].offset + one_distance == other[at].offset + other_distance
   }
 }

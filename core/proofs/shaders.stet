@@ -1,0 +1,168 @@
+// Why two sums of bytes lead to each dot's level. Each is an ordinary weighted sum, of the picture
+// that one of the lookup's tables would turn the real one into.
+
+part of pieces
+
+spec fn Shader.is_for(self, terms_by_lane: [List<Term>]) -> Bool {
+  terms_by_lane.size <= 32 and every lane, terms in terms_by_lane {
+    @black_slots[lane] == if terms.size == 0 { 0 } else { @lookup.black_slot(terms[0].color) }
+  }
+}
+
+spec fn Piece.has_shader(self, shader: Shader) -> Bool {
+  @curves() == some(shader.lookup.curves) and shader.is_for(@terms)
+}
+
+spec fn translated(picture: [u8], table: [u8; 256]) -> [u8] {
+  opaque
+  picture.map(byte => table[byte])
+}
+
+proof fn translated_byte(picture: [u8], table: [u8; 256], at: Int) {
+  require table[0] == 0
+  claim byte_at(translated(picture, table), at) == table[byte_at(picture, at)]
+
+  unfold translated(picture, table)
+}
+
+proof fn light_splits(terms: [Term], lookup: Lookup, picture: [u8], source: Int) {
+  claim blends.weighted_light(terms, lookup.curves, picture, source)
+    == 256 * weighted_sum(terms, translated(picture, lookup.high), source)
+      + weighted_sum(terms, translated(picture, lookup.low), source)
+      + lookup.curves.picture.lights[0] * terms.sum(term => term.weight)
+  decreases terms.size
+
+  if terms.size > 0 {
+    translated_byte(picture, lookup.low, source + terms[0].offset)
+    translated_byte(picture, lookup.high, source + terms[0].offset)
+    light_splits(terms[1..], lookup, picture, source)
+  }
+}
+
+proof fn light_is_bounded(terms: [Term], curves: Curves, picture: [u8], source: Int) {
+  require every term in terms { term.weight > 0 }
+  claim 0
+    <= blends.weighted_light(terms, curves, picture, source)
+    <= 65_535 * terms.sum(term => term.weight)
+}
+
+proof fn total_is_sum(piece: Piece, picture: [u8], source: Int, lane: Int) {
+  require 0 <= lane < piece.terms.size, -(1 << 63) <= source < 1 << 63
+
+  spec sum = total(piece.passes, piece.window, picture, source, lane)
+  claim sum == weighted_sum(piece.terms[lane], picture, source) and 0 <= sum <= 255 * 128
+
+  unfold holds(piece.passes, piece.window, piece.terms)
+  blends.weighted_sum_is_bounded(piece.terms[lane], picture, source)
+}
+
+proof fn totals_find_level(piece: Piece, shader: Shader, picture: [u8], source: Int, lane: Int) {
+  require piece.has_shader(shader), 0 <= lane < piece.terms.size, -(1 << 63) <= source < 1 << 63
+
+  spec lookup = shader.lookup
+  spec low = total(piece.passes, piece.window, translated(picture, lookup.low), source, lane)
+  spec high = total(piece.passes, piece.window, translated(picture, lookup.high), source, lane)
+  spec slot = shader.black_slots[lane] + 4 * high + low / 64
+  claim low >= 0 and high >= 0 and slot <= last_slot
+  claim lookup.levels[slot] == blend(piece.terms[lane], piece.curves(), picture, source)
+
+  spec terms = piece.terms[lane]
+  total_is_sum(piece, translated(picture, lookup.low), source, lane)
+  total_is_sum(piece, translated(picture, lookup.high), source, lane)
+  unfold blend(terms, piece.curves(), picture, source)
+  if terms.size > 0 {
+    spec wanted = blends.weighted_light(terms, lookup.curves, picture, source)
+    light_splits(terms, lookup, picture, source)
+    light_is_bounded(terms, lookup.curves, picture, source)
+    prove wanted == 256 * high + low + 128 * lookup.curves.picture.lights[0]
+    prove slot == Int(terms[0].color) * 131_072 + wanted / 64
+  }
+}
+
+// Each lane's sum has the first `count` passes in it, and nothing for rounding.
+spec fn Piece.has_weighed(
+  self,
+  count: Int,
+  picture: [u8],
+  source: Int,
+  sums: [i16; lanes],
+) -> Bool {
+  opaque
+  0 <= count <= @passes.size and every lane in 0..@terms.size {
+    sums[lane] == total(@passes[..count], @window, picture, source, lane)
+  }
+}
+
+// Like `next_pass`, for a sum that starts at zero.
+proof fn next_weighing(
+  piece: Piece,
+  at: Int,
+  picture: [u8],
+  source: Int,
+  before: [i16; lanes],
+  sums: [i16; lanes],
+) {
+  require 0 <= at < piece.passes.size, piece.has_weighed(at, picture, source, before)
+  require -(1 << 63) <= source < 1 << 63
+  require every lane in 0..32 {
+    share = piece.passes[at].product(piece.window, picture, source, 2 * lane)
+      + piece.passes[at].product(piece.window, picture, source, 2 * lane + 1)
+    if 0 <= share <= 32_768 and before[lane] + share <= 32_767 {
+      sums[lane] == before[lane] + share
+    }
+  }
+
+  claim piece.has_weighed(at + 1, picture, source, sums)
+
+  prove every lane in 0..piece.terms.size {
+    sums[lane] == total(piece.passes[..at + 1], piece.window, picture, source, lane)
+  } by {
+    unfold piece.has_weighed(at, picture, source, before)
+    unfold piece.passes[at].share(piece.window, picture, source, lane)
+    total_is_sum(piece, picture, source, lane)
+    totals_grow(piece.passes, piece.window, at, picture, source, lane)
+  }
+}
+
+// Each lane's slot has its byte of the repeat at `source`.
+spec fn Piece.has_found(
+  self,
+  levels: [u8],
+  picture: [u8],
+  source: Int,
+  slots: [Slot; lanes],
+) -> Bool {
+  opaque
+  levels.size == last_slot + 1 and every lane in 0..@terms.size {
+    levels[slots[lane]] == blend(@terms[lane], @curves(), picture, source)
+  }
+}
+
+spec fn are_levels_stored(
+  levels: [u8],
+  slots: [Slot; lanes],
+  to: Int,
+  before: [u8],
+  out: [u8],
+) -> Bool {
+  levels.size == last_slot + 1 and out.size == before.size and every at in 0..out.size {
+    out[at] == if to <= at < to + 32 { levels[slots[at - to]] } else { before[at] }
+  }
+}
+
+proof fn slots_are_stored(
+  piece: Piece,
+  levels: [u8],
+  picture: [u8],
+  source: Int,
+  slots: [Slot; lanes],
+  to: Int,
+  before: [u8],
+  out: [u8],
+) {
+  require piece.has_found(levels, picture, source, slots),
+    are_levels_stored(levels, slots, to, before, out)
+  claim every end: Int { piece.has_stored(picture, source, to, end, before, out) }
+
+  unfold piece.has_found(levels, picture, source, slots)
+}
