@@ -95,7 +95,6 @@ inline fn Piece.shade_line<width>(
             before,
             out,
           )
-          next_repeat(self, picture, source, target, end, made, old out, before, out)
         }
 
         to += size
@@ -107,7 +106,6 @@ inline fn Piece.shade_line<width>(
 
     for waiting in max(found - lag, 0)..found {
       invariant made == first + waiting and to == target + made * size
-      invariant @has_made(picture, source, target, end, to, old out, out)
 
       spec before = out
       store_levels(levels, ring[waiting % ring_size], edit out, to)
@@ -122,7 +120,6 @@ inline fn Piece.shade_line<width>(
           before,
           out,
         )
-        next_repeat(self, picture, source, target, end, made, old out, before, out)
       }
 
       to += size
@@ -130,9 +127,7 @@ inline fn Piece.shade_line<width>(
     }
 
     if found == 0 {
-      spec before = out
       @shade_by_lane(shader, picture, from, edit out[to..min(to + lanes, end)])
-      proof next_repeat(self, picture, source, target, end, made, old out, before, out)
       (from, to) = (from + step, to + size)
       spec made += 1
     }
@@ -175,8 +170,6 @@ inline fn Piece.find_slots<width>(
   prove every lane in 0..@terms.size {
     shader.lookup.levels[slots[lane]] == blend(@terms[lane], @curves(), picture, source)
   } by {
-    unfold @has_weighed(@passes.size, low_bytes, source, lows)
-    unfold @has_weighed(@passes.size, high_bytes, source, highs)
     totals_find_level(self, shader, picture, source, lane)
   }
 
@@ -283,7 +276,6 @@ fn Piece.weigh_lane(self, table: [u8; 256], picture: [u8], source: Int, lane: In
     invariant sum == total(@passes[..passed], @window, bytes, source, lane)
 
     spec before = sum
-    proof unfold pass.share(@window, bytes, source, lane)
     for item in 2 * lane..2 * lane + 2 {
       invariant sum
         == before
@@ -296,7 +288,6 @@ fn Piece.weigh_lane(self, table: [u8; 256], picture: [u8], source: Int, lane: In
 
       if pass.negated_weights[item] == 0 { continue }
       at = source + pass.windows[lane * @window.count / lanes] + pass.picks[item]
-      proof translated_byte(picture, table, at)
       sum -= Int(pass.negated_weights[item]) * table[picture[at]]
     }
   }

@@ -21,8 +21,6 @@ spec fn translated(picture: [u8], table: [u8; 256]) -> [u8] {
 proof fn translated_byte(picture: [u8], table: [u8; 256], at: Int) {
   require table[0] == 0
   claim byte_at(translated(picture, table), at) == table[byte_at(picture, at)]
-
-  unfold translated(picture, table)
 }
 
 proof fn light_splits(terms: [Term], lookup: Lookup, picture: [u8], source: Int) {
@@ -52,7 +50,6 @@ proof fn total_is_sum(piece: Piece, picture: [u8], source: Int, lane: Int) {
   spec sum = total(piece.passes, piece.window, picture, source, lane)
   claim sum == weighted_sum(piece.terms[lane], picture, source) and 0 <= sum <= 255 * 128
 
-  unfold holds(piece.passes, piece.window, piece.terms)
   blends.weighted_sum_is_bounded(piece.terms[lane], picture, source)
 }
 
@@ -69,13 +66,11 @@ proof fn totals_find_level(piece: Piece, shader: Shader, picture: [u8], source: 
   spec terms = piece.terms[lane]
   total_is_sum(piece, translated(picture, lookup.low), source, lane)
   total_is_sum(piece, translated(picture, lookup.high), source, lane)
-  unfold blend(terms, piece.curves(), picture, source)
   if terms.size > 0 {
     spec wanted = blends.weighted_light(terms, lookup.curves, picture, source)
     light_splits(terms, lookup, picture, source)
     light_is_bounded(terms, lookup.curves, picture, source)
     prove wanted == 256 * high + low + 128 * lookup.curves.picture.lights[0]
-    prove slot == Int(terms[0].color) * 131_072 + wanted / 64
   }
 }
 
@@ -117,8 +112,6 @@ proof fn next_weighing(
   prove every lane in 0..piece.terms.size {
     sums[lane] == total(piece.passes[..at + 1], piece.window, picture, source, lane)
   } by {
-    unfold piece.has_weighed(at, picture, source, before)
-    unfold piece.passes[at].share(piece.window, picture, source, lane)
     total_is_sum(piece, picture, source, lane)
     totals_grow(piece.passes, piece.window, at, picture, source, lane)
   }
@@ -163,6 +156,4 @@ proof fn slots_are_stored(
   require piece.has_found(levels, picture, source, slots),
     are_levels_stored(levels, slots, to, before, out)
   claim every end: Int { piece.has_stored(picture, source, to, end, before, out) }
-
-  unfold piece.has_found(levels, picture, source, slots)
 }
