@@ -3,7 +3,7 @@
 
 import io
 import math { tau }
-import subpixel { Cell, Corners, Dot, Mapper, Panel, Rect, Wire }
+import subpixel { Cell, Corners, Curves, Dot, Mapper, Panel, Rect, Wire }
 
 const side = 64
 
@@ -51,7 +51,8 @@ fn is_on_hand(x: F64, y: F64, turn: F64, length: F64) -> Bool {
 
 fn main() {
   corners = Corners.all(:round(side / 2))
-  mapper = Mapper.new(Panel { cell: diamond_cell(), width: side, height: side, corners })
+  panel = Panel { cell: diamond_cell(), width: side, height: side, corners }
+  mapper = Mapper.new(panel, curves: Curves.srgb())
 
   var picture = List<u8>()
   middle = F64(side - 1) / 2.0
