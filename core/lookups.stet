@@ -1,6 +1,5 @@
 // The tables that take a picture's bytes to light, and a dot's light to its level.
 
-import arrays
 import ./cells { Color }
 import ./curves { Curves, max_levels, table_size }
 
@@ -33,10 +32,12 @@ pub type Lookup {
 pub fn Lookup.new(curves: Curves) -> Lookup {
   claim result.curves == curves
 
-  var lights = [u16(0); max_levels]
-  for level, light in curves.picture.lights { lights[level] = light - curves.picture.lights[0] }
-  low = arrays.map(lights, light => u8(light % 256))
-  high = arrays.map(lights, light => u8(light / 256))
+  var lights = [u16(0); max_levels], low = [u8(0); max_levels], high = [u8(0); max_levels]
+  for level, light in curves.picture.lights {
+    lights[level] = light - curves.picture.lights[0]
+    (low[level], high[level]) = (u8(lights[level] % 256), u8(lights[level] / 256))
+  }
+
   levels = curves.red.level_table() + curves.green.level_table() + curves.blue.level_table()
   Lookup { curves, lights, low, high, levels }
 }
