@@ -108,13 +108,14 @@ test "each way of converting gives each dot the level that's nearest in light" (
   expect data == plain and shared == plain
 }
 
-test "an update has the same spans and area as without curves, and writes just those" (seed: u64) {
+test "the weights, lines, spans and area are as without curves, and updates are right" (seed: u64) {
   set_time_limit(120s)
   var rng = random.new(seed)
   curves = any_curves(edit rng)
   setup = any_setup(edit rng, 90, 10, curves)
   without = Mapper.new(setup.panel, setup.format, u32(setup.row_size))
   expect setup.mapper.lines() == without.lines()
+  for at in 0..without.data_size() { expect setup.mapper.dot_at(at) == without.dot_at(at) }
 
   var picture = setup.any_picture(edit rng)
   var data = setup.mapper.convert(picture)

@@ -1,6 +1,6 @@
 import random
-import subpixel { Corners, Mapper, Panel, PanelDot, Rect, Span, Update, WrongSize }
-import ./helpers { Setup, any_rect, any_setup }
+import subpixel { Corners, Curves, Mapper, Panel, PanelDot, Rect, Span, Update, WrongSize }
+import ./helpers { Setup, any_curves, any_rect, any_setup }
 import ../patterns
 
 test "partial updates give the same bytes as a plain full conversion" (seed: u64) {
@@ -36,7 +36,8 @@ test "an update writes its spans, and nothing else" (seed: u64) {
 
 test "nothing looks different outside the area that an update reports" (seed: u64) {
   var rng = random.new(seed)
-  setup = any_setup(edit rng, 20, 10)
+  curves: Curves? = if each(false, true) { any_curves(edit rng) } else { none }
+  setup = any_setup(edit rng, 20, 10, curves)
   var picture = setup.any_picture(edit rng)
   scale = 1 + rng.below(7)
   before = setup.mapper.preview(setup.mapper.convert(picture), scale)
