@@ -36,7 +36,7 @@ fn main() {
 }
 ```
 
-demo/main.stet drives a round watch screen. Build it with `stet build demo/main.stet -o tmp/demo`, run `tmp/demo`, and look at the watch.ppm that it saves. `import local/subpixel/patterns` has ready-made cells: `stripe()`, `pentile()` and `delta()`.
+demo/main.stet drives a round watch screen, in sRGB. Build it with `stet build demo/main.stet -o tmp/demo`, run `tmp/demo`, and look at the watch.ppm that it saves. `import local/subpixel/patterns` has ready-made cells: `stripe()`, `pentile()` and `delta()`.
 
 ## Describing a panel
 - **A cell** covers up to 16 by 16 pixels, and repeats from the top left corner. A dot's `x` and `y` are its center, and it belongs to the pixel that its center lies in.
@@ -48,7 +48,7 @@ demo/main.stet drives a round watch screen. Build it with `stet build demo/main.
 | Call | What it does |
 |-|-|
 | `Cell.new(width, height, dots, wires)` | Checks a cell, and says what's wrong if it refuses it. |
-| `Mapper.new(panel, format, row_size, vectors)` | Derives the weights and shuffles. Do this once. The last three arguments are optional. |
+| `Mapper.new(panel, format, row_size, vectors, curves)` | Derives the weights and shuffles. Do this once. The last four arguments are optional. |
 | `convert(picture)`, `convert_into(picture, edit data)` | Converts a whole picture. |
 | `convert_in_parallel(picture, edit data)` | Does the same on the idle cores. It starts threads, and allocates a little. |
 | `update(picture, changed, edit data)` | Converts what a changed rectangle affects. It returns the `spans` of bytes to send, and the `area` of the panel in which they show. |
@@ -56,18 +56,51 @@ demo/main.stet drives a round watch screen. Build it with `stet build demo/main.
 | `preview(data, scale)` | Draws the dots, enlarged. The scale is optional, and has the limits below. |
 | `lines()`, `dot_at(at)` | Say where each line is in the data, and which dot and weights a byte has. |
 
+## Curves
+Half the byte is far less than half the light, so blending bytes makes small text dim and tinted. Give the mapper curves, and its dots share light instead. Curves also drive a panel whose dots have fewer levels, or whose colors respond differently.
+
+```stet
+import local/subpixel { Curve, Curves, Mapper, Panel }
+import local/subpixel/patterns
+
+fn show(data: [u8]) { Console.print("{data.map(byte => Int(byte))}") }
+
+fn main() {
+  panel = Panel { cell: patterns.stripe(), width: 3, height: 1 }
+  picture: List<u8> = [0, 0, 0, 255, 255, 255, 0, 0, 0]
+
+  // sRGB with 256 levels, for the picture and all three colors.
+  plain = Mapper.new(panel, curves: Curves.srgb())
+  show(plain.convert(picture))  // [0, 0, 137, 213, 255, 213, 137, 0, 0]
+
+  // The picture's curve, and then the panel's red, green and blue.
+  measured = Curve.new([120, 9000, 30_000, 64_000])
+  curves = Curves.new(Curve.srgb(256), Curve.srgb(32), Curve.even(64), measured)
+  mixed = Mapper.new(panel, curves: curves)
+  show(mixed.convert(picture))  // [0, 0, 1, 26, 63, 2, 17, 0, 0]
+}
+```
+
+- **A curve** lists the light that each level gives, from level 0 up, as whole numbers from 0 to 65,535. It has 2 to 256 levels, and the picture's has exactly 256. Its light never falls, and ends higher than it starts. Neighbors may be equal.
+- **Any other is refused** with a `CurveError`: `:bad_length(count)`, `:bad_picture_length(count)`, `:out_of_range(level)`, `:falls(level)` or `:never_rises`. The level is the first at fault.
+- **`Curve.even(levels)` and `Curve.srgb(levels)`** are ready-made, and rounded to the nearest.
+- **A dot wants** the exact weighted average of its sources' light. Its byte is the level of its color's curve whose light is nearest to that. Of two lights equally near it takes the brighter, and of levels with the same light, the lowest. A dot that's cut off is still sent as zero, or left out.
+- **A preview** draws each dot at the picture's level whose light is nearest to the dot's, with ties settled the same way. A byte above its color's top level is drawn as the top level. Cut dots and gaps stay at zero.
+
+The weights, lines, spans and areas are the same as without curves. A mapper with curves keeps about 400 KB of tables.
+
 ## The size of a preview
 A preview has the panel's width times its height times the square of the scale in pixels, whatever the corners cut off. Each takes 3 bytes, and `ppm()` makes a second copy.
 - **More than 500,000,000 pixels are refused,** with `TooManyPixels`. Its `largest_scale` is the largest that the panel allows, or none if even 1 is too large, and its text says the same. If the data has the wrong size too, the failure is `WrongSize`.
 - **With no scale,** you get the largest from 1 to 12 that makes at most 100,000,000 pixels, or 1 if none does. A scale that you give is never changed.
 
 ## How brightness is shared
-Each point of the panel gives its red to the nearest red dot that exists, and likewise its green and blue. Dots that tie split it equally. A dot shows the average of the points that it gets, which are measured 12 by 12 to a pixel and rounded to weights out of 128. So at an edge or a corner, the remaining dots take over from the missing ones. Bytes are blended as they are, with no gamma correction.
+Each point of the panel gives its red to the nearest red dot that exists, and likewise its green and blue. Dots that tie split it equally. A dot shows the average of the points that it gets, which are measured 12 by 12 to a pixel and rounded to weights out of 128. So at an edge or a corner, the remaining dots take over from the missing ones. Without curves, bytes are blended as they are.
 
 **A thin line may vanish where a dot draws on more than 128 pixels,** since some of them then get no weight. Such cells are accepted. With one dot of a color in a 16 by 16 cell, an upright line one pixel wide is either dark or twice as bright as it should be.
 
 ## Speed
-bench/driver.stet measured these on one core of an AMD EPYC with AVX-512, for RGB pictures, and the setup on an Intel Xeon. Its updates are mostly glyphs and icons, with one in fifty a band across the panel. BGRA takes about as long, apart from the phone's frames, which wait for memory and take 0.4 ms. bench/main.stet times single calls on the ready-made cells.
+bench/driver.stet measured these on one core of an AMD EPYC with AVX-512, for RGB pictures without curves, and the setup on an Intel Xeon. Its updates are mostly glyphs and icons, with one in fifty a band across the panel. BGRA takes about as long, apart from the phone's frames, which wait for memory and take 0.4 ms. bench/main.stet times single calls on the ready-made cells.
 
 | Panel | Setup | Full frame | Update | Preview at scale 3 |
 |-|-|-|-|-|
@@ -82,16 +115,29 @@ On four cores, `convert_in_parallel` is 1.5 to 3.5 times as fast as `convert_int
 
 **On an x86 processor without AVX-512, pass `vectors: :narrow` to `Mapper.new`.** The bytes are the same either way. With only AVX2, frames take 2.5 to 5 times as long as the table says with `:narrow`, and 4 to 9 times as long without it. No other processor has been timed.
 
+### With curves
+`bench/driver.stet`, run with the argument `srgb`, measured these on one core of an Intel Xeon with AVX-512, for RGB pictures of noise. Curves of 32, 64 and 32 levels take as long, and BGRA up to 15% longer for a frame. Setup takes about as long as without curves.
+
+| Panel | Full frame | Update | The same without curves | With only AVX2, and `:narrow` |
+|-|-|-|-|-|
+| 466 by 466 PenTile, round | 0.35 ms | 8 µs | 0.05 ms, 2.6 µs | 1.3 ms, 19 µs |
+| 800 by 480, with 18 dots on one wire | 0.9 ms | 11 µs | 0.11 ms, 2.6 µs | 3.8 ms, 36 µs |
+| 1280 by 960 delta | 1.2 ms | 8 µs | 0.21 ms, 3.0 µs | 7.7 ms, 32 µs |
+| 1080 by 2400 PenTile | 4.3 ms | 11 µs | 0.5 ms, 3.7 µs | 17 ms, 33 µs |
+
+So the phone gets about 230 frames a second with AVX-512. With only AVX2 it gets about 60, with nothing to spare, and half that without `:narrow`. With curves, `:narrow` is that slow even where there's AVX-512, so pass it only where there isn't.
+
 ## What's proved, and what's tested
 The claims are on the calls in subpixel.stet and in laws.stet, and their lemmas are in proofs/ and core/proofs/.
 
-Proved, for any panel, format and picture:
+Proved, for any panel, format and picture, with any curves or none:
 - A cell is accepted exactly when it has all three colors, wires each dot once and nothing else, has no empty wire, and has its sizes and places in range.
 - A panel is accepted exactly when its sides are in range, the picture's rows are long enough and a dot of each color is left. Its mapper has exactly the pixels that the panel's corners don't cut off.
-- `convert`, `convert_into` and `convert_in_parallel` give each byte the weighted average that `dot_at` describes, of that dot's own color, rounded to the nearest. So the bytes don't depend on the number of cores. They don't depend on `vectors` either.
+- A list of lights is accepted as a curve exactly when it keeps the rules above, and is kept as it is. A refusal's reason is true, and its level is the first at fault. Four curves are accepted exactly when the picture's has 256 levels.
+- Without curves, `convert`, `convert_into` and `convert_in_parallel` give each byte the weighted average that `dot_at` describes, of that dot's own color, rounded to the nearest. With curves, each dot that exists gets a level that its color has, no other level's light is nearer to the weighted average of its sources' light, and ties are settled as above. So the bytes don't depend on the number of cores. They don't depend on `vectors` either.
 - Each dot's weights are positive and add up to exactly one, unless it's cut off, and then it has none.
 - The step that rounds a dot's areas to weights moves none by as much as 1/128 from its share. Measuring the areas, and giving the weights to the right dot, are only tested.
-- A flat color stays flat in the bytes, at the edges and corners too, and a dot that's cut off gets zero.
+- A flat color stays flat in the bytes, at the edges and corners too, and a dot that's cut off gets zero. With curves, the remaining dots of a color all get one level, which is the picture's own if the two have the same curve with no equal neighbors.
 - A pixel that's cut off lights nothing, and nor does alpha or padding.
 - If the data was right for the earlier picture, and the picture has changed only in the given rectangle, `update` leaves the same bytes as a full conversion. In any case, it gives its spans a full conversion's bytes, and writes nothing else.
 - Every dot that such a change alters is in the spans that `update` or `affected_by` reports, and all of its face that's on the panel is in the area. The spans are in order, and each is inside its own line, as `lines` gives it.
@@ -104,10 +150,12 @@ Otherwise the proofs are about calls that return, and don't rule out a panic. In
 Only tested, on random cells, wirings, corners and formats unless it says otherwise:
 - **Which dot each byte belongs to,** that every dot has one, and where the lines are. These agree with a slow model of the rules above, in tests/model.stet.
 - **That the weights are those of the nearest dots.** The proofs would allow any weights that add up to one on pixels that aren't cut off. They agree exactly with the model, beside deep cuts and ragged sides too.
+- **The lights of the ready-made curves,** at every level of every length, against exact arithmetic.
+- That curves don't change the weights, lines, spans or areas, and that even curves of 256 levels give the same bytes as none.
 - Which reason is given when a cell, a panel or a buffer is refused, mostly by examples.
 - That setup doesn't grow with the square of a panel's sides, on round, diagonal and single-step cuts.
 - That the spans and the area are no larger than they need be, and that `affected_by` returns what `update` does.
-- That a preview is the same as drawing one dot at a time, and changes only inside the reported area. test/large_previews.sh draws the largest ones, and checks their sizes.
+- That a preview is the same as drawing one dot at a time, and changes only inside the reported area, with curves or without. test/large_previews.sh draws the largest ones, and checks their sizes.
 - That a refused `preview` or `convert` doesn't first take its answer's memory, by examples.
 - The faces of the ready-made cells, a saved preview's header and the text of `TooManyPixels`, by examples.
-- **The real vector instructions and threads.** The other scripts in test/ build tests/real_sizes.stet, with and without AVX-512, and compare its weights, frames and updates with the model. It tries eight large panels, in all four formats, with and without padding, and with both kinds of `vectors` and `cut_dots`. It also tries 500 random ones. This has only been run on x86-64.
+- **The real vector instructions and threads.** The other scripts in test/ build tests/real_sizes.stet, with and without AVX-512, and compare its weights, frames and updates with the model. It tries eight large panels, in all four formats, with and without padding, with both kinds of `vectors` and `cut_dots`, and with random curves and none. It also tries 1,000 random ones, half of them with curves. This has only been run on x86-64.
