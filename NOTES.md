@@ -16,6 +16,11 @@
    to what it wants. A dot that's cut off is sent as zero or left out, even if level 0 gives some light.
 10. A curve has 2 to 256 levels, whose lights are from 0 to 65,535, never fall, and end higher than they
     start. The picture's has 256. Any other curve is refused.
+11. A screen's data is a plain full conversion of a black picture with its patches drawn on it in order. A
+    patch returns the same spans and area as an update of its rectangle.
+12. A patch is refused unless it has exactly its rectangle's pixels, however large that is. A refused patch
+    changes nothing, and the driver can go on with the next.
+13. A patch's cost follows its size, and not the panel's.
 
 ## Other rules
 - A thin line may vanish where a dot draws on more than 128 pixels. Such cells are accepted, and their
@@ -37,3 +42,5 @@
 - An update's area covers the whole face of each affected dot, in whole pixels, up to the panel's edges.
 - A changed rectangle may be empty, or stick out past the panel. Only the part on the panel counts.
 - A picture that's too long is refused, like one that's too short. The padding after its last row is optional.
+- With curves, a new screen's data needn't be zeros, since a picture's level 0 may give some light.
+- A patch's size is checked even if its rectangle is empty or wholly off the panel.
