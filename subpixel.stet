@@ -1,12 +1,13 @@
 // Maps ordinary pictures onto screens whose colored dots follow unusual repeating patterns.
 //
 // Describe the panel once, to make a Mapper. It then turns pictures into panel data, which has one
-// byte for each dot, in the order that the panel is wired. laws.stet has the words that the claims
-// here use, and the rules that compare two pictures or calls.
+// byte for each dot, in the order that the panel is wired. A driver that's given only the pixels
+// that were redrawn passes them to a Screen, in screens.stet. laws.stet has the words that the
+// claims use, and the rules that compare two pictures or calls.
 
 pub module
 
-part laws, proofs/subpixel
+part screens, laws, proofs/subpixel
 
 import ./core/blends { byte_at }
 import ./core/cells

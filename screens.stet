@@ -1,0 +1,48 @@
+// Keeps a panel's data up to date from patches, which have just the pixels that were redrawn.
+
+part of subpixel
+
+// A patch doesn't have exactly its rectangle's pixels. Nothing has changed. A vast rectangle would
+// need more bytes than an Int can count.
+pub data WrongPatchSize { size: Int, expected: i128 }
+
+WrongPatchSize is Shown {
+  fn text(self) -> Text {
+    "the patch has the wrong size: it has {@size} bytes, but should have {@expected}"
+  }
+}
+
+// What a panel shows, and the panel data for that. It keeps the whole picture, since the dots at a
+// patch's edge also draw on the pixels around it.
+pub type Screen { mapper: Mapper, picture: List<u8>, pub readonly data: List<u8> }
+
+// Returns a screen that shows a black picture. With curves, its data needn't be all zeros.
+pub fn Screen.new(take mapper: Mapper) -> Screen {
+  picture = List.filled(mapper.plan().pixels_end, u8(0))
+  var data = List.filled(mapper.data_size(), u8(0))
+  mapper.converter.convert(picture, edit data)
+  Screen { mapper, picture, data }
+}
+
+// Draws a patch, brings `data` up to date, and returns what `Mapper.update` would for `rect`.
+// `pixels` has all of the rectangle, even if it sticks out past the panel. They're in the mapper's
+// format, row by row from the top, with no padding.
+pub fn Screen.patch(edit self, rect: Rect, pixels: [u8]) -> Update fails WrongPatchSize {
+  raster = @mapper.plan().raster
+  expected = i128(rect.width) * rect.height * raster.format.pixel_size
+  if pixels.size != expected { fail WrongPatchSize { size: pixels.size, expected } }
+
+  paste(rect, pixels, @mapper.on_panel(rect), raster, edit @picture)
+  @mapper.update(@picture, rect, edit @data) catch e { panic("a screen's buffers fit: {e}") }
+}
+
+// Copies the part of a patch that's in `region` to its place in a picture.
+fn paste(rect: Rect, pixels: [u8], region: Region, raster: Raster, edit picture: [u8]) {
+  Region { columns, rows } = region
+  pixel_size = raster.format.pixel_size
+  length = (columns.end - columns.start) * pixel_size
+  for y in rows.start..rows.end {
+    source = ((y - rect.y) * rect.width + (columns.start - rect.x)) * pixel_size
+    picture[raster.offset(columns.start, y)..][..length].copy_from(pixels[source..][..length])
+  }
+}

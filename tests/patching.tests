@@ -1,0 +1,129 @@
+// Updating a screen from just the pixels that were redrawn.
+
+import subpixel {
+  Cell, Color, Curve, Curves, Dot, Mapper, Panel, Rect, Screen, Span, Update, Wire, WrongPatchSize,
+}
+import ../patterns
+
+const black_white_black: List<u8> = [0, 0, 0, 255, 255, 255, 0, 0, 0]
+const nothing = Update { spans: [], area: none }
+
+fn stripes(width: Int) -> Panel { Panel { cell: patterns.stripe(), width, height: 1 } }
+
+// Each pixel has its own three dots, so the panel data is the picture.
+fn plain(width: Int, height: Int) -> Panel {
+  dots = Color.all.map(color => Dot { color, x: 6, y: 6, width: 4, height: 4 })
+  Panel { cell: Cell.new(1, 1, dots, [Wire { dots: [0, 1, 2] }]), width, height }
+}
+
+fn counting(first: Int, last: Int) -> List<u8> {
+  List.filled_by(last - first + 1, at => u8(first + at))
+}
+
+fn zeros(count: Size) -> List<u8> { List.filled(count, u8(0)) }
+
+test "a patch may cover the whole screen" {
+  has_curves = each(false, true)
+  curves: Curves? = if has_curves { Curves.srgb() } else { none }
+  var screen = Screen.new(Mapper.new(stripes(3), curves: curves))
+  expect screen.data == zeros(9)
+
+  whole = Rect { x: 0, y: 0, width: 3, height: 1 }
+  expect screen.patch(whole, black_white_black)
+    == Update { spans: [Span { line: 0, start: 0, end: 9 }], area: whole }
+  if has_curves {
+    expect screen.data == [0, 0, 137, 213, 255, 213, 137, 0, 0]
+  } else {
+    expect screen.data == [0, 0, 64, 169, 255, 169, 64, 0, 0]
+  }
+}
+
+test "a patch affects the dots on both sides of it" {
+  var screen = Screen.new(Mapper.new(stripes(7)))
+  expect screen.patch(Rect { x: 2, y: 0, width: 3, height: 1 }, black_white_black) == Update {
+    spans: [Span { line: 0, start: 5, end: 16 }],
+    area: Rect { x: 1, y: 0, width: 5, height: 1 },
+  }
+
+  expect screen.data == zeros(8) + [86, 169, 255, 169, 86] + zeros(8)
+}
+
+fn expect_overlapping_patches(edit screen: Screen) {
+  _ = screen.patch(Rect { x: 1, y: 0, width: 2, height: 2 }, counting(1, 12))
+  later = Rect { x: 0, y: 1, width: 2, height: 1 }
+  expect screen.patch(later, counting(21, 26))
+    == Update { spans: [Span { line: 1, start: 9, end: 15 }], area: later }
+  expect screen.data == [0, 0, 0, 1, 2, 3, 4, 5, 6, 21, 22, 23, 24, 25, 26, 10, 11, 12]
+}
+
+test "where two patches overlap, the later one shows" {
+  var screen = Screen.new(Mapper.new(plain(3, 2)))
+  expect_overlapping_patches(edit screen)
+}
+
+test "only a patch's pixels that are on the panel count" {
+  var screen = Screen.new(Mapper.new(plain(3, 2)))
+  expect screen.patch(Rect { x: -1, y: 1, width: 2, height: 2 }, counting(1, 12)) == Update {
+    spans: [Span { line: 1, start: 9, end: 12 }],
+    area: Rect { x: 0, y: 1, width: 1, height: 1 },
+  }
+
+  expected = zeros(9) + [4, 5, 6] + zeros(6)
+  expect screen.data == expected
+  expect screen.patch(Rect { x: 3, y: 0, width: 1, height: 1 }, [255, 255, 255]) == nothing
+  expect screen.data == expected
+  expect screen.patch(Rect { x: 1, y: 1, width: 0, height: 5 }, []) == nothing
+  expect screen.data == expected
+}
+
+test "a patch's rows aren't padded, even if the mapper's are" {
+  var screen = Screen.new(Mapper.new(plain(2, 2), :bgra, 16))
+  _ = screen.patch(Rect { x: 1, y: 0, width: 1, height: 2 }, counting(1, 8))
+  expect screen.data == [0, 0, 0, 3, 2, 1, 0, 0, 0, 7, 6, 5]
+}
+
+test "a patch of the wrong size changes nothing, and the next one works" {
+  var screen = Screen.new(Mapper.new(plain(3, 2)))
+  square = Rect { x: 0, y: 0, width: 2, height: 2 }
+  for size in [11, 13] {
+    expect screen.patch(square, List.filled(size, u8(255))) fails WrongPatchSize {
+      expected: 12,
+      ..,
+    }
+  }
+
+  vast = Rect { x: 0, y: 0, width: 4_294_967_296, height: 4_294_967_296 }
+  expect screen.patch(vast, []) fails WrongPatchSize { size: 0, .. }
+  expect screen.data == zeros(18)
+  expect_overlapping_patches(edit screen)
+}
+
+fn refusal(rect: Rect, pixels: [u8]) -> Text {
+  var screen = Screen.new(Mapper.new(plain(3, 2), :rgba))
+  _ = screen.patch(rect, pixels) catch e { return "{e}" }
+  "accepted"
+}
+
+test refusal {
+  Rect { x: 9, y: 9, width: 1, height: 1 }, [1, 2, 3]      => "the patch has the wrong size: it has 3 bytes, but should have 4"
+  Rect { x: 0, y: 0, width: 0, height: 1 }, [1, 2]         => "the patch has the wrong size: it has 2 bytes, but should have 0"
+  Rect { x: 0, y: 0, width: 1 << 56, height: 1 << 56 }, [] => "the patch has the wrong size: it has 0 bytes, but should have 20769187434139310514121985316880384"
+}
+
+test "a patch may be as far off, or as long and empty, as a rectangle can be" {
+  var screen = Screen.new(Mapper.new(plain(3, 2)))
+  (x, y) = (each(Int.min_value(), 0, Int.max_value()), each(Int.min_value(), 0, Int.max_value()))
+  expect screen.patch(Rect { x, y, width: 0, height: 1 << 56 }, []) == nothing
+  expect screen.patch(Rect { x, y, width: 1 << 56, height: 0 }, []) == nothing
+  if (x, y) != (0, 0) {
+    expect screen.patch(Rect { x, y, width: 2, height: 2 }, counting(1, 12)) == nothing
+  }
+
+  expect screen.data == zeros(18)
+}
+
+test "a new screen's data isn't zeros if the picture's black gives light" {
+  glowing = Curve.new(List.filled_by(256, level => 40_000 + level))
+  curves = Curves.new(glowing, Curve.even(2), Curve.even(4), Curve.even(256))
+  expect Screen.new(Mapper.new(plain(2, 1), curves: curves)).data == [1, 2, 156, 1, 2, 156]
+}
