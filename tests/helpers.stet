@@ -138,6 +138,25 @@ pub fn Setup.scribble(self, rect: Rect, edit picture: [u8], edit rng: Rng) {
   }
 }
 
+pub fn Setup.black_picture(self) -> List<u8> {
+  List.filled(@pixel_at(@panel.width, @panel.height - 1), u8(0))
+}
+
+pub fn Setup.any_patch(self, rect: Rect, edit rng: Rng) -> List<u8> {
+  List.filled_by(rect.width * rect.height * @format.name.size, _ => u8(rng.below(256)))
+}
+
+// Draws a patch on a picture, one byte at a time.
+pub fn Setup.draw(self, rect: Rect, pixels: [u8], edit picture: [u8]) {
+  size = @format.name.size
+  for at, byte in pixels {
+    (x, y) = (rect.x + at / size % rect.width, rect.y + at / size / rect.width)
+    if 0 <= x < @panel.width and 0 <= y < @panel.height {
+      picture[@pixel_at(x, y) + at % size] = byte
+    }
+  }
+}
+
 // A format's name has a letter for each byte of a pixel.
 pub fn Setup.pixel_at(self, x: Int, y: Int) -> Int { y * @row_size + x * @format.name.size }
 

@@ -1,8 +1,10 @@
 // Updating a screen from just the pixels that were redrawn.
 
+import random
 import subpixel {
   Cell, Color, Curve, Curves, Dot, Mapper, Panel, Rect, Screen, Span, Update, Wire, WrongPatchSize,
 }
+import ./helpers { any_curves, any_rect, any_setup }
 import ../patterns
 
 const black_white_black: List<u8> = [0, 0, 0, 255, 255, 255, 0, 0, 0]
@@ -126,4 +128,31 @@ test "a new screen's data isn't zeros if the picture's black gives light" {
   glowing = Curve.new(List.filled_by(256, level => 40_000 + level))
   curves = Curves.new(glowing, Curve.even(2), Curve.even(4), Curve.even(256))
   expect Screen.new(Mapper.new(plain(2, 1), curves: curves)).data == [1, 2, 156, 1, 2, 156]
+}
+
+test "patches give the same bytes as a plain full conversion, and the same spans as updates" (
+  seed: u64,
+) {
+  var rng = random.new(seed)
+  curves: Curves? = if each(false, true) { any_curves(edit rng) } else { none }
+  setup = any_setup(edit rng, 40, 12, curves)
+  var screen = Screen.new(setup.mapper), picture = setup.black_picture()
+  expect screen.data == setup.plain_convert(picture)
+
+  var updated = copy screen.data
+  for _ in 0..6 {
+    rect = any_rect(edit rng, setup.panel)
+    var pixels = setup.any_patch(rect, edit rng)
+    if rng.below(4) == 0 {
+      if pixels.is_empty() or rng.below(2) == 0 { pixels.push(255) } else { _ = pixels.pop() }
+      expect screen.patch(rect, pixels) fails WrongPatchSize { .. }
+    } else {
+      setup.draw(rect, pixels, edit picture)
+      expect screen.patch(rect, pixels) == setup.mapper.update(picture, rect, edit updated)
+    }
+
+    expect screen.data == updated
+  }
+
+  expect screen.data == setup.plain_convert(picture)
 }

@@ -4,8 +4,8 @@
 
 import random { Rng }
 import subpixel {
-  Cell, Color, Corner, Corners, Curves, CutDots, Dot, Format, Mapper, Panel, Rect, Source, Vectors,
-  Wire,
+  Cell, Color, Corner, Corners, Curves, CutDots, Dot, Format, Mapper, Panel, Rect, Screen, Source,
+  Vectors, Wire,
 }
 import ../patterns
 import ./helpers { Setup, any_curves, any_rect, any_setup }
@@ -38,6 +38,21 @@ fn try_weights(name: Str, model: Model, mapper: Mapper) {
   }
 }
 
+// Cuts a patch out of a picture. It's white wherever it sticks out past the panel.
+fn patch_of(setup: Setup, rect: Rect, picture: [u8]) -> List<u8> {
+  size = setup.format.name.size
+  var pixels = List.filled(rect.width * rect.height * size, u8(255))
+  (left, right) = (max(rect.x, 0), min(rect.x + rect.width, setup.panel.width))
+  if right <= left { return pixels }
+
+  for y in max(rect.y, 0)..min(rect.y + rect.height, setup.panel.height) {
+    row = picture[setup.pixel_at(left, y)..setup.pixel_at(right, y)]
+    pixels[((y - rect.y) * rect.width + left - rect.x) * size..][..row.size].copy_from(row)
+  }
+
+  pixels
+}
+
 fn try_bytes(name: Str, model: Model, setup: Setup, changes: [Rect], edit rng: Rng) {
   mapper = setup.mapper
   var picture = setup.any_picture(edit rng)
@@ -48,14 +63,25 @@ fn try_bytes(name: Str, model: Model, setup: Setup, changes: [Rect], edit rng: R
   mapper.convert_in_parallel(picture, edit shared)
   compare("{name}, in parallel", shared, data)
 
+  var screen = Screen.new(mapper)
+  compare("{name}, black screen", screen.data, mapper.convert(setup.black_picture()))
+  whole = Rect { x: 0, y: 0, width: setup.panel.width, height: setup.panel.height }
+  _ = screen.patch(whole, patch_of(setup, whole, picture))
+
   // The panel gets only the spans.
   var sent = copy data
   for index, changed in changes {
     setup.scribble(changed, edit picture, edit rng)
-    for span in mapper.update(picture, changed, edit data).spans {
+    update = mapper.update(picture, changed, edit data)
+    for span in update.spans {
       sent[span.start..span.end].copy_from(data[span.start..span.end])
     }
 
+    if screen.patch(changed, patch_of(setup, changed, picture)) != update {
+      fail Mismatch { name: "{name}, spans of a patch", at: index }
+    }
+
+    compare("{name}, patch {index}", screen.data, data)
     compare("{name}, update {index}", data, mapper.convert(picture))
     compare("{name}, spans of update {index}", sent, data)
   }
