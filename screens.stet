@@ -13,15 +13,17 @@ WrongPatchSize is Shown {
 }
 
 // What a panel shows, and the panel data for that. It keeps the whole picture, since the dots at a
-// patch's edge also draw on the pixels around it.
+// patch's edge also draw on the pixels around it. The picture's rows aren't padded, so that its
+// memory doesn't depend on the caller's row size.
 pub type Screen { mapper: Mapper, picture: List<u8>, pub readonly data: List<u8> }
 
 // Returns a screen that shows a black picture. With curves, its data needn't be all zeros.
 pub fn Screen.new(take mapper: Mapper) -> Screen {
-  picture = List.filled(mapper.plan().pixels_end, u8(0))
-  var data = List.filled(mapper.data_size(), u8(0))
-  mapper.converter.convert(picture, edit data)
-  Screen { mapper, picture, data }
+  converter = (take mapper.converter).without_padding()
+  picture = List.filled(converter.plan.pixels_end, u8(0))
+  var data = List.filled(converter.plan.data_size, u8(0))
+  converter.convert(picture, edit data)
+  Screen { mapper: Mapper { converter }, picture, data }
 }
 
 // Draws a patch, brings `data` up to date, and returns what `Mapper.update` would for `rect`.

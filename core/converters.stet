@@ -18,7 +18,7 @@ import ./updates { Damage, Strip, any_has, any_span_has, is_like_first }
 const scratch_size = 8192
 
 // `shuffles` has one for each of the plan's blocks.
-pub type Converter { pub readonly plan: Plan, shuffles: List<Shuffle> }
+pub type Converter { pub readonly plan: Plan, vectors: Vectors, shuffles: List<Shuffle> }
   claim @shuffles.size == @plan.blocks.size
   claim every at, shuffle in @shuffles { is_for(shuffle, @plan, @plan.blocks[at]) }
 
@@ -28,7 +28,13 @@ pub fn Converter.new(take plan: Plan, vectors: Vectors) -> Converter {
   lookup = plan.curves.map(curves => Frozen.of(Lookup.new(curves)))
   var shuffles = List<Shuffle>()
   for block in plan.blocks { shuffles.push(shuffle_for(plan, block, vectors, lookup)) }
-  Converter { plan, shuffles }
+  Converter { plan, vectors, shuffles }
+}
+
+// Returns a converter for the same pictures, with no padding after their rows.
+pub fn Converter.without_padding(take self) -> Converter {
+  if @plan.raster.row_size == @plan.raster.offset(@plan.layout.outline.width, 0) { return self }
+  Converter.new(@plan.without_padding(), @vectors)
 }
 
 fn shuffle_for(plan: Plan, block: Block, vectors: Vectors, lookup: Frozen<Lookup>?) -> Shuffle {

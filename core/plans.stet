@@ -374,6 +374,13 @@ fn Planner.block(self, pattern: Pattern, max_count: Size) -> Block {
   Block { lanes: pattern.lanes, step: pattern.step, max_count, footprints, sources: all_sources }
 }
 
+// Returns the same plan for pictures whose rows aren't padded.
+pub fn Plan.without_padding(self) -> Plan {
+  outline = @layout.outline
+  raster = Raster { ..@raster, row_size: u32(outline.width * @raster.format.pixel_size) }
+  Plan { ..self, raster, pixels_end: raster.offset(outline.width, outline.height - 1) }
+}
+
 // Returns the lines of each row of cells that reaches some of `rows`. `reach` is from the top of
 // the cells, and both have `scale` rows to a pixel.
 pub fn Plan.lines_over(self, reach: Interval, scale: Int, rows: Interval) -> Interval {
