@@ -11,11 +11,15 @@ import ./curves { Curves }
 import ./formats { Raster }
 import ./kernels { Kernel, Tap }
 import ./layouts { Layout, Site }
+import ./reaches { Reaches }
 import ./regions { Interval, Region }
 import ./routes { Block, Footprint, Lane, Position, Route, Run, Spot, are_in_order }
 import ./territories {
   Territories, usable_along_stretch, usable_in_row_below, usable_pixel_is_kept,
 }
+
+// How many rows the lines may draw on before an update needs an index to find them.
+pub const near_rows = 64
 
 // A line starts at byte `start` of the panel data, and its cells start at row `top`.
 pub data Line { route: Size, start: Position, top: u16 }
@@ -39,6 +43,10 @@ pub type Plan {
 
   // The rows that any line draws on, from the top of its cells.
   pub readonly source_rows: Interval,
+
+  // The rows of the panel that each line draws on, if `source_rows` has more than `near_rows`. That
+  // takes a long sliver that lacks a color, whose light all goes to the dots at its end.
+  pub readonly reaches: Reaches?,
   pub readonly largest_block: Size,
 }
   claim fill(@lines, sizes_of(@routes), @data_size)
@@ -237,6 +245,7 @@ pub fn Plan.new(layout: Layout, raster: Raster, curves: Curves? = none) -> Plan 
     drawn_route_keeps_to_outline(planner, planned[line.route], routes[line.route], line.top, blocks)
   }
 
+  reaches = reaches_of(lines, routes, source_rows)
   Plan {
     layout,
     raster,
@@ -250,8 +259,14 @@ pub fn Plan.new(layout: Layout, raster: Raster, curves: Curves? = none) -> Plan 
     pixels_end: raster.offset(layout.outline.width, layout.outline.height - 1),
     lines_per_row,
     source_rows,
+    reaches,
     largest_block,
   }
+}
+
+fn reaches_of(lines: [Line], routes: [Route], source_rows: Interval) -> Reaches? {
+  if source_rows.end - source_rows.start <= near_rows { return none }
+  Reaches.new(lines.map(line => routes[line.route].sources.rows.moved(line.top)))
 }
 
 // `stretches` divides the columns of cells into ranges whose cells are alike.

@@ -3,7 +3,7 @@
 part proofs/updates
 
 import ./blends
-import ./plans { Line, Plan }
+import ./plans { Line, Plan, near_rows }
 import ./regions { Interval, Region }
 import ./routes { Affected }
 
@@ -95,6 +95,32 @@ pub fn find_damage(plan: Plan, changed: Region) -> Damage {
   claim result.covers(plan, changed)
 
   lines = plan.lines_over(plan.source_rows, 1, changed.rows)
+  if plan.reaches is some(reaches) and are_too_many(plan, lines, changed.rows) {
+    var damage = Damage { spans: [], strips: [], faces: Region {} }
+    for some_lines in reaches.over(changed.rows, plan.lines_per_row) {
+      damage.add(search_lines(plan, changed, some_lines))
+    }
+
+    return damage
+  }
+
+  search_lines(plan, changed, lines)
+}
+
+// Whether a search of all these lines would cost far more than a change to `rows` should.
+fn are_too_many(plan: Plan, lines: Interval, rows: Interval) -> Bool {
+  searched = (lines.end - lines.start) / plan.lines_per_row * plan.cell_height
+  searched > 2 * (rows.end - rows.start) + near_rows
+}
+
+// Adds the damage to some later lines.
+fn Damage.add(edit self, later: Damage) {
+  @spans.extend(later.spans)
+  @strips.extend(later.strips)
+  @faces = @faces.hull(later.faces)
+}
+
+fn search_lines(plan: Plan, changed: Region, lines: Interval) -> Damage {
   var spans = List.filled(lines.end - lines.start, Span { line: 0, start: 0, end: 0 })
   var strips = List<Strip>(), faces = Region {}
   strips.reserve(8)

@@ -1,6 +1,6 @@
-import random
-import subpixel { Corners, Curves, Mapper, Panel, PanelDot, Rect, Span, Update, WrongSize }
-import ./helpers { Setup, any_curves, any_rect, any_setup }
+import random { Rng }
+import subpixel { Corner, Corners, Curves, Mapper, Panel, PanelDot, Rect, Span, Update, WrongSize }
+import ./helpers { Setup, any_cell, any_curves, any_rect, any_setup }
 import ../patterns
 
 test "partial updates give the same bytes as a plain full conversion" (seed: u64) {
@@ -120,6 +120,29 @@ test "on a tall panel, whose lines are updated many at a time, each still gets i
   }
 
   expect data == expected
+}
+
+fn expect_right_updates(panel: Panel, edit rng: Rng) {
+  mapper = Mapper.new(panel) catch :missing_color(_) { return }
+  setup = Setup { panel: copy panel, format: :rgb, row_size: 3 * panel.width, curves: none, mapper }
+  var picture = setup.any_picture(edit rng)
+  var data = setup.mapper.convert(picture)
+  for _ in 0..4 {
+    changed = any_rect(edit rng, panel)
+    expect_smallest_cover(panel, setup.mapper, changed)
+    setup.scribble(changed, edit picture, edit rng)
+    _ = setup.mapper.update(picture, changed, edit data)
+  }
+
+  expect data == setup.plain_convert(picture)
+}
+
+test "an update finds the dots that draw on a sliver from far away" (seed: u64) {
+  var rng = random.new(seed)
+  (cell, width, height) = (any_cell(edit rng), 2 + rng.below(6), 240 + rng.below(60))
+  cuts = List.filled_by(2, _ => Corner.steps(List.filled(70 + rng.below(50), u16(width - 1))))
+  corners = Corners { top_left: cuts[0], bottom_right: cuts[1] }
+  expect_right_updates(Panel { cell, width, height, corners }, edit rng)
 }
 
 fn round_stripes() -> Mapper {
