@@ -205,7 +205,7 @@ inline fn Converter.make_lines(
   route = @plan.routes[line.route]
   Interval { start, end } = bytes.moved(route.origin)
   proof plans.line_fits(@plan, first_line)
-  for index, run in route.runs {
+  for index in route.runs.partition_point(run => run.end <= start)..route.runs.size {
     invariant made.is_in(
       scratch,
       @plan,
@@ -213,7 +213,9 @@ inline fn Converter.make_lines(
       if index == 0 { 0 } else { route.runs[index - 1].end },
     )
 
-    if run.end <= start or end <= run.at { continue }
+    run = route.runs[index]
+    if end <= run.at { break }
+
     size = @plan.blocks[run.block].lanes.size
     skipped = max(start - run.at, 0) / size
     lines = Lines {

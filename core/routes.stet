@@ -10,7 +10,11 @@ import ./formats { Raster }
 import ./layouts { Site }
 import ./outlines
 import ./pieces { Offset }
+import ./reaches { Reaches }
 import ./regions { Interval, Region }
+
+// How many runs a line may have before an update needs an index to find them.
+const few_runs = 32
 
 // A place in the panel data.
 pub type Position = Offset where it >= 0
@@ -67,6 +71,9 @@ pub data Route {
   main: Run = Run {},
   main_columns: Interval = Interval {},
   origin: Int = 0,
+
+  // The columns that each run draws on, if there are more than `few_runs`.
+  reaches: Frozen<Reaches>? = none,
 }
 
 // Where a byte is in a line: its block, its lane in that, and the column that its cell starts at.
@@ -243,6 +250,7 @@ internal fn Route.summarize(edit self, blocks: [Block]) {
     }
   }
 
+  @reaches = reaches_of(@runs)
   if @main.count == 0 { return }
   block = blocks[@main.block]
   @origin = @main.at - @main.x / @step * block.lanes.size
@@ -263,6 +271,11 @@ internal fn Route.summarize(edit self, blocks: [Block]) {
       @main_columns.end = min(@main_columns.end, run.source_columns.start)
     }
   }
+}
+
+fn reaches_of(runs: [Run]) -> Frozen<Reaches>? {
+  if runs.size <= few_runs { return none }
+  Frozen.of(Reaches.new(runs.map(run => run.source_columns)))
 }
 
 // Whether each of the line's dots draws on some of these rows.
@@ -290,24 +303,28 @@ internal fn Route.affected(self, blocks: [Block], target: Region) -> Affected {
         main_spot(self, blocks, affected.bytes.end - 1)
       }
     }
+  } else if @reaches is some(reaches) {
+    for near in reaches.over(target.columns, 1) { @add_runs(blocks, near, target, edit affected) }
   } else {
-    for done, run in @runs {
-      invariant affected.bytes.end <= affected.bytes.start
-        or (0 <= affected.bytes.start and affected.bytes.end <= @size)
-
-      spec before = affected
-      add_run(blocks, run, @step, target, edit affected)
-      prove every other in @runs[..done] {
-        affected.has_run(blocks[other.block], other, target)
-      } by {
-        widening_keeps_run(before, affected, blocks[other.block], other, target)
-      }
-    }
+    @add_runs(blocks, Interval { end: @runs.size }, target, edit affected)
   }
 
   from_origin = Affected { ..affected, bytes: affected.bytes.moved(-@origin) }
   proof runs_make_route(self, blocks, target, affected, from_origin)
   from_origin
+}
+
+// Widens `affected` to cover the dots that draw on `target`, in the runs with these indexes.
+inline fn Route.add_runs(
+  self,
+  blocks: [Block],
+  indexes: Interval,
+  target: Region,
+  edit affected: Affected,
+) {
+  for run in @runs[indexes.start..indexes.end] {
+    add_run(blocks, run, @step, target, edit affected)
+  }
 }
 
 // Widens `affected` to cover a run's dots that draw on `target`.

@@ -93,6 +93,23 @@ pub fn any_cell(edit rng: Rng) -> Cell {
   Cell.new(width, height, dots, wires)
 }
 
+// Each color has a row of its own, so one row of pixels lacks two of them.
+pub fn banded_cell() -> Cell {
+  dots = Color.all.map(color => Dot { color, x: 6, y: 12 * Int(color) + 6, width: 8, height: 8 })
+  Cell.new(1, 3, dots, [Wire { dots: [0, 1, 2] }])
+}
+
+// A wedge that has red dots only in its top row. Each draws on a column of a different length.
+pub fn comb(side: Int) -> Panel {
+  cuts = List.filled_by(side, y => u16(if y > 0 and y % 3 == 0 { side } else { y }))
+  Panel {
+    cell: banded_cell(),
+    width: side,
+    height: side,
+    corners: Corners { top_left: :steps(cuts) },
+  }
+}
+
 pub fn any_curves(edit rng: Rng) -> Curves {
   picture = any_curve(edit rng, 256)
   panel = List.filled_by(3, _ => {

@@ -3,21 +3,26 @@
 
 import subpixel { Corner, Corners, Mapper, Panel, Rect, Screen }
 import tasks
+import ./helpers { comb }
 import ../patterns
 
-// Sends patches of 2 by 2 to a new screen, down its left edge and its diagonal in turn. On a panel
-// of 8 by 8, 20,000 take half a second. Making a screen here takes up to as much again.
-fn expect_cheap_patches(panel: Panel, count: Int) {
+// Sends patches of 2 by 2 to a new screen. On a panel of 8 by 8, 20,000 take half a second. Making
+// a screen here takes up to as much again.
+fn expect_cheap_patches(panel: Panel, places: [(Int, Int)]) {
   mapper = Mapper.new(panel)
   tasks.isolated(limits: tasks.Limits { cpu: :total(2s) }, () => {
     var screen = Screen.new(mapper)
-    for done in 0..count {
-      (x, y) = (done % 2 * done * panel.width / count, done * panel.height / count)
+    for (x, y) in places {
       _ = screen.patch(Rect { x, y, width: 2, height: 2 }, [255; 12])
     }
 
     expect screen.data.has(255)
   })
+}
+
+// Returns places down a panel's left edge and its diagonal in turn.
+fn spread(panel: Panel, count: Size) -> List<(Int, Int)> {
+  List.filled_by(count, at => (at % 2 * at * panel.width / count, at * panel.height / count))
 }
 
 test "a small patch is cheap on a large panel" {
@@ -28,7 +33,7 @@ test "a small patch is cheap on a large panel" {
     Panel { cell: patterns.delta(), width: 3, height: 65_535 },
   )
 
-  expect_cheap_patches(panel, 20_000)
+  expect_cheap_patches(panel, spread(panel, 20_000))
 }
 
 // Such a dot has 128 sources, far apart, and costs six times as much whatever the sliver's length.
@@ -36,5 +41,11 @@ test "a small patch is cheap where some dot draws on all of a long sliver" {
   set_time_limit(120s)
   cut = Corner.steps(List.filled(65_532, u16(1)))
   corners = each(Corners { top_right: cut }, Corners { bottom_right: cut })
-  expect_cheap_patches(Panel { cell: patterns.delta(), width: 2, height: 65_535, corners }, 4000)
+  panel = Panel { cell: patterns.delta(), width: 2, height: 65_535, corners }
+  expect_cheap_patches(panel, spread(panel, 4000))
+}
+
+test "a small patch is cheap where no two cells of a long line are alike" {
+  set_time_limit(120s)
+  expect_cheap_patches(comb(1500), List.filled(60_000, (0, 0)))
 }

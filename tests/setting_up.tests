@@ -3,19 +3,13 @@
 
 import random { Rng }
 import sim
-import subpixel { Cell, Color, Corner, Corners, Dot, Mapper, Panel, Wire }
+import subpixel { Corner, Corners, Mapper, Panel }
 import tasks
-import ./helpers { any_cell }
+import ./helpers { any_cell, banded_cell }
 import ../patterns
 
 fn set_up_within(time: Duration, panel: Panel) {
   tasks.isolated(limits: tasks.Limits { cpu: :total(time) }, () => { _ = Mapper.new(panel) })
-}
-
-// Each color has a row of its own, so one row of pixels lacks two of them.
-fn banded_cell() -> Cell {
-  dots = Color.all.map(color => Dot { color, x: 6, y: 12 * Int(color) + 6, width: 8, height: 8 })
-  Cell.new(1, 3, dots, [Wire { dots: [0, 1, 2] }])
 }
 
 test "a long sliver that lacks a color is quick to set up" {

@@ -1,6 +1,6 @@
 import random { Rng }
 import subpixel { Corner, Corners, Curves, Mapper, Panel, PanelDot, Rect, Span, Update, WrongSize }
-import ./helpers { Setup, any_cell, any_curves, any_rect, any_setup }
+import ./helpers { Setup, any_cell, any_curves, any_rect, any_setup, comb }
 import ../patterns
 
 test "partial updates give the same bytes as a plain full conversion" (seed: u64) {
@@ -143,6 +143,11 @@ test "an update finds the dots that draw on a sliver from far away" (seed: u64) 
   cuts = List.filled_by(2, _ => Corner.steps(List.filled(70 + rng.below(50), u16(width - 1))))
   corners = Corners { top_left: cuts[0], bottom_right: cuts[1] }
   expect_right_updates(Panel { cell, width, height, corners }, edit rng)
+}
+
+test "an update finds its dots in a line whose cells are all different" (seed: u64) {
+  var rng = random.new(seed)
+  expect_right_updates(comb(40 + rng.below(20)), edit rng)
 }
 
 fn round_stripes() -> Mapper {
