@@ -88,6 +88,19 @@ pub proof fn vectors_change_nothing(
   }
 }
 
+// A screen's data is the full conversion of what it shows, by the mapper that it was made from,
+// whatever padding that mapper's pictures have.
+pub proof fn screen_is_a_conversion(screen: Screen, mapper: Mapper, picture: [u8]) {
+  require screen.is_for(mapper), screen.shows(mapper, picture)
+  claim mapper.is_conversion(picture, screen.data)
+
+  prove every at in 0..screen.data.size {
+    screen.mapper.byte(screen.picture, at) == mapper.byte(picture, at)
+  } by {
+    padding_is_unseen(screen, mapper, picture, at)
+  }
+}
+
 // What one color of a pixel is, in a picture.
 pub spec fn Mapper.level(self, picture: [u8], x: Int, y: Int, color: Color) -> Int {
   byte_at(picture, @converter.plan.raster.place(x, y, color))
@@ -247,4 +260,58 @@ pub spec fn Mapper.is_at_scale(self, preview: Preview, scale: Int) -> Bool {
   preview.width == outline.width * scale
     and preview.height == outline.height * scale
     and preview.rgb.size == 3 * preview.width * preview.height
+}
+
+// Whether a screen has the panel, format, curves and weights of a mapper.
+pub spec fn Screen.is_for(self, mapper: Mapper) -> Bool {
+  @mapper.converter.plan.is_like(mapper.converter.plan)
+}
+
+pub spec fn Screen.format(self) -> Format { @mapper.converter.plan.raster.format }
+
+// What one color of a pixel is, on a screen.
+pub spec fn Screen.level(self, x: Int, y: Int, color: Color) -> Int {
+  @mapper.level(@picture, x, y, color)
+}
+
+pub spec fn Screen.is_black(self) -> Bool {
+  every x: Int {
+    every y: Int {
+      every color: Color { @level(x, y, color) == 0 }
+    }
+  }
+}
+
+// Whether a screen has the colors of one of a mapper's pictures, wherever the panel has pixels.
+pub spec fn Screen.shows(self, mapper: Mapper, picture: [u8]) -> Bool {
+  every x: Int {
+    every y: Int {
+      every color: Color {
+        if mapper.keeps(x, y) { @level(x, y, color) == mapper.level(picture, x, y, color) }
+      }
+    }
+  }
+}
+
+// Whether a screen shows a patch inside its rectangle, and an earlier screen's pixels outside it.
+pub spec fn Screen.shows_patch(self, earlier: Screen, rect: Rect, pixels: [u8]) -> Bool {
+  every x: Int {
+    every y: Int {
+      every color: Color {
+        if @mapper.is_within(x, y) {
+          @level(x, y, color)
+            == if rect.has(x, y) {
+              rect.level(pixels, @format(), x, y, color)
+            } else {
+              earlier.level(x, y, color)
+            }
+        }
+      }
+    }
+  }
+}
+
+// What one color of a pixel is, in a patch of this rectangle. It's as if its rows were all one.
+pub spec fn Rect.level(self, pixels: [u8], format: Format, x: Int, y: Int, color: Color) -> Int {
+  byte_at(pixels, Raster { format, row_size: 0 }.place((y - @y) * @width + x - @x, 0, color))
 }

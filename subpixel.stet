@@ -7,7 +7,7 @@
 
 pub module
 
-part screens, laws, proofs/subpixel
+part screens, laws, proofs/subpixel, proofs/screens
 
 import ./core/blends { byte_at }
 import ./core/cells

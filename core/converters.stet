@@ -33,6 +33,9 @@ pub fn Converter.new(take plan: Plan, vectors: Vectors) -> Converter {
 
 // Returns a converter for the same pictures, with no padding after their rows.
 pub fn Converter.without_padding(take self) -> Converter {
+  claim result.plan.is_like(@plan)
+  claim result.plan.raster.row_size == @plan.layout.outline.width * @plan.raster.format.pixel_size
+
   if @plan.raster.row_size == @plan.raster.offset(@plan.layout.outline.width, 0) { return self }
   Converter.new(@plan.without_padding(), @vectors)
 }

@@ -62,12 +62,23 @@ pub type Plan {
     route.is_summarized(@blocks)
       and (not route.sources.has_pixels() or @source_rows.holds(route.sources.rows, 0))
   }
+  claim if @reaches is some(found) { are_rows_of(found.intervals, @lines, @routes) }
   claim every block in @blocks {
     has_footprints(block.footprints, block.lanes, @kernels, @layout)
   }
   claim @pixels_end
     == (@layout.outline.height - 1) * @raster.row_size
       + @layout.outline.width * @raster.format.pixel_size
+
+// Whether each interval is the rows of the panel that one line draws on.
+pub spec fn are_rows_of(intervals: [Interval], lines: [Line], routes: [Route]) -> Bool {
+  opaque
+  intervals.size == lines.size and every at, line in lines {
+    routes.get(line.route) is some(route)
+      and intervals[at].start == route.sources.rows.start + line.top
+      and intervals[at].end == route.sources.rows.end + line.top
+  }
+}
 
 // One of the panel's dots: its index in the cell, the pixel that its center lies in, and its taps.
 pub spec data PlacedDot { dot: Int, color: Color, x: Int, y: Int, taps: List<Tap> }
@@ -265,6 +276,8 @@ pub fn Plan.new(layout: Layout, raster: Raster, curves: Curves? = none) -> Plan 
 }
 
 fn reaches_of(lines: [Line], routes: [Route], source_rows: Interval) -> Reaches? {
+  claim if result is some(found) { are_rows_of(found.intervals, lines, routes) }
+
   if source_rows.end - source_rows.start <= near_rows { return none }
   Reaches.new(lines.map(line => routes[line.route].sources.rows.moved(line.top)))
 }
@@ -389,8 +402,23 @@ fn Planner.block(self, pattern: Pattern, max_count: Size) -> Block {
   Block { lanes: pattern.lanes, step: pattern.step, max_count, footprints, sources: all_sources }
 }
 
+// Whether two plans differ only in how far apart their pictures' rows are.
+pub spec fn Plan.is_like(self, other: Plan) -> Bool {
+  @layout == other.layout
+    and @raster.format == other.raster.format
+    and @curves == other.curves
+    and @kernels == other.kernels
+    and @blocks == other.blocks
+    and @routes == other.routes
+    and @lines == other.lines
+    and @data_size == other.data_size
+}
+
 // Returns the same plan for pictures whose rows aren't padded.
 pub fn Plan.without_padding(self) -> Plan {
+  claim result.is_like(self)
+  claim result.raster.row_size == @layout.outline.width * @raster.format.pixel_size
+
   outline = @layout.outline
   raster = Raster { ..@raster, row_size: u32(outline.width * @raster.format.pixel_size) }
   Plan { ..self, raster, pixels_end: raster.offset(outline.width, outline.height - 1) }

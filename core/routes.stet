@@ -10,7 +10,7 @@ import ./formats { Raster }
 import ./layouts { Site }
 import ./outlines
 import ./pieces { Offset }
-import ./reaches { Reaches }
+import ./reaches { Reaches, end_of }
 import ./regions { Interval, Region }
 
 // How many runs a line may have before an update needs an index to find them.
@@ -156,7 +156,9 @@ pub spec fn Route.is_summarized(self, blocks: [Block]) -> Bool {
     blocks.get(run.block) is some(block)
       and is_counted(run, block, @sources, @first_common_row, @last_common_row)
       and (run.at == @main.at or not run.source_columns.meets(0, @main_columns))
-  }) and (@main_columns.end <= @main_columns.start or @has_main_run(blocks))
+  })
+    and (@main_columns.end <= @main_columns.start or @has_main_run(blocks))
+    and (if @reaches is some(found) { are_columns_of(found.intervals, @runs) })
 }
 
 // Whether all the dots of a line that draw on `target` are covered.
@@ -274,6 +276,8 @@ internal fn Route.summarize(edit self, blocks: [Block]) {
 }
 
 fn reaches_of(runs: [Run]) -> Frozen<Reaches>? {
+  claim if result is some(found) { are_columns_of(found.intervals, runs) }
+
   if runs.size <= few_runs { return none }
   Frozen.of(Reaches.new(runs.map(run => run.source_columns)))
 }
@@ -304,7 +308,15 @@ internal fn Route.affected(self, blocks: [Block], target: Region) -> Affected {
       }
     }
   } else if @reaches is some(reaches) {
-    for near in reaches.over(target.columns, 1) { @add_runs(blocks, near, target, edit affected) }
+    ranges = reaches.over(target.columns, 1)
+    for done, near in ranges {
+      invariant affected.has_runs(self, blocks, target, end_of(ranges, done))
+
+      proof runs_are_missed(affected, self, blocks, target, end_of(ranges, done), near.start)
+      @add_runs(blocks, near, target, edit affected)
+    }
+
+    proof runs_are_missed(affected, self, blocks, target, end_of(ranges, ranges.size), @runs.size)
   } else {
     @add_runs(blocks, Interval { end: @runs.size }, target, edit affected)
   }
@@ -322,8 +334,21 @@ inline fn Route.add_runs(
   target: Region,
   edit affected: Affected,
 ) {
-  for run in @runs[indexes.start..indexes.end] {
+  proved require @is_on(blocks) and @is_summarized(blocks) and target.has_pixels()
+  proved require 0 <= indexes.start <= indexes.end <= @runs.size
+  proved require affected.has_runs(self, blocks, target, indexes.start)
+  claim affected.has_runs(self, blocks, target, indexes.end)
+
+  for done, run in @runs[indexes.start..indexes.end] {
+    invariant affected.has_runs(self, blocks, target, indexes.start + done)
+
+    spec before = affected
     add_run(blocks, run, @step, target, edit affected)
+    prove every other in @runs[..indexes.start + done] {
+      affected.has_run(blocks[other.block], other, target)
+    } by {
+      widening_keeps_run(before, affected, blocks[other.block], other, target)
+    }
   }
 }
 

@@ -4,6 +4,7 @@ part proofs/updates
 
 import ./blends
 import ./plans { Line, Plan, near_rows }
+import ./reaches { Reaches, end_of }
 import ./regions { Interval, Region }
 import ./routes { Affected }
 
@@ -96,15 +97,45 @@ pub fn find_damage(plan: Plan, changed: Region) -> Damage {
 
   lines = plan.lines_over(plan.source_rows, 1, changed.rows)
   if plan.reaches is some(reaches) and are_too_many(plan, lines, changed.rows) {
-    var damage = Damage { spans: [], strips: [], faces: Region {} }
-    for some_lines in reaches.over(changed.rows, plan.lines_per_row) {
-      damage.add(search_lines(plan, changed, some_lines))
-    }
-
-    return damage
+    return search_reaches(plan, changed, reaches)
   }
 
-  search_lines(plan, changed, lines)
+  damage = search_lines(plan, changed, lines)
+  proof far_lines_are_missed(plan, changed, lines, damage)
+  damage
+}
+
+// Searches only the lines that draw on the change's rows.
+fn search_reaches(plan: Plan, changed: Region, reaches: Reaches) -> Damage {
+  proved require changed.rows.start >= 0
+  proved require plans.are_rows_of(reaches.intervals, plan.lines, plan.routes)
+  claim every strip in result.strips { strip.is_sound(plan) }
+  claim result.covers(plan, changed)
+
+  var damage = Damage { spans: [], strips: [], faces: Region {} }
+  ranges = reaches.over(changed.rows, plan.lines_per_row)
+  for done, lines in ranges {
+    invariant damage.covers_lines(plan, changed, 0, end_of(ranges, done))
+
+    proof lines_are_missed(plan, changed, reaches, damage, end_of(ranges, done), lines.start)
+    later = search_lines(plan, changed, lines)
+    spec before = damage
+    damage.spans.extend(later.spans)
+    damage.strips.extend(later.strips)
+    damage.faces = damage.faces.hull(later.faces)
+    proof damage_is_added(plan, changed, before, later, lines, damage)
+  }
+
+  proof lines_are_missed(
+    plan,
+    changed,
+    reaches,
+    damage,
+    end_of(ranges, ranges.size),
+    plan.lines.size,
+  )
+  proof all_lines_are_covered(plan, changed, damage)
+  damage
 }
 
 // Whether a search of all these lines would cost far more than a change to `rows` should.
@@ -113,14 +144,10 @@ fn are_too_many(plan: Plan, lines: Interval, rows: Interval) -> Bool {
   searched > 2 * (rows.end - rows.start) + near_rows
 }
 
-// Adds the damage to some later lines.
-fn Damage.add(edit self, later: Damage) {
-  @spans.extend(later.spans)
-  @strips.extend(later.strips)
-  @faces = @faces.hull(later.faces)
-}
-
 fn search_lines(plan: Plan, changed: Region, lines: Interval) -> Damage {
+  proved require changed.rows.start >= 0 and 0 <= lines.start <= lines.end <= plan.lines.size
+  claim result.covers_lines(plan, changed, lines.start, lines.end)
+
   var spans = List.filled(lines.end - lines.start, Span { line: 0, start: 0, end: 0 })
   var strips = List<Strip>(), faces = Region {}
   strips.reserve(8)

@@ -112,25 +112,28 @@ proof fn flat_byte(mapper: Mapper, picture: [u8], level: u8, at: Int) {
 
 proof fn same_sources_same_sums(
   dot: PlacedDot,
-  raster: Raster,
   given: Curves?,
+  raster: Raster,
   one: [u8],
+  other_raster: Raster,
   other: [u8],
 ) {
   require every tap in dot.taps {
-    at = raster.place(dot.x + tap.dx, dot.y + tap.dy, dot.color)
-    byte_at(one, at) == byte_at(other, at)
+    (x, y) = (dot.x + tap.dx, dot.y + tap.dy)
+    byte_at(one, raster.place(x, y, dot.color))
+      == byte_at(other, other_raster.place(x, y, dot.color))
   }
 
-  claim dot.weighted_sum(raster, one) == dot.weighted_sum(raster, other)
+  claim dot.weighted_sum(raster, one) == dot.weighted_sum(other_raster, other)
   claim if given is some(found) {
-    dot.weighted_light(raster, found, one) == dot.weighted_light(raster, found, other)
+    dot.weighted_light(raster, found, one) == dot.weighted_light(other_raster, found, other)
   }
 
   decreases dot.taps.size
 
   if dot.taps.size > 0 {
-    same_sources_same_sums(PlacedDot { ..dot, taps: dot.taps[1..] }, raster, given, one, other)
+    rest = PlacedDot { ..dot, taps: dot.taps[1..] }
+    same_sources_same_sums(rest, given, raster, one, other_raster, other)
   }
 }
 
@@ -147,5 +150,6 @@ proof fn change_is_unseen(mapper: Mapper, changed: Rect, one: [u8], other: [u8],
     mapper.level(one, x, y, dot.color) == mapper.level(other, x, y, dot.color)
   }
 
-  same_sources_same_sums(dot, mapper.converter.plan.raster, mapper.curves(), one, other)
+  spec raster = mapper.converter.plan.raster
+  same_sources_same_sums(dot, mapper.curves(), raster, one, raster, other)
 }

@@ -67,6 +67,19 @@ spec fn Affected.has_run(self, block: Block, run: Run, target: Region) -> Bool {
   every footprint in block.footprints { @has_lane(block, run, footprint, target) }
 }
 
+// Whether a line's runs before `end` are covered, by bytes that are in the line.
+spec fn Affected.has_runs(self, route: Route, blocks: [Block], target: Region, end: Int) -> Bool {
+  0 <= end <= route.runs.size
+    and (@bytes.end <= @bytes.start or (0 <= @bytes.start and @bytes.end <= route.size))
+    and every run in route.runs[..end] {
+      blocks.get(run.block) is some(block) and @has_run(block, run, target)
+    }
+}
+
+spec fn are_columns_of(intervals: [Interval], runs: [Run]) -> Bool {
+  intervals.size == runs.size and every at, run in runs { intervals[at] == run.source_columns }
+}
+
 spec fn Affected.widens(self, before: Affected) -> Bool {
   (before.bytes.end <= before.bytes.start or @bytes.holds(before.bytes, 0))
     and (not before.faces.has_pixels() or @faces.holds(before.faces, 0, 0))
@@ -131,6 +144,27 @@ proof fn run_is_missed(affected: Affected, block: Block, run: Run, target: Regio
     run.has_columns_of(block),
     not run.source_columns.meets(0, target.columns)
   claim affected.has_run(block, run, target)
+}
+
+proof fn runs_are_missed(
+  affected: Affected,
+  route: Route,
+  blocks: [Block],
+  target: Region,
+  start: Int,
+  end: Int,
+) {
+  require route.is_on(blocks), route.is_summarized(blocks), start <= end <= route.runs.size
+  require affected.has_runs(route, blocks, target, start)
+  require route.reaches is some(found) and found.misses(target.columns, start, end)
+  claim affected.has_runs(route, blocks, target, end)
+
+  unfold route.is_summarized(blocks)
+  prove every at in start..end {
+    affected.has_run(blocks[route.runs[at].block], route.runs[at], target)
+  } by {
+    run_is_missed(affected, blocks[route.runs[at].block], route.runs[at], target)
+  }
 }
 
 proof fn lane_is_added(

@@ -376,14 +376,14 @@ proof fn all_is_searched(plan: Plan, changed: Region, lines: Interval, found: Fo
   spec kept = found.spans.filter(span => span.start < span.end)
 
   require found.is_right(plan, changed, search)
-  require every index, line in plan.lines {
-    not plan.source_rows.meets(line.top, changed.rows) or lines.start <= index < lines.end
-  }
 
   claim every strip in found.strips { strip.is_sound(plan) }
-  claim are_in_lines(kept, plan)
+  claim are_in_lines(kept, plan) and every span in kept { lines.start <= span.line < lines.end }
   claim every at in 0..plan.data_size { any_span_has(kept, at) == any_has(found.strips, plan, at) }
-  claim every at in 0..plan.data_size { is_covered(plan, changed, found.strips, found.faces, at) }
+  claim every at in 0..plan.data_size {
+    not (lines.start <= plan.line_at(at) < lines.end)
+      or is_covered(plan, changed, found.strips, found.faces, at)
+  }
 
   prove every index, span in found.spans {
     span.end <= span.start or (span.line == lines.start + index and span.is_in_line(plan))
@@ -394,10 +394,72 @@ proof fn all_is_searched(plan: Plan, changed: Region, lines: Interval, found: Fo
   } by {
     prove found.has_byte(plan, changed, search, at)
   }
+}
+
+// Whether the damage is all in the lines from `start` up to `end`, and covers those.
+spec fn Damage.covers_lines(self, plan: Plan, changed: Region, start: Int, end: Int) -> Bool {
+  (every strip in @strips { strip.is_sound(plan) })
+    and are_in_lines(@spans, plan)
+    and (every span in @spans { start <= span.line < end })
+    and (every at in 0..plan.data_size { any_span_has(@spans, at) == any_has(@strips, plan, at) })
+    and every at in 0..plan.data_size {
+      not (start <= plan.line_at(at) < end) or is_covered(plan, changed, @strips, @faces, at)
+    }
+}
+
+proof fn far_lines_are_missed(plan: Plan, changed: Region, lines: Interval, damage: Damage) {
+  require damage.covers_lines(plan, changed, lines.start, lines.end)
+  require every index, line in plan.lines {
+    not plan.source_rows.meets(line.top, changed.rows) or lines.start <= index < lines.end
+  }
+
+  claim damage.covers(plan, changed)
 
   prove every at in 0..plan.data_size {
-    is_covered(plan, changed, found.strips, found.faces, at)
+    is_covered(plan, changed, damage.strips, damage.faces, at)
   } by {
     plans.dot_has_footprint(plan, at)
   }
+}
+
+proof fn lines_are_missed(
+  plan: Plan,
+  changed: Region,
+  reaches: Reaches,
+  damage: Damage,
+  start: Int,
+  end: Int,
+) {
+  require plans.are_rows_of(reaches.intervals, plan.lines, plan.routes)
+  require damage.covers_lines(plan, changed, 0, start), start <= end
+  require reaches.misses(changed.rows, start, end)
+  claim damage.covers_lines(plan, changed, 0, end)
+
+  unfold plans.are_rows_of(reaches.intervals, plan.lines, plan.routes)
+  prove every at in 0..plan.data_size {
+    not (start <= plan.line_at(at) < end) or not plan.dot_at(at).draws_on(changed)
+  } by {
+    plans.dot_has_footprint(plan, at)
+  }
+}
+
+proof fn damage_is_added(
+  plan: Plan,
+  changed: Region,
+  before: Damage,
+  later: Damage,
+  lines: Interval,
+  damage: Damage,
+) {
+  require 0 <= lines.start <= lines.end, before.covers_lines(plan, changed, 0, lines.start)
+  require later.covers_lines(plan, changed, lines.start, lines.end)
+  require damage.spans == before.spans + later.spans, damage.strips == before.strips + later.strips
+  require not before.faces.has_pixels() or damage.faces.holds(before.faces, 0, 0)
+  require not later.faces.has_pixels() or damage.faces.holds(later.faces, 0, 0)
+  claim damage.covers_lines(plan, changed, 0, lines.end)
+}
+
+proof fn all_lines_are_covered(plan: Plan, changed: Region, damage: Damage) {
+  require damage.covers_lines(plan, changed, 0, plan.lines.size)
+  claim damage.covers(plan, changed)
 }
