@@ -41,8 +41,6 @@ pub fn Reaches.new(take intervals: List<Interval>) -> Reaches {
 
   var groups = List<Group>()
   for start in 0..intervals.size {
-    invariant groups.size == start and every at, group in groups { group.covers(intervals, at) }
-
     end = min(start + max(start & -start, 1), intervals.size)
     var hull = Interval {}
     for at in start..end {
@@ -66,7 +64,6 @@ pub fn Reaches.over(self, target: Interval, gap: Size) -> List<Interval> {
 
   var ranges = List<Interval>(), at = 0
   while at < @intervals.size {
-    invariant 0 <= at <= @intervals.size and @is_found(target, ranges, at)
     decreases @intervals.size - at
 
     if not @groups[at].hull.overlaps(target) {

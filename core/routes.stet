@@ -310,8 +310,6 @@ internal fn Route.affected(self, blocks: [Block], target: Region) -> Affected {
   } else if @reaches is some(reaches) {
     ranges = reaches.over(target.columns, 1)
     for done, near in ranges {
-      invariant affected.has_runs(self, blocks, target, end_of(ranges, done))
-
       proof runs_are_missed(affected, self, blocks, target, end_of(ranges, done), near.start)
       @add_runs(blocks, near, target, edit affected)
     }

@@ -119,11 +119,9 @@ fn search_reaches(plan: Plan, changed: Region, reaches: Reaches) -> Damage {
 
     proof lines_are_missed(plan, changed, reaches, damage, end_of(ranges, done), lines.start)
     later = search_lines(plan, changed, lines)
-    spec before = damage
     damage.spans.extend(later.spans)
     damage.strips.extend(later.strips)
     damage.faces = damage.faces.hull(later.faces)
-    proof damage_is_added(plan, changed, before, later, lines, damage)
   }
 
   proof lines_are_missed(

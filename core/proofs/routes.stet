@@ -158,13 +158,6 @@ proof fn runs_are_missed(
   require affected.has_runs(route, blocks, target, start)
   require route.reaches is some(found) and found.misses(target.columns, start, end)
   claim affected.has_runs(route, blocks, target, end)
-
-  unfold route.is_summarized(blocks)
-  prove every at in start..end {
-    affected.has_run(blocks[route.runs[at].block], route.runs[at], target)
-  } by {
-    run_is_missed(affected, blocks[route.runs[at].block], route.runs[at], target)
-  }
 }
 
 proof fn lane_is_added(

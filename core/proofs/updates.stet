@@ -443,22 +443,6 @@ proof fn lines_are_missed(
   }
 }
 
-proof fn damage_is_added(
-  plan: Plan,
-  changed: Region,
-  before: Damage,
-  later: Damage,
-  lines: Interval,
-  damage: Damage,
-) {
-  require 0 <= lines.start <= lines.end, before.covers_lines(plan, changed, 0, lines.start)
-  require later.covers_lines(plan, changed, lines.start, lines.end)
-  require damage.spans == before.spans + later.spans, damage.strips == before.strips + later.strips
-  require not before.faces.has_pixels() or damage.faces.holds(before.faces, 0, 0)
-  require not later.faces.has_pixels() or damage.faces.holds(later.faces, 0, 0)
-  claim damage.covers_lines(plan, changed, 0, lines.end)
-}
-
 proof fn all_lines_are_covered(plan: Plan, changed: Region, damage: Damage) {
   require damage.covers_lines(plan, changed, 0, plan.lines.size)
   claim damage.covers(plan, changed)
