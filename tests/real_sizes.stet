@@ -8,7 +8,7 @@ import subpixel {
   Vectors, Wire,
 }
 import ../patterns
-import ./helpers { Setup, any_curves, any_rect, any_setup }
+import ./helpers { Setup, any_curves, any_rect, any_setup, comb }
 import ./model { ModelDot, model_lines, plain_sources }
 
 data Mismatch { name: Text, at: Int }
@@ -117,15 +117,18 @@ fn variations(edit rng: Rng) -> List<(Vectors, Curves?)> {
 }
 
 fn try_panel(name: Str, cell: Cell, width: Size, height: Size, corner: Corner) {
-  var rng = random.new(1)
-  var panel = Panel { cell, width, height, corners: Corners.all(corner) }
+  try_shape(name, Panel { cell, width, height, corners: Corners.all(corner) })
+}
+
+fn try_shape(name: Str, shape: Panel) {
+  var rng = random.new(1), panel = copy shape
   for cut_dots in CutDots.all {
     panel.cut_dots = cut_dots
     model = Model.new(panel)
     try_weights("{name}, {cut_dots.name}", model, Mapper.new(panel))
     for (format, padding) in pictures[2 * Int(cut_dots)..][..2] {
       for (vectors, curves) in variations(edit rng) {
-        row_size = width * format.name.size + padding
+        row_size = panel.width * format.name.size + padding
         mapper = Mapper.new(panel, format, u32(row_size), vectors, curves)
         _ = mapper.preview(List.filled(mapper.data_size(), u8(255)), 2)
         setup = Setup { panel: copy panel, format, row_size, curves, mapper }
@@ -183,5 +186,12 @@ fn main() {
   try_panel("widest", patterns.pentile(), 65_535, 3, :square)
   try_panel("tallest", patterns.delta(), 3, 65_535, :square)
   try_panel("sparse", sparse_cell(), 300, 300, :round(150))
+  try_shape("comb", comb(90))
+  sliver = Corners {
+    top_left: :steps(List.filled(300, u16(1))),
+    bottom_right: :steps(List.filled(600, u16(1))),
+  }
+
+  try_shape("slivers", Panel { cell: patterns.delta(), width: 2, height: 910, corners: sliver })
   for seed in 0..1000 { try_random_panel(u64(seed), has_curves: seed >= 500) }
 }
