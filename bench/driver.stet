@@ -2,11 +2,12 @@
 // first, so that it's optimized. The checksums go to standard output, and the times to the log.
 //
 // With the argument `srgb` it has those curves all round, and with `565` the panel's have 32, 64
-// and 32 levels. With `narrow` it uses those vectors.
+// and 32 levels. With `narrow` it uses those vectors. With `patches` it times those too.
 
 import random { Rng }
 import subpixel {
-  Cell, Color, Corner, Corners, Curve, Curves, Dot, Format, Mapper, Panel, Rect, Vectors, Wire,
+  Cell, Color, Corner, Corners, Curve, Curves, Dot, Format, Mapper, Panel, Rect, Screen, Vectors,
+  Wire,
 }
 import ../patterns
 
@@ -63,6 +64,22 @@ fn checksum(bytes: [u8]) -> u64 {
   sum
 }
 
+// Sends changes like the updates', each from the same small buffer.
+fn time_patches(name: Str, panel: Panel, format: Format, mapper: Mapper, edit rng: Rng) {
+  buffer = any_picture(panel.width * 100 * format.pixel_size, edit rng)
+  started = Clock.monotonic()
+  var screen = Screen.new(mapper)
+  patches_started = Clock.monotonic()
+  for _ in 0..updates {
+    rect = any_change(panel, edit rng)
+    _ = screen.patch(rect, buffer[..rect.width * rect.height * format.pixel_size])
+  }
+
+  patches_time = Clock.monotonic() - patches_started
+  Console.print("{name} {format.name}, patched: {checksum(screen.data)}")
+  Log.line("{name} {format.name}: screen {patches_started - started}, patches {patches_time}")
+}
+
 fn drive(name: Str, panel: Panel, format: Format, vectors: Vectors, curves: Curves?) {
   var rng = random.new(1), sum: u64 = 0
   started = Clock.monotonic()
@@ -100,6 +117,8 @@ fn drive(name: Str, panel: Panel, format: Format, vectors: Vectors, curves: Curv
   Log.line(
     "{name} {format.name}: setup {setup_time}, frames {frames_time}, updates {updates_time}, preview {ended - preview_started}"
   )
+
+  if is_asked("patches") { time_patches(name, panel, format, mapper, edit rng) }
 }
 
 fn panel_of(cell: Cell, width: Int, height: Int, corner: Corner) -> Panel {
