@@ -56,6 +56,46 @@ demo/main.stet drives a round watch screen, in sRGB. Build it with `stet build d
 | `preview(data, scale)` | Draws the dots, enlarged. The scale is optional, and has the limits below. |
 | `lines()`, `dot_at(at)` | Say where each line is in the data, and which dot and weights a byte has. |
 
+## Patches
+Toolkits for small screens draw into a little buffer, and hand over one rectangle at a time, with only its pixels. Pass each of these patches to a `Screen`, which keeps the panel data up to date.
+
+```stet
+import codec
+import local/subpixel { Mapper, Panel, Rect, Screen }
+import local/subpixel/patterns
+
+fn send(line: Int, bytes: [u8]) { Console.print("line {line}: {codec.hex(bytes)}") }
+
+// The toolkit calls this with each rectangle that it has redrawn, and then reuses its buffer.
+fn flush(edit screen: Screen, rect: Rect, pixels: [u8]) {
+  update = screen.patch(rect, pixels) catch e {
+    Log.line("{e}")  // Nothing has changed, so carry on with the next patch.
+    return
+  }
+
+  for span in update.spans { send(span.line, screen.data[span.start..span.end]) }
+}
+
+fn main() {
+  mapper = Mapper.new(Panel { cell: patterns.stripe(), width: 7, height: 2 })
+  var screen = Screen.new(mapper)
+
+  // The screen starts black. Send all of that once.
+  for line in mapper.lines() { send(line.line, screen.data[line.start..line.end]) }
+
+  buffer: List<u8> = [0, 0, 0, 255, 255, 255, 0, 0, 0]
+  flush(edit screen, Rect { x: 2, y: 0, width: 3, height: 1 }, buffer)
+  flush(edit screen, Rect { x: 6, y: 1, width: 2, height: 1 }, buffer[3..])
+}
+```
+
+- **`Screen.new(mapper)`** shows a black picture, with every byte 0. Its `data` is the panel data, which suits that mapper's `lines` and `preview`. With curves it needn't start as zeros.
+- **`patch(rect, pixels)`** takes the rectangle's pixels in the mapper's format, row by row from the top. Its rows are never padded, whatever the mapper's row size. It returns the same `spans` and `area` as `update`. Where patches overlap, the later one shows.
+- **A rectangle may be empty, or stick out past the panel.** The patch still has the pixels of all of it, and only those on the panel count.
+- **A patch of any other size is refused** with `WrongPatchSize`, and changes nothing.
+
+A screen keeps its own mapper, the panel data and one whole picture without padding, since the dots at a patch's edge also draw on the pixels around it.
+
 ## Curves
 Half the byte is far less than half the light, so blending bytes makes small text dim and tinted. Give the mapper curves, and its dots share light instead. Curves also drive a panel whose dots have fewer levels, or whose colors respond differently.
 
@@ -115,6 +155,9 @@ On four cores, `convert_in_parallel` is 1.5 to 3.5 times as fast as `convert_int
 
 **On an x86 processor without AVX-512, pass `vectors: :narrow` to `Mapper.new`.** The bytes are the same either way. With only AVX2, frames take 2.5 to 5 times as long as the table says with `:narrow`, and 4 to 9 times as long without it. No other processor has been timed.
 
+### With patches
+A patch's cost follows its size, and not the panel's. `bench/driver.stet`, run with the argument `patches`, times them. On the four panels above, a patch takes up to about 10% longer than an update, with curves or without, and `Screen.new` takes 0.1 to 8 ms. If the mapper's rows are padded, `Screen.new` also lays out the shuffles again.
+
 ### With curves
 `bench/driver.stet`, run with the argument `srgb`, measured these on one core of an Intel Xeon with AVX-512, for RGB pictures of noise. Curves of 32, 64 and 32 levels take as long, and BGRA up to 15% longer for a frame. Setup takes about as long as without curves.
 
@@ -128,7 +171,7 @@ On four cores, `convert_in_parallel` is 1.5 to 3.5 times as fast as `convert_int
 So the phone gets about 230 frames a second with AVX-512. With only AVX2 it gets about 60, with nothing to spare, and half that without `:narrow`. With curves, `:narrow` is that slow even where there's AVX-512, so pass it only where there isn't.
 
 ## What's proved, and what's tested
-The claims are on the calls in subpixel.stet and in laws.stet, and their lemmas are in proofs/ and core/proofs/.
+The claims are on the calls in subpixel.stet and screens.stet, and in laws.stet, and their lemmas are in proofs/ and core/proofs/.
 
 Proved, for any panel, format and picture, with any curves or none:
 - A cell is accepted exactly when it has all three colors, wires each dot once and nothing else, has no empty wire, and has its sizes and places in range.
@@ -142,6 +185,8 @@ Proved, for any panel, format and picture, with any curves or none:
 - If the data was right for the earlier picture, and the picture has changed only in the given rectangle, `update` leaves the same bytes as a full conversion. In any case, it gives its spans a full conversion's bytes, and writes nothing else.
 - Every dot that such a change alters is in the spans that `update` or `affected_by` reports, and all of its face that's on the panel is in the area. The spans are in order, and each is inside its own line, as `lines` gives it.
 - Those three conversions and `update` fail exactly when a buffer has the wrong size, and then they write nothing. `convert_into` doesn't allocate.
+- A screen starts black. A patch replaces just its own pixels that are on the panel, and the screen's data is always its mapper's full conversion of what it shows, whatever that mapper's row size. Every dot that draws on a patch is in its spans and its area, and no byte outside the spans changes.
+- A patch is refused exactly when it doesn't have its width times its height times the size of a pixel in bytes, and then the screen is unchanged.
 - A preview has at most 500,000,000 pixels. It's refused exactly when it would have more or the data has the wrong size, and then drawing never starts. The wrong size is reported first, and `largest_scale` is right.
 - A preview's size is the panel's times the scale that you give, or else the default described above. Choosing and checking the scale can't panic, however large it is. Drawing is only tested.
 
@@ -155,7 +200,9 @@ Only tested, on random cells, wirings, corners and formats unless it says otherw
 - Which reason is given when a cell, a panel or a buffer is refused, mostly by examples.
 - That setup doesn't grow with the square of a panel's sides, on round, diagonal and single-step cuts.
 - That the spans and the area are no larger than they need be, and that `affected_by` returns what `update` does.
+- That a patch returns exactly the spans and the area that `update` does.
+- That a small patch is cheap on a large panel, beside long slivers and ragged cuts too, and that a screen takes no memory for padding, by examples.
 - That a preview is the same as drawing one dot at a time, and changes only inside the reported area, with curves or without. test/large_previews.sh draws the largest ones, and checks their sizes.
 - That a refused `preview` or `convert` doesn't first take its answer's memory, by examples.
-- The faces of the ready-made cells, a saved preview's header and the text of `TooManyPixels`, by examples.
-- **The real vector instructions and threads.** The other scripts in test/ build tests/real_sizes.stet, with and without AVX-512, and compare its weights, frames and updates with the model. It tries eight large panels, in all four formats, with and without padding, with both kinds of `vectors` and `cut_dots`, and with random curves and none. It also tries 1,000 random ones, half of them with curves. This has only been run on x86-64.
+- The faces of the ready-made cells, a saved preview's header and the texts of `TooManyPixels` and `WrongPatchSize`, by examples.
+- **The real vector instructions and threads.** The other scripts in test/ build tests/real_sizes.stet, with and without AVX-512, and compare its weights, frames, updates and patches with the model. It tries eight large panels and two of odd shapes, in all four formats, with and without padding, with both kinds of `vectors` and `cut_dots`, and with random curves and none. It also tries 1,000 random ones, half of them with curves. This has only been run on x86-64.

@@ -44,8 +44,8 @@ pub type Plan {
   // The rows that any line draws on, from the top of its cells.
   pub readonly source_rows: Interval,
 
-  // The rows of the panel that each line draws on, if `source_rows` has more than `near_rows`. That
-  // takes a long sliver that lacks a color, whose light all goes to the dots at its end.
+  // The rows of the panel that each line draws on, if `source_rows` has more than `near_rows`. It
+  // does if a long sliver lacks a color, since that light all goes to the dots at the sliver's end.
   pub readonly reaches: Reaches?,
   pub readonly largest_block: Size,
 }
