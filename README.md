@@ -156,7 +156,7 @@ On four cores, `convert_in_parallel` is 1.5 to 3.5 times as fast as `convert_int
 **On an x86 processor without AVX-512, pass `vectors: :narrow` to `Mapper.new`.** The bytes are the same either way. With only AVX2, frames take 2.5 to 5 times as long as the table says with `:narrow`, and 4 to 9 times as long without it. No other processor has been timed.
 
 ### With patches
-A patch's cost follows its size, and not the panel's. `bench/driver.stet`, run with the argument `patches`, times them. On the four panels above, a patch takes up to about 10% longer than an update, with curves or without, and `Screen.new` takes 0.1 to 8 ms. If the mapper's rows are padded, `Screen.new` also lays out the shuffles again.
+A patch's cost follows its size, and not the panel's, apart from the odd cuts in REVIEWS.md. `bench/driver.stet`, run with the argument `patches`, times them. On the four panels above, a patch takes up to about 10% longer than an update, with curves or without, and `Screen.new` takes 0.1 to 8 ms. If the mapper's rows are padded, `Screen.new` also lays out the shuffles again.
 
 ### With curves
 `bench/driver.stet`, run with the argument `srgb`, measured these on one core of an Intel Xeon with AVX-512, for RGB pictures of noise. Curves of 32, 64 and 32 levels take as long, and BGRA up to 15% longer for a frame. Setup takes about as long as without curves.
@@ -173,24 +173,29 @@ So the phone gets about 230 frames a second with AVX-512. With only AVX2 it gets
 ## What's proved, and what's tested
 The claims are on the calls in subpixel.stet and screens.stet, and in laws.stet, and their lemmas are in proofs/ and core/proofs/.
 
+The proofs take each byte's dot and weights as `dot_at` gives them. That it's the right dot, and that the weights follow "How brightness is shared", is only tested.
+
 Proved, for any panel, format and picture, with any curves or none:
 - A cell is accepted exactly when it has all three colors, wires each dot once and nothing else, has no empty wire, and has its sizes and places in range.
 - A panel is accepted exactly when its sides are in range, the picture's rows are long enough and a dot of each color is left. Its mapper has exactly the pixels that the panel's corners don't cut off.
 - A list of lights is accepted as a curve exactly when it keeps the rules above, and is kept as it is. A refusal's reason is true, and its level is the first at fault. Four curves are accepted exactly when the picture's has 256 levels.
-- Without curves, `convert`, `convert_into` and `convert_in_parallel` give each byte the weighted average that `dot_at` describes, of that dot's own color, rounded to the nearest. With curves, each dot that exists gets a level that its color has, no other level's light is nearer to the weighted average of its sources' light, and ties are settled as above. So the bytes don't depend on the number of cores. They don't depend on `vectors` either.
+- Without curves, `convert`, `convert_into` and `convert_in_parallel` give each byte the weighted average that `dot_at` describes, of that dot's own color, rounded to the nearest.
+- With curves, they give each dot that exists the level whose light is nearest to the weighted average of its sources' light. Ties are settled as above.
+- The bytes don't depend on the number of cores, or on `vectors`.
 - Each dot's weights are positive and add up to exactly one, unless it's cut off, and then it has none.
-- The step that rounds a dot's areas to weights moves none by as much as 1/128 from its share. Measuring the areas, and giving the weights to the right dot, are only tested.
+- The step that rounds a dot's shares to weights changes each by less than 1/128.
 - A flat color stays flat in the bytes, at the edges and corners too, and a dot that's cut off gets zero. With curves, the remaining dots of a color all get one level, which is the picture's own if the two have the same curve with no equal neighbors.
 - A pixel that's cut off lights nothing, and nor does alpha or padding.
 - If the data was right for the earlier picture, and the picture has changed only in the given rectangle, `update` leaves the same bytes as a full conversion. In any case, it gives its spans a full conversion's bytes, and writes nothing else.
 - Every dot that such a change alters is in the spans that `update` or `affected_by` reports, and all of its face that's on the panel is in the area. The spans are in order, and each is inside its own line, as `lines` gives it.
-- Those three conversions and `update` fail exactly when a buffer has the wrong size, and then they write nothing. `convert_into` doesn't allocate.
-- A screen starts black. A patch replaces just its own pixels that are on the panel, and the screen's data is always its mapper's full conversion of what it shows, whatever that mapper's row size. Every dot that draws on a patch is in its spans and its area, and no byte outside the spans changes.
+- `convert`, `convert_into`, `convert_in_parallel` and `update` fail exactly when a buffer has the wrong size, and then they write nothing. `convert_into` doesn't allocate.
+- A screen starts with a black picture, and a patch replaces just the pixels in its rectangle. The screen's data is always the full conversion of that picture, whatever the mapper's row size.
+- Every dot that draws on a patch is in its spans and its area, and no byte outside the spans changes.
 - A patch is refused exactly when it doesn't have its width times its height times the size of a pixel in bytes, and then the screen is unchanged.
 - A preview has at most 500,000,000 pixels. It's refused exactly when it would have more or the data has the wrong size, and then drawing never starts. The wrong size is reported first, and `largest_scale` is right.
 - A preview's size is the panel's times the scale that you give, or else the default described above. Choosing and checking the scale can't panic, however large it is. Drawing is only tested.
 
-Otherwise the proofs are about calls that return, and don't rule out a panic. Indexes and sums that aren't proved safe are checked at run time. Running out of memory isn't ruled out either, and the largest preview takes 1.5 GB. The proofs also stop at the source code, so the instructions that it's built into are only tested.
+Except where they say so, these rules are about calls that return, and don't rule out a panic. Indexes and sums that aren't proved safe are checked at run time. Running out of memory isn't ruled out either, and the largest preview takes 1.5 GB. The proofs also stop at the source code, so the instructions that it's built into are only tested.
 
 Only tested, on random cells, wirings, corners and formats unless it says otherwise:
 - **Which dot each byte belongs to,** that every dot has one, and where the lines are. These agree with a slow model of the rules above, in tests/model.stet.
@@ -201,7 +206,8 @@ Only tested, on random cells, wirings, corners and formats unless it says otherw
 - That setup doesn't grow with the square of a panel's sides, on round, diagonal and single-step cuts.
 - That the spans and the area are no larger than they need be, and that `affected_by` returns what `update` does.
 - That a patch returns exactly the spans and the area that `update` does.
-- That a small patch is cheap on a large panel, beside long slivers and ragged cuts too, and that a screen takes no memory for padding, by examples.
+- That a small patch is cheap on a large panel, on six shapes. **On some cuts it isn't:** where much of the panel has no dot of some color near it, one pixel can cost as much as a frame. REVIEWS.md has the cases.
+- That a screen takes no memory for padding, by examples.
 - That a preview is the same as drawing one dot at a time, and changes only inside the reported area, with curves or without. test/large_previews.sh draws the largest ones, and checks their sizes.
 - That a refused `preview` or `convert` doesn't first take its answer's memory, by examples.
 - The faces of the ready-made cells, a saved preview's header and the texts of `TooManyPixels` and `WrongPatchSize`, by examples.
