@@ -1,5 +1,42 @@
 # Reviews
 
+## 2027-01-09, a second look after patches were added
+I found one bug: a program that uses `Screen` can't be released. I found no wrong byte, span, area or preview. The code hasn't changed since the review below, so its bug is still open too.
+
+### Bug: a program that adds the package and uses `Screen` can't be released
+SPEC.md asks for a package that other programs import, and the ticket for a README that shows a driver sending patches. So that driver should get through `stet release`, which is how a Stet program is shipped. With stet 20270105-b000e3838, where DIR is this folder:
+
+1. Run `stet new app tool`, and in app/ remove src/rules.stet, src/main.tests and test/run.sh.
+2. Run `stet add DIR local/subpixel`.
+3. Replace src/main.stet with the example under "Patches" in README.md, unchanged.
+4. Run `stet release`.
+
+It exits with 1 after about 70 s, and builds nothing:
+
+```
+release: FAILED: 3 claims aren't proved (deps/local.subpixel/core/proofs/shaders.stet:27, deps/local.subpixel/core/proofs/shaders.stet:51, deps/local.subpixel/screens.stet:62).
+```
+
+Each says that the search reached its limit. The driver has no claims of its own, and all three lines are in the package.
+- It fails in the same way with an empty cache, which you get by setting `STET_CACHE` to a new folder. The driver's `stet prove` reports the same three claims.
+- `Screen.new` is enough. A program that only prints `Screen.new(mapper).data.size`, for a stripe of 7 by 1, fails at screens.stet:19.
+- README.md's other two examples are released. So is a program that calls `convert`, `convert_in_parallel`, `update`, `affected_by`, `lines`, `dot_at` and `preview`, with no `Screen`.
+- `stet run` and `stet build` work on the driver. `stet prove deps` passes in its project, but the release still fails afterward.
+- Nothing in this repository shows it. The package's own `stet release` passes, and so does a release of the same example from demo/, with its imports changed to suit.
+
+### For the owner to decide
+- **Should a rectangle or a scale that's out of range be refused?** A `Rect` with a side of -1, or of more than 2^56, stops the program at the caller's own line, and so does a preview's scale of 0. The types rule these out, but README.md gives neither limit, and rule 12 of NOTES.md says that a patch is refused "however large" its rectangle is. A driver that passes on a toolkit's inverted rectangle, or says "everything" with a width of `Int.max_value()`, gets no failure to catch.
+
+### What I tried
+All of this was from another project that added the package, apart from the demo and the benchmark.
+- **Crowded cells.** 300 random panels with 201 to 3,100 dots to a cell, many of them stacked, had the right order of bytes. Their weights were within 1.02/128 of shares that I worked out by brute force. Patching each pixel in a random order gave the full conversion.
+- **Lost pixels.** On 32,289 small panels of the ready-made cells, with round and diagonal corners, each pixel that's kept lights all three colors. On 11,183 coarse cells whose dots draw on at most 128 pixels, no upright or level line vanished in the middle of the panel.
+- **Buffers past 4 GiB.** On a stripe of 65,535 by 23,000, a million sampled bytes were right after each of `convert`, `convert_in_parallel` and `update`. So was a real picture with a row size of 4,294,967,295, and `ppm()` of the largest preview of a 4 by 4 panel.
+- **Other builds.** Frames, patches, spans and previews for 48 mappers, and each sRGB curve, had one checksum with and without AVX-512, in a development build, and in JavaScript and WebAssembly. This kit can't build for ARM.
+- **Threads.** 2,000 jobs shared one mapper, each with a `convert_in_parallel` and a screen of its own, on four cores and on one.
+- **Odd arguments.** 2,025 rectangles, with places at the ends of Int and sides up to 2^56, were clipped or refused rightly. A copy of a screen keeps its own data. A caller can't forge a `Cell` or a `Curve`, or edit a screen's data.
+- **Times.** I timed setup, frames, patches and previews for eight sizes of cell and four wirings, on a phone and on a round panel. No call took a second, and the slowest patch of one pixel that I sampled took 131 µs. I also ran bench/driver.stet, and looked at the demo's picture.
+
 ## 2027-01-09, after patches were added
 I found no wrong byte, span, area or preview, and no panic. I found one bug, in what a patch costs on oddly cut panels.
 
