@@ -37,3 +37,4 @@ line 0: 00000056a9ffa956000000
 line 1: 56bfffff"
 
 driver new_screen | release new_screen 21
+driver every_call | release every_call "[0, 0, 137, 213, 255, 213, 137, 0, 0]"
