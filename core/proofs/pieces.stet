@@ -49,6 +49,12 @@ spec fn holds(passes: [Pass], window: Window, terms_by_lane: [List<Term>]) -> Bo
   }
 }
 
+// `holds` speaks only of the pictures and sources that code can have, while a lemma's may be of any
+// size. The prover makes that allowance by itself here, but not in a program that adds the package.
+spec fn is_real(picture: [u8], source: Int) -> Bool {
+  picture.size <= Size.max_items() and -(1 << 63) <= source < 1 << 63
+}
+
 // Whether one of a pass's items is this term.
 spec fn Pass.has_term(self, window: Window, item: Int, term: Term) -> Bool {
   require 0 <= item < 64
@@ -193,7 +199,7 @@ spec fn Piece.has_added(self, count: Int, picture: [u8], source: Int, sums: [i16
 }
 
 proof fn total_is_blend(piece: Piece, picture: [u8], source: Int, lane: Int) {
-  require 0 <= lane < piece.terms.size, -(1 << 63) <= source < 1 << 63
+  require 0 <= lane < piece.terms.size, is_real(picture, source)
 
   spec sum = total(piece.passes, piece.window, picture, source, lane)
   claim 0 <= sum <= 255 * 128
@@ -236,7 +242,7 @@ proof fn next_pass(
   sums: [i16; lanes],
 ) {
   require 0 <= at < piece.passes.size, piece.has_added(at, picture, source, before)
-  require -(1 << 63) <= source < 1 << 63
+  require is_real(picture, source)
   require every lane in 0..32 {
     share = piece.passes[at].product(piece.window, picture, source, 2 * lane)
       + piece.passes[at].product(piece.window, picture, source, 2 * lane + 1)
@@ -302,7 +308,7 @@ proof fn sums_are_stored(
   require piece.has_added(piece.passes.size, picture, source, sums),
     is_stored(sums, to, before, out)
   require piece.shader is none
-  require -(1 << 63) <= source < 1 << 63
+  require is_real(picture, source)
   claim every end: Int { piece.has_stored(picture, source, to, end, before, out) }
 
   // Once all the passes are in, each sum is the lane's byte in fixed point.

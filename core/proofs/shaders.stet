@@ -15,6 +15,9 @@ spec fn Piece.has_shader(self, shader: Shader) -> Bool {
 
 spec fn translated(picture: [u8], table: [u8; 256]) -> [u8] {
   opaque
+
+  claim result.size == picture.size
+
   picture.map(byte => table[byte])
 }
 
@@ -31,10 +34,23 @@ proof fn light_splits(terms: [Term], lookup: Lookup, picture: [u8], source: Int)
   decreases terms.size
 
   if terms.size > 0 {
-    translated_byte(picture, lookup.low, source + terms[0].offset)
-    translated_byte(picture, lookup.high, source + terms[0].offset)
+    // Without this step, the search is too long for a program that adds the package.
+    term_splits(lookup, picture, source + terms[0].offset, terms[0].weight)
     light_splits(terms[1..], lookup, picture, source)
   }
+}
+
+proof fn term_splits(lookup: Lookup, picture: [u8], at: Int, weight: Int) {
+  spec lights = lookup.curves.picture.lights
+  claim weight * lights[byte_at(picture, at)]
+    == 256 * (weight * byte_at(translated(picture, lookup.high), at))
+      + weight * byte_at(translated(picture, lookup.low), at)
+      + lights[0] * weight
+
+  translated_byte(picture, lookup.low, at)
+  translated_byte(picture, lookup.high, at)
+  spec byte = byte_at(picture, at)
+  prove lights[byte] == 256 * lookup.high[byte] + lookup.low[byte] + lights[0]
 }
 
 proof fn light_is_bounded(terms: [Term], curves: Curves, picture: [u8], source: Int) {
@@ -45,7 +61,7 @@ proof fn light_is_bounded(terms: [Term], curves: Curves, picture: [u8], source: 
 }
 
 proof fn total_is_sum(piece: Piece, picture: [u8], source: Int, lane: Int) {
-  require 0 <= lane < piece.terms.size, -(1 << 63) <= source < 1 << 63
+  require 0 <= lane < piece.terms.size, is_real(picture, source)
 
   spec sum = total(piece.passes, piece.window, picture, source, lane)
   claim sum == weighted_sum(piece.terms[lane], picture, source) and 0 <= sum <= 255 * 128
@@ -54,7 +70,7 @@ proof fn total_is_sum(piece: Piece, picture: [u8], source: Int, lane: Int) {
 }
 
 proof fn totals_find_level(piece: Piece, shader: Shader, picture: [u8], source: Int, lane: Int) {
-  require piece.has_shader(shader), 0 <= lane < piece.terms.size, -(1 << 63) <= source < 1 << 63
+  require piece.has_shader(shader), 0 <= lane < piece.terms.size, is_real(picture, source)
 
   spec lookup = shader.lookup
   spec low = total(piece.passes, piece.window, translated(picture, lookup.low), source, lane)
@@ -98,7 +114,7 @@ proof fn next_weighing(
   sums: [i16; lanes],
 ) {
   require 0 <= at < piece.passes.size, piece.has_weighed(at, picture, source, before)
-  require -(1 << 63) <= source < 1 << 63
+  require is_real(picture, source)
   require every lane in 0..32 {
     share = piece.passes[at].product(piece.window, picture, source, 2 * lane)
       + piece.passes[at].product(piece.window, picture, source, 2 * lane + 1)
