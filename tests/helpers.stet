@@ -110,6 +110,18 @@ pub fn comb(side: Int) -> Panel {
   }
 }
 
+// Only the blue rows are cut, on a slant. The last dot of each draws on a long diagonal strip.
+pub fn slanting(side: Int) -> Panel {
+  dots = Color.all.map(color => Dot { color, x: 6, y: 12 * Int(color) + 6, width: 3, height: 10 })
+  cuts = List.filled_by(side, y => u16(if y % 3 == 2 { y } else { 0 }))
+  Panel {
+    cell: Cell.new(1, 3, dots, List.filled_by(3, dot => Wire { dots: [dot] })),
+    width: side,
+    height: side,
+    corners: Corners { top_right: :steps(cuts) },
+  }
+}
+
 pub fn any_curves(edit rng: Rng) -> Curves {
   picture = any_curve(edit rng, 256)
   panel = List.filled_by(3, _ => {
