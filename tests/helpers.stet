@@ -122,6 +122,42 @@ pub fn slanting(side: Int) -> Panel {
   }
 }
 
+// Returns a panel where just one color's rows are cut, on slants at one or both sides. Each slant
+// may run either way, or turn partway down. The dots at its edge draw on pixels far across and
+// down.
+pub fn any_slanted_panel(edit rng: Rng, side: Int) -> Panel {
+  (width, height) = (1 + rng.below(2), 2 + rng.below(2))
+  rare = rng.below(3)
+  dots = List.filled_by(3, index => Dot {
+    color: Color.all[index],
+    x: rng.below(12 * width),
+    y: if index == rare { rng.below(12) } else { 12 + rng.below(12 * (height - 1)) },
+    width: 3,
+    height: 10,
+  })
+
+  groups: List<List<Int>> = if rng.below(2) == 0 { [[0, 1, 2]] } else { [[0], [1], [2]] }
+  wires = groups.map(group => Wire { dots: group, direction: Direction.all[rng.below(2)] })
+  left_depth = [0, side / 3, side][rng.below(3)]
+  corners = Corners {
+    top_left: any_slant(edit rng, side, left_depth, height),
+    top_right: any_slant(edit rng, side, side - left_depth, height),
+  }
+
+  cell = Cell.new(width, height, dots, wires)
+  Panel { cell, width: side, height: side, corners, cut_dots: CutDots.all[rng.below(2)] }
+}
+
+// Cuts up to `depth` pixels from the first of every `period` rows.
+fn any_slant(edit rng: Rng, side: Int, depth: Int, period: Int) -> Corner {
+  turn = [0, side, rng.below(side)][rng.below(3)]
+  is_notch = rng.below(2) == 0
+  :steps(List.filled_by(side, y => {
+    slope = (y - turn).abs() * depth / side
+    u16(if y % period != 0 { 0 } else if is_notch { depth - slope } else { slope })
+  }))
+}
+
 pub fn any_curves(edit rng: Rng) -> Curves {
   picture = any_curve(edit rng, 256)
   panel = List.filled_by(3, _ => {

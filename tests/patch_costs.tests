@@ -1,9 +1,10 @@
 // What a patch costs. A test counts CPU time in steps, so these don't depend on the machine's
 // speed.
 
+import random
 import subpixel { Corner, Corners, Mapper, Panel, Rect, Screen }
 import tasks
-import ./helpers { comb }
+import ./helpers { any_slanted_panel, comb }
 import ../patterns
 
 // Sends patches of 2 by 2 to a new screen. On a panel of 8 by 8, 20,000 take half a second. Making
@@ -48,4 +49,22 @@ test "a small patch is cheap where some dot draws on all of a long sliver" {
 test "a small patch is cheap where no two cells of a long line are alike" {
   set_time_limit(120s)
   expect_cheap_patches(comb(1500), List.filled(60_000, (0, 0)))
+}
+
+// The rest of a patch's work is to copy its pixels, and to convert its spans.
+test "finding a small patch's spans costs in proportion to them, however the cuts slant" (
+  seed: u64,
+) {
+  set_time_limit(120s)
+  var rng = random.new(seed)
+  side = 600
+  mapper = Mapper.new(any_slanted_panel(edit rng, side))
+  for _ in 0..40 {
+    (x, y) = (rng.below(side), rng.below(side))
+    rect = Rect { x, y, width: 1 + rng.below(3), height: 1 + rng.below(3) }
+    allowed = 2us * (mapper.affected_by(rect).spans.size + 3)
+    tasks.isolated(limits: tasks.Limits { cpu: :total(allowed * 200) }, () => {
+      for _ in 0..200 { _ = mapper.affected_by(rect) }
+    })
+  }
 }
