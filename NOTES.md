@@ -20,7 +20,8 @@
     patch returns the same spans and area as an update of its rectangle.
 12. A patch is refused unless it has exactly its rectangle's pixels, however large that is. A refused patch
     changes nothing, and the driver can go on with the next.
-13. A patch's cost follows its size, and not the panel's.
+13. A patch's cost follows its own size and that of its spans, and not the panel's.
+14. A program that adds the package can be released, whichever of its calls it uses.
 
 ## Other rules
 - A thin line may vanish where a dot draws on more than 128 pixels. Such cells are accepted, and their

@@ -2,7 +2,7 @@
 Maps ordinary pictures onto screens whose red, green and blue dots follow an unusual repeating pattern, such as PenTile, delta or diamond. You describe the cell, its wiring and any cut-off corners. The package works out each dot's weights and the SIMD shuffles that apply them, and gives you panel data, partial updates and an enlarged preview.
 
 ## Start here
-Add the package with `stet add DIR local/subpixel`, where DIR is this folder. This example saves a file, so it also needs `may edit preview.ppm` among the limits in your package.stet.
+Add the package with `stet add DIR local/subpixel`, where DIR is this folder. A program's first release proves the package's claims that it rests on, which takes about half a minute. This example saves a file, so it also needs `may edit preview.ppm` among the limits in your package.stet.
 
 ```stet
 import codec
@@ -156,7 +156,13 @@ On four cores, `convert_in_parallel` is 1.5 to 3.5 times as fast as `convert_int
 **On an x86 processor without AVX-512, pass `vectors: :narrow` to `Mapper.new`.** The bytes are the same either way. With only AVX2, frames take 2.5 to 5 times as long as the table says with `:narrow`, and 4 to 9 times as long without it. No other processor has been timed.
 
 ### With patches
-A patch's cost follows its size, and not the panel's, apart from the odd cuts in REVIEWS.md. `bench/driver.stet`, run with the argument `patches`, times them. On the four panels above, a patch takes up to about 10% longer than an update, with curves or without, and `Screen.new` takes 0.1 to 8 ms. If the mapper's rows are padded, `Screen.new` also lays out the shuffles again.
+A patch's cost follows its own size and that of its spans, and not the panel's. `bench/driver.stet`, run with the argument `patches`, times them. On the four panels above, a patch takes up to about 10% longer than an update, with curves or without, and `Screen.new` takes 0.1 to 8 ms. If the mapper's rows are padded, `Screen.new` also lays out the shuffles again.
+
+**The spans grow with the panel where a cut leaves a large part of it with no dot of some color,** as when it shortens just the blue rows. That part's light goes to the distant dots at its edge, so a patch in it affects them too.
+- **Beside a slanting cut, there are more spans.** If row y loses y pixels only where it's a blue row, one pixel in that corner has 23 spans on a panel of 250 by 250, and 333 on one of 4,000 by 4,000, which take 0.2 ms. A pixel at the opposite side has three spans, and takes 0.3 µs at either size.
+- **Along a sliver, a span is longer,** since it's one run of bytes from the distant dot to the patch. On a panel of 65,535 by 2 with one blue dot at the end, one pixel can cost as much as a frame.
+
+No shape is known to cost more than that rule allows. But a distant dot draws on up to 128 pixels, so its byte can take ten times as long as another's.
 
 ### With curves
 `bench/driver.stet`, run with the argument `srgb`, measured these on one core of an Intel Xeon with AVX-512, for RGB pictures of noise. Curves of 32, 64 and 32 levels take as long, and BGRA up to 15% longer for a frame. Setup takes about as long as without curves.
@@ -206,9 +212,10 @@ Only tested, on random cells, wirings, corners and formats unless it says otherw
 - That setup doesn't grow with the square of a panel's sides, on round, diagonal and single-step cuts.
 - That the spans and the area are no larger than they need be, and that `affected_by` returns what `update` does.
 - That a patch returns exactly the spans and the area that `update` does.
-- That a small patch is cheap on a large panel, on six shapes. **On some cuts it isn't:** where much of the panel has no dot of some color near it, one pixel can cost as much as a frame. REVIEWS.md has the cases.
+- That a small patch is cheap on a large panel, on six shapes, and that finding its spans costs in proportion to them, on random slanting cuts. test/patch_times.sh times one beside such a cut, at two sizes.
 - That a screen takes no memory for padding, by examples.
 - That a preview is the same as drawing one dot at a time, and changes only inside the reported area, with curves or without. test/large_previews.sh draws the largest ones, and checks their sizes.
 - That a refused `preview` or `convert` doesn't first take its answer's memory, by examples.
 - The faces of the ready-made cells, a saved preview's header and the texts of `TooManyPixels` and `WrongPatchSize`, by examples.
-- **The real vector instructions and threads.** The other scripts in test/ build tests/real_sizes.stet, with and without AVX-512, and compare its weights, frames, updates and patches with the model. It tries eight large panels and two of odd shapes, in all four formats, with and without padding, with both kinds of `vectors` and `cut_dots`, and with random curves and none. It also tries 1,000 random ones, half of them with curves. This has only been run on x86-64.
+- That a program that adds the package can be released. test/releases.sh releases the example under "Patches", one that only makes a screen and one that uses every call, each from a new project.
+- **The real vector instructions and threads.** Two scripts in test/ build tests/real_sizes.stet, with and without AVX-512, and compare its weights, frames, updates and patches with the model. It tries eight large panels and three of odd shapes, in all four formats, with and without padding, with both kinds of `vectors` and `cut_dots`, and with random curves and none. It also tries 1,000 random ones, half of them with curves. This has only been run on x86-64.

@@ -8,10 +8,10 @@ part proofs/plans
 import ./blends { byte_at }
 import ./cells { Color, Wire }
 import ./curves { Curves }
+import ./far_dots { FarDots }
 import ./formats { Raster }
 import ./kernels { Kernel, Tap }
 import ./layouts { Layout, Site }
-import ./reaches { Reaches }
 import ./regions { Interval, Region }
 import ./routes { Block, Footprint, Lane, Position, Route, Run, Spot, are_in_order }
 import ./territories {
@@ -44,9 +44,9 @@ pub type Plan {
   // The rows that any line draws on, from the top of its cells.
   pub readonly source_rows: Interval,
 
-  // The rows of the panel that each line draws on, if `source_rows` has more than `near_rows`. It
-  // does if a long sliver lacks a color, since that light all goes to the dots at the sliver's end.
-  pub readonly reaches: Reaches?,
+  // It has these if `source_rows` has more than `near_rows`, as it does if a large part of the
+  // panel lacks a color.
+  pub readonly far_dots: FarDots?,
   pub readonly largest_block: Size,
 }
   claim fill(@lines, sizes_of(@routes), @data_size)
@@ -62,23 +62,13 @@ pub type Plan {
     route.is_summarized(@blocks)
       and (not route.sources.has_pixels() or @source_rows.holds(route.sources.rows, 0))
   }
-  claim if @reaches is some(found) { are_rows_of(found.intervals, @lines, @routes) }
+  claim if @far_dots is some(far) { far.is_for(@lines, @routes, @blocks) }
   claim every block in @blocks {
     has_footprints(block.footprints, block.lanes, @kernels, @layout)
   }
   claim @pixels_end
     == (@layout.outline.height - 1) * @raster.row_size
       + @layout.outline.width * @raster.format.pixel_size
-
-// Whether each interval is the rows of the panel that one line draws on.
-pub spec fn are_rows_of(intervals: [Interval], lines: [Line], routes: [Route]) -> Bool {
-  opaque
-  intervals.size == lines.size and every at, line in lines {
-    routes.get(line.route) is some(route)
-      and intervals[at].start == route.sources.rows.start + line.top
-      and intervals[at].end == route.sources.rows.end + line.top
-  }
-}
 
 // One of the panel's dots: its index in the cell, the pixel that its center lies in, and its taps.
 pub spec data PlacedDot { dot: Int, color: Color, x: Int, y: Int, taps: List<Tap> }
@@ -256,7 +246,12 @@ pub fn Plan.new(layout: Layout, raster: Raster, curves: Curves? = none) -> Plan 
     drawn_route_keeps_to_outline(planner, planned[line.route], routes[line.route], line.top, blocks)
   }
 
-  reaches = reaches_of(lines, routes, source_rows)
+  far: FarDots? = if source_rows.end - source_rows.start > near_rows {
+    FarDots.new(lines, routes, blocks, layout.cell.height)
+  } else {
+    none
+  }
+
   Plan {
     layout,
     raster,
@@ -270,16 +265,9 @@ pub fn Plan.new(layout: Layout, raster: Raster, curves: Curves? = none) -> Plan 
     pixels_end: raster.offset(layout.outline.width, layout.outline.height - 1),
     lines_per_row,
     source_rows,
-    reaches,
+    far_dots: far,
     largest_block,
   }
-}
-
-fn reaches_of(lines: [Line], routes: [Route], source_rows: Interval) -> Reaches? {
-  claim if result is some(found) { are_rows_of(found.intervals, lines, routes) }
-
-  if source_rows.end - source_rows.start <= near_rows { return none }
-  Reaches.new(lines.map(line => routes[line.route].sources.rows.moved(line.top)))
 }
 
 // `stretches` divides the columns of cells into ranges whose cells are alike.

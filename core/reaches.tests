@@ -1,21 +1,29 @@
-import random
+import random { Rng }
 
-test "the ranges have each interval that overlaps, and start and end with one" (seed: u64) {
+fn any_interval(edit rng: Rng, middle: Int) -> Interval {
+  reach = if rng.below(10) == 0 { 100 } else { 6 }
+  Interval { start: middle - rng.below(reach), end: middle + rng.below(reach) }
+}
+
+test "the ranges have just the regions that overlap, in order" (seed: u64) {
   var rng = random.new(seed)
-  intervals = List.filled_by(rng.below(100), at => {
-    reach = if rng.below(10) == 0 { 100 } else { 3 }
-    Interval { start: at - rng.below(reach), end: at + rng.below(reach) }
+  regions = List.filled_by(rng.below(100), at => Region {
+    columns: any_interval(edit rng, at),
+    rows: any_interval(edit rng, at % 8),
   })
 
-  start = rng.below(110) - 5
-  (target, gap) = (Interval { start, end: start + rng.below(9) }, 1 + rng.below(4))
-  ranges = Reaches.new(intervals).over(target, gap)
-  for at, interval in intervals {
-    if interval.overlaps(target) { expect ranges.any(range => range.has(at)) }
+  target = Region {
+    columns: any_interval(edit rng, rng.below(110) - 5),
+    rows: any_interval(edit rng, 4),
+  }
+
+  ranges = Reaches.new(regions).over(target)
+  for at, region in regions {
+    expect ranges.any(range => range.has(at)) == region.overlaps(target)
   }
 
   for at, range in ranges {
-    expect intervals[range.start].overlaps(target) and intervals[range.end - 1].overlaps(target)
-    if at > 0 { expect range.start - ranges[at - 1].end >= gap }
+    expect not range.is_empty()
+    if at > 0 { expect range.start > ranges[at - 1].end }
   }
 }

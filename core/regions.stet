@@ -90,6 +90,10 @@ pub spec fn Region.has(self, x: Int, y: Int) -> Bool {
   @columns.start <= x < @columns.end and @rows.start <= y < @rows.end
 }
 
+pub spec fn Region.meets(self, other: Region) -> Bool {
+  @columns.meets(0, other.columns) and @rows.meets(0, other.rows)
+}
+
 pub spec fn Region.has_pixels(self) -> Bool {
   @columns.start < @columns.end and @rows.start < @rows.end
 }

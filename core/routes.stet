@@ -72,7 +72,7 @@ pub data Route {
   main_columns: Interval = Interval {},
   origin: Int = 0,
 
-  // The columns that each run draws on, if there are more than `few_runs`.
+  // The pixels that each run draws on, if there are more than `few_runs`.
   reaches: Frozen<Reaches>? = none,
 }
 
@@ -158,7 +158,7 @@ pub spec fn Route.is_summarized(self, blocks: [Block]) -> Bool {
       and (run.at == @main.at or not run.source_columns.meets(0, @main_columns))
   })
     and (@main_columns.end <= @main_columns.start or @has_main_run(blocks))
-    and (if @reaches is some(found) { are_columns_of(found.intervals, @runs) })
+    and (if @reaches is some(found) { are_sources_of(found.regions, @runs, blocks) })
 }
 
 // Whether all the dots of a line that draw on `target` are covered.
@@ -252,7 +252,7 @@ internal fn Route.summarize(edit self, blocks: [Block]) {
     }
   }
 
-  @reaches = reaches_of(@runs)
+  @reaches = reaches_of(@runs, blocks)
   if @main.count == 0 { return }
   block = blocks[@main.block]
   @origin = @main.at - @main.x / @step * block.lanes.size
@@ -275,11 +275,13 @@ internal fn Route.summarize(edit self, blocks: [Block]) {
   }
 }
 
-fn reaches_of(runs: [Run]) -> Frozen<Reaches>? {
-  claim if result is some(found) { are_columns_of(found.intervals, runs) }
+fn reaches_of(runs: [Run], blocks: [Block]) -> Frozen<Reaches>? {
+  claim if result is some(found) { are_sources_of(found.regions, runs, blocks) }
 
   if runs.size <= few_runs { return none }
-  Frozen.of(Reaches.new(runs.map(run => run.source_columns)))
+  regions =
+    runs.map(run => Region { columns: run.source_columns, rows: blocks[run.block].sources.rows })
+  Frozen.of(Reaches.new(regions))
 }
 
 // Whether each of the line's dots draws on some of these rows.
@@ -308,7 +310,7 @@ internal fn Route.affected(self, blocks: [Block], target: Region) -> Affected {
       }
     }
   } else if @reaches is some(reaches) {
-    ranges = reaches.over(target.columns, 1)
+    ranges = reaches.over(target)
     for done, near in ranges {
       proof runs_are_missed(affected, self, blocks, target, end_of(ranges, done), near.start)
       @add_runs(blocks, near, target, edit affected)

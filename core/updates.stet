@@ -3,8 +3,9 @@
 part proofs/updates
 
 import ./blends
+import ./far_dots { FarDots }
 import ./plans { Line, Plan, near_rows }
-import ./reaches { Reaches, end_of }
+import ./reaches { end_of }
 import ./regions { Interval, Region }
 import ./routes { Affected }
 
@@ -96,8 +97,8 @@ pub fn find_damage(plan: Plan, changed: Region) -> Damage {
   claim result.covers(plan, changed)
 
   lines = plan.lines_over(plan.source_rows, 1, changed.rows)
-  if plan.reaches is some(reaches) and are_too_many(plan, lines, changed.rows) {
-    return search_reaches(plan, changed, reaches)
+  if plan.far_dots is some(far) and are_too_many(plan, lines, changed.rows) {
+    return search_ranges(plan, changed, lines_to_search(plan, changed, far))
   }
 
   damage = search_lines(plan, changed, lines)
@@ -105,33 +106,71 @@ pub fn find_damage(plan: Plan, changed: Region) -> Damage {
   damage
 }
 
-// Searches only the lines that draw on the change's rows.
-fn search_reaches(plan: Plan, changed: Region, reaches: Reaches) -> Damage {
+// Returns the lines that are near a change, and those that draw on it from far away.
+fn lines_to_search(plan: Plan, changed: Region, far: FarDots) -> List<Interval> {
+  proved require far.is_for(plan.lines, plan.routes, plan.blocks)
+  claim are_apart(result, plan.lines.size) and have_all_dots(result, plan, changed)
+
+  far_lines = far.lines_over(changed)
+  proof far_dots.found_lines_exist(plan, far, changed, far_lines)
+  var ranges = far_lines.map(line => Interval { start: line, end: line + 1 })
+  ranges.push(plan.lines_over(far.own_rows, 1, changed.rows))
+  prove have_all_dots(ranges, plan, changed) by {
+    prove every at in 0..plan.data_size {
+      not plan.dot_at(at).draws_on(changed) or is_in_ranges(plan.line_at(at), ranges)
+    } by {
+      if plan.dot_at(at).draws_on(changed) {
+        far_dots.dot_is_near_or_found(plan, far, changed, far_lines, at)
+      }
+    }
+  }
+
+  joined(ranges, plan.lines_per_row, plan.lines.size)
+}
+
+// Puts ranges in order, and joins those that overlap or are less than `gap` apart.
+fn joined(take ranges: List<Interval>, gap: Size, size: Size) -> List<Interval> {
+  proved require every range in ranges { 0 <= range.start <= range.end <= size }
+  claim are_apart(result, size)
+  claim every range in old ranges { result.any(join => join.holds(range, 0)) }
+
+  ranges.sort_by_int(range => range.start)
+  var joins = List<Interval>()
+  for done, range in ranges {
+    invariant are_apart(joins, size)
+    invariant every other in ranges[..done] { joins.any(join => join.holds(other, 0)) }
+    invariant every join in joins {
+      every other in ranges[done..] { join.start <= other.start }
+    }
+
+    if edit joins.last() is some(last) and range.start - last.end < gap {
+      last.end = max(last.end, range.end)
+    } else {
+      joins.push(range)
+    }
+  }
+
+  joins
+}
+
+fn search_ranges(plan: Plan, changed: Region, ranges: [Interval]) -> Damage {
   proved require changed.rows.start >= 0
-  proved require plans.are_rows_of(reaches.intervals, plan.lines, plan.routes)
+  proved require are_apart(ranges, plan.lines.size) and have_all_dots(ranges, plan, changed)
   claim every strip in result.strips { strip.is_sound(plan) }
   claim result.covers(plan, changed)
 
   var damage = Damage { spans: [], strips: [], faces: Region {} }
-  ranges = reaches.over(changed.rows, plan.lines_per_row)
   for done, lines in ranges {
     invariant damage.covers_lines(plan, changed, 0, end_of(ranges, done))
 
-    proof lines_are_missed(plan, changed, reaches, damage, end_of(ranges, done), lines.start)
+    proof lines_are_missed(plan, changed, ranges, damage, done)
     later = search_lines(plan, changed, lines)
     damage.spans.extend(later.spans)
     damage.strips.extend(later.strips)
     damage.faces = damage.faces.hull(later.faces)
   }
 
-  proof lines_are_missed(
-    plan,
-    changed,
-    reaches,
-    damage,
-    end_of(ranges, ranges.size),
-    plan.lines.size,
-  )
+  proof lines_are_missed(plan, changed, ranges, damage, ranges.size)
   proof all_lines_are_covered(plan, changed, damage)
   damage
 }

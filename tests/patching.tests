@@ -2,9 +2,10 @@
 
 import random
 import subpixel {
-  Cell, Color, Curve, Curves, Dot, Mapper, Panel, Rect, Screen, Span, Update, Wire, WrongPatchSize,
+  Cell, Color, Corners, Curve, Curves, Dot, Mapper, Panel, Rect, Screen, Span, Update, Wire,
+  WrongPatchSize,
 }
-import ./helpers { any_curves, any_rect, any_setup }
+import ./helpers { any_curves, any_rect, any_setup, slanting }
 import ../patterns
 
 const black_white_black: List<u8> = [0, 0, 0, 255, 255, 255, 0, 0, 0]
@@ -48,6 +49,32 @@ test "a patch affects the dots on both sides of it" {
   }
 
   expect screen.data == zeros(8) + [86, 169, 255, 169, 86] + zeros(8)
+}
+
+fn pixel(x: Int, y: Int) -> Rect { Rect { x, y, width: 1, height: 1 } }
+
+test "beside a slanting cut, a pixel has a span in each line that draws on it" {
+  var screen = Screen.new(Mapper.new(slanting(24)))
+  update = screen.patch(pixel(18, 18), [255; 3])
+  expect update.spans.map(span => (span.start, span.end))
+    == [207, 276, 345, 450, 474].map(at => (at, at + 1))
+  expect update.area == Rect { x: 9, y: 8, width: 10, height: 12 }
+}
+
+test "along a sliver, a pixel's one span goes back to the far dot that draws on it" {
+  dots: List<Dot> = [
+    Dot { color: :red, x: 3, y: 6, width: 3, height: 10 },
+    Dot { color: :green, x: 9, y: 6, width: 3, height: 10 },
+    Dot { color: :blue, x: 6, y: 18, width: 3, height: 10 },
+  ]
+
+  cell = Cell.new(1, 2, dots, [Wire { dots: [0, 1, 2] }])
+  corners = Corners { bottom_right: :steps([99]) }
+  var screen = Screen.new(Mapper.new(Panel { cell, width: 100, height: 2, corners }))
+  expect screen.patch(pixel(50, 0), [255; 3]) == Update {
+    spans: [Span { line: 0, start: 2, end: 154 }],
+    area: Rect { x: 0, y: 0, width: 52, height: 2 },
+  }
 }
 
 fn expect_overlapping_patches(edit screen: Screen) {

@@ -8,7 +8,7 @@ import subpixel {
   Vectors, Wire,
 }
 import ../patterns
-import ./helpers { Setup, any_curves, any_rect, any_setup, comb }
+import ./helpers { Setup, any_curves, any_rect, any_setup, comb, slanting }
 import ./model { ModelDot, model_lines, plain_sources }
 
 data Mismatch { name: Text, at: Int }
@@ -187,6 +187,7 @@ fn main() {
   try_panel("tallest", patterns.delta(), 3, 65_535, :square)
   try_panel("sparse", sparse_cell(), 300, 300, :round(150))
   try_shape("comb", comb(90))
+  try_shape("slanting", slanting(180))
   sliver = Corners {
     top_left: :steps(List.filled(300, u16(1))),
     bottom_right: :steps(List.filled(600, u16(1))),

@@ -1,6 +1,6 @@
 import random { Rng }
 import subpixel { Corner, Corners, Curves, Mapper, Panel, PanelDot, Rect, Span, Update, WrongSize }
-import ./helpers { Setup, any_cell, any_curves, any_rect, any_setup, comb }
+import ./helpers { Setup, any_cell, any_curves, any_rect, any_setup, any_slanted_panel, comb }
 import ../patterns
 
 test "partial updates give the same bytes as a plain full conversion" (seed: u64) {
@@ -148,6 +148,12 @@ test "an update finds the dots that draw on a sliver from far away" (seed: u64) 
 test "an update finds its dots in a line whose cells are all different" (seed: u64) {
   var rng = random.new(seed)
   expect_right_updates(comb(40 + rng.below(20)), edit rng)
+}
+
+test "an update finds the dots that draw on it from across a slanting cut" (seed: u64) {
+  set_time_limit(120s)
+  var rng = random.new(seed)
+  expect_right_updates(any_slanted_panel(edit rng, 140), edit rng)
 }
 
 fn round_stripes() -> Mapper {

@@ -76,8 +76,12 @@ spec fn Affected.has_runs(self, route: Route, blocks: [Block], target: Region, e
     }
 }
 
-spec fn are_columns_of(intervals: [Interval], runs: [Run]) -> Bool {
-  intervals.size == runs.size and every at, run in runs { intervals[at] == run.source_columns }
+spec fn are_sources_of(regions: [Region], runs: [Run], blocks: [Block]) -> Bool {
+  regions.size == runs.size and every at, run in runs {
+    blocks.get(run.block) is some(block)
+      and regions[at].columns == run.source_columns
+      and regions[at].rows == block.sources.rows
+  }
 }
 
 spec fn Affected.widens(self, before: Affected) -> Bool {
@@ -123,7 +127,7 @@ spec fn are_cells_over(
   }
 }
 
-proof fn between(first: Int, cell: Int, last: Int, step: Int) {
+pub proof fn between(first: Int, cell: Int, last: Int, step: Int) {
   require first <= cell <= last
   claim min(first * step, last * step) <= cell * step <= max(first * step, last * step)
 }
@@ -140,9 +144,8 @@ proof fn widening_keeps_run(
 }
 
 proof fn run_is_missed(affected: Affected, block: Block, run: Run, target: Region) {
-  require block.is_sound(),
-    run.has_columns_of(block),
-    not run.source_columns.meets(0, target.columns)
+  require block.is_sound(), run.has_columns_of(block)
+  require not Region { columns: run.source_columns, rows: block.sources.rows }.meets(target)
   claim affected.has_run(block, run, target)
 }
 
@@ -156,7 +159,7 @@ proof fn runs_are_missed(
 ) {
   require route.is_on(blocks), route.is_summarized(blocks), start <= end <= route.runs.size
   require affected.has_runs(route, blocks, target, start)
-  require route.reaches is some(found) and found.misses(target.columns, start, end)
+  require route.reaches is some(found) and found.misses(target, start, end)
   claim affected.has_runs(route, blocks, target, end)
 }
 

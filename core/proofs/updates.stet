@@ -422,24 +422,41 @@ proof fn far_lines_are_missed(plan: Plan, changed: Region, lines: Interval, dama
   }
 }
 
+// Whether the ranges are in order, don't overlap, and lie between 0 and `size`.
+spec fn are_apart(ranges: [Interval], size: Int) -> Bool {
+  (every range in ranges { 0 <= range.start <= range.end <= size })
+    and every later in 0..ranges.size {
+      every earlier in 0..later { ranges[earlier].end <= ranges[later].start }
+    }
+}
+
+spec fn is_in_ranges(line: Int, ranges: [Interval]) -> Bool {
+  ranges.any(range => range.start <= line < range.end)
+}
+
+// Whether each dot that draws on `changed` is in one of these ranges of lines.
+spec fn have_all_dots(ranges: [Interval], plan: Plan, changed: Region) -> Bool {
+  every at in 0..plan.data_size {
+    not plan.dot_at(at).draws_on(changed) or is_in_ranges(plan.line_at(at), ranges)
+  }
+}
+
+// No line between the first `done` ranges and the next has to be searched.
 proof fn lines_are_missed(
   plan: Plan,
   changed: Region,
-  reaches: Reaches,
+  ranges: [Interval],
   damage: Damage,
-  start: Int,
-  end: Int,
+  done: Int,
 ) {
-  require plans.are_rows_of(reaches.intervals, plan.lines, plan.routes)
-  require damage.covers_lines(plan, changed, 0, start), start <= end
-  require reaches.misses(changed.rows, start, end)
-  claim damage.covers_lines(plan, changed, 0, end)
+  require are_apart(ranges, plan.lines.size), have_all_dots(ranges, plan, changed)
+  require 0 <= done <= ranges.size, damage.covers_lines(plan, changed, 0, end_of(ranges, done))
 
-  unfold plans.are_rows_of(reaches.intervals, plan.lines, plan.routes)
+  spec next = if done < ranges.size { ranges[done].start } else { plan.lines.size }
+  claim damage.covers_lines(plan, changed, 0, next)
+
   prove every at in 0..plan.data_size {
-    not (start <= plan.line_at(at) < end) or not plan.dot_at(at).draws_on(changed)
-  } by {
-    plans.dot_has_footprint(plan, at)
+    not (end_of(ranges, done) <= plan.line_at(at) < next) or not plan.dot_at(at).draws_on(changed)
   }
 }
 
