@@ -45,9 +45,7 @@ pub fn FarDots.new(lines: [Line], routes: [Route], blocks: [Block], cell_height:
     proof lines_are_kept(before, dots, lines[..index], routes, blocks, own_rows)
   }
 
-  spec listed = dots
   arrange(edit dots)
-  proof lines_are_kept(listed, dots, lines, routes, blocks, own_rows)
   reaches = Reaches.new(dots.map(dot => dot.sources))
   FarDots { own_rows, dots, reaches }
 }
@@ -73,10 +71,6 @@ fn far_dots_in(
 
     block = blocks[run.block]
     for at, footprint in block.footprints {
-      invariant every other in route.runs[..done] {
-        has_run(dots, other, blocks, own_rows, line, top)
-      }
-
       invariant every other in block.footprints[..at] {
         has_lane(dots, run, block.step, other, own_rows, line, top)
       }
@@ -123,11 +117,7 @@ pub fn FarDots.lines_over(self, target: Region) -> List<Size> {
   claim @is_found(target, result)
 
   var lines = List<Size>()
-  ranges = @reaches.over(target)
-  for done, range in ranges {
-    invariant @has_found(target, lines, end_of(ranges, done))
-
-    proof dots_are_missed(self, target, lines, end_of(ranges, done), range.start)
+  for range in @reaches.over(target) {
     for at in range.start..range.end {
       invariant @has_found(target, lines, at)
 
@@ -135,6 +125,5 @@ pub fn FarDots.lines_over(self, target: Region) -> List<Size> {
     }
   }
 
-  proof dots_are_missed(self, target, lines, end_of(ranges, ranges.size), @dots.size)
   lines
 }

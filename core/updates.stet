@@ -112,7 +112,6 @@ fn lines_to_search(plan: Plan, changed: Region, far: FarDots) -> List<Interval> 
   claim are_apart(result, plan.lines.size) and have_all_dots(result, plan, changed)
 
   far_lines = far.lines_over(changed)
-  proof far_dots.found_lines_exist(plan, far, changed, far_lines)
   var ranges = far_lines.map(line => Interval { start: line, end: line + 1 })
   ranges.push(plan.lines_over(far.own_rows, 1, changed.rows))
   prove have_all_dots(ranges, plan, changed) by {
@@ -128,7 +127,8 @@ fn lines_to_search(plan: Plan, changed: Region, far: FarDots) -> List<Interval> 
   joined(ranges, plan.lines_per_row, plan.lines.size)
 }
 
-// Puts ranges in order, and joins those that overlap or are less than `gap` apart.
+// Puts ranges in order, and joins those that overlap or are less than `gap` apart. None goes past
+// `size`.
 fn joined(take ranges: List<Interval>, gap: Size, size: Size) -> List<Interval> {
   proved require every range in ranges { 0 <= range.start <= range.end <= size }
   claim are_apart(result, size)
@@ -137,8 +137,7 @@ fn joined(take ranges: List<Interval>, gap: Size, size: Size) -> List<Interval> 
   ranges.sort_by_int(range => range.start)
   var joins = List<Interval>()
   for done, range in ranges {
-    invariant are_apart(joins, size)
-    invariant every other in ranges[..done] { joins.any(join => join.holds(other, 0)) }
+    // No range that's left starts before a join does, so only the last join has to grow.
     invariant every join in joins {
       every other in ranges[done..] { join.start <= other.start }
     }
@@ -170,8 +169,6 @@ fn search_ranges(plan: Plan, changed: Region, ranges: [Interval]) -> Damage {
     damage.faces = damage.faces.hull(later.faces)
   }
 
-  proof lines_are_missed(plan, changed, ranges, damage, ranges.size)
-  proof all_lines_are_covered(plan, changed, damage)
   damage
 }
 

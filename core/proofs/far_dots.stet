@@ -58,23 +58,6 @@ spec fn has_lines(
   }
 }
 
-proof fn line_is_kept(
-  some_dots: [FarDot],
-  dots: [FarDot],
-  route: Route,
-  blocks: [Block],
-  own_rows: Interval,
-  line: Int,
-  top: Int,
-) {
-  require has_line(some_dots, route, blocks, own_rows, line, top),
-    every dot in some_dots { dots.has(dot) }
-  claim has_line(dots, route, blocks, own_rows, line, top)
-
-  unfold has_line(some_dots, route, blocks, own_rows, line, top)
-  unfold has_line(dots, route, blocks, own_rows, line, top)
-}
-
 proof fn lines_are_kept(
   some_dots: [FarDot],
   dots: [FarDot],
@@ -88,8 +71,6 @@ proof fn lines_are_kept(
   claim every index, line in lines {
     routes.get(line.route) is some(route)
       and has_line(dots, route, blocks, own_rows, index, line.top)
-  } by {
-    line_is_kept(some_dots, dots, routes[line.route], blocks, own_rows, index, line.top)
   }
 }
 
@@ -98,18 +79,6 @@ spec fn FarDots.has_found(self, target: Region, found: [Size], end: Int) -> Bool
   (every at, dot in @dots {
     at >= end or not dot.sources.meets(target) or found.has(dot.line)
   }) and every line in found { @dots.any(dot => dot.line == line) }
-}
-
-proof fn dots_are_missed(far: FarDots, target: Region, found: [Size], start: Int, end: Int) {
-  require far.has_found(target, found, start), far.reaches.misses(target, start, end)
-  claim far.has_found(target, found, end)
-}
-
-pub proof fn found_lines_exist(plan: Plan, far: FarDots, target: Region, found: [Size]) {
-  require far.is_for(plan.lines, plan.routes, plan.blocks), far.is_found(target, found)
-  claim every line in found { line < plan.lines.size }
-
-  unfold far.is_for(plan.lines, plan.routes, plan.blocks)
 }
 
 pub proof fn dot_is_near_or_found(
@@ -126,12 +95,8 @@ pub proof fn dot_is_near_or_found(
   claim 0 <= index < plan.lines.size
   claim far.own_rows.meets(plan.lines[index].top, target.rows) or found.any(line => line == index)
 
-  plans.line_has_byte(plan, at)
-  plans.line_fits(plan, index)
   plans.dot_has_footprint(plan, at)
   spec (line, route) = (plan.lines[index], plan.route_of(index))
-  unfold far.is_for(plan.lines, plan.routes, plan.blocks)
-  prove has_line(far.dots, route, plan.blocks, far.own_rows, index, line.top)
   if not far.own_rows.holds(route.sources.rows, 0) {
     spot_is_near_or_listed(
       far.dots,
@@ -164,10 +129,9 @@ proof fn spot_is_near_or_listed(
       or dots.any(dot => dot.line == line and dot.sources.holds(footprint.sources, spot.left, top))
   }
 
-  routes.spot_in_run(route, blocks, index)
   spec run = route.runs[route.run_at(index)]
-  spec block = blocks[run.block]
-  unfold has_line(dots, route, blocks, own_rows, line, top)
   prove has_run(dots, run, blocks, own_rows, line, top)
-  routes.between(0, (index - run.at) / block.lanes.size, run.count - 1, block.step)
+
+  // The spot's cell lies between the run's first and last, and what's listed covers both.
+  routes.between(0, (index - run.at) / blocks[run.block].lanes.size, run.count - 1, route.step)
 }

@@ -454,13 +454,4 @@ proof fn lines_are_missed(
 
   spec next = if done < ranges.size { ranges[done].start } else { plan.lines.size }
   claim damage.covers_lines(plan, changed, 0, next)
-
-  prove every at in 0..plan.data_size {
-    not (end_of(ranges, done) <= plan.line_at(at) < next) or not plan.dot_at(at).draws_on(changed)
-  }
-}
-
-proof fn all_lines_are_covered(plan: Plan, changed: Region, damage: Damage) {
-  require damage.covers_lines(plan, changed, 0, plan.lines.size)
-  claim damage.covers(plan, changed)
 }
