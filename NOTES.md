@@ -11,15 +11,17 @@
 6. Brightness goes to the dots that exist. A pixel that's cut off lights nothing.
 7. The bytes are the same whatever the processor, the `vectors` or the number of cores.
 8. Asking for a preview gives a picture of at most 500,000,000 pixels or a refusal. It's refused only for
-   too many pixels or for data of the wrong size, and without first taking its memory.
+   too many pixels or for data of the wrong size, and without first taking its memory. The caller must keep
+   the scale at least 1, or its program stops.
 9. With curves, each dot that exists gets a level that its color has, and no other level's light is nearer
    to what it wants. A dot that's cut off is sent as zero or left out, even if level 0 gives some light.
 10. A curve has 2 to 256 levels, whose lights are from 0 to 65,535, never fall, and end higher than they
     start. The picture's has 256. Any other curve is refused.
 11. A screen's data is a plain full conversion of a black picture with its patches drawn on it in order. A
     patch returns the same spans and area as an update of its rectangle.
-12. A patch is refused unless it has exactly its rectangle's pixels, however large that is. A refused patch
-    changes nothing, and the driver can go on with the next.
+12. A patch is refused unless it has exactly its rectangle's pixels. A refused patch changes nothing, and
+    the driver can go on with the next. The caller must keep any rectangle's sides from 0 to 2^56, or its
+    program stops.
 13. A patch's cost follows its own size and that of its spans, and not the panel's.
 14. A program that adds the package can be released, whichever of its calls it uses.
 

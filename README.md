@@ -56,6 +56,8 @@ demo/main.stet drives a round watch screen, in sRGB. Build it with `stet build d
 | `preview(data, scale)` | Draws the dots, enlarged. The scale is optional, and has the limits below. |
 | `lines()`, `dot_at(at)` | Say where each line is in the data, and which dot and weights a byte has. |
 
+**You must keep to two limits: a `Rect`'s width and height are from 0 to 2^56, and a preview's scale is at least 1.** Any other number stops your program at the line that passes it, and isn't a failure that you can catch. A rectangle's `x` and `y` may be any Int.
+
 ## Patches
 Toolkits for small screens draw into a little buffer, and hand over one rectangle at a time, with only its pixels. Pass each of these patches to a `Screen`, which keeps the panel data up to date.
 
@@ -67,8 +69,12 @@ import local/subpixel/patterns
 fn send(line: Int, bytes: [u8]) { Console.print("line {line}: {codec.hex(bytes)}") }
 
 // The toolkit calls this with each rectangle that it has redrawn, and then reuses its buffer.
-fn flush(edit screen: Screen, rect: Rect, pixels: [u8]) {
-  update = screen.patch(rect, pixels) catch e {
+fn flush(edit screen: Screen, x: Int, y: Int, across: Int, down: Int, pixels: [u8]) {
+  // A side that's out of range would stop the program, so skip an inverted rectangle.
+  width = Size.of(across) else return
+  height = Size.of(down) else return
+
+  update = screen.patch(Rect { x, y, width, height }, pixels) catch e {
     Log.line("{e}")  // Nothing has changed, so carry on with the next patch.
     return
   }
@@ -84,8 +90,9 @@ fn main() {
   for line in mapper.lines() { send(line.line, screen.data[line.start..line.end]) }
 
   buffer: List<u8> = [0, 0, 0, 255, 255, 255, 0, 0, 0]
-  flush(edit screen, Rect { x: 2, y: 0, width: 3, height: 1 }, buffer)
-  flush(edit screen, Rect { x: 6, y: 1, width: 2, height: 1 }, buffer[3..])
+  flush(edit screen, 4, 0, -1, 1, [])  // This one is skipped.
+  flush(edit screen, 2, 0, 3, 1, buffer)
+  flush(edit screen, 6, 1, 2, 1, buffer[3..])
 }
 ```
 
@@ -93,6 +100,7 @@ fn main() {
 - **`patch(rect, pixels)`** takes the rectangle's pixels in the mapper's format, row by row from the top. Its rows are never padded, whatever the mapper's row size. It returns the same `spans` and `area` as `update`. Where patches overlap, the later one shows.
 - **A rectangle may be empty, or stick out past the panel.** The patch still has the pixels of all of it, and only those on the panel count.
 - **A patch of any other size is refused** with `WrongPatchSize`, and changes nothing.
+- **You must keep a rectangle's sides from 0 to 2^56.** Check a toolkit's with `Size.of`, as `flush` does, which returns none for any other number.
 
 A screen keeps its own mapper, the panel data and one whole picture without padding, since the dots at a patch's edge also draw on the pixels around it.
 
@@ -131,6 +139,7 @@ The weights, lines, spans and areas are the same as without curves. A mapper wit
 
 ## The size of a preview
 A preview has the panel's width times its height times the square of the scale in pixels, whatever the corners cut off. Each takes 3 bytes, and `ppm()` makes a second copy.
+- **A scale must be at least 1,** or your program stops. `Scale.of(number)` returns none for one that isn't.
 - **More than 500,000,000 pixels are refused,** with `TooManyPixels`. Its `largest_scale` is the largest that the panel allows, or none if even 1 is too large, and its text says the same. If the data has the wrong size too, the failure is `WrongSize`.
 - **With no scale,** you get the largest from 1 to 12 that makes at most 100,000,000 pixels, or 1 if none does. A scale that you give is never changed.
 

@@ -88,7 +88,8 @@ WrongSize is Shown {
   }
 }
 
-// A rectangle of the picture's pixels.
+// A rectangle of the picture's pixels. Making one with a side that isn't from 0 to 2^56 panics, so
+// check a toolkit's with `Size.of`.
 pub data Rect { x: Int, y: Int, width: Size, height: Size }
 
 // All that a change to part of the picture can affect. That's usually more than the part itself,

@@ -2,7 +2,7 @@
 
 import random
 import subpixel {
-  Cell, Color, Corners, Curve, Curves, Dot, Mapper, Panel, Rect, Screen, Span, Update, Wire,
+  Cell, Color, Corners, Curve, Curves, Dot, Mapper, Panel, Rect, Scale, Screen, Span, Update, Wire,
   WrongPatchSize,
 }
 import ./helpers { any_curves, any_rect, any_setup, slanting }
@@ -149,6 +149,25 @@ test "a patch may be as far off, or as long and empty, as a rectangle can be" {
   }
 
   expect screen.data == zeros(18)
+}
+
+test "the widest rectangle is refused for its size, and affects the rest of its line" {
+  mapper = Mapper.new(Panel { cell: patterns.stripe(), width: 7, height: 2 })
+  var screen = Screen.new(mapper)
+  widest = Rect { x: 2, y: 0, width: 1 << 56, height: 1 }
+  expect screen.patch(widest, []) fails WrongPatchSize { size: 0, .. }
+  expect mapper.affected_by(widest) == Update {
+    spans: [Span { line: 0, start: 5, end: 21 }],
+    area: Rect { x: 1, y: 0, width: 6, height: 1 },
+  }
+
+  _ = screen.patch(Rect { x: 2, y: 0, width: 3, height: 1 }, black_white_black)
+  expect screen.data == zeros(8) + [86, 169, 255, 169, 86] + zeros(29)
+}
+
+test "the checks that README.md gives pass just the sides and scales that are in range" {
+  expect [-1, 0, 1 << 56, (1 << 56) + 1].filter(side => Size.of(side) is not none) == [0, 1 << 56]
+  expect [-1, 0, 1, 2].filter(scale => Scale.of(scale) is not none) == [1, 2]
 }
 
 test "a new screen's data isn't zeros if the picture's black gives light" {

@@ -1,7 +1,9 @@
 // Uses each call that README.md names, so that its release needs all that any driver's would.
 // test/releases.sh releases it from its own project.
 
-import subpixel { Cell, Color, Corners, Curve, Curves, Dot, Mapper, Panel, Rect, Screen, Wire }
+import subpixel {
+  Cell, Color, Corners, Curve, Curves, Dot, Mapper, Panel, Rect, Scale, Screen, Wire,
+}
 import ../../patterns
 
 fn show(data: [u8]) { Console.print("{data.map(byte => Int(byte))}") }
@@ -17,7 +19,7 @@ fn use_mapper(cell: Cell, curves: Curves?) {
   changed = Rect { x: 3, y: 3, width: 1, height: 1 }
   is_same = mapper.update(picture, changed, edit data) == mapper.affected_by(changed)
   has_dots = mapper.lines().all(line => mapper.dot_at(line.start) is not none)
-  has_preview = mapper.preview(data, 2).ppm().starts_with("P6\n16 16\n")
+  has_preview = mapper.preview(data, Scale.of(2)).ppm().starts_with("P6\n16 16\n")
   if not (is_same and has_dots and has_preview and data.size == mapper.data_size()) {
     panic("the mapper's calls agree")
   }
