@@ -26,8 +26,8 @@
 14. A program that adds the package can be released, whichever of its calls it uses.
 
 ## Other rules
-- A thin line may vanish where a dot draws on more than 128 pixels. Such cells are accepted, and their
-  weights are out of 128 like any other's.
+- A pixel may light nothing if it's less than 1/128 of each dot that it falls to. Such cells are accepted,
+  and their weights are out of 128 like any other's.
 - `vectors` is `:wide` by default, and `convert_into` stays on one core.
 - Bytes are blended as they come unless the mapper has curves. It has all four of them, or none.
 - A curve with several faults is refused for its length, or else for its first bad level, or else for never
@@ -38,8 +38,7 @@
 - Dots may overlap. In a preview each lights only its own channel, and the brighter of two of one color shows.
 - A line that lies wholly beyond the bottom or right edge isn't counted. One that's wholly cut off by
   corners keeps its number, even if it has no bytes.
-- A share of less than 1/128 of a dot may be rounded to nothing. Without curves, a dot's byte is rounded to the
-  nearest, with halves going up.
+- Without curves, a dot's byte is rounded to the nearest, with halves going up.
 - A dot counts as affected if the change overlaps the smallest rectangle around its sources. A span runs
   from a line's first affected dot to its last, so it may include bytes that haven't changed.
 - An update's area covers the whole face of each affected dot, in whole pixels, up to the panel's edges.

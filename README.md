@@ -146,7 +146,7 @@ A preview has the panel's width times its height times the square of the scale i
 ## How brightness is shared
 Each point of the panel gives its red to the nearest red dot that exists, and likewise its green and blue. Dots that tie split it equally. A dot shows the average of the points that it gets, which are measured 12 by 12 to a pixel and rounded to weights out of 128. So at an edge or a corner, the remaining dots take over from the missing ones. Without curves, bytes are blended as they are.
 
-**A thin line may vanish where a dot draws on more than 128 pixels,** since some of them then get no weight. Such cells are accepted. With one dot of a color in a 16 by 16 cell, an upright line one pixel wide is either dark or twice as bright as it should be.
+**A pixel may light nothing if it's less than 1/128 of each dot that it falls to,** since such a share may be rounded to no weight. Such cells are accepted. It can happen even where no dot draws on 128 pixels, since a dot may have only part of those at its edge: with one dot of each color at 6, 6 in a 10 by 10 cell, a white pixel at 15, 10 lights nothing. A thin line may vanish too. With one dot of a color in a 16 by 16 cell, an upright line one pixel wide is either dark or twice as bright as it should be.
 
 ## Speed
 bench/driver.stet measured these on one core of an AMD EPYC with AVX-512, for RGB pictures without curves, and the setup on an Intel Xeon. Its updates are mostly glyphs and icons, with one in fifty a band across the panel. BGRA takes about as long, apart from the phone's frames, which wait for memory and take 0.4 ms. bench/main.stet times single calls on the ready-made cells.

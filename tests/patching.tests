@@ -77,6 +77,14 @@ test "along a sliver, a pixel's one span goes back to the far dot that draws on 
   }
 }
 
+test "a pixel that's less than 1/128 of each dot that it falls to may light nothing" {
+  dots = Color.all.map(color => Dot { color, x: 6, y: 6, width: 3, height: 10 })
+  cell = Cell.new(10, 10, dots, [Wire { dots: [0, 1, 2] }])
+  var screen = Screen.new(Mapper.new(Panel { cell, width: 40, height: 40 }))
+  expect screen.patch(pixel(15, 10), [255; 3]).spans == [Span { line: 1, start: 15, end: 21 }]
+  expect screen.data == zeros(48)
+}
+
 fn expect_overlapping_patches(edit screen: Screen) {
   _ = screen.patch(Rect { x: 1, y: 0, width: 2, height: 2 }, counting(1, 12))
   later = Rect { x: 0, y: 1, width: 2, height: 1 }
