@@ -143,6 +143,8 @@ A preview has the panel's width times its height times the square of the scale i
 - **More than 500,000,000 pixels are refused,** with `TooManyPixels`. Its `largest_scale` is the largest that the panel allows, or none if even 1 is too large, and its text says the same. If the data has the wrong size too, the failure is `WrongSize`.
 - **With no scale,** you get the largest from 1 to 12 that makes at most 100,000,000 pixels, or 1 if none does. A scale that you give is never changed.
 
+**A preview's time grows with how much the dots overlap,** since each is drawn in full. With a 1 by 1 cell on a panel of 1080 by 2400, the default preview takes 0.2 s with dots one pixel across, and 6 to 12 s with dots 16 pixels across.
+
 ## How brightness is shared
 Each point of the panel gives its red to the nearest red dot that exists, and likewise its green and blue. Dots that tie split it equally. A dot shows the average of the points that it gets, which are measured 12 by 12 to a pixel and rounded to weights out of 128. So at an edge or a corner, the remaining dots take over from the missing ones. Without curves, bytes are blended as they are.
 
