@@ -1,4 +1,5 @@
 # Reviews
+Both reviews' bugs have since been fixed. README.md now gives the limits and the costs that they asked about.
 
 ## 2027-01-09, a second look after patches were added
 I found one bug: a program that uses `Screen` can't be released. I found no wrong byte, span, area or preview. The code hasn't changed since the review below, so its bug is still open too.
