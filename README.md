@@ -98,7 +98,7 @@ fn main() {
 
 - **`Screen.new(mapper)`** shows a black picture, with every byte 0. Its `data` is the panel data, which suits that mapper's `lines` and `preview`. With curves it needn't start as zeros.
 - **`patch(rect, pixels)`** takes the rectangle's pixels in the mapper's format, row by row from the top. Its rows are never padded, whatever the mapper's row size. It returns the same `spans` and `area` as `update`. Where patches overlap, the later one shows.
-- **A rectangle may be empty, or stick out past the panel.** The patch still has the pixels of all of it, and only those on the panel count.
+- **A rectangle may be empty, or stick out past the panel,** as it may for `update`. The patch still has the pixels of all of it, and only those on the panel count.
 - **A patch of any other size is refused** with `WrongPatchSize`, and changes nothing.
 - **You must keep a rectangle's sides from 0 to 2^56.** Check a toolkit's with `Size.of`, as `flush` does, which returns none for any other number.
 
