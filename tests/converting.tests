@@ -1,7 +1,6 @@
 import subpixel { Corner, Corners, Mapper, Panel, WrongSize }
+import ./helpers { stripes }
 import ../patterns
-
-fn stripes(width: Int, height: Int) -> Panel { Panel { cell: patterns.stripe(), width, height } }
 
 test "a white pixel lights the nearest dots of its neighbors too" {
   picture: List<u8> = [0, 0, 0, 0, 0, 0, 255, 255, 255, 0, 0, 0, 0, 0, 0]

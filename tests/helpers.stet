@@ -1,4 +1,5 @@
-// Random panels and pictures, and the plain conversion that the vector code has to match.
+// The panels and pictures that tests share, and the plain conversion that the vector code has to
+// match.
 
 import random { Rng }
 import subpixel {
@@ -91,6 +92,17 @@ pub fn any_cell(edit rng: Rng) -> Cell {
   }
 
   Cell.new(width, height, dots, wires)
+}
+
+pub fn stripes(width: Int, height: Int = 1) -> Panel {
+  Panel { cell: patterns.stripe(), width, height }
+}
+
+// Returns a cell whose dots are all at one place, in its first column. The first `reds` are red.
+pub fn stacked_cell(width: Int = 1, height: Int = 1, y: Int = 6, reds: Int = 1) -> Cell {
+  colors = List.filled(reds, Color.red) + [:green, :blue]
+  dots = colors.map(color => Dot { color, x: 6, y, width: 4, height: 4 })
+  Cell.new(width, height, dots, [Wire { dots: List.filled_by(dots.size, dot => dot) }])
 }
 
 // Each color has a row of its own, so one row of pixels lacks two of them.

@@ -1,13 +1,9 @@
 // Converting and previewing with curves.
 
 import random
-import subpixel {
-  Cell, Color, Corners, Curve, Curves, Dot, Mapper, Panel, Rect, Span, Vectors, Wire,
-}
-import ./helpers { any_curves, any_rect, any_setup }
+import subpixel { Corners, Curve, Curves, Mapper, Panel, Rect, Span, Vectors }
+import ./helpers { any_curves, any_rect, any_setup, stacked_cell, stripes }
 import ../patterns
-
-fn stripes(width: Int) -> Panel { Panel { cell: patterns.stripe(), width, height: 1 } }
 
 // The same curve for each of the panel's colors.
 fn curves_of(picture: Curve, panel: Curve) -> Curves { Curves.new(picture, panel, panel, panel) }
@@ -73,11 +69,9 @@ test "a dot that's cut off stays at zero, even if level 0 gives some light" {
 
 // Without curves, each of these bytes is worked out just like the one before.
 test "dots that differ only in color still get their own curves" {
-  dots = Color.all.map(color => Dot { color, x: 6, y: 6, width: 4, height: 4 })
-  cell = Cell.new(1, 1, dots, [Wire { dots: [0, 1, 2] }])
+  panel = Panel { cell: stacked_cell(), width: 100, height: 2 }
   curves = Curves.new(Curve.even(256), Curve.even(2), Curve.even(3), Curve.even(4))
-  mapper =
-    Mapper.new(Panel { cell, width: 100, height: 2 }, vectors: each(Vectors.all), curves: curves)
+  mapper = Mapper.new(panel, vectors: each(Vectors.all), curves: curves)
   expect mapper.convert(List.filled(600, u8(255))) == List.filled_by(600, at => u8(1 + at % 3))
 }
 

@@ -3,6 +3,7 @@
 
 import subpixel { Mapper, Panel, Rect, Screen, TooManyPixels, WrongSize }
 import tasks
+import ./helpers { stripes }
 import ../patterns
 
 const little_memory = tasks.Limits { memory: 1_000_000 }
@@ -17,7 +18,7 @@ test "a preview at a huge scale is refused" {
 }
 
 test "a picture of the wrong size is refused on the largest panel" {
-  mapper = Mapper.new(Panel { cell: patterns.stripe(), width: 65_535, height: 65_535 })
+  mapper = Mapper.new(stripes(65_535, 65_535))
   tasks.isolated(limits: little_memory, () => {
     expect mapper.convert("abc") fails WrongSize { buffer: :picture, .. }
   })

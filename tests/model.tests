@@ -1,8 +1,8 @@
 // Compares the package with the slow model.
 
 import random
-import subpixel { Cell, Corners, Dot, Mapper, Wire }
-import ./helpers { any_cell, any_panel, any_setup }
+import subpixel { Corners, Mapper }
+import ./helpers { any_cell, any_panel, any_setup, stacked_cell }
 import ../patterns
 
 test "each byte belongs to the dot that the wiring puts there" (seed: u64) {
@@ -84,18 +84,10 @@ test "a sliver between two wide parts gives its light to the nearer one" {
   expect_plain_weights(panel, Mapper.new(panel))
 }
 
-// Returns a cell that's one pixel wide, with all of its dots at one place. The first `reds` are
-// red.
-fn stacked_cell(height: Int, y: Int, reds: Int) -> Cell {
-  colors = List.filled(reds, Color.red) + [:green, :blue]
-  dots = colors.map(color => Dot { color, x: 6, y, width: 4, height: 4 })
-  Cell.new(1, height, dots, [Wire { dots: List.filled_by(dots.size, dot => dot) }])
-}
-
 // Along a straight side, no pixel of this cell loses a dot, so nothing says how far to look.
 test "a cut is noticed from as far away as its dots would have drawn" {
   set_time_limit(120s)
-  cell = stacked_cell(16, 12 * each(0, 4, 6, 9, 11, 15) + 6, 1)
+  cell = stacked_cell(1, 16, y: 12 * each(0, 4, 6, 9, 11, 15) + 6)
   cut = Corner.steps(List.filled(each(1..18), u16(1)))
   corners = each(Corners { top_left: cut }, Corners { bottom_left: cut })
   panel = Panel { cell, width: 2, height: 96, corners }
@@ -127,7 +119,7 @@ test "the weights are exact however ragged the sides are" (seed: u64) {
 // A square's area is 2,520, so the last of these leaves less than one for each dot.
 test "any number of dots can tie for a point, and each gets the light" {
   set_time_limit(120s)
-  mapper = Mapper.new(Panel { cell: stacked_cell(1, 6, each(2, 11, 2521)), width: 1, height: 1 })
+  mapper = Mapper.new(Panel { cell: stacked_cell(reds: each(2, 11, 2521)), width: 1, height: 1 })
   data = mapper.convert([10, 20, 30])
   expect data == List.filled(data.size - 2, u8(10)) + [20, 30]
 }

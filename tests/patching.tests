@@ -2,22 +2,16 @@
 
 import random
 import subpixel {
-  Cell, Color, Corners, Curve, Curves, Dot, Mapper, Panel, Rect, Scale, Screen, Span, Update, Wire,
+  Cell, Corners, Curve, Curves, Dot, Mapper, Panel, Rect, Scale, Screen, Span, Update, Wire,
   WrongPatchSize,
 }
-import ./helpers { any_curves, any_rect, any_setup, slanting }
-import ../patterns
+import ./helpers { any_curves, any_rect, any_setup, slanting, stacked_cell, stripes }
 
 const black_white_black: List<u8> = [0, 0, 0, 255, 255, 255, 0, 0, 0]
 const nothing = Update { spans: [], area: none }
 
-fn stripes(width: Int) -> Panel { Panel { cell: patterns.stripe(), width, height: 1 } }
-
 // Each pixel has its own three dots, so the panel data is the picture.
-fn plain(width: Int, height: Int) -> Panel {
-  dots = Color.all.map(color => Dot { color, x: 6, y: 6, width: 4, height: 4 })
-  Panel { cell: Cell.new(1, 1, dots, [Wire { dots: [0, 1, 2] }]), width, height }
-}
+fn plain(width: Int, height: Int) -> Panel { Panel { cell: stacked_cell(), width, height } }
 
 fn counting(first: Int, last: Int) -> List<u8> {
   List.filled_by(last - first + 1, at => u8(first + at))
@@ -78,9 +72,7 @@ test "along a sliver, a pixel's one span goes back to the far dot that draws on 
 }
 
 test "a pixel that's less than 1/128 of each dot that it falls to may light nothing" {
-  dots = Color.all.map(color => Dot { color, x: 6, y: 6, width: 3, height: 10 })
-  cell = Cell.new(10, 10, dots, [Wire { dots: [0, 1, 2] }])
-  var screen = Screen.new(Mapper.new(Panel { cell, width: 40, height: 40 }))
+  var screen = Screen.new(Mapper.new(Panel { cell: stacked_cell(10, 10), width: 40, height: 40 }))
   expect screen.patch(pixel(15, 10), [255; 3]).spans == [Span { line: 1, start: 15, end: 21 }]
   expect screen.data == zeros(48)
 }
@@ -160,7 +152,7 @@ test "a patch may be as far off, or as long and empty, as a rectangle can be" {
 }
 
 test "the widest rectangle is refused for its size, and affects the rest of its line" {
-  mapper = Mapper.new(Panel { cell: patterns.stripe(), width: 7, height: 2 })
+  mapper = Mapper.new(stripes(7, 2))
   var screen = Screen.new(mapper)
   widest = Rect { x: 2, y: 0, width: 1 << 56, height: 1 }
   expect screen.patch(widest, []) fails WrongPatchSize { size: 0, .. }

@@ -1,6 +1,6 @@
 import random
 import subpixel { Color, Corners, Mapper, Panel, Preview, TooManyPixels, WrongSize }
-import ./helpers { Setup, any_curves, any_setup }
+import ./helpers { Setup, any_curves, any_setup, stripes }
 import ./model { nearest_level, panel_lights }
 import ../patterns
 
@@ -102,13 +102,13 @@ test "so is one with curves, whatever bytes the data has" (seed: u64) {
 }
 
 test "a preview can be saved as a PPM file" {
-  mapper = Mapper.new(Panel { cell: patterns.stripe(), width: 1, height: 1 })
+  mapper = Mapper.new(stripes(1, 1))
   expect mapper.preview("abc", 1).ppm().utf8() == "P6\n1 1\n255\nabc"
   expect mapper.preview("ab") fails WrongSize { buffer: :panel_data, size: 2, expected: 3 }
 }
 
 test "a saved preview gives its width, then its height, and then its pixels" {
-  mapper = Mapper.new(Panel { cell: patterns.stripe(), width: 3, height: 2 })
+  mapper = Mapper.new(stripes(3, 2))
   preview = mapper.preview(List.filled_by(18, at => u8(1 + at)), 2)
   file = preview.ppm()
   expect file.size == 83
