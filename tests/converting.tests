@@ -1,5 +1,6 @@
-import subpixel { Corner, Corners, Mapper, Panel, WrongSize }
-import ./helpers { stripes }
+import random
+import subpixel { Corner, Corners, Curves, Mapper, Panel, WrongSize }
+import ./helpers { any_curves, any_setup, stripes }
 import ../patterns
 
 test "a white pixel lights the nearest dots of its neighbors too" {
@@ -26,6 +27,22 @@ test "pictures can have other formats and padded rows" {
   mapper = Mapper.new(stripes(1, 2), :bgra, row_size: 6)
   expect mapper.convert([3, 2, 1, 99, 77, 77, 3, 2, 1, 99, 77, 77]) == [1, 2, 3, 1, 2, 3]
   expect mapper.convert([3, 2, 1, 99, 77, 77, 6, 5, 4, 99]) == [1, 2, 3, 4, 5, 6]
+}
+
+test "each way of converting gives a plain conversion's bytes, with curves or without" (seed: u64) {
+  set_time_limit(120s)
+  var rng = random.new(seed)
+  curves: Curves? = if each(false, true) { any_curves(edit rng) } else { none }
+  setup = any_setup(edit rng, 120, 8, curves)
+  picture = setup.any_picture(edit rng)
+  plain = setup.plain_convert(picture)
+  expect setup.mapper.convert(picture) == plain
+
+  // These have to write every byte, including the zeros.
+  var data = plain.map(byte => ~byte), shared = copy data
+  setup.mapper.convert_into(picture, edit data)
+  setup.mapper.convert_in_parallel(picture, edit shared)
+  expect data == plain and shared == plain
 }
 
 test "a panel that can't show a picture is refused" {

@@ -2,7 +2,9 @@
 
 import random
 import subpixel { Corners, Curve, Curves, Mapper, Panel, Rect, Span, Vectors }
-import ./helpers { any_curves, any_rect, any_setup, stacked_cell, stripes }
+import ./helpers {
+  any_curves, any_rect, any_setup, expect_only_spans_written, stacked_cell, stripes,
+}
 import ../patterns
 
 // The same curve for each of the panel's colors.
@@ -86,22 +88,6 @@ test "every flat level is kept, where the picture and the panel have the same cu
   }
 }
 
-test "each way of converting gives each dot the level that's nearest in light" (seed: u64) {
-  set_time_limit(120s)
-  var rng = random.new(seed)
-  curves = any_curves(edit rng)
-  setup = any_setup(edit rng, 120, 8, curves)
-  picture = setup.any_picture(edit rng)
-  plain = setup.plain_convert(picture)
-  expect setup.mapper.convert(picture) == plain
-
-  // These have to write every byte, including the zeros.
-  var data = plain.map(byte => ~byte), shared = copy data
-  setup.mapper.convert_into(picture, edit data)
-  setup.mapper.convert_in_parallel(picture, edit shared)
-  expect data == plain and shared == plain
-}
-
 test "the weights, lines, spans and area are as without curves, and updates are right" (seed: u64) {
   set_time_limit(120s)
   var rng = random.new(seed)
@@ -115,16 +101,9 @@ test "the weights, lines, spans and area are as without curves, and updates are 
   var data = setup.mapper.convert(picture)
   changed = any_rect(edit rng, setup.panel)
   setup.scribble(changed, edit picture, edit rng)
-  full = setup.plain_convert(picture)
   update = setup.mapper.update(picture, changed, edit data)
-  expect data == full and update == without.affected_by(changed)
-
-  var spoiled = full.map(byte => ~byte), expected = copy spoiled
-  for span in setup.mapper.update(picture, changed, edit spoiled).spans {
-    expected[span.start..span.end].copy_from(full[span.start..span.end])
-  }
-
-  expect spoiled == expected
+  expect data == setup.plain_convert(picture) and update == without.affected_by(changed)
+  _ = expect_only_spans_written(setup, picture, changed)
 }
 
 test "even curves of 256 levels give the same bytes as no curves" (seed: u64) {

@@ -143,17 +143,3 @@ test "the weights are exact on a panel that even the largest cell repeats across
   setup = any_setup(edit rng, max_width, max_height)
   expect_plain_weights(setup.panel, setup.mapper)
 }
-
-test "the shuffles give the same bytes as a plain conversion" (seed: u64) {
-  var rng = random.new(seed)
-  setup = any_setup(edit rng, 120, 8)
-  picture = setup.any_picture(edit rng)
-  plain = setup.plain_convert(picture)
-  expect setup.mapper.convert(picture) == plain
-
-  // These have to write every byte, including the zeros.
-  var data = plain.map(byte => ~byte), shared = copy data
-  setup.mapper.convert_into(picture, edit data)
-  setup.mapper.convert_in_parallel(picture, edit shared)
-  expect data == plain and shared == plain
-}

@@ -1,6 +1,9 @@
 import random { Rng }
 import subpixel { Corner, Corners, Curves, Mapper, Panel, PanelDot, Rect, Span, Update, WrongSize }
-import ./helpers { Setup, any_cell, any_curves, any_rect, any_setup, any_slanted_panel, comb }
+import ./helpers {
+  Setup, any_cell, any_curves, any_rect, any_setup, any_slanted_panel, comb,
+  expect_only_spans_written,
+}
 import ../patterns
 
 test "partial updates give the same bytes as a plain full conversion" (seed: u64) {
@@ -26,12 +29,7 @@ test "an update writes its spans, and nothing else" (seed: u64) {
   var rng = random.new(seed)
   setup = any_setup(edit rng, 90, 10)
   picture = setup.any_picture(edit rng)
-  full = setup.plain_convert(picture)
-  var data = full.map(byte => ~byte)
-  spans = setup.mapper.update(picture, any_rect(edit rng, setup.panel), edit data).spans
-  for at, byte in data {
-    expect byte == if spans.any(span => span.start <= at < span.end) { full[at] } else { ~full[at] }
-  }
+  _ = expect_only_spans_written(setup, picture, any_rect(edit rng, setup.panel))
 }
 
 test "nothing looks different outside the area that an update reports" (seed: u64) {
@@ -111,15 +109,8 @@ test "on a tall panel, whose lines are updated many at a time, each still gets i
   expect_smallest_cover(setup.panel, setup.mapper, changed)
 
   picture = setup.any_picture(edit rng)
-  full = setup.plain_convert(picture)
-  var data = full.map(byte => ~byte), expected = copy data
-  update = setup.mapper.update(picture, changed, edit data)
+  update = expect_only_spans_written(setup, picture, changed)
   expect update == setup.mapper.affected_by(changed)
-  for span in update.spans {
-    expected[span.start..span.end].copy_from(full[span.start..span.end])
-  }
-
-  expect data == expected
 }
 
 fn expect_right_updates(panel: Panel, edit rng: Rng) {
