@@ -1,6 +1,6 @@
 import random
-import subpixel { Corner, Corners, Curves, Mapper, Panel, WrongSize }
-import ./helpers { any_curves, any_setup, stripes }
+import subpixel { Corner, Corners, Curves, Mapper, Panel, Rect, Screen, Span, WrongSize }
+import ./helpers { any_curves, any_setup, stacked_cell, stripes }
 import ../patterns
 
 test "a white pixel lights the nearest dots of its neighbors too" {
@@ -21,6 +21,13 @@ test "every flat level stays flat, up to the edges and corners" {
 test "a dot that's cut off is sent as zero" {
   mapper = Mapper.new(Panel { ..stripes(2, 1), corners: Corners { top_left: :diagonal(1) } })
   expect mapper.convert([9, 9, 9, 1, 2, 3]) == [0, 0, 0, 1, 2, 3]
+}
+
+test "a pixel that's less than 1/128 of each dot that it falls to may light nothing" {
+  var screen = Screen.new(Mapper.new(Panel { cell: stacked_cell(10, 10), width: 40, height: 40 }))
+  update = screen.patch(Rect { x: 15, y: 10, width: 1, height: 1 }, [255; 3])
+  expect update.spans == [Span { line: 1, start: 15, end: 21 }]
+  expect screen.data == List.filled(48, u8(0))
 }
 
 test "pictures can have other formats and padded rows" {

@@ -44,7 +44,7 @@ test "a curve with too few or too many levels is refused" {
   expect Curve.new(List.filled_by(count, level => level)) fails :bad_length(n) and n == count
 }
 
-test "so is a ready-made one" {
+test "a ready-made curve with too few or too many levels is refused" {
   count = each(Int.min_value(), -1, 0, 1, 257, Int.max_value())
   expect Curve.even(count) fails :bad_length(n) and n == count
   expect Curve.srgb(count) fails :bad_length(m) and m == count

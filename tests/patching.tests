@@ -2,7 +2,7 @@
 
 import random
 import subpixel {
-  Cell, Corners, Curve, Curves, Dot, Mapper, Panel, Rect, Scale, Screen, Span, Update, Wire,
+  Cell, Corners, Curve, Curves, Dot, Mapper, Panel, Rect, Screen, Span, Update, Wire,
   WrongPatchSize,
 }
 import ./helpers { any_curves, any_rect, any_setup, slanting, stacked_cell, stripes }
@@ -69,12 +69,6 @@ test "along a sliver, a pixel's one span goes back to the far dot that draws on 
     spans: [Span { line: 0, start: 2, end: 154 }],
     area: Rect { x: 0, y: 0, width: 52, height: 2 },
   }
-}
-
-test "a pixel that's less than 1/128 of each dot that it falls to may light nothing" {
-  var screen = Screen.new(Mapper.new(Panel { cell: stacked_cell(10, 10), width: 40, height: 40 }))
-  expect screen.patch(pixel(15, 10), [255; 3]).spans == [Span { line: 1, start: 15, end: 21 }]
-  expect screen.data == zeros(48)
 }
 
 fn expect_overlapping_patches(edit screen: Screen) {
@@ -163,11 +157,6 @@ test "the widest rectangle is refused for its size, and affects the rest of its 
 
   _ = screen.patch(Rect { x: 2, y: 0, width: 3, height: 1 }, black_white_black)
   expect screen.data == zeros(8) + [86, 169, 255, 169, 86] + zeros(29)
-}
-
-test "the checks that README.md gives pass just the sides and scales that are in range" {
-  expect [-1, 0, 1 << 56, (1 << 56) + 1].filter(side => Size.of(side) is not none) == [0, 1 << 56]
-  expect [-1, 0, 1, 2].filter(scale => Scale.of(scale) is not none) == [1, 2]
 }
 
 test "a new screen's data isn't zeros if the picture's black gives light" {

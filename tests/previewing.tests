@@ -1,5 +1,5 @@
 import random
-import subpixel { Color, Corners, Mapper, Panel, Preview, TooManyPixels, WrongSize }
+import subpixel { Color, Corners, Mapper, Panel, Preview, Scale, TooManyPixels, WrongSize }
 import ./helpers { Setup, any_curves, any_setup, stripes }
 import ./model { nearest_level, panel_lights }
 import ../patterns
@@ -92,7 +92,7 @@ test "a preview is the same as drawing one dot at a time" (seed: u64) {
   expect setup.mapper.preview(data, scale) == plain_preview(setup, data, scale)
 }
 
-test "so is one with curves, whatever bytes the data has" (seed: u64) {
+test "a preview with curves is the same as drawing one dot at a time, for any bytes" (seed: u64) {
   var rng = random.new(seed)
   curves = any_curves(edit rng)
   setup = any_setup(edit rng, 16, 16, curves)
@@ -113,6 +113,10 @@ test "a saved preview gives its width, then its height, and then its pixels" {
   file = preview.ppm()
   expect file.size == 83
   expect file.starts_with("P6\n6 4\n255\n") and file[11..] == preview.rgb
+}
+
+test "README.md's check of a scale passes just those that are at least 1" {
+  expect [-1, 0, 1, 2].filter(scale => Scale.of(scale) is not none) == [1, 2]
 }
 
 test "a preview with too many pixels is refused, with the largest scale that's allowed" {

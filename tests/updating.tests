@@ -174,6 +174,10 @@ test "a change that can't be seen affects nothing" {
   expect round_stripes().affected_by(changed) == Update { spans: [], area: none }
 }
 
+test "README.md's check of a rectangle's side passes just those from 0 to 2^56" {
+  expect [-1, 0, 1 << 56, (1 << 56) + 1].filter(side => Size.of(side) is not none) == [0, 1 << 56]
+}
+
 test "an update checks its buffers" {
   var data = List.filled(300, u8(0))
   changed = Rect { x: 4, y: 4, width: 1, height: 1 }
