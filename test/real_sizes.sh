@@ -1,8 +1,3 @@
 #!/bin/sh
-# Runs tests/real_sizes.stet on the real vector instructions. A script that's written in Stet would
-# get a development build, which has none. Any arguments are passed to the build.
-set -e
-folder=$(mktemp -d)
-trap 'rm -rf "$folder"' EXIT
-stet build tests/real_sizes.stet -o "$folder/real_sizes" "$@"
-"$folder/real_sizes"
+# Runs tests/real_sizes.stet on the real vector instructions, which a development build lacks.
+exec sh tests/run_built.sh real_sizes
