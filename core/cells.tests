@@ -42,4 +42,29 @@ test "sizes and places are checked" {
   expect Cell.new(2, 1, dots, wires) fails :bad_dot_size(1)
 }
 
+fn refusal(width: Int, dots: List<Dot>, wires: [List<Int>]) -> Text {
+  _ = Cell.new(width, 1, dots, wires.map(wired => Wire { dots: wired })) catch e { return "{e}" }
+  "accepted"
+}
+
+test "a cell with many faults is refused for each in turn, as they're mended" {
+  red = Dot { color: :red, x: 6, y: 6, width: 12, height: 12 }
+  var dots: List<Dot> = [red, Dot { color: :green, x: 12, y: 6, width: 193, height: 12 }]
+  wires: List<List<Int>> = [[0, 0, 5], []]
+  expect refusal(17, dots, wires) == "a cell's sides must be from 1 to 16 pixels"
+  expect refusal(1, dots, wires) == "the center of dot 1 is outside the cell"
+
+  dots[1].x = 6
+  expect refusal(1, dots, wires) == "the sides of dot 1 must be from 1 to 192 twelfths"
+
+  dots[1].width = 12
+  expect refusal(1, dots, wires) == "the cell has no blue dot"
+
+  dots.push(Dot { ..red, color: :blue })
+  expect refusal(1, dots, wires) == "wire 1 has no dots"
+  expect refusal(1, dots, [[0, 0, 5]]) == "dot 0 is wired twice"
+  expect refusal(1, dots, [[0, 5]]) == "dot 5 is wired, but the cell has no such dot"
+  expect refusal(1, dots, [[0]]) == "dot 1 isn't wired"
+}
+
 expect "{CellError.missing_color(:blue)}" == "the cell has no blue dot"

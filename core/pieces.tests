@@ -1,5 +1,7 @@
 const spacing = Spacing { size: lanes, step: lanes }
 
+pub fn is_narrow(piece: Piece) -> Bool { piece.window is :quarters }
+
 fn terms_at(offsets: [Int]) -> List<Term> {
   offsets.map(offset => Term { offset, weight: 128 / offsets.size })
 }

@@ -1,4 +1,9 @@
 import random
+import ./pieces { is_narrow }
+
+pub fn is_laid_out_for(shuffle: Shuffle, vectors: Vectors) -> Bool {
+  shuffle.pieces.all(piece => is_narrow(piece) == (vectors is :narrow))
+}
 
 // The plain version of one output byte.
 fn plain_blend(terms: [Term], picture: [u8], source: Int) -> u8 {

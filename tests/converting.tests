@@ -65,6 +65,34 @@ test "a panel that can't show a picture is refused" {
   }) fails :missing_color(:red)
 }
 
+fn pentile_refusal(width: Int, height: Int, row_size: u32) -> Text {
+  panel = Panel { cell: patterns.pentile(), width, height }
+  _ = Mapper.new(panel, row_size: row_size) catch e { return "{e}" }
+  "accepted"
+}
+
+// The sides are checked first, then the row size, and then the colors.
+test pentile_refusal {
+  1, 0, 2 => "a panel's sides must be from 1 to 65535 pixels"
+  1, 1, 2 => "the picture's row size is too small for the panel's width"
+  1, 1, 3 => "no blue dot is left on the panel"
+  1, 2, 3 => "accepted"
+}
+
+fn buffer_refusal(picture_size: Size, data_size: Size) -> Text {
+  mapper = Mapper.new(stripes(1, 2), :bgra, row_size: 6)
+  var data = List.filled(data_size, u8(0))
+  mapper.convert_into(List.filled(picture_size, u8(0)), edit data) catch e { return "{e}" }
+  "accepted"
+}
+
+// A picture may stop partway through its last padding, and it's checked before the data.
+test buffer_refusal {
+  11, 6 => "accepted"
+  13, 6 => "the picture has 13 bytes, but should have 12"
+  9, 5  => "the picture has 9 bytes, but should have 12"
+}
+
 test "buffers of the wrong size are refused, and nothing is written" {
   mapper = Mapper.new(stripes(2, 1))
   var data = List.filled(6, u8(7))

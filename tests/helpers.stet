@@ -98,6 +98,12 @@ pub fn stripes(width: Int, height: Int = 1) -> Panel {
   Panel { cell: patterns.stripe(), width, height }
 }
 
+// One row of stripes, wired from its last dot to its first.
+pub fn backward_stripes(width: Int) -> Panel {
+  wire = Wire { dots: [2, 1, 0], direction: :right_to_left }
+  Panel { cell: Cell.new(1, 1, patterns.stripe().dots, [wire]), width, height: 1 }
+}
+
 // Returns a cell whose dots are all at one place, in its first column. The first `reds` are red.
 pub fn stacked_cell(width: Int = 1, height: Int = 1, y: Int = 6, reds: Int = 1) -> Cell {
   colors = List.filled(reds, Color.red) + [:green, :blue]

@@ -2,10 +2,12 @@
 
 import random
 import subpixel {
-  Cell, Corners, Curve, Curves, Dot, Mapper, Panel, Rect, Screen, Span, Update, Wire,
+  Cell, Corners, Curve, Curves, Dot, Mapper, Panel, Rect, Screen, Span, Update, Vectors, Wire,
   WrongPatchSize,
 }
-import ./helpers { any_curves, any_rect, any_setup, slanting, stacked_cell, stripes }
+import ./helpers {
+  any_curves, any_rect, any_setup, backward_stripes, slanting, stacked_cell, stripes,
+}
 
 const black_white_black: List<u8> = [0, 0, 0, 255, 255, 255, 0, 0, 0]
 const nothing = Update { spans: [], area: none }
@@ -69,6 +71,34 @@ test "along a sliver, a pixel's one span goes back to the far dot that draws on 
     spans: [Span { line: 0, start: 2, end: 154 }],
     area: Rect { x: 0, y: 0, width: 52, height: 2 },
   }
+}
+
+test "a line that's wholly cut off keeps its number, and a patch on it changes nothing" {
+  corners = Corners { top_left: :steps([0, 2]) }
+  mapper = Mapper.new(Panel { ..stripes(2, 3), corners, cut_dots: :left_out })
+  expect mapper.lines().map(line => line.end - line.start) == [6, 0, 6]
+
+  var screen = Screen.new(mapper)
+  expect screen.patch(Rect { x: 1, y: 0, width: 1, height: 3 }, [255; 9]) == Update {
+    spans: [Span { line: 0, start: 2, end: 6 }, Span { line: 2, start: 8, end: 12 }],
+    area: Rect { x: 0, y: 0, width: 2, height: 3 },
+  }
+
+  expected: List<u8> = [0, 0, 64, 191, 255, 255, 0, 0, 64, 191, 255, 255]
+  expect screen.data == expected
+  expect screen.patch(Rect { x: 0, y: 1, width: 2, height: 1 }, [255; 6]) == nothing
+  expect screen.data == expected
+}
+
+test "a patch with curves follows a wire that runs from right to left" {
+  mapper = Mapper.new(backward_stripes(4), :bgra, 20, each(Vectors.all), Curves.srgb())
+  var screen = Screen.new(mapper)
+  expect screen.patch(pixel(1, 0), [50, 100, 200, 9]) == Update {
+    spans: [Span { line: 0, start: 5, end: 10 }],
+    area: Rect { x: 0, y: 0, width: 3, height: 1 },
+  }
+
+  expect screen.data == [0, 0, 0, 0, 0, 122, 40, 100, 166, 22, 0, 0]
 }
 
 fn expect_overlapping_patches(edit screen: Screen) {

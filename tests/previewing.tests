@@ -1,5 +1,7 @@
 import random
-import subpixel { Color, Corners, Mapper, Panel, Preview, Scale, TooManyPixels, WrongSize }
+import subpixel {
+  Cell, Color, Corners, Dot, Mapper, Panel, Preview, Scale, TooManyPixels, Wire, WrongSize,
+}
 import ./helpers { Setup, any_curves, any_setup, stripes }
 import ./model { nearest_level, panel_lights }
 import ../patterns
@@ -26,6 +28,23 @@ test "dots are drawn at their places and sizes, unless they're cut off" {
     "bb.g....",
     "bb.g....",
   ]
+}
+
+test "where dots overlap, each lights its own channel, and the brighter of one color shows" {
+  dots: List<Dot> = [
+    Dot { color: :red, x: 3, y: 6, width: 12, height: 12 },
+    Dot { color: :red, x: 9, y: 6, width: 12, height: 12 },
+    Dot { color: :green, x: 6, y: 6, width: 6, height: 12 },
+    Dot { color: :blue, x: 6, y: 6, width: 12, height: 12 },
+  ]
+
+  cell = Cell.new(1, 1, dots, [Wire { dots: [0, 1, 2, 3] }])
+  mapper = Mapper.new(Panel { cell, width: 1, height: 1 })
+  first: List<u8> = [200, 0, 7, 200, 50, 7, 200, 50, 7, 100, 0, 7]
+  expect mapper.preview([200, 100, 50, 7], 4).rgb == first + first + first + first
+
+  second: List<u8> = [100, 0, 7, 200, 50, 7, 200, 50, 7, 200, 0, 7]
+  expect mapper.preview([100, 200, 50, 7], 4).rgb == second + second + second + second
 }
 
 test "each byte lights its own dot, in its own color, at any scale" (seed: u64) {
