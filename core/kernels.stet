@@ -6,45 +6,45 @@ pub const weight_bits = 7
 pub const full_weight = 1 << weight_bits
 
 // How much of one pixel a dot covers, in any unit. `dx` and `dy` are from the dot's own pixel.
-pub data Patch { dx: Int, dy: Int, area: u32 }
+pub data Portion { dx: Int, dy: Int, area: u32 }
 
 // A pixel that a dot draws on. `dx` and `dy` are from the dot's own pixel.
 pub data Tap { dx: Int, dy: Int, weight: Int }
 
-spec fn Tap.is_at(self, patch: Patch) -> Bool { @dx == patch.dx and @dy == patch.dy }
+spec fn Tap.is_at(self, portion: Portion) -> Bool { @dx == portion.dx and @dy == portion.dy }
 
 // All the pixels that one dot draws on.
 pub type Kernel { pub readonly taps: List<Tap> }
   claim @taps.sum(tap => tap.weight) == 128
   claim every tap in @taps { tap.weight > 0 }
 
-// Whether each tap is at the place of one of the patches.
-pub spec fn Kernel.is_from(self, patches: [Patch]) -> Bool {
-  every tap in @taps { patches.any(patch => tap.is_at(patch)) }
+// Whether each tap is at the place of one of the portions.
+pub spec fn Kernel.is_from(self, portions: [Portion]) -> Bool {
+  every tap in @taps { portions.any(portion => tap.is_at(portion)) }
 }
 
-// A patch that's too small to get any weight is left out.
-pub fn Kernel.new(patches: [Patch]) -> Kernel {
-  require patches.any(patch => patch.area > 0)
-  spec total = patches.sum(patch => patch.area)
-  claim result.is_from(patches)
+// A portion that's too small to get any weight is left out.
+pub fn Kernel.new(portions: [Portion]) -> Kernel {
+  require portions.any(portion => portion.area > 0)
+  spec total = portions.sum(portion => portion.area)
+  claim result.is_from(portions)
 
-  // Each tap has its own patch's share, to less than a unit, and no larger share is left out.
+  // Each tap has its own portion's share, to less than a unit, and no larger share is left out.
   claim every tap in result.taps {
-    patches.any(
-      patch => tap.is_at(patch) and -total < tap.weight * total - 128 * patch.area < total
+    portions.any(
+      portion => tap.is_at(portion) and -total < tap.weight * total - 128 * portion.area < total
     )
   }
 
-  claim every patch in patches {
-    128 * patch.area < total or result.taps.any(tap => tap.is_at(patch))
+  claim every portion in portions {
+    128 * portion.area < total or result.taps.any(tap => tap.is_at(portion))
   }
 
-  weights = apportion(patches.map(patch => patch.area))
+  weights = apportion(portions.map(portion => portion.area))
   var taps = List<Tap>()
   for at, weight in weights {
     if weight > 0 {
-      taps.push(Tap { dx: patches[at].dx, dy: patches[at].dy, weight })
+      taps.push(Tap { dx: portions[at].dx, dy: portions[at].dy, weight })
     }
   }
 

@@ -11,7 +11,7 @@ test "more areas than there are units of weight get an even spread" {
   expect weights.chunks(2).all(pair => pair.sum() == 1)
 }
 
-test "a patch with no weight isn't a tap" {
-  patches = [Patch { dx: -1, dy: 0, area: 1 }, Patch { dx: 0, dy: 2, area: 1000 }]
-  expect Kernel.new(patches).taps == [Tap { dx: 0, dy: 2, weight: 128 }]
+test "a portion with no weight isn't a tap" {
+  portions = [Portion { dx: -1, dy: 0, area: 1 }, Portion { dx: 0, dy: 2, area: 1000 }]
+  expect Kernel.new(portions).taps == [Tap { dx: 0, dy: 2, weight: 128 }]
 }

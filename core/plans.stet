@@ -169,7 +169,7 @@ pub fn Plan.new(layout: Layout, raster: Raster, curves: Curves? = none) -> Plan 
   spec height = layout.cell.height
 
   // The regular kernels come first, so that each has the same index as its dot.
-  regular = territories.regular.map(patches => Kernel.new(patches))
+  regular = territories.regular.map(portions => Kernel.new(portions))
   var planner = Planner { layout, raster, territories, kernels: regular }
   var routes = List<Route>(), lines = List<Line>(), first_route = 0, data_size = 0
   for top in 0..layout.outline.height by layout.cell.height {

@@ -3,10 +3,9 @@
 
 part proofs/territories
 
-import ./blends
 import ./cells { Cell, Color, steps_per_pixel }
 import ./finders { Finder }
-import ./kernels { Patch }
+import ./kernels { Portion }
 import ./layouts { Layout, Site }
 import ./outlines { Corners, Outline }
 import ./regions { Interval }
@@ -15,12 +14,9 @@ import ./regions { Interval }
 // among up to ten dots that tie for it.
 const square_area = 2520
 
-// The part of one pixel that goes to one dot.
-data Portion { site: Site, area: Int }
-
-// A patch of a pixel that has lost one of its usual dots, and the dot that gets it. `x` and `y` are
-// that dot's pixel, and `y` is from the top of a row of cells.
-data Gift { x: Int, y: Int, dot: Int, patch: Patch }
+// A portion of a pixel, with the dot that gets it. `x` and `y` are that dot's pixel. Once a gift is
+// kept with a row of cells, `y` is from the top of that row.
+data Gift { x: Int, y: Int, dot: Int, portion: Portion }
 
 // The areas that dots get from a pixel, by their centers as measured from its top left corner. The
 // same few arrangements come up all along an outline.
@@ -32,16 +28,17 @@ pub type Territories {
   pub readonly layout: read Layout,
 
   // By the dot's index in the cell.
-  pub readonly regular: List<List<Patch>>,
+  pub readonly regular: List<List<Portion>>,
 
-  // No regular patch is more than this many columns or rows from its dot.
+  // No regular portion is more than this many columns or rows from its dot.
   pub readonly reach: Int,
 
-  // For each row of cells, by the column and index of the dot, and then in reading order.
+  // What the pixels that are divided again give. There's a list for each row of cells, in order of
+  // the column and index of the dot, and then in reading order.
   gifts: List<List<Gift>>,
 }
-  claim @reach >= 0 and every patches in @regular {
-    every patch in patches { is_within(patch, @reach) }
+  claim @reach >= 0 and every portions in @regular {
+    every portion in portions { is_within(portion, @reach) }
   }
   claim are_sound(@gifts, @layout) and every row in @gifts { are_sorted(row) }
 
@@ -61,12 +58,12 @@ pub spec fn Territories.may_use(self, top: Int, x: Int, y: Int, dx: Int, dy: Int
       and -@reach <= dy <= @reach
       and @layout.outline.keeps(x + dx, top + y + dy))
     or @gifts_at(top)
-      .any(gift => gift.x == x and gift.y == y and gift.patch.dx == dx and gift.patch.dy == dy)
+      .any(gift => gift.x == x and gift.y == y and gift.portion.dx == dx and gift.portion.dy == dy)
 }
 
-pub spec fn Territories.allows(self, site: Site, patches: [Patch]) -> Bool {
+pub spec fn Territories.allows(self, site: Site, portions: [Portion]) -> Bool {
   y = site.y % @layout.cell.height
-  every patch in patches { @may_use(site.y - y, site.x, y, patch.dx, patch.dy) }
+  every portion in portions { @may_use(site.y - y, site.x, y, portion.dx, portion.dy) }
 }
 
 // Whether a row of cells has the same gifts as the one above, and the same outline around it.
@@ -108,9 +105,9 @@ pub fn Territories.new(layout: Layout) -> Territories {
   claim result.layout == layout
 
   regular = regular_territories(layout.cell)
-  reach = regular.flat_map(patches => patches.map(patch => distance(patch))).max() else 0
-  prove reach >= 0 and every patches in regular {
-    every patch in patches { is_within(patch, reach) }
+  reach = regular.flat_map(portions => portions.map(portion => distance(portion))).max() else 0
+  prove reach >= 0 and every portions in regular {
+    every portion in portions { is_within(portion, reach) }
   }
 
   (finder, owners) = (Finder.new(layout), usual_owners(layout, regular))
@@ -130,7 +127,7 @@ pub fn Territories.new(layout: Layout) -> Territories {
       found = find_gifts(finder, owners, reach, top, edit known)
 
       // A dot that's farther off than this is farther from each point than the dot that has it.
-      margin = max(reach, 2 * (found.map(gift => distance(gift.patch)).max() else 0) + 3)
+      margin = max(reach, 2 * (found.map(gift => distance(gift.portion)).max() else 0) + 3)
     } else {
       proof gifts_repeat(found, layout, top)
     }
@@ -152,18 +149,19 @@ pub fn Territories.new(layout: Layout) -> Territories {
   Territories { layout, regular, reach, gifts }
 }
 
-fn distance(patch: Patch) -> Int { max(patch.dx.abs(), patch.dy.abs()) }
+fn distance(portion: Portion) -> Int { max(portion.dx.abs(), portion.dy.abs()) }
 
 // Returns how far each pixel of the cell is from the dots that share it on an endless panel. The
 // list has an item for each color of each pixel, in reading order.
-fn usual_owners(layout: Layout, regular: [List<Patch>]) -> List<List<Patch>> {
+fn usual_owners(layout: Layout, regular: [List<Portion>]) -> List<List<Portion>> {
   (width, height) = (layout.cell.width, layout.cell.height)
-  var owners = List.filled(3 * width * height, List<Patch>())
-  for dot, patches in regular {
+  var owners = List.filled(3 * width * height, List<Portion>())
+  for dot, portions in regular {
     site = layout.site_in_cell(dot, 0, 0)
-    for patch in patches {
-      pixel = (site.y + patch.dy).floor_mod(height) * width + (site.x + patch.dx).floor_mod(width)
-      owners[3 * pixel + Int(layout.cell.dots[dot].color)].push(patch)
+    for portion in portions {
+      pixel =
+        (site.y + portion.dy).floor_mod(height) * width + (site.x + portion.dx).floor_mod(width)
+      owners[3 * pixel + Int(layout.cell.dots[dot].color)].push(portion)
     }
   }
 
@@ -173,7 +171,7 @@ fn usual_owners(layout: Layout, regular: [List<Patch>]) -> List<List<Patch>> {
 // Returns the gifts that come from the pixels of one row of cells, in reading order.
 fn find_gifts(
   finder: Finder,
-  owners: [List<Patch>],
+  owners: [List<Portion>],
   reach: Int,
   top: Int,
   edit known: KnownSplits,
@@ -197,10 +195,9 @@ fn find_gifts(
       pixel = (y - top) * layout.cell.width + x % layout.cell.width
       for color in Color.all {
         usual = owners[3 * pixel + Int(color)]
-        if usual.all(patch => outline.has(x - patch.dx, y - patch.dy)) { continue }
-        for portion in split_pixel(finder, color, x, y, edit known) {
-          site = portion.site
-          gifts.push(Gift { x: site.x, y: site.y - top, dot: site.dot, patch: portion.patch(x, y) })
+        if usual.all(portion => outline.has(x - portion.dx, y - portion.dy)) { continue }
+        for gift in split_pixel(finder, color, x, y, edit known) {
+          gifts.push(Gift { ..gift, y: gift.y - top })
         }
       }
 
@@ -281,36 +278,37 @@ fn Territories.gifts_to(self, site: Site) -> [Gift] {
 pub fn Territories.is_regular(self, site: Site) -> Bool {
   claim not result or site.y < 0 or @allows(site, @regular[site.dot])
 
-  @regular[site.dot].all(patch => @layout.outline.has(site.x + patch.dx, site.y + patch.dy))
+  @regular[site.dot].all(portion => @layout.outline.has(site.x + portion.dx, site.y + portion.dy))
     and @gifts_to(site).is_empty()
 }
 
 // Returns the territory of a dot that's on the panel, in reading order. It's never empty, since no
 // dot is nearer than this one to the square that's below and to the right of its center.
-internal fn Territories.of_site(self, site: Site) -> List<Patch> {
+internal fn Territories.of_site(self, site: Site) -> List<Portion> {
   proved require @layout.is_in_row_of(site.dot, site.y)
   claim @allows(site, result)
 
   gifts = @gifts_to(site)
-  prove @allows(site, gifts.map(gift => gift.patch))
-  var patches = List<Patch>(), next = 0
-  patches.reserve(@regular[site.dot].size + gifts.size)
-  for patch in @regular[site.dot] {
-    // A gift takes the place of the regular patch in its pixel.
+  prove @allows(site, gifts.map(gift => gift.portion))
+  var portions = List<Portion>(), next = 0
+  portions.reserve(@regular[site.dot].size + gifts.size)
+  for portion in @regular[site.dot] {
+    // A gift takes the place of the regular portion in its pixel.
     var is_replaced = false
-    while gifts.get(next) is some(gift) and (gift.patch.dy, gift.patch.dx) <= (patch.dy, patch.dx) {
-      patches.push(gift.patch)
-      is_replaced = (gift.patch.dy, gift.patch.dx) == (patch.dy, patch.dx)
+    while gifts.get(next) is some(gift)
+        and (gift.portion.dy, gift.portion.dx) <= (portion.dy, portion.dx) {
+      portions.push(gift.portion)
+      is_replaced = (gift.portion.dy, gift.portion.dx) == (portion.dy, portion.dx)
       next += 1
     }
 
-    if not is_replaced and @layout.outline.has(site.x + patch.dx, site.y + patch.dy) {
-      patches.push(patch)
+    if not is_replaced and @layout.outline.has(site.x + portion.dx, site.y + portion.dy) {
+      portions.push(portion)
     }
   }
 
-  for gift in gifts[next..] { patches.push(gift.patch) }
-  patches
+  for gift in gifts[next..] { portions.push(gift.portion) }
+  portions
 }
 
 // Divides one color of a pixel among the nearest dots. The panel must have a dot of that color.
@@ -320,8 +318,12 @@ fn split_pixel(
   x: Int,
   y: Int,
   edit known: KnownSplits,
-) -> List<Portion> {
-  claim every portion in result { finder.layout.is_in_row_of(portion.site.dot, portion.site.y) }
+) -> List<Gift> {
+  claim every gift in result {
+    finder.layout.is_in_row_of(gift.dot, gift.y)
+      and gift.x + gift.portion.dx == x
+      and gift.y + gift.portion.dy == y
+  }
 
   sites = finder.contenders(color, x, y)
   centers = sites.map(site => {
@@ -330,9 +332,14 @@ fn split_pixel(
   })
 
   areas = known.get_or_insert_by(centers, () => nearest_areas(centers))
-  var portions = List.filled_by(sites.size, at => Portion { site: sites[at], area: areas[at] })
-  portions.retain(portion => portion.area > 0)
-  portions
+  var gifts = List.filled_by(sites.size, at => {
+    site = sites[at]
+    portion = Portion { dx: x - site.x, dy: y - site.y, area: u32(areas[at]) }
+    Gift { x: site.x, y: site.y, dot: site.dot, portion }
+  })
+
+  gifts.retain(gift => gift.portion.area > 0)
+  gifts
 }
 
 // Returns how much of a pixel is nearest to each center.
@@ -360,25 +367,21 @@ fn nearest_areas(centers: [(Int, Int)]) -> List<Int> {
 
 // Returns each of the cell's dots' territory on a panel that has no edges. The pattern repeats, so
 // it's enough to divide one cell's pixels, and no point's nearest dot is beyond the next cell.
-fn regular_territories(cell: Cell) -> List<List<Patch>> {
+fn regular_territories(cell: Cell) -> List<List<Portion>> {
   outline = Outline.new(3 * cell.width, 3 * cell.height, Corners {})
   layout = Layout { cell, outline, cut_dots: :left_out }
   finder = Finder.new(layout)
-  var territories = List.filled(cell.dots.size, List<Patch>()), known = KnownSplits()
+  var territories = List.filled(cell.dots.size, List<Portion>()), known = KnownSplits()
   for y in cell.height..2 * cell.height {
     for x in cell.width..2 * cell.width {
       for color in Color.all {
-        for portion in split_pixel(finder, color, x, y, edit known) {
-          territories[portion.site.dot].push(portion.patch(x, y))
+        for gift in split_pixel(finder, color, x, y, edit known) {
+          territories[gift.dot].push(gift.portion)
         }
       }
     }
   }
 
-  for edit territory in territories { territory.sort_by(patch => (patch.dy, patch.dx)) }
+  for edit territory in territories { territory.sort_by(portion => (portion.dy, portion.dx)) }
   territories
-}
-
-fn Portion.patch(self, x: Int, y: Int) -> Patch {
-  Patch { dx: x - @site.x, dy: y - @site.y, area: u32(@area) }
 }

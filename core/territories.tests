@@ -2,7 +2,7 @@ import ./cells { Dot, Wire }
 import ./kernels { Kernel }
 import ../patterns
 
-fn taps_of(territory: [Patch]) -> List<(Int, Int, Int)> {
+fn taps_of(territory: [Portion]) -> List<(Int, Int, Int)> {
   Kernel.new(territory).taps.map(tap => (tap.dx, tap.dy, tap.weight))
 }
 
@@ -24,8 +24,9 @@ test "a pixel's light goes to the nearest dot that's left, however far it is" {
   outline = Outline.new(2, 41, Corners { top_right: :steps(List.filled(40, u16(1))) })
   layout = Layout { cell: patterns.delta(), outline, cut_dots: :left_out }
   var known = KnownSplits()
+  portion = Portion { dx: -1, dy: -40, area: 144 * square_area }
   expect split_pixel(Finder.new(layout), :green, 0, 0, edit known)
-    == [Portion { site: Site { dot: 1, x: 1, y: 40 }, area: 144 * square_area }]
+    == [Gift { x: 1, y: 40, dot: 1, portion }]
 }
 
 fn layout_of(cell: Cell, width: Int, height: Int, corner: outlines.Corner) -> Layout {
@@ -57,12 +58,12 @@ test "all of each pixel on the panel is given out, and none of any other" {
   for site in sites_of(layout) {
     territory = territories.of_site(site)
     if territories.is_regular(site) { expect territory == territories.regular[site.dot] }
-    for patch in territory {
-      expect layout.outline.has(site.x + patch.dx, site.y + patch.dy)
+    for portion in territory {
+      expect layout.outline.has(site.x + portion.dx, site.y + portion.dy)
       given.get_or_insert(
-        (cell.dots[site.dot].color, site.x + patch.dx, site.y + patch.dy),
+        (cell.dots[site.dot].color, site.x + portion.dx, site.y + portion.dy),
         0,
-      ) += patch.area
+      ) += portion.area
     }
   }
 

@@ -154,7 +154,7 @@ pub proof fn dot_has_footprint(plan: Plan, at: Int) {
 spec fn Planner.is_sound(self) -> Bool {
   @territories.layout == @layout
     and @territories.regular.size <= @kernels.size
-    and (every dot, patches in @territories.regular { @kernels[dot].is_from(patches) })
+    and (every dot, portions in @territories.regular { @kernels[dot].is_from(portions) })
     and every taps, id in @kernel_ids { 0 <= id < @kernels.size and @kernels[id].taps == taps }
 }
 

@@ -2,19 +2,20 @@
 
 part of territories
 
-spec fn is_within(patch: Patch, reach: Int) -> Bool {
-  -reach <= patch.dx <= reach and -reach <= patch.dy <= reach
+spec fn is_within(portion: Portion, reach: Int) -> Bool {
+  -reach <= portion.dx <= reach and -reach <= portion.dy <= reach
 }
 
 // Whether a gift that's kept with the row of cells at `top` has its dot's row, and a pixel that's
 // on the panel.
 spec fn Gift.is_sound(self, layout: Layout, top: Int) -> Bool {
-  layout.is_in_row_of(@dot, top + @y) and layout.outline.keeps(@x + @patch.dx, top + @y + @patch.dy)
+  layout.is_in_row_of(@dot, top + @y)
+    and layout.outline.keeps(@x + @portion.dx, top + @y + @portion.dy)
 }
 
 // Whether a gift's pixel is in the row of cells that it was found for.
 spec fn Gift.is_found_at(self, layout: Layout, top: Int) -> Bool {
-  @is_sound(layout, top) and 0 <= @y + @patch.dy < layout.cell.height
+  @is_sound(layout, top) and 0 <= @y + @portion.dy < layout.cell.height
 }
 
 spec fn are_sound(gifts: [List<Gift>], layout: Layout) -> Bool {
