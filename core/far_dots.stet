@@ -7,7 +7,7 @@
 part proofs/far_dots
 
 import ./plans { Line, Plan }
-import ./reaches { Reaches, end_of }
+import ./region_indexes { RegionIndex }
 import ./regions { Interval, Region }
 import ./routes { Block, Footprint, Route, Run }
 
@@ -15,9 +15,9 @@ import ./routes { Block, Footprint, Route, Run }
 data FarDot { line: Size, sources: Region }
 
 // The dots that draw on more than their `own_rows`, which are measured from the top of their cells.
-pub type FarDots { pub readonly own_rows: Interval, dots: List<FarDot>, reaches: Reaches }
-  claim @reaches.regions.size == @dots.size
-  claim every at, dot in @dots { @reaches.regions[at] == dot.sources }
+pub type FarDots { pub readonly own_rows: Interval, dots: List<FarDot>, sources: RegionIndex }
+  claim @sources.regions.size == @dots.size
+  claim every at, dot in @dots { @sources.regions[at] == dot.sources }
 
 // Whether it has all of these lines' far dots.
 pub spec fn FarDots.is_for(self, lines: [Line], routes: [Route], blocks: [Block]) -> Bool {
@@ -46,8 +46,8 @@ pub fn FarDots.new(lines: [Line], routes: [Route], blocks: [Block], cell_height:
   }
 
   arrange(edit dots)
-  reaches = Reaches.new(dots.map(dot => dot.sources))
-  FarDots { own_rows, dots, reaches }
+  sources = RegionIndex.new(dots.map(dot => dot.sources))
+  FarDots { own_rows, dots, sources }
 }
 
 fn far_dots_in(
@@ -117,7 +117,7 @@ pub fn FarDots.lines_over(self, target: Region) -> List<Size> {
   claim @is_found(target, result)
 
   var lines = List<Size>()
-  for range in @reaches.over(target) {
+  for range in @sources.over(target) {
     for at in range.start..range.end {
       invariant @has_found(target, lines, at)
 

@@ -412,22 +412,24 @@ pub fn Plan.without_padding(self) -> Plan {
   Plan { ..self, raster, pixels_end: raster.offset(outline.width, outline.height - 1) }
 }
 
-// Returns the lines of each row of cells that reaches some of `rows`. `reach` is from the top of
-// the cells, and both have `scale` rows to a pixel.
-pub fn Plan.lines_over(self, reach: Interval, scale: Int, rows: Interval) -> Interval {
+// Returns the lines of each row of cells whose `own_rows` overlap `rows`. `own_rows` is from the
+// top of the cells, and both have `scale` rows to a pixel.
+pub fn Plan.lines_over(self, own_rows: Interval, scale: Int, rows: Interval) -> Interval {
   claim 0 <= result.start <= result.end <= @lines.size
   claim if scale == 1 {
     every index, line in @lines {
-      not reach.meets(line.top, rows) or result.start <= index < result.end
+      not own_rows.meets(line.top, rows) or result.start <= index < result.end
     }
   }
 
   if rows.is_empty() { return Interval {} }
 
-  cell_rows = reach.repeats_over(rows, @cell_height * scale, @lines.size.ceil_div(@lines_per_row))
+  cell_rows =
+    own_rows.repeats_over(rows, @cell_height * scale, @lines.size.ceil_div(@lines_per_row))
   prove if scale == 1 {
     every index, line in @lines {
-      not reach.meets(line.top, rows) or cell_rows.start <= index / @lines_per_row < cell_rows.end
+      not own_rows.meets(line.top, rows)
+        or cell_rows.start <= index / @lines_per_row < cell_rows.end
     }
   }
 

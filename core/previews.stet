@@ -69,14 +69,14 @@ fn largest_scale(outline: Outline, pixels: Size) -> Int {
 // The preview's pixels that one of the cell's dots covers, from the cell's top left corner.
 data Stamp { columns: Interval, rows: Interval, channel: Int }
 
-// `stamps` has an item for each of the cell's dots, and `reach` covers all of their rows. If there
-// are curves, `shades` has a table for each channel.
+// `stamps` has an item for each of the cell's dots, and `stamp_rows` covers all of their rows. If
+// there are curves, `shades` has a table for each channel.
 data Painter {
   plan: read Plan,
   data: [u8],
   scale: Scale,
   stamps: List<Stamp>,
-  reach: Interval,
+  stamp_rows: Interval,
   shades: List<Shades>?,
 }
 
@@ -109,15 +109,15 @@ pub fn draw(plan: Plan, data: [u8], scale: Scale) -> Preview {
 
   // A row is the same as the one above, unless some dot starts or ends there.
   period = layout.cell.height * scale
-  var is_new = List.filled(period, false), reach = Interval {}
+  var is_new = List.filled(period, false), stamp_rows = Interval {}
   for stamp in stamps {
     is_new[stamp.rows.start.floor_mod(period)] = true
     is_new[stamp.rows.end.floor_mod(period)] = true
-    reach = reach.hull(stamp.rows)
+    stamp_rows = stamp_rows.hull(stamp.rows)
   }
 
   shades = plan.curves.map(curves => shades_of(curves))
-  painter = Painter { plan, data, scale, stamps, reach, shades }
+  painter = Painter { plan, data, scale, stamps, stamp_rows, shades }
   (width, height) = (layout.outline.width * scale, layout.outline.height * scale)
   row_size = 3 * width
   var rgb = List<u8>(), row = List.filled(row_size, u8(0))
@@ -134,7 +134,7 @@ pub fn draw(plan: Plan, data: [u8], scale: Scale) -> Preview {
 
 fn Painter.paint(self, y: Int, edit row: [u8]) {
   row.fill(0)
-  lines = @plan.lines_over(@reach, @scale, Interval { start: y, end: y + 1 })
+  lines = @plan.lines_over(@stamp_rows, @scale, Interval { start: y, end: y + 1 })
   for line in @plan.lines[lines.start..lines.end] {
     route = @plan.routes[line.route]
     for run in route.runs {

@@ -10,7 +10,7 @@ import ./formats { Raster }
 import ./layouts { Site }
 import ./outlines
 import ./pieces { Offset }
-import ./reaches { Reaches, end_of }
+import ./region_indexes { RegionIndex, end_of }
 import ./regions { Interval, Region }
 
 // How many runs a line may have before an update needs an index to find them.
@@ -73,7 +73,7 @@ pub data Route {
   origin: Int = 0,
 
   // The pixels that each run draws on, if there are more than `few_runs`.
-  reaches: Frozen<Reaches>? = none,
+  run_sources: Frozen<RegionIndex>? = none,
 }
 
 // Where a byte is in a line: its block, its lane in that, and the column that its cell starts at.
@@ -158,7 +158,7 @@ pub spec fn Route.is_summarized(self, blocks: [Block]) -> Bool {
       and (run.at == @main.at or not run.source_columns.meets(0, @main_columns))
   })
     and (@main_columns.end <= @main_columns.start or @has_main_run(blocks))
-    and (if @reaches is some(found) { are_sources_of(found.regions, @runs, blocks) })
+    and (if @run_sources is some(found) { are_sources_of(found.regions, @runs, blocks) })
 }
 
 // Whether all the dots of a line that draw on `target` are covered.
@@ -252,7 +252,7 @@ internal fn Route.summarize(edit self, blocks: [Block]) {
     }
   }
 
-  @reaches = reaches_of(@runs, blocks)
+  @run_sources = index_of_sources(@runs, blocks)
   if @main.count == 0 { return }
   block = blocks[@main.block]
   @origin = @main.at - @main.x / @step * block.lanes.size
@@ -275,13 +275,13 @@ internal fn Route.summarize(edit self, blocks: [Block]) {
   }
 }
 
-fn reaches_of(runs: [Run], blocks: [Block]) -> Frozen<Reaches>? {
+fn index_of_sources(runs: [Run], blocks: [Block]) -> Frozen<RegionIndex>? {
   claim if result is some(found) { are_sources_of(found.regions, runs, blocks) }
 
   if runs.size <= few_runs { return none }
   regions =
     runs.map(run => Region { columns: run.source_columns, rows: blocks[run.block].sources.rows })
-  Frozen.of(Reaches.new(regions))
+  Frozen.of(RegionIndex.new(regions))
 }
 
 // Whether each of the line's dots draws on some of these rows.
@@ -309,8 +309,8 @@ internal fn Route.affected(self, blocks: [Block], target: Region) -> Affected {
         main_spot(self, blocks, affected.bytes.end - 1)
       }
     }
-  } else if @reaches is some(reaches) {
-    ranges = reaches.over(target)
+  } else if @run_sources is some(index) {
+    ranges = index.over(target)
     for done, near in ranges {
       proof runs_are_missed(affected, self, blocks, target, end_of(ranges, done), near.start)
       @add_runs(blocks, near, target, edit affected)

@@ -5,7 +5,7 @@ part proofs/updates
 import ./blends
 import ./far_dots { FarDots }
 import ./plans { Line, Plan, near_rows }
-import ./reaches { end_of }
+import ./region_indexes { end_of }
 import ./regions { Interval, Region }
 import ./routes { Affected }
 

@@ -159,7 +159,7 @@ proof fn runs_are_missed(
 ) {
   require route.is_on(blocks), route.is_summarized(blocks), start <= end <= route.runs.size
   require affected.has_runs(route, blocks, target, start)
-  require route.reaches is some(found) and found.misses(target, start, end)
+  require route.run_sources is some(found) and found.misses(target, start, end)
   claim affected.has_runs(route, blocks, target, end)
 }
 

@@ -17,7 +17,7 @@ test "the ranges have just the regions that overlap, in order" (seed: u64) {
     rows: any_interval(edit rng, 4),
   }
 
-  ranges = Reaches.new(regions).over(target)
+  ranges = RegionIndex.new(regions).over(target)
   for at, region in regions {
     expect ranges.any(range => range.has(at)) == region.overlaps(target)
   }

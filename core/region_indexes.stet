@@ -8,7 +8,7 @@ data Group { hull: Region, end: Size }
 
 // A group starts at each region. Its size is the largest power of two that divides its index, so a
 // search that skips groups takes ever longer steps.
-pub type Reaches { pub readonly regions: List<Region>, groups: List<Group> }
+pub type RegionIndex { pub readonly regions: List<Region>, groups: List<Group> }
   claim @groups.size == @regions.size
   claim every start, group in @groups { group.covers(@regions, start) }
 
@@ -19,7 +19,7 @@ spec fn Group.covers(self, regions: [Region], start: Int) -> Bool {
 }
 
 // Whether none of the regions from index `start` up to `end` overlaps `target`.
-pub spec fn Reaches.misses(self, target: Region, start: Int, end: Int) -> Bool {
+pub spec fn RegionIndex.misses(self, target: Region, start: Int, end: Int) -> Bool {
   every at, region in @regions { not (start <= at < end and region.meets(target)) }
 }
 
@@ -29,14 +29,14 @@ pub spec fn end_of(ranges: [Interval], count: Int) -> Int {
 }
 
 // Whether the ranges are in order, and no other region below index `end` overlaps `target`.
-pub spec fn Reaches.is_found(self, target: Region, ranges: [Interval], end: Int) -> Bool {
+pub spec fn RegionIndex.is_found(self, target: Region, ranges: [Interval], end: Int) -> Bool {
   (every at, range in ranges {
     0 <= end_of(ranges, at) <= range.start < range.end <= end
       and @misses(target, end_of(ranges, at), range.start)
   }) and @misses(target, end_of(ranges, ranges.size), end)
 }
 
-pub fn Reaches.new(take regions: List<Region>) -> Reaches {
+pub fn RegionIndex.new(take regions: List<Region>) -> RegionIndex {
   claim result.regions == regions
 
   var groups = List<Group>()
@@ -54,11 +54,11 @@ pub fn Reaches.new(take regions: List<Region>) -> Reaches {
     groups.push(Group { hull, end })
   }
 
-  Reaches { regions, groups }
+  RegionIndex { regions, groups }
 }
 
 // Returns the indexes of the regions that overlap `target`, as ranges in order.
-pub fn Reaches.over(self, target: Region) -> List<Interval> {
+pub fn RegionIndex.over(self, target: Region) -> List<Interval> {
   claim @is_found(target, result, @regions.size)
 
   var ranges = List<Interval>(), at = 0
