@@ -7,7 +7,7 @@ import ./blends { adds_up }
 import ./curves { Curves }
 import ./formats { Raster }
 import ./lookups { Lookup, curves_of }
-import ./pieces { Lines, Term }
+import ./pieces { Sweep, Term }
 import ./plans { PlacedDot, Plan }
 import ./regions { Interval, Region }
 import ./routes { Block, Lane, Position, Spot }
@@ -117,11 +117,11 @@ simd fn Converter.convert_lines(
         out,
       )
 
-      cells = Lines { source: row + run.source, target: at + run.at, end: at + run.end }
+      sweep = Sweep { source: row + run.source, target: at + run.at, end: at + run.end }
       spec before = out
       proof run_fits_shuffle(self, first + done, index)
-      @shuffles[run.block].apply(picture, cells, edit out, is_streaming: true)
-      proof next_run(self, first + done, index, picture, cells, start, before, out)
+      @shuffles[run.block].apply(picture, sweep, edit out, is_streaming: true)
+      proof next_run(self, first + done, index, picture, sweep, start, before, out)
     }
   }
 }
@@ -221,7 +221,7 @@ inline fn Converter.make_lines(
 
     size = @plan.blocks[run.block].lanes.size
     skipped = max(start - run.at, 0) / size
-    lines = Lines {
+    sweep = Sweep {
       source: @plan.raster.offset(run.x + skipped * route.step, line.top),
       target: margin + run.at + skipped * size - start,
       end: margin + min(end, run.end) - start,
@@ -232,7 +232,7 @@ inline fn Converter.make_lines(
 
     spec before = scratch
     proof run_fits_shuffle(self, first_line, index)
-    @shuffles[run.block].apply(picture, lines, edit scratch, is_streaming: false)
-    proof next_run_of_batch(self, made, index, skipped, picture, lines, before, scratch)
+    @shuffles[run.block].apply(picture, sweep, edit scratch, is_streaming: false)
+    proof next_run_of_batch(self, made, index, skipped, picture, sweep, before, scratch)
   }
 }

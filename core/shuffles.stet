@@ -5,7 +5,7 @@ part proofs/shuffles
 import ./blends { adds_up, blend }
 import ./curves { Curves }
 import ./lookups { Lookup, curves_of }
-import ./pieces { Lines, Offset, Piece, Spacing, Term, lanes }
+import ./pieces { Offset, Piece, Spacing, Sweep, Term, lanes }
 
 // Which vector instructions the shuffles are laid out for. Both give the same bytes on any
 // processor. `wide` looks up bytes in 64 or 128 at once, as AVX-512 can, and `narrow` in 16.
@@ -47,18 +47,18 @@ pub spec fn Shuffle.byte(self, picture: [u8], source: Int, index: Int) -> Int {
   row_byte(@cell, @cell_step, @curves, picture, source, index)
 }
 
-pub spec fn Shuffle.accepts(self, lines: Lines) -> Bool {
-  lines.count > 0 and lines.are_apart() and lines.end - lines.target <= @max_count * @cell.size
+pub spec fn Shuffle.accepts(self, sweep: Sweep) -> Bool {
+  sweep.count > 0 and sweep.are_apart() and sweep.end - sweep.target <= @max_count * @cell.size
 }
 
-// Each byte of the lines is right, and nothing else has changed but the 31 bytes after each.
-pub spec fn Shuffle.has_done(self, picture: [u8], lines: Lines, before: [u8], out: [u8]) -> Bool {
+// Each byte of the sweep is right, and nothing else has changed but the 31 bytes after each line.
+pub spec fn Shuffle.has_done(self, picture: [u8], sweep: Sweep, before: [u8], out: [u8]) -> Bool {
   opaque
-  length = lines.end - lines.target
+  length = sweep.end - sweep.target
   out.size == before.size and every at in 0..out.size {
-    index = lines.index_of(at)
+    index = sweep.index_of(at)
     if 0 <= index < length {
-      out[at] == @byte(picture, lines.source_of(at), index)
+      out[at] == @byte(picture, sweep.source_of(at), index)
     } else {
       out[at] == before[at] or (0 <= index and length <= index < length + 31)
     }
@@ -224,32 +224,32 @@ fn cheapest_piece(
   if double.cost() < single.cost() { double } else { single }
 }
 
-// Each of the lines has to start at a cell's first byte. Up to 31 bytes after each may be
+// A sweep has to start at a cell's first byte. Up to 31 bytes after each of its lines may be
 // overwritten too, if `out` has them, so it has to be filled from its start to its end.
 // `is_streaming` says that the bytes after these will be wanted soon, in both buffers.
 internal inline fn Shuffle.apply(
   self,
   picture: [u8],
-  lines: Lines,
+  sweep: Sweep,
   edit out: [u8],
   is_streaming: Bool,
 ) {
-  require lines.source + @terms_end <= picture.size
-  proved require @accepts(lines)
-  claim @has_done(picture, lines, old out, out)
+  require sweep.source + @terms_end <= picture.size
+  proved require @accepts(sweep)
+  claim @has_done(picture, sweep, old out, out)
 
-  if lines.count == 1 and @pieces.size == 1 and @pieces[0].try_short(picture, lines, edit out) {
-    proof next_piece(self, 0, picture, lines, old out, old out, out)
+  if sweep.count == 1 and @pieces.size == 1 and @pieces[0].try_short(picture, sweep, edit out) {
+    proof next_piece(self, 0, picture, sweep, old out, old out, out)
 
     return
   }
 
   for at, piece in @pieces {
     // No piece undoes another's work, since where two overlap they make the same bytes.
-    invariant @has_begun(at, picture, lines, old out, out)
+    invariant @has_begun(at, picture, sweep, old out, out)
 
     spec before = out
-    piece.apply(picture, lines, edit out, is_streaming)
-    proof next_piece(self, at, picture, lines, old out, before, out)
+    piece.apply(picture, sweep, edit out, is_streaming)
+    proof next_piece(self, at, picture, sweep, old out, before, out)
   }
 }

@@ -45,7 +45,7 @@ test "shuffles give the plain sums, whichever way they step and wherever the buf
   end = target + count * cell.size - rng.below(2) * rng.below(cell.size)
   var out = List.filled(end + rng.below(2) * rng.below(60), u8(7))
   shuffle = Shuffle.new(cell, step, count + rng.below(3), Vectors.all[rng.below(2)])
-  shuffle.apply(picture, Lines { source, target, end }, edit out, is_streaming: true)
+  shuffle.apply(picture, Sweep { source, target, end }, edit out, is_streaming: true)
   for at, byte in out {
     if target <= at < end {
       (repeat, lane) = ((at - target) / cell.size, (at - target) % cell.size)
@@ -70,7 +70,7 @@ test "a picture can be smaller than a window" {
   var out = [u8(0); 2]
   shuffle.apply(
     [100, 200, 255],
-    Lines { source: 0, target: 0, end: 2 },
+    Sweep { source: 0, target: 0, end: 2 },
     edit out,
     is_streaming: false,
   )

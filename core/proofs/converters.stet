@@ -131,7 +131,7 @@ proof fn next_run(
   line: Int,
   index: Int,
   picture: [u8],
-  cells: Lines,
+  sweep: Sweep,
   start: Int,
   before: [u8],
   out: [u8],
@@ -142,20 +142,20 @@ proof fn next_run(
 
   spec run = plan.route_of(line).runs[index]
 
-  require run.block < plan.blocks.size, cells.count == 1
-  require cells.source == Int(plan.lines[line].top) * plan.raster.row_size + run.source
-  require start + cells.target == plan.lines[line].start + run.at
-  require start + cells.end == plan.lines[line].start + run.end
-  require is_right_until(plan, picture, start, start + cells.target, before)
-  require converter.shuffles[run.block].has_done(picture, cells, before, out)
+  require run.block < plan.blocks.size, sweep.count == 1
+  require sweep.source == Int(plan.lines[line].top) * plan.raster.row_size + run.source
+  require start + sweep.target == plan.lines[line].start + run.at
+  require start + sweep.end == plan.lines[line].start + run.end
+  require is_right_until(plan, picture, start, start + sweep.target, before)
+  require converter.shuffles[run.block].has_done(picture, sweep, before, out)
 
-  claim is_right_until(plan, picture, start, start + cells.end, out)
+  claim is_right_until(plan, picture, start, start + sweep.end, out)
 
-  unfold converter.shuffles[run.block].has_done(picture, cells, before, out)
+  unfold converter.shuffles[run.block].has_done(picture, sweep, before, out)
   prove every at in 0..out.size {
-    at >= cells.end or out[at] == plan.byte(picture, start + at)
+    at >= sweep.end or out[at] == plan.byte(picture, start + at)
   } by {
-    if at >= cells.target { run_makes_dots(converter, line, index, picture, start + at) }
+    if at >= sweep.target { run_makes_dots(converter, line, index, picture, start + at) }
   }
 }
 
@@ -227,8 +227,8 @@ proof fn strip_has_line(plan: Plan, strip: Strip, index: Int) {
   claim Batch { first_line: line, count: 1, bytes: strip.bytes }.fits(plan)
 }
 
-// Whether `lines` are the batch's part of a run, once `skipped` of its cells are left out.
-spec fn Batch.has_lines(self, plan: Plan, run_index: Int, skipped: Int, lines: Lines) -> Bool {
+// Whether a sweep is the batch's part of a run, once `skipped` of its cells are left out.
+spec fn Batch.has_sweep(self, plan: Plan, run_index: Int, skipped: Int, sweep: Sweep) -> Bool {
   require @fits(plan)
 
   route = plan.route_of(@first_line)
@@ -239,14 +239,14 @@ spec fn Batch.has_lines(self, plan: Plan, run_index: Int, skipped: Int, lines: L
     and run.at < end
     and block.lanes.size > 0
     and skipped == max(start - run.at, 0) / block.lanes.size
-    and lines.source
+    and sweep.source
       == Int(plan.lines[@first_line].top) * plan.raster.row_size
         + (run.x + skipped * route.step) * plan.raster.format.pixel_size
-    and lines.target == plan.largest_block + run.at + skipped * block.lanes.size - start
-    and lines.end == plan.largest_block + min(end, run.end) - start
-    and lines.count == @count
-    and lines.source_pitch == plan.cell_height * plan.raster.row_size
-    and lines.target_pitch == @pitch(plan)
+    and sweep.target == plan.largest_block + run.at + skipped * block.lanes.size - start
+    and sweep.end == plan.largest_block + min(end, run.end) - start
+    and sweep.count == @count
+    and sweep.source_pitch == plan.cell_height * plan.raster.row_size
+    and sweep.target_pitch == @pitch(plan)
 }
 
 proof fn run_keeps_earlier_byte(
@@ -255,7 +255,7 @@ proof fn run_keeps_earlier_byte(
   run_index: Int,
   skipped: Int,
   picture: [u8],
-  lines: Lines,
+  sweep: Sweep,
   before: [u8],
   scratch: [u8],
   row: Int,
@@ -263,21 +263,21 @@ proof fn run_keeps_earlier_byte(
 ) {
   spec plan = converter.plan
 
-  require batch.fits(plan), batch.has_lines(plan, run_index, skipped, lines)
+  require batch.fits(plan), batch.has_sweep(plan, run_index, skipped, sweep)
 
   spec route = plan.route_of(batch.first_line)
   spec run = route.runs[run_index]
 
-  require converter.shuffles[run.block].has_done(picture, lines, before, scratch)
+  require converter.shuffles[run.block].has_done(picture, sweep, before, scratch)
   require 0 <= row < batch.count, route.origin + batch.bytes.start <= index < run.at
   require batch.has_byte_in(before, plan, picture, row, index)
 
   claim batch.has_byte_in(scratch, plan, picture, row, index)
 
   spec at = row * batch.pitch(plan) + plan.largest_block + index - route.origin - batch.bytes.start
-  unfold converter.shuffles[run.block].has_done(picture, lines, before, scratch)
+  unfold converter.shuffles[run.block].has_done(picture, sweep, before, scratch)
   if row > 0 {
-    blends.division(at - lines.target, lines.target_pitch, row - 1)
+    blends.division(at - sweep.target, sweep.target_pitch, row - 1)
   }
 }
 
@@ -287,7 +287,7 @@ proof fn run_makes_own_byte(
   run_index: Int,
   skipped: Int,
   picture: [u8],
-  lines: Lines,
+  sweep: Sweep,
   before: [u8],
   scratch: [u8],
   row: Int,
@@ -295,12 +295,12 @@ proof fn run_makes_own_byte(
 ) {
   spec plan = converter.plan
 
-  require batch.fits(plan), batch.has_lines(plan, run_index, skipped, lines)
+  require batch.fits(plan), batch.has_sweep(plan, run_index, skipped, sweep)
 
   spec route = plan.route_of(batch.first_line)
   spec run = route.runs[run_index]
 
-  require converter.shuffles[run.block].has_done(picture, lines, before, scratch)
+  require converter.shuffles[run.block].has_done(picture, sweep, before, scratch)
   require 0 <= row < batch.count, run.at <= index < run.end
   require batch.bytes.start <= index - route.origin < batch.bytes.end
 
@@ -311,8 +311,8 @@ proof fn run_makes_own_byte(
   spec along = index - run.at - skipped * size
   spec top = plan.lines[batch.first_line].top + row * plan.cell_height
   spec left = run.x + skipped * route.step
-  pieces.place_in_line(lines, row, at)
-  prove lines.source_of(at) == top * plan.raster.row_size + left * plan.raster.format.pixel_size
+  pieces.place_in_line(sweep, row, at)
+  prove sweep.source_of(at) == top * plan.raster.row_size + left * plan.raster.format.pixel_size
   routes.byte_is_in_run(route, plan.blocks, run_index, index)
   blends.division(index - run.at, size, skipped + along / size)
 
@@ -325,18 +325,18 @@ proof fn next_run_of_batch(
   run_index: Int,
   skipped: Int,
   picture: [u8],
-  lines: Lines,
+  sweep: Sweep,
   before: [u8],
   scratch: [u8],
 ) {
   spec plan = converter.plan
 
-  require batch.fits(plan), batch.has_lines(plan, run_index, skipped, lines)
+  require batch.fits(plan), batch.has_sweep(plan, run_index, skipped, sweep)
 
   spec route = plan.route_of(batch.first_line)
   spec run = route.runs[run_index]
 
-  require converter.shuffles[run.block].has_done(picture, lines, before, scratch)
+  require converter.shuffles[run.block].has_done(picture, sweep, before, scratch)
   require batch.is_in(before, plan, picture, run.at)
 
   claim batch.is_in(scratch, plan, picture, run.end)
@@ -348,11 +348,11 @@ proof fn next_run_of_batch(
   } by {
     if index < run.at {
       run_keeps_earlier_byte(
-        converter, batch, run_index, skipped, picture, lines, before, scratch, row, index,
+        converter, batch, run_index, skipped, picture, sweep, before, scratch, row, index,
       )
     } else {
       run_makes_own_byte(
-        converter, batch, run_index, skipped, picture, lines, before, scratch, row, index,
+        converter, batch, run_index, skipped, picture, sweep, before, scratch, row, index,
       )
     }
   }

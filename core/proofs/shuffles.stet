@@ -131,16 +131,16 @@ spec fn Shuffle.has_begun(
   self,
   count: Int,
   picture: [u8],
-  lines: Lines,
+  sweep: Sweep,
   before: [u8],
   out: [u8],
 ) -> Bool {
   opaque
-  length = lines.end - lines.target
+  length = sweep.end - sweep.target
   out.size == before.size and every at in 0..out.size {
-    index = lines.index_of(at)
+    index = sweep.index_of(at)
     if 0 <= index < length {
-      index % @pieces[0].size >= 32 * count or out[at] == @byte(picture, lines.source_of(at), index)
+      index % @pieces[0].size >= 32 * count or out[at] == @byte(picture, sweep.source_of(at), index)
     } else {
       out[at] == before[at] or (0 <= index and length <= index < length + 31)
     }
@@ -151,21 +151,21 @@ proof fn next_piece(
   shuffle: Shuffle,
   count: Int,
   picture: [u8],
-  lines: Lines,
+  sweep: Sweep,
   first: [u8],
   before: [u8],
   out: [u8],
 ) {
-  require 0 <= count < shuffle.pieces.size, shuffle.accepts(lines)
-  require shuffle.has_begun(count, picture, lines, first, before)
-  require shuffle.pieces[count].has_done(picture, lines, lines.count, before, out)
-  claim shuffle.has_begun(count + 1, picture, lines, first, out)
+  require 0 <= count < shuffle.pieces.size, shuffle.accepts(sweep)
+  require shuffle.has_begun(count, picture, sweep, first, before)
+  require shuffle.pieces[count].has_done(picture, sweep, sweep.count, before, out)
+  claim shuffle.has_begun(count + 1, picture, sweep, first, out)
 
   spec piece = shuffle.pieces[count]
-  spec length = lines.end - lines.target
+  spec length = sweep.end - sweep.target
   prove every at in 0..out.size {
-    if piece.makes(length, lines.index_of(at)) {
-      out[at] == shuffle.byte(picture, lines.source_of(at), lines.index_of(at))
+    if piece.makes(length, sweep.index_of(at)) {
+      out[at] == shuffle.byte(picture, sweep.source_of(at), sweep.index_of(at))
     }
   } by {
     follows_in_bytes(
@@ -174,8 +174,8 @@ proof fn next_piece(
       shuffle.cell_step,
       shuffle.max_count * shuffle.cell.size,
       picture,
-      lines.source_of(at),
-      lines.index_of(at),
+      sweep.source_of(at),
+      sweep.index_of(at),
     )
   }
 }
