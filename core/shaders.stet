@@ -149,15 +149,15 @@ inline fn Piece.find_slots<width>(
   spec high_bytes = translated(picture, shader.lookup.high)
   var lows = [i16(0); lanes], highs = [i16(0); lanes]
   for at, pass in @passes {
-    invariant @has_weighed(at, low_bytes, source, lows)
-      and @has_weighed(at, high_bytes, source, highs)
+    invariant @has_added(0, at, low_bytes, source, lows)
+      and @has_added(0, at, high_bytes, source, highs)
 
     spec (lows_before, highs_before) = (lows, highs)
     (low, high) = pass.gather_lights<width>(shader.lookup, picture, source)
     pass.weigh(low, edit lows)
-    proof next_weighing(self, at, low_bytes, source, lows_before, lows)
+    proof next_pass(self, 0, at, low_bytes, source, lows_before, lows)
     pass.weigh(high, edit highs)
-    proof next_weighing(self, at, high_bytes, source, highs_before, highs)
+    proof next_pass(self, 0, at, high_bytes, source, highs_before, highs)
   }
 
   // A lane's light is 256 times one sum plus the other, in 128ths, and each half has a slot.
@@ -255,42 +255,12 @@ fn Piece.shade_by_lane(self, shader: Shader, picture: [u8], source: Int, edit ou
   }
 
   for lane, edit byte in out {
-    low = @weigh_lane(shader.lookup.low, picture, source, lane)
-    high = @weigh_lane(shader.lookup.high, picture, source, lane)
+    low = @weigh_lane(picture, source, lane, level => shader.lookup.low[level])
+    high = @weigh_lane(picture, source, lane, level => shader.lookup.high[level])
     proof {
       if lane < @terms.size { totals_find_level(self, shader, picture, source, lane) }
     }
 
     byte = shader.lookup.levels[shader.black_slots[lane] + 4 * high + low / 64]
   }
-}
-
-// Adds up what a table has for each of a lane's sources.
-fn Piece.weigh_lane(self, table: [u8; 256], picture: [u8], source: Int, lane: Int) -> Int {
-  spec bytes = translated(picture, table)
-  proved require 0 <= lane < lanes and table[0] == 0
-  claim result == total(@passes, @window, bytes, source, lane)
-
-  var sum = 0
-  for passed, pass in @passes {
-    invariant sum == total(@passes[..passed], @window, bytes, source, lane)
-
-    spec before = sum
-    for item in 2 * lane..2 * lane + 2 {
-      invariant sum
-        == before
-          + (if item > 2 * lane { pass.product(@window, bytes, source, 2 * lane) } else { 0 })
-          + (if item > 2 * lane + 1 {
-            pass.product(@window, bytes, source, 2 * lane + 1)
-          } else {
-            0
-          })
-
-      if pass.negated_weights[item] == 0 { continue }
-      at = source + pass.windows[lane * @window.count / lanes] + pass.picks[item]
-      sum -= Int(pass.negated_weights[item]) * table[picture[at]]
-    }
-  }
-
-  sum
 }

@@ -2,6 +2,9 @@
 
 part of pieces
 
+// Each sum of levels starts at this, so that its byte is rounded to the nearest.
+const half_weight = full_weight / 2
+
 // How many repeats are worked on together, so that they share the loads of a pass's tables.
 const batch_size = 4
 
@@ -136,11 +139,11 @@ internal inline fn Piece.try_short(self, picture: [u8], sweep: Sweep, edit out: 
     return false
   }
 
-  var sums = [i16(full_weight / 2); lanes]
+  var sums = [i16(half_weight); lanes]
   for at in 0..4 {
     spec before = sums
     @passes[at].weigh(@passes[at].gather<64>(picture, sweep.source), edit sums)
-    proof next_pass(self, at, picture, sweep.source, before, sums)
+    proof next_pass(self, half_weight, at, picture, sweep.source, before, sums)
   }
 
   store(sums, edit out, sweep.target)
@@ -181,20 +184,20 @@ inline fn Piece.three_rows<width>(
       proof next_line(self, picture, sweep, line, to, old out, at_line, out)
       if not @fits(picture, from) { return line }
       if is_streaming { @prefetch<width>(picture, from, out, to) }
-      var sums = [i16(full_weight / 2); lanes]
+      var sums = [i16(half_weight); lanes]
       spec sums0 = sums
       own_row = load<width>(picture, from + middle.windows[0])
       above.weigh(above.pick<width>(load<width>(picture, from + above.windows[0])), edit sums)
-      proof next_pass(self, 0, picture, from, sums0, sums)
+      proof next_pass(self, half_weight, 0, picture, from, sums0, sums)
       spec sums1 = sums
       middle.weigh(middle.pick<width>(own_row), edit sums)
-      proof next_pass(self, 1, picture, from, sums1, sums)
+      proof next_pass(self, half_weight, 1, picture, from, sums1, sums)
       spec sums2 = sums
       rest.weigh(rest.pick<width>(own_row), edit sums)
-      proof next_pass(self, 2, picture, from, sums2, sums)
+      proof next_pass(self, half_weight, 2, picture, from, sums2, sums)
       spec sums3 = sums
       below.weigh(below.pick<width>(load<width>(picture, from + below.windows[0])), edit sums)
-      proof next_pass(self, 3, picture, from, sums3, sums)
+      proof next_pass(self, half_weight, 3, picture, from, sums3, sums)
       spec before = out
       store(sums, edit out, to)
       proof {
@@ -260,11 +263,12 @@ inline fn Piece.any_form<width>(
     invariant made >= 0 and from == source + made * step and to == target + made * size
     invariant @has_made(picture, source, target, end, to, old out, out)
 
-    var sums = [[i16(full_weight / 2); lanes]; batch_size]
+    var sums = [[i16(half_weight); lanes]; batch_size]
     for at, pass in @passes {
       for repeat in 0..batch_size {
         invariant every other in 0..batch_size {
           @has_added(
+            half_weight,
             if other < repeat { at + 1 } else { at },
             picture,
             from + other * step,
@@ -274,7 +278,7 @@ inline fn Piece.any_form<width>(
 
         spec before = sums[repeat]
         pass.weigh(pass.gather<width>(picture, from + repeat * step), edit sums[repeat])
-        proof next_pass(self, at, picture, from + repeat * step, before, sums[repeat])
+        proof next_pass(self, half_weight, at, picture, from + repeat * step, before, sums[repeat])
       }
     }
 
@@ -297,13 +301,13 @@ inline fn Piece.any_form<width>(
     invariant @has_made(picture, source, target, end, to, old out, out)
 
     if 0 <= to <= out.size - lanes and @fits(picture, from) {
-      var sums = [i16(full_weight / 2); lanes]
+      var sums = [i16(half_weight); lanes]
       for at, pass in @passes {
-        invariant @has_added(at, picture, from, sums)
+        invariant @has_added(half_weight, at, picture, from, sums)
 
         spec earlier = sums
         pass.weigh(pass.gather<width>(picture, from), edit sums)
-        proof next_pass(self, at, picture, from, earlier, sums)
+        proof next_pass(self, half_weight, at, picture, from, earlier, sums)
       }
 
       store(sums, edit out, to)
@@ -404,29 +408,49 @@ fn Piece.blend_by_lane(self, picture: [u8], source: Int, edit out: [u8]) {
   }
 
   for lane, edit byte in out {
-    index = lane * @window.count / lanes
-    var sum = full_weight / 2
-    for passed, pass in @passes {
-      invariant sum == 64 + total(@passes[..passed], @window, picture, source, lane)
-
-      spec before = sum
-      proof unfold pass.share(@window, picture, source, lane)
-      for item in 2 * lane..2 * lane + 2 {
-        invariant sum
-          == before
-            + (if item > 2 * lane { pass.product(@window, picture, source, 2 * lane) } else { 0 })
-            + (if item > 2 * lane + 1 {
-              pass.product(@window, picture, source, 2 * lane + 1)
-            } else {
-              0
-            })
-
-        if pass.negated_weights[item] == 0 { continue }
-        at = source + pass.windows[index] + pass.picks[item]
-        sum -= Int(pass.negated_weights[item]) * picture[at]
-      }
+    sum = @weigh_lane(picture, source, lane, level => level)
+    proof {
+      if lane < @terms.size { total_is_sum(self, picture, source, lane) }
     }
 
-    byte = u8(sum >> weight_bits)
+    byte = u8((half_weight + sum) >> weight_bits)
   }
+}
+
+// Adds up one lane without vectors. `value_of` says what a byte of the picture counts as.
+inline fn Piece.weigh_lane(
+  self,
+  picture: [u8],
+  source: Int,
+  lane: Int,
+  value_of: pure fn(u8) -> u8,
+) -> Int {
+  spec values = picture.map(byte => value_of(byte))
+  proved require 0 <= lane < lanes
+  claim result == total(@passes, @window, values, source, lane)
+
+  index = lane * @window.count / lanes
+  var sum = 0
+  for passed, pass in @passes {
+    invariant sum == total(@passes[..passed], @window, values, source, lane)
+
+    spec before = sum
+    proof unfold pass.share(@window, values, source, lane)
+    for item in 2 * lane..2 * lane + 2 {
+      invariant sum
+        == before
+          + (if item > 2 * lane { pass.product(@window, values, source, 2 * lane) } else { 0 })
+          + (if item > 2 * lane + 1 {
+            pass.product(@window, values, source, 2 * lane + 1)
+          } else {
+            0
+          })
+
+      if pass.negated_weights[item] == 0 { continue }
+      at = source + pass.windows[index] + pass.picks[item]
+      sum -= Int(pass.negated_weights[item]) * value_of(picture[at])
+    }
+  }
+
+  sum
 }

@@ -60,15 +60,6 @@ proof fn light_is_bounded(terms: [Term], curves: Curves, picture: [u8], source: 
     <= 65_535 * terms.sum(term => term.weight)
 }
 
-proof fn total_is_sum(piece: Piece, picture: [u8], source: Int, lane: Int) {
-  require 0 <= lane < piece.terms.size, is_real(picture, source)
-
-  spec sum = total(piece.passes, piece.window, picture, source, lane)
-  claim sum == weighted_sum(piece.terms[lane], picture, source) and 0 <= sum <= 255 * 128
-
-  blends.weighted_sum_is_bounded(piece.terms[lane], picture, source)
-}
-
 proof fn totals_find_level(piece: Piece, shader: Shader, picture: [u8], source: Int, lane: Int) {
   require piece.has_shader(shader), 0 <= lane < piece.terms.size, is_real(picture, source)
 
@@ -87,49 +78,6 @@ proof fn totals_find_level(piece: Piece, shader: Shader, picture: [u8], source: 
     light_splits(terms, lookup, picture, source)
     light_is_bounded(terms, lookup.curves, picture, source)
     prove wanted == 256 * high + low + 128 * lookup.curves.picture.lights[0]
-  }
-}
-
-// Each lane's sum has the first `count` passes in it, and nothing for rounding.
-spec fn Piece.has_weighed(
-  self,
-  count: Int,
-  picture: [u8],
-  source: Int,
-  sums: [i16; lanes],
-) -> Bool {
-  opaque
-  0 <= count <= @passes.size and every lane in 0..@terms.size {
-    sums[lane] == total(@passes[..count], @window, picture, source, lane)
-  }
-}
-
-// Like `next_pass`, for a sum that starts at zero.
-proof fn next_weighing(
-  piece: Piece,
-  at: Int,
-  picture: [u8],
-  source: Int,
-  before: [i16; lanes],
-  sums: [i16; lanes],
-) {
-  require 0 <= at < piece.passes.size, piece.has_weighed(at, picture, source, before)
-  require is_real(picture, source)
-  require every lane in 0..32 {
-    share = piece.passes[at].product(piece.window, picture, source, 2 * lane)
-      + piece.passes[at].product(piece.window, picture, source, 2 * lane + 1)
-    if 0 <= share <= 32_768 and before[lane] + share <= 32_767 {
-      sums[lane] == before[lane] + share
-    }
-  }
-
-  claim piece.has_weighed(at + 1, picture, source, sums)
-
-  prove every lane in 0..piece.terms.size {
-    sums[lane] == total(piece.passes[..at + 1], piece.window, picture, source, lane)
-  } by {
-    total_is_sum(piece, picture, source, lane)
-    totals_grow(piece.passes, piece.window, at, picture, source, lane)
   }
 }
 

@@ -8,26 +8,30 @@ spec fn is_real(picture: [u8], source: Int) -> Bool {
   picture.size <= Size.max_items() and -(1 << 63) <= source < 1 << 63
 }
 
-// Each lane's sum has the first `count` passes in it.
-spec fn Piece.has_added(self, count: Int, picture: [u8], source: Int, sums: [i16; lanes]) -> Bool {
+// Each lane's sum is `start` plus the first `count` passes. A sum of levels starts at a half, so
+// that it's rounded to the nearest, and a sum of light starts at zero.
+spec fn Piece.has_added(
+  self,
+  start: Int,
+  count: Int,
+  picture: [u8],
+  source: Int,
+  sums: [i16; lanes],
+) -> Bool {
   opaque
   0 <= count <= @passes.size and every lane in 0..@terms.size {
-    sums[lane] == 64 + total(@passes[..count], @window, picture, source, lane)
+    sums[lane] == start + total(@passes[..count], @window, picture, source, lane)
   }
 }
 
-proof fn total_is_blend(piece: Piece, picture: [u8], source: Int, lane: Int) {
+// The passes hold the lane's terms, whose weights add up to 128.
+proof fn total_is_sum(piece: Piece, picture: [u8], source: Int, lane: Int) {
   require 0 <= lane < piece.terms.size, is_real(picture, source)
 
   spec sum = total(piece.passes, piece.window, picture, source, lane)
-  claim 0 <= sum <= 255 * 128
-    and (sum + 64) / 128 == blend(piece.terms[lane], none, picture, source)
+  claim sum == weighted_sum(piece.terms[lane], picture, source) and 0 <= sum <= 255 * 128
 
-  // The passes hold the lane's terms, whose weights add up to 128.
-  prove sum == weighted_sum(piece.terms[lane], picture, source) by {
-    unfold holds(piece.passes, piece.window, piece.terms)
-  }
-
+  unfold holds(piece.passes, piece.window, piece.terms)
   blends.weighted_sum_is_bounded(piece.terms[lane], picture, source)
 }
 
@@ -53,14 +57,15 @@ proof fn totals_grow(
 // This is why 16 bits are enough.
 proof fn next_pass(
   piece: Piece,
+  start: Int,
   at: Int,
   picture: [u8],
   source: Int,
   before: [i16; lanes],
   sums: [i16; lanes],
 ) {
-  require 0 <= at < piece.passes.size, piece.has_added(at, picture, source, before)
-  require is_real(picture, source)
+  require 0 <= at < piece.passes.size, piece.has_added(start, at, picture, source, before)
+  require 0 <= start <= half_weight, is_real(picture, source)
   require every lane in 0..32 {
     share = piece.passes[at].product(piece.window, picture, source, 2 * lane)
       + piece.passes[at].product(piece.window, picture, source, 2 * lane + 1)
@@ -69,15 +74,15 @@ proof fn next_pass(
     }
   }
 
-  claim piece.has_added(at + 1, picture, source, sums)
+  claim piece.has_added(start, at + 1, picture, source, sums)
 
   prove every lane in 0..piece.terms.size {
-    sums[lane] == 64 + total(piece.passes[..at + 1], piece.window, picture, source, lane)
+    sums[lane] == start + total(piece.passes[..at + 1], piece.window, picture, source, lane)
   } by {
     // The pass's share keeps the sum within the total, which fits, so nothing is clamped or wraps.
-    unfold piece.has_added(at, picture, source, before)
+    unfold piece.has_added(start, at, picture, source, before)
     unfold piece.passes[at].share(piece.window, picture, source, lane)
-    total_is_blend(piece, picture, source, lane)
+    total_is_sum(piece, picture, source, lane)
     totals_grow(piece.passes, piece.window, at, picture, source, lane)
   }
 }
@@ -123,7 +128,7 @@ proof fn sums_are_stored(
   before: [u8],
   out: [u8],
 ) {
-  require piece.has_added(piece.passes.size, picture, source, sums),
+  require piece.has_added(half_weight, piece.passes.size, picture, source, sums),
     is_stored(sums, to, before, out)
   require piece.shader is none
   require is_real(picture, source)
@@ -133,8 +138,8 @@ proof fn sums_are_stored(
   prove every lane in 0..piece.terms.size {
     sums[lane] >= 0 and sums[lane] / 128 == blend(piece.terms[lane], none, picture, source)
   } by {
-    unfold piece.has_added(piece.passes.size, picture, source, sums)
-    total_is_blend(piece, picture, source, lane)
+    unfold piece.has_added(half_weight, piece.passes.size, picture, source, sums)
+    total_is_sum(piece, picture, source, lane)
   }
 }
 
