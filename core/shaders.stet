@@ -82,21 +82,8 @@ inline fn Piece.shade_line<width>(
 
       ring[found % ring_size] = @find_slots<width>(shader, picture, from)
       if found >= lag {
-        spec before = out
-        store_levels(levels, ring[(found - lag) % ring_size], edit out, to)
-        proof {
-          slots_are_stored(
-            self,
-            levels,
-            picture,
-            source + made * step,
-            ring[(found - lag) % ring_size],
-            to,
-            before,
-            out,
-          )
-        }
-
+        slots = ring[(found - lag) % ring_size]
+        @store_repeat(levels, slots, edit out, to, picture, proof_only(source + made * step))
         to += size
         spec made += 1
       }
@@ -104,34 +91,41 @@ inline fn Piece.shade_line<width>(
       (from, ahead, found) = (from + step, ahead + size, found + 1)
     }
 
+    // The last few are stored by a loop of their own, since one loop for both takes longer.
     for waiting in max(found - lag, 0)..found {
       invariant made == first + waiting and to == target + made * size
+      invariant @has_made(picture, source, target, end, to, old out, out)
 
-      spec before = out
-      store_levels(levels, ring[waiting % ring_size], edit out, to)
-      proof {
-        slots_are_stored(
-          self,
-          levels,
-          picture,
-          source + made * step,
-          ring[waiting % ring_size],
-          to,
-          before,
-          out,
-        )
-      }
-
+      slots = ring[waiting % ring_size]
+      @store_repeat(levels, slots, edit out, to, picture, proof_only(source + made * step))
       to += size
       spec made += 1
     }
 
     if found == 0 {
+      spec before = out
       @shade_by_lane(shader, picture, from, edit out[to..min(to + lanes, end)])
+      proof next_repeat(self, picture, source, target, end, made, old out, before, out)
       (from, to) = (from + step, to + size)
       spec made += 1
     }
   }
+}
+
+// Stores the levels of the repeat whose slots were found at `source`.
+inline fn Piece.store_repeat(
+  self,
+  levels: [u8],
+  slots: [Slot; lanes],
+  edit out: [u8],
+  to: Int,
+  picture: [u8],
+  source: ProofOnly<Int>,
+) {
+  proved require @has_found(levels, picture, source, slots)
+  claim every end: Int { @has_stored(picture, source, to, end, old out, out) }
+
+  store_levels(levels, slots, edit out, to)
 }
 
 // Returns where the lookup has each lane's level. No sum is negative, and no slot is past the last.
@@ -255,8 +249,8 @@ fn Piece.shade_by_lane(self, shader: Shader, picture: [u8], source: Int, edit ou
   }
 
   for lane, edit byte in out {
-    low = @weigh_lane(picture, source, lane, level => shader.lookup.low[level])
-    high = @weigh_lane(picture, source, lane, level => shader.lookup.high[level])
+    low = @weigh_lane(0, picture, source, lane, level => shader.lookup.low[level])
+    high = @weigh_lane(0, picture, source, lane, level => shader.lookup.high[level])
     proof {
       if lane < @terms.size { totals_find_level(self, shader, picture, source, lane) }
     }

@@ -408,31 +408,32 @@ fn Piece.blend_by_lane(self, picture: [u8], source: Int, edit out: [u8]) {
   }
 
   for lane, edit byte in out {
-    sum = @weigh_lane(picture, source, lane, level => level)
+    sum = @weigh_lane(half_weight, picture, source, lane, level => level)
     proof {
       if lane < @terms.size { total_is_sum(self, picture, source, lane) }
     }
 
-    byte = u8((half_weight + sum) >> weight_bits)
+    byte = u8(sum >> weight_bits)
   }
 }
 
-// Adds up one lane without vectors. `value_of` says what a byte of the picture counts as.
+// Adds one lane to `start`, without vectors. `value_of` says what a byte of the picture counts as.
 inline fn Piece.weigh_lane(
   self,
+  start: Int,
   picture: [u8],
-  source: Int,
+  source: Place,
   lane: Int,
   value_of: pure fn(u8) -> u8,
 ) -> Int {
   spec values = picture.map(byte => value_of(byte))
-  proved require 0 <= lane < lanes
-  claim result == total(@passes, @window, values, source, lane)
+  require 0 <= lane < lanes
+  claim result == start + total(@passes, @window, values, source, lane)
 
   index = lane * @window.count / lanes
-  var sum = 0
+  var sum = start
   for passed, pass in @passes {
-    invariant sum == total(@passes[..passed], @window, values, source, lane)
+    invariant sum == start + total(@passes[..passed], @window, values, source, lane)
 
     spec before = sum
     proof unfold pass.share(@window, values, source, lane)

@@ -106,18 +106,3 @@ spec fn are_levels_stored(
     out[at] == if to <= at < to + 32 { levels[slots[at - to]] } else { before[at] }
   }
 }
-
-proof fn slots_are_stored(
-  piece: Piece,
-  levels: [u8],
-  picture: [u8],
-  source: Int,
-  slots: [Slot; lanes],
-  to: Int,
-  before: [u8],
-  out: [u8],
-) {
-  require piece.has_found(levels, picture, source, slots),
-    are_levels_stored(levels, slots, to, before, out)
-  claim every end: Int { piece.has_stored(picture, source, to, end, before, out) }
-}
