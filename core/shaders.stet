@@ -26,7 +26,7 @@ fn Shader.new(lookup: Frozen<Lookup>, terms_by_lane: [List<Term>]) -> Shader {
   Shader { lookup, black_slots }
 }
 
-// Does what `finish` does, with curves.
+// Does one line of a piece that has curves.
 simd fn Piece.shade(
   self,
   shader: Shader,
@@ -193,7 +193,9 @@ inline fn Pass.gather_lights<width>(
     return (translate(picked, lookup.low), translate(picked, lookup.high))
   }
 
-  // With narrow shuffles, it's quicker to look up one byte at a time.
+  // This repeats the rest of `gather`, for speed. With narrow shuffles, it's quicker to look up
+  // each byte as it's loaded than to call `translate`. The four loads are written out as they are
+  // there.
   var lights = [u16(0); items], low = [u8(0); items], high = [u8(0); items]
   for k in 0..16 { lights[k] = lookup.lights[picture[source + @windows[0] + k]] }
   for k in 0..16 {

@@ -105,7 +105,7 @@ internal inline fn Piece.apply(
 
     (source, shift) = (sweep.source + line * sweep.source_pitch, line * sweep.target_pitch)
     spec before = out
-    @finish(
+    @make_line(
       picture,
       source,
       edit out,
@@ -162,7 +162,8 @@ inline fn Piece.three_rows<width>(
   proved require sweep.are_apart()
   claim 0 <= result <= sweep.count and @has_done(picture, sweep, result, old out, out)
 
-  // These are copies, so that they stay in registers.
+  // For speed, these are copies that stay in registers, and the loop over them is written out, so
+  // that the middle two share one load.
   var above = @passes[0], middle = @passes[1], rest = @passes[2], below = @passes[3]
   var source = sweep.source, target = sweep.target + @first, end = sweep.end
   for line in 0..sweep.count {
@@ -170,7 +171,7 @@ inline fn Piece.three_rows<width>(
     invariant target == sweep.target + line * sweep.target_pitch + @first
     invariant end == sweep.end + line * sweep.target_pitch
 
-    // A line that's left half done has spoiled nothing, so `finish` can do it again.
+    // A line that's left half done has spoiled nothing, so `make_line` can do it again.
     invariant @has_done(picture, sweep, line, old out, out)
 
     if end > out.size - lanes { return line }
@@ -216,9 +217,10 @@ inline fn Piece.three_rows<width>(
   sweep.count
 }
 
-// Does a line that the quick loops leave. It's a `simd fn` of its own, since inlining it would
-// slow those down.
-simd fn Piece.finish(
+// Does one line of any piece. Without curves, it gets the lines that `try_short` and `three_rows`
+// don't do, and with curves, that's nearly every line. It's a `simd fn` of its own, since
+// inlining it would slow those two down.
+simd fn Piece.make_line(
   self,
   picture: [u8],
   source: Place,
@@ -256,6 +258,9 @@ inline fn Piece.any_form<width>(
   (step, size, last) = (@step, @size, batch_size - 1)
   var from = source, to = target
   spec var made = 0
+
+  // This loop is for speed, since a batch shares the loads of each pass's tables. The one after it
+  // does the same for the repeats that are left, one at a time.
   while to + last * size < end
       and to + last * size <= out.size - lanes
       and @fits(picture, from)
@@ -340,6 +345,7 @@ inline fn Pass.gather<width>(self, picture: [u8], source: Int) -> [u8; items] {
     return @pick<width>(load<width>(picture, source + @windows[0]))
   }
 
+  // The four loads are written out for speed. A loop over them is slightly slower with AVX2.
   var quarters = [u8(0); items]
   for k in 0..16 { quarters[k] = picture[source + @windows[0] + k] }
   for k in 0..16 { quarters[16 + k] = picture[source + @windows[1] + k] }
