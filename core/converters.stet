@@ -226,7 +226,7 @@ inline fn Converter.make_lines(
       target: margin + run.at + skipped * size - start,
       end: margin + min(end, run.end) - start,
       count,
-      source_pitch: @plan.raster.offset(0, @plan.cell_height),
+      source_pitch: @plan.raster.offset(0, @plan.layout.cell.height),
       target_pitch: pitch,
     }
 

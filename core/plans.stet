@@ -33,7 +33,6 @@ pub type Plan {
   pub readonly routes: List<Route>,
   pub readonly lines: List<Line>,
   pub readonly data_size: Size,
-  pub readonly cell_height: Size,
 
   // Where a picture's last pixel ends.
   pub readonly pixels_end: Size,
@@ -50,9 +49,7 @@ pub type Plan {
   pub readonly largest_block: Size,
 }
   claim fill(@lines, sizes_of(@routes), @data_size)
-  claim @lines_per_row > 0
-    and @cell_height > 0
-    and are_in_rows(@lines, @lines_per_row, @cell_height)
+  claim @lines_per_row > 0 and are_in_rows(@lines, @lines_per_row, @layout.cell.height)
   claim every block in @blocks { block.lanes.size <= @largest_block }
   claim every route in @routes { route.fits(@blocks, @raster) }
   claim every line in @lines {
@@ -261,7 +258,6 @@ pub fn Plan.new(layout: Layout, raster: Raster, curves: Curves? = none) -> Plan 
     routes,
     lines,
     data_size,
-    cell_height: layout.cell.height,
     pixels_end: raster.offset(layout.outline.width, layout.outline.height - 1),
     lines_per_row,
     source_rows,
@@ -412,27 +408,28 @@ pub fn Plan.without_padding(self) -> Plan {
   Plan { ..self, raster, pixels_end: raster.offset(outline.width, outline.height - 1) }
 }
 
-// Returns the lines of each row of cells whose `own_rows` overlap `rows`. `own_rows` is from the
-// top of the cells, and both have `scale` rows to a pixel.
-pub fn Plan.lines_over(self, own_rows: Interval, scale: Int, rows: Interval) -> Interval {
+// Returns the lines whose `own_rows`, which are measured from the top of their cells, overlap
+// `rows` of the panel.
+pub fn Plan.lines_over(self, own_rows: Interval, rows: Interval) -> Interval {
   claim 0 <= result.start <= result.end <= @lines.size
-  claim if scale == 1 {
-    every index, line in @lines {
-      not own_rows.meets(line.top, rows) or result.start <= index < result.end
-    }
+  claim every index, line in @lines {
+    not own_rows.meets(line.top, rows) or result.start <= index < result.end
   }
 
   if rows.is_empty() { return Interval {} }
 
-  cell_rows =
-    own_rows.repeats_over(rows, @cell_height * scale, @lines.size.ceil_div(@lines_per_row))
-  prove if scale == 1 {
-    every index, line in @lines {
-      not own_rows.meets(line.top, rows)
-        or cell_rows.start <= index / @lines_per_row < cell_rows.end
-    }
+  cell_rows = own_rows.repeats_over(rows, @layout.cell.height, @cell_row_count())
+  prove every index, line in @lines {
+    not own_rows.meets(line.top, rows) or cell_rows.start <= index / @lines_per_row < cell_rows.end
   }
 
+  @lines_in(cell_rows)
+}
+
+pub fn Plan.cell_row_count(self) -> Size { @lines.size.ceil_div(@lines_per_row) }
+
+// Returns the lines of some rows of cells.
+pub fn Plan.lines_in(self, cell_rows: Interval) -> Interval {
   end = min(max(cell_rows.end, 0) * @lines_per_row, @lines.size)
   Interval { start: min(cell_rows.start * @lines_per_row, end), end }
 }

@@ -134,7 +134,8 @@ pub fn draw(plan: Plan, data: [u8], scale: Scale) -> Preview {
 
 fn Painter.paint(self, y: Int, edit row: [u8]) {
   row.fill(0)
-  lines = @plan.lines_over(@stamp_rows, @scale, Interval { start: y, end: y + 1 })
+  (this_row, period) = (Interval { start: y, end: y + 1 }, @plan.layout.cell.height * @scale)
+  lines = @plan.lines_in(@stamp_rows.repeats_over(this_row, period, @plan.cell_row_count()))
   for line in @plan.lines[lines.start..lines.end] {
     route = @plan.routes[line.route]
     for run in route.runs {

@@ -96,7 +96,7 @@ pub fn find_damage(plan: Plan, changed: Region) -> Damage {
   claim every strip in result.strips { strip.is_sound(plan) }
   claim result.covers(plan, changed)
 
-  lines = plan.lines_over(plan.source_rows, 1, changed.rows)
+  lines = plan.lines_over(plan.source_rows, changed.rows)
   if plan.far_dots is some(far) and are_too_many(plan, lines, changed.rows) {
     return search_ranges(plan, changed, lines_to_search(plan, changed, far))
   }
@@ -113,7 +113,7 @@ fn lines_to_search(plan: Plan, changed: Region, far: FarDots) -> List<Interval> 
 
   far_lines = far.lines_over(changed)
   var ranges = far_lines.map(line => Interval { start: line, end: line + 1 })
-  ranges.push(plan.lines_over(far.own_rows, 1, changed.rows))
+  ranges.push(plan.lines_over(far.own_rows, changed.rows))
   prove have_all_dots(ranges, plan, changed) by {
     prove every at in 0..plan.data_size {
       not plan.dot_at(at).draws_on(changed) or is_in_ranges(plan.line_at(at), ranges)
@@ -174,7 +174,7 @@ fn search_ranges(plan: Plan, changed: Region, ranges: [Interval]) -> Damage {
 
 // Whether a search of all these lines would cost far more than a change to `rows` should.
 fn are_too_many(plan: Plan, lines: Interval, rows: Interval) -> Bool {
-  searched = (lines.end - lines.start) / plan.lines_per_row * plan.cell_height
+  searched = (lines.end - lines.start) / plan.lines_per_row * plan.layout.cell.height
   searched > 2 * (rows.end - rows.start) + near_rows
 }
 

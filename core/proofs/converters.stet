@@ -201,7 +201,7 @@ spec fn Batch.has_byte_in(
 
   route = plan.route_of(@first_line)
   at = row * @pitch(plan) + plan.largest_block + index - route.origin - @bytes.start
-  top = plan.lines[@first_line].top + row * plan.cell_height
+  top = plan.lines[@first_line].top + row * plan.layout.cell.height
   not (0 <= at < scratch.size)
     or scratch[at]
       == plan.dot_in(route.spot(plan.blocks, index), top).byte(plan.raster, plan.curves, picture)
@@ -245,7 +245,7 @@ spec fn Batch.has_sweep(self, plan: Plan, run_index: Int, skipped: Int, sweep: S
     and sweep.target == plan.largest_block + run.at + skipped * block.lanes.size - start
     and sweep.end == plan.largest_block + min(end, run.end) - start
     and sweep.count == @count
-    and sweep.source_pitch == plan.cell_height * plan.raster.row_size
+    and sweep.source_pitch == plan.layout.cell.height * plan.raster.row_size
     and sweep.target_pitch == @pitch(plan)
 }
 
@@ -309,7 +309,7 @@ proof fn run_makes_own_byte(
   spec at = row * batch.pitch(plan) + plan.largest_block + index - route.origin - batch.bytes.start
   spec size = plan.blocks[run.block].lanes.size
   spec along = index - run.at - skipped * size
-  spec top = plan.lines[batch.first_line].top + row * plan.cell_height
+  spec top = plan.lines[batch.first_line].top + row * plan.layout.cell.height
   spec left = run.x + skipped * route.step
   pieces.place_in_line(sweep, row, at)
   prove sweep.source_of(at) == top * plan.raster.row_size + left * plan.raster.format.pixel_size

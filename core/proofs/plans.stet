@@ -93,7 +93,8 @@ pub proof fn lines_go_down(plan: Plan, line: Int, rows: Int) {
 
   require 0 <= line, 0 <= rows, lower < plan.lines.size
 
-  claim line <= lower and plan.lines[lower].top == plan.lines[line].top + rows * plan.cell_height
+  claim line <= lower
+    and plan.lines[lower].top == plan.lines[line].top + rows * plan.layout.cell.height
 }
 
 // Whether a footprint covers a lane's taps and its face.
