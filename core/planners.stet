@@ -8,94 +8,145 @@ part of plans
 // What a block is known by: its lanes, and the step between its cells.
 data Pattern { lanes: List<Lane>, step: Int }
 
-// `max_counts` has the longest run of each block, whose index is its position there.
+// The kernels and blocks that the lines so far have needed, each with a map that finds its index.
 type Planner {
   layout: read Layout,
   raster: Raster,
   territories: Territories,
   kernels: List<Kernel>,
   kernel_ids: Map<List<Tap>, Int> = Map(),
-  max_counts: Map<Pattern, Size> = Map(),
+  blocks: List<Block> = [],
+  block_ids: Map<Pattern, Size> = Map(),
 }
 
 // `stretches` divides the columns of cells into ranges whose cells are alike.
 fn Planner.route(edit self, wire: Wire, top: Int, stretches: [Interval]) -> Route {
   proved require @is_sound() and @territories.is_top(top)
   proved require every cells in stretches { @territories.is_stretch(top, cells) }
-  claim @extends(old self) and @is_sound() and @has_counted(result) and @can_draw(result, top)
+  claim @extends(old self) and @is_sound() and @has_route(result) and @can_draw(result, top)
 
   width = @layout.cell.width
   is_forward = wire.direction is :left_to_right
   step = if is_forward { width } else { -width }
-  var runs = List<Run>(), pattern = Pattern { lanes: [], step }, size = 0
+  var runs = List<Run>(), pattern = Pattern { lanes: [], step }
   for visited in 0..stretches.size {
-    invariant @extends(old self) and pattern.step == step and are_in_order(runs, size)
-    invariant @is_sound()
-      and every run in runs { @knows(run, step) and @can_draw_run(run, step, top) }
+    invariant @extends(old self) and @is_sound() and pattern.step == step
+    invariant @has_runs(runs, step, top)
 
     columns = stretches[if is_forward { visited } else { stretches.size - 1 - visited }]
     x = width * (if is_forward { columns.start } else { columns.end - 1 })
     prove x == x / step * step by { cases is_forward }
-    pattern.lanes.clear()
     spec earlier = self
-    for dot in wire.dots {
-      invariant identical(@max_counts, earlier.max_counts)
-        and @extends(earlier)
-        and @is_sound()
-        and pattern.step == step
-      invariant every lane in pattern.lanes { can_draw_lane(@territories, @kernels, lane, x, top) }
-
-      site = @layout.site_in_cell(dot, x, top)
-      if not @layout.has_byte(site) { continue }
-      spec kernels = @kernels
-      proof blends.division(site.y, @layout.cell.height, top / @layout.cell.height)
-      kernel = @kernel_id(site)
-      prove every lane in pattern.lanes { can_draw_lane(@territories, @kernels, lane, x, top) } by {
-        more_kernels_keep_lane(@territories, kernels, @kernels, lane, x, top)
-      }
-
-      pattern.lanes.push(Lane { site: Site { dot, x: site.x - x, y: site.y - top }, kernel })
-    }
-
+    @find_lanes(wire, x, top, edit pattern.lanes)
     proof extending_keeps_runs(self, earlier, runs, step, top)
     if pattern.lanes.is_empty() { continue }
+
     spec before = self
-    block = @max_counts.position_or_insert(pattern, 0)
-    prove @max_counts.entry_list()[block].key == pattern
+    block = @block_id(pattern)
     proof extending_keeps_runs(self, before, runs, step, top)
-    count = columns.end - columns.start
     proof stretch_is_alike(@territories, @kernels, pattern.lanes, columns, x, step, top)
-    end = size + count * pattern.lanes.size
-    if edit runs.last() is some(run) and run.block == block and x == run.x + run.count * step {
-      proof cells_join(@territories, @kernels, pattern.lanes, run.x, run.count, count, step, top)
-      (run.count, run.end) = (run.count + count, end)
-    } else {
-      runs.push(Run { block, at: size, end, count, x, source: @raster.offset(x, 0) })
-    }
-
-    size = end
+    @add_cells(block, x, columns.end - columns.start, edit runs, proof_only(top))
   }
 
-  spec uncounted = self
-  for at, run in runs {
-    invariant @extends(uncounted) and @is_sound()
-    invariant @extends(old self) and every other in runs { @knows(other, step) }
-    invariant every other in runs[..at] {
-      other.count <= @max_counts.entry_list()[other.block].value
+  size = size_of(runs)
+  Route.new(runs, size, step, @blocks)
+}
+
+fn size_of(runs: [Run]) -> Size { runs.last()?.end else 0 }
+
+// Replaces `lanes` with a wire's, in the cell whose top left pixel is at `x` and `top`.
+inline fn Planner.find_lanes(edit self, wire: Wire, x: Int, top: Int, edit lanes: List<Lane>) {
+  proved require @is_sound() and @territories.is_top(top)
+  claim @extends(old self) and @is_sound()
+  claim every lane in lanes { can_draw_lane(@territories, @kernels, lane, x, top) }
+
+  lanes.clear()
+  for dot in wire.dots {
+    invariant @extends(old self) and @is_sound()
+    invariant every lane in lanes { can_draw_lane(@territories, @kernels, lane, x, top) }
+
+    site = @layout.site_in_cell(dot, x, top)
+    if not @layout.has_byte(site) { continue }
+    spec kernels = @kernels
+    proof blends.division(site.y, @layout.cell.height, top / @layout.cell.height)
+    kernel = @kernel_id(site)
+    prove every lane in lanes { can_draw_lane(@territories, @kernels, lane, x, top) } by {
+      more_kernels_keep_lane(@territories, kernels, @kernels, lane, x, top)
     }
 
-    edit max_count = @max_counts.value_at(run.block)
-    max_count = max(max_count, run.count)
+    lanes.push(Lane { site: Site { dot, x: site.x - x, y: site.y - top }, kernel })
   }
+}
 
-  proof extending_keeps_runs(self, uncounted, runs, step, top)
-  Route { runs, size, step }
+// Adds `count` cells of a block to the end of a line. The first starts at column `x`. They join the
+// last run, if they carry on from it.
+inline fn Planner.add_cells(
+  edit self,
+  block: Size,
+  x: Int,
+  count: Size,
+  edit runs: List<Run>,
+  top: ProofOnly<Int>,
+) {
+  proved require @is_sound() and @can_draw_block(block, x, count, top)
+  spec step = (old @blocks)[block].step
+  proved require @has_runs(runs, step, top)
+  claim @extends(old self) and @is_sound() and @has_runs(runs, step, top)
+
+  if runs.last() is some(last)
+      and last.block == block
+      and x == last.x + last.count * @blocks[block].step {
+    proof cells_join(
+      @territories,
+      @kernels,
+      @blocks[block].lanes,
+      last.x,
+      last.count,
+      count,
+      step,
+      top,
+    )
+    run = @run(block, last.at, last.x, last.count + count, top)
+    proof extending_keeps_runs(self, old self, runs, step, top)
+    runs[runs.size - 1] = run
+  } else {
+    run = @run(block, size_of(runs), x, count, top)
+    proof extending_keeps_runs(self, old self, runs, step, top)
+    runs.push(run)
+  }
+}
+
+// Returns a run that starts at byte `at` of its line, and makes its block allow one that long.
+inline fn Planner.run(
+  edit self,
+  id: Size,
+  at: Position,
+  x: Int,
+  count: Size,
+  top: ProofOnly<Int>,
+) -> Run {
+  proved require @is_sound() and @can_draw_block(id, x, count, top)
+  claim @extends(old self) and @is_sound() and @has_run(result, @blocks[id].step, top)
+  claim result.at == at and result.end >= at
+
+  edit block = @blocks[id]
+  block.max_count = max(block.max_count, count)
+  first = block.sources.columns.moved(x)
+  Run {
+    block: id,
+    at,
+    end: at + count * block.lanes.size,
+    count,
+    x,
+    source: @raster.offset(x, 0),
+    source_columns: first.hull(first.moved((count - 1) * block.step)),
+  }
 }
 
 fn Planner.kernel_id(edit self, site: Site) -> Int? {
   spec y = site.y % old @layout.cell.height
   proved require @is_sound() and @layout.is_in_row_of(site.dot, site.y)
-  claim identical(@max_counts, old @max_counts) and @extends(old self) and @is_sound()
+  claim @extends(old self) and @is_sound()
   claim (result is not none) == @layout.outline.keeps(site.x, site.y)
   claim if result is some(id) {
     0 <= id < @kernels.size and every tap in @kernels[id].taps {
@@ -109,14 +160,24 @@ fn Planner.kernel_id(edit self, site: Site) -> Int? {
   kernel = Kernel.new(@territories.of_site(site))
   id = @kernel_ids.get_or_insert(kernel.taps, @kernels.size)
   if id == @kernels.size { @kernels.push(kernel) }
+  proof more_kernels_keep_blocks(@blocks, old @kernels, @kernels, @layout)
   id
 }
 
-fn Planner.block(self, pattern: Pattern, max_count: Size) -> Block {
+fn Planner.block_id(edit self, pattern: Pattern) -> Size {
+  proved require @is_sound() and have_kernels(pattern.lanes, @kernels)
+  claim @extends(old self) and @is_sound() and @kernels == old @kernels
+  claim result < @blocks.size and pattern.is_of(@blocks[result])
+
+  id = @block_ids.get_or_insert(pattern, @blocks.size)
+  if id == @blocks.size { @blocks.push(@block(pattern)) }
+  id
+}
+
+// Returns a block that has no runs yet.
+fn Planner.block(self, pattern: Pattern) -> Block {
   claim result.is_sound() and has_footprints(result.footprints, result.lanes, @kernels, @layout)
-  claim result.lanes == pattern.lanes
-    and result.step == pattern.step
-    and result.max_count == max_count
+  claim pattern.is_of(result)
 
   var footprints = List<Footprint>(), all_sources = Region {}
   for index, lane in pattern.lanes {
@@ -135,5 +196,5 @@ fn Planner.block(self, pattern: Pattern, max_count: Size) -> Block {
     all_sources = all_sources.hull(sources)
   }
 
-  Block { lanes: pattern.lanes, step: pattern.step, max_count, footprints, sources: all_sources }
+  Block { lanes: pattern.lanes, step: pattern.step, max_count: 0, footprints, sources: all_sources }
 }

@@ -178,7 +178,7 @@ pub fn Plan.new(layout: Layout, raster: Raster, curves: Curves? = none) -> Plan 
         if not layout.has_line(wire, top) { continue }
         spec earlier = planner
         route = planner.route(wire, top, stretches)
-        proof extending_keeps_routes(planner, earlier)
+        proof extending_keeps_routes(planner, earlier, routes)
         routes.push(route)
       }
     } else {
@@ -199,35 +199,15 @@ pub fn Plan.new(layout: Layout, raster: Raster, curves: Curves? = none) -> Plan 
     }
   }
 
-  blocks = planner.max_counts.map((pattern, max_count) => planner.block(pattern, max_count))
-  largest_block = blocks.map(block => block.lanes.size).max() else 0
-  var source_rows = Interval {}
-  spec sizes = sizes_of(routes)
-  spec planned = routes
-  for done, edit route in routes {
-    invariant routes.size == planned.size
-      and every at, other in routes { other.has_runs_of(planned[at]) }
-    invariant every other in routes[done..] {
-      other.main.count == 0 and other.main_columns == Interval {}
-    }
-
-    invariant every other in routes[..done] {
-      other.is_summarized(blocks)
-        and (not other.sources.has_pixels() or source_rows.holds(other.sources.rows, 0))
-    }
-
-    invariant sizes_of(routes) == sizes and every other in routes { other.fits(blocks, raster) }
-
-    route.summarize(blocks)
-    source_rows = source_rows.hull(route.sources.rows)
-  }
-
   prove every line in lines {
-    keeps_to_outline(routes[line.route], line.top, blocks, planner.kernels, layout)
+    keeps_to_outline(routes[line.route], line.top, planner.blocks, planner.kernels, layout)
   } by {
-    drawn_route_keeps_to_outline(planner, planned[line.route], routes[line.route], line.top, blocks)
+    drawn_route_keeps_to_outline(planner, routes[line.route], line.top)
   }
 
+  Planner { kernels, blocks, .. } = take planner
+  largest_block = blocks.map(block => block.lanes.size).max() else 0
+  source_rows = source_rows_of(routes)
   far: FarDots? = if source_rows.end - source_rows.start > near_rows {
     FarDots.new(lines, routes, blocks, layout.cell.height)
   } else {
@@ -238,7 +218,7 @@ pub fn Plan.new(layout: Layout, raster: Raster, curves: Curves? = none) -> Plan 
     layout,
     raster,
     curves,
-    kernels: take planner.kernels,
+    kernels,
     blocks,
     routes,
     lines,
@@ -249,6 +229,16 @@ pub fn Plan.new(layout: Layout, raster: Raster, curves: Curves? = none) -> Plan 
     far_dots: far,
     largest_block,
   }
+}
+
+fn source_rows_of(routes: [Route]) -> Interval {
+  claim every route in routes {
+    not route.sources.has_pixels() or result.holds(route.sources.rows, 0)
+  }
+
+  var rows = Interval {}
+  for route in routes { rows = rows.hull(route.sources.rows) }
+  rows
 }
 
 // Whether two plans differ only in how far apart their pictures' rows are.

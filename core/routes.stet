@@ -41,15 +41,27 @@ pub data Block {
 pub data Affected { bytes: Interval = Interval {}, faces: Region = Region {} }
 
 // `count` cells with the same block, from byte `at` of a line up to `end`. The first starts at
-// column `x`, which is `source` bytes along a row of the picture.
+// column `x`, which is `source` bytes along a row of the picture. Their dots draw on
+// `source_columns`.
 pub data Run {
-  block: Size = 0,
-  at: Position = 0,
-  end: Position = 0,
-  count: Size = 0,
-  x: Int = 0,
-  source: Offset = 0,
-  source_columns: Interval = Interval {},
+  block: Size,
+  at: Position,
+  end: Position,
+  count: Size,
+  x: Int,
+  source: Offset,
+  source_columns: Interval,
+}
+
+// The main run of a line whose dots are all cut off.
+const no_run = Run {
+  block: 0,
+  at: 0,
+  end: 0,
+  count: 0,
+  x: 0,
+  source: 0,
+  source_columns: Interval {},
 }
 
 // The `size` bytes of a line, at whatever height. Rows are measured from the top of its cells.
@@ -62,18 +74,18 @@ pub data Route {
 
   // The pixels that the line draws on. Each dot's sources start by `first_common_row`, and go on at
   // least to `last_common_row`, which may be above it.
-  sources: Region = Region {},
-  first_common_row: Int = 0,
-  last_common_row: Int = 0,
+  sources: Region,
+  first_common_row: Int,
+  last_common_row: Int,
 
   // The longest run that draws on any pixels. Within `main_columns`, a change affects the line as
   // if that run went on both ways for ever. Its cell at column 0 would then start at byte `origin`.
-  main: Run = Run {},
-  main_columns: Interval = Interval {},
-  origin: Int = 0,
+  main: Run,
+  main_columns: Interval,
+  origin: Int,
 
   // The pixels that each run draws on, if there are more than `few_runs`.
-  run_sources: Frozen<RegionIndex>? = none,
+  run_sources: Frozen<RegionIndex>?,
 }
 
 // Where a byte is in a line: its block, its lane in that, and the column that its cell starts at.
@@ -122,12 +134,14 @@ pub spec fn Route.fits(self, blocks: [Block], raster: Raster) -> Bool {
 
 // Whether a route's runs agree with their blocks.
 pub spec fn Route.is_on(self, blocks: [Block]) -> Bool {
-  are_in_order(@runs, @size) and every run in @runs {
-    blocks.get(run.block) is some(block)
-      and block.step == @step
-      and block.is_sound()
-      and run.is_laid_out(block.lanes.size, @step)
-  }
+  are_in_order(@runs, @size) and every run in @runs { run.is_on(blocks, @step) }
+}
+
+pub spec fn Run.is_on(self, blocks: [Block], step: Int) -> Bool {
+  blocks.get(@block) is some(block)
+    and block.step == step
+    and block.is_sound()
+    and @is_laid_out(block.lanes.size, step)
 }
 
 pub spec fn Block.is_sound(self) -> Bool {
@@ -139,17 +153,14 @@ pub spec fn Block.is_sound(self) -> Bool {
   }
 }
 
-// Whether two routes differ only in what `summarize` works out.
-pub spec fn Route.has_runs_of(self, other: Route) -> Bool {
-  @size == other.size
-    and @step == other.step
-    and @runs.size == other.runs.size
-    and every at, run in @runs {
-      run == Run { ..other.runs[at], source_columns: run.source_columns }
-    }
+// Whether a run's `source_columns` cover what its first and last cells draw on.
+pub spec fn Run.has_columns_of(self, block: Block) -> Bool {
+  block.footprints.size == 0
+    or (@source_columns.holds(block.sources.columns, @x)
+      and @source_columns.holds(block.sources.columns, @x + (@count - 1) * block.step))
 }
 
-// Whether the fields that `summarize` works out say what their comments do.
+// Whether the fields that `Route.new` works out say what their comments do.
 pub spec fn Route.is_summarized(self, blocks: [Block]) -> Bool {
   opaque
   (every run in @runs {
@@ -216,63 +227,81 @@ spec fn Block.is_near(self, byte: Int, columns: Interval) -> Bool {
   @lanes.size > 0 and @sources.columns.meets(byte.floor_div(@lanes.size) * @step, columns)
 }
 
-// Works out what updates need to know about a route.
-internal fn Route.summarize(edit self, blocks: [Block]) {
-  proved require @main.count == 0 and @main_columns.end <= @main_columns.start
-  proved require @is_on(blocks)
-  claim @is_summarized(blocks)
-  claim @has_runs_of(old self)
+// Works out what updates need to know about a line's runs.
+internal fn Route.new(take runs: List<Run>, size: Size, step: Int, blocks: [Block]) -> Route {
+  proved require are_in_order(runs, size)
+  proved require every run in runs {
+    run.is_on(blocks, step) and run.has_columns_of(blocks[run.block])
+  }
 
-  (@first_common_row, @last_common_row) = (-outlines.max_side, outlines.max_side)
-  for done, edit run in @runs {
-    invariant @runs.size == old @runs.size
-    invariant every at, other in @runs {
-      other == Run { ..(old self).runs[at], source_columns: other.source_columns }
+  claim result.runs == old runs and result.size == size and result.step == step
+  claim result.is_summarized(blocks)
+
+  var sources = Region {}, main = no_run
+  var first_common_row = -outlines.max_side, last_common_row = outlines.max_side
+  for done, run in runs {
+    invariant every other in runs[..done] {
+      is_counted(other, blocks[other.block], sources, first_common_row, last_common_row)
     }
 
-    invariant every at in 0..done {
-      is_counted(@runs[at], blocks[@runs[at].block], @sources, @first_common_row, @last_common_row)
-    }
-
-    invariant @main.count == 0
-      or (blocks.get(@main.block) is some(block)
-        and block.footprints.size > 0
-        and @runs[..done].has(@main))
+    invariant main.count == 0 or runs.has(main)
 
     block = blocks[run.block]
     if block.footprints.is_empty() { continue }
 
-    Region { columns, rows } = block.sources.moved(run.x, 0)
-    run.source_columns = columns.hull(columns.moved((run.count - 1) * @step))
-    @sources = @sources.hull(Region { columns: run.source_columns, rows })
-    if run.count > @main.count { @main = run }
-    for footprint in block.footprints {
-      @first_common_row = max(@first_common_row, footprint.sources.rows.start)
-      @last_common_row = min(@last_common_row, footprint.sources.rows.end - 1)
+    sources = sources.hull(Region { columns: run.source_columns, rows: block.sources.rows })
+    if run.count > main.count { main = run }
+    spec (first_before, last_before) = (first_common_row, last_common_row)
+    for at, footprint in block.footprints {
+      invariant first_common_row >= first_before and last_common_row <= last_before
+      invariant have_common_rows(block.footprints[..at], first_common_row, last_common_row)
+
+      first_common_row = max(first_common_row, footprint.sources.rows.start)
+      last_common_row = min(last_common_row, footprint.sources.rows.end - 1)
     }
   }
 
-  @run_sources = index_of_sources(@runs, blocks)
-  if @main.count == 0 { return }
-  block = blocks[@main.block]
-  @origin = @main.at - @main.x / @step * block.lanes.size
-
-  // Leave out what one more cell at either end would draw on, and then what the other runs do.
-  columns = block.sources.columns.moved(@main.x)
-  (before, after) = (columns.moved(-@step), columns.moved(@main.count * @step))
-  @main_columns = Interval {
-    start: min(before.end, after.end),
-    end: max(before.start, after.start),
+  (main_columns, origin) = if main.count == 0 {
+    (Interval {}, 0)
+  } else {
+    block = blocks[main.block]
+    (columns_left_to(main, block, runs), main.at - main.x / step * block.lanes.size)
   }
 
-  for run in @runs {
-    if run.source_columns.is_empty() or run.at == @main.at { continue }
-    if run.x < @main.x {
-      @main_columns.start = max(@main_columns.start, run.source_columns.end)
+  run_sources = index_of_sources(runs, blocks)
+  Route {
+    runs,
+    size,
+    step,
+    sources,
+    first_common_row,
+    last_common_row,
+    main,
+    main_columns,
+    origin,
+    run_sources,
+  }
+}
+
+// Returns the columns that a run has to itself. That leaves out what one more cell at either end
+// would draw on, and what the other runs do.
+fn columns_left_to(main: Run, block: Block, runs: [Run]) -> Interval {
+  claim main.has_between_ends(block, result)
+  claim every run in runs { run.at == main.at or not run.source_columns.meets(0, result) }
+
+  first = block.sources.columns.moved(main.x)
+  (before, after) = (first.moved(-block.step), first.moved(main.count * block.step))
+  var columns = Interval { start: min(before.end, after.end), end: max(before.start, after.start) }
+  for run in runs {
+    if run.source_columns.is_empty() or run.at == main.at { continue }
+    if run.x < main.x {
+      columns.start = max(columns.start, run.source_columns.end)
     } else {
-      @main_columns.end = min(@main_columns.end, run.source_columns.start)
+      columns.end = min(columns.end, run.source_columns.start)
     }
   }
+
+  columns
 }
 
 fn index_of_sources(runs: [Run], blocks: [Block]) -> Frozen<RegionIndex>? {

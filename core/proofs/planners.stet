@@ -11,21 +11,10 @@ proof fn rows_have_their_lines(layout: Layout, top: Int) {
   claim count <= most and (count == most or top + layout.cell.height > layout.outline.height)
 }
 
-// Whether a run is of a block that the planner knows. Its `max_count` may not be counted yet.
-spec fn Planner.knows(self, run: Run, step: Int) -> Bool {
-  run.block < @max_counts.size
-    and @max_counts.entry_list()[run.block].key.step == step
-    and run.is_laid_out(@max_counts.entry_list()[run.block].key.lanes.size, step)
-    and run.source == run.x * @raster.format.pixel_size
-}
+spec fn Pattern.is_of(self, block: Block) -> Bool { block.lanes == @lanes and block.step == @step }
 
-spec fn Planner.has_counted(self, route: Route) -> Bool {
-  are_in_order(route.runs, route.size)
-    and route.main.count == 0
-    and route.main_columns == Interval {}
-    and every run in route.runs {
-      @knows(run, route.step) and run.count <= @max_counts.entry_list()[run.block].value
-    }
+spec fn Planner.has_route(self, route: Route) -> Bool {
+  route.fits(@blocks, @raster) and route.is_summarized(@blocks)
 }
 
 // The planner only ever adds kernels and blocks, and raises the blocks' counts.
@@ -34,19 +23,40 @@ spec fn Planner.extends(self, earlier: Planner) -> Bool {
     and @layout == earlier.layout
     and identical(@territories, earlier.territories)
     and earlier.kernels.is_prefix_of(@kernels)
-    and @max_counts.size >= earlier.max_counts.size
-    and every at, entry in earlier.max_counts.entry_list() {
-      @max_counts.entry_list()[at].key == entry.key
-        and @max_counts.entry_list()[at].value >= entry.value
-    }
+    and routes.extend_blocks(@blocks, earlier.blocks)
 }
 
-// Whether the planner's ids lead to the right kernels.
+spec fn have_kernels(lanes: [Lane], kernels: [Kernel]) -> Bool {
+  every lane in lanes {
+    lane.kernel is none or (lane.kernel is some(id) and 0 <= id < kernels.size)
+  }
+}
+
+spec fn is_sound_block(block: Block, kernels: [Kernel], layout: Layout) -> Bool {
+  block.is_sound()
+    and have_kernels(block.lanes, kernels)
+    and has_footprints(block.footprints, block.lanes, kernels, layout)
+}
+
+proof fn more_kernels_keep_blocks(
+  blocks: [Block],
+  earlier: [Kernel],
+  kernels: [Kernel],
+  layout: Layout,
+) {
+  require earlier.is_prefix_of(kernels),
+    every block in blocks { is_sound_block(block, earlier, layout) }
+  claim every block in blocks { is_sound_block(block, kernels, layout) }
+}
+
+// Whether the planner's ids lead to the right kernels and blocks.
 spec fn Planner.is_sound(self) -> Bool {
   @territories.layout == @layout
     and @territories.regular.size <= @kernels.size
     and (every dot, portions in @territories.regular { @kernels[dot].is_from(portions) })
-    and every taps, id in @kernel_ids { 0 <= id < @kernels.size and @kernels[id].taps == taps }
+    and (every taps, id in @kernel_ids { 0 <= id < @kernels.size and @kernels[id].taps == taps })
+    and (every pattern, id in @block_ids { id < @blocks.size and pattern.is_of(@blocks[id]) })
+    and every block in @blocks { is_sound_block(block, @kernels, @layout) }
 }
 
 // Whether a lane suits the cell at `left` and `top`. It has a kernel just if its dot isn't cut off.
@@ -84,17 +94,40 @@ spec fn can_draw_cells(
   }
 }
 
+// Whether `count` cells of a block would make a run, from column `x` on.
+spec fn Planner.can_draw_block(self, id: Int, x: Int, count: Int, top: Int) -> Bool {
+  block = @blocks.get(id) else return false
+  block.lanes.size > 0
+    and block.step != 0
+    and x == x / block.step * block.step
+    and can_draw_cells(@territories, @kernels, block.lanes, x, count, block.step, top)
+}
+
 spec fn Planner.can_draw_run(self, run: Run, step: Int, top: Int) -> Bool {
-  run.block < @max_counts.size
+  run.block < @blocks.size
     and can_draw_cells(
       @territories,
       @kernels,
-      @max_counts.entry_list()[run.block].key.lanes,
+      @blocks[run.block].lanes,
       run.x,
       run.count,
       step,
       top,
     )
+}
+
+spec fn Planner.has_run(self, run: Run, step: Int, top: Int) -> Bool {
+  run.is_on(@blocks, step)
+    and run.has_columns_of(@blocks[run.block])
+    and run.count <= @blocks[run.block].max_count
+    and run.source == run.x * @raster.format.pixel_size
+    and @can_draw_run(run, step, top)
+}
+
+// What holds of a line's runs at each stage of finding them.
+spec fn Planner.has_runs(self, runs: [Run], step: Int, top: Int) -> Bool {
+  are_in_order(runs, if runs.size == 0 { 0 } else { runs[runs.size - 1].end })
+    and every run in runs { @has_run(run, step, top) }
 }
 
 spec fn Planner.can_draw(self, route: Route, top: Int) -> Bool {
@@ -111,7 +144,7 @@ spec fn Planner.has_drawn(self, lines: [Line], routes: [Route]) -> Bool {
 // What holds of a plan at each stage of making it.
 spec fn Planner.has_planned(self, routes: [Route], lines: [Line], data_size: Int) -> Bool {
   @is_sound()
-    and (every route in routes { @has_counted(route) })
+    and (every route in routes { @has_route(route) })
     and fill(lines, sizes_of(routes), data_size)
     and @has_drawn(lines, routes)
 }
@@ -140,14 +173,10 @@ proof fn extending_keeps_runs(
   step: Int,
   top: Int,
 ) {
-  require planner.extends(earlier),
-    every run in runs {
-      earlier.knows(run, step) and earlier.can_draw_run(run, step, top)
-    }
+  require planner.extends(earlier), earlier.has_runs(runs, step, top)
+  claim planner.has_runs(runs, step, top)
 
-  claim every run in runs {
-    planner.knows(run, step) and planner.can_draw_run(run, step, top)
-  } by {
+  prove every run in runs { planner.has_run(run, step, top) } by {
     extending_keeps_run(planner, earlier, run, step, top)
   }
 }
@@ -161,8 +190,12 @@ proof fn extending_keeps_route(planner: Planner, earlier: Planner, route: Route,
   }
 }
 
-proof fn extending_keeps_routes(planner: Planner, earlier: Planner) {
-  require planner.extends(earlier)
+proof fn extending_keeps_routes(planner: Planner, earlier: Planner, known: [Route]) {
+  require planner.extends(earlier), every route in known { earlier.has_route(route) }
+  claim every route in known { planner.has_route(route) } by {
+    routes.more_blocks_keep_route(route, earlier.blocks, planner.blocks, planner.raster)
+  }
+
   claim every route: Route {
     every top: Int {
       not earlier.can_draw(route, top) or planner.can_draw(route, top)
@@ -233,7 +266,7 @@ proof fn route_suits_row_below(planner: Planner, route: Route, top: Int) {
   claim planner.can_draw(route, top)
 
   prove every run in route.runs { planner.can_draw_run(run, route.step, top) } by {
-    spec lanes = planner.max_counts.entry_list()[run.block].key.lanes
+    spec lanes = planner.blocks[run.block].lanes
     prove every cell in 0..run.count {
       every lane in lanes {
         can_draw_lane(planner.territories, planner.kernels, lane, run.x + cell * route.step, top)
@@ -250,16 +283,10 @@ proof fn route_suits_row_below(planner: Planner, route: Route, top: Int) {
   }
 }
 
-proof fn drawn_route_keeps_to_outline(
-  planner: Planner,
-  planned: Route,
-  route: Route,
-  top: Int,
-  blocks: [Block],
-) {
-  require planner.is_sound(), planner.can_draw(planned, top), route.has_runs_of(planned)
-  require blocks.size == planner.max_counts.size
-  require every at, block in blocks { block.lanes == planner.max_counts.entry_list()[at].key.lanes }
+proof fn drawn_route_keeps_to_outline(planner: Planner, route: Route, top: Int) {
+  require planner.is_sound(), planner.can_draw(route, top)
+
+  spec blocks = planner.blocks
   claim keeps_to_outline(route, top, blocks, planner.kernels, planner.layout)
 
   prove every run in route.runs {

@@ -9,13 +9,6 @@ pub proof fn byte_is_in_run(route: Route, blocks: [Block], run: Int, index: Int)
   claim route.spot(blocks, index) == route.runs[run].spot(blocks, index)
 }
 
-// Whether a run's `source_columns` cover what its first and last cells draw on.
-spec fn Run.has_columns_of(self, block: Block) -> Bool {
-  block.footprints.size == 0
-    or (@source_columns.holds(block.sources.columns, @x)
-      and @source_columns.holds(block.sources.columns, @x + (@count - 1) * block.step))
-}
-
 // Whether a route's sources and common rows take a run into account.
 spec fn is_counted(
   run: Run,
@@ -28,22 +21,54 @@ spec fn is_counted(
     and (block.footprints.size == 0
       or (sources.columns.holds(run.source_columns, 0)
         and sources.rows.holds(block.sources.rows, 0)))
-    and every footprint in block.footprints {
-      footprint.sources.rows.start <= first_common_row
-        and last_common_row < footprint.sources.rows.end
-    }
+    and have_common_rows(block.footprints, first_common_row, last_common_row)
 }
 
-// The main columns lie between what one more cell at either end of the main run would draw on.
+spec fn have_common_rows(footprints: [Footprint], first: Int, last: Int) -> Bool {
+  every footprint in footprints {
+    footprint.sources.rows.start <= first and last < footprint.sources.rows.end
+  }
+}
+
+// Whether some columns lie between what one more cell at either end of a run would draw on.
+spec fn Run.has_between_ends(self, block: Block, columns: Interval) -> Bool {
+  (before, after) = (@x - block.step, @x + @count * block.step)
+  block.sources.columns.end + min(before, after) <= columns.start
+    and columns.end <= block.sources.columns.start + max(before, after)
+}
+
 spec fn Route.has_main_run(self, blocks: [Block]) -> Bool {
   block = blocks.get(@main.block) else return false
-  (before, after) = (@main.x - @step, @main.x + @main.count * @step)
   @runs.has(@main)
     and @main.count > 0
     and @step != 0
+    and block.step == @step
     and @origin == @main.at - @main.x / @step * block.lanes.size
-    and block.sources.columns.end + min(before, after) <= @main_columns.start
-    and @main_columns.end <= block.sources.columns.start + max(before, after)
+    and @main.has_between_ends(block, @main_columns)
+}
+
+// Whether `blocks` starts with the `earlier` ones, which may now allow longer runs.
+pub spec fn extend_blocks(blocks: [Block], earlier: [Block]) -> Bool {
+  blocks.size >= earlier.size and every at, block in earlier {
+    blocks[at].lanes == block.lanes
+      and blocks[at].step == block.step
+      and blocks[at].footprints == block.footprints
+      and blocks[at].sources == block.sources
+      and blocks[at].max_count >= block.max_count
+  }
+}
+
+pub proof fn more_blocks_keep_route(
+  route: Route,
+  earlier: [Block],
+  blocks: [Block],
+  raster: Raster,
+) {
+  require extend_blocks(blocks, earlier), route.fits(earlier, raster), route.is_summarized(earlier)
+  claim route.fits(blocks, raster) and route.is_summarized(blocks)
+
+  unfold route.is_summarized(earlier)
+  unfold route.is_summarized(blocks)
 }
 
 spec fn Affected.has_lane(
