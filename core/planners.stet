@@ -19,6 +19,98 @@ type Planner {
   block_ids: Map<Pattern, Size> = Map(),
 }
 
+// Lines from the top of the panel, with the routes that they follow and the bytes that they fill.
+data Chart {
+  routes: List<Route> = [],
+  lines: List<Line> = [],
+  lines_per_row: Size,
+  data_size: Size = 0,
+}
+
+fn Planner.new(layout: Layout, raster: Raster) -> Planner {
+  claim result.layout == layout and result.raster == raster and result.is_sound()
+
+  // The regular kernels come first, so that each has the same index as its dot.
+  territories = Territories.new(layout)
+  kernels = territories.regular.map(portions => Kernel.new(portions))
+  Planner { layout, raster, territories, kernels }
+}
+
+// Lays out all the lines, one row of cells at a time.
+fn Planner.chart(edit self) -> Chart {
+  proved require @is_sound()
+  claim @extends(old self) and @has_planned(result)
+
+  lines_per_row = @layout.cell.wires.count(wire => @layout.has_line(wire, 0))
+  if lines_per_row == 0 { panic("the panel has a dot") }
+  prove lines_per_row == lines_at(@layout, 0)
+
+  // The routes from `first_route` on are those of the latest row.
+  var chart = Chart { lines_per_row }, first_route = 0
+  for top in 0..@layout.outline.height by @layout.cell.height {
+    invariant @extends(old self) and @has_planned(chart) and chart.lines_per_row == lines_per_row
+    invariant @can_draw_from(chart.routes, first_route, top - @layout.cell.height)
+    invariant top >= @layout.outline.height or chart.is_ready_for(@layout, top, first_route)
+
+    if @territories.is_like_row_above(top) {
+      proof routes_suit_row_below(self, chart.routes, first_route, top)
+    } else {
+      first_route = chart.routes.size
+      @add_routes(top, edit chart)
+    }
+
+    proof rows_have_their_lines(@layout, top)
+    @add_lines(top, first_route, edit chart)
+  }
+
+  chart
+}
+
+// Adds a route for each wire that has a line in the row of cells at `top`.
+fn Planner.add_routes(edit self, top: Int, edit chart: Chart) {
+  spec first_route = (old chart).routes.size
+  proved require @has_planned(chart) and @territories.is_top(top)
+  claim @extends(old self) and @has_planned(chart) and chart.has_lines_of(old chart)
+  claim chart.routes.size == first_route + lines_at(@layout, top)
+  claim @can_draw_from(chart.routes, first_route, top)
+
+  stretches = @territories.stretches(top)
+  spec wires = @layout.cell.wires
+  for at, wire in @layout.cell.wires {
+    invariant @extends(old self) and @has_planned(chart) and chart.has_lines_of(old chart)
+    invariant chart.routes.size
+      == first_route + wires[..at].count(other => @layout.shows(other, top))
+    invariant @can_draw_from(chart.routes, first_route, top)
+    invariant every cells in stretches { @territories.is_stretch(top, cells) }
+
+    if not @layout.has_line(wire, top) { continue }
+    spec earlier = self
+    route = @route(wire, top, stretches)
+    proof extending_keeps_routes(self, earlier, chart.routes)
+    chart.routes.push(route)
+  }
+}
+
+// Adds the row of cells at `top`, with a line for each route from `first_route` on.
+fn Planner.add_lines(self, top: Int, first_route: Size, edit chart: Chart) {
+  spec row = top / @layout.cell.height
+  spec count = (old chart).routes.size - first_route
+  proved require @has_planned(chart) and @can_draw_from(chart.routes, first_route, top)
+  proved require @territories.is_top(top) and chart.lines.size == row * chart.lines_per_row
+  proved require count <= chart.lines_per_row
+  claim @has_planned(chart) and chart.has_routes_of(old chart)
+  claim chart.lines.size == (old chart).lines.size + count
+
+  for route in first_route..chart.routes.size {
+    invariant @has_planned(chart) and chart.has_routes_of(old chart)
+    invariant chart.lines.size == (old chart).lines.size + route - first_route
+
+    proof blends.division(chart.lines.size, chart.lines_per_row, row)
+    chart.lines.push(Line { route, start: chart.data_size, top: u16(top) })
+    chart.data_size += chart.routes[route].size
+  }
+}
+
 // `stretches` divides the columns of cells into ranges whose cells are alike.
 fn Planner.route(edit self, wire: Wire, top: Int, stretches: [Interval]) -> Route {
   proved require @is_sound() and @territories.is_top(top)

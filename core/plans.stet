@@ -143,62 +143,8 @@ pub spec fn Plan.route_of(self, line: Int) -> Route {
 pub fn Plan.new(layout: Layout, raster: Raster, curves: Curves? = none) -> Plan {
   claim result.layout == layout and result.raster == raster and result.curves == curves
 
-  territories = Territories.new(layout)
-  lines_per_row = layout.cell.wires.count(wire => layout.has_line(wire, 0))
-  if lines_per_row == 0 { panic("the panel has a dot") }
-  prove lines_per_row == layout.cell.wires.count(wire => layout.shows(wire, 0))
-  spec wires = layout.cell.wires
-  spec height = layout.cell.height
-
-  // The regular kernels come first, so that each has the same index as its dot.
-  regular = territories.regular.map(portions => Kernel.new(portions))
-  var planner = Planner { layout, raster, territories, kernels: regular }
-  var routes = List<Route>(), lines = List<Line>(), first_route = 0, data_size = 0
-  for top in 0..layout.outline.height by layout.cell.height {
-    invariant planner.layout == layout and planner.raster == raster
-    invariant planner.has_planned(routes, lines, data_size) and 0 <= first_route <= routes.size
-    invariant every route in routes[first_route..] { planner.can_draw(route, top - height) }
-    invariant are_in_rows(lines, lines_per_row, height)
-    invariant if top < layout.outline.height {
-      top == top / height * height
-        and lines.size == top / height * lines_per_row
-        and (top == 0 or routes.size - first_route == lines_per_row)
-    }
-
-    if not planner.territories.is_like_row_above(top) {
-      first_route = routes.size
-      stretches = planner.territories.stretches(top)
-      for at, wire in layout.cell.wires {
-        invariant routes.size - first_route == wires[..at].count(other => layout.shows(other, top))
-        invariant planner.layout == layout and planner.raster == raster
-        invariant planner.has_planned(routes, lines, data_size) and first_route <= routes.size
-        invariant every cells in stretches { planner.territories.is_stretch(top, cells) }
-        invariant every route in routes[first_route..] { planner.can_draw(route, top) }
-
-        if not layout.has_line(wire, top) { continue }
-        spec earlier = planner
-        route = planner.route(wire, top, stretches)
-        proof extending_keeps_routes(planner, earlier, routes)
-        routes.push(route)
-      }
-    } else {
-      prove every route in routes[first_route..] { planner.can_draw(route, top) } by {
-        route_suits_row_below(planner, route, top)
-      }
-    }
-
-    proof rows_have_their_lines(layout, top)
-    for route in first_route..routes.size {
-      invariant planner.has_planned(routes, lines, data_size)
-      invariant are_in_rows(lines, lines_per_row, height)
-      invariant lines.size == top / height * lines_per_row + route - first_route
-
-      proof blends.division(lines.size, lines_per_row, top / height)
-      lines.push(Line { route, start: data_size, top: u16(top) })
-      data_size += routes[route].size
-    }
-  }
-
+  var planner = Planner.new(layout, raster)
+  Chart { routes, lines, lines_per_row, data_size } = planner.chart()
   prove every line in lines {
     keeps_to_outline(routes[line.route], line.top, planner.blocks, planner.kernels, layout)
   } by {

@@ -2,12 +2,16 @@
 
 part of plans
 
+// How many lines the row of cells at `top` has.
+spec fn lines_at(layout: Layout, top: Int) -> Int {
+  layout.cell.wires.count(wire => layout.shows(wire, top))
+}
+
 // Each row of cells has as many lines as the first, unless it hangs over the bottom edge.
 proof fn rows_have_their_lines(layout: Layout, top: Int) {
   require top >= 0
 
-  spec count = layout.cell.wires.count(wire => layout.shows(wire, top))
-  spec most = layout.cell.wires.count(wire => layout.shows(wire, 0))
+  spec (count, most) = (lines_at(layout, top), lines_at(layout, 0))
   claim count <= most and (count == most or top + layout.cell.height > layout.outline.height)
 }
 
@@ -142,11 +146,34 @@ spec fn Planner.has_drawn(self, lines: [Line], routes: [Route]) -> Bool {
 }
 
 // What holds of a plan at each stage of making it.
-spec fn Planner.has_planned(self, routes: [Route], lines: [Line], data_size: Int) -> Bool {
+spec fn Planner.has_planned(self, chart: Chart) -> Bool {
   @is_sound()
-    and (every route in routes { @has_route(route) })
-    and fill(lines, sizes_of(routes), data_size)
-    and @has_drawn(lines, routes)
+    and (every route in chart.routes { @has_route(route) })
+    and fill(chart.lines, sizes_of(chart.routes), chart.data_size)
+    and are_in_rows(chart.lines, chart.lines_per_row, @layout.cell.height)
+    and @has_drawn(chart.lines, chart.routes)
+}
+
+// Whether the routes from index `first` on suit the row of cells at `top`.
+spec fn Planner.can_draw_from(self, known: [Route], first: Int, top: Int) -> Bool {
+  0 <= first <= known.size and every route in known[first..] { @can_draw(route, top) }
+}
+
+// Whether all the rows of cells above `top` are full, and the last has the routes from
+// `first_route` on.
+spec fn Chart.is_ready_for(self, layout: Layout, top: Int, first_route: Int) -> Bool {
+  row = top / layout.cell.height
+  top == row * layout.cell.height
+    and @lines.size == row * @lines_per_row
+    and (top == 0 or @routes.size - first_route == @lines_per_row)
+}
+
+spec fn Chart.has_lines_of(self, other: Chart) -> Bool {
+  @lines == other.lines and @lines_per_row == other.lines_per_row
+}
+
+spec fn Chart.has_routes_of(self, other: Chart) -> Bool {
+  identical(@routes, other.routes) and @lines_per_row == other.lines_per_row
 }
 
 proof fn more_kernels_keep_lane(
@@ -280,6 +307,16 @@ proof fn route_suits_row_below(planner: Planner, route: Route, top: Int) {
         top,
       )
     }
+  }
+}
+
+proof fn routes_suit_row_below(planner: Planner, known: [Route], first: Int, top: Int) {
+  require planner.territories.is_top(top), planner.territories.repeats_at(top)
+  require planner.can_draw_from(known, first, top - planner.territories.layout.cell.height)
+  claim planner.can_draw_from(known, first, top)
+
+  prove every route in known[first..] { planner.can_draw(route, top) } by {
+    route_suits_row_below(planner, route, top)
   }
 }
 
