@@ -11,11 +11,15 @@ import ./region_indexes { RegionIndex }
 import ./regions { Interval, Region }
 import ./routes { Block, Footprint, Route, Run }
 
+// How many rows an update may search in vain, instead of looking up the far dots. It decides both
+// whether a plan lists them, and whether an update uses the list.
+const spare_rows = 64
+
 // One lane of a run: the line that it's in, and the pixels of the panel that it draws on.
 data FarDot { line: Size, sources: Region }
 
 // The dots that draw on more than their `own_rows`, which are measured from the top of their cells.
-pub type FarDots { pub readonly own_rows: Interval, dots: List<FarDot>, sources: RegionIndex }
+pub type FarDots { own_rows: Interval, dots: List<FarDot>, sources: RegionIndex }
   claim @sources.regions.size == @dots.size
   claim every at, dot in @dots { @sources.regions[at] == dot.sources }
 
@@ -25,9 +29,36 @@ pub spec fn FarDots.is_for(self, lines: [Line], routes: [Route], blocks: [Block]
   has_lines(@dots, lines, routes, blocks, @own_rows)
 }
 
-// Whether `found` has the line of each far dot that draws on `target`, and only far dots' lines.
-pub spec fn FarDots.is_found(self, target: Region, found: [Size]) -> Bool {
-  @has_found(target, found, @dots.size)
+// Whether the ranges are in order, don't overlap, and lie between 0 and `size`.
+pub spec fn are_apart(ranges: [Interval], size: Int) -> Bool {
+  (every range in ranges { 0 <= range.start <= range.end <= size })
+    and every later in 0..ranges.size {
+      every earlier in 0..later { ranges[earlier].end <= ranges[later].start }
+    }
+}
+
+spec fn is_in_ranges(line: Int, ranges: [Interval]) -> Bool {
+  ranges.any(range => range.start <= line < range.end)
+}
+
+// Whether each dot that draws on `changed` is in one of these ranges of lines.
+pub spec fn have_all_dots(ranges: [Interval], plan: Plan, changed: Region) -> Bool {
+  every at in 0..plan.data_size {
+    not plan.dot_at(at).draws_on(changed) or is_in_ranges(plan.line_at(at), ranges)
+  }
+}
+
+// Whether a plan needs its far dots. If its lines draw on no more than the spare rows, an update
+// would hardly ever look them up.
+pub fn are_worth_listing(source_rows: Interval) -> Bool { length(source_rows) > spare_rows }
+
+// Whether looking up the far dots is likely to beat searching all of `lines`, for a change to
+// `rows`. The change's own rows are searched either way. So the spare ones are on top of twice that
+// many, which keeps a search in proportion to the change, and saves a tall change from listing and
+// sorting many far dots just to skip less than half of its lines.
+pub fn are_worth_looking_up(plan: Plan, lines: Interval, rows: Interval) -> Bool {
+  searched = length(lines) / plan.lines_per_row * plan.layout.cell.height
+  searched > 2 * length(rows) + spare_rows
 }
 
 pub fn FarDots.new(lines: [Line], routes: [Route], blocks: [Block], cell_height: Size) -> FarDots {
@@ -112,9 +143,58 @@ fn sort_group(edit dots: [FarDot]) {
 
 fn length(interval: Interval) -> Int { interval.end - interval.start }
 
+// Returns the lines that are near a change, and those that draw on it from far away.
+internal fn FarDots.lines_to_search(self, plan: Plan, changed: Region) -> List<Interval> {
+  proved require @is_for(plan.lines, plan.routes, plan.blocks)
+  claim are_apart(result, plan.lines.size) and have_all_dots(result, plan, changed)
+
+  far_lines = @lines_over(changed)
+  var ranges = far_lines.map(line => Interval { start: line, end: line + 1 })
+  ranges.push(plan.lines_over(@own_rows, changed.rows))
+  prove have_all_dots(ranges, plan, changed) by {
+    prove every at in 0..plan.data_size {
+      not plan.dot_at(at).draws_on(changed) or is_in_ranges(plan.line_at(at), ranges)
+    } by {
+      if plan.dot_at(at).draws_on(changed) {
+        dot_is_near_or_found(plan, self, changed, far_lines, at)
+      }
+    }
+  }
+
+  // Each range has a search of its own, which allocates. The far dots along a cut are often on one
+  // wire, in one row of cells after another, so the other wires' lines between them are taken in.
+  // That's less than a row of cells for each far dot, so the cost still follows the spans.
+  joined(ranges, plan.lines_per_row, plan.lines.size)
+}
+
+// Puts ranges in order, and joins those that overlap or are less than `gap` apart. None goes past
+// `size`.
+fn joined(take ranges: List<Interval>, gap: Size, size: Size) -> List<Interval> {
+  proved require every range in ranges { 0 <= range.start <= range.end <= size }
+  claim are_apart(result, size)
+  claim every range in old ranges { result.any(join => join.holds(range, 0)) }
+
+  ranges.sort_by_int(range => range.start)
+  var joins = List<Interval>()
+  for done, range in ranges {
+    // No range that's left starts before a join does, so only the last join has to grow.
+    invariant every join in joins {
+      every other in ranges[done..] { join.start <= other.start }
+    }
+
+    if edit joins.last() is some(last) and range.start - last.end < gap {
+      last.end = max(last.end, range.end)
+    } else {
+      joins.push(range)
+    }
+  }
+
+  joins
+}
+
 // Returns the line of each far dot that draws on `target`, in no order.
-pub fn FarDots.lines_over(self, target: Region) -> List<Size> {
-  claim @is_found(target, result)
+fn FarDots.lines_over(self, target: Region) -> List<Size> {
+  claim @has_found(target, result, @dots.size)
 
   var lines = List<Size>()
   for range in @sources.over(target) {

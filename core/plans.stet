@@ -16,9 +16,6 @@ import ./regions { Interval, Region }
 import ./routes { Block, Footprint, Lane, Position, Route, Run, Spot, are_in_order }
 import ./territories { Territories }
 
-// How many rows the lines may draw on before an update needs an index to find them.
-pub const near_rows = 64
-
 // A line starts at byte `start` of the panel data, and its cells start at row `top`.
 pub data Line { route: Size, start: Position, top: u16 }
 
@@ -41,8 +38,8 @@ pub type Plan {
   // The rows that any line draws on, from the top of its cells.
   pub readonly source_rows: Interval,
 
-  // It has these if `source_rows` has more than `near_rows`, as it does if a large part of the
-  // panel lacks a color.
+  // It has these only if `source_rows` is long, as it is if a large part of the panel lacks a
+  // color.
   pub readonly far_dots: FarDots?,
   pub readonly largest_block: Size,
 }
@@ -154,7 +151,7 @@ pub fn Plan.new(layout: Layout, raster: Raster, curves: Curves? = none) -> Plan 
   Planner { kernels, blocks, .. } = take planner
   largest_block = blocks.map(block => block.lanes.size).max() else 0
   source_rows = source_rows_of(routes)
-  far: FarDots? = if source_rows.end - source_rows.start > near_rows {
+  far: FarDots? = if far_dots.are_worth_listing(source_rows) {
     FarDots.new(lines, routes, blocks, layout.cell.height)
   } else {
     none

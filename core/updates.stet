@@ -2,9 +2,8 @@
 
 part proofs/updates
 
-import ./blends
-import ./far_dots { FarDots }
-import ./plans { Line, Plan, near_rows }
+import ./far_dots { are_apart, have_all_dots }
+import ./plans { Line, Plan }
 import ./region_indexes { end_of }
 import ./regions { Interval, Region }
 import ./routes { Affected }
@@ -96,60 +95,18 @@ pub fn find_damage(plan: Plan, changed: Region) -> Damage {
   claim every strip in result.strips { strip.is_sound(plan) }
   claim result.covers(plan, changed)
 
+  // There are two ways to choose the lines to search. Usually every dot draws on just a few rows,
+  // so one short range will do, and it needs no list or sorting. But one far dot widens that range
+  // for every change, so then the far dots are looked up, to keep the cost from following the
+  // panel's size. Both ways give the same answer.
   lines = plan.lines_over(plan.source_rows, changed.rows)
-  if plan.far_dots is some(far) and are_too_many(plan, lines, changed.rows) {
-    return search_ranges(plan, changed, lines_to_search(plan, changed, far))
+  if plan.far_dots is some(far) and far_dots.are_worth_looking_up(plan, lines, changed.rows) {
+    return search_ranges(plan, changed, far.lines_to_search(plan, changed))
   }
 
   damage = search_lines(plan, changed, lines)
-  proof far_lines_are_missed(plan, changed, lines, damage)
+  proof one_range_is_enough(plan, changed, lines, damage)
   damage
-}
-
-// Returns the lines that are near a change, and those that draw on it from far away.
-fn lines_to_search(plan: Plan, changed: Region, far: FarDots) -> List<Interval> {
-  proved require far.is_for(plan.lines, plan.routes, plan.blocks)
-  claim are_apart(result, plan.lines.size) and have_all_dots(result, plan, changed)
-
-  far_lines = far.lines_over(changed)
-  var ranges = far_lines.map(line => Interval { start: line, end: line + 1 })
-  ranges.push(plan.lines_over(far.own_rows, changed.rows))
-  prove have_all_dots(ranges, plan, changed) by {
-    prove every at in 0..plan.data_size {
-      not plan.dot_at(at).draws_on(changed) or is_in_ranges(plan.line_at(at), ranges)
-    } by {
-      if plan.dot_at(at).draws_on(changed) {
-        far_dots.dot_is_near_or_found(plan, far, changed, far_lines, at)
-      }
-    }
-  }
-
-  joined(ranges, plan.lines_per_row, plan.lines.size)
-}
-
-// Puts ranges in order, and joins those that overlap or are less than `gap` apart. None goes past
-// `size`.
-fn joined(take ranges: List<Interval>, gap: Size, size: Size) -> List<Interval> {
-  proved require every range in ranges { 0 <= range.start <= range.end <= size }
-  claim are_apart(result, size)
-  claim every range in old ranges { result.any(join => join.holds(range, 0)) }
-
-  ranges.sort_by_int(range => range.start)
-  var joins = List<Interval>()
-  for done, range in ranges {
-    // No range that's left starts before a join does, so only the last join has to grow.
-    invariant every join in joins {
-      every other in ranges[done..] { join.start <= other.start }
-    }
-
-    if edit joins.last() is some(last) and range.start - last.end < gap {
-      last.end = max(last.end, range.end)
-    } else {
-      joins.push(range)
-    }
-  }
-
-  joins
 }
 
 fn search_ranges(plan: Plan, changed: Region, ranges: [Interval]) -> Damage {
@@ -162,7 +119,7 @@ fn search_ranges(plan: Plan, changed: Region, ranges: [Interval]) -> Damage {
   for done, lines in ranges {
     invariant damage.covers_lines(plan, changed, 0, end_of(ranges, done))
 
-    proof lines_are_missed(plan, changed, ranges, damage, done)
+    proof gap_is_unaffected(plan, changed, ranges, damage, done)
     later = search_lines(plan, changed, lines)
     damage.spans.extend(later.spans)
     damage.strips.extend(later.strips)
@@ -170,12 +127,6 @@ fn search_ranges(plan: Plan, changed: Region, ranges: [Interval]) -> Damage {
   }
 
   damage
-}
-
-// Whether a search of all these lines would cost far more than a change to `rows` should.
-fn are_too_many(plan: Plan, lines: Interval, rows: Interval) -> Bool {
-  searched = (lines.end - lines.start) / plan.lines_per_row * plan.layout.cell.height
-  searched > 2 * (rows.end - rows.start) + near_rows
 }
 
 fn search_lines(plan: Plan, changed: Region, lines: Interval) -> Damage {

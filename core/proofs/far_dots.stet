@@ -74,21 +74,17 @@ proof fn lines_are_kept(
   }
 }
 
-// Whether a search for `target` is right about the dots before index `end`.
+// Whether `found` has the line of each far dot before index `end` that draws on `target`, and only
+// far dots' lines.
 spec fn FarDots.has_found(self, target: Region, found: [Size], end: Int) -> Bool {
   (every at, dot in @dots {
     at >= end or not dot.sources.meets(target) or found.has(dot.line)
   }) and every line in found { @dots.any(dot => dot.line == line) }
 }
 
-pub proof fn dot_is_near_or_found(
-  plan: Plan,
-  far: FarDots,
-  target: Region,
-  found: [Size],
-  at: Int,
-) {
-  require far.is_for(plan.lines, plan.routes, plan.blocks), far.is_found(target, found)
+proof fn dot_is_near_or_found(plan: Plan, far: FarDots, target: Region, found: [Size], at: Int) {
+  require far.is_for(plan.lines, plan.routes, plan.blocks),
+    far.has_found(target, found, far.dots.size)
   require 0 <= at < plan.data_size, plan.dot_at(at).draws_on(target)
 
   spec index = plan.line_at(at)

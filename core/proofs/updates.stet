@@ -407,7 +407,8 @@ spec fn Damage.covers_lines(self, plan: Plan, changed: Region, start: Int, end: 
     }
 }
 
-proof fn far_lines_are_missed(plan: Plan, changed: Region, lines: Interval, damage: Damage) {
+// No line has to be searched outside the one range that the plan's `source_rows` give.
+proof fn one_range_is_enough(plan: Plan, changed: Region, lines: Interval, damage: Damage) {
   require damage.covers_lines(plan, changed, lines.start, lines.end)
   require every index, line in plan.lines {
     not plan.source_rows.meets(line.top, changed.rows) or lines.start <= index < lines.end
@@ -422,27 +423,9 @@ proof fn far_lines_are_missed(plan: Plan, changed: Region, lines: Interval, dama
   }
 }
 
-// Whether the ranges are in order, don't overlap, and lie between 0 and `size`.
-spec fn are_apart(ranges: [Interval], size: Int) -> Bool {
-  (every range in ranges { 0 <= range.start <= range.end <= size })
-    and every later in 0..ranges.size {
-      every earlier in 0..later { ranges[earlier].end <= ranges[later].start }
-    }
-}
-
-spec fn is_in_ranges(line: Int, ranges: [Interval]) -> Bool {
-  ranges.any(range => range.start <= line < range.end)
-}
-
-// Whether each dot that draws on `changed` is in one of these ranges of lines.
-spec fn have_all_dots(ranges: [Interval], plan: Plan, changed: Region) -> Bool {
-  every at in 0..plan.data_size {
-    not plan.dot_at(at).draws_on(changed) or is_in_ranges(plan.line_at(at), ranges)
-  }
-}
-
-// No line between the first `done` ranges and the next has to be searched.
-proof fn lines_are_missed(
+// Of the ranges that the far dots give, no line between the first `done` and the next has to be
+// searched.
+proof fn gap_is_unaffected(
   plan: Plan,
   changed: Region,
   ranges: [Interval],
