@@ -332,13 +332,14 @@ fn split_pixel(
   })
 
   areas = known.get_or_insert_by(centers, () => nearest_areas(centers))
-  var gifts = List.filled_by(sites.size, at => {
-    site = sites[at]
+  var gifts = List<Gift>()
+  gifts.reserve_exact(sites.size)
+  for at, site in sites {
+    if areas[at] == 0 { continue }
     portion = Portion { dx: x - site.x, dy: y - site.y, area: u32(areas[at]) }
-    Gift { x: site.x, y: site.y, dot: site.dot, portion }
-  })
+    gifts.push(Gift { x: site.x, y: site.y, dot: site.dot, portion })
+  }
 
-  gifts.retain(gift => gift.portion.area > 0)
   gifts
 }
 
