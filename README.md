@@ -1,8 +1,20 @@
 # subpixel
-Maps ordinary pictures onto screens whose red, green and blue dots follow an unusual repeating pattern, such as PenTile, delta or diamond. You describe the cell, its wiring and any cut-off corners. The package works out each dot's weights and the SIMD shuffles that apply them, and gives you panel data, partial updates and an enlarged preview.
+This Stet package is for the authors of display drivers. It maps ordinary pictures onto screens whose red, green and blue dots follow an unusual repeating pattern, such as PenTile, delta or diamond.
+
+You describe the cell of dots that repeats, its wiring and any cut-off corners. The package works out how the dots share each pixel, and the SIMD shuffles that do it. It then turns a picture into the bytes that the panel takes, says which of them to send after a small change, and draws an enlarged preview.
+
+Its main rules are proved: flat colors stay flat, a partial update gives the same bytes as a full conversion, and a cell that omits a color or wires a dot twice is refused. That each byte goes to the right dot, with the right share of each pixel, is only tested. [What's proved, and what's only tested](#whats-proved-and-whats-only-tested) has the rest.
 
 ## Start here
-Add the package with `stet add DIR local/subpixel`, where DIR is this folder. A program's first release proves the package's claims that it rests on, which takes about half a minute. This example saves a file, so it also needs `may edit preview.ppm` among the limits in your package.stet.
+Make a project and add the package to it, where DIR is this folder's full path.
+
+```sh
+stet new driver tool empty
+cd driver
+stet add DIR local/subpixel
+```
+
+Replace src/main.stet with this program. It converts a gray picture for a small panel, changes one pixel, and prints the bytes that have to be sent again.
 
 ```stet
 import codec
@@ -36,27 +48,56 @@ fn main() {
 }
 ```
 
-demo/main.stet drives a round watch screen, in sRGB. Build it with `stet build demo/main.stet -o tmp/demo`, run `tmp/demo`, and look at the watch.ppm that it saves. `import local/subpixel/patterns` has ready-made cells: `stripe()`, `pentile()` and `delta()`.
+The program saves a file, so let it do that before you run it. The first command adds `may edit preview.ppm` to the limits in your package.stet.
+
+```sh
+stet needs --fix
+stet run
+```
+
+It prints the six bytes of the one line that's affected.
+
+```text
+line 20: 836fd6ad5a98
+```
+
+It also saves preview.ppm, a picture of the panel's dots that's 768 by 576 pixels. When you ship your program, its first `stet release` proves the package's claims that it rests on, which takes about half a minute.
+
+For a larger example, demo/main.stet drives a round watch screen, in sRGB. In this folder, build it with `stet build demo/main.stet -o tmp/demo`, run `tmp/demo`, and look at the watch.ppm that it saves.
 
 ## Describing a panel
+You can describe your own cell, or `import local/subpixel/patterns`, which has the ready-made cells `stripe()`, `pentile()` and `delta()`.
+
 - **A cell** covers up to 16 by 16 pixels, and repeats from the top left corner. A dot's `x` and `y` are its center, and it belongs to the pixel that its center lies in.
 - **A wire** is one of the panel's lines, as it passes through the cell. It visits the cells from left to right, unless it has `direction: :right_to_left`.
 - **Panel data** has one byte for each dot. For each row of cells from the top, it has one line for each wire, in the order that you listed them. Dots beyond the right or bottom edge have no bytes.
-- **A corner** is `:square`, `:diagonal(size)`, `:round(radius)` or `:steps([pixels cut from each row])`. It cuts off whole pixels, with their dots. Those dots are sent as zeros, or skipped if the panel has `cut_dots: :left_out`.
+- **A corner** is `:square` by default, or else `:diagonal(size)`, `:round(radius)` or `:steps([pixels cut from each row])`. It cuts off whole pixels, with their dots. Those dots are sent as zeros, or skipped if the panel has `cut_dots: :left_out`. A panel that's left with no dot of some color is refused.
 - **A picture** has the panel's width and height, each up to 65,535. Its format is `:rgb`, `:bgr`, `:rgba` or `:bgra`, and its rows may be padded.
+
+`Cell.new(width, height, dots, wires)` checks a cell, and says what's wrong if it refuses it.
+
+## Converting pictures
+`Mapper.new(panel, format, row_size, vectors, curves)` derives the weights and shuffles, so call it once and keep the mapper. Only the panel is required.
+
+| Argument | Default | What it says |
+|-|-|-|
+| `format` | `:rgb` | This is the order of each pixel's bytes in your pictures. |
+| `row_size` | `none`, for rows with no padding | This is the number of bytes from one row of a picture to the next. |
+| `vectors` | `:wide` | This changes only the speed. Pass `:narrow` on an x86 processor without AVX-512. |
+| `curves` | `none`, which blends bytes as they come | With [curves](#curves), dots share light instead. |
+
+A mapper has these calls.
 
 | Call | What it does |
 |-|-|
-| `Cell.new(width, height, dots, wires)` | Checks a cell, and says what's wrong if it refuses it. |
-| `Mapper.new(panel, format, row_size, vectors, curves)` | Derives the weights and shuffles. Do this once. The last four arguments are optional. |
-| `convert(picture)`, `convert_into(picture, edit data)` | Converts a whole picture. |
+| `convert(picture)`, `convert_into(picture, edit data)` | Converts a whole picture, on one core. |
 | `convert_in_parallel(picture, edit data)` | Does the same on the idle cores. It starts threads, and allocates a little. |
 | `update(picture, changed, edit data)` | Converts what a changed rectangle affects. It returns the `spans` of bytes to send, and the `area` of the panel in which they show. |
 | `affected_by(changed)` | Returns the same, without converting. |
 | `preview(data, scale)` | Draws the dots, enlarged. The scale is optional, and has the limits below. |
 | `lines()`, `dot_at(at)` | Say where each line is in the data, and which dot and weights a byte has. |
 
-**You must keep to two limits: a `Rect`'s width and height are from 0 to 2^56, and a preview's scale is at least 1.** Any other number stops your program at the line that passes it, and isn't a failure that you can catch. A rectangle's `x` and `y` may be any Int.
+**You must keep to two limits: a `Rect`'s width and height are from 0 to 2^56, and a preview's scale is at least 1.** Any other number stops your program at the line that passes it, and isn't a failure that you can catch. A rectangle's `x` and `y` may be any Int. It may be empty or stick out past the panel, and only the part that's on the panel counts.
 
 ## Patches
 Toolkits for small screens draw into a little buffer, and hand over one rectangle at a time, with only its pixels. Pass each of these patches to a `Screen`, which keeps the panel data up to date.
@@ -98,7 +139,7 @@ fn main() {
 
 - **`Screen.new(mapper)`** shows a black picture, with every byte 0. Its `data` is the panel data, which suits that mapper's `lines` and `preview`. With curves it needn't start as zeros.
 - **`patch(rect, pixels)`** takes the rectangle's pixels in the mapper's format, row by row from the top. Its rows are never padded, whatever the mapper's row size. It returns the same `spans` and `area` as `update`. Where patches overlap, the later one shows.
-- **A rectangle may be empty, or stick out past the panel,** as it may for `update`. The patch still has the pixels of all of it, and only those on the panel count.
+- **A rectangle may be empty, or stick out past the panel.** The patch still has the pixels of all of it, and only those on the panel count.
 - **A patch of any other size is refused** with `WrongPatchSize`, and changes nothing.
 - **You must keep a rectangle's sides from 0 to 2^56.** Check a toolkit's with `Size.of`, as `flush` does, which returns none for any other number.
 

@@ -7,22 +7,26 @@ folder=$(mktemp -d)
 trap 'rm -rf "$folder"' EXIT
 export STET_CACHE="$folder/cache"
 
-# Releases the program that's on standard input, and compares what it prints with $2.
-release() (
+# Goes into a new project that adds the package. Its program comes from standard input.
+start_project() {
   cd "$folder"
   stet new "$1" tool empty
   cd "$1"
-  rm -rf src/* test
   cat > src/main.stet
   stet add "$package" local/subpixel
+}
+
+# Releases the program that's on standard input, and compares what it prints with $2.
+release() (
+  start_project "$1"
   stet release
   out/main > printed
   echo "$2" | diff - printed
 )
 
-# Prints the first example under a heading of README.md.
-example() {
-  sed -n "/^## $1\$/,/^\`\`\`\$/p" README.md | sed '1,/^```stet$/d; $d'
+# Prints the first block of the kind $2 under the heading $1 of README.md.
+readme_block() {
+  sed -n "/^## $1\$/,\$p" "$package/README.md" | sed "1,/^\`\`\`$2\$/d" | sed '/^```$/,$d'
 }
 
 # Prints a program in tests/drivers/, with the imports that another project would have.
@@ -31,7 +35,18 @@ driver() {
     "tests/drivers/$1.stet"
 }
 
-example Patches | release patches "line 0: 000000000000000000000000000000000000000000
+# README.md's main example runs by the steps that it gives, and does what it says.
+readme_block "Start here" stet | (
+  start_project start_here
+  stet needs --fix
+  stet run > printed
+  echo "line 20: 836fd6ad5a98" | diff - printed
+  readme_block "Start here" text | diff - printed
+  test "$(head -n 2 preview.ppm | tail -n 1)" = "768 576"
+  test "$(wc -c < preview.ppm)" -eq 1327119
+)
+
+readme_block Patches stet | release patches "line 0: 000000000000000000000000000000000000000000
 line 1: 000000000000000000000000000000000000000000
 line 0: 00000056a9ffa956000000
 line 1: 56bfffff"
