@@ -191,6 +191,86 @@ Each point of the panel gives its red to the nearest red dot that exists, and li
 
 **A pixel may light nothing if it's less than 1/128 of each dot that it falls to,** since such a share may be rounded to no weight. Such cells are accepted. It can happen even where no dot draws on 128 pixels, since a dot may have only part of those at its edge: with one dot of each color at 6, 6 in a 10 by 10 cell, a white pixel at 15, 10 lights nothing. A thin line may vanish too. With one dot of a color in a 16 by 16 cell, an upright line one pixel wide is either dark or twice as bright as it should be.
 
+## What's proved, and what's only tested
+What's proved holds for any panel, format and picture, with any curves or none. What's only tested is tried on random cells, wirings, corners and formats, unless it says otherwise. This table is a summary, and each subject is set out below it.
+
+| Subject | Proved | Only tested |
+|-|-|-|
+| Flat colors | A flat color stays flat. | |
+| Updates and patches | They match a full conversion, and report all that they change. | They report no more than they need to, and small patches are cheap. |
+| Full conversions | Each byte is its dot's weighted average. | The real vector instructions and threads agree. |
+| Dots and weights | Each dot's weights add up to exactly one. | Each byte has the right dot, and each pixel goes to the nearest dots. |
+| Refusals | Just the bad cells, panels, curves and buffers are refused. | The right reason is given for a cell, a panel or a buffer. |
+| Previews | A preview has the right size, and keeps to its limit. | It's drawn correctly. |
+
+The proofs have these limits.
+- They take each byte's dot and weights as `dot_at` gives them. That it's the right dot, and that the weights follow "How brightness is shared", is only tested.
+- Except where they say so, they're about calls that return, and don't rule out a panic. Indexes and sums that aren't proved safe are checked at run time.
+- They don't rule out running out of memory, and the largest preview takes 1.5 GB.
+- They stop at the source code, so the instructions that it's built into are only tested.
+
+### Flat colors
+It's proved that a flat color stays flat in the bytes, at the edges and corners too, and that a dot that's cut off gets zero. With curves, the remaining dots of a color all get one level, which is the picture's own if the two have the same curve with no equal neighbors.
+
+### Updates and patches
+These rules are proved.
+- If the data was right for the earlier picture, and the picture has changed only in the given rectangle, `update` leaves the same bytes as a full conversion. In any case, it gives its spans a full conversion's bytes, and writes nothing else.
+- Every dot that such a change alters is in the spans that `update` or `affected_by` reports, and all of its face that's on the panel is in the area. The spans are in order, and each is inside its own line, as `lines` gives it.
+- A screen starts with a black picture, and a patch replaces just the pixels in its rectangle. The screen's data is always the full conversion of that picture, whatever the mapper's row size.
+- Every dot that draws on a patch is in its spans and its area, and no byte outside the spans changes.
+
+These are only tested.
+- The spans and the area are no larger than they need be. `affected_by` and a patch return exactly what `update` does.
+- A small patch is cheap on a large panel, on six shapes, and finding its spans costs in proportion to them, on random slanting cuts. test/patch_times.sh times one beside such a cut, at two sizes.
+- A screen takes no memory for padding, and keeps its mapper's `vectors`, by examples.
+
+### Full conversions
+These rules are proved.
+- Without curves, `convert`, `convert_into` and `convert_in_parallel` give each byte the weighted average that `dot_at` describes, of that dot's own color, rounded to the nearest.
+- With curves, they give each dot that exists the level whose light is nearest to the weighted average of its sources' light. Ties are settled as "Curves" says.
+- The bytes don't depend on the number of cores, or on `vectors`.
+- `convert_into` doesn't allocate.
+
+These are only tested.
+- The real vector instructions and threads give the right bytes. Two scripts in test/ build tests/real_sizes.stet, with and without AVX-512, and compare its weights, frames, updates and patches with a slow model. It tries eight large panels and three of odd shapes, in all four formats, with and without padding, with both kinds of `vectors` and `cut_dots`, and with random curves and none. It also tries 1,000 random ones, half of them with curves. This has only been run on x86-64.
+- The ready-made curves have the right lights, at every level of every length, against exact arithmetic.
+- Curves don't change the weights, lines, spans or areas, and even curves of 256 levels give the same bytes as none.
+
+### Dots and weights
+These rules are proved.
+- Each dot's weights are positive and add up to exactly one, unless it's cut off, and then it has none.
+- The step that rounds a dot's shares to weights changes each by less than 1/128.
+- A mapper has exactly the pixels that the panel's corners don't cut off. A pixel that's cut off lights nothing, and nor does alpha or padding.
+
+These are only tested.
+- Each byte belongs to the dot that the wiring puts there, every dot has one, and the lines are in the right places. These agree with the slow model of this page's rules, in tests/model.stet.
+- The weights are those of the nearest dots. The proofs would allow any weights that add up to one on pixels that aren't cut off. They agree exactly with the model, beside deep cuts and ragged sides too.
+- Setup doesn't grow with the square of a panel's sides, on round, diagonal and single-step cuts.
+
+### Refusals
+These rules are proved.
+- A cell is accepted exactly when it has all three colors, wires each dot once and nothing else, has no empty wire, and has its sizes and places in range.
+- A panel is accepted exactly when its sides are in range, the picture's rows are long enough and a dot of each color is left.
+- A list of lights is accepted as a curve exactly when it keeps the rules under "Curves", and is kept as it is. A refusal's reason is true, and its level is the first at fault. Four curves are accepted exactly when the picture's has 256 levels.
+- `convert`, `convert_into`, `convert_in_parallel` and `update` fail exactly when a buffer has the wrong size, and then they write nothing.
+- A patch is refused exactly when it doesn't have its width times its height times the size of a pixel in bytes, and then the screen is unchanged.
+
+These are only tested, mostly by examples.
+- The right reason is given when a cell, a panel or a buffer is refused, and the failures have the right texts.
+- A refused `preview` or `convert` doesn't first take its answer's memory.
+
+### Previews
+These rules are proved.
+- A preview has at most 500,000,000 pixels. It's refused exactly when it would have more or the data has the wrong size, and then drawing never starts. The wrong size is reported first, and `largest_scale` is right.
+- A preview's size is the panel's times the scale that you give, or else the default described above. Choosing and checking the scale can't panic, however large it is.
+
+These are only tested.
+- A preview is the same as drawing one dot at a time, and changes only inside the reported area, with curves or without. test/large_previews.sh draws the largest ones, and checks their sizes.
+- The ready-made cells have the right faces, and a saved preview has the right header, by examples.
+
+### Releases
+It's only tested that a program that adds the package can be released. test/releases.sh releases the example under "Patches", one that only makes a screen and one that uses every call, each from a new project. It also runs the example under "Start here".
+
 ## Speed
 bench/driver.stet measured these on one core of an AMD EPYC with AVX-512, for RGB pictures without curves, and the setup on an Intel Xeon. Its updates are mostly glyphs and icons, with one in fifty a band across the panel. BGRA takes about as long, apart from the phone's frames, which wait for memory and take 0.4 ms. bench/main.stet times single calls on the ready-made cells.
 
@@ -228,46 +308,27 @@ No shape is known to cost more than that rule allows. But a distant dot draws on
 
 So the phone gets about 230 frames a second with AVX-512. With only AVX2 it gets about 60, with nothing to spare, and half that without `:narrow`. With curves, `:narrow` is that slow even where there's AVX-512, so pass it only where there isn't.
 
-## What's proved, and what's tested
-The claims are on the calls in subpixel.stet and screens.stet, and in laws.stet, and their lemmas are in proofs/ and core/proofs/.
+## Working on the package
+Run the checks from this folder. Use the first command as you work, and the other two before a change lands, which take about seven minutes together.
 
-The proofs take each byte's dot and weights as `dot_at` gives them. That it's the right dot, and that the weights follow "How brightness is shared", is only tested.
+```sh
+stet test
+stet prove --thorough
+stet test --thorough --scripts
+```
 
-Proved, for any panel, format and picture, with any curves or none:
-- A cell is accepted exactly when it has all three colors, wires each dot once and nothing else, has no empty wire, and has its sizes and places in range.
-- A panel is accepted exactly when its sides are in range, the picture's rows are long enough and a dot of each color is left. Its mapper has exactly the pixels that the panel's corners don't cut off.
-- A list of lights is accepted as a curve exactly when it keeps the rules above, and is kept as it is. A refusal's reason is true, and its level is the first at fault. Four curves are accepted exactly when the picture's has 256 levels.
-- Without curves, `convert`, `convert_into` and `convert_in_parallel` give each byte the weighted average that `dot_at` describes, of that dot's own color, rounded to the nearest.
-- With curves, they give each dot that exists the level whose light is nearest to the weighted average of its sources' light. Ties are settled as above.
-- The bytes don't depend on the number of cores, or on `vectors`.
-- Each dot's weights are positive and add up to exactly one, unless it's cut off, and then it has none.
-- The step that rounds a dot's shares to weights changes each by less than 1/128.
-- A flat color stays flat in the bytes, at the edges and corners too, and a dot that's cut off gets zero. With curves, the remaining dots of a color all get one level, which is the picture's own if the two have the same curve with no equal neighbors.
-- A pixel that's cut off lights nothing, and nor does alpha or padding.
-- If the data was right for the earlier picture, and the picture has changed only in the given rectangle, `update` leaves the same bytes as a full conversion. In any case, it gives its spans a full conversion's bytes, and writes nothing else.
-- Every dot that such a change alters is in the spans that `update` or `affected_by` reports, and all of its face that's on the panel is in the area. The spans are in order, and each is inside its own line, as `lines` gives it.
-- `convert`, `convert_into`, `convert_in_parallel` and `update` fail exactly when a buffer has the wrong size, and then they write nothing. `convert_into` doesn't allocate.
-- A screen starts with a black picture, and a patch replaces just the pixels in its rectangle. The screen's data is always the full conversion of that picture, whatever the mapper's row size.
-- Every dot that draws on a patch is in its spans and its area, and no byte outside the spans changes.
-- A patch is refused exactly when it doesn't have its width times its height times the size of a pixel in bytes, and then the screen is unchanged.
-- A preview has at most 500,000,000 pixels. It's refused exactly when it would have more or the data has the wrong size, and then drawing never starts. The wrong size is reported first, and `largest_scale` is right.
-- A preview's size is the panel's times the scale that you give, or else the default described above. Choosing and checking the scale can't panic, however large it is. Drawing is only tested.
+NOTES.md has the rules that every change has to keep. The public calls and their claims are in subpixel.stet and screens.stet, and the claims that compare pictures or calls are in laws.stet. Their lemmas are in proofs/ and core/proofs/, which you can skip at first. `stet doc FILE --code` prints a file without its proofs.
 
-Except where they say so, these rules are about calls that return, and don't rule out a panic. Indexes and sums that aren't proved safe are checked at run time. Running out of memory isn't ruled out either, and the largest preview takes 1.5 GB. The proofs also stop at the source code, so the instructions that it's built into are only tested.
+In core/, start with plans.stet, which holds all that's worked out for a panel, and converters.stet, which runs a plan on pictures. Each file begins by saying what it's for, and they fall into these groups.
 
-Only tested, on random cells, wirings, corners and formats unless it says otherwise:
-- **Which dot each byte belongs to,** that every dot has one, and where the lines are. These agree with a slow model of the rules above, in tests/model.stet.
-- **That the weights are those of the nearest dots.** The proofs would allow any weights that add up to one on pixels that aren't cut off. They agree exactly with the model, beside deep cuts and ragged sides too.
-- **The lights of the ready-made curves,** at every level of every length, against exact arithmetic.
-- That curves don't change the weights, lines, spans or areas, and that even curves of 256 levels give the same bytes as none.
-- Which reason is given when a cell, a panel or a buffer is refused, mostly by examples.
-- That setup doesn't grow with the square of a panel's sides, on round, diagonal and single-step cuts.
-- That the spans and the area are no larger than they need be, and that `affected_by` returns what `update` does.
-- That a patch returns exactly the spans and the area that `update` does.
-- That a small patch is cheap on a large panel, on six shapes, and that finding its spans costs in proportion to them, on random slanting cuts. test/patch_times.sh times one beside such a cut, at two sizes.
-- That a screen takes no memory for padding, by examples.
-- That a preview is the same as drawing one dot at a time, and changes only inside the reported area, with curves or without. test/large_previews.sh draws the largest ones, and checks their sizes.
-- That a refused `preview` or `convert` doesn't first take its answer's memory, by examples.
-- The faces of the ready-made cells, a saved preview's header and the texts of `TooManyPixels` and `WrongPatchSize`, by examples.
-- That a program that adds the package can be released. test/releases.sh releases the example under "Patches", one that only makes a screen and one that uses every call, each from a new project.
-- **The real vector instructions and threads.** Two scripts in test/ build tests/real_sizes.stet, with and without AVX-512, and compare its weights, frames, updates and patches with the model. It tries eight large panels and three of odd shapes, in all four formats, with and without padding, with both kinds of `vectors` and `cut_dots`, and with random curves and none. It also tries 1,000 random ones, half of them with curves. This has only been run on x86-64.
+| Job | Files, in the order to read them |
+|-|-|
+| Describing a panel and its pictures | cells, outlines, layouts, formats, curves |
+| Sharing pixels among dots, at setup | territories, finders, kernels |
+| Laying out lines, at setup | plans, routes, planners |
+| Laying out vector code, at setup | shuffles, pieces, passes, lookups |
+| Converting, on each frame or update | converters, sweeps, shaders, and blends for what they must compute |
+| Finding what a change affects | updates, routes, far_dots, region_indexes, regions |
+| Drawing a preview | previews |
+
+Tests of the public calls are in tests/, and those of one module are beside it. The slow model in tests/model.stet, the tests' plain conversion and preview, and the spec functions stay apart from the code that they check, however alike they look.
