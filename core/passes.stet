@@ -10,8 +10,6 @@ fn lay_out_passes(terms_by_lane: [List<Term>], window: Window) -> List<Pass> {
 
   var waiting = terms_by_lane.map(terms => terms[..]), passes = List<Pass>()
   while lowest_offset(waiting) is some(lowest) {
-    invariant passes.size > 0 or waiting == terms_by_lane
-    invariant are_positive(waiting) and every pass in passes { pass.is_sound(window) }
     invariant every picture: List<u8> {
       every source: Int {
         every lane in 0..waiting.size {

@@ -45,10 +45,9 @@ fn Planner.chart(edit self) -> Chart {
   if lines_per_row == 0 { panic("the panel has a dot") }
   prove lines_per_row == lines_at(@layout, 0)
 
-  // The routes from `first_route` on are those of the latest row.
   var chart = Chart { lines_per_row }, first_route = 0
   for top in 0..@layout.outline.height by @layout.cell.height {
-    invariant @extends(old self) and @has_planned(chart) and chart.lines_per_row == lines_per_row
+    // The routes from `first_route` on are those of the row above.
     invariant @can_draw_from(chart.routes, first_route, top - @layout.cell.height)
     invariant top >= @layout.outline.height or chart.is_ready_for(@layout, top, first_route)
 
@@ -75,13 +74,8 @@ fn Planner.add_routes(edit self, top: Int, edit chart: Chart) {
   claim @can_draw_from(chart.routes, first_route, top)
 
   stretches = @territories.stretches(top)
-  spec wires = @layout.cell.wires
-  for at, wire in @layout.cell.wires {
+  for wire in @layout.cell.wires {
     invariant @extends(old self) and @has_planned(chart) and chart.has_lines_of(old chart)
-    invariant chart.routes.size
-      == first_route + wires[..at].count(other => @layout.shows(other, top))
-    invariant @can_draw_from(chart.routes, first_route, top)
-    invariant every cells in stretches { @territories.is_stretch(top, cells) }
 
     if not @layout.has_line(wire, top) { continue }
     spec earlier = self
@@ -102,9 +96,6 @@ fn Planner.add_lines(self, top: Int, first_route: Size, edit chart: Chart) {
   claim chart.lines.size == (old chart).lines.size + count
 
   for route in first_route..chart.routes.size {
-    invariant @has_planned(chart) and chart.has_routes_of(old chart)
-    invariant chart.lines.size == (old chart).lines.size + route - first_route
-
     proof blends.division(chart.lines.size, chart.lines_per_row, row)
     chart.lines.push(Line { route, start: chart.data_size, top: u16(top) })
     chart.data_size += chart.routes[route].size
@@ -123,24 +114,20 @@ fn Planner.route(edit self, wire: Wire, top: Int, stretches: [Interval]) -> Rout
   var runs = List<Run>(), pattern = Pattern { lanes: [], step }
   for visited in 0..stretches.size {
     invariant @extends(old self) and @is_sound() and pattern.step == step
-    invariant @has_runs(runs, step, top)
 
     columns = stretches[if is_forward { visited } else { stretches.size - 1 - visited }]
     x = width * (if is_forward { columns.start } else { columns.end - 1 })
-    prove x == x / step * step by { cases is_forward }
     spec earlier = self
     @find_lanes(wire, x, top, edit pattern.lanes)
     proof extending_keeps_runs(self, earlier, runs, step, top)
     if pattern.lanes.is_empty() { continue }
 
-    spec before = self
     block = @block_id(pattern)
-    proof extending_keeps_runs(self, before, runs, step, top)
     proof stretch_is_alike(@territories, @kernels, pattern.lanes, columns, x, step, top)
     @add_cells(block, x, columns.end - columns.start, edit runs, proof_only(top))
   }
 
-  size = size_of(runs)
+  size = size_of(runs)  // This comes first, so that `runs` can be moved.
   Route.new(runs, size, step, @blocks)
 }
 
@@ -154,17 +141,10 @@ inline fn Planner.find_lanes(edit self, wire: Wire, x: Int, top: Int, edit lanes
 
   lanes.clear()
   for dot in wire.dots {
-    invariant @extends(old self) and @is_sound()
-    invariant every lane in lanes { can_draw_lane(@territories, @kernels, lane, x, top) }
-
     site = @layout.site_in_cell(dot, x, top)
     if not @layout.has_byte(site) { continue }
-    spec kernels = @kernels
     proof blends.division(site.y, @layout.cell.height, top / @layout.cell.height)
     kernel = @kernel_id(site)
-    prove every lane in lanes { can_draw_lane(@territories, @kernels, lane, x, top) } by {
-      more_kernels_keep_lane(@territories, kernels, @kernels, lane, x, top)
-    }
 
     lanes.push(Lane { site: Site { dot, x: site.x - x, y: site.y - top }, kernel })
   }
@@ -199,11 +179,9 @@ inline fn Planner.add_cells(
       top,
     )
     run = @run(block, last.at, last.x, last.count + count, top)
-    proof extending_keeps_runs(self, old self, runs, step, top)
     runs[runs.size - 1] = run
   } else {
     run = @run(block, size_of(runs), x, count, top)
-    proof extending_keeps_runs(self, old self, runs, step, top)
     runs.push(run)
   }
 }

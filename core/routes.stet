@@ -160,7 +160,7 @@ pub spec fn Run.has_columns_of(self, block: Block) -> Bool {
       and @source_columns.holds(block.sources.columns, @x + (@count - 1) * block.step))
 }
 
-// Whether the fields that `Route.new` works out say what their comments do.
+// Whether the fields that `Route.new` works out from the runs say what their comments do.
 pub spec fn Route.is_summarized(self, blocks: [Block]) -> Bool {
   opaque
   (every run in @runs {

@@ -415,10 +415,6 @@ fn Piece.blend_by_lane(self, picture: [u8], source: Int, edit out: [u8]) {
 
   for lane, edit byte in out {
     sum = @weigh_lane(half_weight, picture, source, lane, level => level)
-    proof {
-      if lane < @terms.size { total_is_sum(self, picture, source, lane) }
-    }
-
     byte = u8(sum >> weight_bits)
   }
 }
@@ -442,7 +438,6 @@ inline fn Piece.weigh_lane(
     invariant sum == start + total(@passes[..passed], @window, values, source, lane)
 
     spec before = sum
-    proof unfold pass.share(@window, values, source, lane)
     for item in 2 * lane..2 * lane + 2 {
       invariant sum
         == before

@@ -176,18 +176,6 @@ spec fn Chart.has_routes_of(self, other: Chart) -> Bool {
   identical(@routes, other.routes) and @lines_per_row == other.lines_per_row
 }
 
-proof fn more_kernels_keep_lane(
-  territories: Territories,
-  earlier: [Kernel],
-  kernels: [Kernel],
-  lane: Lane,
-  left: Int,
-  top: Int,
-) {
-  require earlier.is_prefix_of(kernels), can_draw_lane(territories, earlier, lane, left, top)
-  claim can_draw_lane(territories, kernels, lane, left, top)
-}
-
 proof fn extending_keeps_run(planner: Planner, earlier: Planner, run: Run, step: Int, top: Int) {
   require planner.extends(earlier), earlier.can_draw_run(run, step, top)
   claim planner.can_draw_run(run, step, top)

@@ -66,9 +66,6 @@ pub proof fn more_blocks_keep_route(
 ) {
   require extend_blocks(blocks, earlier), route.fits(earlier, raster), route.is_summarized(earlier)
   claim route.fits(blocks, raster) and route.is_summarized(blocks)
-
-  unfold route.is_summarized(earlier)
-  unfold route.is_summarized(blocks)
 }
 
 spec fn Affected.has_lane(

@@ -31,7 +31,6 @@ proof fn total_is_sum(piece: Piece, picture: [u8], source: Int, lane: Int) {
   spec sum = total(piece.passes, piece.window, picture, source, lane)
   claim sum == weighted_sum(piece.terms[lane], picture, source) and 0 <= sum <= 255 * 128
 
-  unfold holds(piece.passes, piece.window, piece.terms)
   blends.weighted_sum_is_bounded(piece.terms[lane], picture, source)
 }
 
