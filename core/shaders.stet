@@ -122,6 +122,8 @@ inline fn Piece.store_repeat(
   picture: [u8],
   source: ProofOnly<Int>,
 ) {
+  // This is repeated from `store_levels`, to keep its test out of the loop.
+  require 0 <= to, to + lanes <= out.size, levels.size == last_slot + 1
   proved require @has_found(levels, picture, source, slots)
   claim every end: Int { @has_stored(picture, source, to, end, old out, out) }
 
