@@ -26,6 +26,9 @@
 12. A program that adds the package can be released, whichever of its calls it uses.
 
 ## Other rules
+- A cell with several faults is refused for its sides, or else its dots' places and sizes, its colors, an
+  empty wire or its wiring, in that order. A panel's sides come before its row size, and then its colors.
+  A picture's size is checked before the data's.
 - A curve with several faults is refused for its length, or else for its first bad level, or else for never
   rising. A light that's both out of range and falling is reported as out of range.
 - Dots may overlap. In a preview each lights only its own channel, and the brighter of two of one color shows.

@@ -281,7 +281,7 @@ bench/driver.stet measured these on one core of an AMD EPYC with AVX-512, for RG
 | 1280 by 960 delta | 3 ms | 0.11 ms | 1.3 µs | 4 ms |
 | 1080 by 2400 PenTile | 4 ms | 0.3 ms | 1.5 µs | 10 to 35 ms |
 
-Setup grows with the length of the outline, and with the number of pixels that lose a dot to it. A round PenTile panel of 65,535 by 65,535 takes under a second. The slowest shape known has all of a color's rows cut to stubs, at the left and the right in turn. That grows with the cube of its side, and takes 2 s at 1,000 by 1,000.
+Setup grows with the length of the outline, and with the number of pixels that lose a dot to it. A round PenTile panel of 65,535 by 65,535 takes under a second, but with 768 scattered dots in a 16 by 16 cell it takes about 10 s and 1.6 GB. The slowest shape known has all of a color's rows cut to stubs, at the left and the right in turn. That grows with the cube of its side, and takes 2 s at 1,000 by 1,000. The slanting cut that's described below takes 20 to 30 s at 4,000 by 4,000.
 
 On four cores, `convert_in_parallel` is 1.5 to 3.5 times as fast as `convert_into`. A program that uses it keeps more of the memory that it frees, which raised this benchmark's peak from 74 to 110 MB.
 
