@@ -42,6 +42,7 @@ pub fn Kernel.new(portions: [Portion]) -> Kernel {
 
   weights = apportion(portions.map(portion => portion.area))
   var taps = List<Tap>()
+  taps.reserve_exact(min(weights.size, full_weight))
   for at, weight in weights {
     if weight > 0 {
       taps.push(Tap { dx: portions[at].dx, dy: portions[at].dy, weight })
@@ -65,6 +66,7 @@ fn apportion(areas: [u32]) -> List<Int> {
 
   total = areas.sum(area => Int(area))
   var weights = List<Int>(), carry = total / 2
+  weights.reserve_exact(areas.size)
   for at, area in areas {
     invariant 0 <= carry < total
     invariant weights.sum() * total + carry == 128 * areas[..at].sum() + total / 2
